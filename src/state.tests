@@ -1,0 +1,33 @@
+// These tests break each rule in `State.rules` on purpose. The routes never do, so nothing else
+// would notice if a rule were weakened.
+import ./samples { usual_setup }
+
+fn open_election() -> State {
+  var state = State {}
+  state.elections.insert("e", Election { setup: usual_setup() })
+  state
+}
+
+// Returns the name of the rule that this edit breaks, or "" if it's allowed.
+fn broken_rule(before: State, rank: Int, make_edit: fn(edit State)) -> Text {
+  var after = copy before, tx = saved_state.fake_tx("ann", Moment.epoch(), role: rank)
+  make_edit(edit after)
+  saved_state.run_rules(before, after, edit tx)
+  tx.broken_rule?.text() else ""
+}
+
+test "only the board changes an election" {
+  election = Election { setup: usual_setup() }
+  expect broken_rule(State {}, access.board_rank, state => state.elections.put("e", election)) == ""
+  expect broken_rule(State {}, access.clerk_rank, state => state.elections.put("e", election))
+    == "only the board changes an election"
+}
+
+test "an election's races and rules never change" {
+  rule = "an election's races and rules never change"
+  expect broken_rule(open_election(), access.board_rank, state => state.elections.remove("e"))
+    == rule
+  expect broken_rule(open_election(), access.board_rank, state => {
+    _ = state.elections.update("e", election => election.setup.rules.late = :reject)
+  }) == rule
+}
