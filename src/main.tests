@@ -45,3 +45,30 @@ test "a setup that makes no sense is refused" {
     }
   })
 }
+
+fn hire(admin: TestClient, name: Str, role: Str) -> TestClient {
+  account = json.object().put("name", name).put("password", "{name} password").put("role", role)
+  expect admin.post("/staff", account.finish()).status() == 201
+  log_in(name)
+}
+
+test "an admin adds and disables staff, who can change their passwords" {
+  with_server(() => {
+    admin = log_in("admin")
+    (board, clerk) = (hire(admin, "bea", "board"), hire(admin, "cal", "clerk"))
+    setup = json.encode(usual_setup())
+    expect clerk.put("/elections/e", setup).status() == 403
+    expect board.put("/elections/e", setup).status() == 201
+    expect board.get("/staff").status() == 403
+
+    change = `{"old_password":"cal password","new_password":"known only to cal"}`
+    expect clerk.post("/password", change).status() == 200
+    expect anonymous().post("/login", "name=cal&password=cal+password", :form).status() == 401
+
+    staff = admin.get("/staff")
+    expect staff.text_at("1.role") == "board"
+    expect is_refused(admin.delete("/staff/{staff.text_at("0.id")}"), "own_account")
+    expect admin.delete("/staff/{staff.text_at("1.id")}").status() == 204
+    expect board.put("/elections/f", setup).status() == 401
+  })
+}
