@@ -12,11 +12,13 @@ import server/saved_state
 import ./access
 import ./routes/accounts
 import ./routes/elections
+import ./routes/voters
 import ./state { database }
 
 fn add_routes(edit router: http.Router<Text>) {
   accounts.add_routes(edit router)
   elections.add_routes(edit router)
+  voters.add_routes(edit router)
   router.health("/healthz", () => true)
 }
 

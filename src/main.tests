@@ -1,6 +1,7 @@
 // These tests run the real server on a simulated network, disk and clock.
 import json
 import server/scenarios { Reply, TestClient, anonymous, as_user, kill, start }
+import ./election { Setup }
 import ./samples { usual_setup }
 
 with scenarios
@@ -70,5 +71,53 @@ test "an admin adds and disables staff, who can change their passwords" {
     expect is_refused(admin.delete("/staff/{staff.text_at("0.id")}"), "own_account")
     expect admin.delete("/staff/{staff.text_at("1.id")}").status() == 204
     expect board.put("/elections/f", setup).status() == 401
+  })
+}
+
+// The staff of the election "e".
+data Office { board: TestClient, clerk: TestClient }
+
+fn open_office(setup: Setup = usual_setup()) -> Office {
+  admin = log_in("admin")
+  office = Office { board: hire(admin, "bea", "board"), clerk: hire(admin, "cal", "clerk") }
+  expect office.board.put("/elections/e", json.encode(setup)).status() == 201
+  office
+}
+
+fn roll(ids: [Text], group: Str, is_eligible: Bool = true) -> Text {
+  lines = ids.map(id => {
+    json.object()
+      .put("id", id)
+      .put("name", "Voter {id}")
+      .put("group", group)
+      .put("is_eligible", is_eligible)
+      .finish()
+  })
+
+  "\{\"voters\":[{lines.join(",")}]}"
+}
+
+fn Office.enroll(self, ids: [Text], group: Str = "North", is_eligible: Bool = true) {
+  expect @board.post("/elections/e/voters", roll(ids, group, is_eligible)).status() == 204
+}
+
+test "the board keeps the roll, and each change to it is in the voter's history" {
+  with_server(() => {
+    office = open_office()
+    Office { board, clerk } = office
+    expect clerk.get("/elections").text_at("0.id") == "e"
+    expect clerk.get("/elections/e").json_at("setup") == json.encode(usual_setup())
+
+    office.enroll(["ann"])
+    office.enroll(["ann"], "South", is_eligible: false)
+    expect clerk.get("/elections/e/voters/ann").text_at("on_roll.group") == "South"
+    history = clerk.get("/elections/e/voters/ann/history")
+    expect history.text_at("0.by") == "bea" and history.text_at("1.action.group") == "South"
+
+    expect clerk.post("/elections/e/voters", roll(["bo"], "North")).status() == 403
+    expect board.post("/elections/e/voters", roll(["bo"], "West")).status() == 400
+    expect board.post("/elections/e/voters", roll(["bo", "bo"], "North")).status() == 400
+    expect board.post("/elections/f/voters", roll(["bo"], "North")).status() == 404
+    expect clerk.get("/elections/e/voters/bo").status() == 404
   })
 }

@@ -1,13 +1,46 @@
 // The stored data, and the rules that every change to it follows.
+import error
 import server/saved_state { Tx }
 import server/store
 import ./access
+import ./actions { Action, Entry }
 import ./election { Election }
+import ./voter_file { VoterFile }
 
-pub type State { pub elections: store.Table<Text, Election> = store.Table() }
+// An election's id and a voter's.
+pub type VoterKey = (Text, Text)
+
+pub type State {
+  pub elections: store.Table<Text, Election> = store.Table(),
+  pub files: store.Table<VoterKey, VoterFile> = store.Table(),
+  // by voter, and then in order
+  pub history: store.Table<(Text, Text, Int), Entry> = store.Table(),
+}
+
 pub State is store.Tables
 
 pub const database = saved_state.Database<State>.new()
+
+pub fn State.election(self, id: Str) -> Election { error.found(@elections.get(id)) }
+
+// Applies an action to a voter's file, and adds it to their history.
+pub fn State.record(
+  edit self,
+  tx: Tx,
+  election_id: Str,
+  election: Election,
+  voter_id: Str,
+  action: Action,
+) {
+  key: VoterKey = (election_id, voter_id)
+  var file = @files.get(key) else VoterFile {}
+  actions.apply(edit file, election, action)
+  @files.put(key, file)
+
+  author = tx.members.get(tx.user_id) else panic("only staff act on a file")
+  entry = Entry { at: tx.now, by: author.name, action }
+  @history.insert((election_id, voter_id, @history.count_under(key)), entry)
+}
 
 pub State is saved_state.Stored {
   keeps_members = true
@@ -15,7 +48,7 @@ pub State is saved_state.Stored {
   // This runs after every change, whichever route made it. If a rule is broken, nothing is saved.
   fn rules(before: State, after: State, edit tx: Tx) {
     // A new table won't compile until it's listed here.
-    State { elections } = after
+    State { elections, files, history } = after
 
     by_board = elections.all_changes(before.elections, (_, _, _) => access.is_board(tx.role))
     tx.guard_rule("only the board changes an election", by_board)
@@ -25,5 +58,18 @@ pub State is saved_state.Stored {
     })
 
     tx.guard_rule("an election's races and rules never change", setup_is_fixed)
+
+    roll_by_board = files.all_changes(before.files, (_, earlier, later) => {
+      earlier?.voter == later?.voter or access.is_board(tx.role)
+    })
+
+    tx.guard_rule("only the board changes the roll", roll_by_board)
+
+    is_recorded = files.all_changes(before.files, (key, _, _) => {
+      history.count_under(key) > before.history.count_under(key)
+    })
+
+    tx.guard_rule("each change to a voter's file is in its history", is_recorded)
+    tx.guard_rule("history is never rewritten", history.all_old_rows(before.history, _ => false))
   }
 }

@@ -1,6 +1,7 @@
 // These tests break each rule in `State.rules` on purpose. The routes never do, so nothing else
 // would notice if a rule were weakened.
 import ./samples { usual_setup }
+import ./voter_file { Voter }
 
 fn open_election() -> State {
   var state = State {}
@@ -30,4 +31,32 @@ test "an election's races and rules never change" {
   expect broken_rule(open_election(), access.board_rank, state => {
     _ = state.elections.update("e", election => election.setup.rules.late = :reject)
   }) == rule
+}
+
+fn ann() -> Voter { Voter { name: "Ann", group: "North", is_eligible: true } }
+
+// Saves Ann's file, along with the line of history that any change to it needs.
+fn save_file(edit state: State, file: VoterFile) {
+  state.files.put(("e", "ann"), file)
+  entry = Entry { at: Moment.epoch(), by: "bea", action: :enroll(ann()) }
+  state.history.insert(("e", "ann", state.history.size()), entry)
+}
+
+test "only the board changes the roll" {
+  file = VoterFile { voter: ann() }
+  expect broken_rule(open_election(), access.board_rank, state => save_file(edit state, file)) == ""
+  expect broken_rule(open_election(), access.clerk_rank, state => save_file(edit state, file))
+    == "only the board changes the roll"
+}
+
+test "a voter's history is complete, and is never rewritten" {
+  var before = open_election()
+  save_file(edit before, VoterFile { voter: ann() })
+  expect broken_rule(
+    before,
+    access.board_rank,
+    state => state.files.put(("e", "ann"), VoterFile {}),
+  ) == "each change to a voter's file is in its history"
+  expect broken_rule(before, access.board_rank, state => state.history.remove(("e", "ann", 0)))
+    == "history is never rewritten"
 }
