@@ -1,10 +1,13 @@
 // What staff can do to a voter's file, and when each thing is refused.
 import error
 import json { Json }
-import ./election { Election }
-import ./voter_file { Voter, VoterFile }
+import ./election { Code, Election, Rules }
+import ./voter_file { file_quota, Packet, Submission, Voter, VoterFile }
 
-pub type Action = enroll(Voter)
+pub data Envelope { serial: Code, packet: Packet, received_at: Moment, missing: List<Code> }
+pub data InPersonVote { serial: Code, received_at: Moment }
+
+pub type Action = enroll(Voter) | envelope(Envelope) | in_person_vote(InPersonVote)
 
 pub Action is Json { tag = :member("type") }
 
@@ -12,9 +15,20 @@ pub Action is Json { tag = :member("type") }
 pub data Entry { at: Moment, by: Text, action: Action }
 pub Entry is Json
 
-pub fn apply(edit file: VoterFile, election: Election, action: Action) {
+pub fn apply(edit file: VoterFile, election: Election, action: Action, now: Moment) {
   match action {
     :enroll(voter) => enroll(edit file, election, voter)
+    :envelope(Envelope { serial, packet, received_at, missing }) => {
+      submit(
+        edit file,
+        election,
+        Submission { serial, channel: :absentee(packet), received_at, missing },
+        now,
+      )
+    }
+    :in_person_vote(InPersonVote { serial, received_at }) => {
+      submit(edit file, election, Submission { serial, channel: :in_person, received_at }, now)
+    }
   }
 }
 
@@ -24,4 +38,35 @@ fn enroll(edit file: VoterFile, election: Election, voter: Voter) {
   }
 
   file.voter = voter
+}
+
+// Only a mistake in the request is refused. A submission that can't count is still put on file, so
+// that it's accounted for.
+fn submit(edit file: VoterFile, election: Election, submission: Submission, now: Moment) {
+  check_has_happened(submission.received_at, now)
+  for detail in submission.missing { check_is_required(election.setup.rules, detail) }
+  if submission.channel is :absentee(packet) and packet > file.newest_packet {
+    fail error.conflict("The voter hasn't been sent that packet.", code: "packet_not_issued")
+  }
+
+  check_has_room(file.submissions.size)
+  file.submissions.push(submission)
+}
+
+fn check_has_happened(received_at: Moment, now: Moment) {
+  error.check(received_at <= now, "It can't have been received in the future.", code: "future_time")
+}
+
+fn check_is_required(rules: Rules, detail: Code) {
+  error.check(
+    rules.required_details.has(detail),
+    "The rules don't require that detail.",
+    code: "unknown_detail",
+  )
+}
+
+fn check_has_room(used: Int) {
+  if used >= file_quota {
+    fail error.conflict("The voter's file is full.", code: "file_full")
+  }
 }

@@ -40,7 +40,7 @@ pub type LateRule = reject | needs_ruling
 // In a group of two, each voter could work out the other's choices.
 pub type GroupSize = Int where 3 <= it <= 1_000
 
-type Details = List<Code>
+pub type Details = List<Code>
   where it.size <= 20 and Set.of(it).size == it.size, "must be at most 20 different details"
 
 pub data Rules {

@@ -12,6 +12,7 @@ import server/saved_state
 import ./access
 import ./routes/accounts
 import ./routes/elections
+import ./routes/submissions
 import ./routes/voters
 import ./state { database }
 
@@ -19,6 +20,7 @@ fn add_routes(edit router: http.Router<Text>) {
   accounts.add_routes(edit router)
   elections.add_routes(edit router)
   voters.add_routes(edit router)
+  submissions.add_routes(edit router)
   router.health("/healthz", () => true)
 }
 

@@ -1,6 +1,6 @@
 // These tests run the real server on a simulated network, disk and clock.
 import json
-import server/scenarios { Reply, TestClient, anonymous, as_user, kill, start }
+import server/scenarios { Reply, TestClient, anonymous, as_user, day, kill, start, wait }
 import ./election { Setup }
 import ./samples { usual_setup }
 
@@ -119,5 +119,78 @@ test "the board keeps the roll, and each change to it is in the voter's history"
     expect board.post("/elections/e/voters", roll(["bo", "bo"], "North")).status() == 400
     expect board.post("/elections/f/voters", roll(["bo"], "North")).status() == 404
     expect clerk.get("/elections/e/voters/bo").status() == 404
+  })
+}
+
+// `more` is any other fields, each with a comma after it.
+fn envelope(
+  serial: Str,
+  voter_id: Str,
+  chief: Str = "Ada",
+  packet: Int = 1,
+  more: Str = "",
+) -> Text {
+  `{"serial":"SERIAL","voter_id":"VOTER","packet":PACKET,MORE"ballot":{"chief":["CHIEF"]}}`
+    .replace("SERIAL", serial)
+    .replace("VOTER", voter_id)
+    .replace("PACKET", "{packet}")
+    .replace("MORE", more)
+    .replace("CHIEF", chief)
+}
+
+const unsigned = `"missing":["signature"],`
+
+fn Office.mail(self, body: Str) -> Reply { @clerk.post("/elections/e/envelopes", body) }
+
+fn Office.vote_in_person(self, serial: Str, voter_id: Str, chief: Str = "Ada") -> Reply {
+  @clerk.post(
+    "/elections/e/in-person-votes",
+    envelope(serial, voter_id, chief).replace(`"packet":1,`, ""),
+  )
+}
+
+fn Office.submission(self, serial: Str) -> Reply { @clerk.get("/elections/e/submissions/{serial}") }
+
+fn Office.status(self, serial: Str) -> Text { @submission(serial).text_at("status") }
+
+test "envelopes and votes in person are logged and ruled on, and their ballots aren't shown" {
+  with_server(() => {
+    office = open_office()
+    office.enroll(["ann", "bo", "cy"])
+    logged = office.mail(envelope("a1", "ann"))
+    expect logged.status() == 201 and logged.text_at("status") == "accepted"
+    expect not logged.contains("Ada")
+
+    expect office.vote_in_person("a2", "ann").text_at("status") == "accepted"
+    expect office.status("a1") == "replaced"
+    expect office.mail(envelope("z1", "zed")).text_at("rejected_for") == "not_on_roll"
+    expect office.mail(envelope("b1", "bo", more: unsigned)).json_at("needs")
+      == `[{"type":"missing_detail","detail":"signature"}]`
+
+    // It's when an envelope came that matters, and not when a clerk got to it.
+    wait(day * 2)
+    expect office.mail(envelope("c1", "cy")).json_at("needs") == `[{"type":"late"}]`
+    in_time = envelope("c2", "cy", more: `"received_at":"2027-03-02T20:00:00Z",`)
+    expect office.mail(in_time).text_at("status") == "accepted"
+  })
+}
+
+test "a clerk's mistake is refused, and leaves nothing behind" {
+  with_server(() => {
+    office = open_office()
+    office.enroll(["ann", "bo"])
+    expect office.mail(envelope("a1", "ann")).status() == 201
+    for (body, code) in [
+      (envelope("a1", "bo"), "already_logged"),
+      (envelope("b1", "bo", packet: 2), "packet_not_issued"),
+      (envelope("b1", "bo", chief: "Cy"), "bad_ballot"),
+      (envelope("b1", "bo").replace("chief", "mayor"), "bad_ballot"),
+      (envelope("b1", "bo", more: `"missing":["stamp"],`), "unknown_detail"),
+      (envelope("b1", "bo", more: `"received_at":"2027-03-02T00:00:00Z",`), "future_time"),
+    ] {
+      expect office.mail(body).text_at("error") == code
+    }
+
+    expect office.clerk.get("/elections/e/voters/bo").int_at("submissions.size") == 0
   })
 }

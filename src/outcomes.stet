@@ -1,5 +1,6 @@
 // Decides which of a voter's submissions counts. Each is first judged by itself, and then against
 // the others. It goes by what's on file and never by the clock, so only an action changes a status.
+import json { Json }
 import ./election { Rules }
 import ./voter_file { Submission, VoterFile }
 
@@ -85,6 +86,35 @@ pub fn status(rules: Rules, file: VoterFile, at: Size) -> Status {
     :in_question => :pending
     :valid => if is_outranked(rules, file, at, :in_question) { :pending } else { :accepted }
   }
+}
+
+// Something that has to be settled before a pending submission can be accepted.
+pub type Need = missing_detail(MissingDetail) | late | challenge(OpenChallenge) | waiting(Waiting)
+
+pub data MissingDetail { detail: Text }
+pub data OpenChallenge { number: Int }
+pub data Waiting { serial: Text }  // a submission that would replace this one if it were accepted
+pub Need is Json { tag = :member("type") }
+
+pub fn needs(rules: Rules, file: VoterFile, at: Size) -> List<Need> {
+  if status(rules, file, at) is not :pending { return [] }
+
+  submission = file.submissions[at]
+  var found = submission.missing.map(detail => Need.missing_detail(MissingDetail { detail }))
+  if is_late(rules, submission) { found.push(:late) }
+  for index, challenge in file.challenges {
+    if challenge.verdict is :open and challenge.covers(submission) {
+      found.push(:challenge(OpenChallenge { number: index + 1 }))
+    }
+  }
+
+  for other, rival in file.submissions {
+    if precedes(rules, file, other, at) and standing(rules, file, rival) is :in_question {
+      found.push(:waiting(Waiting { serial: rival.serial }))
+    }
+  }
+
+  found
 }
 
 pub proof fn at_most_one_counts(rules: Rules, file: VoterFile, a: Size, b: Size) {

@@ -4,17 +4,28 @@ import server/saved_state { Tx }
 import server/store
 import ./access
 import ./actions { Action, Entry }
+import ./ballot { Ballot, Choices }
+import ./ballot_box { BallotBox }
 import ./election { Election }
 import ./voter_file { VoterFile }
 
 // An election's id and a voter's.
 pub type VoterKey = (Text, Text)
 
+pub data FileIndexes { serial: store.Index<(Text, Text)> }
+
+pub FileIndexes is store.Indexes<VoterKey, VoterFile> {
+  fn add_keys(edit self, key: VoterKey, file: VoterFile) {
+    for submission in file.submissions { @serial.add_unique((key.0, submission.serial)) }
+  }
+}
+
 pub type State {
   pub elections: store.Table<Text, Election> = store.Table(),
-  pub files: store.Table<VoterKey, VoterFile> = store.Table(),
+  pub files: store.Table<VoterKey, VoterFile, store.InMemory, FileIndexes> = store.Table(),
   // by voter, and then in order
   pub history: store.Table<(Text, Text, Int), Entry> = store.Table(),
+  pub box: BallotBox = BallotBox(),
 }
 
 pub State is store.Tables
@@ -22,6 +33,12 @@ pub State is store.Tables
 pub const database = saved_state.Database<State>.new()
 
 pub fn State.election(self, id: Str) -> Election { error.found(@elections.get(id)) }
+
+// Returns the id and the file of the voter whose submission this is.
+pub fn State.sender_of(self, election_id: Str, serial: Str) -> (Text, VoterFile)? {
+  ((_, voter_id), file) = try @files.find(it => it.serial, (election_id, serial))
+  (voter_id, file)
+}
 
 // Applies an action to a voter's file, and adds it to their history.
 pub fn State.record(
@@ -34,12 +51,40 @@ pub fn State.record(
 ) {
   key: VoterKey = (election_id, voter_id)
   var file = @files.get(key) else VoterFile {}
-  actions.apply(edit file, election, action)
+  actions.apply(edit file, election, action, tx.now)
   @files.put(key, file)
 
   author = tx.members.get(tx.user_id) else panic("only staff act on a file")
   entry = Entry { at: tx.now, by: author.name, action }
   @history.insert((election_id, voter_id, @history.count_under(key)), entry)
+}
+
+// Records the action that logs a submission, and seals its ballot.
+pub fn State.submit(
+  edit self,
+  tx: Tx,
+  election_id: Str,
+  voter_id: Str,
+  serial: Str,
+  action: Action,
+  choices: Choices,
+) {
+  election = @election(election_id)
+  if @sender_of(election_id, serial) is not none {
+    fail error.conflict("That serial has already been logged.", code: "already_logged")
+  }
+
+  @record(tx, election_id, election, voter_id, action)
+  @box.seal(election_id, serial, Ballot(election.setup.races, choices))
+}
+
+// Whether every submission is still on file, as it was logged.
+fn keeps_submissions(earlier: VoterFile, later: VoterFile) -> Bool {
+  earlier.submissions.size <= later.submissions.size and every at, was in earlier.submissions {
+    later.submissions[at].serial == was.serial
+      and later.submissions[at].channel == was.channel
+      and later.submissions[at].received_at == was.received_at
+  }
 }
 
 pub State is saved_state.Stored {
@@ -48,7 +93,7 @@ pub State is saved_state.Stored {
   // This runs after every change, whichever route made it. If a rule is broken, nothing is saved.
   fn rules(before: State, after: State, edit tx: Tx) {
     // A new table won't compile until it's listed here.
-    State { elections, files, history } = after
+    State { elections, files, history, box: _ } = after
 
     by_board = elections.all_changes(before.elections, (_, _, _) => access.is_board(tx.role))
     tx.guard_rule("only the board changes an election", by_board)
@@ -64,6 +109,12 @@ pub State is saved_state.Stored {
     })
 
     tx.guard_rule("only the board changes the roll", roll_by_board)
+
+    none_is_lost = files.all_changes(before.files, (_, earlier, later) => {
+      keeps_submissions(earlier else VoterFile {}, later else VoterFile {})
+    })
+
+    tx.guard_rule("a submission stays on file", none_is_lost)
 
     is_recorded = files.all_changes(before.files, (key, _, _) => {
       history.count_under(key) > before.history.count_under(key)

@@ -1,7 +1,7 @@
 // These tests break each rule in `State.rules` on purpose. The routes never do, so nothing else
 // would notice if a rule were weakened.
 import ./samples { usual_setup }
-import ./voter_file { Voter }
+import ./voter_file { Submission, Voter }
 
 fn open_election() -> State {
   var state = State {}
@@ -59,4 +59,22 @@ test "a voter's history is complete, and is never rewritten" {
   ) == "each change to a voter's file is in its history"
   expect broken_rule(before, access.board_rank, state => state.history.remove(("e", "ann", 0)))
     == "history is never rewritten"
+}
+
+fn envelope(serial: Text) -> Submission {
+  Submission { serial, channel: :absentee(1), received_at: Moment.epoch() }
+}
+
+test "a submission stays on file" {
+  var before = open_election()
+  save_file(edit before, VoterFile { submissions: [envelope("1")] })
+  for (submissions, rule) in [
+    (copy [envelope("1"), envelope("2")][..], ""),
+    (copy [envelope("2")][..], "a submission stays on file"),
+    (List<Submission>(), "a submission stays on file"),
+  ] {
+    expect broken_rule(before, access.clerk_rank, state => save_file(edit state, VoterFile {
+      submissions,
+    })) == rule
+  }
 }

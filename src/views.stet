@@ -2,9 +2,10 @@
 import error
 import json { Json }
 import ./actions { Entry }
-import ./election { Setup }
+import ./election { Rules, Setup }
+import ./outcomes { Need, Rejection, Status }
 import ./state { State }
-import ./voter_file { Voter }
+import ./voter_file { Voter, VoterFile }
 
 pub data ElectionSummary is Json { id: Text, name: Text }
 
@@ -20,12 +21,60 @@ pub fn election(state: State, election_id: Str) -> ElectionView {
   ElectionView { setup: state.election(election_id).setup }
 }
 
-pub data VoterView { id: Text, on_roll: Voter? }
-pub VoterView is Json { writes_null = true }
+pub data SubmissionView is Json {
+  serial: Text,
+  voter_id: Text,
+  packet: Int?,  // none for a vote in person
+  received_at: Moment,
+  status: Status,
+  rejected_for: Rejection?,
+  needs: List<Need>,
+}
+
+fn submission_at(rules: Rules, voter_id: Str, file: VoterFile, at: Size) -> SubmissionView {
+  it = file.submissions[at]
+  SubmissionView {
+    serial: it.serial,
+    voter_id,
+    packet: if it.channel is :absentee(packet) { packet } else { none },
+    received_at: it.received_at,
+    status: outcomes.status(rules, file, at),
+    rejected_for: if outcomes.standing(rules, file, it) is :invalid(reason) {
+      reason
+    } else {
+      none
+    },
+    needs: outcomes.needs(rules, file, at),
+  }
+}
+
+pub fn submission(state: State, election_id: Str, serial: Str) -> SubmissionView {
+  (voter_id, file) = error.found(state.sender_of(election_id, serial))
+  submission_at(state.election(election_id).setup.rules, voter_id, file, file.position_of(serial))
+}
+
+pub data VoterView is Json {
+  id: Text,
+  on_roll: Voter?,
+  newest_packet: Int,
+  submissions: List<SubmissionView>,
+}
+
+fn file_view(rules: Rules, voter_id: Str, file: VoterFile) -> VoterView {
+  VoterView {
+    id: voter_id,
+    on_roll: file.voter,
+    newest_packet: file.newest_packet,
+    submissions: List.filled_by(
+      file.submissions.size,
+      at => submission_at(rules, voter_id, file, at),
+    ),
+  }
+}
 
 pub fn voter(state: State, election_id: Str, voter_id: Str) -> VoterView {
   file = error.found(state.files.get((election_id, voter_id)))
-  VoterView { id: voter_id, on_roll: file.voter }
+  file_view(state.election(election_id).setup.rules, voter_id, file)
 }
 
 pub fn history(state: State, election_id: Str, voter_id: Str) -> List<Entry> {

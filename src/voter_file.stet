@@ -1,4 +1,5 @@
 // All that's known about one voter in one election. None of it says how they voted.
+import error
 import json { Json }
 import ./election { Code, Name }
 
@@ -46,4 +47,8 @@ pub data VoterFile {
 
 pub fn VoterFile.has_challenge(self, submission: Submission, verdict: Verdict) -> Bool {
   @challenges.any(challenge => challenge.verdict == verdict and challenge.covers(submission))
+}
+
+pub fn VoterFile.position_of(self, serial: Str) -> Size {
+  error.found(@submissions.find_where(submission => submission.serial == serial))
 }
