@@ -2,12 +2,18 @@
 import error
 import json { Json }
 import ./election { Code, Election, Rules }
-import ./voter_file { file_quota, Packet, Submission, Voter, VoterFile }
+import ./voter_file { file_quota, Packet, Reason, Submission, Voter, VoterFile }
 
 pub data Envelope { serial: Code, packet: Packet, received_at: Moment, missing: List<Code> }
 pub data InPersonVote { serial: Code, received_at: Moment }
+pub data Replacement { packet: Packet, reason: Reason }
+pub Replacement is Json
 
-pub type Action = enroll(Voter) | envelope(Envelope) | in_person_vote(InPersonVote)
+pub type Action =
+  | enroll(Voter)
+  | envelope(Envelope)
+  | in_person_vote(InPersonVote)
+  | replacement(Replacement)
 
 pub Action is Json { tag = :member("type") }
 
@@ -29,6 +35,7 @@ pub fn apply(edit file: VoterFile, election: Election, action: Action, now: Mome
     :in_person_vote(InPersonVote { serial, received_at }) => {
       submit(edit file, election, Submission { serial, channel: :in_person, received_at }, now)
     }
+    :replacement(replacement) => issue_replacement(edit file, election, replacement.packet, now)
   }
 }
 
@@ -51,6 +58,27 @@ fn submit(edit file: VoterFile, election: Election, submission: Submission, now:
 
   check_has_room(file.submissions.size)
   file.submissions.push(submission)
+}
+
+// The clerk names the packet, so that a request that's sent twice can't void the one it issued.
+fn issue_replacement(edit file: VoterFile, election: Election, packet: Packet, now: Moment) {
+  if file.voter?.is_eligible != true {
+    fail error.conflict("Only an eligible voter gets a replacement.", code: "not_eligible")
+  }
+
+  // It could void an envelope that was in time, and couldn't be in time itself.
+  if now > election.setup.rules.envelopes_due {
+    fail error.conflict("It's too late for a replacement.", code: "past_deadline")
+  }
+
+  if packet != file.newest_packet + 1 {
+    fail error.conflict(
+      "The voter's newest packet is number {file.newest_packet}.",
+      code: "wrong_packet",
+    )
+  }
+
+  file.newest_packet = packet
 }
 
 fn check_has_happened(received_at: Moment, now: Moment) {

@@ -194,3 +194,28 @@ test "a clerk's mistake is refused, and leaves nothing behind" {
     expect office.clerk.get("/elections/e/voters/bo").int_at("submissions.size") == 0
   })
 }
+
+fn Office.replace(self, voter_id: Str, packet: Int = 2) -> Reply {
+  body = json.object().put("packet", packet).put("reason", "spoiled").finish()
+  @clerk.post("/elections/e/voters/{voter_id}/replacements", body)
+}
+
+test "a replacement voids the earlier packet, if the rules say so" {
+  with_server(() => {
+    var setup = usual_setup()
+    setup.rules.replacement = :voids_earlier
+    office = open_office(setup)
+    office.enroll(["ann"])
+    office.enroll(["kid"], is_eligible: false)
+    expect office.mail(envelope("a1", "ann")).text_at("status") == "accepted"
+    expect office.replace("ann").text_at("submissions.0.status") == "replaced"
+    expect is_refused(office.replace("ann"), "wrong_packet")
+    expect office.mail(envelope("a2", "ann", packet: 2)).text_at("status") == "accepted"
+
+    expect is_refused(office.replace("kid"), "not_eligible")
+    expect office.replace("zed").status() == 404
+    wait(day * 2)
+    expect is_refused(office.replace("ann", 3), "past_deadline")
+    expect office.status("a2") == "accepted"
+  })
+}

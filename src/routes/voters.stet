@@ -1,9 +1,10 @@
 // The routes for the roll, and for each voter's file.
+import error
 import json { Json }
-import server/http { Request, Response }
+import server/http { Request, Response, SignedIn }
 import server/verbs { Verbs }
 import /src/access { Board, Clerk }
-import /src/actions { Entry }
+import /src/actions { Action, Entry, Replacement }
 import /src/election { Code, Name }
 import /src/state { database }
 import /src/views { VoterView }
@@ -12,6 +13,7 @@ import /src/voter_file { Voter }
 pub fn add_routes(edit router: http.Router<Text>) {
   router.read("GET /elections/:election_id/voters/:voter_id", show)
   router.read("GET /elections/:election_id/voters/:voter_id/history", show_history)
+  router.write("POST /elections/:election_id/voters/:voter_id/replacements", issue_replacement)
   router.with(http.Options { max_body: 2 << 20 }, group => {
     group.write("POST /elections/:election_id/voters", enroll)
   })
@@ -44,4 +46,30 @@ fn enroll(board: Board, request: Request, election_id: Code, roll: Roll) -> Resp
 
     http.empty(204)
   })
+}
+
+// Records an action on a file that already exists, and replies with the file as it then stands.
+fn act(
+  caller: SignedIn<Text>,
+  request: Request,
+  election_id: Str,
+  voter_id: Str,
+  action: Action,
+) -> Response {
+  database.write(request, caller, (state, tx) => {
+    if not state.files.has((election_id, voter_id)) { fail error.not_found() }
+
+    state.record(tx, election_id, state.election(election_id), voter_id, action)
+    http.json_of(200, views.voter(state, election_id, voter_id))
+  })
+}
+
+fn issue_replacement(
+  clerk: Clerk,
+  request: Request,
+  election_id: Code,
+  voter_id: Code,
+  replacement: Replacement,
+) -> Response {
+  act(clerk.caller, request, election_id, voter_id, :replacement(replacement))
 }
