@@ -2,6 +2,7 @@
 import error
 import json { Json }
 import ./election { Code, Election, Rules }
+import ./outcomes
 import ./voter_file { file_quota, Packet, Reason, Submission, Voter, VoterFile }
 
 pub data Envelope { serial: Code, packet: Packet, received_at: Moment, missing: List<Code> }
@@ -9,11 +10,20 @@ pub data InPersonVote { serial: Code, received_at: Moment }
 pub data Replacement { packet: Packet, reason: Reason }
 pub Replacement is Json
 
+pub data MissingDetail { serial: Code, detail: Code }
+pub data Correction { serial: Code, detail: Code, received_at: Moment }
+
+pub type Decision = accept | reject
+pub data Ruling { serial: Code, decision: Decision, reason: Reason }
+
 pub type Action =
   | enroll(Voter)
   | envelope(Envelope)
   | in_person_vote(InPersonVote)
   | replacement(Replacement)
+  | missing_detail(MissingDetail)
+  | correction(Correction)
+  | ruling(Ruling)
 
 pub Action is Json { tag = :member("type") }
 
@@ -36,6 +46,9 @@ pub fn apply(edit file: VoterFile, election: Election, action: Action, now: Mome
       submit(edit file, election, Submission { serial, channel: :in_person, received_at }, now)
     }
     :replacement(replacement) => issue_replacement(edit file, election, replacement.packet, now)
+    :missing_detail(found) => flag_missing(edit file, election, found)
+    :correction(correction) => correct(edit file, election, correction, now)
+    :ruling(ruling) => rule_on_submission(edit file, election, ruling)
   }
 }
 
@@ -79,6 +92,53 @@ fn issue_replacement(edit file: VoterFile, election: Election, packet: Packet, n
   }
 
   file.newest_packet = packet
+}
+
+fn flag_missing(edit file: VoterFile, election: Election, found: MissingDetail) {
+  check_is_required(election.setup.rules, found.detail)
+  at = file.position_of(found.serial)
+  file.submissions[at].missing.push_unique(found.detail)
+}
+
+fn correct(edit file: VoterFile, election: Election, correction: Correction, now: Moment) {
+  check_has_happened(correction.received_at, now)
+  at = file.position_of(correction.serial)
+  if not file.submissions[at].missing.has(correction.detail) {
+    fail error.conflict("That detail isn't missing.", code: "not_missing")
+  }
+
+  if correction.received_at > election.setup.rules.corrections_due {
+    fail error.conflict(
+      "It's too late for a correction, so the board has to rule.",
+      code: "past_deadline",
+    )
+  }
+
+  file.submissions[at].missing.retain(detail => detail != correction.detail)
+}
+
+// Accepting waives the details that are missing now, excuses lateness if the rules allow that, and
+// takes back a rejection. A challenge needs a ruling of its own.
+fn rule_on_submission(edit file: VoterFile, election: Election, ruling: Ruling) {
+  rules = election.setup.rules
+  at = file.position_of(ruling.serial)
+  edit submission = file.submissions[at]
+  if ruling.decision is :reject {
+    submission.is_struck = true
+    return
+  }
+
+  is_excusable = rules.late is :needs_ruling and outcomes.is_late(rules, submission)
+  if submission.missing.is_empty() and not is_excusable and not submission.is_struck {
+    fail error.conflict(
+      "It has no fault that the rules let the board waive.",
+      code: "nothing_to_waive",
+    )
+  }
+
+  submission.missing.clear()
+  submission.is_excused = true
+  submission.is_struck = false
 }
 
 fn check_has_happened(received_at: Moment, now: Moment) {

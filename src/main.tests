@@ -219,3 +219,61 @@ test "a replacement voids the earlier packet, if the rules say so" {
     expect office.status("a2") == "accepted"
   })
 }
+
+fn Office.correct(self, serial: Str, body: Str = `{"detail":"signature"}`) -> Reply {
+  @clerk.post("/elections/e/submissions/{serial}/corrections", body)
+}
+
+fn ruling(decision: Str) -> Text {
+  json.object().put("decision", decision).put("reason", "by a vote of the board").finish()
+}
+
+fn Office.rule(self, serial: Str, decision: Str) -> Reply {
+  @board.post("/elections/e/submissions/{serial}/rulings", ruling(decision))
+}
+
+test "an envelope is pending until each missing detail is corrected in time" {
+  with_server(() => {
+    office = open_office()
+    office.enroll(["ann"])
+    _ = office.mail(envelope("a1", "ann", more: unsigned))
+    flagged =
+      office.clerk.post("/elections/e/submissions/a1/missing-details", `{"detail":"witness"}`)
+    expect flagged.int_at("needs.size") == 2
+    expect office.correct("a1").text_at("status") == "pending"
+    expect is_refused(office.correct("a1"), "not_missing")
+
+    wait(day * 6)
+    expect is_refused(office.correct("a1", `{"detail":"witness"}`), "past_deadline")
+    in_time = `{"detail":"witness","received_at":"2027-03-06T20:00:00Z"}`
+    expect office.correct("a1", in_time).text_at("status") == "accepted"
+  })
+}
+
+test "the board can waive a fault, reject an envelope, and change its mind" {
+  with_server(() => {
+    office = open_office()
+    office.enroll(["ann"])
+    wait(day * 2)
+    expect office.mail(envelope("a1", "ann", more: unsigned)).int_at("needs.size") == 2
+    expect office.clerk.post("/elections/e/submissions/a1/rulings", ruling("accept")).status()
+      == 403
+    expect office.rule("a1", "accept").text_at("status") == "accepted"
+    expect is_refused(office.rule("a1", "accept"), "nothing_to_waive")
+    expect office.rule("a1", "reject").text_at("rejected_for") == "board_ruling"
+    expect office.rule("a1", "accept").text_at("status") == "accepted"
+    expect office.clerk.get("/elections/e/voters/ann/history").int_at("size") == 5
+  })
+}
+
+test "the board can't excuse a late envelope if its rules reject them" {
+  with_server(() => {
+    var setup = usual_setup()
+    setup.rules.late = :reject
+    office = open_office(setup)
+    office.enroll(["ann"])
+    wait(day * 2)
+    expect office.mail(envelope("a1", "ann")).text_at("rejected_for") == "late"
+    expect is_refused(office.rule("a1", "accept"), "nothing_to_waive")
+  })
+}
