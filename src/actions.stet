@@ -1,9 +1,9 @@
 // What staff can do to a voter's file, and when each thing is refused.
 import error
 import json { Json }
-import ./election { Code, Election, Rules }
+import ./election { Code, Election, Name, Rules }
 import ./outcomes
-import ./voter_file { file_quota, Packet, Reason, Submission, Voter, VoterFile }
+import ./voter_file { Challenge, file_quota, Packet, Reason, Submission, Voter, VoterFile }
 
 pub data Envelope { serial: Code, packet: Packet, received_at: Moment, missing: List<Code> }
 pub data InPersonVote { serial: Code, received_at: Moment }
@@ -16,6 +16,12 @@ pub data Correction { serial: Code, detail: Code, received_at: Moment }
 pub type Decision = accept | reject
 pub data Ruling { serial: Code, decision: Decision, reason: Reason }
 
+pub data NewChallenge { serial: Code?, challenger: Name, reason: Reason }
+pub NewChallenge is Json
+
+pub type ChallengeDecision = uphold | dismiss
+pub data ChallengeRuling { number: Int, decision: ChallengeDecision, reason: Reason }
+
 pub type Action =
   | enroll(Voter)
   | envelope(Envelope)
@@ -24,6 +30,8 @@ pub type Action =
   | missing_detail(MissingDetail)
   | correction(Correction)
   | ruling(Ruling)
+  | challenge(NewChallenge)
+  | challenge_ruling(ChallengeRuling)
 
 pub Action is Json { tag = :member("type") }
 
@@ -49,6 +57,8 @@ pub fn apply(edit file: VoterFile, election: Election, action: Action, now: Mome
     :missing_detail(found) => flag_missing(edit file, election, found)
     :correction(correction) => correct(edit file, election, correction, now)
     :ruling(ruling) => rule_on_submission(edit file, election, ruling)
+    :challenge(new) => add_challenge(edit file, new)
+    :challenge_ruling(ruling) => rule_on_challenge(edit file, ruling)
   }
 }
 
@@ -139,6 +149,22 @@ fn rule_on_submission(edit file: VoterFile, election: Election, ruling: Ruling) 
   submission.missing.clear()
   submission.is_excused = true
   submission.is_struck = false
+}
+
+fn add_challenge(edit file: VoterFile, new: NewChallenge) {
+  if new.serial is some(serial) { _ = file.position_of(serial) }  // It has to be this voter's.
+
+  check_has_room(file.challenges.size)
+  file.challenges.push(Challenge {
+    serial: new.serial,
+    challenger: new.challenger,
+    reason: new.reason,
+  })
+}
+
+fn rule_on_challenge(edit file: VoterFile, ruling: ChallengeRuling) {
+  at = file.position_of_challenge(ruling.number)
+  file.challenges[at].verdict = if ruling.decision is :uphold { :upheld } else { :dismissed }
 }
 
 fn check_has_happened(received_at: Moment, now: Moment) {

@@ -277,3 +277,34 @@ test "the board can't excuse a late envelope if its rules reject them" {
     expect is_refused(office.rule("a1", "accept"), "nothing_to_waive")
   })
 }
+
+fn Office.challenge(self, voter_id: Str, serial: Str? = none) -> Reply {
+  var body = json.object().put("challenger", "Zed").put("reason", "I have my doubts")
+  if serial is some(challenged) { body = body.put("serial", challenged) }
+  @clerk.post("/elections/e/voters/{voter_id}/challenges", body.finish())
+}
+
+fn Office.rule_on_challenge(self, voter_id: Str, number: Int, decision: Str) -> Reply {
+  @board.post("/elections/e/voters/{voter_id}/challenges/{number}/rulings", ruling(decision))
+}
+
+test "a challenge holds a ballot until the board rules on it" {
+  with_server(() => {
+    office = open_office()
+    office.enroll(["ann", "bo"])
+    _ = office.mail(envelope("a1", "ann"))
+    expect office.challenge("bo", "a1").status() == 404
+    expect office.challenge("ann", "a1").json_at("submissions.0.needs")
+      == `[{"type":"challenge","number":1}]`
+    expect is_refused(office.rule("a1", "accept"), "nothing_to_waive")
+    expect office.rule_on_challenge("ann", 2, "dismiss").status() == 404
+    expect office.rule_on_challenge("ann", 1, "dismiss").text_at("submissions.0.status")
+      == "accepted"
+
+    // A challenge to the voter covers what they send afterward too.
+    _ = office.challenge("bo")
+    expect office.mail(envelope("b1", "bo")).text_at("status") == "pending"
+    expect office.rule_on_challenge("bo", 1, "uphold").text_at("challenges.0.verdict") == "upheld"
+    expect office.vote_in_person("b2", "bo").text_at("rejected_for") == "challenge_upheld"
+  })
+}

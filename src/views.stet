@@ -5,7 +5,7 @@ import ./actions { Entry }
 import ./election { Rules, Setup }
 import ./outcomes { Need, Rejection, Status }
 import ./state { State }
-import ./voter_file { Voter, VoterFile }
+import ./voter_file { Challenge, Verdict, Voter, VoterFile }
 
 pub data ElectionSummary is Json { id: Text, name: Text }
 
@@ -53,11 +53,25 @@ pub fn submission(state: State, election_id: Str, serial: Str) -> SubmissionView
   submission_at(state.election(election_id).setup.rules, voter_id, file, file.position_of(serial))
 }
 
+pub data ChallengeView is Json {
+  number: Int,
+  serial: Text?,
+  challenger: Text,
+  reason: Text,
+  verdict: Verdict,
+}
+
+fn challenge_at(file: VoterFile, at: Size) -> ChallengeView {
+  Challenge { serial, challenger, reason, verdict } = file.challenges[at]
+  ChallengeView { number: at + 1, serial, challenger, reason, verdict }
+}
+
 pub data VoterView is Json {
   id: Text,
   on_roll: Voter?,
   newest_packet: Int,
   submissions: List<SubmissionView>,
+  challenges: List<ChallengeView>,
 }
 
 fn file_view(rules: Rules, voter_id: Str, file: VoterFile) -> VoterView {
@@ -69,6 +83,7 @@ fn file_view(rules: Rules, voter_id: Str, file: VoterFile) -> VoterView {
       file.submissions.size,
       at => submission_at(rules, voter_id, file, at),
     ),
+    challenges: List.filled_by(file.challenges.size, at => challenge_at(file, at)),
   }
 }
 

@@ -52,3 +52,10 @@ pub fn VoterFile.has_challenge(self, submission: Submission, verdict: Verdict) -
 pub fn VoterFile.position_of(self, serial: Str) -> Size {
   error.found(@submissions.find_where(submission => submission.serial == serial))
 }
+
+// A voter's challenges are numbered from 1.
+pub fn VoterFile.position_of_challenge(self, number: Int) -> Size {
+  if not (1 <= number <= @challenges.size) { fail error.not_found() }
+
+  number - 1
+}

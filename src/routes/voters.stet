@@ -4,16 +4,18 @@ import json { Json }
 import server/http { Request, Response, SignedIn }
 import server/verbs { Verbs }
 import /src/access { Board, Clerk }
-import /src/actions { Action, Entry, Replacement }
+import /src/actions { Action, ChallengeDecision, ChallengeRuling, Entry, NewChallenge, Replacement }
 import /src/election { Code, Name }
 import /src/state { database }
 import /src/views { VoterView }
-import /src/voter_file { Voter }
+import /src/voter_file { Reason, Voter }
 
 pub fn add_routes(edit router: http.Router<Text>) {
   router.read("GET /elections/:election_id/voters/:voter_id", show)
   router.read("GET /elections/:election_id/voters/:voter_id/history", show_history)
   router.write("POST /elections/:election_id/voters/:voter_id/replacements", issue_replacement)
+  router.write("POST /elections/:election_id/voters/:voter_id/challenges", add_challenge)
+  router.write("POST /elections/:election_id/voters/:voter_id/challenges/:number/rulings", rule)
   router.with(http.Options { max_body: 2 << 20 }, group => {
     group.write("POST /elections/:election_id/voters", enroll)
   })
@@ -72,4 +74,28 @@ fn issue_replacement(
   replacement: Replacement,
 ) -> Response {
   act(clerk.caller, request, election_id, voter_id, :replacement(replacement))
+}
+
+fn add_challenge(
+  clerk: Clerk,
+  request: Request,
+  election_id: Code,
+  voter_id: Code,
+  new: NewChallenge,
+) -> Response {
+  act(clerk.caller, request, election_id, voter_id, :challenge(new))
+}
+
+data NewRuling is Json { decision: ChallengeDecision, reason: Reason }
+
+fn rule(
+  board: Board,
+  request: Request,
+  election_id: Code,
+  voter_id: Code,
+  number: Int,
+  new: NewRuling,
+) -> Response {
+  ruling = ChallengeRuling { number, decision: new.decision, reason: new.reason }
+  act(board.caller, request, election_id, voter_id, :challenge_ruling(ruling))
 }
