@@ -1,6 +1,7 @@
 // These tests run the real server on a simulated network, disk and clock.
 import json
 import server/scenarios { Reply, TestClient, anonymous, as_user, day, kill, start, wait }
+import ./accounting { Accounting, Totals }
 import ./election { Setup }
 import ./samples { usual_setup }
 
@@ -306,5 +307,34 @@ test "a challenge holds a ballot until the board rules on it" {
     expect office.mail(envelope("b1", "bo")).text_at("status") == "pending"
     expect office.rule_on_challenge("bo", 1, "uphold").text_at("challenges.0.verdict") == "upheld"
     expect office.vote_in_person("b2", "bo").text_at("rejected_for") == "challenge_upheld"
+  })
+}
+
+test "every envelope is accounted for, and those that need a ruling are listed" {
+  with_server(() => {
+    office = open_office()
+    office.enroll(["ann", "bo", "cy", "di"])
+    _ = office.mail(envelope("a1", "ann"))
+    _ = office.vote_in_person("a2", "ann")
+    _ = office.mail(envelope("b1", "bo"))
+    _ = office.replace("bo")
+    _ = office.mail(envelope("b2", "bo", packet: 2, more: unsigned))
+    _ = office.mail(envelope("d1", "di", more: unsigned))
+    _ = office.mail(envelope("z1", "zed"))
+
+    expected = Accounting {
+      eligible_voters: 4,
+      pending_voters: 2,
+      envelopes: Totals { logged: 5, rejected: 1, replaced: 1, pending: 3 },
+      in_person_votes: Totals { logged: 1, accepted: 1 },
+    }
+
+    expect office.clerk.get("/elections/e").json_at("accounting") == json.encode(expected)
+    expect office.clerk.get("/elections/e/voters").int_at("voters.size") == 5
+
+    first = office.clerk.get("/elections/e/voters?status=pending&limit=1")
+    expect first.json_at("voters.0.submissions.0.needs") == `[{"type":"waiting","serial":"b2"}]`
+    rest = office.clerk.get("/elections/e/voters?status=pending&from={first.text_at("next")}")
+    expect rest.int_at("voters.size") == 1 and rest.text_at("voters.0.id") == "di"
   })
 }

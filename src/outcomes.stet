@@ -88,6 +88,10 @@ pub fn status(rules: Rules, file: VoterFile, at: Size) -> Status {
   }
 }
 
+pub fn has_status(rules: Rules, file: VoterFile, wanted: Status) -> Bool {
+  any at in 0..file.submissions.size { status(rules, file, at) == wanted }
+}
+
 // Something that has to be settled before a pending submission can be accepted.
 pub type Need = missing_detail(MissingDetail) | late | challenge(OpenChallenge) | waiting(Waiting)
 

@@ -3,10 +3,11 @@ import error
 import server/saved_state { Tx }
 import server/store
 import ./access
+import ./accounting { Accounting }
 import ./actions { Action, Entry }
 import ./ballot { Ballot, Choices }
 import ./ballot_box { BallotBox }
-import ./election { Election }
+import ./election { Election, Rules }
 import ./voter_file { VoterFile }
 
 // An election's id and a voter's.
@@ -33,6 +34,13 @@ pub State is store.Tables
 pub const database = saved_state.Database<State>.new()
 
 pub fn State.election(self, id: Str) -> Election { error.found(@elections.get(id)) }
+
+// This reads every file of the election.
+pub fn State.accounting(self, election_id: Str, rules: Rules) -> Accounting {
+  var sum = Accounting {}
+  for row in @files.all().under(election_id) { sum.add(rules, row.value()) }
+  sum
+}
 
 // Returns the id and the file of the voter whose submission this is.
 pub fn State.sender_of(self, election_id: Str, serial: Str) -> (Text, VoterFile)? {

@@ -1,6 +1,8 @@
 // What the routes show of the stored data.
 import error
 import json { Json }
+import server/http
+import ./accounting { Accounting }
 import ./actions { Entry }
 import ./election { Rules, Setup }
 import ./outcomes { Need, Rejection, Status }
@@ -15,10 +17,11 @@ pub fn elections(state: State) -> List<ElectionSummary> {
     .map(((id, election)) => ElectionSummary { id, name: election.setup.name })
 }
 
-pub data ElectionView is Json { setup: Setup }
+pub data ElectionView is Json { setup: Setup, accounting: Accounting }
 
 pub fn election(state: State, election_id: Str) -> ElectionView {
-  ElectionView { setup: state.election(election_id).setup }
+  setup = state.election(election_id).setup
+  ElectionView { setup, accounting: state.accounting(election_id, setup.rules) }
 }
 
 pub data SubmissionView is Json {
@@ -90,6 +93,26 @@ fn file_view(rules: Rules, voter_id: Str, file: VoterFile) -> VoterView {
 pub fn voter(state: State, election_id: Str, voter_id: Str) -> VoterView {
   file = error.found(state.files.get((election_id, voter_id)))
   file_view(state.election(election_id).setup.rules, voter_id, file)
+}
+
+type PageSize = Int where 1 <= it <= 1_000
+
+// With a `status`, it asks for just the voters who have a submission with that status.
+pub data VoterSearch is http.Query { status: Status?, from: Text = "", limit: PageSize = 100 }
+
+pub data VoterPage is Json { voters: List<VoterView>, next: Text? }
+
+pub fn voters(state: State, election_id: Str, search: VoterSearch) -> VoterPage {
+  rules = state.election(election_id).setup.rules
+  page = state.files.all().under(election_id).page(search.from, search.limit, ((_, id), file) => {
+    if search.status is some(status) and not outcomes.has_status(rules, file, status) {
+      return none
+    }
+
+    file_view(rules, id, file)
+  })
+
+  VoterPage { voters: page.items, next: page.next }
 }
 
 pub fn history(state: State, election_id: Str, voter_id: Str) -> List<Entry> {

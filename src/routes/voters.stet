@@ -7,10 +7,11 @@ import /src/access { Board, Clerk }
 import /src/actions { Action, ChallengeDecision, ChallengeRuling, Entry, NewChallenge, Replacement }
 import /src/election { Code, Name }
 import /src/state { database }
-import /src/views { VoterView }
+import /src/views { VoterPage, VoterSearch, VoterView }
 import /src/voter_file { Reason, Voter }
 
 pub fn add_routes(edit router: http.Router<Text>) {
+  router.read("GET /elections/:election_id/voters", list)
   router.read("GET /elections/:election_id/voters/:voter_id", show)
   router.read("GET /elections/:election_id/voters/:voter_id/history", show_history)
   router.write("POST /elections/:election_id/voters/:voter_id/replacements", issue_replacement)
@@ -19,6 +20,10 @@ pub fn add_routes(edit router: http.Router<Text>) {
   router.with(http.Options { max_body: 2 << 20 }, group => {
     group.write("POST /elections/:election_id/voters", enroll)
   })
+}
+
+fn list(_: Clerk, request: Request, election_id: Code, search: VoterSearch) -> VoterPage {
+  database.read(request, state => views.voters(state, election_id, search))
 }
 
 fn show(_: Clerk, request: Request, election_id: Code, voter_id: Code) -> VoterView {

@@ -1,0 +1,54 @@
+// Adds up what has become of an election's submissions.
+import json { Json }
+import ./election { Rules }
+import ./outcomes { Status }
+import ./voter_file { VoterFile }
+
+pub data Totals {
+  logged: Int = 0,
+  accepted: Int = 0,
+  rejected: Int = 0,
+  replaced: Int = 0,
+  pending: Int = 0,
+}
+
+spec fn Totals.adds_up(self) -> Bool { @logged == @accepted + @rejected + @replaced + @pending }
+
+fn Totals.add(edit self, status: Status) {
+  @logged += 1
+  match status {
+    :accepted => @accepted += 1
+    :rejected => @rejected += 1
+    :replaced => @replaced += 1
+    :pending => @pending += 1
+  }
+}
+
+pub data Accounting {
+  eligible_voters: Int = 0,
+  pending_voters: Int = 0,  // each of whom may yet have one ballot accepted
+  envelopes: Totals = Totals {},
+  in_person_votes: Totals = Totals {},
+}
+
+pub Accounting is Json
+
+pub fn Accounting.add(edit self, rules: Rules, file: VoterFile) {
+  // Each submission is added once, under exactly one status.
+  claim @envelopes.logged + @in_person_votes.logged
+    == old (@envelopes.logged + @in_person_votes.logged) + file.submissions.size
+  claim if old (@envelopes.adds_up() and @in_person_votes.adds_up()) {
+    @envelopes.adds_up() and @in_person_votes.adds_up()
+  }
+
+  var is_pending = false
+  for at, submission in file.submissions {
+    status = outcomes.status(rules, file, at)
+    edit totals = if submission.channel is :in_person { @in_person_votes } else { @envelopes }
+    totals.add(status)
+    if status is :pending { is_pending = true }
+  }
+
+  if is_pending { @pending_voters += 1 }
+  if file.voter?.is_eligible == true { @eligible_voters += 1 }
+}
