@@ -17,7 +17,7 @@ pub fn Ballot.new(races: [Race], choices: Choices) -> Ballot {
   for race_id, names in choices {
     at = races.find_where(race => race.id == race_id) else fail not_on_ballot()
     for name in names {
-      candidate = races[at].candidates.find(name) else fail not_on_ballot()
+      candidate = races[at].candidates.find_where(it => it[..] == name) else fail not_on_ballot()
       marks[at] |= u64(1) << candidate
     }
   }
@@ -31,4 +31,40 @@ fn not_on_ballot() -> error.Error {
     "The ballot names a race or a candidate that the election lacks.",
     code: "bad_ballot",
   )
+}
+
+// One race's votes on some ballots. A ballot with more marks than seats counts for nobody.
+pub data Tally { votes: List<Size>, blank: Size, overvoted: Size }
+
+spec fn Ballot.is_vote_for(self, race_at: Size, seats: Int, candidate: Int) -> Bool {
+  race_at < @marks.size
+    and @marks[race_at].count_ones() <= seats
+    and has_mark(@marks[race_at], candidate)
+}
+
+fn has_mark(marks: u64, candidate: Int) -> Bool {
+  0 <= candidate < 64 and ((marks >> candidate) & 1) == 1
+}
+
+pub fn tally(ballots: [Ballot], race_at: Size, race: Race) -> Tally {
+  claim result.votes.size == race.candidates.size
+  claim every candidate, votes in result.votes {
+    votes == ballots.count(ballot => ballot.is_vote_for(race_at, race.seats, candidate))
+  }
+
+  marks = ballots.map(ballot => ballot.marks[race_at])
+  valid = marks.filter(it => it.count_ones() <= race.seats)
+  Tally {
+    votes: List.filled_by(
+      race.candidates.size,
+      candidate => valid.count(it => has_mark(it, candidate)),
+    ),
+    blank: valid.count(it => it == 0),
+    overvoted: marks.size - valid.size,
+  }
+}
+
+// Whether the tally shows what every one of its ballots says.
+pub fn Tally.is_unanimous(self, ballots: Size) -> Bool {
+  @votes.has(ballots) or @blank == ballots or @overvoted == ballots
 }

@@ -185,6 +185,7 @@ test "a clerk's mistake is refused, and leaves nothing behind" {
       (envelope("a1", "bo"), "already_logged"),
       (envelope("b1", "bo", packet: 2), "packet_not_issued"),
       (envelope("b1", "bo", chief: "Cy"), "bad_ballot"),
+      (envelope("b1", "bo", chief: ""), "bad_ballot"),
       (envelope("b1", "bo").replace("chief", "mayor"), "bad_ballot"),
       (envelope("b1", "bo", more: `"missing":["stamp"],`), "unknown_detail"),
       (envelope("b1", "bo", more: `"received_at":"2027-03-02T00:00:00Z",`), "future_time"),
