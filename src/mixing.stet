@@ -1,0 +1,73 @@
+// How ballots are mixed so that no count is small enough to give a voter away. It's generic, so it
+// can't look at a ballot, and what it decides says nothing about anyone's choices.
+
+// Every order is equally likely, and there's no seed from which to work it out again.
+pub fn shuffle<T>(edit items: [T]) {
+  claim is_permutation(items, old items)
+
+  for at in reverse 1..items.size { items.swap(at, Random.below(at + 1)) }
+}
+
+// How many of the ballots at hand to count now. While more may be accepted, a whole group's worth
+// is held back, so that even one late ballot has others to be mixed with.
+pub fn number_to_count(at_hand: Size, smallest: Size, expects_more: Bool) -> Size {
+  claim result == 0 or smallest <= result <= at_hand
+  claim if expects_more and result > 0 { at_hand - result >= smallest }
+
+  // Nothing waits for ever.
+  claim if not expects_more and at_hand >= smallest { result == at_hand }
+
+  free = if expects_more { at_hand - smallest } else { at_hand }
+  if free >= smallest { free } else { 0 }
+}
+
+// The ballots of one reporting group, or of several that have been combined.
+pub data Pile<T> { groups: List<Text> = [], ballots: List<T> = [] }
+
+fn Pile.absorb(edit self, take other: Pile<T>) {
+  Pile { groups, ballots } = take other
+  @groups.append(groups)
+  @ballots.append(ballots)
+}
+
+spec fn size_of<T: Copy>(piles: [Pile<T>]) -> Int { piles.sum(pile => pile.ballots.size) }
+
+spec fn copies<T: Copy + Equal>(piles: [Pile<T>], ballot: T) -> Int {
+  piles.sum(pile => pile.ballots.count(it => it == ballot))
+}
+
+// A pile that's large enough stands alone. Smaller ones are put together, in order, until they're
+// large enough too, and any that are left over join the smallest pile. Empty ones are dropped.
+pub fn combine<T: Copy + Equal>(piles: [Pile<T>], smallest: Size) -> List<Pile<T>> {
+  claim if size_of(piles) >= smallest {
+    every pile in result { pile.ballots.size >= smallest }
+  }
+
+  claim every ballot: T { copies(result, ballot) == copies(piles, ballot) }
+
+  var done = List<Pile<T>>(), small = Pile<T> {}
+  for seen, pile in piles {
+    invariant size_of(done) + small.ballots.size == size_of(piles[..seen])
+    invariant every ballot: T {
+      copies(done, ballot) + small.ballots.count(it => it == ballot)
+        == copies(piles[..seen], ballot)
+    }
+
+    invariant every it in done { it.ballots.size >= smallest }
+
+    if pile.ballots.is_empty() { continue }
+
+    if pile.ballots.size >= smallest {
+      done.push(pile)
+    } else {
+      small.absorb(pile)
+      if small.ballots.size >= smallest { done.push(replace(edit small, Pile<T> {})) }
+    }
+  }
+
+  if small.ballots.is_empty() { return done }
+
+  at = done.find_min_by(pile => pile.ballots.size) else return [small]
+  done[at].absorb(small)
+  done
+}
