@@ -52,3 +52,10 @@ pub fn Accounting.add(edit self, rules: Rules, file: VoterFile) {
   if is_pending { @pending_voters += 1 }
   if file.voter?.is_eligible == true { @eligible_voters += 1 }
 }
+
+pub fn Accounting.accepted(self) -> Int { @envelopes.accepted + @in_person_votes.accepted }
+
+// How far the count has got. `uncounted` ballots are accepted, but are held back or came since the
+// last count.
+pub data Progress { counted: Size, uncounted: Size, pending_voters: Size }
+pub Progress is Json

@@ -40,6 +40,10 @@ pub data Entry { at: Moment, by: Text, action: Action }
 pub Entry is Json
 
 pub fn apply(edit file: VoterFile, election: Election, action: Action, now: Moment) {
+  if election.is_closed() and not is_allowed_after_closing(election.setup.rules, file, action) {
+    fail error.conflict("The election is closed, and that's settled.", code: "closed")
+  }
+
   match action {
     :enroll(voter) => enroll(edit file, election, voter)
     :envelope(Envelope { serial, packet, received_at, missing }) => {
@@ -62,6 +66,24 @@ pub fn apply(edit file: VoterFile, election: Election, action: Action, now: Mome
   }
 }
 
+// Accepted ballots have lost their names, and can't be taken back. So all that's left is to settle
+// what's pending, and to log what comes too late.
+fn is_allowed_after_closing(rules: Rules, file: VoterFile, action: Action) -> Bool {
+  match action {
+    :envelope(_) | :in_person_vote(_) => true
+    :enroll(_) | :replacement(_) | :missing_detail(_) | :challenge(_) => false
+    :correction(Correction { serial, .. }) | :ruling(Ruling { serial, .. }) => {
+      outcomes.awaits_ruling(rules, file, file.position_of(serial))
+    }
+    :challenge_ruling(ruling) => {
+      challenge = file.challenges[file.position_of_challenge(ruling.number)]
+      challenge.verdict is :open and any at, submission in file.submissions {
+        challenge.covers(submission) and outcomes.awaits_ruling(rules, file, at)
+      }
+    }
+  }
+}
+
 fn enroll(edit file: VoterFile, election: Election, voter: Voter) {
   if not election.setup.groups.has(voter.group) {
     fail error.bad_request("The election has no such reporting group.", code: "unknown_group")
@@ -80,7 +102,7 @@ fn submit(edit file: VoterFile, election: Election, submission: Submission, now:
   }
 
   check_has_room(file.submissions.size)
-  file.submissions.push(submission)
+  file.submissions.push(Submission { ..submission, is_after_closing: election.is_closed() })
 }
 
 // The clerk names the packet, so that a request that's sent twice can't void the one it issued.

@@ -64,4 +64,9 @@ type Groups = List<Name>
 pub data Setup { name: Name, rules: Rules, groups: Groups, races: Races }
 pub Setup is Json
 
-pub data Election { setup: Setup }
+pub data Election {
+  setup: Setup,
+  counts: Int = 0,  // how many have been made, of which the first was at closing
+}
+
+pub fn Election.is_closed(self) -> Bool { @counts > 0 }

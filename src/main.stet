@@ -11,6 +11,7 @@ import server/members
 import server/saved_state
 import ./access
 import ./routes/accounts
+import ./routes/counts
 import ./routes/elections
 import ./routes/submissions
 import ./routes/voters
@@ -21,6 +22,7 @@ fn add_routes(edit router: http.Router<Text>) {
   elections.add_routes(edit router)
   voters.add_routes(edit router)
   submissions.add_routes(edit router)
+  counts.add_routes(edit router)
   router.health("/healthz", () => true)
 }
 

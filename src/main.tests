@@ -1,7 +1,7 @@
 // These tests run the real server on a simulated network, disk and clock.
 import json
 import server/scenarios { Reply, TestClient, anonymous, as_user, day, kill, start, wait }
-import ./accounting { Accounting, Totals }
+import ./accounting { Accounting, Progress, Totals }
 import ./election { Setup }
 import ./samples { usual_setup }
 
@@ -337,5 +337,72 @@ test "every envelope is accounted for, and those that need a ruling are listed" 
     expect first.json_at("voters.0.submissions.0.needs") == `[{"type":"waiting","serial":"b2"}]`
     rest = office.clerk.get("/elections/e/voters?status=pending&from={first.text_at("next")}")
     expect rest.int_at("voters.size") == 1 and rest.text_at("voters.0.id") == "di"
+  })
+}
+
+// Enrolls a voter for each choice, and mails their ballot. Ids and serials are like "North-0".
+fn Office.cast(self, group: Str, choices: [Text]) {
+  ids = List.filled_by(choices.size, at => "{group.replace(" ", "")}-{at}")
+  @enroll(ids, group)
+  for at, id in ids {
+    expect @mail(envelope(id, id, choices[at])).text_at("status") == "accepted"
+  }
+}
+
+fn Office.close(self) -> Reply {
+  wait(day * 3)
+  @board.post("/elections/e/close", "")
+}
+
+fn Office.count_again(self) -> Reply { @board.post("/elections/e/counts", "") }
+
+fn progress(counted: Size, uncounted: Size, pending_voters: Size) -> Text {
+  json.encode(Progress { counted, uncounted, pending_voters })
+}
+
+test "closing waits for both deadlines, counts the accepted ballots and settles them" {
+  with_server(() => {
+    office = open_office()
+    office.cast("North", ["Ada", "Ben", "Ada"])
+    office.enroll(["ann"])
+    wait(day * 2)
+    expect is_refused(office.board.post("/elections/e/close", ""), "still_voting")
+    expect is_refused(office.count_again(), "not_closed")
+    expect office.close().body == progress(3, 0, 0)
+
+    for reply in [
+      office.close(),
+      office.rule("North-0", "reject"),
+      office.challenge("North-0"),
+      office.replace("North-0"),
+      office.clerk.post("/elections/e/submissions/North-0/missing-details", `{"detail":"witness"}`),
+      office.board.post("/elections/e/voters", roll(["bo"], "North")),
+    ] {
+      expect is_refused(reply, "closed")
+    }
+
+    backdated = envelope("a1", "ann", more: `"received_at":"2027-03-01T12:00:00Z",`)
+    expect office.mail(backdated).text_at("rejected_for") == "after_closing"
+    expect office.vote_in_person("again", "North-0").text_at("rejected_for") == "after_closing"
+    expect office.count_again().body == progress(3, 0, 0)
+  })
+}
+
+test "a ballot that's accepted after closing is never counted alone" {
+  with_server(() => {
+    office = open_office()
+    office.cast("North", ["Ada", "Ben", "Ada", "Ben", "Ada", "Ben", "Ada"])
+    office.enroll(["ann", "bo"])
+    _ = office.mail(envelope("a1", "ann", more: unsigned))
+    _ = office.mail(envelope("b1", "bo"))
+    _ = office.challenge("bo")
+    expect office.close().body == progress(4, 3, 2)
+
+    expect office.correct("a1").text_at("status") == "accepted"
+    expect office.count_again().body == progress(4, 4, 1)
+
+    expect office.rule_on_challenge("bo", 1, "uphold").status() == 200
+    expect is_refused(office.rule_on_challenge("bo", 1, "dismiss"), "closed")
+    expect office.count_again().body == progress(8, 0, 0)
   })
 }

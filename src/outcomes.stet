@@ -92,6 +92,12 @@ pub fn has_status(rules: Rules, file: VoterFile, wanted: Status) -> Bool {
   any at in 0..file.submissions.size { status(rules, file, at) == wanted }
 }
 
+// Whether it's pending for a fault of its own, and not just waiting for another submission.
+pub fn awaits_ruling(rules: Rules, file: VoterFile, at: Size) -> Bool {
+  status(rules, file, at) is :pending
+    and standing(rules, file, file.submissions[at]) is :in_question
+}
+
 // Something that has to be settled before a pending submission can be accepted.
 pub type Need = missing_detail(MissingDetail) | late | challenge(OpenChallenge) | waiting(Waiting)
 

@@ -3,10 +3,10 @@ import error
 import server/saved_state { Tx }
 import server/store
 import ./access
-import ./accounting { Accounting }
+import ./accounting { Accounting, Progress }
 import ./actions { Action, Entry }
 import ./ballot { Ballot, Choices }
-import ./ballot_box { BallotBox }
+import ./ballot_box { BallotBox, Batch }
 import ./election { Election, Rules }
 import ./voter_file { VoterFile }
 
@@ -27,6 +27,7 @@ pub type State {
   // by voter, and then in order
   pub history: store.Table<(Text, Text, Int), Entry> = store.Table(),
   pub box: BallotBox = BallotBox(),
+  pub batches: store.Table<(Text, Int), Batch> = store.Table(),  // by election, and then in order
 }
 
 pub State is store.Tables
@@ -35,11 +36,29 @@ pub const database = saved_state.Database<State>.new()
 
 pub fn State.election(self, id: Str) -> Election { error.found(@elections.get(id)) }
 
+pub fn State.closed_election(self, id: Str) -> Election {
+  election = @election(id)
+  if not election.is_closed() {
+    fail error.conflict("It hasn't been closed.", code: "not_closed")
+  }
+
+  election
+}
+
+pub fn State.ballots_counted(self, election_id: Str) -> Int {
+  @batches.all().under(election_id).values().sum(batch => batch.ballots)
+}
+
 // This reads every file of the election.
 pub fn State.accounting(self, election_id: Str, rules: Rules) -> Accounting {
   var sum = Accounting {}
   for row in @files.all().under(election_id) { sum.add(rules, row.value()) }
   sum
+}
+
+pub fn State.progress(self, election_id: Str, rules: Rules) -> Progress {
+  (sum, counted) = (@accounting(election_id, rules), @ballots_counted(election_id))
+  Progress { counted, uncounted: sum.accepted() - counted, pending_voters: sum.pending_voters }
 }
 
 // Returns the id and the file of the voter whose submission this is.
@@ -83,7 +102,10 @@ pub fn State.submit(
   }
 
   @record(tx, election_id, election, voter_id, action)
-  @box.seal(election_id, serial, Ballot(election.setup.races, choices))
+  sealed = Ballot(election.setup.races, choices)
+
+  // After closing it can never count, so there's no reason to keep it beside a name.
+  if not election.is_closed() { @box.seal(election_id, serial, sealed) }
 }
 
 // Whether every submission is still on file, as it was logged.
@@ -101,7 +123,7 @@ pub State is saved_state.Stored {
   // This runs after every change, whichever route made it. If a rule is broken, nothing is saved.
   fn rules(before: State, after: State, edit tx: Tx) {
     // A new table won't compile until it's listed here.
-    State { elections, files, history, box: _ } = after
+    State { elections, files, history, box: _, batches: _ } = after
 
     by_board = elections.all_changes(before.elections, (_, _, _) => access.is_board(tx.role))
     tx.guard_rule("only the board changes an election", by_board)

@@ -2,7 +2,7 @@
 import error
 import json { Json }
 import server/http
-import ./accounting { Accounting }
+import ./accounting { Accounting, Progress }
 import ./actions { Entry }
 import ./election { Rules, Setup }
 import ./outcomes { Need, Rejection, Status }
@@ -17,11 +17,16 @@ pub fn elections(state: State) -> List<ElectionSummary> {
     .map(((id, election)) => ElectionSummary { id, name: election.setup.name })
 }
 
-pub data ElectionView is Json { setup: Setup, accounting: Accounting }
+pub data ElectionView is Json { setup: Setup, is_closed: Bool, accounting: Accounting }
 
 pub fn election(state: State, election_id: Str) -> ElectionView {
-  setup = state.election(election_id).setup
-  ElectionView { setup, accounting: state.accounting(election_id, setup.rules) }
+  found = state.election(election_id)
+  accounting = state.accounting(election_id, found.setup.rules)
+  ElectionView { setup: found.setup, is_closed: found.is_closed(), accounting }
+}
+
+pub fn progress(state: State, election_id: Str) -> Progress {
+  state.progress(election_id, state.closed_election(election_id).setup.rules)
 }
 
 pub data SubmissionView is Json {

@@ -1,0 +1,46 @@
+// Closing an election, and counting what's accepted afterward.
+import error
+import ./ballot_box { Accepted }
+import ./election { Election }
+import ./outcomes
+import ./state { State }
+
+pub fn close(edit state: State, election_id: Str, now: Moment) {
+  election = state.election(election_id)
+  if election.is_closed() { fail error.conflict("It's already closed.", code: "closed") }
+
+  rules = election.setup.rules
+  if now <= rules.envelopes_due or now <= rules.polls_close {
+    fail error.conflict("There's still time to vote.", code: "still_voting")
+  }
+
+  count(edit state, election_id, election)
+}
+
+pub fn count_again(edit state: State, election_id: Str) {
+  count(edit state, election_id, state.closed_election(election_id))
+}
+
+// Afterward, only pending submissions still have a ballot under their serial.
+fn count(edit state: State, election_id: Str, election: Election) {
+  var accepted = List<Accepted>(), expects_more = false
+  for row in state.files.all().under(election_id) {
+    file = row.value()
+    group = if election.is_closed() { none } else { file.voter?.group }
+    for at, submission in file.submissions {
+      if not state.box.is_sealed(election_id, submission.serial) { continue }
+
+      match outcomes.status(election.setup.rules, file, at) {
+        :accepted => accepted.push(Accepted { serial: submission.serial, group })
+        :rejected | :replaced => state.box.destroy_unopened(election_id, submission.serial)
+        :pending => expects_more = true
+      }
+    }
+  }
+
+  for batch in take state.box.count(election_id, election.setup, accepted, expects_more) {
+    state.batches.insert((election_id, state.batches.count_under(election_id)), batch)
+  }
+
+  state.elections.put(election_id, Election { ..election, counts: election.counts + 1 })
+}
