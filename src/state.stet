@@ -1,13 +1,13 @@
-// The stored data, and the rules that every change to it follows.
+// The stored data. state_rules.stet has the rules that every change to it follows.
 import error
 import server/saved_state { Tx }
 import server/store
-import ./access
 import ./accounting { Accounting, Progress }
 import ./actions { Action, Entry }
 import ./ballot { Ballot, Choices }
 import ./ballot_box { BallotBox, Batch }
 import ./election { Election, Rules }
+import ./state_rules
 import ./voter_file { VoterFile }
 
 // An election's id and a voter's.
@@ -108,49 +108,8 @@ pub fn State.submit(
   if not election.is_closed() { @box.seal(election_id, serial, sealed) }
 }
 
-// Whether every submission is still on file, as it was logged.
-fn keeps_submissions(earlier: VoterFile, later: VoterFile) -> Bool {
-  earlier.submissions.size <= later.submissions.size and every at, was in earlier.submissions {
-    later.submissions[at].serial == was.serial
-      and later.submissions[at].channel == was.channel
-      and later.submissions[at].received_at == was.received_at
-  }
-}
-
 pub State is saved_state.Stored {
   keeps_members = true
 
-  // This runs after every change, whichever route made it. If a rule is broken, nothing is saved.
-  fn rules(before: State, after: State, edit tx: Tx) {
-    // A new table won't compile until it's listed here.
-    State { elections, files, history, box: _, batches: _ } = after
-
-    by_board = elections.all_changes(before.elections, (_, _, _) => access.is_board(tx.role))
-    tx.guard_rule("only the board changes an election", by_board)
-
-    setup_is_fixed = elections.all_changes(before.elections, (_, earlier, later) => {
-      earlier is none or earlier?.setup == later?.setup
-    })
-
-    tx.guard_rule("an election's races and rules never change", setup_is_fixed)
-
-    roll_by_board = files.all_changes(before.files, (_, earlier, later) => {
-      earlier?.voter == later?.voter or access.is_board(tx.role)
-    })
-
-    tx.guard_rule("only the board changes the roll", roll_by_board)
-
-    none_is_lost = files.all_changes(before.files, (_, earlier, later) => {
-      keeps_submissions(earlier else VoterFile {}, later else VoterFile {})
-    })
-
-    tx.guard_rule("a submission stays on file", none_is_lost)
-
-    is_recorded = files.all_changes(before.files, (key, _, _) => {
-      history.count_under(key) > before.history.count_under(key)
-    })
-
-    tx.guard_rule("each change to a voter's file is in its history", is_recorded)
-    tx.guard_rule("history is never rewritten", history.all_old_rows(before.history, _ => false))
-  }
+  fn rules(before: State, after: State, edit tx: Tx) { state_rules.guard(before, after, edit tx) }
 }

@@ -1,5 +1,9 @@
-// These tests break each rule in `State.rules` on purpose. The routes never do, so nothing else
+// These tests break each rule on purpose. The routes never do, so nothing else
 // would notice if a rule were weakened.
+import server/saved_state
+import ./actions { Entry }
+import ./ballot_box { Batch }
+import ./election { Election }
 import ./samples { usual_setup }
 import ./voter_file { Submission, Voter }
 
@@ -77,4 +81,61 @@ test "a submission stays on file" {
       submissions,
     })) == rule
   }
+}
+
+fn set_counts(edit state: State, counts: Int) {
+  _ = state.elections.update("e", election => election.counts = counts)
+}
+
+fn closed_election() -> State {
+  var state = open_election()
+  set_counts(edit state, 1)
+  state
+}
+
+test "an election never reopens" {
+  expect broken_rule(closed_election(), access.board_rank, state => set_counts(edit state, 0))
+    == "an election never reopens"
+}
+
+test "what's settled at closing stays settled" {
+  rule = "what's settled at closing stays settled"
+  accepted = VoterFile { voter: ann(), submissions: [envelope("1")] }
+  pending = VoterFile {
+    ..accepted,
+    submissions: [Submission { ..envelope("1"), missing: ["witness"] }],
+  }
+
+  for (earlier, later, broken) in [
+    (pending, accepted, ""),
+    (accepted, pending, rule),
+    (VoterFile { voter: ann() }, pending, rule),
+  ] {
+    var before = closed_election()
+    save_file(edit before, earlier)
+    expect broken_rule(before, access.board_rank, state => save_file(edit state, later)) == broken
+  }
+}
+
+fn put_batch(edit state: State, ballots: Size) {
+  state.batches.put(("e", 0), Batch { groups: [], ballots, tallies: [] })
+}
+
+test "a batch is large enough, and never changes" {
+  var before = closed_election()
+  expect broken_rule(before, access.board_rank, state => put_batch(edit state, 3)) == ""
+  expect broken_rule(before, access.board_rank, state => put_batch(edit state, 2))
+    == "no batch is smaller than the rules allow"
+
+  put_batch(edit before, 3)
+  expect broken_rule(before, access.board_rank, state => put_batch(edit state, 4))
+    == "a batch never changes"
+}
+
+test "a count takes as many ballots as were accepted" {
+  var before = open_election()
+  expect broken_rule(before, access.board_rank, state => set_counts(edit state, 1)) == ""
+  save_file(edit before, VoterFile { voter: ann(), submissions: [envelope("1")] })
+  expect broken_rule(before, access.board_rank, state => set_counts(edit state, 1))
+    == "a count takes as many ballots as were accepted"
 }

@@ -1,0 +1,115 @@
+// These run after every change, whichever route made it. If one is broken, nothing is saved.
+import server/saved_state { Tx }
+import ./access
+import ./election { Rules }
+import ./outcomes
+import ./state { State }
+import ./voter_file { VoterFile }
+
+pub fn guard(before: State, after: State, edit tx: Tx) {
+  // A new table won't compile until it's listed here.
+  State { elections: _, files: _, history: _, box: _, batches: _ } = after
+
+  guard_elections(before, after, edit tx)
+  guard_files(before, after, edit tx)
+  guard_counts(before, after, edit tx)
+}
+
+fn guard_elections(before: State, after: State, edit tx: Tx) {
+  by_board = after.elections.all_changes(before.elections, (_, _, _) => access.is_board(tx.role))
+  tx.guard_rule("only the board changes an election", by_board)
+
+  setup_is_fixed = after.elections.all_changes(before.elections, (_, earlier, later) => {
+    earlier is none or earlier?.setup == later?.setup
+  })
+
+  tx.guard_rule("an election's races and rules never change", setup_is_fixed)
+
+  stays_closed = after.elections.all_changes(before.elections, (_, earlier, later) => {
+    (earlier?.counts else 0) <= (later?.counts else 0)
+  })
+
+  tx.guard_rule("an election never reopens", stays_closed)
+}
+
+fn guard_files(before: State, after: State, edit tx: Tx) {
+  roll_by_board = after.files.all_changes(before.files, (_, earlier, later) => {
+    earlier?.voter == later?.voter or access.is_board(tx.role)
+  })
+
+  tx.guard_rule("only the board changes the roll", roll_by_board)
+
+  none_is_lost = after.files.all_changes(before.files, (_, earlier, later) => {
+    keeps_submissions(earlier else VoterFile {}, later else VoterFile {})
+  })
+
+  tx.guard_rule("a submission stays on file", none_is_lost)
+
+  stays_settled = after.files.all_changes(before.files, ((election_id, _), earlier, later) => {
+    rules = closed_rules(before, election_id) else return true
+    keeps_settled(rules, earlier else VoterFile {}, later else VoterFile {})
+  })
+
+  tx.guard_rule("what's settled at closing stays settled", stays_settled)
+
+  is_recorded = after.files.all_changes(before.files, (key, _, _) => {
+    after.history.count_under(key) > before.history.count_under(key)
+  })
+
+  tx.guard_rule("each change to a voter's file is in its history", is_recorded)
+  tx.guard_rule(
+    "history is never rewritten",
+    after.history.all_old_rows(before.history, _ => false),
+  )
+}
+
+fn keeps_submissions(earlier: VoterFile, later: VoterFile) -> Bool {
+  earlier.submissions.size <= later.submissions.size and every at, was in earlier.submissions {
+    later.submissions[at].serial == was.serial
+      and later.submissions[at].channel == was.channel
+      and later.submissions[at].received_at == was.received_at
+  }
+}
+
+// Returns none while the election is open.
+fn closed_rules(state: State, election_id: Str) -> Rules? {
+  try state.elections.read(election_id, it => if it.is_closed() {
+    some(it.setup.rules)
+  } else {
+    none
+  })
+}
+
+// Only a pending submission may change its status, and a new one has to be rejected.
+fn keeps_settled(rules: Rules, earlier: VoterFile, later: VoterFile) -> Bool {
+  every at in 0..later.submissions.size {
+    was = if at < earlier.submissions.size {
+      outcomes.status(rules, earlier, at)
+    } else {
+      :rejected
+    }
+
+    was is :pending or was == outcomes.status(rules, later, at)
+  }
+}
+
+fn guard_counts(before: State, after: State, edit tx: Tx) {
+  tx.guard_rule("a batch never changes", after.batches.all_old_rows(before.batches, _ => false))
+
+  large_enough = after.batches.all_changes(before.batches, ((election_id, _), _, batch) => {
+    rules = closed_rules(after, election_id) else return false
+    batch is none or (batch is some(added) and added.ballots >= rules.smallest_group)
+  })
+
+  tx.guard_rule("no batch is smaller than the rules allow", large_enough)
+
+  adds_up = after.elections.all_changes(before.elections, (id, earlier, later) => {
+    election = later else return true
+    if election.counts == (earlier?.counts else 0) { return true }
+
+    after.ballots_counted(id) + after.box.held_back(id)
+      == after.accounting(id, election.setup.rules).accepted()
+  })
+
+  tx.guard_rule("a count takes as many ballots as were accepted", adds_up)
+}
