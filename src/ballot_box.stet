@@ -2,7 +2,7 @@
 // all that it gives out is tallies.
 import server/store
 import ./ballot { Ballot, Tally }
-import ./election { Setup }
+import ./election { Race, Setup }
 import ./mixing { Pile }
 
 // Ballots that have lost their names and have been shuffled.
@@ -38,6 +38,15 @@ pub fn BallotBox.held_back(self, election_id: Str) -> Size {
 // The votes on some ballots that are reported together, with a tally for each race. Only the count
 // at closing goes by group, so the batch of a later one has no `groups`.
 pub data Batch { groups: List<Text>, ballots: Size, tallies: List<Tally> }
+
+pub fn total(batches: [Batch], race_at: Size, race: Race) -> Tally {
+  tallies = batches.map(batch => batch.tallies[race_at])
+  Tally {
+    votes: List.filled_by(race.candidates.size, at => tallies.sum(tally => tally.votes[at])),
+    blank: tallies.sum(tally => tally.blank),
+    overvoted: tallies.sum(tally => tally.overvoted),
+  }
+}
 
 // A submission whose ballot is to be opened.
 pub data Accepted { serial: Text, group: Text? }

@@ -1,5 +1,6 @@
 // What the board decides before any envelope comes in: the races, the reporting groups and the
 // rules.
+import error
 import json { Json }
 import unicode
 
@@ -63,6 +64,10 @@ type Groups = List<Name>
 
 pub data Setup { name: Name, rules: Rules, groups: Groups, races: Races }
 pub Setup is Json
+
+pub fn Setup.position_of(self, race_id: Str) -> Size {
+  error.found(@races.find_where(race => race.id[..] == race_id))
+}
 
 pub data Election {
   setup: Setup,

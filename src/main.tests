@@ -406,3 +406,50 @@ test "a ballot that's accepted after closing is never counted alone" {
     expect office.count_again().body == progress(8, 0, 0)
   })
 }
+
+fn Office.chief(self) -> Reply { @clerk.get("/elections/e/results/chief") }
+
+test "results come only after closing, with small groups combined" {
+  with_server(() => {
+    office = open_office()
+    office.cast("North", ["Ada", "Ben", "Ada", "Ada"])
+    office.cast("South", ["Ben", "Ben", "Ada"])
+    office.cast("At large", ["Ben"])
+    _ = office.vote_in_person("instead", "North-0", chief: "Ben")
+    _ = office.mail(envelope("z1", "zed"))
+    expect is_refused(office.chief(), "not_closed")
+    expect is_refused(office.clerk.get("/elections/e/results"), "not_closed")
+
+    _ = office.close()
+    results = office.clerk.get("/elections/e/results")
+    expect results.json_at("races.0.total") == `{"votes":{"Ada":3,"Ben":5},"blank":0,"overvoted":0}`
+    expect results.int_at("races.1.total.blank") == 8
+
+    chief = office.chief()
+    expect chief.int_at("by_group.size") == 2
+    expect chief.json_at("by_group.0.tally.votes") == `{"Ada":2,"Ben":2}`
+    expect chief.json_at("by_group.1.groups") == `["South","At large"]`
+    expect chief.json_at("by_group.1.tally.votes") == `{"Ada":1,"Ben":3}`
+    expect office.clerk.get("/elections/e/results/mayor").status() == 404
+  })
+}
+
+test "a race isn't shown by group if one group voted all alike" {
+  with_server(() => {
+    office = open_office()
+    office.cast("North", ["Ada", "Ben", "Ada"])
+    office.cast("South", ["Ben", "Ben", "Ben"])
+    _ = office.close()
+    expect office.chief().json_at("by_group") == "null"
+    expect office.chief().json_at("race.total.votes") == `{"Ada":2,"Ben":4}`
+  })
+}
+
+test "an election with too few ballots for secrecy shows no votes" {
+  with_server(() => {
+    office = open_office()
+    office.cast("North", ["Ada", "Ada"])
+    expect office.close().body == progress(0, 2, 0)
+    expect office.chief().json_at("race.total.votes") == `{"Ada":0,"Ben":0}`
+  })
+}

@@ -45,8 +45,12 @@ pub fn State.closed_election(self, id: Str) -> Election {
   election
 }
 
+pub fn State.batches_of(self, election_id: Str) -> List<Batch> {
+  @batches.all().under(election_id).values()
+}
+
 pub fn State.ballots_counted(self, election_id: Str) -> Int {
-  @batches.all().under(election_id).values().sum(batch => batch.ballots)
+  @batches_of(election_id).sum(batch => batch.ballots)
 }
 
 // This reads every file of the election.

@@ -1,16 +1,19 @@
-// The routes that close an election and count it.
+// The routes that close an election, count it and show its results.
 import logging
 import server/http { Request, Response }
 import server/verbs { Verbs }
-import /src/access { Board }
+import /src/access { Board, Clerk }
 import /src/counting
 import /src/election { Code }
+import /src/results { RaceResults, Results }
 import /src/state { database }
 import /src/views
 
 pub fn add_routes(edit router: http.Router<Text>) {
   router.write("POST /elections/:election_id/close", close)
   router.write("POST /elections/:election_id/counts", count_again)
+  router.read("GET /elections/:election_id/results", show_results)
+  router.read("GET /elections/:election_id/results/:race_id", show_race)
 }
 
 fn close(board: Board, request: Request, election_id: Code) -> Response {
@@ -39,4 +42,12 @@ fn erase_opened_ballots() {
   database.erase_removed_data() catch failure {
     logging.warn("opened ballots aren't erased yet", [("why", "{failure}")])
   }
+}
+
+fn show_results(_: Clerk, request: Request, election_id: Code) -> Results {
+  database.read(request, state => results.all_races(state, election_id))
+}
+
+fn show_race(_: Clerk, request: Request, election_id: Code, race_id: Code) -> RaceResults {
+  database.read(request, state => results.one_race(state, election_id, race_id))
 }
