@@ -1,0 +1,35 @@
+// Who has won a race, whatever its outstanding ballots say. Each of those could give any candidate
+// one more vote.
+
+// Whether exactly `seats` candidates have reached `line`, and nobody else still can.
+fn divides(votes: [Size], seats: Int, outstanding: Size, line: Size) -> Bool {
+  votes.count(it => it >= line) == seats and votes.all(it => it >= line or it + outstanding < line)
+}
+
+// Returns whether each candidate has won, or none unless every seat is beyond doubt.
+pub fn certain_winners(votes: [Size], seats: Int, outstanding: Size) -> List<Bool>? {
+  claim if result is some(has_won) {
+    has_won.size == votes.size and has_won.count(it => it) == seats
+  }
+
+  line = try votes.first_where(it => divides(votes, seats, outstanding, it))
+  votes.map(it => it >= line)
+}
+
+// However the outstanding ballots turn out, each winner ends up ahead of everyone who didn't win.
+pub proof fn winners_cannot_be_overtaken(
+  votes: [Size],
+  seats: Int,
+  outstanding: Size,
+  final: [Int],
+  winner: Size,
+  loser: Size,
+) {
+  require final.size == votes.size, winner < votes.size, loser < votes.size
+  require every at in 0..votes.size { votes[at] <= final[at] <= votes[at] + outstanding }
+  require certain_winners(votes, seats, outstanding) is some(has_won)
+    and has_won[winner]
+    and not has_won[loser]
+
+  claim final[winner] > final[loser]
+}
