@@ -1,5 +1,6 @@
 // Who may do what. A handler's first parameter is one of these callers, and each role includes the
 // ones below it.
+import server/saved_state { Tx }
 import server/verbs { HasRole }
 
 pub const clerk_rank = 1
@@ -16,3 +17,8 @@ pub type Board = HasRole<Text, board_rank>
 pub type Admin = HasRole<Text, admin_rank>
 
 pub fn is_board(rank: Int) -> Bool { rank >= board_rank }
+
+// The name of the account that's making a change.
+pub fn author_of(tx: Tx) -> Text {
+  tx.members.get(tx.user_id)?.name else panic("only staff make changes")
+}

@@ -59,3 +59,6 @@ pub fn Accounting.accepted(self) -> Int { @envelopes.accepted + @in_person_votes
 // last count.
 pub data Progress { counted: Size, uncounted: Size, pending_voters: Size }
 pub Progress is Json
+
+// The most ballots that can still be added to the totals.
+pub fn Progress.outstanding(self) -> Size { @uncounted + @pending_voters }

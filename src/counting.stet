@@ -1,9 +1,10 @@
-// Closing an election, and counting what's accepted afterward.
+// Closing an election, counting what's accepted afterward, and certifying its races.
 import error
 import ./ballot_box { Accepted }
-import ./election { Election }
+import ./election { Certificate, Election }
 import ./outcomes
 import ./state { State }
+import ./winners
 
 pub fn close(edit state: State, election_id: Str, now: Moment) {
   election = state.election(election_id)
@@ -43,4 +44,37 @@ fn count(edit state: State, election_id: Str, election: Election) {
   }
 
   state.elections.put(election_id, Election { ..election, counts: election.counts + 1 })
+}
+
+pub fn certify(
+  edit state: State,
+  election_id: Str,
+  race_id: Str,
+  now: Moment,
+  by: Str,
+) -> Certificate {
+  var election = state.closed_election(election_id)
+  at = election.setup.position_of(race_id)
+  if election.certificates.has(race_id) {
+    fail error.conflict("It's already certified.", code: "already_certified")
+  }
+
+  race = election.setup.races[at]
+  votes = ballot_box.total(state.batches_of(election_id), at, race).votes
+  outstanding = state.progress(election_id, election.setup.rules).outstanding()
+  names = winners.certain_names(race, votes, outstanding) else {
+    if outstanding == 0 {
+      fail error.conflict("There's a tie for the last seat.", code: "tied")
+    }
+
+    fail error.conflict(
+      "Ballots that are pending or uncounted could change who wins.",
+      code: "could_change",
+    )
+  }
+
+  certificate = Certificate { winners: names, at: now, by }
+  election.certificates[race_id] = certificate
+  state.elections.put(election_id, election)
+  certificate
 }

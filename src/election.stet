@@ -69,9 +69,14 @@ pub fn Setup.position_of(self, race_id: Str) -> Size {
   error.found(@races.find_where(race => race.id[..] == race_id))
 }
 
+// `by` is the name of a staff account.
+pub data Certificate { winners: List<Text>, at: Moment, by: Text }
+pub Certificate is Json
+
 pub data Election {
   setup: Setup,
   counts: Int = 0,  // how many have been made, of which the first was at closing
+  certificates: Map<Text, Certificate> = Map(),  // by race id
 }
 
 pub fn Election.is_closed(self) -> Bool { @counts > 0 }

@@ -453,3 +453,46 @@ test "an election with too few ballots for secrecy shows no votes" {
     expect office.chief().json_at("race.total.votes") == `{"Ada":0,"Ben":0}`
   })
 }
+
+fn Office.certify(self, race_id: Str = "chief") -> Reply {
+  @board.post("/elections/e/results/{race_id}/certificate", "")
+}
+
+test "a race isn't certified until no pending or uncounted ballot could change its winner" {
+  with_server(() => {
+    office = open_office()
+    office.cast("North", ["Ada", "Ben", "Ada", "Ben", "Ada", "Ben", "Ada"])
+    office.enroll(["ann", "bo"])
+    _ = office.mail(envelope("a1", "ann", chief: "Ben", more: unsigned))
+    _ = office.mail(envelope("b1", "bo", chief: "Ben", more: unsigned))
+    expect is_refused(office.certify(), "not_closed")
+
+    _ = office.close()
+    expect is_refused(office.certify(), "could_change")
+    _ = office.correct("a1")
+    _ = office.rule("b1", "accept")
+    expect is_refused(office.certify(), "could_change")
+    expect office.chief().json_at("race.winners") == "null"
+
+    _ = office.count_again()
+    expect office.certify().json_at("winners") == `["Ben"]`
+    expect office.chief().text_at("race.certificate.by") == "bea"
+    expect is_refused(office.certify(), "already_certified")
+    expect is_refused(office.certify("council"), "tied")
+  })
+}
+
+test "a wide lead can be certified while a ballot is pending, which is still counted later" {
+  with_server(() => {
+    office = open_office()
+    office.cast("North", List.filled(11, Text("Ada")) + ["Ben"])
+    office.enroll(["ann"])
+    _ = office.mail(envelope("a1", "ann", chief: "Ben", more: unsigned))
+    expect office.close().body == progress(9, 3, 1)
+    expect office.certify().json_at("winners") == `["Ada"]`
+
+    _ = office.correct("a1")
+    expect office.count_again().body == progress(13, 0, 0)
+    expect office.chief().json_at("race.total.votes") == `{"Ada":11,"Ben":2}`
+  })
+}

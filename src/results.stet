@@ -3,8 +3,9 @@ import json { Json }
 import ./accounting { Progress }
 import ./ballot { Tally }
 import ./ballot_box { Batch }
-import ./election { Race }
+import ./election { Certificate, Election, Race }
 import ./state { State }
+import ./winners
 
 pub data TallyView { votes: Map<Text, Int>, blank: Int, overvoted: Int }
 
@@ -14,22 +15,38 @@ fn tally_view(race: Race, tally: Tally) -> TallyView {
   TallyView { votes, blank: tally.blank, overvoted: tally.overvoted }
 }
 
-pub data RaceSummary { id: Text, title: Text, seats: Int, total: TallyView }
+pub data RaceSummary {
+  id: Text,
+  title: Text,
+  seats: Int,
+  total: TallyView,
+  winners: List<Text>?,  // none until the race can be certified
+  certificate: Certificate?,
+}
 
-fn summary(batches: [Batch], race_at: Size, race: Race) -> RaceSummary {
+pub RaceSummary is Json { writes_null = true }
+
+fn summary(election: Election, batches: [Batch], progress: Progress, race_at: Size) -> RaceSummary {
+  race = election.setup.races[race_at]
   total = ballot_box.total(batches, race_at, race)
-  RaceSummary { id: race.id, title: race.title, seats: race.seats, total: tally_view(race, total) }
+  RaceSummary {
+    id: race.id,
+    title: race.title,
+    seats: race.seats,
+    total: tally_view(race, total),
+    winners: winners.certain_names(race, total.votes, progress.outstanding()),
+    certificate: election.certificates.get(race.id),
+  }
 }
 
 pub data Results is Json { progress: Progress, races: List<RaceSummary> }
 
 pub fn all_races(state: State, election_id: Str) -> Results {
-  setup = state.closed_election(election_id).setup
+  election = state.closed_election(election_id)
   batches = state.batches_of(election_id)
-  Results {
-    progress: state.progress(election_id, setup.rules),
-    races: List.filled_by(setup.races.size, at => summary(batches, at, setup.races[at])),
-  }
+  progress = state.progress(election_id, election.setup.rules)
+  races = List.filled_by(election.setup.races.size, at => summary(election, batches, progress, at))
+  Results { progress, races }
 }
 
 pub data BatchView { groups: List<Text>, ballots: Int, tally: TallyView }
@@ -52,11 +69,13 @@ pub data RaceResults { progress: Progress, race: RaceSummary, by_group: List<Bat
 pub RaceResults is Json { writes_null = true }
 
 pub fn one_race(state: State, election_id: Str, race_id: Str) -> RaceResults {
-  setup = state.closed_election(election_id).setup
-  (at, batches) = (setup.position_of(race_id), state.batches_of(election_id))
+  election = state.closed_election(election_id)
+  at = election.setup.position_of(race_id)
+  batches = state.batches_of(election_id)
+  progress = state.progress(election_id, election.setup.rules)
   RaceResults {
-    progress: state.progress(election_id, setup.rules),
-    race: summary(batches, at, setup.races[at]),
-    by_group: by_group(batches, at, setup.races[at]),
+    progress,
+    race: summary(election, batches, progress, at),
+    by_group: by_group(batches, at, election.setup.races[at]),
   }
 }

@@ -2,6 +2,7 @@
 import error
 import server/saved_state { Tx }
 import server/store
+import ./access
 import ./accounting { Accounting, Progress }
 import ./actions { Action, Entry }
 import ./ballot { Ballot, Choices }
@@ -85,8 +86,7 @@ pub fn State.record(
   actions.apply(edit file, election, action, tx.now)
   @files.put(key, file)
 
-  author = tx.members.get(tx.user_id) else panic("only staff act on a file")
-  entry = Entry { at: tx.now, by: author.name, action }
+  entry = Entry { at: tx.now, by: access.author_of(tx), action }
   @history.insert((election_id, voter_id, @history.count_under(key)), entry)
 }
 

@@ -1,10 +1,11 @@
 // These run after every change, whichever route made it. If one is broken, nothing is saved.
 import server/saved_state { Tx }
 import ./access
-import ./election { Rules }
+import ./election { Certificate, Race, Rules }
 import ./outcomes
 import ./state { State }
 import ./voter_file { VoterFile }
+import ./ballot_box
 
 pub fn guard(before: State, after: State, edit tx: Tx) {
   // A new table won't compile until it's listed here.
@@ -13,6 +14,7 @@ pub fn guard(before: State, after: State, edit tx: Tx) {
   guard_elections(before, after, edit tx)
   guard_files(before, after, edit tx)
   guard_counts(before, after, edit tx)
+  guard_certificates(before, after, edit tx)
 }
 
 fn guard_elections(before: State, after: State, edit tx: Tx) {
@@ -112,4 +114,42 @@ fn guard_counts(before: State, after: State, edit tx: Tx) {
   })
 
   tx.guard_rule("a count takes as many ballots as were accepted", adds_up)
+}
+
+fn guard_certificates(before: State, after: State, edit tx: Tx) {
+  are_final = after.elections.all_changes(before.elections, (_, earlier, later) => {
+    was = earlier else return true
+    was.certificates.all((race_id, certificate) => {
+      later is some(election) and election.certificates.get(race_id) == certificate
+    })
+  })
+
+  tx.guard_rule("a certificate never changes", are_final)
+
+  are_safe = after.elections.all_changes(before.elections, (id, _, later) => {
+    election = later else return true
+    if election.certificates.is_empty() { return true }
+
+    outstanding = after.progress(id, election.setup.rules).outstanding()
+    batches = after.batches_of(id)
+    election.is_closed() and every at, race in election.setup.races {
+      if election.certificates.get(race.id) is some(certificate) {
+        is_beyond_doubt(certificate, race, ballot_box.total(batches, at, race).votes, outstanding)
+      } else {
+        true
+      }
+    }
+  })
+
+  tx.guard_rule("no outstanding ballots could change a certified winner", are_safe)
+}
+
+// This doesn't call winners.stet, so that a slip there can't get past it.
+fn is_beyond_doubt(certificate: Certificate, race: Race, votes: [Size], outstanding: Size) -> Bool {
+  has_won = race.candidates.map(name => certificate.winners.has(name))
+  has_won.count(it => it) == race.seats and every winner in 0..votes.size {
+    every loser in 0..votes.size {
+      not has_won[winner] or has_won[loser] or votes[winner] > votes[loser] + outstanding
+    }
+  }
 }

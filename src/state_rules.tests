@@ -2,6 +2,7 @@
 // would notice if a rule were weakened.
 import server/saved_state
 import ./actions { Entry }
+import ./ballot { Tally }
 import ./ballot_box { Batch }
 import ./election { Election }
 import ./samples { usual_setup }
@@ -138,4 +139,33 @@ test "a count takes as many ballots as were accepted" {
   save_file(edit before, VoterFile { voter: ann(), submissions: [envelope("1")] })
   expect broken_rule(before, access.board_rank, state => set_counts(edit state, 1))
     == "a count takes as many ballots as were accepted"
+}
+
+fn certify_chief(edit state: State, winner: Text) {
+  certificate = Certificate { winners: [winner], at: Moment.epoch(), by: "bea" }
+  _ = state.elections.update("e", election => election.certificates["chief"] = certificate)
+}
+
+test "a certificate names winners who can't be caught, and never changes" {
+  // Ada leads Ben by 2 to 1.
+  var before = closed_election()
+  for id in ["a", "b", "c"] {
+    before.files.put(("e", id), VoterFile { voter: ann(), submissions: [envelope(id)] })
+  }
+
+  tallies: List<Tally> = [Tally { votes: [2, 1], blank: 0, overvoted: 0 }]
+  before.batches.put(("e", 0), Batch { groups: [], ballots: 3, tallies })
+
+  rule = "no outstanding ballots could change a certified winner"
+  expect broken_rule(before, access.board_rank, state => certify_chief(edit state, "Ada")) == ""
+  expect broken_rule(before, access.board_rank, state => certify_chief(edit state, "Ben")) == rule
+
+  var in_doubt = copy before
+  unsigned = Submission { ..envelope("d"), missing: ["signature"] }
+  in_doubt.files.put(("e", "d"), VoterFile { voter: ann(), submissions: [unsigned] })
+  expect broken_rule(in_doubt, access.board_rank, state => certify_chief(edit state, "Ada")) == rule
+
+  certify_chief(edit before, "Ben")
+  expect broken_rule(before, access.board_rank, state => certify_chief(edit state, "Ada"))
+    == "a certificate never changes"
 }

@@ -1,5 +1,6 @@
 // Who has won a race, whatever its outstanding ballots say. Each of those could give any candidate
 // one more vote.
+import ./election { Race }
 
 // Whether exactly `seats` candidates have reached `line`, and nobody else still can.
 fn divides(votes: [Size], seats: Int, outstanding: Size, line: Size) -> Bool {
@@ -14,6 +15,16 @@ pub fn certain_winners(votes: [Size], seats: Int, outstanding: Size) -> List<Boo
 
   line = try votes.first_where(it => divides(votes, seats, outstanding, it))
   votes.map(it => it >= line)
+}
+
+pub fn certain_names(race: Race, votes: [Size], outstanding: Size) -> List<Text>? {
+  has_won = try certain_winners(votes, race.seats, outstanding)
+  var names = List<Text>()
+  for at, name in race.candidates {
+    if has_won[at] { names.push(name) }
+  }
+
+  names
 }
 
 // However the outstanding ballots turn out, each winner ends up ahead of everyone who didn't win.

@@ -1,6 +1,6 @@
-// The routes that close an election, count it and show its results.
+// The routes that close an election, count it, show its results and certify them.
 import logging
-import server/http { Request, Response }
+import server/http { Created, Reply, Request, Response }
 import server/verbs { Verbs }
 import /src/access { Board, Clerk }
 import /src/counting
@@ -14,6 +14,7 @@ pub fn add_routes(edit router: http.Router<Text>) {
   router.write("POST /elections/:election_id/counts", count_again)
   router.read("GET /elections/:election_id/results", show_results)
   router.read("GET /elections/:election_id/results/:race_id", show_race)
+  router.write("POST /elections/:election_id/results/:race_id/certificate", certify)
 }
 
 fn close(board: Board, request: Request, election_id: Code) -> Response {
@@ -50,4 +51,11 @@ fn show_results(_: Clerk, request: Request, election_id: Code) -> Results {
 
 fn show_race(_: Clerk, request: Request, election_id: Code, race_id: Code) -> RaceResults {
   database.read(request, state => results.one_race(state, election_id, race_id))
+}
+
+fn certify(board: Board, request: Request, election_id: Code, race_id: Code) -> Response {
+  database.write(request, board.caller, (state, tx) => {
+    Created(counting.certify(edit state, election_id, race_id, tx.now, access.author_of(tx)))
+      .respond()
+  })
 }
