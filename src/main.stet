@@ -40,7 +40,9 @@ fn main() {
 
   // Check the settings first, since opening the data may upgrade it, and that can't be undone.
   http_config.validate(host)
-  with saved_state.Store = database.open() {
+
+  // Closing the largest election writes all its ballots at once.
+  with saved_state.Store = database.open(saved_state.Options { max_change_bytes: 512 << 20 }) {
     members.add_admin_from_env("ADMIN_NAME", "ADMIN_PASSWORD", database, role: access.admin_rank)
     cores.each(config.core_count(port), _ => {
       http.serve(

@@ -72,6 +72,9 @@ pub fn State.sender_of(self, election_id: Str, serial: Str) -> (Text, VoterFile)
   (voter_id, file)
 }
 
+// An election with this many files can still be counted in one change.
+const max_files = 200_000
+
 // Applies an action to a voter's file, and adds it to their history.
 pub fn State.record(
   edit self,
@@ -82,6 +85,10 @@ pub fn State.record(
   action: Action,
 ) {
   key: VoterKey = (election_id, voter_id)
+  if not @files.has(key) and @files.count_under(election_id) >= max_files {
+    fail error.conflict("An election can have only {max_files} voters.", code: "election_full")
+  }
+
   var file = @files.get(key) else VoterFile {}
   actions.apply(edit file, election, action, tx.now)
   @files.put(key, file)

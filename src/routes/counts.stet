@@ -9,12 +9,18 @@ import /src/results { RaceResults, Results }
 import /src/state { database }
 import /src/views
 
+// A count is one change, so that it either happens or doesn't. In the largest election that takes
+// some seconds, during which other writes wait.
+const whole_election = http.Options { cpu: 60s, time_limit: 5m, memory: 2 << 30 }
+
 pub fn add_routes(edit router: http.Router<Text>) {
-  router.write("POST /elections/:election_id/close", close)
-  router.write("POST /elections/:election_id/counts", count_again)
-  router.read("GET /elections/:election_id/results", show_results)
-  router.read("GET /elections/:election_id/results/:race_id", show_race)
-  router.write("POST /elections/:election_id/results/:race_id/certificate", certify)
+  router.with(whole_election, group => {
+    group.write("POST /elections/:election_id/close", close)
+    group.write("POST /elections/:election_id/counts", count_again)
+    group.read("GET /elections/:election_id/results", show_results)
+    group.read("GET /elections/:election_id/results/:race_id", show_race)
+    group.write("POST /elections/:election_id/results/:race_id/certificate", certify)
+  })
 }
 
 fn close(board: Board, request: Request, election_id: Code) -> Response {

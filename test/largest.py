@@ -1,0 +1,142 @@
+#!/usr/bin/env python3
+# Runs a large election through the built server, over real sockets, and checks its totals.
+# The program's path is in PROGRAM and a free port in PORT. VOTERS sets the size of the roll.
+import collections
+import concurrent.futures
+import http.client
+import json
+import os
+import random
+import subprocess
+import threading
+import time
+
+VOTERS = int(os.environ.get("VOTERS", 3_000))
+SENDERS = 32
+
+# The most races, candidates and groups that an election can have.
+RACES = [f"race-{n}" for n in range(50)]
+CANDIDATES = [f"Candidate {n}" for n in range(64)]
+GROUPS = [f"Group {n}" for n in range(200)]
+SEATS = 2
+
+local = threading.local()
+token = None
+
+
+def start():
+    settings = {"DATA": "data", "ADMIN_NAME": "admin", "ADMIN_PASSWORD": "a long password"}
+    server = subprocess.Popen([os.environ["PROGRAM"]], env={**os.environ, **settings},
+                              stdout=subprocess.PIPE, stderr=open("log", "a"), text=True)
+    assert server.stdout.readline().startswith("ready"), "the server didn't start"
+    local.connection = None
+    return server
+
+
+def call(method, path, body=None, status=200):
+    if not getattr(local, "connection", None):
+        local.connection = http.client.HTTPConnection("127.0.0.1", int(os.environ["PORT"]), timeout=120)
+    headers = {"Content-Type": "application/json"}
+    if token:
+        headers["Authorization"] = f"Bearer {token}"
+    local.connection.request(method, path, None if body is None else json.dumps(body), headers)
+    reply = local.connection.getresponse()
+    text = reply.read()
+    assert reply.status == status, (method, path, reply.status, text)
+    return json.loads(text) if text else None
+
+
+def timed(method, path, body=None, status=200):
+    local.connection = None
+    began = time.monotonic()
+    reply = call(method, path, body, status)
+    print(f"{time.monotonic() - began:6.2f} s  {method} {path}", flush=True)
+    return reply
+
+
+def ballot_of(voter):
+    """The first two candidates win the first race by far. All the other marks are random."""
+    dice = random.Random(voter)
+    ballot = {race: dice.sample(CANDIDATES, SEATS) for race in RACES}
+    if voter % 2 == 0:
+        ballot[RACES[0]] = CANDIDATES[:SEATS]
+    return ballot
+
+
+def mail(voter):
+    call("POST", "/elections/e/envelopes", {
+        "serial": f"S{voter}", "voter_id": f"V{voter}", "packet": 1,
+        "received_at": "2020-01-01T00:00:00Z",
+        "missing": ["signature"] if voter == VOTERS - 1 else [],
+        "ballot": ballot_of(voter),
+    }, 201)
+
+
+def fill_one_file(setup):
+    """Gives one voter the most submissions and challenges that a file can have, all of them pending."""
+    call("PUT", "/elections/f", setup, 201)
+    call("POST", "/elections/f/voters",
+         {"voters": [{"id": "V", "name": "n" * 200, "group": GROUPS[0], "is_eligible": True}]}, 204)
+    for n in range(101):
+        is_over = n == 100
+        call("POST", "/elections/f/envelopes", {
+            "serial": f"{n:040}", "voter_id": "V", "packet": 1, "received_at": "2020-01-01T00:00:00Z",
+            "ballot": {race: CANDIDATES for race in RACES},
+        }, 409 if is_over else 201)
+        call("POST", "/elections/f/voters/V/challenges",
+             {"serial": f"{min(n, 99):040}", "challenger": "c" * 200, "reason": "r" * 2_000}, 409 if is_over else 200)
+    assert timed("POST", "/elections/f/close")["pending_voters"] == 1
+    ruled = timed("POST", "/elections/f/voters/V/challenges/1/rulings", {"decision": "dismiss", "reason": "no proof"})
+    assert [it["status"] for it in ruled["submissions"]] == ["accepted"] + ["replaced"] * 99
+
+
+server = start()
+try:
+    token = call("POST", "/login", {"name": "admin", "password": "a long password"})["token"]
+    setup = timed("PUT", "/elections/e", {
+        "name": "The largest election",
+        "groups": GROUPS,
+        "races": [{"id": race, "title": race, "seats": SEATS, "candidates": CANDIDATES} for race in RACES],
+        "rules": {
+            "envelopes_due": "2020-01-02T00:00:00Z", "polls_close": "2020-01-02T00:00:00Z",
+            "corrections_due": "2020-01-09T00:00:00Z", "required_details": ["signature"],
+            "late": "reject", "replacement": "newest_packet", "in_person": "in_person_counts",
+            "smallest_group": 15,
+        },
+    }, 201)
+    for first in range(0, VOTERS, 1_000):
+        voters = [{"id": f"V{n}", "name": f"Voter {n}", "group": GROUPS[n * 7 % 200], "is_eligible": True}
+                  for n in range(first, min(first + 1_000, VOTERS))]
+        call("POST", "/elections/e/voters", {"voters": voters}, 204)
+    with concurrent.futures.ThreadPoolExecutor(SENDERS) as senders:
+        list(senders.map(mail, range(VOTERS)))
+
+    if VOTERS == 200_000:
+        one_more = {"id": "extra", "name": "Extra", "group": GROUPS[0], "is_eligible": True}
+        assert call("POST", "/elections/e/voters", {"voters": [one_more]}, 409)["error"] == "election_full"
+
+    assert timed("GET", "/elections/e")["accounting"]["envelopes"]["logged"] == VOTERS
+    assert len(timed("GET", "/elections/e/voters?status=pending")["voters"]) == 1
+    assert timed("POST", "/elections/e/close") == {"counted": VOTERS - 16, "uncounted": 15, "pending_voters": 1}
+    assert timed("POST", "/elections/e/results/race-0/certificate", status=201)["winners"] == CANDIDATES[:SEATS]
+
+    # What was held back and what's still sealed are really on the disk.
+    server.kill()
+    server.wait()
+    server = start()
+    timed("POST", f"/elections/e/submissions/S{VOTERS - 1}/rulings", {"decision": "accept", "reason": "known to us"})
+    assert timed("POST", "/elections/e/counts") == {"counted": VOTERS, "uncounted": 0, "pending_voters": 0}
+
+    expected = collections.Counter(
+        (race, name) for voter in range(VOTERS) for race, names in ballot_of(voter).items() for name in names)
+    for race in timed("GET", "/elections/e/results")["races"]:
+        assert race["total"]["votes"] == {name: expected[race["id"], name] for name in CANDIDATES}
+    assert all(batch["ballots"] >= 15 for batch in timed("GET", "/elections/e/results/race-1")["by_group"])
+    assert "Candidate" not in open("log").read(), "a choice is in the log"
+
+    fill_one_file(setup)
+
+    server.terminate()
+    assert server.wait(30) == 0, "the server didn't stop cleanly"
+finally:
+    server.kill()
