@@ -1,5 +1,8 @@
 // These tests run the real server on a simulated network, disk and clock.
 import json
+import tasks
+import server/access_test { Customer }
+import server/request_search
 import server/scenarios { Reply, TestClient, anonymous, as_user, day, kill, start, wait }
 import ./accounting { Accounting, Progress, Totals }
 import ./election { Setup }
@@ -495,4 +498,117 @@ test "a wide lead can be certified while a ballot is pending, which is still cou
     expect office.count_again().body == progress(13, 0, 0)
     expect office.chief().json_at("race.total.votes") == `{"Ada":11,"Ben":2}`
   })
+}
+
+test "when clerks log one voter's ballots as the board closes, just one is counted" {
+  with_server(() => {
+    office = open_office()
+    office.cast("North", ["Ada", "Ben", "Ada"])
+    office.enroll(["ann"])
+    _ = office.mail(envelope("a0", "ann", chief: "Ada"))
+    wait(day * 3)
+
+    earlier = `"received_at":"2027-03-01T00:00:00Z",`
+    statuses = simulate(only: [], () => tasks.map_index(4, i => match i {
+      0 | 1 => office.board.post("/elections/e/close", "").status()
+      else => office.mail(envelope("a1", "ann", chief: "Ben", more: earlier)).status()
+    }))
+
+    expect statuses.sorted() == [200, 201, 409, 409]
+    expect office.chief().json_at("progress") == progress(4, 0, 0)
+    votes = office.chief().json_at("race.total.votes")
+    if office.status("a1") == "accepted" {
+      expect office.status("a0") == "replaced" and votes == `{"Ada":2,"Ben":2}`
+    } else {
+      expect office.status("a0") == "accepted" and votes == `{"Ada":3,"Ben":1}`
+    }
+  })
+}
+
+test "whatever fails, an envelope that was acknowledged is kept, and each ballot is counted once" {
+  set_time_limit(5m)
+  with_server(() => {
+    office = open_office()
+    office.cast("North", ["Ada", "Ben", "Ada"])
+    office.enroll(["ann"])
+    wait(day * 3)
+
+    body = envelope("a1", "ann", more: `"received_at":"2027-03-02T00:00:00Z",`)
+    (logged, closed) =
+      simulate(() => (office.mail(body), office.board.post("/elections/e/close", "")))
+
+    is_on_file = office.submission("a1").status() == 200
+    if logged.end is :status(201) { expect is_on_file }
+    again = office.board.post("/elections/e/close", "")
+    if closed.end is :status(200) { expect is_refused(again, "closed") }
+
+    expected = if is_on_file { `{"Ada":3,"Ben":1}` } else { `{"Ada":2,"Ben":1}` }
+    expect office.chief().json_at("race.total.votes") == expected
+  })
+}
+
+// Takes an election of its own through every route. Its deadlines have passed, so that it can
+// close.
+fn set_up_customer(name: Str) -> Customer {
+  admin = log_in("admin")
+  (board, clerk) = (hire(admin, "{name}-board", "board"), hire(admin, "{name}-clerk", "clerk"))
+  setup = json.encode(usual_setup())
+  for (id, rules) in [
+    ("{name}-open", setup),
+    ("{name}-past", setup.replace("2027-03", "2027-02")),
+  ] {
+    path = "/elections/{id}"
+    _ = board.put(path, rules)
+    _ = board.post("{path}/voters", roll(["a", "b", "c", "d"], "North"))
+    in_time = `"received_at":"2027-02-01T00:00:00Z",`
+    for voter in ["a", "b", "c"] {
+      _ = clerk.post("{path}/envelopes", envelope(voter, voter, more: in_time))
+    }
+
+    _ = clerk.post(
+      "{path}/in-person-votes",
+      envelope("d", "d", more: in_time).replace(`"packet":1,`, ""),
+    )
+    _ = clerk.post("{path}/voters/a/replacements", `{"packet":2,"reason":"lost"}`)
+    _ = clerk.post("{path}/submissions/b/missing-details", `{"detail":"witness"}`)
+    _ = clerk.post(
+      "{path}/submissions/b/corrections",
+      `{"detail":"witness","received_at":"2027-02-01T00:00:00Z"}`,
+    )
+    _ = clerk.post("{path}/voters/c/challenges", `{"challenger":"Zed","reason":"age"}`)
+    _ = board.post("{path}/submissions/d/rulings", ruling("reject"))
+    _ = board.post("{path}/close", "")
+    _ = board.post("{path}/voters/c/challenges/1/rulings", ruling("dismiss"))
+    _ = board.post("{path}/counts", "")
+    _ = board.post("{path}/results/chief/certificate", "")
+  }
+
+  _ = hire(admin, "{name}-spare", "clerk").post(
+    "/password",
+    "\{\"old_password\":\"{name}-spare password\",\"new_password\":\"another password\"}",
+  )
+
+  board_only = "POST /elections/:election_id/voters /elections/:election_id/close /elections/:election_id/counts"
+    + " /elections/:election_id/results/* /elections/:election_id/submissions/:serial/rulings"
+    + " /elections/:election_id/voters/:voter_id/challenges/:number/rulings"
+
+  Customer {
+    people: [admin, board, clerk],
+    refused: [
+      (clerk, board_only),
+      (clerk, "PUT /elections/*"),
+      (clerk, "/staff/*"),
+      (board, "/staff/*"),
+    ],
+  }
+}
+
+test "each route refuses strangers, and staff whose role is too low" {
+  set_time_limit(5m)
+  access_test.run(with_server, set_up_customer, [:shared("/*")])
+}
+
+test "no sequence of requests breaks a rule or causes a panic" (seed: request_search.Seed) {
+  set_time_limit(5m)
+  request_search.run(with_server, seed, set_up_customer)
 }
