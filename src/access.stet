@@ -18,7 +18,9 @@ pub type Admin = HasRole<Text, admin_rank>
 
 pub fn is_board(rank: Int) -> Bool { rank >= board_rank }
 
-// The name of the account that's making a change.
-pub fn author_of(tx: Tx) -> Text {
-  tx.members.get(tx.user_id)?.name else panic("only staff make changes")
+// When a change is made, and the name of the account that makes it.
+pub data Stamp { at: Moment, by: Text }
+
+pub fn stamp(tx: Tx) -> Stamp {
+  Stamp { at: tx.now, by: tx.members.get(tx.user_id)?.name else panic("only staff make changes") }
 }

@@ -1,5 +1,6 @@
 // Closing an election, counting what's accepted afterward, and certifying its races.
 import error
+import ./access { Stamp }
 import ./ballot_box { Accepted }
 import ./election { Certificate, Election }
 import ./outcomes
@@ -46,13 +47,7 @@ fn count(edit state: State, election_id: Str, election: Election) {
   state.elections.put(election_id, Election { ..election, counts: election.counts + 1 })
 }
 
-pub fn certify(
-  edit state: State,
-  election_id: Str,
-  race_id: Str,
-  now: Moment,
-  by: Str,
-) -> Certificate {
+pub fn certify(edit state: State, election_id: Str, race_id: Str, stamp: Stamp) -> Certificate {
   var election = state.closed_election(election_id)
   at = election.setup.position_of(race_id)
   if election.certificates.has(race_id) {
@@ -73,7 +68,7 @@ pub fn certify(
     )
   }
 
-  certificate = Certificate { winners: names, at: now, by }
+  certificate = Certificate { winners: names, at: stamp.at, by: stamp.by }
   election.certificates[race_id] = certificate
   state.elections.put(election_id, election)
   certificate

@@ -2,7 +2,7 @@
 import error
 import server/saved_state { Tx }
 import server/store
-import ./access
+import ./access { Stamp }
 import ./accounting { Accounting, Progress }
 import ./actions { Action, Entry }
 import ./ballot { Ballot, Choices }
@@ -78,7 +78,7 @@ const max_files = 200_000
 // Applies an action to a voter's file, and adds it to their history.
 pub fn State.record(
   edit self,
-  tx: Tx,
+  stamp: Stamp,
   election_id: Str,
   election: Election,
   voter_id: Str,
@@ -90,17 +90,17 @@ pub fn State.record(
   }
 
   var file = @files.get(key) else VoterFile {}
-  actions.apply(edit file, election, action, tx.now)
+  actions.apply(edit file, election, action, stamp.at)
   @files.put(key, file)
 
-  entry = Entry { at: tx.now, by: access.author_of(tx), action }
+  entry = Entry { at: stamp.at, by: stamp.by, action }
   @history.insert((election_id, voter_id, @history.count_under(key)), entry)
 }
 
 // Records the action that logs a submission, and seals its ballot.
 pub fn State.submit(
   edit self,
-  tx: Tx,
+  stamp: Stamp,
   election_id: Str,
   voter_id: Str,
   serial: Str,
@@ -112,7 +112,7 @@ pub fn State.submit(
     fail error.conflict("That serial has already been logged.", code: "already_logged")
   }
 
-  @record(tx, election_id, election, voter_id, action)
+  @record(stamp, election_id, election, voter_id, action)
   sealed = Ballot(election.setup.races, choices)
 
   // After closing it can never count, so there's no reason to keep it beside a name.

@@ -61,7 +61,6 @@ fn show_race(_: Clerk, request: Request, election_id: Code, race_id: Code) -> Ra
 
 fn certify(board: Board, request: Request, election_id: Code, race_id: Code) -> Response {
   database.write(request, board.caller, (state, tx) => {
-    Created(counting.certify(edit state, election_id, race_id, tx.now, access.author_of(tx)))
-      .respond()
+    Created(counting.certify(edit state, election_id, race_id, access.stamp(tx))).respond()
   })
 }

@@ -42,7 +42,7 @@ fn log_envelope(clerk: Clerk, request: Request, election_id: Code, new: NewEnvel
   NewEnvelope { serial, voter_id, packet, received_at, missing, ballot } = new
   database.write(request, clerk.caller, (state, tx) => {
     envelope = Envelope { serial, packet, received_at: received_at else tx.now, missing }
-    state.submit(tx, election_id, voter_id, serial, :envelope(envelope), ballot)
+    state.submit(access.stamp(tx), election_id, voter_id, serial, :envelope(envelope), ballot)
     Created(views.submission(state, election_id, serial)).respond()
   })
 }
@@ -58,7 +58,7 @@ fn log_in_person_vote(
   NewInPersonVote { serial, voter_id, received_at, ballot } = new
   database.write(request, clerk.caller, (state, tx) => {
     vote = InPersonVote { serial, received_at: received_at else tx.now }
-    state.submit(tx, election_id, voter_id, serial, :in_person_vote(vote), ballot)
+    state.submit(access.stamp(tx), election_id, voter_id, serial, :in_person_vote(vote), ballot)
     Created(views.submission(state, election_id, serial)).respond()
   })
 }
@@ -74,7 +74,13 @@ fn act(
 ) -> Response {
   database.write(request, caller, (state, tx) => {
     (voter_id, _) = error.found(state.sender_of(election_id, serial))
-    state.record(tx, election_id, state.election(election_id), voter_id, action_at(tx.now))
+    state.record(
+      access.stamp(tx),
+      election_id,
+      state.election(election_id),
+      voter_id,
+      action_at(tx.now),
+    )
     http.json_of(200, views.submission(state, election_id, serial))
   })
 }

@@ -48,7 +48,7 @@ fn enroll(board: Board, request: Request, election_id: Code, roll: Roll) -> Resp
     election = state.election(election_id)
     for line in roll.voters {
       voter = Voter { name: line.name, group: line.group, is_eligible: line.is_eligible }
-      state.record(tx, election_id, election, line.id, :enroll(voter))
+      state.record(access.stamp(tx), election_id, election, line.id, :enroll(voter))
     }
 
     http.empty(204)
@@ -66,7 +66,7 @@ fn act(
   database.write(request, caller, (state, tx) => {
     if not state.files.has((election_id, voter_id)) { fail error.not_found() }
 
-    state.record(tx, election_id, state.election(election_id), voter_id, action)
+    state.record(access.stamp(tx), election_id, state.election(election_id), voter_id, action)
     http.json_of(200, views.voter(state, election_id, voter_id))
   })
 }

@@ -1,0 +1,175 @@
+// Plays whole elections at random, and checks them against the ballots that were really cast.
+import random { Rng }
+import server/saved_state
+import ./actions {
+  Action, ChallengeRuling, Correction, Envelope, InPersonVote, MissingDetail, NewChallenge,
+  Replacement, Ruling,
+}
+import ./ballot { Choices }
+import ./election { InPersonRule, LateRule, ReplacementRule, Setup }
+import ./results
+import ./samples { march, usual_setup }
+import ./views { SubmissionView, VoterSearch }
+import ./voter_file { Voter }
+
+data Cast { serial: Text, voter_id: Text, choices: Choices }
+
+type Game { dice: Rng, setup: Setup, state: State = State {}, now: Moment, cast: List<Cast> = [] }
+
+const voters = 16
+
+// Makes a change as the store would: a refused one is undone, and any other has to keep the rules.
+fn Game.change(edit self, make_edit: fn(edit State, Stamp) fails error.Error) -> Bool {
+  var after = copy @state, tx = saved_state.fake_tx("bea", @now, role: access.board_rank)
+  make_edit(edit after, Stamp { at: @now, by: "bea" }) catch _ { return false }
+  saved_state.run_rules(@state, after, edit tx)
+  expect tx.broken_rule is none
+  @state = after
+  true
+}
+
+fn Game.act(edit self, voter_id: Str, action: Action) -> Bool {
+  @change((state, stamp) => state.record(stamp, "e", state.election("e"), voter_id, action))
+}
+
+fn Game.pick<T: Copy>(edit self, items: [T]) -> T {
+  @dice.choice(items) else panic("it isn't empty")
+}
+
+fn Game.enroll(edit self, voter_id: Str) {
+  voter = Voter {
+    name: "Someone",
+    group: @pick(copy @setup.groups),
+    is_eligible: @dice.chance(0.9),
+  }
+
+  _ = @act(voter_id, :enroll(voter))
+}
+
+fn Game.vote(edit self, voter_id: Str) {
+  (serial, received_at) = ("s{@cast.size}", @now)
+  var choices: Choices = Map()
+  for race in copy @setup.races {
+    choices[race.id] = race.candidates
+      .filter(name => @dice.chance(if name is "Ada" { 0.9 } else { 0.2 }))
+      .map(name => Text(name))
+  }
+
+  action: Action = if @dice.chance(0.2) {
+    :in_person_vote(InPersonVote { serial, received_at })
+  } else {
+    :envelope(Envelope {
+      serial,
+      packet: @pick([1, 1, 2]),
+      received_at,
+      missing: if @dice.chance(0.2) { ["signature"] } else { [] },
+    })
+  }
+
+  if @change((state, stamp) => state.submit(stamp, "e", voter_id, serial, action, choices)) {
+    @cast.push(Cast { serial, voter_id, choices })
+  }
+}
+
+fn Game.take_step(edit self) {
+  if @cast.is_empty() or @dice.chance(0.5) { return @vote("v{@dice.below(voters + 1)}") }
+
+  Cast { serial, voter_id, .. } = @pick(copy @cast)
+  if @dice.chance(0.05) { return @enroll(voter_id) }
+
+  actions: List<Action> = [
+    :replacement(Replacement { packet: 2, reason: "lost" }),
+    :missing_detail(MissingDetail { serial, detail: "witness" }),
+    :correction(Correction { serial, detail: @pick(["signature", "witness"]), received_at: @now }),
+    :ruling(Ruling { serial, decision: @pick([:accept, :reject]), reason: "so" }),
+    :challenge(NewChallenge {
+      serial: if @dice.chance(0.5) { serial } else { none },
+      challenger: "Zed",
+      reason: "so",
+    }),
+    :challenge_ruling(ChallengeRuling {
+      number: @pick([1, 2]),
+      decision: @pick([:uphold, :dismiss]),
+      reason: "so",
+    }),
+  ]
+
+  _ = @act(voter_id, @pick(actions))
+}
+
+fn Game.count_and_certify(edit self) {
+  expect @change((state, _) => count_again(edit state, "e"))
+  for race in copy @setup.races {
+    _ = @change((state, stamp) => { _ = certify(edit state, "e", race.id, stamp) })
+  }
+}
+
+fn Game.with_status(self, status: outcomes.Status) -> List<SubmissionView> {
+  @cast.map(it => views.submission(@state, "e", it.serial)).filter(it => it.status == status)
+}
+
+// Makes one of the rulings that the list of pending submissions asks for, which has to be allowed.
+fn Game.settle_one(edit self) {
+  listed = views.voters(@state, "e", VoterSearch { status: :pending }).voters
+  it = @pick(listed.flat_map(voter => voter.submissions.filter(it => it.status is :pending)))
+  action: Action = match @pick(it.needs) {
+    :missing_detail(_) | :late =>
+      :ruling(Ruling { serial: it.serial, decision: @pick([:accept, :reject]), reason: "so" })
+    :challenge(open) => :challenge_ruling(ChallengeRuling {
+      number: open.number,
+      decision: @pick([:uphold, :dismiss]),
+      reason: "so",
+    })
+    :waiting(_) => return
+  }
+
+  expect @act(it.voter_id, action)
+}
+
+fn play(seed: u64) -> Game {
+  var game = Game { dice: random.new(seed), setup: usual_setup(), now: march(1) }
+  game.setup.rules.late = game.pick(LateRule.all)
+  game.setup.rules.replacement = game.pick(ReplacementRule.all)
+  game.setup.rules.in_person = game.pick(InPersonRule.all)
+  game.state.elections.insert("e", Election { setup: game.setup })
+  for voter in 0..voters { game.enroll("v{voter}") }
+
+  for _ in 0..game.dice.below(90) {
+    game.now = game.now + 20m
+    game.take_step()
+  }
+
+  game.now = march(4)
+  expect game.change((state, stamp) => close(edit state, "e", stamp.at))
+  while not game.with_status(:pending).is_empty() {
+    game.settle_one()
+    game.take_step()
+    if game.dice.chance(0.4) { game.count_and_certify() }
+  }
+
+  game.count_and_certify()
+  game
+}
+
+test "the totals are those of the accepted ballots, and no early certificate turns out wrong" (
+  seed: u64,
+) {
+  set_time_limit(5m)
+  game = play(seed)
+  accepted = game.with_status(:accepted)
+  expect Set.of(accepted.map(it => it.voter_id)).size == accepted.size
+  expect game.cast.all(it => not game.state.box.is_sealed("e", it.serial))
+
+  is_secret = accepted.size < game.setup.rules.smallest_group
+  counted = game.cast.filter(it => not is_secret and accepted.any(view => view.serial == it.serial))
+  for race in results.all_races(game.state, "e").races {
+    marked = counted.filter_map(it => it.choices.get(race.id))
+    expect race.total.blank == marked.count(names => names.is_empty())
+    expect race.total.overvoted == marked.count(names => names.size > race.seats)
+    for name, votes in race.total.votes {
+      expect votes == marked.count(names => names.size <= race.seats and names.has(name))
+    }
+
+    if race.certificate is some(certificate) { expect race.winners == certificate.winners }
+  }
+}
