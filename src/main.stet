@@ -15,6 +15,7 @@ import ./routes/counts
 import ./routes/elections
 import ./routes/submissions
 import ./routes/voters
+import ./secrecy
 import ./state { database }
 
 fn add_routes(edit router: http.Router<Text>) {

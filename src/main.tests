@@ -4,6 +4,7 @@ import tasks
 import server/access_test { Customer }
 import server/request_search
 import server/scenarios { Reply, TestClient, anonymous, as_user, day, kill, start, wait }
+import server/two_worlds
 import ./accounting { Accounting, Progress, Totals }
 import ./election { Setup }
 import ./samples { usual_setup }
@@ -611,4 +612,63 @@ test "each route refuses strangers, and staff whose role is too low" {
 test "no sequence of requests breaks a rule or causes a panic" (seed: request_search.Seed) {
   set_time_limit(5m)
   request_search.run(with_server, seed, set_up_customer)
+}
+
+fn add_disabled_account(admin: TestClient, role: Str) {
+  account = json.object().put("name", "gone").put("password", "gone password").put("role", role)
+  id = admin.post("/staff", account.finish()).text_at("id")
+  expect admin.delete("/staff/{id}").status() == 204
+}
+
+test "nobody can tell what a sealed ballot says" {
+  set_time_limit(5m)
+  two_worlds.run(with_server, worlds => {
+    office = open_office()
+    office.enroll(["ann"])
+
+    // The test insists that someone can tell the worlds apart, and nobody can by the ballot. So
+    // they also differ in a disabled account's role, which only the admin sees.
+    admin = log_in("admin")
+    _ = worlds.secretly_either(
+      owner: admin,
+      outsiders: [office.board, anonymous()],
+      () => {
+        add_disabled_account(admin, "clerk")
+        office.mail(envelope("a1", "ann", chief: "Ada"))
+      },
+      () => {
+        add_disabled_account(admin, "board")
+        office.mail(envelope("a1", "ann", chief: "Ben"))
+      },
+    )
+  })
+}
+
+test "after the count, nobody can tell which of two voters chose which candidate" {
+  is_swapped = each(false, true)
+  with_server(() => {
+    office = open_office()
+    office.cast("North", if is_swapped { ["Ben", "Ada", "Ada"] } else { ["Ada", "Ben", "Ada"] })
+    _ = office.close()
+    expect office.chief().json_at("by_group.0.tally.votes") == `{"Ada":2,"Ben":1}`
+    for path in ["voters", "voters/North-0", "voters/North-0/history", "submissions/North-0"] {
+      reply = office.board.get("/elections/e/{path}")
+      expect reply.status() == 200 and not reply.contains("Ada") and not reply.contains("Ben")
+    }
+  })
+}
+
+test "a repeated idempotency key can't confirm a guess at a ballot" {
+  with_server(() => {
+    office = open_office()
+    office.enroll(["ann"])
+    clerk = office.clerk.with_header("idempotency-key", "k")
+    expect clerk.post("/elections/e/envelopes", envelope("a1", "ann", chief: "Ada")).status() == 201
+    for guess in ["Ada", "Ben"] {
+      expect is_refused(
+        clerk.post("/elections/e/envelopes", envelope("a1", "ann", guess)),
+        "already_done",
+      )
+    }
+  })
 }
