@@ -24,3 +24,35 @@
 5. No race is certified while a ballot that's pending or uncounted could change who wins.
 6. What was settled at closing stays settled.
 7. Only the board sets the rules and the roll, rules on envelopes, closes and certifies.
+
+## Other rules
+- An election's races, groups and rules can't be changed once it's set up. The roll can, until closing.
+- Ids and serials are compared exactly, including case. A serial is used once in an election.
+- A submission from an id that isn't on the roll is logged as rejected. It's judged afresh if the
+  board enrolls that id. One logged for the wrong voter is rejected by a ruling, and logged again
+  under a new serial.
+- A request is refused, and nothing is logged, if it has an unknown race, candidate or detail, a packet
+  that wasn't issued, or a time in the future. There are no write-ins.
+- A race that's left off a ballot is blank. One with too many marks counts for nobody in that race.
+- Deadlines go by `received_at`, which is the clerk's word. The deadline itself is in time.
+- Of two copies of one packet, or two votes in person, the first received counts, and then the first logged.
+- A sound submission is pending while one that would replace it is. If that's rejected, it counts.
+- A replacement goes only to an eligible voter, and only until envelopes are due.
+- An envelope with a missing detail is never rejected by the clock. It waits for a correction or a
+  ruling, and the board may rule before corrections are due.
+- A ruling to accept waives the details that are missing, excuses lateness under `needs_ruling`, and
+  takes back a rejection. It doesn't dismiss a challenge. Until closing, any ruling can be changed.
+- A challenge to a voter covers all their submissions, including later ones. A challenge is listed as
+  needing a ruling only while it holds up a submission.
+- An election closes only after both `envelopes_due` and `polls_close`. After that, only pending
+  submissions can be corrected or ruled on, and anything new is logged as rejected.
+- A count destroys the ballots of rejected and replaced submissions unopened, and rewrites the data
+  folder without the links to names. If that rewrite is cut short, it's done within a day.
+- Only the count at closing goes by group. A later one is a single batch with no `groups`.
+- If any batch voted all alike in a race, that race's `by_group` is null, and only its totals are shown.
+- A race with as many seats as candidates can be certified as soon as the election closes.
+- Ballots that are accepted after a race is certified are still added to its totals.
+- Results are shown only to staff. The board publishes them.
+- An election has at most 200,000 voters' files, 50 races, 64 candidates in a race and 200 groups. A
+  voter has at most 100 packets, 100 submissions and 100 challenges.
+- An admin chooses a new account's first password, so its holder should change it.
