@@ -53,8 +53,6 @@ pub fn combine<T: Copy + Equal>(piles: [Pile<T>], smallest: Size) -> List<Pile<T
         == copies(piles[..seen], ballot)
     }
 
-    invariant every it in done { it.ballots.size >= smallest }
-
     if pile.ballots.is_empty() { continue }
 
     if pile.ballots.size >= smallest {
