@@ -501,6 +501,64 @@ test "a wide lead can be certified while a ballot is pending, which is still cou
   })
 }
 
+fn chief_only() -> Setup {
+  var setup = usual_setup()
+  setup.races.truncate(1)
+  setup
+}
+
+fn votes_for(ada: Size, ben: Size) -> List<Text> {
+  List.filled(ada, Text("Ada")) + List.filled(ben, Text("Ben"))
+}
+
+// Enrolls a voter, and mails their ballot with no witness. Its serial is their id.
+fn Office.cast_unwitnessed(self, id: Text, chief: Str = "Ada") {
+  @enroll([id])
+  expect @mail(envelope(id, id, chief, more: `"missing":["witness"],`)).text_at("status")
+    == "pending"
+}
+
+fn Office.expect_no_numbers(self, expected_progress: Str) {
+  (all, chief) = (@clerk.get("/elections/e/results"), @chief())
+  expect all.json_at("progress") == expected_progress and all.json_at("races.0.total") == "null"
+  expect chief.json_at("progress") == expected_progress and chief.json_at("race.total") == "null"
+  expect chief.json_at("by_group") == "null"
+}
+
+fn Office.expect_final(self, ada: Size, ben: Size) {
+  (all, chief) = (@clerk.get("/elections/e/results"), @chief())
+  total = "\{\"votes\":\{\"Ada\":{ada},\"Ben\":{ben}},\"blank\":0,\"overvoted\":0}"
+  expect all.json_at("races.0.total") == total and chief.json_at("race.total") == total
+  expect chief.json_at("progress") == progress(ada + ben, 0, 0)
+}
+
+test "totals wait for a late ballot, so there are no earlier ones to subtract" {
+  with_server(() => {
+    office = open_office(chief_only())
+    office.cast("North", votes_for(ada: 7, ben: 2))
+    office.cast_unwitnessed("ann")
+    _ = office.close()
+    office.expect_no_numbers(progress(6, 3, 1))
+
+    kill()
+    start([])
+    office.expect_no_numbers(progress(6, 3, 1))
+
+    _ = office.rule("ann", "accept")
+    office.expect_no_numbers(progress(6, 4, 0))
+
+    _ = office.count_again()
+    office.expect_final(ada: 8, ben: 2)
+    expect office.chief().json_at("race.winners") == `["Ada"]`
+
+    final = office.chief().body
+    expect office.mail(envelope("another", "ann", chief: "Ben")).text_at("status") == "rejected"
+    expect office.chief().body == final
+    expect office.count_again().status() == 200
+    expect office.chief().body == final
+  })
+}
+
 test "when clerks log one voter's ballots as the board closes, just one is counted" {
   with_server(() => {
     office = open_office()
