@@ -6,15 +6,22 @@ import ./actions {
   Replacement, Ruling,
 }
 import ./ballot { Choices }
-import ./election { InPersonRule, LateRule, ReplacementRule, Setup }
-import ./results
+import ./election { InPersonRule, LateRule, Race, ReplacementRule, Setup }
+import ./results { TallyView }
 import ./samples { march, usual_setup }
 import ./views { SubmissionView, VoterSearch }
 import ./voter_file { Voter }
 
 data Cast { serial: Text, voter_id: Text, choices: Choices }
 
-type Game { dice: Rng, setup: Setup, state: State = State {}, now: Moment, cast: List<Cast> = [] }
+type Game {
+  dice: Rng,
+  setup: Setup,
+  state: State = State {},
+  now: Moment,
+  cast: List<Cast> = [],
+  first_totals: List<TallyView?>? = none,  // each race's, when the election became final
+}
 
 const voters = 16
 
@@ -25,7 +32,37 @@ fn Game.change(edit self, make_edit: fn(edit State, Stamp) fails error.Error) ->
   saved_state.run_rules(@state, after, edit tx)
   expect tx.broken_rule is none
   @state = after
+  if @state.election("e").is_closed() { @check_results() }
   true
+}
+
+fn true_total(race: Race, ballots: [Cast]) -> TallyView {
+  marked = ballots.filter_map(it => it.choices.get(race.id))
+  valid = marked.filter(names => names.size <= race.seats)
+  TallyView {
+    votes: Map.of(race.candidates, name => (Text(name), valid.count(names => names.has(name)))),
+    blank: marked.count(names => names.is_empty()),
+    overvoted: marked.size - valid.size,
+  }
+}
+
+// There are no numbers until the election is final. From then on they're those of all the accepted
+// ballots, and never change.
+fn Game.check_results(edit self) {
+  accepted = @with_status(:accepted)
+  ballots = @cast.filter(it => accepted.any(view => view.serial == it.serial))
+  is_final = @with_status(:pending).is_empty() and @state.ballots_counted("e") == ballots.size
+
+  totals: List<TallyView?> = results.all_races(@state, "e").races.map(race => some(race.total))
+  for at, race in @setup.races {
+    one = results.one_race(@state, "e", race.id)
+    expect totals[at] == if is_final { some(true_total(race, ballots)) } else { none }
+    expect one.race.total == totals[at]
+    expect is_final or one.by_group is none
+  }
+
+  if @first_totals is some(first) { expect totals == first }
+  if is_final { @first_totals = totals }
 }
 
 fn Game.act(edit self, voter_id: Str, action: Action) -> Bool {
@@ -148,10 +185,12 @@ fn play(seed: u64) -> Game {
   }
 
   game.count_and_certify()
+  for _ in 0..3 { game.take_step() }
+  game.count_and_certify()
   game
 }
 
-test "the totals are those of the accepted ballots, and no early certificate turns out wrong" (
+test "the only totals shown are those of all accepted ballots, and no early certificate is wrong" (
   seed: u64,
 ) {
   set_time_limit(5m)
@@ -160,16 +199,9 @@ test "the totals are those of the accepted ballots, and no early certificate tur
   expect Set.of(accepted.map(it => it.voter_id)).size == accepted.size
   expect game.cast.all(it => not game.state.box.is_sealed("e", it.serial))
 
-  is_secret = accepted.size < game.setup.rules.smallest_group
-  counted = game.cast.filter(it => not is_secret and accepted.any(view => view.serial == it.serial))
+  is_too_small = 0 < accepted.size < game.setup.rules.smallest_group
+  expect game.state.ballots_counted("e") == if is_too_small { 0 } else { accepted.size }
   for race in results.all_races(game.state, "e").races {
-    marked = counted.filter_map(it => it.choices.get(race.id))
-    expect race.total.blank == marked.count(names => names.is_empty())
-    expect race.total.overvoted == marked.count(names => names.size > race.seats)
-    for name, votes in race.total.votes {
-      expect votes == marked.count(names => names.size <= race.seats and names.has(name))
-    }
-
     if race.certificate is some(certificate) { expect race.winners == certificate.winners }
   }
 }

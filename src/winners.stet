@@ -18,7 +18,11 @@ pub fn certain_winners(votes: [Size], seats: Int, outstanding: Size) -> List<Boo
 }
 
 pub fn certain_names(race: Race, votes: [Size], outstanding: Size) -> List<Text>? {
-  has_won = try certain_winners(votes, race.seats, outstanding)
+  names_of(race, try certain_winners(votes, race.seats, outstanding))
+}
+
+// They're in the ballot's order, which says nothing about who got more votes.
+fn names_of(race: Race, has_won: [Bool]) -> List<Text> {
   var names = List<Text>()
   for at, name in race.candidates {
     if has_won[at] { names.push(name) }
