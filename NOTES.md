@@ -1,32 +1,25 @@
 # Notes
 
 ## Open questions for the owner
-- **How do a sealed ballot's choices reach the service?** The spec has it shuffle and count them, so
-  they're sent along with the envelope, and no route gives them back. Whoever or whatever sends that
-  request sees them, so it should be a scanner and not a person. Until the count they're also in the
-  data folder, unencrypted.
-- **May some accepted ballots wait for a later count?** If a ballot that was pending at closing were
-  added to the totals alone, it would show how that voter voted. So while anything is pending, a
-  count holds back a few random ballots to mix with the late ones. A close race waits for those too.
-- **What if an election has fewer accepted ballots than the smallest group?** Secrecy wins: they
-  aren't counted, and no contested race can be certified.
-- **What if everyone in a count votes alike?** Its totals then show how each of them voted. Totals
-  are shown anyway, since there's no result without them.
-- **How is a tie broken?** It isn't. A tied race can't be certified, and a runoff is a new election.
-- **Are there races for one district only?** Every voter gets every race. A district's race needs an
-  election of its own, with its own roll.
+None.
 
 ## Rules that must always hold
 1. At most one ballot counts for each voter, and only if they're eligible.
-2. No answer links a voter's name to their choices.
+2. No answer links a voter's name to their choices, within the limits that README.md lists.
 3. Every envelope that was logged is accepted, rejected, replaced or pending. None disappears.
 4. Every accepted ballot is counted once, as it was marked, and no other ballot is.
 5. No race is certified while a ballot that's pending or uncounted could change who wins.
 6. What was settled at closing stays settled.
 7. Only the board sets the rules and the roll, rules on envelopes, closes and certifies.
+8. Until an election is final, its counted ballots affect no answer, except through who is certain to win.
+9. An election shows only one set of totals, ever, and it has every accepted ballot exactly once.
+10. A race whose winner is beyond doubt can be certified while ballots are pending.
 
 ## Other rules
 - An election's races, groups and rules can't be changed once it's set up. The roll can, until closing.
+- Every voter gets every race. A district's race needs an election of its own, with its own roll.
+- A ballot's choices are sent along with its envelope, and no route gives them back. Whoever or
+  whatever sends that request sees them, so it should be a scanner and not a person.
 - Ids and serials are compared exactly, including case. A serial is used once in an election.
 - A submission from an id that isn't on the roll is logged as rejected. It's judged afresh if the
   board enrolls that id. One logged for the wrong voter is rejected by a ruling, and logged again
@@ -48,8 +41,13 @@
   submissions can be corrected or ruled on, and anything new is logged as rejected.
 - A count destroys the ballots of rejected and replaced submissions unopened, and rewrites the data
   folder without the links to names. If that rewrite is cut short, it's done within a day.
+- While anything is pending, a count holds back a smallest group's worth of random ballots to mix with
+  the late ones. A close race waits for those too.
+- If an election has accepted ballots, but fewer than the smallest group, they aren't counted. It's
+  never final, and no contested race can be certified. One with none is final, with totals of 0.
 - Only the count at closing goes by group. A later one is a single batch with no `groups`.
-- If any batch voted all alike in a race, that race's `by_group` is null, and only its totals are shown.
+- If any batch voted all alike in a race, that race's `by_group` stays null once the election is final.
+- A tied race can't be certified, and a runoff is a new election.
 - A race with as many seats as candidates can be certified as soon as the election closes.
 - Ballots that are accepted after a race is certified are still added to its totals.
 - Results are shown only to staff. The board publishes them.

@@ -62,3 +62,6 @@ pub Progress is Json
 
 // The most ballots that can still be added to the totals.
 pub fn Progress.outstanding(self) -> Size { @uncounted + @pending_voters }
+
+// Whether nothing is pending and every accepted ballot is counted, so that the totals can't change.
+pub fn Progress.is_final(self) -> Bool { @outstanding() == 0 }

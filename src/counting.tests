@@ -53,7 +53,7 @@ fn Game.check_results(edit self) {
   ballots = @cast.filter(it => accepted.any(view => view.serial == it.serial))
   is_final = @with_status(:pending).is_empty() and @state.ballots_counted("e") == ballots.size
 
-  totals: List<TallyView?> = results.all_races(@state, "e").races.map(race => some(race.total))
+  totals = results.all_races(@state, "e").races.map(race => race.total)
   for at, race in @setup.races {
     one = results.one_race(@state, "e", race.id)
     expect totals[at] == if is_final { some(true_total(race, ballots)) } else { none }

@@ -454,7 +454,7 @@ test "an election with too few ballots for secrecy shows no votes" {
     office = open_office()
     office.cast("North", ["Ada", "Ada"])
     expect office.close().body == progress(0, 2, 0)
-    expect office.chief().json_at("race.total.votes") == `{"Ada":0,"Ben":0}`
+    office.expect_no_numbers(progress(0, 2, 0))
   })
 }
 

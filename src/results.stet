@@ -1,4 +1,5 @@
-// What the routes show of a closed election's votes. It's all made from the batches' tallies.
+// What the routes show of a closed election's votes. It's all made from the batches' tallies. There
+// are no numbers until it's final, since the difference between two totals can show a late ballot.
 import json { Json }
 import ./accounting { Progress }
 import ./ballot { Tally }
@@ -19,7 +20,7 @@ pub data RaceSummary {
   id: Text,
   title: Text,
   seats: Int,
-  total: TallyView,
+  total: TallyView?,     // none until the election is final
   winners: List<Text>?,  // none until the race can be certified
   certificate: Certificate?,
 }
@@ -33,7 +34,7 @@ fn summary(election: Election, batches: [Batch], progress: Progress, race_at: Si
     id: race.id,
     title: race.title,
     seats: race.seats,
-    total: tally_view(race, total),
+    total: if progress.is_final() { tally_view(race, total) } else { none },
     winners: winners.certain_names(race, total.votes, progress.outstanding()),
     certificate: election.certificates.get(race.id),
   }
@@ -76,6 +77,10 @@ pub fn one_race(state: State, election_id: Str, race_id: Str) -> RaceResults {
   RaceResults {
     progress,
     race: summary(election, batches, progress, at),
-    by_group: by_group(batches, at, election.setup.races[at]),
+    by_group: if progress.is_final() {
+      by_group(batches, at, election.setup.races[at])
+    } else {
+      none
+    },
   }
 }

@@ -119,6 +119,9 @@ try:
     assert len(timed("GET", "/elections/e/voters?status=pending")["voters"]) == 1
     assert timed("POST", "/elections/e/close") == {"counted": VOTERS - 16, "uncounted": 15, "pending_voters": 1}
     assert timed("POST", "/elections/e/results/race-0/certificate", status=201)["winners"] == CANDIDATES[:SEATS]
+    assert [race["total"] for race in timed("GET", "/elections/e/results")["races"]] == [None] * len(RACES)
+    early = timed("GET", "/elections/e/results/race-0")
+    assert early["race"]["total"] is None and early["by_group"] is None
 
     # What was held back and what's still sealed are really on the disk.
     server.kill()
