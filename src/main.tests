@@ -559,6 +559,93 @@ test "totals wait for a late ballot, so there are no earlier ones to subtract" {
   })
 }
 
+test "totals wait for the ballots held back, even if the late one is rejected" {
+  with_server(() => {
+    office = open_office(chief_only())
+    office.cast("North", votes_for(ada: 7, ben: 2))
+    office.cast_unwitnessed("ann")
+    _ = office.close()
+    _ = office.rule("ann", "reject")
+    office.expect_no_numbers(progress(6, 3, 0))
+
+    _ = office.count_again()
+    office.expect_final(ada: 7, ben: 2)
+  })
+}
+
+test "a later count shows no totals while a ballot is still pending" {
+  with_server(() => {
+    office = open_office(chief_only())
+    office.cast("North", votes_for(ada: 7, ben: 2))
+    for id in ["ann", "bo", "cy", "di"] { office.cast_unwitnessed(id) }
+    _ = office.close()
+    for id in ["ann", "bo", "cy"] { _ = office.rule(id, "accept") }
+    _ = office.count_again()
+    office.expect_no_numbers(progress(9, 3, 1))
+  })
+}
+
+test "a race that's certified early shows no totals until the election is final" {
+  with_server(() => {
+    office = open_office(chief_only())
+    office.cast("North", votes_for(ada: 18, ben: 2))
+    office.cast_unwitnessed("ann", chief: "Ben")
+    expect office.close().body == progress(17, 3, 1)
+    expect office.chief().json_at("race.winners") == `["Ada"]`
+
+    certificate = office.certify()
+    expect certificate.status() == 201
+    office.expect_no_numbers(progress(17, 3, 1))
+
+    _ = office.rule("ann", "accept")
+    _ = office.count_again()
+    office.expect_final(ada: 18, ben: 3)
+    expect office.chief().json_at("race.certificate") == certificate.body
+  })
+}
+
+test "with nothing pending, an election is final as it closes" {
+  with_server(() => {
+    office = open_office(chief_only())
+    office.cast("North", votes_for(ada: 2, ben: 1))
+    office.cast("South", votes_for(ada: 1, ben: 3))
+    _ = office.close()
+    office.expect_final(ada: 3, ben: 4)
+
+    chief = office.chief()
+    expect chief.int_at("by_group.size") == 2
+    expect chief.json_at("by_group.0.groups") == `["North"]`
+    expect chief.json_at("by_group.0.tally.votes") == `{"Ada":2,"Ben":1}`
+    expect chief.json_at("by_group.1.groups") == `["South"]`
+    expect chief.json_at("by_group.1.tally.votes") == `{"Ada":1,"Ben":3}`
+  })
+}
+
+test "an election with too few ballots is never final, and can't be certified" {
+  with_server(() => {
+    office = open_office(chief_only())
+    office.cast("North", votes_for(ada: 1, ben: 1))
+    _ = office.close()
+    office.expect_no_numbers(progress(0, 2, 0))
+    expect is_refused(office.certify(), "could_change")
+
+    _ = office.count_again()
+    office.expect_no_numbers(progress(0, 2, 0))
+  })
+}
+
+test "an election with no ballots is final once nothing is pending" {
+  with_server(() => {
+    office = open_office(chief_only())
+    office.cast_unwitnessed("ann")
+    _ = office.close()
+    office.expect_no_numbers(progress(0, 0, 1))
+
+    _ = office.rule("ann", "reject")
+    office.expect_final(ada: 0, ben: 0)
+  })
+}
+
 test "when clerks log one voter's ballots as the board closes, just one is counted" {
   with_server(() => {
     office = open_office()
