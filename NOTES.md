@@ -1,7 +1,12 @@
 # Notes
 
 ## Open questions for the owner
-None.
+- **Should `by_group` always be null if an election had a later count?** It's null only if some batch
+  voted all alike, and the late batch is often the only one that could have. Take seven for Ada, two
+  for Ben, and a late one for Ada, with a smallest group of 3. No winner at closing shows that the
+  first six weren't all Ada's, so a null `by_group` beside Ada 8, Ben 2 shows that the late voter chose
+  Ada. That happened in 42 of 100 tries. It falls under README.md's limit on a hidden breakdown, so
+  it's left as it is. Always hiding it would stop this, at the cost of those elections' breakdowns.
 
 ## Rules that must always hold
 1. At most one ballot counts for each voter, and only if they're eligible.

@@ -94,8 +94,23 @@ These go after `/elections/:id`.
 | `POST /submissions/:serial/rulings` | board | `decision` (`accept` or `reject`), `reason` |
 | `POST /close` | board | Closes the election, and counts it |
 | `POST /counts` | board | Counts what has been accepted since, with what was held back |
-| `GET /results`, `GET /results/:race` | clerk | Totals and winners. One race also comes `by_group` |
+| `GET /results`, `GET /results/:race` | clerk | Progress and winners, and each `total` once the election is final. One race then also comes `by_group` |
 | `POST /results/:race/certificate` | board | Certifies it |
+
+## When totals are shown, and what can still give a choice away
+
+A closed election is **final** once nothing is pending and every accepted ballot is counted. Until
+then `total` and `by_group` are null, even for a certified race, since the difference between two
+totals could show how a late voter voted. `progress` says what's left, and `winners` is shown as soon
+as it's beyond doubt. After the last ruling, the board counts again to take in what's `uncounted`.
+
+These can still give a choice away:
+- **Everyone in an election votes alike.** The totals then show how each of them voted.
+- **An early winner, or the lack of one, is set beside very close final totals.** If Ada was certain
+  to win with 9 ballots counted and 4 outstanding, and ends on 7 to Ben's 6, all 4 chose Ben.
+- **A hidden breakdown is set beside the totals.** A null `by_group` in a final election means that
+  some batch voted all alike. With 3 ballots in North, 7 in South, and Ada 6, Ben 2, Cy 2, it shows
+  that all of North chose Ada. A later count is a batch too, so this can show a late voter's choice.
 
 ## What's proved, checked and tested
 
@@ -106,6 +121,10 @@ These go after `/elections/:id`.
 - Adding a voter's file to the accounting adds each submission once, under one status.
 - No GET's reply or refusal depends on a stored ballot, only on the tallies that a count has saved.
   This covers the functions listed in src/secrecy.stet, which are those the routes call.
+- Until an election is final, its counted votes make no difference to the reply or refusal of any GET
+  about it, or of a request to certify, except through who is certain to win. This covers the same
+  functions, and `certify`. It takes the progress as given, and working that out is only tested. It
+  doesn't cover the other writes, whose replies have no votes, or how long a reply takes.
 - A candidate's votes in a batch are the number of its ballots that mark them and aren't overvoted.
   Packing and unpacking the marks, and adding up the batches, are only tested.
 - Shuffling and combining groups neither lose nor copy a ballot. A count takes no ballots or at least
@@ -124,7 +143,9 @@ These go after `/elections/:id`.
 
 **Only tested**
 - Which submission each of the board's rules prefers, the deadlines for actions, and each route's role.
-- That the totals are those of the accepted ballots, in whole elections played at random.
+- That a final election shows totals, that they're those of the accepted ballots, and that they never
+  change. Whole elections are played at random, and their results are read after every change.
+- That a race can be certified while ballots are pending, if its winner is beyond doubt.
 - That the shuffle is even, and that a race isn't shown by group if a batch voted all alike.
 - Staff acting at once, crashes and disk faults.
 - The built server, by test/largest.py, with 3,000 voters and the most races, candidates and groups.
