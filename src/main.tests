@@ -646,6 +646,32 @@ test "an election with no ballots is final once nothing is pending" {
   })
 }
 
+// Each entry of `by_group` as its groups and its votes, such as "South+East: Ada 3, Ben 4".
+fn Office.by_group(self) -> List<Text> {
+  chief = @chief()
+  expect chief.json_at("by_group") != "null"
+  List.filled_by(chief.int_at("by_group.size"), at => {
+    entry = "by_group.{at}"
+    groups =
+      List.filled_by(chief.int_at("{entry}.groups.size"), n => chief.text_at("{entry}.groups.{n}"))
+    (ada, ben) = (chief.int_at("{entry}.tally.votes.Ada"), chief.int_at("{entry}.tally.votes.Ben"))
+    expect chief.int_at("{entry}.ballots") == ada + ben
+    "{groups.join("+")}: Ada {ada}, Ben {ben}"
+  })
+}
+
+test "a late ballot, and those held back for it, are reported with their group" {
+  with_server(() => {
+    office = open_office(chief_only())
+    office.cast("North", votes_for(ada: 7, ben: 2))
+    office.cast_unwitnessed("ann")
+    _ = office.close()
+    _ = office.rule("ann", "accept")
+    _ = office.count_again()
+    expect office.by_group() == ["North: Ada 8, Ben 2"]
+  })
+}
+
 test "when clerks log one voter's ballots as the board closes, just one is counted" {
   with_server(() => {
     office = open_office()
