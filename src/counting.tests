@@ -6,8 +6,8 @@ import ./actions {
   Replacement, Ruling,
 }
 import ./ballot { Choices }
-import ./election { InPersonRule, LateRule, Race, ReplacementRule, Setup }
-import ./results { TallyView }
+import ./election { InPersonRule, LateRule, Name, Race, ReplacementRule, Setup }
+import ./results { BatchView, TallyView }
 import ./samples { march, usual_setup }
 import ./views { SubmissionView, VoterSearch }
 import ./voter_file { Voter }
@@ -20,6 +20,7 @@ type Game {
   state: State = State {},
   now: Moment,
   cast: List<Cast> = [],
+  together: List<List<Text>> = [],         // the groups of each entry of `by_group`, from closing
   first_totals: List<TallyView?>? = none,  // each race's, when the election became final
 }
 
@@ -46,11 +47,67 @@ fn true_total(race: Race, ballots: [Cast]) -> TallyView {
   }
 }
 
+fn Game.accepted_ballots(self) -> List<Cast> {
+  accepted = @with_status(:accepted)
+  @cast.filter(it => accepted.any(view => view.serial == it.serial))
+}
+
+fn Game.ballots_from(self, groups: [Text], ballots: [Cast]) -> List<Cast> {
+  ballots.filter(it => {
+    voter = @state.files.get(("e", it.voter_id))?.voter else panic("only voters are accepted")
+    groups.has(voter.group)
+  })
+}
+
+// Which groups would be reported together if the election closed now. This doesn't call
+// mixing.stet, so that a slip there can't get past it.
+fn Game.true_grouping(self) -> List<List<Text>> {
+  (ballots, smallest) = (@accepted_ballots(), @setup.rules.smallest_group)
+  var entries = List<List<Text>>(), small = List<Text>(), empty = List<Text>()
+  for group in @setup.groups.sorted() {
+    size = @ballots_from([group], ballots).size
+    if size == 0 {
+      empty.push(group)
+    } else if size >= smallest {
+      entries.push([group])
+    } else {
+      small.push(group)
+      if @ballots_from(small, ballots).size >= smallest { entries.push(replace(edit small, [])) }
+    }
+  }
+
+  if entries.is_empty() { return [small + empty] }
+  for joining in [small, empty] {
+    sizes = entries.map(groups => @ballots_from(groups, ballots).size)
+    at = sizes.find_where(size => sizes.all(other => size <= other)) else panic("one is least")
+    entries[at].append(joining)
+  }
+
+  entries
+}
+
+// It knows nothing of the counts, or of what was held back.
+fn Game.true_by_group(self, race: Race, ballots: [Cast]) -> List<BatchView>? {
+  var entries = List<BatchView>()
+  for groups in @together {
+    own = @ballots_from(groups, ballots)
+    if own.is_empty() { continue }
+
+    expect own.size >= @setup.rules.smallest_group
+    tally = true_total(race, own)
+    if (tally.votes.values() + [tally.blank, tally.overvoted]).has(own.size) { return none }
+
+    named = groups.filter(group => not @ballots_from([group], own).is_empty())
+    entries.push(BatchView { groups: named, ballots: own.size, tally })
+  }
+
+  entries
+}
+
 // There are no numbers until the election is final. From then on they're those of all the accepted
 // ballots, and never change.
 fn Game.check_results(edit self) {
-  accepted = @with_status(:accepted)
-  ballots = @cast.filter(it => accepted.any(view => view.serial == it.serial))
+  ballots = @accepted_ballots()
   is_final = @with_status(:pending).is_empty() and @state.ballots_counted("e") == ballots.size
 
   totals = results.all_races(@state, "e").races.map(race => race.total)
@@ -58,7 +115,7 @@ fn Game.check_results(edit self) {
     one = results.one_race(@state, "e", race.id)
     expect totals[at] == if is_final { some(true_total(race, ballots)) } else { none }
     expect one.race.total == totals[at]
-    expect is_final or one.by_group is none
+    expect one.by_group == if is_final { @true_by_group(race, ballots) } else { none }
   }
 
   if @first_totals is some(first) { expect totals == first }
@@ -168,6 +225,8 @@ fn play(seed: u64) -> Game {
   game.setup.rules.late = game.pick(LateRule.all)
   game.setup.rules.replacement = game.pick(ReplacementRule.all)
   game.setup.rules.in_person = game.pick(InPersonRule.all)
+  groups: List<Name> = ["North", "South", "At large", "East", "West", "Lake"]
+  game.setup.groups = copy groups[..1 + game.dice.below(groups.size)]
   game.state.elections.insert("e", Election { setup: game.setup })
   for voter in 0..voters { game.enroll("v{voter}") }
 
@@ -177,6 +236,7 @@ fn play(seed: u64) -> Game {
   }
 
   game.now = march(4)
+  game.together = game.true_grouping()
   expect game.change((state, stamp) => close(edit state, "e", stamp.at))
   while not game.with_status(:pending).is_empty() {
     game.settle_one()
@@ -190,7 +250,7 @@ fn play(seed: u64) -> Game {
   game
 }
 
-test "the only totals shown are those of all accepted ballots, and no early certificate is wrong" (
+test "the only numbers shown are those of all accepted ballots, and no early certificate is wrong" (
   seed: u64,
 ) {
   set_time_limit(5m)
