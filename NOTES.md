@@ -1,12 +1,7 @@
 # Notes
 
 ## Open questions for the owner
-- **Should `by_group` always be null if an election had a later count?** It's null only if some batch
-  voted all alike, and the late batch is often the only one that could have. Take seven for Ada, two
-  for Ben, and a late one for Ada, with a smallest group of 3. No winner at closing shows that the
-  first six weren't all Ada's, so a null `by_group` beside Ada 8, Ben 2 shows that the late voter chose
-  Ada. That happened in 42 of 100 tries. It falls under README.md's limit on a hidden breakdown, so
-  it's left as it is. Always hiding it would stop this, at the cost of those elections' breakdowns.
+None.
 
 ## Rules that must always hold
 1. At most one ballot counts for each voter, and only if they're eligible.
@@ -19,6 +14,10 @@
 8. Until an election is final, its counted ballots affect no answer, except through who is certain to win.
 9. An election shows only one set of totals, ever, and it has every accepted ballot exactly once.
 10. A race whose winner is beyond doubt can be certified while ballots are pending.
+11. A final breakdown, shown or hidden, never depends on which ballots were held back, or in which
+    count a ballot was counted.
+12. Every accepted ballot is in exactly one entry of the breakdown, that of its voter's group, and no
+    entry is smaller than the smallest group.
 
 ## Other rules
 - An election's races, groups and rules can't be changed once it's set up. The roll can, until closing.
@@ -50,8 +49,14 @@
   the late ones. A close race waits for those too.
 - If an election has accepted ballots, but fewer than the smallest group, they aren't counted. It's
   never final, and no contested race can be certified. One with none is final, with totals of 0.
-- Only the count at closing goes by group. A later one is a single batch with no `groups`.
-- If any batch voted all alike in a race, that race's `by_group` stays null once the election is final.
+- Which groups are reported together is settled at closing, from all the ballots accepted by then. In
+  order of name, a group that's large enough stands alone, smaller ones are put together until they're
+  large enough, and any left over join the smallest entry. Groups with no ballots then join whichever
+  entry is smallest, or the first of equals. With fewer ballots than the smallest group, there's one entry.
+- An entry of `by_group` names only groups that have a ballot in it. Those that had none at closing come
+  last, in order of name. An election with no ballots has no entries.
+- A final election's `by_group` is null for a race in which a whole entry voted alike. It's always null
+  if the election was closed before breakdowns were stored, and had ballots left for a later count.
 - A tied race can't be certified, and a runoff is a new election.
 - A race with as many seats as candidates can be certified as soon as the election closes.
 - Ballots that are accepted after a race is certified are still added to its totals.

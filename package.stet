@@ -9,4 +9,4 @@ limits src/main.stet
 
   // Ballots are only ever read by a count.
   only src/ballot_box may use src/ballot.tally
-  only src/counting may use src/ballot_box.BallotBox.count
+  only src/counting may use src/ballot_box.BallotBox.add_to, src/ballot_box.BallotBox.count

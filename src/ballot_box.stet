@@ -2,8 +2,9 @@
 // all that it gives out is tallies.
 import server/store
 import ./ballot { Ballot, Tally }
+import ./breakdown { Breakdown }
 import ./election { Race, Setup }
-import ./mixing { Pile }
+import ./mixing
 
 // Ballots that have lost their names and have been shuffled.
 data Bundle { ballots: List<Ballot> }
@@ -35,8 +36,8 @@ pub fn BallotBox.held_back(self, election_id: Str) -> Size {
   @held.read(election_id, bundle => bundle.ballots.size) else 0
 }
 
-// The votes on some ballots that are reported together, with a tally for each race. Only the count
-// at closing goes by group, so the batch of a later one has no `groups`.
+// The votes on some ballots, with a tally for each race. A count's batch has no `groups`, since the
+// breakdown less its votes by group would leave those of the late voters.
 pub data Batch { groups: List<Text>, ballots: Size, tallies: List<Tally> }
 
 pub fn total(batches: [Batch], race_at: Size, race: Race) -> Tally {
@@ -48,58 +49,71 @@ pub fn total(batches: [Batch], race_at: Size, race: Race) -> Tally {
   }
 }
 
+// Adds up the batches, into one that has no `groups`.
+pub fn merge(batches: [Batch], races: [Race]) -> Batch {
+  Batch {
+    groups: [],
+    ballots: batches.sum(batch => batch.ballots),
+    tallies: List.filled_by(races.size, at => total(batches, at, races[at])),
+  }
+}
+
+fn batch_of(take groups: List<Text>, ballots: [Ballot], races: [Race]) -> Batch {
+  tallies = List.filled_by(races.size, at => ballot.tally(ballots, at, races[at]))
+  Batch { groups, ballots: ballots.size, tallies }
+}
+
 // A submission whose ballot is to be opened.
-pub data Accepted { serial: Text, group: Text? }
+pub data Accepted { serial: Text, group: Text }
+
+fn BallotBox.sealed_ballot(self, election_id: Str, submission: Accepted) -> Ballot {
+  @sealed.get((election_id, submission.serial)) else panic("it's still sealed")
+}
+
+// Adds each accepted ballot to its group's entry. This comes before they're counted, since after
+// that nothing says which group a ballot came from.
+pub fn BallotBox.add_to(
+  self,
+  edit breakdown: Breakdown,
+  election_id: Str,
+  races: [Race],
+  accepted: [Accepted],
+) {
+  by_group = accepted.group_by(it => it.group)
+  for edit entry in breakdown.entries {
+    var groups = List<Text>(), ballots = List<Ballot>()
+    for group in entry.groups {
+      submissions = by_group.get(group) else continue
+      groups.push(group)
+      for submission in submissions { ballots.push(@sealed_ballot(election_id, submission)) }
+    }
+
+    entry.add(batch_of(groups, ballots, races), races)
+  }
+}
 
 // Separates the accepted ballots from their serials, mixes them with any that were held back, and
-// counts as many as secrecy allows.
+// counts as many as secrecy allows. Returns none if that's none.
 pub fn BallotBox.count(
   edit self,
   election_id: Str,
   setup: Setup,
   accepted: [Accepted],
   expects_more: Bool,
-) -> List<Batch> {
-  var pool = List<Unnamed>()
+) -> Batch? {
+  var pool = @held.get(election_id)?.ballots else []
   for submission in accepted {
-    ballot = @sealed.get((election_id, submission.serial)) else panic("it's still sealed")
+    pool.push(@sealed_ballot(election_id, submission))
     @sealed.remove((election_id, submission.serial))
-    pool.push(Unnamed { group: submission.group, ballot })
-  }
-
-  if @held.get(election_id) is some(held) {
-    for ballot in held.ballots { pool.push(Unnamed { group: none, ballot }) }
   }
 
   mixing.shuffle(edit pool)
   smallest = setup.rules.smallest_group
   rest = pool.split_off(mixing.number_to_count(pool.size, smallest, expects_more))
-  @held.put(election_id, Bundle { ballots: rest.map(it => it.ballot) })
+  @held.put(election_id, Bundle { ballots: rest })
+  if pool.is_empty() { return none }
 
-  var batches = List<Batch>()
-  for pile in take mixing.combine(piles_by_group(pool), smallest) {
-    Pile { groups, ballots } = take pile
-    var bundle = Bundle { ballots }
-    mixing.shuffle(edit bundle.ballots)  // Combining left each group's ballots side by side.
-    tallies =
-      List.filled_by(setup.races.size, at => ballot.tally(bundle.ballots, at, setup.races[at]))
-    batches.push(Batch { groups, ballots: bundle.ballots.size, tallies })
-    @counted.insert((election_id, @counted.count_under(election_id)), bundle)
-  }
-
-  batches
-}
-
-data Unnamed { group: Text?, ballot: Ballot }
-
-fn piles_by_group(pool: [Unnamed]) -> List<Pile<Ballot>> {
-  var by_group = Map<Text?, List<Ballot>>()
-  for it in pool { by_group.get_or_insert(it.group, []).push(it.ballot) }
-
-  by_group
-    .map((group, ballots) => Pile {
-      groups: if group is some(name) { [name] } else { [] },
-      ballots,
-    })
-    .sorted_by(pile => pile.groups)
+  batch = batch_of([], pool, setup.races)
+  @counted.insert((election_id, @counted.count_under(election_id)), Bundle { ballots: pool })
+  batch
 }

@@ -2,6 +2,7 @@
 import error
 import ./access { Stamp }
 import ./ballot_box { Accepted }
+import ./breakdown { Breakdown }
 import ./election { Certificate, Election }
 import ./outcomes
 import ./state { State }
@@ -28,19 +29,29 @@ fn count(edit state: State, election_id: Str, election: Election) {
   var accepted = List<Accepted>(), expects_more = false
   for row in state.files.all().under(election_id) {
     file = row.value()
-    group = if election.is_closed() { none } else { file.voter?.group }
     for at, submission in file.submissions {
       if not state.box.is_sealed(election_id, submission.serial) { continue }
 
       match outcomes.status(election.setup.rules, file, at) {
-        :accepted => accepted.push(Accepted { serial: submission.serial, group })
+        :accepted => {
+          voter = file.voter else panic("only a voter on the roll is accepted")
+          accepted.push(Accepted { serial: submission.serial, group: voter.group })
+        }
         :rejected | :replaced => state.box.destroy_unopened(election_id, submission.serial)
         :pending => expects_more = true
       }
     }
   }
 
-  for batch in take state.box.count(election_id, election.setup, accepted, expects_more) {
+  if not election.is_closed() {
+    state.breakdowns.insert(election_id, Breakdown(election.setup, accepted))
+  }
+
+  if edit state.breakdowns.get_to_edit(election_id) is some(breakdown) {
+    state.box.add_to(edit breakdown, election_id, election.setup.races, accepted)
+  }
+
+  if state.box.count(election_id, election.setup, accepted, expects_more) is some(batch) {
     state.batches.insert((election_id, state.batches.count_under(election_id)), batch)
   }
 

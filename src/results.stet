@@ -54,7 +54,8 @@ pub data BatchView { groups: List<Text>, ballots: Int, tally: TallyView }
 
 // If a whole batch voted alike, its tally would show how each of its voters did. Then no batch is
 // shown, since the total less the others would give that one away.
-fn by_group(batches: [Batch], race_at: Size, race: Race) -> List<BatchView>? {
+fn by_group(state: State, election_id: Str, race_at: Size, race: Race) -> List<BatchView>? {
+  batches = try state.batches_by_group(election_id)
   if batches.any(batch => batch.tallies[race_at].is_unanimous(batch.ballots)) { return none }
 
   batches.map(batch => {
@@ -78,7 +79,7 @@ pub fn one_race(state: State, election_id: Str, race_id: Str) -> RaceResults {
     progress,
     race: summary(election, batches, progress, at),
     by_group: if progress.is_final() {
-      by_group(batches, at, election.setup.races[at])
+      by_group(state, election_id, at, election.setup.races[at])
     } else {
       none
     },

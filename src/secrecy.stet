@@ -62,13 +62,13 @@ fn has_won(race: Race, race_at: Size, batches: [Batch], outstanding: Size) -> Li
   winners.certain_winners(ballot_box.total(batches, race_at, race).votes, race.seats, outstanding)
 }
 
-// Whether the election isn't final, and `b` is `a` with any other batches that have as many ballots
-// and the same certain winners.
+// Whether the election isn't final, and `b` is `a` with any other breakdowns, and any other batches
+// that have as many ballots and the same certain winners.
 spec fn differ_in_early_votes(a: State, b: State, election_id: Str) -> Bool {
   setup = a.elections.row(election_id)?.setup else return false
   progress = a.progress(election_id, setup.rules)
   (progress.pending_voters > 0 or progress.uncounted > 0)
-    and identical(b, State { ..a, batches: b.batches })
+    and identical(b, State { ..a, batches: b.batches, breakdowns: b.breakdowns })
     and a.ballots_counted(election_id) == b.ballots_counted(election_id)
     and every at, race in setup.races {
       has_won(race, at, a.batches_of(election_id), progress.outstanding())

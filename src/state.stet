@@ -7,6 +7,7 @@ import ./accounting { Accounting, Progress }
 import ./actions { Action, Entry }
 import ./ballot { Ballot, Choices }
 import ./ballot_box { BallotBox, Batch }
+import ./breakdown { Breakdown }
 import ./election { Election, Rules }
 import ./state_rules
 import ./voter_file { VoterFile }
@@ -29,6 +30,7 @@ pub type State {
   pub history: store.Table<(Text, Text, Int), Entry> = store.Table(),
   pub box: BallotBox = BallotBox(),
   pub batches: store.Table<(Text, Int), Batch> = store.Table(),  // by election, and then in order
+  pub breakdowns: store.Table<Text, Breakdown> = store.Table(),  // by election, from its closing
 }
 
 pub State is store.Tables
@@ -48,6 +50,16 @@ pub fn State.closed_election(self, id: Str) -> Election {
 
 pub fn State.batches_of(self, election_id: Str) -> List<Batch> {
   @batches.all().under(election_id).values()
+}
+
+// A closed election's votes by group, or none if some of its ballots lost their groups.
+pub fn State.batches_by_group(self, election_id: Str) -> List<Batch>? {
+  if @breakdowns.read(election_id, it => it.batches()) is some(batches) { return batches }
+
+  // It was closed before breakdowns were kept. The count at closing went by group then, and a later
+  // one didn't.
+  batches = @batches_of(election_id)
+  if batches.any(batch => batch.groups.is_empty()) { none } else { batches }
 }
 
 pub fn State.ballots_counted(self, election_id: Str) -> Int {

@@ -9,7 +9,7 @@ import ./ballot_box
 
 pub fn guard(before: State, after: State, edit tx: Tx) {
   // A new table won't compile until it's listed here.
-  State { elections: _, files: _, history: _, box: _, batches: _ } = after
+  State { elections: _, files: _, history: _, box: _, batches: _, breakdowns: _ } = after
 
   guard_elections(before, after, edit tx)
   guard_files(before, after, edit tx)
