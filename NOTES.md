@@ -18,6 +18,7 @@ None.
     count a ballot was counted.
 12. Every accepted ballot is in exactly one entry of the breakdown, that of its voter's group, and no
     entry is smaller than the smallest group.
+13. The stored data doesn't tie a counted ballot to its voter, even one who is alone in their group.
 
 ## Other rules
 - An election's races, groups and rules can't be changed once it's set up. The roll can, until closing.
@@ -45,6 +46,8 @@ None.
   submissions can be corrected or ruled on, and anything new is logged as rejected.
 - A count destroys the ballots of rejected and replaced submissions unopened, and rewrites the data
   folder without the links to names. If that rewrite is cut short, it's done within a day.
+- Counted ballots are kept for a recount in one shuffled bundle, with nothing to say which group or which
+  count they came from. So the totals can be recounted from them, and the breakdown can't.
 - While anything is pending, a count holds back a smallest group's worth of random ballots to mix with
   the late ones. A close race waits for those too.
 - If an election has accepted ballots, but fewer than the smallest group, they aren't counted. It's

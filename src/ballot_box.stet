@@ -114,6 +114,18 @@ pub fn BallotBox.count(
   if pool.is_empty() { return none }
 
   batch = batch_of([], pool, setup.races)
-  @counted.insert((election_id, @counted.count_under(election_id)), Bundle { ballots: pool })
+  @keep_counted(election_id, pool)
   batch
+}
+
+// Mixes these ballots in with all that were counted before, so that none can be traced to its
+// count.
+fn BallotBox.keep_counted(edit self, election_id: Str, take ballots: List<Ballot>) {
+  var bundle = Bundle { ballots }
+  for (_, earlier) in @counted.remove_range(:under(election_id)) {
+    bundle.ballots.extend(earlier.ballots)
+  }
+
+  mixing.shuffle(edit bundle.ballots)
+  @counted.insert((election_id, 0), bundle)
 }

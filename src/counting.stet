@@ -52,7 +52,10 @@ fn count(edit state: State, election_id: Str, election: Election) {
   }
 
   if state.box.count(election_id, election.setup, accepted, expects_more) is some(batch) {
-    state.batches.insert((election_id, state.batches.count_under(election_id)), batch)
+    // A later count's votes are never kept apart, since they could show how a late voter voted.
+    merged = ballot_box.merge(state.batches_of(election_id) + [batch], election.setup.races)
+    _ = state.batches.remove_range(:under(election_id))
+    state.batches.insert((election_id, 0), merged)
   }
 
   state.elections.put(election_id, Election { ..election, counts: election.counts + 1 })

@@ -29,7 +29,9 @@ pub type State {
   // by voter, and then in order
   pub history: store.Table<(Text, Text, Int), Entry> = store.Table(),
   pub box: BallotBox = BallotBox(),
-  pub batches: store.Table<(Text, Int), Batch> = store.Table(),  // by election, and then in order
+  // What has been counted, by election and then in order. A count leaves one batch, so only an
+  // election that was closed before breakdowns were kept can have more.
+  pub batches: store.Table<(Text, Int), Batch> = store.Table(),
   pub breakdowns: store.Table<Text, Breakdown> = store.Table(),  // by election, from its closing
 }
 

@@ -1,11 +1,11 @@
 // These run after every change, whichever route made it. If one is broken, nothing is saved.
 import server/saved_state { Tx }
 import ./access
-import ./election { Certificate, Race, Rules }
+import ./election { Certificate, Race, Rules, Setup }
 import ./outcomes
 import ./state { State }
 import ./voter_file { VoterFile }
-import ./ballot_box
+import ./ballot_box { Batch }
 
 pub fn guard(before: State, after: State, edit tx: Tx) {
   // A new table won't compile until it's listed here.
@@ -96,8 +96,6 @@ fn keeps_settled(rules: Rules, earlier: VoterFile, later: VoterFile) -> Bool {
 }
 
 fn guard_counts(before: State, after: State, edit tx: Tx) {
-  tx.guard_rule("a batch never changes", after.batches.all_old_rows(before.batches, _ => false))
-
   large_enough = after.batches.all_changes(before.batches, ((election_id, _), _, batch) => {
     rules = closed_rules(after, election_id) else return false
     batch is none or (batch is some(added) and added.ballots >= rules.smallest_group)
@@ -105,15 +103,48 @@ fn guard_counts(before: State, after: State, edit tx: Tx) {
 
   tx.guard_rule("no batch is smaller than the rules allow", large_enough)
 
-  adds_up = after.elections.all_changes(before.elections, (id, earlier, later) => {
+  adds_up = after.elections.all_changes(before.elections, (id, _, later) => {
     election = later else return true
-    if election.counts == (earlier?.counts else 0) { return true }
+    if not is_count(before, after, id) { return true }
 
     after.ballots_counted(id) + after.box.held_back(id)
       == after.accounting(id, election.setup.rules).accepted()
   })
 
   tx.guard_rule("a count takes as many ballots as were accepted", adds_up)
+
+  by_count =
+    after.batches.all_changes(before.batches, ((id, _), _, _) => is_count(before, after, id))
+  tx.guard_rule("only a count changes a batch", by_count)
+
+  only_adds = after.elections.all_changes(before.elections, (id, _, later) => {
+    setup = later?.setup else return true
+    not is_count(before, after, id)
+      or adds_votes(before.batches_of(id), after.batches_of(id), setup)
+  })
+
+  tx.guard_rule(
+    "a count keeps the earlier votes, and adds no ballots or a group's worth",
+    only_adds,
+  )
+}
+
+// Whether this change is a count of the election.
+fn is_count(before: State, after: State, election_id: Str) -> Bool {
+  (before.elections.read(election_id, it => it.counts) else 0)
+    < (after.elections.read(election_id, it => it.counts) else 0)
+}
+
+fn adds_votes(earlier: [Batch], later: [Batch], setup: Setup) -> Bool {
+  (was, now) = (ballot_box.merge(earlier, setup.races), ballot_box.merge(later, setup.races))
+  added = now.ballots - was.ballots
+  (added == 0 or added >= setup.rules.smallest_group) and every at, tally in now.tallies {
+    0 <= tally.blank - was.tallies[at].blank <= added
+      and 0 <= tally.overvoted - was.tallies[at].overvoted <= added
+      and every candidate, votes in tally.votes {
+        0 <= votes - was.tallies[at].votes[candidate] <= added
+      }
+  }
 }
 
 fn guard_certificates(before: State, after: State, edit tx: Tx) {

@@ -118,19 +118,42 @@ test "what's settled at closing stays settled" {
   }
 }
 
-fn put_batch(edit state: State, ballots: Size) {
-  state.batches.put(("e", 0), Batch { groups: [], ballots, tallies: [] })
+fn batch_of(ada: Size, ben: Size) -> Batch {
+  tallies: List<Tally> = [
+    Tally { votes: [ada, ben], blank: 0, overvoted: 0 },
+    Tally { votes: [0, 0, 0], blank: ada + ben, overvoted: 0 },
+  ]
+
+  Batch { groups: [], ballots: ada + ben, tallies }
 }
 
-test "a batch is large enough, and never changes" {
-  var before = closed_election()
-  expect broken_rule(before, access.board_rank, state => put_batch(edit state, 3)) == ""
-  expect broken_rule(before, access.board_rank, state => put_batch(edit state, 2))
-    == "no batch is smaller than the rules allow"
+// Puts an accepted envelope on file for each of this many new voters.
+fn add_accepted(edit state: State, voters: Size) {
+  for _ in 0..voters {
+    id = "v{state.files.size()}"
+    state.files.put(("e", id), VoterFile { voter: ann(), submissions: [envelope(id)] })
+  }
+}
 
-  put_batch(edit before, 3)
-  expect broken_rule(before, access.board_rank, state => put_batch(edit state, 4))
-    == "a batch never changes"
+test "a batch is large enough, and changes only as a count adds to it" {
+  adds = "a count keeps the earlier votes, and adds no ballots or a group's worth"
+  for (batch, counts, rule) in [
+    (batch_of(ada: 2, ben: 1), 1, ""),
+    (batch_of(ada: 3, ben: 3), 2, ""),
+    (batch_of(ada: 1, ben: 1), 2, "no batch is smaller than the rules allow"),
+    (batch_of(ada: 3, ben: 3), 1, "only a count changes a batch"),
+    (batch_of(ada: 3, ben: 1), 2, adds),
+    (batch_of(ada: 1, ben: 2), 2, adds),
+    (batch_of(ada: 6, ben: 0), 2, adds),
+  ] {
+    var before = closed_election()
+    add_accepted(edit before, batch.ballots)
+    before.batches.put(("e", 0), batch_of(ada: 2, ben: 1))
+    expect broken_rule(before, access.board_rank, state => {
+      state.batches.put(("e", 0), batch)
+      set_counts(edit state, counts)
+    }) == rule
+  }
 }
 
 test "a count takes as many ballots as were accepted" {
