@@ -1,6 +1,7 @@
 // These run after every change, whichever route made it. If one is broken, nothing is saved.
 import server/saved_state { Tx }
 import ./access
+import ./breakdown { Breakdown }
 import ./election { Certificate, Race, Rules, Setup }
 import ./outcomes
 import ./state { State }
@@ -14,6 +15,7 @@ pub fn guard(before: State, after: State, edit tx: Tx) {
   guard_elections(before, after, edit tx)
   guard_files(before, after, edit tx)
   guard_counts(before, after, edit tx)
+  guard_breakdowns(before, after, edit tx)
   guard_certificates(before, after, edit tx)
 }
 
@@ -145,6 +147,56 @@ fn adds_votes(earlier: [Batch], later: [Batch], setup: Setup) -> Bool {
         0 <= votes - was.tallies[at].votes[candidate] <= added
       }
   }
+}
+
+fn guard_breakdowns(before: State, after: State, edit tx: Tx) {
+  by_count =
+    after.breakdowns.all_changes(before.breakdowns, (id, _, _) => is_count(before, after, id))
+  tx.guard_rule("only a count changes a breakdown", by_count)
+
+  is_settled = after.breakdowns.all_changes(before.breakdowns, (id, earlier, later) => {
+    if earlier is none { return closed_rules(before, id) is none }
+    earlier.map(it => grouping(it)) == later.map(it => grouping(it))
+  })
+
+  tx.guard_rule("which groups are reported together is settled at closing", is_settled)
+
+  adds_up = after.elections.all_changes(before.elections, (id, _, later) => {
+    rules = later?.setup.rules else return true
+    if not is_count(before, after, id) { return true }
+
+    after.breakdowns.read(id, it => has_own_ballots(it, accepted_by_group(after, id, rules), rules))
+      else true
+  })
+
+  tx.guard_rule("each entry has as many ballots as its groups, and is large enough", adds_up)
+}
+
+fn grouping(breakdown: Breakdown) -> List<List<Text>> {
+  breakdown.entries.map(entry => entry.groups)
+}
+
+// A group with no accepted ballots is left out.
+fn accepted_by_group(state: State, election_id: Str, rules: Rules) -> Map<Text, Int> {
+  var accepted = Map<Text, Int>()
+  for row in state.files.all().under(election_id) {
+    file = row.value()
+    if file.voter is some(voter) and outcomes.has_status(rules, file, :accepted) {
+      accepted.increment(voter.group)
+    }
+  }
+
+  accepted
+}
+
+// An only entry may be too small, since it has all the ballots, and isn't shown until they're
+// enough.
+fn has_own_ballots(breakdown: Breakdown, accepted: Map<Text, Int>, rules: Rules) -> Bool {
+  named = breakdown.entries.flat_map(entry => entry.batch.groups)
+  named.sorted() == accepted.keys().sorted() and breakdown.entries.all(entry => {
+    entry.batch.ballots == entry.batch.groups.sum(group => accepted[group])
+      and (entry.batch.ballots >= rules.smallest_group or breakdown.entries.size == 1)
+  })
 }
 
 fn guard_certificates(before: State, after: State, edit tx: Tx) {

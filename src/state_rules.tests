@@ -4,7 +4,7 @@ import server/saved_state
 import ./actions { Entry }
 import ./ballot { Tally }
 import ./ballot_box { Batch }
-import ./election { Election }
+import ./election { Election, Name }
 import ./samples { usual_setup }
 import ./voter_file { Submission, Voter }
 
@@ -128,10 +128,11 @@ fn batch_of(ada: Size, ben: Size) -> Batch {
 }
 
 // Puts an accepted envelope on file for each of this many new voters.
-fn add_accepted(edit state: State, voters: Size) {
+fn add_accepted(edit state: State, voters: Size, group: Name = "North") {
+  voter = Voter { ..ann(), group }
   for _ in 0..voters {
     id = "v{state.files.size()}"
-    state.files.put(("e", id), VoterFile { voter: ann(), submissions: [envelope(id)] })
+    state.files.put(("e", id), VoterFile { voter, submissions: [envelope(id)] })
   }
 }
 
@@ -162,6 +163,62 @@ test "a count takes as many ballots as were accepted" {
   save_file(edit before, VoterFile { voter: ann(), submissions: [envelope("1")] })
   expect broken_rule(before, access.board_rank, state => set_counts(edit state, 1))
     == "a count takes as many ballots as were accepted"
+}
+
+fn entry_of(groups: List<Text>, ballots: Size) -> breakdown.Entry {
+  breakdown.Entry { groups, batch: Batch { ..batch_of(ada: ballots, ben: 0), groups } }
+}
+
+// Three ballots from North, three from South and one from At large are accepted.
+fn ready_to_close() -> State {
+  var state = open_election()
+  add_accepted(edit state, 3, "North")
+  add_accepted(edit state, 3, "South")
+  add_accepted(edit state, 1, "At large")
+  state
+}
+
+fn save_count(edit state: State, entries: List<breakdown.Entry>) {
+  state.batches.put(("e", 0), batch_of(ada: 7, ben: 0))
+  state.breakdowns.put("e", Breakdown { entries })
+  _ = state.elections.update("e", election => election.counts += 1)
+}
+
+test "each entry has as many ballots as its groups, and is large enough" {
+  rule = "each entry has as many ballots as its groups, and is large enough"
+  (north, south) = (entry_of(["North"], 3), entry_of(["South"], 3))
+  cases: List<(List<breakdown.Entry>, Text)> = [
+    ([north, entry_of(["South", "At large"], 4)], ""),
+    ([north, south], rule),
+    ([north, south, entry_of(["At large"], 1)], rule),
+    ([north, north, entry_of(["South", "At large"], 4)], rule),
+    ([entry_of(["North"], 4), entry_of(["South", "At large"], 3)], rule),
+    ([north, entry_of(["South", "At large", "West"], 4)], rule),
+  ]
+
+  for (entries, broken) in cases {
+    expect broken_rule(
+      ready_to_close(),
+      access.board_rank,
+      state => save_count(edit state, entries),
+    ) == broken
+  }
+}
+
+test "only a count changes a breakdown, whose groups are settled at closing" {
+  apart: List<breakdown.Entry> = [entry_of(["North"], 3), entry_of(["South", "At large"], 4)]
+  together: List<breakdown.Entry> = [entry_of(["North", "South", "At large"], 7)]
+  var closed = ready_to_close()
+  save_count(edit closed, apart)
+
+  rule = "which groups are reported together is settled at closing"
+  expect broken_rule(closed, access.board_rank, state => save_count(edit state, apart)) == ""
+  expect broken_rule(closed, access.board_rank, state => save_count(edit state, together)) == rule
+  expect broken_rule(closed, access.board_rank, state => state.breakdowns.remove("e"))
+    == "only a count changes a breakdown"
+
+  closed.breakdowns.remove("e")
+  expect broken_rule(closed, access.board_rank, state => save_count(edit state, apart)) == rule
 }
 
 fn certify_chief(edit state: State, winner: Text) {
