@@ -512,8 +512,8 @@ fn votes_for(ada: Size, ben: Size) -> List<Text> {
 }
 
 // Enrolls a voter, and mails their ballot with no witness. Its serial is their id.
-fn Office.cast_unwitnessed(self, id: Text, chief: Str = "Ada") {
-  @enroll([id])
+fn Office.cast_unwitnessed(self, id: Text, chief: Str = "Ada", group: Str = "North") {
+  @enroll([id], group)
   expect @mail(envelope(id, id, chief, more: `"missing":["witness"],`)).text_at("status")
     == "pending"
 }
@@ -643,6 +643,7 @@ test "an election with no ballots is final once nothing is pending" {
 
     _ = office.rule("ann", "reject")
     office.expect_final(ada: 0, ben: 0)
+    expect office.by_group().is_empty()
   })
 }
 
@@ -669,6 +670,127 @@ test "a late ballot, and those held back for it, are reported with their group" 
     _ = office.rule("ann", "accept")
     _ = office.count_again()
     expect office.by_group() == ["North: Ada 8, Ben 2"]
+  })
+}
+
+fn four_groups() -> Setup {
+  Setup { ..chief_only(), groups: ["West", "South", "North", "East"] }
+}
+
+fn Office.accept_and_count(self, serials: [Text]) {
+  for serial in serials {
+    expect @rule(serial, "accept").text_at("status") == "accepted"
+  }
+
+  expect @count_again().status() == 200
+}
+
+test "ballots that are held back over a restart are still reported with their groups" {
+  (decision, south) = each(("accept", "South: Ada 1, Ben 4"), ("reject", "South: Ada 1, Ben 3"))
+  with_server(() => {
+    office = open_office(chief_only())
+    office.cast("North", votes_for(ada: 3, ben: 1))
+    office.cast("South", votes_for(ada: 1, ben: 3))
+    office.cast_unwitnessed("ann", "Ben", "South")
+    _ = office.close()
+    office.expect_no_numbers(progress(5, 3, 1))
+
+    kill()
+    start([])
+    _ = office.rule("ann", decision)
+    _ = office.count_again()
+    expect office.by_group() == ["North: Ada 3, Ben 1", south]
+  })
+}
+
+test "an entry has the ballots of every count" {
+  with_server(() => {
+    office = open_office(chief_only())
+    office.cast("North", votes_for(ada: 4, ben: 2))
+    office.cast("South", votes_for(ada: 1, ben: 2))
+    for id in ["ann", "bo", "cy", "di"] { office.cast_unwitnessed(id, "Ada", "South") }
+    _ = office.close()
+    office.accept_and_count(["ann", "bo", "cy"])
+    office.expect_no_numbers(progress(9, 3, 1))
+
+    office.accept_and_count(["di"])
+    expect office.by_group() == ["North: Ada 4, Ben 2", "South: Ada 5, Ben 2"]
+  })
+}
+
+test "a group that's too small at closing stays combined, even if it grows" {
+  with_server(() => {
+    office = open_office(four_groups())
+    office.cast("North", votes_for(ada: 3, ben: 2))
+    office.cast("South", votes_for(ada: 1, ben: 3))
+    office.cast("East", votes_for(ada: 1, ben: 1))
+    office.cast_unwitnessed("ann", "Ada", "East")
+    _ = office.close()
+    office.accept_and_count(["ann"])
+    expect office.by_group() == ["North: Ada 3, Ben 2", "South+East: Ada 3, Ben 4"]
+  })
+}
+
+test "a group with no ballots at closing joins the smallest entry, and is named if it gets one" {
+  (decision, south) =
+    each(("accept", "South+West: Ada 1, Ben 4"), ("reject", "South: Ada 1, Ben 3"))
+  with_server(() => {
+    office = open_office(four_groups())
+    office.cast("North", votes_for(ada: 3, ben: 2))
+    office.cast("South", votes_for(ada: 1, ben: 3))
+    office.cast_unwitnessed("ann", "Ben", "West")
+    _ = office.close()
+    _ = office.rule("ann", decision)
+    _ = office.count_again()
+    expect office.by_group() == ["North: Ada 3, Ben 2", south]
+  })
+}
+
+test "late groups join the first of the entries that were smallest, in whatever order they come" {
+  order = each(["ann", "bo", "cy"], ["cy", "bo", "ann"])
+  with_server(() => {
+    office = open_office(four_groups())
+    office.cast("North", votes_for(ada: 2, ben: 1))
+    office.cast("South", votes_for(ada: 1, ben: 2))
+    office.cast_unwitnessed("ann", "Ada", "North")
+    office.cast_unwitnessed("bo", "Ben", "West")
+    office.cast_unwitnessed("cy", "Ben", "East")
+    _ = office.close()
+    for id in order { office.accept_and_count([id]) }
+    expect office.by_group() == ["North+East+West: Ada 3, Ben 3", "South: Ada 1, Ben 2"]
+  })
+}
+
+test "with too few ballots at closing, there's just one entry" {
+  with_server(() => {
+    office = open_office(chief_only())
+    office.cast("North", ["Ada"])
+    office.cast("South", ["Ben"])
+    for group in ["North", "South"] {
+      for chief in ["Ada", "Ben"] { office.cast_unwitnessed("{group}-{chief}", chief, group) }
+    }
+
+    expect office.close().body == progress(0, 2, 4)
+    office.accept_and_count(["North-Ada", "North-Ben", "South-Ada", "South-Ben"])
+    expect office.by_group() == ["North+South: Ada 3, Ben 3"]
+  })
+}
+
+test "a breakdown is hidden only if a whole entry voted alike, late ballots included" {
+  chief = each("Ada", "Ben")
+  with_server(() => {
+    office = open_office(chief_only())
+    office.cast("North", votes_for(ada: 3, ben: 0))
+    office.cast("South", votes_for(ada: 1, ben: 3))
+    office.cast_unwitnessed("ann", chief)
+    _ = office.close()
+    office.accept_and_count(["ann"])
+    if chief == "Ben" {
+      expect office.by_group() == ["North: Ada 3, Ben 1", "South: Ada 1, Ben 3"]
+    } else {
+      expect office.chief().json_at("by_group") == "null"
+      office.expect_final(ada: 5, ben: 3)
+    }
   })
 }
 

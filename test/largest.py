@@ -1,5 +1,5 @@
 #!/usr/bin/env python3
-# Runs a large election through the built server, over real sockets, and checks its totals.
+# Runs a large election through the built server, over real sockets, and checks its results.
 # The program's path is in PROGRAM and a free port in PORT. VOTERS sets the size of the roll.
 import collections
 import concurrent.futures
@@ -54,6 +54,10 @@ def timed(method, path, body=None, status=200):
     return reply
 
 
+def group_of(voter):
+    return GROUPS[voter * 7 % 200]
+
+
 def ballot_of(voter):
     """The first two candidates win the first race by far. All the other marks are random."""
     dice = random.Random(voter)
@@ -105,7 +109,7 @@ try:
         },
     }, 201)
     for first in range(0, VOTERS, 1_000):
-        voters = [{"id": f"V{n}", "name": f"Voter {n}", "group": GROUPS[n * 7 % 200], "is_eligible": True}
+        voters = [{"id": f"V{n}", "name": f"Voter {n}", "group": group_of(n), "is_eligible": True}
                   for n in range(first, min(first + 1_000, VOTERS))]
         call("POST", "/elections/e/voters", {"voters": voters}, 204)
     with concurrent.futures.ThreadPoolExecutor(SENDERS) as senders:
@@ -134,7 +138,13 @@ try:
         (race, name) for voter in range(VOTERS) for race, names in ballot_of(voter).items() for name in names)
     for race in timed("GET", "/elections/e/results")["races"]:
         assert race["total"]["votes"] == {name: expected[race["id"], name] for name in CANDIDATES}
-    assert all(batch["ballots"] >= 15 for batch in timed("GET", "/elections/e/results/race-1")["by_group"])
+    entries = timed("GET", "/elections/e/results/race-1")["by_group"]
+    assert sorted(group for entry in entries for group in entry["groups"]) == sorted(GROUPS)
+    for entry in entries:
+        own = [voter for voter in range(VOTERS) if group_of(voter) in entry["groups"]]
+        votes = collections.Counter(name for voter in own for name in ballot_of(voter)["race-1"])
+        assert entry["ballots"] == len(own) >= 15
+        assert entry["tally"]["votes"] == {name: votes[name] for name in CANDIDATES}
     assert "Candidate" not in open("log").read(), "a choice is in the log"
 
     fill_one_file(setup)
