@@ -1,10 +1,13 @@
-// What's left in the stored data after a count.
+// What a count leaves in the stored data, and what it makes of an earlier release's.
+import server/saved_state
 import ./access { Stamp }
 import ./actions { Envelope, Ruling }
 import ./counting
 import ./election { Election }
+import ./results
 import ./samples { march, usual_setup }
 import ./state { State }
+import ./views
 import ./voter_file { Voter }
 
 fn stamp() -> Stamp { Stamp { at: march(1), by: "bea" } }
@@ -32,7 +35,15 @@ fn State.cast(edit self, group: Text, choices: [Text]) {
 fn State.accept_and_count(edit self, id: Text) {
   ruling = Ruling { serial: id, decision: :accept, reason: "so" }
   @record(stamp(), "e", @election("e"), id, :ruling(ruling))
+  @count_again()
+}
+
+// The count has to keep the store's rules.
+fn State.count_again(edit self) {
+  var before = copy self, tx = saved_state.fake_tx("bea", march(4), role: access.board_rank)
   counting.count_again(edit self, "e")
+  saved_state.run_rules(before, self, edit tx)
+  expect tx.broken_rule is none
 }
 
 fn open_election() -> State {
@@ -74,4 +85,66 @@ test "the stored data doesn't tie a late voter to their ballot, even if they're 
   }
 
   expect if_ada.all(it => if_ben.has(it)) and if_ben.all(it => if_ada.has(it))
+}
+
+// Stores what closing did before breakdowns were kept: a batch and a bundle for each entry, and the
+// ballots that were held back, with no group.
+fn State.close_as_before(edit self, counted: [(List<Text>, List<Text>)], held: [Text]) {
+  races = usual_setup().races
+  for at, (groups, choices) in counted {
+    ballots = choices.map(chief => Ballot(races, choice(chief)))
+    @batches.insert(("e", at), batch_of(groups, ballots, races))
+    @box.counted.insert(("e", at), Bundle { ballots })
+  }
+
+  @box.held.put("e", Bundle { ballots: held.map(chief => Ballot(races, choice(chief))) })
+  for (_, serial) in @box.sealed.all().keys() {
+    if views.submission(self, "e", serial).status is :accepted { @box.sealed.remove(("e", serial)) }
+  }
+
+  @elections.put("e", Election { ..@election("e"), counts: 1 })
+}
+
+fn two_groups() -> State {
+  var state = open_election()
+  state.cast("North", ["Ada", "Ada", "Ada", "Ben"])
+  state.cast("South", ["Ada", "Ben", "Ben", "Ben"])
+  state
+}
+
+test "an election that was closed before, with ballots held back, has totals but no breakdown" {
+  var state = two_groups()
+  state.mail("ann", "South", "Ben", is_witnessed: false)
+  state.close_as_before([(["North", "South"], ["Ada", "Ada", "Ada", "Ben", "Ben"])], held: [
+    "Ada", "Ben", "Ben",
+  ])
+
+  state.accept_and_count("ann")
+  chief = results.one_race(state, "e", "chief")
+  expect chief.race.total?.votes.values() == [4, 5] and chief.by_group is none
+  expect state.remains().bundles.map(it => it.ballots.size) == [0, 9]
+}
+
+test "an election that was closed before, with nothing pending, keeps its breakdown" {
+  var state = two_groups()
+  state.close_as_before(
+    [(["North"], ["Ada", "Ada", "Ada", "Ben"]), (["South"], ["Ada", "Ben", "Ben", "Ben"])],
+    held: [],
+  )
+
+  state.count_again()
+  shown = results.one_race(state, "e", "chief").by_group else panic("it's hidden")
+  expect shown.map(it => "{it.groups.join("+")}: {it.tally.votes.values()}")
+    == ["North: [3, 1]", "South: [1, 3]"]
+}
+
+test "an election that an earlier release counted twice has no breakdown" {
+  var state = two_groups()
+  state.close_as_before(
+    [(["North", "South"], ["Ada", "Ada", "Ada", "Ben", "Ben"]), ([], ["Ada", "Ben", "Ben"])],
+    held: [],
+  )
+
+  chief = results.one_race(state, "e", "chief")
+  expect chief.race.total?.votes.values() == [4, 4] and chief.by_group is none
 }
