@@ -46,7 +46,7 @@ None.
   submissions can be corrected or ruled on, and anything new is logged as rejected.
 - A count destroys the ballots of rejected and replaced submissions unopened, and rewrites the data
   folder without the links to names. If that rewrite is cut short, it's done within a day.
-- Counted ballots are kept for a recount in one shuffled bundle, with nothing to say which group or which
+- Counted ballots are kept for a recount, all shuffled together, with nothing to say which group or which
   count they came from. So the totals can be recounted from them, and the breakdown can't.
 - While anything is pending, a count holds back a smallest group's worth of random ballots to mix with
   the late ones. A close race waits for those too.

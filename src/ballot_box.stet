@@ -9,10 +9,13 @@ import ./mixing
 // Ballots that have lost their names and have been shuffled.
 data Bundle { ballots: List<Ballot> }
 
+// The largest election's ballots wouldn't fit in one row, which can have 64 MiB.
+const bundle_size = 1_000
+
 pub type BallotBox {
   sealed: store.Table<(Text, Text), Ballot> = store.Table(),  // by election and serial
   held: store.Table<Text, Bundle> = store.Table(),            // by election, until its next count
-  // by election and batch, for a recount
+  // by election and then in order, for a recount
   counted: store.Table<(Text, Int), Bundle> = store.Table(),
 }
 
@@ -121,11 +124,11 @@ pub fn BallotBox.count(
 // Mixes these ballots in with all that were counted before, so that none can be traced to its
 // count.
 fn BallotBox.keep_counted(edit self, election_id: Str, take ballots: List<Ballot>) {
-  var bundle = Bundle { ballots }
-  for (_, earlier) in @counted.remove_range(:under(election_id)) {
-    bundle.ballots.extend(earlier.ballots)
-  }
+  var all = ballots
+  for (_, earlier) in @counted.remove_range(:under(election_id)) { all.extend(earlier.ballots) }
 
-  mixing.shuffle(edit bundle.ballots)
-  @counted.insert((election_id, 0), bundle)
+  mixing.shuffle(edit all)
+  for at, part in all.chunks(bundle_size).list() {
+    @counted.insert((election_id, at), Bundle { ballots: copy part })
+  }
 }

@@ -87,6 +87,17 @@ test "the stored data doesn't tie a late voter to their ballot, even if they're 
   expect if_ada.all(it => if_ben.has(it)) and if_ben.all(it => if_ada.has(it))
 }
 
+test "counted ballots are all kept, in bundles that fit in a row" {
+  (races, ada_votes) = (usual_setup().races, bundle_size * 2)
+  var box = BallotBox()
+  box.keep_counted("e", List.filled(ada_votes, Ballot(races, choice("Ada"))))
+  box.keep_counted("e", List.filled(3, Ballot(races, choice("Ben"))))
+
+  bundles = box.counted.all().values()
+  expect bundles.map(it => it.ballots.size) == [bundle_size, bundle_size, 3]
+  expect batch_of([], bundles.flat_map(it => it.ballots), races).tallies[0].votes == [ada_votes, 3]
+}
+
 // Stores what closing did before breakdowns were kept: a batch and a bundle for each entry, and the
 // ballots that were held back, with no group.
 fn State.close_as_before(edit self, counted: [(List<Text>, List<Text>)], held: [Text]) {
