@@ -1,5 +1,6 @@
-// Proves that no GET says anything about a ballot that's in the box, and that until an election is
-// final, its votes show only in who is certain to win. Nothing calls this code.
+// Proves that no GET says anything about a ballot that's in the box, that until an election is
+// final its votes show only in who is certain to win, and that a breakdown doesn't go by what any
+// count took. Nothing calls this code.
 import error
 import server/http
 import ./access { Stamp }
@@ -134,4 +135,17 @@ pub fn early_votes_change_no_certificate(
   first = outcome_of_certifying(edit a, election_id, race_id, stamp)
   second = outcome_of_certifying(edit b, election_id, race_id, stamp)
   proof_only(identical(first, second))
+}
+
+// If an election has a stored breakdown, any other batches with as many ballots give the same
+// `by_group`, shown or hidden. `ballots_change_no_reply` says the same of what's in the box.
+pub proof fn counts_change_no_breakdown(a: State, b: State, election_id: Str, race_id: Str) {
+  require a.breakdowns.has(election_id), identical(b, State { ..a, batches: b.batches })
+  require a.ballots_counted(election_id) == b.ballots_counted(election_id)
+
+  claim if results.one_race(a, election_id, race_id) returns first {
+    if results.one_race(b, election_id, race_id) returns second {
+      identical(first.by_group, second.by_group)
+    }
+  }
 }
