@@ -13,8 +13,8 @@ NOTES.md has the open questions, and the rules that aren't given here.
     ADMIN_NAME=admin ADMIN_PASSWORD='a long password' tmp/main
 
 It listens on 127.0.0.1:8080, and keeps its data in data/. `HOST`, `PORT` and `DATA` change those.
-**Until the count, that folder and its backups have each ballot beside its voter's envelope.** Guard
-them as you would the envelopes, and destroy the earlier backups once every race is certified.
+**Until a count opens it, that folder and its backups have each ballot beside its voter's envelope.**
+Guard them as you would the envelopes, and destroy the earlier backups once the election is final.
 
 This runs a small election. Its deadlines have passed, so that it can close at once.
 
@@ -104,13 +104,23 @@ then `total` and `by_group` are null, even for a certified race, since the diffe
 totals could show how a late voter voted. `progress` says what's left, and `winners` is shown as soon
 as it's beyond doubt. After the last ruling, the board counts again to take in what's `uncounted`.
 
+Each entry of a final `by_group` has every accepted ballot of the groups that it names, including any
+that were held back or accepted late. Which groups share an entry is settled at closing.
+
 These can still give a choice away:
 - **Everyone in an election votes alike.** The totals then show how each of them voted.
 - **An early winner, or the lack of one, is set beside very close final totals.** If Ada was certain
   to win with 9 ballots counted and 4 outstanding, and ends on 7 to Ben's 6, all 4 chose Ben.
+  A late voter's entry can narrow that further, by showing what nobody in it chose.
 - **A hidden breakdown is set beside the totals.** A null `by_group` in a final election means that
-  some batch voted all alike. With 3 ballots in North, 7 in South, and Ada 6, Ben 2, Cy 2, it shows
-  that all of North chose Ada. A later count is a batch too, so this can show a late voter's choice.
+  a whole entry voted alike. With 3 ballots in North, 7 in South, and Ada 6, Ben 2, Cy 2, it shows
+  that all of North chose Ada.
+- **Someone reads the data folder.** It has every entry's votes, even those that are hidden. Until the
+  election is final it also has the ballots held back, and a late one that's among them may be picked
+  out by its entry's votes. No counted ballot is stored with its group or its count.
+- **The election was closed by an earlier release,** which stored no breakdown. If it left ballots for
+  a later count, they lost their groups, so its `by_group` is always null. If that release also made
+  the last count, the data folder still has each count's ballots apart.
 
 ## What's proved, checked and tested
 
@@ -125,19 +135,25 @@ These can still give a choice away:
   about it, or of a request to certify, except through who is certain to win. This covers the same
   functions, and `certify`. It takes the progress as given, and working that out is only tested. It
   doesn't cover the other writes, whose replies have no votes, or how long a reply takes.
+- A final `by_group`, shown or hidden, is read from the stored breakdown, and doesn't depend on the
+  counts' votes or on the ballots held back. That the right ballots were added to the breakdown is only
+  tested. This doesn't cover an election that an earlier release closed.
 - A candidate's votes in a batch are the number of its ballots that mark them and aren't overvoted.
   Packing and unpacking the marks, and adding up the batches, are only tested.
-- Shuffling and combining groups neither lose nor copy a ballot. A count takes no ballots or at least
-  a group's worth, and given that many, no combined group is too small. While more are expected, a
-  count that takes any leaves a group's worth for later.
+- Shuffling neither loses nor copies a ballot, and nor does combining groups at closing. Given a group's
+  worth of ballots then, no combined group is too small. A count takes no ballots or at least a group's
+  worth. While more are expected, a count that takes any leaves a group's worth for later.
 - Given a race's totals and the number of ballots outstanding, nobody could catch a candidate who's
   picked as a winner. Working out that number and looking up the winners' names are only tested, and
   so is that winners are picked whenever they're certain.
 
 **Checked on every change,** which is refused if it fails (src/state_rules.stet)
-- No submission leaves its file, and no history, batch or certificate is rewritten.
+- No submission leaves its file, and no history or certificate is rewritten.
 - After closing, only a pending submission changes its status.
-- No batch is too small, and after a count the ballots counted and held back are as many as were accepted.
+- Only a count changes the votes. It takes none out of the totals, and adds no ballots or at least a
+  group's worth. After it, the ballots counted and held back are as many as were accepted.
+- Which groups share an entry never changes. Each group with accepted ballots is named in one entry,
+  which has as many ballots as its groups. Unless it's the only entry, it isn't too small.
 - A certified winner leads every loser by more than the ballots outstanding.
 - Only the board changes an election or its roll.
 
@@ -146,7 +162,11 @@ These can still give a choice away:
 - That a final election shows totals, that they're those of the accepted ballots, and that they never
   change. Whole elections are played at random, and their results are read after every change.
 - That a race can be certified while ballots are pending, if its winner is beyond doubt.
-- That the shuffle is even, and that a race isn't shown by group if a batch voted all alike.
+- Which groups share an entry, that its votes are those of its groups' ballots, and that a race is hidden
+  just when a whole entry voted alike. The random elections are compared with a model that has no counts.
+- That the shuffle is even, and that a final election's stored data doesn't show which of two voters in
+  an entry cast a late ballot.
+- Elections that an earlier release closed.
 - Staff acting at once, crashes and disk faults.
 - The built server, by test/largest.py, with 3,000 voters and the most races, candidates and groups.
-  With `VOTERS=200000`, closing took about 5 seconds and the server used 600 MB.
+  With `VOTERS=200000`, closing took about 3 seconds, a later count 1.5, and the server used 500 MB.

@@ -96,7 +96,7 @@ pub fn BallotBox.add_to(
 }
 
 // Separates the accepted ballots from their serials, mixes them with any that were held back, and
-// counts as many as secrecy allows. Returns none if that's none.
+// counts as many as secrecy allows. Returns their votes, or none if they all have to wait.
 pub fn BallotBox.count(
   edit self,
   election_id: Str,
