@@ -33,6 +33,31 @@ pub data Accounting {
 
 pub Accounting is Json
 
+// How many of a file's first `size` submissions came this way and have this status.
+pub spec fn number_with(
+  rules: Rules,
+  file: VoterFile,
+  size: Int,
+  is_in_person: Bool,
+  status: Status,
+) -> Int {
+  range_list(0, size).count(at => {
+    0 <= at < file.submissions.size
+      and (file.submissions[at].channel is :in_person) == is_in_person
+      and outcomes.status(rules, file, at) == status
+  })
+}
+
+pub spec fn Accounting.under(self, is_in_person: Bool, status: Status) -> Int {
+  totals = if is_in_person { @in_person_votes } else { @envelopes }
+  match status {
+    :accepted => totals.accepted
+    :rejected => totals.rejected
+    :replaced => totals.replaced
+    :pending => totals.pending
+  }
+}
+
 pub fn Accounting.add(edit self, rules: Rules, file: VoterFile) {
   // Each submission is added once, under exactly one status.
   claim @envelopes.logged + @in_person_votes.logged
@@ -41,8 +66,33 @@ pub fn Accounting.add(edit self, rules: Rules, file: VoterFile) {
     @envelopes.adds_up() and @in_person_votes.adds_up()
   }
 
+  // That's its own status, among those that came the same way.
+  claim every is_in_person: Bool {
+    every status: Status {
+      @under(is_in_person, status)
+        == old @under(is_in_person, status)
+          + number_with(rules, file, file.submissions.size, is_in_person, status)
+    }
+  }
+
+  claim @pending_voters
+    == old @pending_voters + if outcomes.has_status(rules, file, :pending) { 1 } else { 0 }
+  claim @accepted()
+    == old @accepted() + if outcomes.has_status(rules, file, :accepted) { 1 } else { 0 }
+  claim @eligible_voters
+    == old @eligible_voters + if file.voter?.is_eligible == true { 1 } else { 0 }
+
   var is_pending = false
   for at, submission in file.submissions {
+    invariant every is_in_person: Bool {
+      every status: Status {
+        @under(is_in_person, status)
+          == old @under(is_in_person, status) + number_with(rules, file, at, is_in_person, status)
+      }
+    }
+    invariant is_pending == any i in 0..at { outcomes.status(rules, file, i) is :pending }
+    invariant @envelopes.accepted + @in_person_votes.accepted == old (@envelopes.accepted + @in_person_votes.accepted) + if any i in 0..at { outcomes.status(rules, file, i) is :accepted } { 1 } else { 0 }
+
     status = outcomes.status(rules, file, at)
     edit totals = if submission.channel is :in_person { @in_person_votes } else { @envelopes }
     totals.add(status)
