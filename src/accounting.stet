@@ -90,8 +90,11 @@ pub fn Accounting.add(edit self, rules: Rules, file: VoterFile) {
           == old @under(is_in_person, status) + number_with(rules, file, at, is_in_person, status)
       }
     }
+
     invariant is_pending == any i in 0..at { outcomes.status(rules, file, i) is :pending }
-    invariant @envelopes.accepted + @in_person_votes.accepted == old (@envelopes.accepted + @in_person_votes.accepted) + if any i in 0..at { outcomes.status(rules, file, i) is :accepted } { 1 } else { 0 }
+    invariant @envelopes.accepted + @in_person_votes.accepted
+      == old (@envelopes.accepted + @in_person_votes.accepted)
+        + if any i in 0..at { outcomes.status(rules, file, i) is :accepted } { 1 } else { 0 }
 
     status = outcomes.status(rules, file, at)
     edit totals = if submission.channel is :in_person { @in_person_votes } else { @envelopes }

@@ -62,6 +62,23 @@ fn count(edit state: State, election_id: Str, election: Election) {
 }
 
 pub fn certify(edit state: State, election_id: Str, race_id: Str, stamp: Stamp) -> Certificate {
+  // The winners would keep their lead even if every voter with an accepted or pending ballot,
+  // beyond the number counted, chose a loser.
+  claim if succeeds {
+    (old state).elections.row(election_id) is some(was)
+      and was.is_closed()
+      and every race_at, asked in was.setup.races {
+        if asked.id[..] == race_id {
+          winners.are_safe(
+            result.winners,
+            asked,
+            ballot_box.total((old state).batches_of(election_id), race_at, asked).votes,
+            (old state).ballots_to_come(election_id, was.setup.rules),
+          )
+        }
+      }
+  }
+
   var election = state.closed_election(election_id)
   at = election.setup.position_of(race_id)
   if election.certificates.has(race_id) {

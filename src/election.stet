@@ -29,6 +29,8 @@ pub type Seats = Int where 1 <= it <= max_candidates
 pub data Race { id: Code, title: Name, seats: Seats = 1, candidates: Candidates }
   where seats <= candidates.size, "needs a candidate for each seat"
 
+pub proof fn Race.names_differ(self) { claim @candidates.all_distinct(name => name) }
+
 // Which of a voter's envelopes counts once they've been sent a replacement packet. With
 // `voids_earlier`, the earlier packets can't count even if the replacement never comes back.
 pub type ReplacementRule = first_received | newest_packet | voids_earlier

@@ -9,6 +9,7 @@ import ./ballot { Ballot, Choices }
 import ./ballot_box { BallotBox, Batch }
 import ./breakdown { Breakdown }
 import ./election { Election, Rules }
+import ./outcomes { Status }
 import ./state_rules
 import ./voter_file { VoterFile }
 
@@ -68,16 +69,84 @@ pub fn State.ballots_counted(self, election_id: Str) -> Int {
   @batches_of(election_id).sum(batch => batch.ballots)
 }
 
+pub spec fn State.files_of(self, election_id: Str) -> SpecMap<VoterKey, VoterFile> {
+  @files.contents().filter((key, _) => key.0 == election_id)
+}
+
+// How many of these voters have a submission with this status.
+pub spec fn voters_with(files: SpecMap<VoterKey, VoterFile>, rules: Rules, status: Status) -> Int {
+  files.entry_list().count(row => outcomes.has_status(rules, row.value, status))
+}
+
+proof fn one_voter_fewer(
+  files: SpecMap<VoterKey, VoterFile>,
+  key: VoterKey,
+  rules: Rules,
+  status: Status,
+) {
+  claim if files.get(key) is some(file) {
+    voters_with(files, rules, status)
+      == voters_with(files.without(key), rules, status)
+        + if outcomes.has_status(rules, file, status) { 1 } else { 0 }
+  }
+}
+
 // This reads every file of the election.
 pub fn State.accounting(self, election_id: Str, rules: Rules) -> Accounting {
+  spec files = @files_of(election_id)
+  claim result.pending_voters == voters_with(files, rules, :pending)
+  claim result.accepted() == voters_with(files, rules, :accepted)
+
   var sum = Accounting {}
-  for row in @files.all().under(election_id) { sum.add(rules, row.value()) }
+  spec var left = files
+  for row in @files.all().under(election_id) {
+    invariant every key: VoterKey { identical(left.get(key), _rest.rows_left().get(key)) }
+    invariant sum.pending_voters + voters_with(left, rules, :pending)
+      == voters_with(files, rules, :pending)
+    invariant sum.envelopes.accepted
+        + sum.in_person_votes.accepted
+        + voters_with(left, rules, :accepted)
+      == voters_with(files, rules, :accepted)
+
+    sum.add(rules, row.value())
+    proof one_voter_fewer(left, row.key(), rules, :pending)
+    proof one_voter_fewer(left, row.key(), rules, :accepted)
+    spec left = left.without(row.key())
+  }
+
   sum
 }
 
 pub fn State.progress(self, election_id: Str, rules: Rules) -> Progress {
+  spec accepted = voters_with(@files_of(election_id), rules, :accepted)
+  claim result.counted == @ballots_counted(election_id)
+  claim result.counted + result.uncounted == accepted
+  claim result.pending_voters == voters_with(@files_of(election_id), rules, :pending)
+  claim result.outstanding() == @ballots_to_come(election_id, rules)
+
+  // It's final just when no submission is pending, and as many ballots are counted as were
+  // accepted.
+  claim result.is_final()
+    == (result.counted == accepted and @has_nothing_pending(election_id, rules))
+
   (sum, counted) = (@accounting(election_id, rules), @ballots_counted(election_id))
   Progress { counted, uncounted: sum.accepted() - counted, pending_voters: sum.pending_voters }
+}
+
+// One for each voter whose ballot counts or may yet count, less those that have been counted.
+pub spec fn State.ballots_to_come(self, election_id: Str, rules: Rules) -> Int {
+  files = @files_of(election_id)
+  voters_with(files, rules, :accepted)
+    + voters_with(files, rules, :pending)
+    - @ballots_counted(election_id)
+}
+
+pub spec fn State.has_nothing_pending(self, election_id: Str, rules: Rules) -> Bool {
+  every key: VoterKey {
+    if key.0 == election_id and @files.row(key) is some(file) {
+      every at in 0..file.submissions.size { outcomes.status(rules, file, at) is not :pending }
+    }
+  }
 }
 
 // Returns the id and the file of the voter whose submission this is.

@@ -17,12 +17,39 @@ pub fn certain_winners(votes: [Size], seats: Int, outstanding: Size) -> List<Boo
   votes.map(it => it >= line)
 }
 
+// Whether these are `seats` of the race's candidates, and each leads all the others by more than
+// the ballots outstanding.
+pub spec fn are_safe(names: [Text], race: Race, votes: [Size], outstanding: Int) -> Bool {
+  votes.size == race.candidates.size
+    and names.size == race.seats
+    and (every name in names {
+      any candidate in race.candidates { candidate[..] == name[..] }
+    })
+    and every winner, ahead in race.candidates {
+      every loser, behind in race.candidates {
+        if names.has(ahead) and not names.has(behind) { votes[winner] > votes[loser] + outstanding }
+      }
+    }
+}
+
 pub fn certain_names(race: Race, votes: [Size], outstanding: Size) -> List<Text>? {
+  claim if result is some(names) and votes.size == race.candidates.size {
+    are_safe(names, race, votes, outstanding)
+  }
+
   names_of(race, try certain_winners(votes, race.seats, outstanding))
 }
 
 // They're in the ballot's order, which says nothing about who got more votes.
 fn names_of(race: Race, has_won: [Bool]) -> List<Text> {
+  claim if has_won.size == race.candidates.size { result.size == has_won.count(it => it) }
+  claim every name in result {
+    any candidate in race.candidates { candidate[..] == name[..] }
+  }
+
+  claim every at, name in race.candidates { at < has_won.size and result.has(name) == has_won[at] }
+
+  proof race.names_differ()
   var names = List<Text>()
   for at, name in race.candidates {
     if has_won[at] { names.push(name) }
