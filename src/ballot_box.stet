@@ -1,7 +1,7 @@
 // Where ballots are kept. The tables are private, so this is the only module that can read one, and
 // all that it gives out is tallies.
 import server/store
-import ./ballot { Ballot, Tally }
+import ./ballot { Ballot, Figure, Line, Tally }
 import ./breakdown { Breakdown }
 import ./election { Race, Setup }
 import ./mixing
@@ -43,7 +43,20 @@ pub fn BallotBox.held_back(self, election_id: Str) -> Size {
 // breakdown less its votes by group would leave those of the late voters.
 pub data Batch { groups: List<Text>, ballots: Size, tallies: List<Tally> }
 
+pub spec fn Batch.number(self, figure: Figure) -> Int {
+  :race(at, line) = figure else return @ballots
+  if @tallies.get(at) is some(tally) { tally.number(line) } else { 0 }
+}
+
 pub fn total(batches: [Batch], race_at: Size, race: Race) -> Tally {
+  claim result.votes.size == race.candidates.size
+  claim every candidate, votes in result.votes {
+    votes == batches.sum(batch => batch.number(:race(race_at, :votes(candidate))))
+  }
+
+  claim result.blank == batches.sum(batch => batch.number(:race(race_at, :blank)))
+  claim result.overvoted == batches.sum(batch => batch.number(:race(race_at, :overvoted)))
+
   tallies = batches.map(batch => batch.tallies[race_at])
   Tally {
     votes: List.filled_by(race.candidates.size, at => tallies.sum(tally => tally.votes[at])),
@@ -54,6 +67,14 @@ pub fn total(batches: [Batch], race_at: Size, race: Race) -> Tally {
 
 // Adds up the batches, into one that has no `groups`.
 pub fn merge(batches: [Batch], races: [Race]) -> Batch {
+  claim every figure: Figure {
+    if figure.is_in(races) {
+      result.number(figure) == batches.sum(batch => batch.number(figure))
+    }
+  } by {
+    cases figure
+  }
+
   Batch {
     groups: [],
     ballots: batches.sum(batch => batch.ballots),
@@ -62,6 +83,14 @@ pub fn merge(batches: [Batch], races: [Race]) -> Batch {
 }
 
 fn batch_of(take groups: List<Text>, ballots: [Ballot], races: [Race]) -> Batch {
+  claim every figure: Figure {
+    if figure.is_in(races) {
+      result.number(figure) == ballots.count(ballot => ballot.adds_to(races, figure))
+    }
+  } by {
+    cases figure
+  }
+
   tallies = List.filled_by(races.size, at => ballot.tally(ballots, at, races[at]))
   Batch { groups, ballots: ballots.size, tallies }
 }
