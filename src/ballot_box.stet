@@ -98,6 +98,27 @@ fn batch_of(take groups: List<Text>, ballots: [Ballot], races: [Race]) -> Batch 
 // A submission whose ballot is to be opened.
 pub data Accepted { serial: Text, group: Text }
 
+// Whether a ballot is sealed under this serial, and adds one to the figure.
+pub spec fn BallotBox.adds_to(
+  self,
+  election_id: Str,
+  serial: Str,
+  races: [Race],
+  figure: Figure,
+) -> Bool {
+  @sealed_under(election_id, serial) is some(ballot) and ballot.adds_to(races, figure)
+}
+
+pub spec fn BallotBox.sealed_under(self, election_id: Str, serial: Str) -> Ballot? {
+  @sealed.row((election_id, serial))
+}
+
+// What the ballots held back will add to the figure.
+pub spec fn BallotBox.held_for(self, election_id: Str, races: [Race], figure: Figure) -> Int {
+  bundle = @held.row(election_id) else return 0
+  bundle.ballots.count(ballot => ballot.adds_to(races, figure))
+}
+
 fn BallotBox.sealed_ballot(self, election_id: Str, submission: Accepted) -> Ballot {
   @sealed.get((election_id, submission.serial)) else panic("it's still sealed")
 }
@@ -111,16 +132,108 @@ pub fn BallotBox.add_to(
   races: [Race],
   accepted: [Accepted],
 ) {
+  claim breakdown.entries.size == old breakdown.entries.size
+  claim every at, was in old breakdown.entries { breakdown.entries[at].groups == was.groups }
+  claim every at, was in old breakdown.entries {
+    every figure: Figure {
+      if figure.is_in(races) and was.groups.all_distinct(group => group) {
+        breakdown.entries[at].batch.number(figure)
+          == was.batch.number(figure)
+            + @from_groups(election_id, accepted, was.groups, races, figure)
+      }
+    }
+  }
+
   by_group = accepted.group_by(it => it.group)
-  for edit entry in breakdown.entries {
+  for done, edit entry in breakdown.entries {
+    invariant breakdown.entries.size == old breakdown.entries.size
+    invariant every at, was in old breakdown.entries {
+      breakdown.entries[at].groups == was.groups
+        and (at < done or identical(breakdown.entries[at], was))
+    }
+
+    invariant every at in 0..done {
+      every figure: Figure {
+        if figure.is_in(races) and (old breakdown).entries[at].groups.all_distinct(group => group) {
+          breakdown.entries[at].batch.number(figure)
+            == (old breakdown).entries[at].batch.number(figure) + @from_groups(
+              election_id,
+              accepted,
+              (old breakdown).entries[at].groups,
+              races,
+              figure,
+            )
+        }
+      }
+    }
+
     var groups = List<Text>(), ballots = List<Ballot>()
-    for group in entry.groups {
+    for seen, group in entry.groups {
+      invariant every figure: Figure {
+        if entry.groups.all_distinct(it => it) {
+          ballots.count(ballot => ballot.adds_to(races, figure))
+            == @from_groups(election_id, accepted, entry.groups[..seen], races, figure)
+        }
+      }
+
+      prove every figure: Figure {
+        if entry.groups.all_distinct(it => it) {
+          @from_groups(election_id, accepted, entry.groups[..seen + 1], races, figure)
+            == @from_groups(election_id, accepted, entry.groups[..seen], races, figure)
+              + accepted
+                .filter(it => it.group == group)
+                .count(it => @adds_to(election_id, it.serial, races, figure))
+        }
+      } by {
+        @one_more_group(election_id, accepted, entry.groups, seen, races, figure)
+      }
+
       submissions = by_group.get(group) else continue
       groups.push(group)
-      for submission in submissions { ballots.push(@sealed_ballot(election_id, submission)) }
+      spec earlier = ballots
+      for taken, submission in submissions {
+        invariant every figure: Figure {
+          ballots.count(ballot => ballot.adds_to(races, figure))
+            == earlier.count(ballot => ballot.adds_to(races, figure))
+              + submissions[..taken].count(it => @adds_to(election_id, it.serial, races, figure))
+        }
+
+        ballots.push(@sealed_ballot(election_id, submission))
+      }
     }
 
     entry.add(batch_of(groups, ballots, races), races)
+  }
+}
+
+// What the accepted ballots of these groups add to the figure.
+pub spec fn BallotBox.from_groups(
+  self,
+  election_id: Str,
+  accepted: [Accepted],
+  groups: [Text],
+  races: [Race],
+  figure: Figure,
+) -> Int {
+  accepted.count(it => groups.has(it.group) and @adds_to(election_id, it.serial, races, figure))
+}
+
+proof fn BallotBox.one_more_group(
+  self,
+  election_id: Str,
+  accepted: [Accepted],
+  groups: [Text],
+  at: Size,
+  races: [Race],
+  figure: Figure,
+) {
+  require at < groups.size
+  claim if groups.all_distinct(it => it) {
+    @from_groups(election_id, accepted, groups[..at + 1], races, figure)
+      == @from_groups(election_id, accepted, groups[..at], races, figure)
+        + accepted
+          .filter(it => it.group == groups[at])
+          .count(it => @adds_to(election_id, it.serial, races, figure))
   }
 }
 
@@ -133,8 +246,49 @@ pub fn BallotBox.count(
   accepted: [Accepted],
   expects_more: Bool,
 ) -> Batch? {
+  // Each ballot is counted or held back, as it was marked, and no other is.
+  claim every figure: Figure {
+    if figure.is_in(setup.races) {
+      (if result is some(batch) { batch.number(figure) } else { 0 })
+          + @held_for(election_id, setup.races, figure)
+        == old @held_for(election_id, setup.races, figure)
+          + accepted.count(it => (old self).adds_to(election_id, it.serial, setup.races, figure))
+    }
+  }
+
+  claim every key: (Text, Text) {
+    identical(
+      @sealed.row(key),
+      if key.0 == election_id and accepted.any(it => it.serial == key.1) {
+        none
+      } else {
+        (old self).sealed.row(key)
+      },
+    )
+  }
+
+  claim if result is some(batch) { batch.ballots >= setup.rules.smallest_group }
+
   var pool = @held.get(election_id)?.ballots else []
-  for submission in accepted {
+  for seen, submission in accepted {
+    invariant every key: (Text, Text) {
+      identical(
+        @sealed.row(key),
+        if key.0 == election_id and accepted[..seen].any(it => it.serial == key.1) {
+          none
+        } else {
+          (old self).sealed.row(key)
+        },
+      )
+    }
+
+    invariant every figure: Figure {
+      pool.count(ballot => ballot.adds_to(setup.races, figure))
+        == old @held_for(election_id, setup.races, figure) + accepted[..seen].count(
+          it => (old self).adds_to(election_id, it.serial, setup.races, figure)
+        )
+    }
+
     pool.push(@sealed_ballot(election_id, submission))
     @sealed.remove((election_id, submission.serial))
   }

@@ -1,5 +1,6 @@
 // An election's votes by group. A ballot is added as it's opened, whether it's then counted or held
 // back. Only the sums are kept, since one count may add a single ballot to an entry.
+import ./ballot { Figure }
 import ./ballot_box { Accepted, Batch }
 import ./election { Race, Setup }
 import ./mixing { Pile }
@@ -30,6 +31,13 @@ pub fn Breakdown.new(setup: Setup, accepted: [Accepted]) -> Breakdown {
 
 // The names keep the order that they were given at closing, whichever count brought them.
 pub fn Entry.add(edit self, added: Batch, races: [Race]) {
+  claim @groups == old @groups
+  claim every figure: Figure {
+    if figure.is_in(races) {
+      @batch.number(figure) == old @batch.number(figure) + added.number(figure)
+    }
+  }
+
   named = @groups.filter(group => @batch.groups.has(group) or added.groups.has(group))
   @batch = Batch { ..ballot_box.merge([@batch, added], races), groups: named }
 }
