@@ -31,8 +31,29 @@ pub fn BallotBox.is_sealed(self, election_id: Str, serial: Str) -> Bool {
   @sealed.has((election_id, serial))
 }
 
-pub fn BallotBox.destroy_unopened(edit self, election_id: Str, serial: Str) {
-  @sealed.remove((election_id, serial))
+pub fn BallotBox.destroy_unopened(edit self, election_id: Str, serials: [Text]) {
+  claim identical(self, BallotBox { ..old self, sealed: @sealed })
+  claim every key: (Text, Text) {
+    identical(
+      @sealed.row(key),
+      if key.0 == election_id and serials.has(key.1) { none } else { (old self).sealed.row(key) },
+    )
+  }
+
+  for seen, serial in serials {
+    invariant every key: (Text, Text) {
+      identical(
+        @sealed.row(key),
+        if key.0 == election_id and serials[..seen].has(key.1) {
+          none
+        } else {
+          (old self).sealed.row(key)
+        },
+      )
+    }
+
+    @sealed.remove((election_id, serial))
+  }
 }
 
 pub fn BallotBox.held_back(self, election_id: Str) -> Size {

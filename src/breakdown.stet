@@ -12,6 +12,12 @@ pub data Breakdown { entries: List<Entry> }
 
 // Settles which groups are reported together, from what's accepted at closing. It has no votes yet.
 pub fn Breakdown.new(setup: Setup, accepted: [Accepted]) -> Breakdown {
+  claim every entry in result.entries {
+    every figure: Figure {
+      if figure.is_in(setup.races) { entry.batch.number(figure) == 0 }
+    }
+  }
+
   by_group = accepted.group_by(it => it.group)
   piles = by_group
     .map((group, ballots) => Pile { groups: [group], ballots })

@@ -1,10 +1,11 @@
 // Closing an election, counting what's accepted afterward, and certifying its races.
 import error
 import ./access { Stamp }
-import ./ballot_box { Accepted }
+import ./ballot { Figure }
+import ./ballot_box
 import ./breakdown { Breakdown }
-import ./election { Certificate, Election }
-import ./outcomes
+import ./election { Certificate, Election, Rules, Setup }
+import ./sorting { Sorting }
 import ./state { State }
 import ./winners
 
@@ -26,39 +27,79 @@ pub fn count_again(edit state: State, election_id: Str) {
 
 // Afterward, only pending submissions still have a ballot under their serial.
 fn count(edit state: State, election_id: Str, election: Election) {
-  var accepted = List<Accepted>(), expects_more = false
-  for row in state.files.all().under(election_id) {
-    file = row.value()
-    for at, submission in file.submissions {
-      if not state.box.is_sealed(election_id, submission.serial) { continue }
+  claim adds_to_totals(old state, state, election_id, election.setup)
+  claim adds_to_entries(old state, state, election_id, election.setup)
+  claim unseals_the_settled(old state, state, election_id, election.setup.rules)
+  claim state.breakdowns.has(election_id)
+    == (old state.breakdowns.has(election_id) or not election.is_closed())
 
-      match outcomes.status(election.setup.rules, file, at) {
-        :accepted => {
-          voter = file.voter else panic("only a voter on the roll is accepted")
-          accepted.push(Accepted { serial: submission.serial, group: voter.group })
-        }
-        :rejected | :replaced => state.box.destroy_unopened(election_id, submission.serial)
-        :pending => expects_more = true
-      }
-    }
-  }
-
+  Sorting { accepted, discarded, expects_more } =
+    sorting.sort_sealed(state, election_id, election.setup)
   if not election.is_closed() {
     state.breakdowns.insert(election_id, Breakdown(election.setup, accepted))
   }
 
-  if edit state.breakdowns.get_to_edit(election_id) is some(breakdown) {
+  _ = state.breakdowns.update(election_id, breakdown => {
     state.box.add_to(edit breakdown, election_id, election.setup.races, accepted)
-  }
+  })
 
   if state.box.count(election_id, election.setup, accepted, expects_more) is some(batch) {
     // A later count's votes are never kept apart, since they could show how a late voter voted.
     merged = ballot_box.merge(state.batches_of(election_id) + [batch], election.setup.races)
-    _ = state.batches.remove_range(:under(election_id))
-    state.batches.insert((election_id, 0), merged)
+    state.replace_batches(election_id, merged)
   }
 
+  state.box.destroy_unopened(election_id, discarded)
   state.elections.put(election_id, Election { ..election, counts: election.counts + 1 })
+}
+
+// Each figure of the totals, taken with the ballots held back, grows by just what the accepted
+// ballots that were still sealed add to it.
+pub spec fn adds_to_totals(before: State, after: State, id: Str, setup: Setup) -> Bool {
+  every figure: Figure {
+    if figure.is_in(setup.races) {
+      after.counted(id, figure) + after.box.held_for(id, setup.races, figure)
+        == before.counted(id, figure)
+          + before.box.held_for(id, setup.races, figure)
+          + sorting.due(before.box, id, setup, before.files_of(id), none, figure)
+    }
+  }
+}
+
+// Each figure of an entry grows by what those of its own groups add to it. A new one starts at 0.
+pub spec fn adds_to_entries(before: State, after: State, id: Str, setup: Setup) -> Bool {
+  breakdown = after.breakdowns.row(id) else return true
+  every at, entry in breakdown.entries {
+    every figure: Figure {
+      if figure.is_in(setup.races) and entry.groups.all_distinct(it => it) {
+        entry.batch.number(figure)
+          == in_entry(before, id, at, figure)
+            + sorting.due(before.box, id, setup, before.files_of(id), entry.groups, figure)
+      }
+    }
+  }
+}
+
+// Only a pending submission's ballot stays sealed, so no other can be added a second time. Nothing
+// else that's sealed is touched.
+pub spec fn unseals_the_settled(before: State, after: State, id: Str, rules: Rules) -> Bool {
+  every any_id: Text {
+    every serial: Text {
+      identical(
+        after.box.sealed_under(any_id, serial),
+        if any_id == id and sorting.is_settled(before, id, rules, serial) {
+          none
+        } else {
+          before.box.sealed_under(any_id, serial)
+        },
+      )
+    }
+  }
+}
+
+spec fn in_entry(state: State, election_id: Str, at: Int, figure: Figure) -> Int {
+  breakdown = state.breakdowns.row(election_id) else return 0
+  if breakdown.entries.get(at) is some(entry) { entry.batch.number(figure) } else { 0 }
 }
 
 pub fn certify(edit state: State, election_id: Str, race_id: Str, stamp: Stamp) -> Certificate {

@@ -11,6 +11,7 @@ import ./results { BatchView, TallyView }
 import ./samples { march, usual_setup }
 import ./views { SubmissionView, VoterSearch }
 import ./voter_file { Voter }
+import ./outcomes
 
 data Cast { serial: Text, voter_id: Text, choices: Choices }
 
