@@ -18,21 +18,76 @@ pub fn Breakdown.new(setup: Setup, accepted: [Accepted]) -> Breakdown {
     }
   }
 
+  // Each of the election's groups belongs to just one entry.
+  claim every group: Text {
+    result.entries.sum(entry => entry.groups.count_of(group))
+      == if accepted.any(it => it.group == group)
+          or setup.groups.any(name => name[..] == group[..]) {
+            1
+          } else {
+            0
+          }
+  }
+
+  // Unless there's only one entry, each one's groups already have enough ballots.
+  spec origins = accepted.map(it => it.group)
+  claim result.entries.size == 1 or every entry in result.entries {
+    entry.groups.sum(group => origins.count_of(group)) >= setup.rules.smallest_group
+  }
+
   by_group = accepted.group_by(it => it.group)
   piles = by_group
     .map((group, ballots) => Pile { groups: [group], ballots })
     .sorted_by(pile => pile.groups)
 
+  prove every pile in piles { pile.ballots.size > 0 and pile.is_whole(origins) }
+  prove every group: Text {
+    mixing.mentions(piles, group) == if by_group.has(group) { 1 } else { 0 }
+  }
+
   var combined = mixing.combine(piles, setup.rules.smallest_group)
+  prove every pile in combined { pile.is_whole(origins) }
   empty = setup.groups.filter(group => not by_group.has(group)).map(group => Text(group)).sorted()
+  spec unsorted = setup.groups.filter(group => not by_group.has(group)).map(group => Text(group))
+  prove setup.groups.all_distinct(it => it)
+  prove unsorted.all_distinct(it => it)
+  prove empty.all_distinct(it => it)
+  prove every group: Text {
+    unsorted.has(group)
+      == (not by_group.has(group) and setup.groups.any(name => name[..] == group[..]))
+  }
+
+  prove every group: Text { empty.has(group) == unsorted.has(group) }
+  prove every group: Text {
+    empty.count_of(group) == if empty.has(group) { 1 } else { 0 }
+  } by {
+    once_each(empty, group)
+  }
+
+  prove every group: Text { by_group.has(group) == accepted.any(it => it.group == group) }
+  prove empty.sum(group => origins.count_of(group)) >= 0
+  spec joining = empty
   if combined.find_min_by(pile => pile.ballots.size) is some(at) {
     combined[at].groups.append(empty)
   } else {
     combined.push(Pile { groups: empty })
   }
 
+  prove every group: Text {
+    mixing.mentions(combined, group) == mixing.mentions(piles, group) + joining.count_of(group)
+  }
+
+  prove combined.size == 1 or every pile in combined {
+    pile.groups.sum(group => origins.count_of(group)) >= setup.rules.smallest_group
+  }
+
   no_votes = ballot_box.merge([], setup.races)
-  Breakdown { entries: combined.map(pile => Entry { groups: pile.groups, batch: no_votes }) }
+  entries = combined.map(pile => Entry { groups: pile.groups, batch: no_votes })
+  prove every group: Text {
+    entries.sum(entry => entry.groups.count_of(group)) == mixing.mentions(combined, group)
+  }
+
+  Breakdown { entries }
 }
 
 // The names keep the order that they were given at closing, whichever count brought them.
@@ -51,4 +106,9 @@ pub fn Entry.add(edit self, added: Batch, races: [Race]) {
 // Only an election with no ballots has an empty entry.
 pub fn Breakdown.batches(self) -> List<Batch> {
   @entries.filter(entry => entry.batch.ballots > 0).map(entry => entry.batch)
+}
+
+proof fn once_each(groups: [Text], group: Text) {
+  require groups.all_distinct(it => it)
+  claim groups.count_of(group) == if groups.has(group) { 1 } else { 0 }
 }
