@@ -113,7 +113,7 @@ pub fn certify(edit state: State, election_id: Str, race_id: Str, stamp: Stamp) 
           winners.are_safe(
             result.winners,
             asked,
-            ballot_box.total((old state).batches_of(election_id), race_at, asked).votes,
+            candidate => (old state).counted(election_id, :race(race_at, :votes(candidate))),
             (old state).ballots_to_come(election_id, was.setup.rules),
           )
         }
@@ -128,6 +128,11 @@ pub fn certify(edit state: State, election_id: Str, race_id: Str, stamp: Stamp) 
 
   race = election.setup.races[at]
   votes = ballot_box.total(state.batches_of(election_id), at, race).votes
+  prove every candidate, number in votes {
+    number == state.counted(election_id, :race(at, :votes(candidate)))
+  }
+
+  prove every other, it in election.setup.races { it.id[..] != race_id or other == at }
   outstanding = state.progress(election_id, election.setup.rules).outstanding()
   names = winners.certain_names(race, votes, outstanding) else {
     if outstanding == 0 {

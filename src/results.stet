@@ -2,17 +2,46 @@
 // are no numbers until it's final, since the difference between two totals can show a late ballot.
 import json { Json }
 import ./accounting { Progress }
-import ./ballot { Tally }
+import ./ballot { Figure, Line, Tally }
 import ./ballot_box { Batch }
-import ./election { Certificate, Election, Race }
+import ./election { Certificate, Election, Race, Setup }
 import ./state { State }
 import ./winners
 
 pub data TallyView { votes: Map<Text, Int>, blank: Int, overvoted: Int }
 
+// Whether it has these numbers, each under its candidate's name, and no others.
+spec fn TallyView.shows(self, race: Race, number: fn(Line) -> Int) -> Bool {
+  @blank == number(:blank)
+    and @overvoted == number(:overvoted)
+    and @votes.size == race.candidates.size
+    and every at, name in race.candidates {
+      @votes.get(name) is some(votes) and votes == number(:votes(at))
+    }
+}
+
 fn tally_view(race: Race, tally: Tally) -> TallyView {
+  claim result.shows(race, line => tally.number(line))
+  claim every _, shown in result.votes {
+    any votes in tally.votes { votes == shown }
+  }
+
+  proof race.names_differ()
   var votes = Map<Text, Int>()
-  for at, candidate in race.candidates { votes[candidate] = tally.votes[at] }
+  for at, candidate in race.candidates {
+    invariant votes.size == at
+    invariant every i in 0..at {
+      i < tally.votes.size and votes.get(race.candidates[i]) is some(n) and n == tally.votes[i]
+    }
+
+    invariant every i in at..race.candidates.size { not votes.has(race.candidates[i]) }
+    invariant every _, shown in votes {
+      any it in tally.votes { it == shown }
+    }
+
+    votes[candidate] = tally.votes[at]
+  }
+
   TallyView { votes, blank: tally.blank, overvoted: tally.overvoted }
 }
 
@@ -28,8 +57,28 @@ pub data RaceSummary {
 pub RaceSummary is Json { writes_null = true }
 
 fn summary(election: Election, batches: [Batch], progress: Progress, race_at: Size) -> RaceSummary {
+  claim every state: State {
+    every id: Text {
+      if are_read_from(state, id, election.setup, batches, progress) {
+        result.is_true_to(state, id, election.setup, race_at)
+      }
+    }
+  }
+
   race = election.setup.races[race_at]
   total = ballot_box.total(batches, race_at, race)
+  prove every state: State {
+    every id: Text {
+      if are_read_from(state, id, election.setup, batches, progress) {
+        total.blank == state.counted(id, :race(race_at, :blank))
+          and total.overvoted == state.counted(id, :race(race_at, :overvoted))
+          and every at, votes in total.votes {
+            votes == state.counted(id, :race(race_at, :votes(at)))
+          }
+      }
+    }
+  }
+
   RaceSummary {
     id: race.id,
     title: race.title,
@@ -40,12 +89,58 @@ fn summary(election: Election, batches: [Batch], progress: Progress, race_at: Si
   }
 }
 
+spec fn are_read_from(
+  state: State,
+  id: Str,
+  setup: Setup,
+  batches: [Batch],
+  progress: Progress,
+) -> Bool {
+  (every figure: Figure {
+    batches.sum(batch => batch.number(figure)) == state.counted(id, figure)
+  })
+    and progress.uncounted + progress.pending_voters == state.ballots_to_come(id, setup.rules)
+    and (progress.uncounted + progress.pending_voters == 0) == state.is_final(id, setup.rules)
+}
+
+// Whether it has the race's stored totals just when the election is final, and any winners in it
+// are safe.
+spec fn RaceSummary.is_true_to(
+  self,
+  state: State,
+  election_id: Str,
+  setup: Setup,
+  race_at: Size,
+) -> Bool {
+  race = setup.races.get(race_at) else return false
+  @id == race.id
+    and (@total is not none) == state.is_final(election_id, setup.rules)
+    and (if @total is some(total) {
+      total.shows(race, line => state.counted(election_id, :race(race_at, line)))
+    })
+    and (if @winners is some(names) {
+      winners.are_safe(
+        names,
+        race,
+        candidate => state.counted(election_id, :race(race_at, :votes(candidate))),
+        state.ballots_to_come(election_id, setup.rules),
+      )
+    })
+}
+
 pub data Results is Json { progress: Progress, races: List<RaceSummary> }
 
 pub fn all_races(state: State, election_id: Str) -> Results {
+  claim succeeds == (state.elections.row(election_id)?.counts is some(counts) and counts > 0)
+  claim if succeeds and state.elections.row(election_id)?.setup is some(setup) {
+    result.races.size == setup.races.size
+      and every at, race in result.races { race.is_true_to(state, election_id, setup, at) }
+  }
+
   election = state.closed_election(election_id)
   batches = state.batches_of(election_id)
   progress = state.progress(election_id, election.setup.rules)
+  prove are_read_from(state, election_id, election.setup, batches, progress)
   races = List.filled_by(election.setup.races.size, at => summary(election, batches, progress, at))
   Results { progress, races }
 }
@@ -71,10 +166,17 @@ pub data RaceResults { progress: Progress, race: RaceSummary, by_group: List<Bat
 pub RaceResults is Json { writes_null = true }
 
 pub fn one_race(state: State, election_id: Str, race_id: Str) -> RaceResults {
+  claim if succeeds and state.elections.row(election_id)?.setup is some(setup) {
+    every at, race in setup.races {
+      if race.id[..] == race_id { result.race.is_true_to(state, election_id, setup, at) }
+    }
+  }
+
   election = state.closed_election(election_id)
   at = election.setup.position_of(race_id)
   batches = state.batches_of(election_id)
   progress = state.progress(election_id, election.setup.rules)
+  prove are_read_from(state, election_id, election.setup, batches, progress)
   RaceResults {
     progress,
     race: summary(election, batches, progress, at),

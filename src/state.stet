@@ -193,15 +193,11 @@ pub fn State.accounting(self, election_id: Str, rules: Rules) -> Accounting {
 
 pub fn State.progress(self, election_id: Str, rules: Rules) -> Progress {
   spec accepted = voters_with(@files_of(election_id), rules, :accepted)
-  claim result.counted == @ballots_counted(election_id)
+  claim result.counted == @counted(election_id, :ballots)
   claim result.counted + result.uncounted == accepted
   claim result.pending_voters == voters_with(@files_of(election_id), rules, :pending)
   claim result.outstanding() == @ballots_to_come(election_id, rules)
-
-  // It's final just when no submission is pending, and as many ballots are counted as were
-  // accepted.
-  claim result.is_final()
-    == (result.counted == accepted and @has_nothing_pending(election_id, rules))
+  claim result.is_final() == @is_final(election_id, rules)
 
   (sum, counted) = (@accounting(election_id, rules), @ballots_counted(election_id))
   Progress { counted, uncounted: sum.accepted() - counted, pending_voters: sum.pending_voters }
@@ -212,15 +208,17 @@ pub spec fn State.ballots_to_come(self, election_id: Str, rules: Rules) -> Int {
   files = @files_of(election_id)
   voters_with(files, rules, :accepted)
     + voters_with(files, rules, :pending)
-    - @ballots_counted(election_id)
+    - @counted(election_id, :ballots)
 }
 
-pub spec fn State.has_nothing_pending(self, election_id: Str, rules: Rules) -> Bool {
-  every key: VoterKey {
-    if key.0 == election_id and @files.row(key) is some(file) {
-      every at in 0..file.submissions.size { outcomes.status(rules, file, at) is not :pending }
+// Whether as many ballots are counted as were accepted, and no submission is pending.
+pub spec fn State.is_final(self, election_id: Str, rules: Rules) -> Bool {
+  @counted(election_id, :ballots) == voters_with(@files_of(election_id), rules, :accepted)
+    and every key: VoterKey {
+      if key.0 == election_id and @files.row(key) is some(file) {
+        every at in 0..file.submissions.size { outcomes.status(rules, file, at) is not :pending }
+      }
     }
-  }
 }
 
 // Returns the id and the file of the voter whose submission this is.

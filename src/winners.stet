@@ -19,22 +19,21 @@ pub fn certain_winners(votes: [Size], seats: Int, outstanding: Size) -> List<Boo
 
 // Whether these are `seats` of the race's candidates, and each leads all the others by more than
 // the ballots outstanding.
-pub spec fn are_safe(names: [Text], race: Race, votes: [Size], outstanding: Int) -> Bool {
-  votes.size == race.candidates.size
-    and names.size == race.seats
+pub spec fn are_safe(names: [Text], race: Race, votes: fn(Size) -> Int, outstanding: Int) -> Bool {
+  names.size == race.seats
     and (every name in names {
       any candidate in race.candidates { candidate[..] == name[..] }
     })
     and every winner, ahead in race.candidates {
       every loser, behind in race.candidates {
-        if names.has(ahead) and not names.has(behind) { votes[winner] > votes[loser] + outstanding }
+        if names.has(ahead) and not names.has(behind) { votes(winner) > votes(loser) + outstanding }
       }
     }
 }
 
 pub fn certain_names(race: Race, votes: [Size], outstanding: Size) -> List<Text>? {
   claim if result is some(names) and votes.size == race.candidates.size {
-    are_safe(names, race, votes, outstanding)
+    are_safe(names, race, at => votes.get(at) else 0, outstanding)
   }
 
   names_of(race, try certain_winners(votes, race.seats, outstanding))
