@@ -17,8 +17,9 @@ None.
 11. A final breakdown, shown or hidden, never depends on which ballots were held back, or in which
     count a ballot was counted.
 12. Every accepted ballot is in exactly one entry of the breakdown, that of its voter's group, and no
-    entry is smaller than the smallest group.
+ XX
 13. The stored data doesn't tie a counted ballot to its voter, even one who is alone in their group.
+14. No entry is shown whose ballots all share a mark, or are all blank or all overvoted.
 
 ## Other rules
 - An election's races, groups and rules can't be changed once it's set up. The roll can, until closing.
@@ -58,8 +59,10 @@ None.
   entry is smallest, or the first of equals. With fewer ballots than the smallest group, there's one entry.
 - An entry of `by_group` names only groups that have a ballot in it. Those that had none at closing come
   last, in order of name. An election with no ballots has no entries.
-- A final election's `by_group` is null for a race in which a whole entry voted alike. It's always null
-  if the election was closed before breakdowns were stored, and had ballots left for a later count.
+- A final election's `by_group` is null for a race in which all of an entry's ballots count for one
+  candidate, even if their other marks in that race differ, or are all blank, or are all overvoted.
+- `by_group` is always null if the election was closed before breakdowns were stored, and had ballots
+  left for a later count.
 - A tied race can't be certified, and a runoff is a new election.
 - A race with as many seats as candidates can be certified as soon as the election closes.
 - Ballots that are accepted after a race is certified are still added to its totals.

@@ -107,8 +107,12 @@ as it's beyond doubt. After the last ruling, the board counts again to take in w
 Each entry of a final `by_group` has every accepted ballot of the groups that it names, including any
 that were held back or accepted late. Which groups share an entry is settled at closing.
 
+A race's `by_group` stays null if a whole entry **voted alike** in it: all of its ballots count for one
+candidate, or all are blank, or all are overvoted. In a race for several seats, one shared mark is
+enough, even if their other marks differ, since it would show that each of those voters made it.
+
 These can still give a choice away:
-- **Everyone in an election votes alike.** The totals then show how each of them voted.
+- **Everyone in an election votes alike,** even by one shared mark. The totals then show that each did.
 - **An early winner, or the lack of one, is set beside very close final totals.** If Ada was certain
   to win with 9 ballots counted and 4 outstanding, and ends on 7 to Ben's 6, all 4 chose Ben.
   A late voter's entry can narrow that further, by showing what nobody in it chose.

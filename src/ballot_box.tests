@@ -159,3 +159,14 @@ test "an election that an earlier release counted twice has no breakdown" {
   chief = results.one_race(state, "e", "chief")
   expect chief.race.total?.votes.values() == [4, 4] and chief.by_group is none
 }
+
+test "a stored entry that's too small hides the breakdown" {
+  var state = two_groups()
+  state.close_as_before(
+    [(["North"], ["Ada", "Ada", "Ada", "Ben", "Ben", "Ben"]), (["South"], ["Ada", "Ben"])],
+    held: [],
+  )
+
+  chief = results.one_race(state, "e", "chief")
+  expect chief.race.total?.votes.values() == [4, 4] and chief.by_group is none
+}

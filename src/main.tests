@@ -794,6 +794,32 @@ test "a breakdown is hidden only if a whole entry voted alike, late ballots incl
   })
 }
 
+test "a race for several seats is hidden if a whole entry shares one mark, though the others differ" {
+  (third, is_hidden) = each((`"Cy"`, true), (`"Di","Ed"`, false), (`"Cy","Di","Ed"`, false))
+  with_server(() => {
+    office = open_office()
+    office.enroll(["n0", "n1", "n2"], "North")
+    office.enroll(["s0", "s1", "s2"], "South")
+    for (id, chief, council) in [
+      ("n0", "Ada", `"Cy","Di"`),
+      ("n1", "Ada", `"Cy","Ed"`),
+      ("n2", "Ben", third),
+      ("s0", "Ada", `"Cy"`),
+      ("s1", "Ben", `"Di"`),
+      ("s2", "Ben", `"Ed"`),
+    ] {
+      body = envelope(id, id, chief).replace(`"chief":`, "\"council\":[{council}],\"chief\":")
+      expect office.mail(body).status() == 201
+    }
+
+    _ = office.close()
+    council = office.clerk.get("/elections/e/results/council")
+    expect council.json_at("race.total") != "null"
+    expect (council.json_at("by_group") == "null") == is_hidden
+    expect office.by_group() == ["North: Ada 2, Ben 1", "South: Ada 1, Ben 2"]
+  })
+}
+
 test "when clerks log one voter's ballots as the board closes, just one is counted" {
   with_server(() => {
     office = open_office()

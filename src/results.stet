@@ -147,10 +147,55 @@ pub fn all_races(state: State, election_id: Str) -> Results {
 
 pub data BatchView { groups: List<Text>, ballots: Int, tally: TallyView }
 
-// If a whole batch voted alike, its tally would show how each of its voters did. Then no batch is
-// shown, since the total less the others would give that one away.
-fn by_group(state: State, election_id: Str, race_at: Size, race: Race) -> List<BatchView>? {
-  batches = try state.batches_by_group(election_id)
+// Whether its numbers alone show nothing about any one of its voters. It has enough ballots, and
+// they don't all mark one candidate, whatever else they mark. Nor are they all blank or all
+// overvoted.
+spec fn BatchView.is_discreet(self, smallest: Int) -> Bool {
+  @ballots >= smallest
+    and @tally.blank != @ballots
+    and @tally.overvoted != @ballots
+    and every _, votes in @tally.votes { votes != @ballots }
+}
+
+spec fn BatchView.shows(self, batch: Batch, race_at: Size, race: Race) -> Bool {
+  @groups == batch.groups
+    and @ballots == batch.ballots
+    and @tally.shows(race, line => batch.number(:race(race_at, line)))
+}
+
+spec fn shows_or_hides(
+  shown: List<BatchView>?,
+  batches: [Batch],
+  race_at: Size,
+  race: Race,
+  smallest: Int,
+) -> Bool {
+  if shown is some(entries) {
+    entries.size == batches.size
+      and every at, entry in entries { entry.shows(batches[at], race_at, race) }
+  } else {
+    any batch in batches {
+      batch.ballots < smallest
+        or (batch.tallies.get(race_at) is some(tally)
+          and (tally.votes + [tally.blank, tally.overvoted]).has(batch.ballots))
+    }
+  }
+}
+
+// If all of a batch's ballots share a mark, its tally would show that each of its voters made it.
+// Then no batch is shown, since the total less the others would give that one away. No count leaves
+// a final batch too small, but this doesn't rely on that.
+fn by_group(batches: [Batch], setup: Setup, race_at: Size) -> List<BatchView>? {
+  spec smallest = setup.rules.smallest_group
+  claim if result is some(entries) {
+    every entry in entries { entry.is_discreet(smallest) }
+  }
+
+  claim setup.races.get(race_at) is some(race)
+    and shows_or_hides(result, batches, race_at, race, smallest)
+
+  race = setup.races[race_at]
+  if batches.any(batch => batch.ballots < setup.rules.smallest_group) { return none }
   if batches.any(batch => batch.tallies[race_at].is_unanimous(batch.ballots)) { return none }
 
   batches.map(batch => {
@@ -172,6 +217,31 @@ pub fn one_race(state: State, election_id: Str, race_id: Str) -> RaceResults {
     }
   }
 
+  // Whatever is stored, no entry is shown early, or if it's too small or voted alike.
+  claim if succeeds and result.by_group is some(entries) {
+    state.elections.row(election_id)?.setup.rules is some(rules)
+      and state.is_final(election_id, rules)
+      and every entry in entries { entry.is_discreet(rules.smallest_group) }
+  }
+
+  // A final election shows its stored entries that have ballots, unless one has to be hidden.
+  claim if succeeds
+      and state.elections.row(election_id)?.setup is some(setup)
+      and state.is_final(election_id, setup.rules)
+      and state.breakdowns.row(election_id) is some(breakdown) {
+    every at, race in setup.races {
+      if race.id[..] == race_id {
+        shows_or_hides(
+          result.by_group,
+          breakdown.entries.filter(it => it.batch.ballots > 0).map(it => it.batch),
+          at,
+          race,
+          setup.rules.smallest_group,
+        )
+      }
+    }
+  }
+
   election = state.closed_election(election_id)
   at = election.setup.position_of(race_id)
   batches = state.batches_of(election_id)
@@ -180,8 +250,8 @@ pub fn one_race(state: State, election_id: Str, race_id: Str) -> RaceResults {
   RaceResults {
     progress,
     race: summary(election, batches, progress, at),
-    by_group: if progress.is_final() {
-      by_group(state, election_id, at, election.setup.races[at])
+    by_group: if progress.is_final() and state.batches_by_group(election_id) is some(entries) {
+      by_group(entries, election.setup, at)
     } else {
       none
     },
