@@ -10,3 +10,8 @@ limits src/main.stet
   // Ballots are only ever read by a count.
   only src/ballot_box may use src/ballot.tally
   only src/counting may use src/ballot_box.BallotBox.add_to, src/ballot_box.BallotBox.count
+
+  // A route reaches an election's data only through src/requests, whose replies src/secrecy covers.
+  only src/main, src/requests, src/routes/accounts may use saved_state.Store
+  only src/requests may use saved_state.Database.read, saved_state.Database.state
+  nobody may use saved_state.Database.watch, saved_state.Database.change

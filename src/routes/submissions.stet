@@ -1,14 +1,12 @@
 // The routes that log envelopes and votes in person, and show what became of them.
-import error
 import json { Json }
-import server/http { Created, Reply, Request, Response, SignedIn }
+import server/http { Request, Response }
 import server/verbs { Verbs }
 import /src/access { Board, Clerk }
-import /src/actions { Action, Correction, Decision, Envelope, InPersonVote, MissingDetail, Ruling }
+import /src/actions { Decision, MissingDetail, Ruling }
 import /src/ballot { Choices }
 import /src/election { Code, Details }
-import /src/state { database }
-import /src/views { SubmissionView }
+import /src/requests { NewSubmission }
 import /src/voter_file { Packet, Reason }
 
 pub fn add_routes(edit router: http.Router<Text>) {
@@ -25,8 +23,8 @@ pub fn add_routes(edit router: http.Router<Text>) {
   })
 }
 
-fn show(_: Clerk, request: Request, election_id: Code, serial: Code) -> SubmissionView {
-  database.read(request, state => views.submission(state, election_id, serial))
+fn show(_: Clerk, request: Request, election_id: Code, serial: Code) -> Response {
+  requests.read(request, election_id, :submission(serial))
 }
 
 data NewEnvelope is Json {
@@ -40,11 +38,8 @@ data NewEnvelope is Json {
 
 fn log_envelope(clerk: Clerk, request: Request, election_id: Code, new: NewEnvelope) -> Response {
   NewEnvelope { serial, voter_id, packet, received_at, missing, ballot } = new
-  database.write(request, clerk.caller, (state, tx) => {
-    envelope = Envelope { serial, packet, received_at: received_at else tx.now, missing }
-    state.submit(access.stamp(tx), election_id, voter_id, serial, :envelope(envelope), ballot)
-    Created(views.submission(state, election_id, serial)).respond()
-  })
+  envelope = NewSubmission { serial, voter_id, packet, received_at, missing }
+  requests.write(request, clerk.caller, election_id, :submit(envelope, ballot))
 }
 
 data NewInPersonVote is Json { serial: Code, voter_id: Code, received_at: Moment?, ballot: Choices }
@@ -56,33 +51,8 @@ fn log_in_person_vote(
   new: NewInPersonVote,
 ) -> Response {
   NewInPersonVote { serial, voter_id, received_at, ballot } = new
-  database.write(request, clerk.caller, (state, tx) => {
-    vote = InPersonVote { serial, received_at: received_at else tx.now }
-    state.submit(access.stamp(tx), election_id, voter_id, serial, :in_person_vote(vote), ballot)
-    Created(views.submission(state, election_id, serial)).respond()
-  })
-}
-
-// Records an action on a submission's file, and replies with the submission as it then stands.
-// `action_at` is given the time of the change.
-fn act(
-  caller: SignedIn<Text>,
-  request: Request,
-  election_id: Str,
-  serial: Str,
-  action_at: pure fn(Moment) -> Action,
-) -> Response {
-  database.write(request, caller, (state, tx) => {
-    (voter_id, _) = error.found(state.sender_of(election_id, serial))
-    state.record(
-      access.stamp(tx),
-      election_id,
-      state.election(election_id),
-      voter_id,
-      action_at(tx.now),
-    )
-    http.json_of(200, views.submission(state, election_id, serial))
-  })
+  vote = NewSubmission { serial, voter_id, packet: none, received_at }
+  requests.write(request, clerk.caller, election_id, :submit(vote, ballot))
 }
 
 data NewMissingDetail is Json { detail: Code }
@@ -95,7 +65,12 @@ fn flag_missing(
   new: NewMissingDetail,
 ) -> Response {
   found = MissingDetail { serial, detail: new.detail }
-  act(clerk.caller, request, election_id, serial, _ => :missing_detail(found))
+  requests.write(
+    request,
+    clerk.caller,
+    election_id,
+    :act_on_submission(serial, :missing_detail(found)),
+  )
 }
 
 data NewCorrection is Json { detail: Code, received_at: Moment? }
@@ -107,9 +82,7 @@ fn correct(
   serial: Code,
   new: NewCorrection,
 ) -> Response {
-  act(clerk.caller, request, election_id, serial, now => {
-    :correction(Correction { serial, detail: new.detail, received_at: new.received_at else now })
-  })
+  requests.write(request, clerk.caller, election_id, :correct(serial, new.detail, new.received_at))
 }
 
 data NewRuling is Json { decision: Decision, reason: Reason }
@@ -122,5 +95,5 @@ fn rule(
   new: NewRuling,
 ) -> Response {
   ruling = Ruling { serial, decision: new.decision, reason: new.reason }
-  act(board.caller, request, election_id, serial, _ => :ruling(ruling))
+  requests.write(request, board.caller, election_id, :act_on_submission(serial, :ruling(ruling)))
 }

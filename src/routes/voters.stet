@@ -1,13 +1,12 @@
 // The routes for the roll, and for each voter's file.
-import error
 import json { Json }
-import server/http { Request, Response, SignedIn }
+import server/http { Request, Response }
 import server/verbs { Verbs }
 import /src/access { Board, Clerk }
-import /src/actions { Action, ChallengeDecision, ChallengeRuling, Entry, NewChallenge, Replacement }
+import /src/actions { ChallengeDecision, ChallengeRuling, NewChallenge, Replacement }
 import /src/election { Code, Name }
-import /src/state { database }
-import /src/views { VoterPage, VoterSearch, VoterView }
+import /src/requests
+import /src/views { VoterSearch }
 import /src/voter_file { Reason, Voter }
 
 pub fn add_routes(edit router: http.Router<Text>) {
@@ -22,16 +21,16 @@ pub fn add_routes(edit router: http.Router<Text>) {
   })
 }
 
-fn list(_: Clerk, request: Request, election_id: Code, search: VoterSearch) -> VoterPage {
-  database.read(request, state => views.voters(state, election_id, search))
+fn list(_: Clerk, request: Request, election_id: Code, search: VoterSearch) -> Response {
+  requests.read(request, election_id, :voters(search))
 }
 
-fn show(_: Clerk, request: Request, election_id: Code, voter_id: Code) -> VoterView {
-  database.read(request, state => views.voter(state, election_id, voter_id))
+fn show(_: Clerk, request: Request, election_id: Code, voter_id: Code) -> Response {
+  requests.read(request, election_id, :voter(voter_id))
 }
 
-fn show_history(_: Clerk, request: Request, election_id: Code, voter_id: Code) -> List<Entry> {
-  database.read(request, state => views.history(state, election_id, voter_id))
+fn show_history(_: Clerk, request: Request, election_id: Code, voter_id: Code) -> Response {
+  requests.read(request, election_id, :history(voter_id))
 }
 
 data RollLine { id: Code, name: Name, group: Name, is_eligible: Bool }
@@ -42,33 +41,11 @@ type RollLines = List<RollLine>
 
 data Roll is Json { voters: RollLines }
 
-// Adds voters to the roll, or changes those who are on it.
 fn enroll(board: Board, request: Request, election_id: Code, roll: Roll) -> Response {
-  database.write(request, board.caller, (state, tx) => {
-    election = state.election(election_id)
-    for line in roll.voters {
-      voter = Voter { name: line.name, group: line.group, is_eligible: line.is_eligible }
-      state.record(access.stamp(tx), election_id, election, line.id, :enroll(voter))
-    }
-
-    http.empty(204)
-  })
-}
-
-// Records an action on a file that already exists, and replies with the file as it then stands.
-fn act(
-  caller: SignedIn<Text>,
-  request: Request,
-  election_id: Str,
-  voter_id: Str,
-  action: Action,
-) -> Response {
-  database.write(request, caller, (state, tx) => {
-    if not state.files.has((election_id, voter_id)) { fail error.not_found() }
-
-    state.record(access.stamp(tx), election_id, state.election(election_id), voter_id, action)
-    http.json_of(200, views.voter(state, election_id, voter_id))
-  })
+  voters = roll.voters.map(
+    line => (line.id, Voter { name: line.name, group: line.group, is_eligible: line.is_eligible })
+  )
+  requests.write(request, board.caller, election_id, :enroll(voters))
 }
 
 fn issue_replacement(
@@ -78,7 +55,12 @@ fn issue_replacement(
   voter_id: Code,
   replacement: Replacement,
 ) -> Response {
-  act(clerk.caller, request, election_id, voter_id, :replacement(replacement))
+  requests.write(
+    request,
+    clerk.caller,
+    election_id,
+    :act_on_voter(voter_id, :replacement(replacement)),
+  )
 }
 
 fn add_challenge(
@@ -88,7 +70,7 @@ fn add_challenge(
   voter_id: Code,
   new: NewChallenge,
 ) -> Response {
-  act(clerk.caller, request, election_id, voter_id, :challenge(new))
+  requests.write(request, clerk.caller, election_id, :act_on_voter(voter_id, :challenge(new)))
 }
 
 data NewRuling is Json { decision: ChallengeDecision, reason: Reason }
@@ -102,5 +84,10 @@ fn rule(
   new: NewRuling,
 ) -> Response {
   ruling = ChallengeRuling { number, decision: new.decision, reason: new.reason }
-  act(board.caller, request, election_id, voter_id, :challenge_ruling(ruling))
+  requests.write(
+    request,
+    board.caller,
+    election_id,
+    :act_on_voter(voter_id, :challenge_ruling(ruling)),
+  )
 }

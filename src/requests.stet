@@ -1,0 +1,171 @@
+// Every request about an election, and the reply to each. package.stet lets no route reach an
+// election's data except by `read` and `write`, so what secrecy.stet proves covers any new one too.
+import error
+import logging
+import server/http { Created, Reply, Request, Response, SignedIn }
+import ./access { Stamp }
+import ./actions { Action, Correction, Envelope, InPersonVote }
+import ./ballot { Choices }
+import ./counting
+import ./election { Code, Details, Election, Setup }
+import ./results
+import ./state { database, State }
+import ./views { VoterSearch }
+import ./voter_file { Packet, Voter }
+
+pub type Get =
+  | elections
+  | election
+  | voters(VoterSearch)
+  | voter(id: Text)
+  | history(voter_id: Text)
+  | submission(serial: Text)
+  | all_races
+  | one_race(id: Text)
+
+pub fn read(request: Request, election_id: Str, get: Get) -> Response {
+  database.read(request, state => reply_to(state, election_id, get))
+}
+
+pub fn reply_to(state: State, election_id: Str, get: Get) -> Response {
+  match get {
+    :elections => http.json_of(200, views.elections(state))
+    :election => http.json_of(200, views.election(state, election_id))
+    :voters(search) => http.json_of(200, views.voters(state, election_id, search))
+    :voter(id) => http.json_of(200, views.voter(state, election_id, id))
+    :history(voter_id) => http.json_of(200, views.history(state, election_id, voter_id))
+    :submission(serial) => http.json_of(200, views.submission(state, election_id, serial))
+    :all_races => http.json_of(200, results.all_races(state, election_id))
+    :one_race(id) => http.json_of(200, results.one_race(state, election_id, id))
+  }
+}
+
+// An envelope, or with no `packet` a vote in person. With no `received_at`, it came just now.
+pub data NewSubmission {
+  serial: Code,
+  voter_id: Code,
+  packet: Packet?,
+  received_at: Moment?,
+  missing: Details = [],
+}
+
+pub type Change =
+  | set_up(Setup)
+  | enroll(List<(Code, Voter)>)
+  | submit(NewSubmission, Choices)
+  | correct(serial: Code, detail: Code, received_at: Moment?)
+  | act_on_submission(serial: Code, action: Action)
+  | act_on_voter(id: Code, action: Action)
+  | close
+  | count_again
+  | certify(race_id: Code)
+
+pub fn write(
+  request: Request,
+  caller: SignedIn<Text>,
+  election_id: Str,
+  change: Change,
+) -> Response {
+  response = database.write(request, caller, (state, tx) => {
+    carry_out(edit state, access.stamp(tx), election_id, change)
+  })
+
+  if change is :close | :count_again { erase_opened_ballots() }
+  response
+}
+
+// The store's journal still has each ballot beside its serial. The count stands even if this fails,
+// and the store's upkeep then erases them within a day.
+fn erase_opened_ballots() {
+  database.erase_removed_data() catch failure {
+    logging.warn("opened ballots aren't erased yet", [("why", "{failure}")])
+  }
+}
+
+pub fn carry_out(edit state: State, stamp: Stamp, election_id: Str, change: Change) -> Response {
+  match change {
+    :set_up(setup) => set_up(edit state, election_id, setup)
+    :enroll(voters) => enroll(edit state, stamp, election_id, voters)
+    :submit(new, choices) => submit(edit state, stamp, election_id, new, choices)
+    :correct(serial, detail, received_at) => {
+      correction = Correction { serial, detail, received_at: received_at else stamp.at }
+      act_on_submission(edit state, stamp, election_id, serial, :correction(correction))
+    }
+    :act_on_submission(serial, action) =>
+      act_on_submission(edit state, stamp, election_id, serial, action)
+    :act_on_voter(id, action) => act_on_voter(edit state, stamp, election_id, id, action)
+    :close => {
+      counting.close(edit state, election_id, stamp.at)
+      http.json_of(200, views.progress(state, election_id))
+    }
+    :count_again => {
+      counting.count_again(edit state, election_id)
+      http.json_of(200, views.progress(state, election_id))
+    }
+    :certify(race_id) =>
+      Created(counting.certify(edit state, election_id, race_id, stamp)).respond()
+  }
+}
+
+fn set_up(edit state: State, election_id: Str, setup: Setup) -> Response {
+  if state.elections.has(election_id) {
+    fail error.conflict("An election has that id, and can't be changed.", code: "election_exists")
+  }
+
+  state.elections.insert(election_id, Election { setup })
+  Created(setup).respond()
+}
+
+// Adds voters to the roll, or changes those who are on it.
+fn enroll(edit state: State, stamp: Stamp, election_id: Str, voters: [(Code, Voter)]) -> Response {
+  election = state.election(election_id)
+  for (id, voter) in voters {
+    state.record(stamp, election_id, election, id, :enroll(voter))
+  }
+
+  http.empty(204)
+}
+
+fn submit(
+  edit state: State,
+  stamp: Stamp,
+  election_id: Str,
+  new: NewSubmission,
+  choices: Choices,
+) -> Response {
+  (serial, received_at) = (new.serial, new.received_at else stamp.at)
+  action: Action = match new.packet {
+    some(packet) => :envelope(Envelope { serial, packet, received_at, missing: new.missing })
+    none => :in_person_vote(InPersonVote { serial, received_at })
+  }
+
+  state.submit(stamp, election_id, new.voter_id, serial, action, choices)
+  Created(views.submission(state, election_id, serial)).respond()
+}
+
+// Records an action on a submission's file, and replies with the submission as it then stands.
+fn act_on_submission(
+  edit state: State,
+  stamp: Stamp,
+  election_id: Str,
+  serial: Str,
+  action: Action,
+) -> Response {
+  (voter_id, _) = error.found(state.sender_of(election_id, serial))
+  state.record(stamp, election_id, state.election(election_id), voter_id, action)
+  http.json_of(200, views.submission(state, election_id, serial))
+}
+
+// Records an action on a file that already exists, and replies with the file as it then stands.
+fn act_on_voter(
+  edit state: State,
+  stamp: Stamp,
+  election_id: Str,
+  voter_id: Str,
+  action: Action,
+) -> Response {
+  if not state.files.has((election_id, voter_id)) { fail error.not_found() }
+
+  state.record(stamp, election_id, state.election(election_id), voter_id, action)
+  http.json_of(200, views.voter(state, election_id, voter_id))
+}
