@@ -1,9 +1,10 @@
 // Every request about an election, and the reply to each. package.stet lets no route reach an
-// election's data except by `read` and `write`, so what secrecy.stet proves covers any new one too.
+// election's data except by `read`, `write` and `count`, so secrecy.stet covers any new one too.
 import error
 import logging
 import server/http { Created, Reply, Request, Response, SignedIn }
 import ./access { Stamp }
+import ./accounting { Progress }
 import ./actions { Action, Correction, Envelope, InPersonVote }
 import ./ballot { Choices }
 import ./counting
@@ -56,8 +57,6 @@ pub type Change =
   | correct(serial: Code, detail: Code, received_at: Moment?)
   | act_on_submission(serial: Code, action: Action)
   | act_on_voter(id: Code, action: Action)
-  | close
-  | count_again
   | certify(race_id: Code)
 
 pub fn write(
@@ -66,26 +65,20 @@ pub fn write(
   election_id: Str,
   change: Change,
 ) -> Response {
-  response = database.write(request, caller, (state, tx) => {
-    carry_out(edit state, access.stamp(tx), election_id, change)
-  })
-
-  if change is :close | :count_again { erase_opened_ballots() }
-  response
-}
-
-// The store's journal still has each ballot beside its serial. The count stands even if this fails,
-// and the store's upkeep then erases them within a day.
-fn erase_opened_ballots() {
-  database.erase_removed_data() catch failure {
-    logging.warn("opened ballots aren't erased yet", [("why", "{failure}")])
-  }
+  database.write(
+    request,
+    caller,
+    (state, tx) => carry_out(edit state, access.stamp(tx), election_id, change),
+  )
 }
 
 pub fn carry_out(edit state: State, stamp: Stamp, election_id: Str, change: Change) -> Response {
   match change {
     :set_up(setup) => set_up(edit state, election_id, setup)
-    :enroll(voters) => enroll(edit state, stamp, election_id, voters)
+    :enroll(voters) => {
+      state.enroll(stamp, election_id, voters)
+      http.empty(204)
+    }
     :submit(new, choices) => submit(edit state, stamp, election_id, new, choices)
     :correct(serial, detail, received_at) => {
       correction = Correction { serial, detail, received_at: received_at else stamp.at }
@@ -94,14 +87,6 @@ pub fn carry_out(edit state: State, stamp: Stamp, election_id: Str, change: Chan
     :act_on_submission(serial, action) =>
       act_on_submission(edit state, stamp, election_id, serial, action)
     :act_on_voter(id, action) => act_on_voter(edit state, stamp, election_id, id, action)
-    :close => {
-      counting.close(edit state, election_id, stamp.at)
-      http.json_of(200, views.progress(state, election_id))
-    }
-    :count_again => {
-      counting.count_again(edit state, election_id)
-      http.json_of(200, views.progress(state, election_id))
-    }
     :certify(race_id) =>
       Created(counting.certify(edit state, election_id, race_id, stamp)).respond()
   }
@@ -114,16 +99,6 @@ fn set_up(edit state: State, election_id: Str, setup: Setup) -> Response {
 
   state.elections.insert(election_id, Election { setup })
   Created(setup).respond()
-}
-
-// Adds voters to the roll, or changes those who are on it.
-fn enroll(edit state: State, stamp: Stamp, election_id: Str, voters: [(Code, Voter)]) -> Response {
-  election = state.election(election_id)
-  for (id, voter) in voters {
-    state.record(stamp, election_id, election, id, :enroll(voter))
-  }
-
-  http.empty(204)
 }
 
 fn submit(
@@ -168,4 +143,30 @@ fn act_on_voter(
 
   state.record(stamp, election_id, state.election(election_id), voter_id, action)
   http.json_of(200, views.voter(state, election_id, voter_id))
+}
+
+// A count is the only change that opens ballots.
+pub type Count = closing | later
+
+pub fn count(request: Request, caller: SignedIn<Text>, election_id: Str, kind: Count) -> Response {
+  response = database.write(request, caller, (state, tx) => {
+    http.json_of(200, make_count(edit state, tx.now, election_id, kind))
+  })
+
+  // The store's journal still has each ballot beside its serial. The count stands even if this
+  // fails, and the store's upkeep then erases them within a day.
+  database.erase_removed_data() catch failure {
+    logging.warn("opened ballots aren't erased yet", [("why", "{failure}")])
+  }
+
+  response
+}
+
+pub fn make_count(edit state: State, now: Moment, election_id: Str, kind: Count) -> Progress {
+  match kind {
+    :closing => counting.close(edit state, election_id, now)
+    :later => counting.count_again(edit state, election_id)
+  }
+
+  views.progress(state, election_id)
 }

@@ -1,13 +1,13 @@
-// Proves that no GET says anything about a ballot that's in the box, that until an election is
+// Proves that no reply says anything about a ballot that's in the box, that until an election is
 // final its votes show only in who is certain to win, and that a breakdown doesn't go by what any
 // count took. Nothing calls this code.
 import error
 import server/http
 import ./access { Stamp }
+import ./ballot { Ballot, Choices }
 import ./ballot_box { BallotBox, Batch }
-import ./counting
-import ./election { Race }
-import ./requests { Get }
+import ./election { Code, Race }
+import ./requests { Change, Get, NewSubmission }
 import ./results
 import ./state { State }
 import ./winners
@@ -84,17 +84,12 @@ proof fn one_race_agrees(a: State, b: State, election_id: Str, race_id: Str) {
   }
 }
 
-fn outcome_of_certifying(
-  edit state: State,
-  election_id: Str,
-  race_id: Str,
-  stamp: Stamp,
-) -> Outcome {
-  certificate = counting.certify(edit state, election_id, race_id, stamp) catch refusal {
+fn outcome_of_change(edit state: State, stamp: Stamp, election_id: Str, change: Change) -> Outcome {
+  response = requests.carry_out(edit state, stamp, election_id, change) catch refusal {
     return :refused(refusal)
   }
 
-  :replied(http.json_of(201, certificate))
+  :replied(response)
 }
 
 // The same goes for certifying, which is the only write whose answer goes by the votes.
@@ -102,14 +97,14 @@ pub fn early_votes_change_no_certificate(
   edit a: State,
   edit b: State,
   election_id: Str,
-  race_id: Str,
+  race_id: Code,
   stamp: Stamp,
 ) -> ProofOnly<Bool> fails nothing {
   proved require differ_in_early_votes(a, b, election_id)
   claim result
 
-  first = outcome_of_certifying(edit a, election_id, race_id, stamp)
-  second = outcome_of_certifying(edit b, election_id, race_id, stamp)
+  first = outcome_of_change(edit a, stamp, election_id, :certify(race_id))
+  second = outcome_of_change(edit b, stamp, election_id, :certify(race_id))
   proof_only(identical(first, second))
 }
 
@@ -124,4 +119,48 @@ pub proof fn counts_change_no_breakdown(a: State, b: State, election_id: Str, ra
       identical(first.by_group, second.by_group)
     }
   }
+}
+
+// Whether they differ only in what's made from ballots.
+spec fn differ_in_votes(a: State, b: State) -> Bool {
+  identical(b, State { ..a, box: b.box, batches: b.batches, breakdowns: b.breakdowns })
+}
+
+// No ballot or stored vote makes a difference to a change's reply or refusal, or to what it saves
+// outside the box. Certifying alone goes by the totals.
+pub fn votes_change_no_write(
+  edit a: State,
+  edit b: State,
+  stamp: Stamp,
+  election_id: Str,
+  change: Change,
+) -> ProofOnly<Bool> fails nothing {
+  proved require differ_in_votes(a, b)
+  proved require if change is :certify(_) { identical(a.batches, b.batches) }
+  claim result
+
+  first = outcome_of_change(edit a, stamp, election_id, change)
+  second = outcome_of_change(edit b, stamp, election_id, change)
+  proof_only(identical(first, second) and differ_in_votes(a, b))
+}
+
+// The same goes for the choices that come with a submission, unless they name something that isn't
+// on the ballot.
+pub fn choices_change_no_write(
+  edit a: State,
+  edit b: State,
+  stamp: Stamp,
+  election_id: Str,
+  new: NewSubmission,
+  choices: Choices,
+  other: Choices,
+) -> ProofOnly<Bool> fails nothing {
+  proved require identical(a, b)
+  claim result
+
+  races = a.elections.get(election_id)?.setup.races else return proof_only(true)
+  _ = (Ballot(races, choices), Ballot(races, other)) catch _ { return proof_only(true) }
+  first = outcome_of_change(edit a, stamp, election_id, :submit(new, choices))
+  second = outcome_of_change(edit b, stamp, election_id, :submit(new, other))
+  proof_only(identical(first, second) and identical(b, State { ..a, box: b.box }))
 }

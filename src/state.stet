@@ -8,10 +8,10 @@ import ./actions { Action, Entry }
 import ./ballot { Ballot, Choices, Figure }
 import ./ballot_box { BallotBox, Batch }
 import ./breakdown { Breakdown }
-import ./election { Election, Rules }
+import ./election { Code, Election, Rules }
 import ./outcomes { Status }
 import ./state_rules
-import ./voter_file { VoterFile }
+import ./voter_file { Voter, VoterFile }
 
 // An election's id and a voter's.
 pub type VoterKey = (Text, Text)
@@ -239,17 +239,53 @@ pub fn State.record(
   voter_id: Str,
   action: Action,
 ) {
+  record_in(edit @files, edit @history, stamp, election_id, election, voter_id, action)
+}
+
+// Adds voters to the roll, or changes those who are on it.
+pub fn State.enroll(edit self, stamp: Stamp, election_id: Str, voters: [(Code, Voter)]) {
+  election = @election(election_id)
+  enroll_in(edit @files, edit @history, stamp, election_id, election, voters)
+}
+
+type Files = store.Table<VoterKey, VoterFile, store.InMemory, FileIndexes>
+type History = store.Table<(Text, Text, Int), Entry>
+
+// A proof of secrecy can't compare two runs of a loop, so this one is given no table that has
+// votes.
+fn enroll_in(
+  edit files: Files,
+  edit history: History,
+  stamp: Stamp,
+  election_id: Str,
+  election: Election,
+  voters: [(Code, Voter)],
+) {
+  for (id, voter) in voters {
+    record_in(edit files, edit history, stamp, election_id, election, id, :enroll(voter))
+  }
+}
+
+fn record_in(
+  edit files: Files,
+  edit history: History,
+  stamp: Stamp,
+  election_id: Str,
+  election: Election,
+  voter_id: Str,
+  action: Action,
+) {
   key: VoterKey = (election_id, voter_id)
-  if not @files.has(key) and @files.count_under(election_id) >= max_files {
+  if not files.has(key) and files.count_under(election_id) >= max_files {
     fail error.conflict("An election can have only {max_files} voters.", code: "election_full")
   }
 
-  var file = @files.get(key) else VoterFile {}
+  var file = files.get(key) else VoterFile {}
   actions.apply(edit file, election, action, stamp.at)
-  @files.put(key, file)
+  files.put(key, file)
 
   entry = Entry { at: stamp.at, by: stamp.by, action }
-  @history.insert((election_id, voter_id, @history.count_under(key)), entry)
+  history.insert((election_id, voter_id, history.count_under(key)), entry)
 }
 
 // Records the action that logs a submission, and seals its ballot.

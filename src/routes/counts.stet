@@ -20,11 +20,11 @@ pub fn add_routes(edit router: http.Router<Text>) {
 }
 
 fn close(board: Board, request: Request, election_id: Code) -> Response {
-  requests.write(request, board.caller, election_id, :close)
+  requests.count(request, board.caller, election_id, :closing)
 }
 
 fn count_again(board: Board, request: Request, election_id: Code) -> Response {
-  requests.write(request, board.caller, election_id, :count_again)
+  requests.count(request, board.caller, election_id, :later)
 }
 
 fn show_results(_: Clerk, request: Request, election_id: Code) -> Response {
