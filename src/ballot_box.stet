@@ -134,6 +134,13 @@ pub spec fn BallotBox.sealed_under(self, election_id: Str, serial: Str) -> Ballo
   @sealed.row((election_id, serial))
 }
 
+pub spec fn BallotBox.seals_the_same(self, other: BallotBox, election_id: Str) -> Bool {
+  every serial: Text {
+    (@sealed_under(election_id, serial) is none)
+      == (other.sealed_under(election_id, serial) is none)
+  }
+}
+
 // What the ballots held back will add to the figure.
 pub spec fn BallotBox.held_for(self, election_id: Str, races: [Race], figure: Figure) -> Int {
   bundle = @held.row(election_id) else return 0
@@ -289,6 +296,12 @@ pub fn BallotBox.count(
   }
 
   claim if result is some(batch) { batch.ballots >= setup.rules.smallest_group }
+
+  // How many it takes doesn't go by what any of them says.
+  spec at_hand = old @held_for(election_id, setup.races, :ballots)
+    + accepted.count(it => (old self).adds_to(election_id, it.serial, setup.races, :ballots))
+  claim (result?.ballots else 0)
+    == mixing.to_count(at_hand, setup.rules.smallest_group, expects_more)
 
   var pool = @held.get(election_id)?.ballots else []
   for seen, submission in accepted {

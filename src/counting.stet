@@ -5,11 +5,16 @@ import ./ballot { Figure }
 import ./ballot_box
 import ./breakdown { Breakdown }
 import ./election { Certificate, Election, Rules, Setup }
+import ./mixing
 import ./sorting { Sorting }
 import ./state { State }
 import ./winners
 
 pub fn close(edit state: State, election_id: Str, now: Moment) {
+  count(edit state, election_id, ready_to_close(state, election_id, now))
+}
+
+pub fn ready_to_close(state: State, election_id: Str, now: Moment) -> Election {
   election = state.election(election_id)
   if election.is_closed() { fail error.conflict("It's already closed.", code: "closed") }
 
@@ -18,7 +23,7 @@ pub fn close(edit state: State, election_id: Str, now: Moment) {
     fail error.conflict("There's still time to vote.", code: "still_voting")
   }
 
-  count(edit state, election_id, election)
+  election
 }
 
 pub fn count_again(edit state: State, election_id: Str) {
@@ -27,9 +32,13 @@ pub fn count_again(edit state: State, election_id: Str) {
 
 // Afterward, only pending submissions still have a ballot under their serial.
 fn count(edit state: State, election_id: Str, election: Election) {
+  require election.counts >= 0  // The store's rules never let it fall.
   claim adds_to_totals(old state, state, election_id, election.setup)
   claim adds_to_entries(old state, state, election_id, election.setup)
   claim unseals_the_settled(old state, state, election_id, election.setup.rules)
+  claim state.counted(election_id, :ballots)
+    == old state.counted(election_id, :ballots)
+      + number_to_take(old state, election_id, election.setup)
   claim state.breakdowns.has(election_id)
     == (old state.breakdowns.has(election_id) or not election.is_closed())
 
@@ -95,6 +104,13 @@ pub spec fn unseals_the_settled(before: State, after: State, id: Str, rules: Rul
       )
     }
   }
+}
+
+// How many ballots a count takes. With nothing pending that's all of them, unless they're too few.
+pub spec fn number_to_take(state: State, id: Str, setup: Setup) -> Int {
+  at_hand = state.box.held_for(id, setup.races, :ballots)
+    + sorting.due(state.box, id, setup, state.files_of(id), none, :ballots)
+  mixing.to_count(at_hand, setup.rules.smallest_group, sorting.expects_more(state, id, setup.rules))
 }
 
 spec fn in_entry(state: State, election_id: Str, at: Int, figure: Figure) -> Int {

@@ -17,8 +17,20 @@ pub fn number_to_count(at_hand: Size, smallest: Size, expects_more: Bool) -> Siz
   // Nothing waits for ever.
   claim if not expects_more and at_hand >= smallest { result == at_hand }
 
+  claim result == to_count(at_hand, smallest, expects_more)
+
   free = if expects_more { at_hand - smallest } else { at_hand }
   if free >= smallest { free } else { 0 }
+}
+
+pub spec fn to_count(at_hand: Int, smallest: Int, expects_more: Bool) -> Int {
+  if expects_more {
+    if at_hand >= 2 * smallest { at_hand - smallest } else { 0 }
+  } else if at_hand >= smallest {
+    at_hand
+  } else {
+    0
+  }
 }
 
 // The ballots of one reporting group, or of several that have been combined.

@@ -10,7 +10,7 @@ import ./ballot { Choices }
 import ./counting
 import ./election { Code, Details, Election, Setup }
 import ./results
-import ./state { database, State }
+import ./state { database, State, voters_with }
 import ./views { VoterSearch }
 import ./voter_file { Packet, Voter }
 
@@ -163,6 +163,17 @@ pub fn count(request: Request, caller: SignedIn<Text>, election_id: Str, kind: C
 }
 
 pub fn make_count(edit state: State, now: Moment, election_id: Str, kind: Count) -> Progress {
+  claim if succeeds {
+    (old state).elections.row(election_id)?.setup is some(setup)
+      and result.counted
+        == old state.counted(election_id, :ballots)
+          + counting.number_to_take(old state, election_id, setup)
+      and result.counted + result.uncounted
+        == voters_with((old state).files_of(election_id), setup.rules, :accepted)
+      and result.pending_voters
+        == voters_with((old state).files_of(election_id), setup.rules, :pending)
+  }
+
   match kind {
     :closing => counting.close(edit state, election_id, now)
     :later => counting.count_again(edit state, election_id)

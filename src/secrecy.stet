@@ -4,13 +4,16 @@
 import error
 import server/http
 import ./access { Stamp }
+import ./accounting { Progress }
 import ./ballot { Ballot, Choices }
 import ./ballot_box { BallotBox, Batch }
 import ./election { Code, Race }
-import ./requests { Change, Get, NewSubmission }
+import ./requests { Change, Count, Get, NewSubmission }
 import ./results
+import ./sorting
 import ./state { State }
 import ./winners
+import ./counting
 
 type Outcome = replied(http.Response) | refused(error.Error)
 
@@ -163,4 +166,56 @@ pub fn choices_change_no_write(
   first = outcome_of_change(edit a, stamp, election_id, :submit(new, choices))
   second = outcome_of_change(edit b, stamp, election_id, :submit(new, other))
   proof_only(identical(first, second) and identical(b, State { ..a, box: b.box }))
+}
+
+type CountOutcome = counted(Progress) | refused(error.Error)
+
+fn refusal_of_count(state: State, now: Moment, election_id: Str, kind: Count) -> error.Error? {
+  _ = match kind {
+    :closing => counting.ready_to_close(state, election_id, now)
+    :later => state.closed_election(election_id)
+  } catch refusal {
+    return refusal
+  }
+
+  none
+}
+
+fn outcome_of_count(edit state: State, now: Moment, election_id: Str, kind: Count) -> CountOutcome {
+  claim if refusal_of_count(old state, now, election_id, kind) is some(refusal) {
+    identical(result, :refused(refusal))
+  } else {
+    result is :counted(_)
+  }
+
+  :counted(requests.make_count(edit state, now, election_id, kind) catch refusal {
+    return :refused(refusal)
+  })
+}
+
+// A count's reply or refusal goes by which serials are sealed, and by how many ballots are counted
+// and held back, but not by what any of them says.
+pub fn marks_change_no_count(
+  edit a: State,
+  edit b: State,
+  now: Moment,
+  election_id: Str,
+  kind: Count,
+) -> ProofOnly<Bool> fails nothing {
+  proved require differ_in_votes(a, b) and a.box.seals_the_same(b.box, election_id)
+  proved require a.box.held_back(election_id) == b.box.held_back(election_id)
+  proved require a.counted(election_id, :ballots) == b.counted(election_id, :ballots)
+  claim result
+
+  proof if a.elections.row(election_id)?.setup is some(setup) {
+    sorting.marks_change_no_number(a.box, b.box, election_id, setup, a.files_of(election_id))
+    prove sorting.expects_more(a, election_id, setup.rules)
+      == sorting.expects_more(b, election_id, setup.rules)
+    prove counting.number_to_take(a, election_id, setup)
+      == counting.number_to_take(b, election_id, setup)
+  }
+
+  first = outcome_of_count(edit a, now, election_id, kind)
+  second = outcome_of_count(edit b, now, election_id, kind)
+  proof_only(identical(first, second))
 }

@@ -30,6 +30,8 @@ pub fn sort_sealed(state: State, election_id: Str, setup: Setup) -> Sorting {
         and is_settled(state, election_id, setup.rules, serial))
   }
 
+  claim result.expects_more == expects_more(state, election_id, setup.rules)
+
   var sorting = Sorting {}
   spec var left = files
   for row in state.files.all().under(election_id) {
@@ -53,6 +55,12 @@ pub fn sort_sealed(state: State, election_id: Str, setup: Setup) -> Sorting {
             and files.get(key) is some(file)
             and is_settled_in(file, file.submissions.size, setup.rules, serial)
         })
+    }
+
+    invariant sorting.expects_more == any key: VoterKey {
+      left.get(key) is none
+        and files.get(key) is some(file)
+        and is_waiting(state.box, election_id, setup.rules, file, file.submissions.size)
     }
 
     sorting.add(state.box, election_id, setup, row.value())
@@ -88,7 +96,12 @@ fn Sorting.add(edit self, box: BallotBox, election_id: Str, setup: Setup, file: 
           and is_settled_in(file, file.submissions.size, setup.rules, serial)))
   }
 
+  claim @expects_more
+    == (old @expects_more or is_waiting(box, election_id, setup.rules, file, file.submissions.size))
+
   for at, submission in file.submissions {
+    invariant @expects_more
+      == (old @expects_more or is_waiting(box, election_id, setup.rules, file, at))
     invariant every groups: List<Text>? {
       every figure: Figure {
         @votes(box, election_id, setup, groups, figure)
@@ -187,6 +200,47 @@ spec fn is_settled_in(file: VoterFile, size: Int, rules: Rules, serial: Str) -> 
     at < file.submissions.size
       and file.submissions[at].serial == serial
       and outcomes.status(rules, file, at) is not :pending
+  }
+}
+
+// Whether a pending submission has a sealed ballot.
+pub spec fn expects_more(state: State, election_id: Str, rules: Rules) -> Bool {
+  any key: VoterKey {
+    key.0 == election_id
+      and state.files.row(key) is some(file)
+      and is_waiting(state.box, election_id, rules, file, file.submissions.size)
+  }
+}
+
+spec fn is_waiting(
+  box: BallotBox,
+  election_id: Str,
+  rules: Rules,
+  file: VoterFile,
+  size: Int,
+) -> Bool {
+  any at in 0..size {
+    at < file.submissions.size
+      and outcomes.status(rules, file, at) is :pending
+      and box.sealed_under(election_id, file.submissions[at].serial) is not none
+  }
+}
+
+// How many ballots are due goes by which serials are sealed, and not by what's marked.
+pub proof fn marks_change_no_number(
+  a: BallotBox,
+  b: BallotBox,
+  election_id: Str,
+  setup: Setup,
+  files: SpecMap<VoterKey, VoterFile>,
+) {
+  require a.seals_the_same(b, election_id)
+  claim due(a, election_id, setup, files, none, :ballots)
+    == due(b, election_id, setup, files, none, :ballots)
+
+  prove every row in files.entry_list() {
+    due_from(a, election_id, setup, row.value, row.value.submissions.size, none, :ballots)
+      == due_from(b, election_id, setup, row.value, row.value.submissions.size, none, :ballots)
   }
 }
 
