@@ -15,3 +15,6 @@ limits src/main.stet
   only src/main, src/requests, src/routes/accounts may use saved_state.Store
   only src/requests may use saved_state.Database.read, saved_state.Database.state
   nobody may use saved_state.Database.watch, saved_state.Database.change
+
+  // No route is let off the proofs of the store's rules.
+  nobody may use saved_state.Tx.skip_proof

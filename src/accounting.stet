@@ -77,8 +77,9 @@ pub fn Accounting.add(edit self, rules: Rules, file: VoterFile) {
 
   claim @pending_voters
     == old @pending_voters + if outcomes.has_status(rules, file, :pending) { 1 } else { 0 }
-  claim @accepted()
-    == old @accepted() + if outcomes.has_status(rules, file, :accepted) { 1 } else { 0 }
+  claim @envelopes.accepted + @in_person_votes.accepted
+    == old (@envelopes.accepted + @in_person_votes.accepted)
+      + if outcomes.has_status(rules, file, :accepted) { 1 } else { 0 }
   claim @eligible_voters
     == old @eligible_voters + if file.voter?.is_eligible == true { 1 } else { 0 }
 

@@ -40,6 +40,21 @@ pub data Entry { at: Moment, by: Text, action: Action }
 pub Entry is Json
 
 pub fn apply(edit file: VoterFile, election: Election, action: Action, now: Moment) {
+  // After closing, only a pending submission changes its status, and a new one is rejected.
+  claim if succeeds and election.is_closed() {
+    outcomes.keeps_statuses(election.setup.rules, old file, file)
+  } by {
+    prove if succeeds and election.is_closed() {
+      outcomes.only_settles(election.setup.rules, old file, file)
+    }
+
+    if outcomes.only_settles(election.setup.rules, old file, file) {
+      outcomes.settled_stays_settled(election.setup.rules, old file, file)
+    }
+  }
+
+  claim if succeeds and action is not :enroll(_) { file.voter == old file.voter }
+
   if election.is_closed() and not is_allowed_after_closing(election.setup.rules, file, action) {
     fail error.conflict("The election is closed, and that's settled.", code: "closed")
   }
@@ -76,6 +91,9 @@ fn is_allowed_after_closing(rules: Rules, file: VoterFile, action: Action) -> Bo
       outcomes.awaits_ruling(rules, file, file.position_of(serial))
     }
     :challenge_ruling(ruling) => {
+      // Otherwise a challenge to a pending submission could cover a settled one too.
+      if not file.has_distinct_serials() { panic("the store lets no serial be used twice") }
+
       challenge = file.challenges[file.position_of_challenge(ruling.number)]
       challenge.verdict is :open and any at, submission in file.submissions {
         challenge.covers(submission) and outcomes.awaits_ruling(rules, file, at)

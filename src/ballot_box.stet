@@ -141,6 +141,10 @@ pub spec fn BallotBox.seals_the_same(self, other: BallotBox, election_id: Str) -
   }
 }
 
+pub spec fn BallotBox.holds_the_same(self, other: BallotBox, election_id: Str) -> Bool {
+  identical(@held.row(election_id), other.held.row(election_id))
+}
+
 // What the ballots held back will add to the figure.
 pub spec fn BallotBox.held_for(self, election_id: Str, races: [Race], figure: Figure) -> Int {
   bundle = @held.row(election_id) else return 0
@@ -295,7 +299,13 @@ pub fn BallotBox.count(
     )
   }
 
-  claim if result is some(batch) { batch.ballots >= setup.rules.smallest_group }
+  claim if result is some(batch) {
+    batch.ballots >= setup.rules.smallest_group and every figure: Figure {
+      if figure.is_in(setup.races) { batch.number(figure) <= batch.ballots }
+    }
+  }
+
+  claim every other: Text { other == election_id or @holds_the_same(old self, other) }
 
   // How many it takes doesn't go by what any of them says.
   spec at_hand = old @held_for(election_id, setup.races, :ballots)

@@ -36,9 +36,29 @@ fn count(edit state: State, election_id: Str, election: Election) {
   claim adds_to_totals(old state, state, election_id, election.setup)
   claim adds_to_entries(old state, state, election_id, election.setup)
   claim unseals_the_settled(old state, state, election_id, election.setup.rules)
+  claim every other: Text {
+    other == election_id or state.box.holds_the_same((old state).box, other)
+  }
+
   claim state.counted(election_id, :ballots)
     == old state.counted(election_id, :ballots)
       + number_to_take(old state, election_id, election.setup)
+  claim every figure: Figure {
+    if figure.is_in(election.setup.races) {
+      0
+        <= state.counted(election_id, figure) - old state.counted(election_id, figure)
+        <= number_to_take(old state, election_id, election.setup)
+    }
+  }
+
+  claim every key: (Text, Int) {
+    identical(state.batches.row(key), (old state).batches.row(key))
+      or (key.0 == election_id
+        and if state.batches.row(key) is some(batch) {
+          batch.ballots >= election.setup.rules.smallest_group
+        })
+  }
+
   claim state.breakdowns.has(election_id)
     == (old state.breakdowns.has(election_id) or not election.is_closed())
 
@@ -52,9 +72,11 @@ fn count(edit state: State, election_id: Str, election: Election) {
     state.box.add_to(edit breakdown, election_id, election.setup.races, accepted)
   })
 
+  earlier = state.batches_of(election_id)
+  prove earlier.sum(it => it.number(:ballots)) >= 0
   if state.box.count(election_id, election.setup, accepted, expects_more) is some(batch) {
     // A later count's votes are never kept apart, since they could show how a late voter voted.
-    merged = ballot_box.merge(state.batches_of(election_id) + [batch], election.setup.races)
+    merged = ballot_box.merge(earlier + [batch], election.setup.races)
     state.replace_batches(election_id, merged)
   }
 
@@ -64,7 +86,7 @@ fn count(edit state: State, election_id: Str, election: Election) {
 
 // Each figure of the totals, taken with the ballots held back, grows by just what the accepted
 // ballots that were still sealed add to it.
-pub spec fn adds_to_totals(before: State, after: State, id: Str, setup: Setup) -> Bool {
+spec fn adds_to_totals(before: State, after: State, id: Str, setup: Setup) -> Bool {
   every figure: Figure {
     if figure.is_in(setup.races) {
       after.counted(id, figure) + after.box.held_for(id, setup.races, figure)
@@ -76,7 +98,7 @@ pub spec fn adds_to_totals(before: State, after: State, id: Str, setup: Setup) -
 }
 
 // Each figure of an entry grows by what those of its own groups add to it. A new one starts at 0.
-pub spec fn adds_to_entries(before: State, after: State, id: Str, setup: Setup) -> Bool {
+spec fn adds_to_entries(before: State, after: State, id: Str, setup: Setup) -> Bool {
   breakdown = after.breakdowns.row(id) else return true
   every at, entry in breakdown.entries {
     every figure: Figure {
@@ -91,7 +113,7 @@ pub spec fn adds_to_entries(before: State, after: State, id: Str, setup: Setup) 
 
 // Only a pending submission's ballot stays sealed, so no other can be added a second time. Nothing
 // else that's sealed is touched.
-pub spec fn unseals_the_settled(before: State, after: State, id: Str, rules: Rules) -> Bool {
+spec fn unseals_the_settled(before: State, after: State, id: Str, rules: Rules) -> Bool {
   every any_id: Text {
     every serial: Text {
       identical(

@@ -176,3 +176,42 @@ spec fn best_valid(rules: Rules, file: VoterFile, start: Int, count: Int) -> Int
   (best, next) = (best_valid(rules, file, start, count - 1), count - 1)
   if is_valid(rules, file, next) and precedes(rules, file, next, best) { next } else { best }
 }
+
+// Whether `later` has the same submissions in the same order of preference, with the same standing
+// unless they were awaiting a ruling, and any that it adds are invalid.
+pub spec fn only_settles(rules: Rules, earlier: VoterFile, later: VoterFile) -> Bool {
+  earlier.submissions.size <= later.submissions.size and every at, now in later.submissions {
+    if at >= earlier.submissions.size {
+      standing(rules, later, now) is :invalid(_)
+    } else {
+      now.channel == earlier.submissions[at].channel
+        and now.received_at == earlier.submissions[at].received_at
+        and (stands_alike(
+          standing(rules, earlier, earlier.submissions[at]),
+          standing(rules, later, now),
+        ) or awaits_ruling(rules, earlier, at))
+    }
+  }
+}
+
+spec fn stands_alike(a: Standing, b: Standing) -> Bool {
+  a == b or (a is :invalid(_) and b is :invalid(_))
+}
+
+// Settling one submission can't unsettle another.
+pub proof fn settled_stays_settled(rules: Rules, earlier: VoterFile, later: VoterFile) {
+  require only_settles(rules, earlier, later)
+
+  claim keeps_statuses(rules, earlier, later)
+}
+
+pub spec fn keeps_statuses(rules: Rules, earlier: VoterFile, later: VoterFile) -> Bool {
+  earlier.submissions.size <= later.submissions.size and every at in 0..later.submissions.size {
+    if at >= earlier.submissions.size {
+      status(rules, later, at) is :rejected
+    } else {
+      status(rules, earlier, at) is :pending
+        or status(rules, later, at) == status(rules, earlier, at)
+    }
+  }
+}

@@ -261,8 +261,20 @@ fn enroll_in(
   election: Election,
   voters: [(Code, Voter)],
 ) {
+  claim are_recorded(old files, files, old history, history)
+
   for (id, voter) in voters {
+    invariant are_recorded(old files, files, old history, history)
+
     record_in(edit files, edit history, stamp, election_id, election, id, :enroll(voter))
+  }
+}
+
+// Whether no history is shorter, and each file that has changed has a longer one.
+spec fn are_recorded(was: Files, files: Files, earlier: History, history: History) -> Bool {
+  every key: VoterKey {
+    history.count_in(:under(key))
+      >= earlier.count_in(:under(key)) + if identical(files.row(key), was.row(key)) { 0 } else { 1 }
   }
 }
 
@@ -313,5 +325,20 @@ pub fn State.submit(
 pub State is saved_state.Stored {
   keeps_members = true
 
-  fn rules(before: State, after: State, edit tx: Tx) { state_rules.guard(before, after, edit tx) }
+  fn rules(before: State, after: State, edit tx: Tx) {
+    // A new table won't compile until it's listed here.
+    State { elections: _, files: _, history: _, box: _, batches: _, breakdowns: _ } = after
+
+    state_rules.guard_elections(before, after, edit tx)
+    state_rules.guard_files(before, after, edit tx)
+    state_rules.guard_counts(before, after, edit tx)
+    state_rules.guard_breakdowns(before, after, edit tx)
+    state_rules.guard_certificates(before, after, edit tx)
+
+    // This is only proved, and never runs. Without such a line here, the rules above wouldn't be
+    // proved for each route.
+    if not tx.skips_proof {
+      proved require state_rules.keeps_ballots(before, after)
+    }
+  }
 }

@@ -1,25 +1,17 @@
-// These run after every change, whichever route made it. If one is broken, nothing is saved.
+// These run after every change, whichever route made it. If one is broken, nothing is saved. It's
+// also proved that no route breaks one that uses `keeps_rule`.
 import server/saved_state { Tx }
 import ./access
+import ./ballot { Figure }
 import ./breakdown { Breakdown }
 import ./election { Certificate, Race, Rules, Setup }
 import ./outcomes
+import ./sorting
 import ./state { State }
 import ./voter_file { VoterFile }
 import ./ballot_box { Batch }
 
-pub fn guard(before: State, after: State, edit tx: Tx) {
-  // A new table won't compile until it's listed here.
-  State { elections: _, files: _, history: _, box: _, batches: _, breakdowns: _ } = after
-
-  guard_elections(before, after, edit tx)
-  guard_files(before, after, edit tx)
-  guard_counts(before, after, edit tx)
-  guard_breakdowns(before, after, edit tx)
-  guard_certificates(before, after, edit tx)
-}
-
-fn guard_elections(before: State, after: State, edit tx: Tx) {
+pub fn guard_elections(before: State, after: State, edit tx: Tx) {
   by_board = after.elections.all_changes(before.elections, (_, _, _) => access.is_board(tx.role))
   tx.guard_rule("only the board changes an election", by_board)
 
@@ -27,16 +19,18 @@ fn guard_elections(before: State, after: State, edit tx: Tx) {
     earlier is none or earlier?.setup == later?.setup
   })
 
-  tx.guard_rule("an election's races and rules never change", setup_is_fixed)
+  kept_setup_is_fixed = tx.keeps_rule("an election's races and rules never change", setup_is_fixed)
+  proved require kept_setup_is_fixed
 
   stays_closed = after.elections.all_changes(before.elections, (_, earlier, later) => {
     (earlier?.counts else 0) <= (later?.counts else 0)
   })
 
-  tx.guard_rule("an election never reopens", stays_closed)
+  kept_stays_closed = tx.keeps_rule("an election never reopens", stays_closed)
+  proved require kept_stays_closed
 }
 
-fn guard_files(before: State, after: State, edit tx: Tx) {
+pub fn guard_files(before: State, after: State, edit tx: Tx) {
   roll_by_board = after.files.all_changes(before.files, (_, earlier, later) => {
     earlier?.voter == later?.voter or access.is_board(tx.role)
   })
@@ -47,24 +41,27 @@ fn guard_files(before: State, after: State, edit tx: Tx) {
     keeps_submissions(earlier else VoterFile {}, later else VoterFile {})
   })
 
-  tx.guard_rule("a submission stays on file", none_is_lost)
+  kept_none_is_lost = tx.keeps_rule("a submission stays on file", none_is_lost)
+  proved require kept_none_is_lost
 
   stays_settled = after.files.all_changes(before.files, ((election_id, _), earlier, later) => {
     rules = closed_rules(before, election_id) else return true
     keeps_settled(rules, earlier else VoterFile {}, later else VoterFile {})
   })
 
-  tx.guard_rule("what's settled at closing stays settled", stays_settled)
+  kept_stays_settled = tx.keeps_rule("what's settled at closing stays settled", stays_settled)
+  proved require kept_stays_settled
 
   is_recorded = after.files.all_changes(before.files, (key, _, _) => {
     after.history.count_under(key) > before.history.count_under(key)
   })
 
-  tx.guard_rule("each change to a voter's file is in its history", is_recorded)
-  tx.guard_rule(
-    "history is never rewritten",
-    after.history.all_old_rows(before.history, _ => false),
-  )
+  kept_is_recorded = tx.keeps_rule("each change to a voter's file is in its history", is_recorded)
+  proved require kept_is_recorded
+
+  history_is_fixed = after.history.all_old_rows(before.history, _ => false)
+  kept_history_is_fixed = tx.keeps_rule("history is never rewritten", history_is_fixed)
+  proved require kept_history_is_fixed
 }
 
 fn keeps_submissions(earlier: VoterFile, later: VoterFile) -> Bool {
@@ -97,13 +94,14 @@ fn keeps_settled(rules: Rules, earlier: VoterFile, later: VoterFile) -> Bool {
   }
 }
 
-fn guard_counts(before: State, after: State, edit tx: Tx) {
+pub fn guard_counts(before: State, after: State, edit tx: Tx) {
   large_enough = after.batches.all_changes(before.batches, ((election_id, _), _, batch) => {
     rules = closed_rules(after, election_id) else return false
     batch is none or (batch is some(added) and added.ballots >= rules.smallest_group)
   })
 
-  tx.guard_rule("no batch is smaller than the rules allow", large_enough)
+  kept_large_enough = tx.keeps_rule("no batch is smaller than the rules allow", large_enough)
+  proved require kept_large_enough
 
   adds_up = after.elections.all_changes(before.elections, (id, _, later) => {
     election = later else return true
@@ -117,7 +115,8 @@ fn guard_counts(before: State, after: State, edit tx: Tx) {
 
   by_count =
     after.batches.all_changes(before.batches, ((id, _), _, _) => is_count(before, after, id))
-  tx.guard_rule("only a count changes a batch", by_count)
+  kept_by_count = tx.keeps_rule("only a count changes a batch", by_count)
+  proved require kept_by_count
 
   only_adds = after.elections.all_changes(before.elections, (id, _, later) => {
     setup = later?.setup else return true
@@ -125,10 +124,27 @@ fn guard_counts(before: State, after: State, edit tx: Tx) {
       or adds_votes(before.batches_of(id), after.batches_of(id), setup)
   })
 
-  tx.guard_rule(
+  kept_only_adds = tx.keeps_rule(
     "a count keeps the earlier votes, and adds no ballots or a group's worth",
     only_adds,
   )
+  proved require kept_only_adds
+}
+
+// Whether the ballots that are sealed or held back are left alone, except by a count of their
+// election. That removes a sealed one only if its submission isn't pending, and never alters it.
+pub spec fn keeps_ballots(before: State, after: State) -> Bool {
+  every id: Text {
+    (is_count(before, after, id) or after.box.holds_the_same(before.box, id))
+      and every serial: Text {
+        before.box.sealed_under(id, serial) is none
+          or identical(after.box.sealed_under(id, serial), before.box.sealed_under(id, serial))
+          or (after.box.sealed_under(id, serial) is none
+            and is_count(before, after, id)
+            and before.elections.row(id) is some(election)
+            and sorting.is_settled(before, id, election.setup.rules, serial))
+      }
+  }
 }
 
 // Whether this change is a count of the election.
@@ -138,8 +154,32 @@ fn is_count(before: State, after: State, election_id: Str) -> Bool {
 }
 
 fn adds_votes(earlier: [Batch], later: [Batch], setup: Setup) -> Bool {
+  spec more =
+    later.sum(batch => batch.number(:ballots)) - earlier.sum(batch => batch.number(:ballots))
+  claim if (more == 0 or more >= setup.rules.smallest_group) and every figure: Figure {
+    if figure.is_in(setup.races) {
+      0
+        <= later.sum(batch => batch.number(figure)) - earlier.sum(batch => batch.number(figure))
+        <= more
+    }
+  } {
+    result
+  }
+
   (was, now) = (ballot_box.merge(earlier, setup.races), ballot_box.merge(later, setup.races))
   added = now.ballots - was.ballots
+  prove added == more
+  prove every at, tally in now.tallies {
+    tally.blank - was.tallies[at].blank
+        == now.number(:race(at, :blank)) - was.number(:race(at, :blank))
+      and tally.overvoted - was.tallies[at].overvoted
+        == now.number(:race(at, :overvoted)) - was.number(:race(at, :overvoted))
+      and every candidate, votes in tally.votes {
+        votes - was.tallies[at].votes[candidate]
+          == now.number(:race(at, :votes(candidate))) - was.number(:race(at, :votes(candidate)))
+      }
+  }
+
   (added == 0 or added >= setup.rules.smallest_group) and every at, tally in now.tallies {
     0 <= tally.blank - was.tallies[at].blank <= added
       and 0 <= tally.overvoted - was.tallies[at].overvoted <= added
@@ -149,17 +189,20 @@ fn adds_votes(earlier: [Batch], later: [Batch], setup: Setup) -> Bool {
   }
 }
 
-fn guard_breakdowns(before: State, after: State, edit tx: Tx) {
+pub fn guard_breakdowns(before: State, after: State, edit tx: Tx) {
   by_count =
     after.breakdowns.all_changes(before.breakdowns, (id, _, _) => is_count(before, after, id))
-  tx.guard_rule("only a count changes a breakdown", by_count)
+  kept_by_count = tx.keeps_rule("only a count changes a breakdown", by_count)
+  proved require kept_by_count
 
   is_settled = after.breakdowns.all_changes(before.breakdowns, (id, earlier, later) => {
     if earlier is none { return closed_rules(before, id) is none }
     earlier.map(it => grouping(it)) == later.map(it => grouping(it))
   })
 
-  tx.guard_rule("which groups are reported together is settled at closing", is_settled)
+  kept_is_settled =
+    tx.keeps_rule("which groups are reported together is settled at closing", is_settled)
+  proved require kept_is_settled
 
   adds_up = after.elections.all_changes(before.elections, (id, _, later) => {
     rules = later?.setup.rules else return true
@@ -199,7 +242,7 @@ fn has_own_ballots(breakdown: Breakdown, accepted: Map<Text, Int>, rules: Rules)
   })
 }
 
-fn guard_certificates(before: State, after: State, edit tx: Tx) {
+pub fn guard_certificates(before: State, after: State, edit tx: Tx) {
   are_final = after.elections.all_changes(before.elections, (_, earlier, later) => {
     was = earlier else return true
     was.certificates.all((race_id, certificate) => {
@@ -207,7 +250,8 @@ fn guard_certificates(before: State, after: State, edit tx: Tx) {
     })
   })
 
-  tx.guard_rule("a certificate never changes", are_final)
+  kept_are_final = tx.keeps_rule("a certificate never changes", are_final)
+  proved require kept_are_final
 
   are_safe = after.elections.all_changes(before.elections, (id, _, later) => {
     election = later else return true

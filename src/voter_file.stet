@@ -49,6 +49,12 @@ pub fn VoterFile.has_challenge(self, submission: Submission, verdict: Verdict) -
   @challenges.any(challenge => challenge.verdict == verdict and challenge.covers(submission))
 }
 
+pub fn VoterFile.has_distinct_serials(self) -> Bool {
+  claim result == @submissions.all_distinct(submission => submission.serial)
+
+  Set.of(@submissions.map(submission => submission.serial)).size == @submissions.size
+}
+
 pub fn VoterFile.position_of(self, serial: Str) -> Size {
   error.found(@submissions.find_where(submission => submission.serial == serial))
 }
