@@ -10,6 +10,7 @@ limits src/main.stet
   // Ballots are only ever read by a count.
   only src/ballot_box may use src/ballot.tally
   only src/counting may use src/ballot_box.BallotBox.add_to, src/ballot_box.BallotBox.count
+  only src/state_rules may use src/ballot_box.BallotBox.agrees_with
 
   // A route reaches an election's data only through src/requests, whose replies src/secrecy covers.
   only src/main, src/requests, src/routes/accounts may use saved_state.Store

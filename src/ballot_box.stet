@@ -116,6 +116,19 @@ fn batch_of(take groups: List<Text>, ballots: [Ballot], races: [Race]) -> Batch 
   Batch { groups, ballots: ballots.size, tallies }
 }
 
+// Whether the entries have the votes of the counted batches and the ballots held back, and no
+// others.
+pub fn BallotBox.agrees_with(
+  self,
+  breakdown: Breakdown,
+  election_id: Str,
+  counted: [Batch],
+  races: [Race],
+) -> Bool {
+  held = batch_of([], @held.get(election_id)?.ballots else [], races)
+  merge(breakdown.entries.map(entry => entry.batch), races) == merge(counted + [held], races)
+}
+
 // A submission whose ballot is to be opened.
 pub data Accepted { serial: Text, group: Text }
 

@@ -213,6 +213,23 @@ pub fn guard_breakdowns(before: State, after: State, edit tx: Tx) {
   })
 
   tx.guard_rule("each entry has as many ballots as its groups, and is large enough", adds_up)
+
+  has_all_votes = after.elections.all_changes(before.elections, (id, _, later) => {
+    races = later?.setup.races else return true
+    if not is_count(before, after, id) { return true }
+
+    after.breakdowns.read(id, it => after.box.agrees_with(it, id, after.batches_of(id), races))
+      else true
+  })
+
+  tx.guard_rule("the entries add up to the totals and the ballots held back", has_all_votes)
+
+  is_stored = after.elections.all_changes(before.elections, (id, earlier, later) => {
+    earlier?.is_closed() == true or later?.is_closed() != true or after.breakdowns.has(id)
+  })
+
+  kept_is_stored = tx.keeps_rule("closing stores a breakdown", is_stored)
+  proved require kept_is_stored
 }
 
 fn grouping(breakdown: Breakdown) -> List<List<Text>> {

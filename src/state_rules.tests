@@ -157,12 +157,22 @@ test "a batch is large enough, and changes only as a count adds to it" {
   }
 }
 
+fn close_with_no_votes(edit state: State) {
+  set_counts(edit state, 1)
+  state.breakdowns.put("e", Breakdown(usual_setup(), []))
+}
+
 test "a count takes as many ballots as were accepted" {
   var before = open_election()
-  expect broken_rule(before, access.board_rank, state => set_counts(edit state, 1)) == ""
+  expect broken_rule(before, access.board_rank, state => close_with_no_votes(edit state)) == ""
   save_file(edit before, VoterFile { voter: ann(), submissions: [envelope("1")] })
-  expect broken_rule(before, access.board_rank, state => set_counts(edit state, 1))
+  expect broken_rule(before, access.board_rank, state => close_with_no_votes(edit state))
     == "a count takes as many ballots as were accepted"
+}
+
+test "closing stores a breakdown" {
+  expect broken_rule(open_election(), access.board_rank, state => set_counts(edit state, 1))
+    == "closing stores a breakdown"
 }
 
 fn entry_of(groups: List<Text>, ballots: Size) -> breakdown.Entry {
@@ -202,6 +212,21 @@ test "each entry has as many ballots as its groups, and is large enough" {
       access.board_rank,
       state => save_count(edit state, entries),
     ) == broken
+  }
+}
+
+test "the entries add up to the totals" {
+  rule = "the entries add up to the totals and the ballots held back"
+  (north, south) = (entry_of(["North"], 3), entry_of(["South", "At large"], 4))
+  var other_vote = north, extra_vote = north, other_race = north
+  other_vote.batch.tallies[0].votes = [2, 1]
+  extra_vote.batch.tallies[0].votes = [3, 1]
+  other_race.batch.tallies[1] = Tally { votes: [0, 0, 0], blank: 2, overvoted: 1 }
+  for (entry, broken) in [(north, ""), (other_vote, rule), (extra_vote, rule), (other_race, rule)] {
+    expect broken_rule(ready_to_close(), access.board_rank, state => save_count(edit state, [
+      entry,
+      south,
+    ])) == broken
   }
 }
 
