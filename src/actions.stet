@@ -54,6 +54,12 @@ pub fn apply(edit file: VoterFile, election: Election, action: Action, now: Mome
   }
 
   claim if succeeds and action is not :enroll(_) { file.voter == old file.voter }
+  claim if succeeds
+      and action is :envelope(Envelope { serial, .. })
+        | :in_person_vote(InPersonVote { serial, .. }) {
+    file.submissions.size == old file.submissions.size + 1
+      and file.submissions[old file.submissions.size].serial == serial
+  }
 
   if election.is_closed() and not is_allowed_after_closing(election.setup.rules, file, action) {
     fail error.conflict("The election is closed, and that's settled.", code: "closed")

@@ -6,7 +6,7 @@ import server/http { Created, Reply, Request, Response, SignedIn }
 import ./access { Stamp }
 import ./accounting { Progress }
 import ./actions { Action, Correction, Envelope, InPersonVote }
-import ./ballot { Choices }
+import ./ballot { Choices, Figure }
 import ./counting
 import ./election { Code, Details, Election, Setup }
 import ./results
@@ -108,6 +108,23 @@ fn submit(
   new: NewSubmission,
   choices: Choices,
 ) -> Response {
+  // The submission goes on its voter's file. Until closing, what was chosen is sealed under its
+  // serial.
+  claim if succeeds {
+    state.files.row((election_id, new.voter_id)) is some(file)
+      and file.submissions.size > 0
+      and file.submissions[file.submissions.size - 1].serial == new.serial
+  }
+
+  claim if succeeds
+      and state.elections.row(election_id) is some(election)
+      and not election.is_closed() {
+    every figure: Figure {
+      state.box.adds_to(election_id, new.serial, election.setup.races, figure)
+        == ballot.is_meant_for(choices, election.setup.races, figure)
+    }
+  }
+
   (serial, received_at) = (new.serial, new.received_at else stamp.at)
   action: Action = match new.packet {
     some(packet) => :envelope(Envelope { serial, packet, received_at, missing: new.missing })

@@ -74,3 +74,25 @@ pub proof fn winners_cannot_be_overtaken(
 
   claim final[winner] > final[loser]
 }
+
+// If `seats` candidates each lead all the others by more than the ballots outstanding, they're
+// picked.
+pub proof fn certain_winners_are_picked(
+  votes: [Size],
+  outstanding: Size,
+  has_won: [Bool],
+  last: Size,
+) {
+  require has_won.size == votes.size, last < votes.size
+
+  // `last` is the one of them who has the fewest votes.
+  require has_won[last],
+    every at, it in votes {
+      if has_won[at] { it >= votes[last] } else { it + outstanding < votes[last] }
+    }
+
+  claim certain_winners(votes, has_won.count(it => it), outstanding) is not none
+
+  prove votes.map(it => it >= votes[last]) == has_won
+  prove divides(votes, has_won.count(it => it), outstanding, votes[last])
+}
