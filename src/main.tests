@@ -963,6 +963,74 @@ test "nobody can tell what a sealed ballot says" {
   })
 }
 
+// Ann's envelope has no witness, so it's pending at closing. Bo votes in person.
+fn Office.cast_secrets(self, admin: TestClient, role: Str, ann: Str, bo: Str) -> Reply {
+  add_disabled_account(admin, role)
+  expect @vote_in_person("bo", "bo", bo).text_at("status") == "accepted"
+  @mail(envelope("ann", "ann", ann, more: `"missing":["witness"],`))
+}
+
+test "nobody can tell two voters' choices through closing, a certificate and a later count" {
+  set_time_limit(5m)
+
+  // Until the election is final even its totals differ. After that, Ann and Bo have only swapped.
+  is_final = each(false, true)
+
+  // The replies to these are compared as the scene sends them. Trying each again with every id in
+  // the scene is more than one test may do.
+  sent_in_scene = [
+    "POST /elections/:election_id/voters/:voter_id/replacements",
+    "POST /elections/:election_id/voters/:voter_id/challenges",
+    "POST /elections/:election_id/voters/:voter_id/challenges/:number/rulings",
+    "POST /elections/:election_id/submissions/:serial/missing-details",
+    "POST /elections/:election_id/submissions/:serial/corrections",
+  ]
+
+  two_worlds.run(with_server, except: sent_in_scene, scene: worlds => {
+    (office, admin) = (open_office(chief_only()), log_in("admin"))
+    office.cast("North", votes_for(ada: 9, ben: 0))
+    office.enroll(["ann", "bo"])
+    _ = worlds.secretly_either(
+      owner: admin,
+      outsiders: [office.board],
+      () => office.cast_secrets(
+        admin,
+        "clerk",
+        ann: "Ada",
+        bo: if is_final { "Ben" } else { "Ada" },
+      ),
+      () => office.cast_secrets(
+        admin,
+        "board",
+        ann: "Ben",
+        bo: if is_final { "Ada" } else { "Ben" },
+      ),
+    )
+
+    // The board may do all that a clerk may, so it's the only outsider, and makes each kind of
+    // change.
+    board = Office { board: office.board, clerk: office.board }
+    for reply in [
+      board.replace("ann"),
+      board.challenge("bo"),
+      board.rule_on_challenge("bo", 1, "dismiss"),
+      office.board.post("/elections/e/submissions/ann/missing-details", `{"detail":"signature"}`),
+      board.correct("ann"),
+    ] {
+      expect reply.status() == 200
+    }
+
+    expect board.vote_in_person("again", "bo").text_at("status") == "replaced"
+    expect office.close().body == progress(7, 3, 1)
+    expect office.certify().json_at("winners") == `["Ada"]`
+    expect office.count_again().body == progress(7, 3, 1)
+    if is_final {
+      office.accept_and_count(["ann"])
+      expect office.by_group() == ["North: Ada 10, Ben 1"]
+    }
+  })
+}
+
 test "after the count, nobody can tell which of two voters chose which candidate" {
   is_swapped = each(false, true)
   with_server(() => {
