@@ -37,6 +37,12 @@ pub fn guard_files(before: State, after: State, edit tx: Tx) {
 
   tx.guard_rule("only the board changes the roll", roll_by_board)
 
+  rulings_by_board = after.history.all_changes(before.history, (_, _, entry) => {
+    entry?.action is not some(:ruling(_) | :challenge_ruling(_)) or access.is_board(tx.role)
+  })
+
+  tx.guard_rule("only the board makes a ruling", rulings_by_board)
+
   none_is_lost = after.files.all_changes(before.files, (_, earlier, later) => {
     keeps_submissions(earlier else VoterFile {}, later else VoterFile {})
   })

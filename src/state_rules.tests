@@ -1,7 +1,7 @@
 // These tests break each rule on purpose. The routes never do, so nothing else
 // would notice if a rule were weakened.
 import server/saved_state
-import ./actions { Entry }
+import ./actions { Action, ChallengeRuling, Entry, Ruling }
 import ./ballot { Tally }
 import ./ballot_box { Batch }
 import ./election { Election, Name }
@@ -52,6 +52,22 @@ test "only the board changes the roll" {
   expect broken_rule(open_election(), access.board_rank, state => save_file(edit state, file)) == ""
   expect broken_rule(open_election(), access.clerk_rank, state => save_file(edit state, file))
     == "only the board changes the roll"
+}
+
+test "only the board makes a ruling" {
+  action: Action = each(
+    :ruling(Ruling { serial: "1", decision: :reject, reason: "so" }),
+    :challenge_ruling(ChallengeRuling { number: 1, decision: :uphold, reason: "so" }),
+  )
+
+  entry = Entry { at: Moment.epoch(), by: "ann", action }
+  for (rank, rule) in [
+    (access.board_rank, ""),
+    (access.clerk_rank, "only the board makes a ruling"),
+  ] {
+    expect broken_rule(open_election(), rank, state => state.history.put(("e", "ann", 0), entry))
+      == rule
+  }
 }
 
 test "a voter's history is complete, and is never rewritten" {
