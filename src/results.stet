@@ -133,7 +133,8 @@ pub data Results is Json { progress: Progress, races: List<RaceSummary> }
 pub fn all_races(state: State, election_id: Str) -> Results {
   claim succeeds == (state.elections.row(election_id)?.counts is some(counts) and counts > 0)
   claim if succeeds and state.elections.row(election_id)?.setup is some(setup) {
-    result.races.size == setup.races.size
+    result.progress == state.progress(election_id, setup.rules)
+      and result.races.size == setup.races.size
       and every at, race in result.races { race.is_true_to(state, election_id, setup, at) }
   }
 
@@ -147,9 +148,8 @@ pub fn all_races(state: State, election_id: Str) -> Results {
 
 pub data BatchView { groups: List<Text>, ballots: Int, tally: TallyView }
 
-// Whether its numbers alone show nothing about any one of its voters. It has enough ballots, and
-// they don't all mark one candidate, whatever else they mark. Nor are they all blank or all
-// overvoted.
+// Whether it has enough ballots, and they didn't vote alike: they don't all count for one
+// candidate, whatever else they mark, and aren't all blank or all overvoted.
 spec fn BatchView.is_discreet(self, smallest: Int) -> Bool {
   @ballots >= smallest
     and @tally.blank != @ballots
@@ -212,7 +212,7 @@ pub RaceResults is Json { writes_null = true }
 
 pub fn one_race(state: State, election_id: Str, race_id: Str) -> RaceResults {
   claim if succeeds and state.elections.row(election_id)?.setup is some(setup) {
-    every at, race in setup.races {
+    result.progress == state.progress(election_id, setup.rules) and every at, race in setup.races {
       if race.id[..] == race_id { result.race.is_true_to(state, election_id, setup, at) }
     }
   }

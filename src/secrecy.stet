@@ -7,13 +7,13 @@ import ./access { Stamp }
 import ./accounting { Progress }
 import ./ballot { Ballot, Choices }
 import ./ballot_box { BallotBox, Batch }
+import ./counting
 import ./election { Code, Race }
 import ./requests { Change, Count, Get, NewSubmission }
 import ./results
 import ./sorting
 import ./state { State }
 import ./winners
-import ./counting
 
 type Outcome = replied(http.Response) | refused(error.Error)
 

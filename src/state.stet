@@ -3,7 +3,7 @@ import error
 import server/saved_state { Tx }
 import server/store
 import ./access { Stamp }
-import ./accounting { Accounting, Progress }
+import ./accounting { Accounting, number_with, Progress }
 import ./actions { Action, Entry }
 import ./ballot { Ballot, Choices, Figure }
 import ./ballot_box { BallotBox, Batch }
@@ -152,6 +152,31 @@ pub spec fn voters_with(files: SpecMap<VoterKey, VoterFile>, rules: Rules, statu
   files.entry_list().count(row => outcomes.has_status(rules, row.value, status))
 }
 
+// How many of their submissions came this way and have this status.
+spec fn submissions_with(
+  files: SpecMap<VoterKey, VoterFile>,
+  rules: Rules,
+  is_in_person: Bool,
+  status: Status,
+) -> Int {
+  files.entry_list()
+    .sum(row => number_with(rules, row.value, row.value.submissions.size, is_in_person, status))
+}
+
+proof fn one_file_fewer(
+  files: SpecMap<VoterKey, VoterFile>,
+  key: VoterKey,
+  rules: Rules,
+  is_in_person: Bool,
+  status: Status,
+) {
+  claim if files.get(key) is some(file) {
+    submissions_with(files, rules, is_in_person, status)
+      == submissions_with(files.without(key), rules, is_in_person, status)
+        + number_with(rules, file, file.submissions.size, is_in_person, status)
+  }
+}
+
 proof fn one_voter_fewer(
   files: SpecMap<VoterKey, VoterFile>,
   key: VoterKey,
@@ -171,6 +196,12 @@ pub fn State.accounting(self, election_id: Str, rules: Rules) -> Accounting {
   claim result.pending_voters == voters_with(files, rules, :pending)
   claim result.accepted() == voters_with(files, rules, :accepted)
 
+  claim every is_in_person: Bool {
+    every status: Status {
+      result.under(is_in_person, status) == submissions_with(files, rules, is_in_person, status)
+    }
+  }
+
   var sum = Accounting {}
   spec var left = files
   for row in @files.all().under(election_id) {
@@ -182,12 +213,31 @@ pub fn State.accounting(self, election_id: Str, rules: Rules) -> Accounting {
         + voters_with(left, rules, :accepted)
       == voters_with(files, rules, :accepted)
 
+    invariant every is_in_person: Bool {
+      every status: Status {
+        sum.under(is_in_person, status) + submissions_with(left, rules, is_in_person, status)
+          == submissions_with(files, rules, is_in_person, status)
+      }
+    }
+
     sum.add(rules, row.value())
+    prove every is_in_person: Bool {
+      every status: Status {
+        sum.under(is_in_person, status)
+            + submissions_with(left.without(row.key()), rules, is_in_person, status)
+          == submissions_with(files, rules, is_in_person, status)
+      }
+    } by {
+      one_file_fewer(left, row.key(), rules, is_in_person, status)
+    }
+
     proof one_voter_fewer(left, row.key(), rules, :pending)
     proof one_voter_fewer(left, row.key(), rules, :accepted)
     spec left = left.without(row.key())
   }
 
+  // No file is left out.
+  prove left.entry_list().size == 0
   sum
 }
 
