@@ -119,6 +119,8 @@ pub fn Ballot.new(races: [Race], choices: Choices) -> Ballot {
     }
   }
 
+  // So a race is blank just when nobody was chosen.
+  prove every it in marks { (it == 0) == (it.count_ones() == 0) } by { blank_has_no_ones(it) }
   Ballot { marks }
 }
 

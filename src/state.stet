@@ -177,6 +177,12 @@ proof fn one_file_fewer(
   }
 }
 
+proof fn none_with(files: SpecMap<VoterKey, VoterFile>, rules: Rules, status: Status) {
+  claim (voters_with(files, rules, status) == 0) == every key: VoterKey {
+    if files.get(key) is some(file) { not outcomes.has_status(rules, file, status) }
+  }
+}
+
 proof fn one_voter_fewer(
   files: SpecMap<VoterKey, VoterFile>,
   key: VoterKey,
@@ -248,6 +254,14 @@ pub fn State.progress(self, election_id: Str, rules: Rules) -> Progress {
   claim result.pending_voters == voters_with(@files_of(election_id), rules, :pending)
   claim result.outstanding() == @ballots_to_come(election_id, rules)
   claim result.is_final() == @is_final(election_id, rules)
+
+  proof none_with(@files_of(election_id), rules, :pending)
+  prove every key: VoterKey {
+    identical(
+      @files_of(election_id).get(key),
+      if key.0 == election_id { @files.row(key) } else { none },
+    )
+  }
 
   (sum, counted) = (@accounting(election_id, rules), @ballots_counted(election_id))
   Progress { counted, uncounted: sum.accepted() - counted, pending_voters: sum.pending_voters }

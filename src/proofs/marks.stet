@@ -31,3 +31,5 @@ proof fn ones_from(marks: u64, from: Int) {
 proof fn lowest_one(bits: u64) {
   claim bits.count_ones() == (bits >> 1).count_ones() + Int(bits & 1) by bits
 }
+
+proof fn blank_has_no_ones(marks: u64) { claim (marks == 0) == (marks.count_ones() == 0) by bits }
