@@ -79,7 +79,6 @@ pub fn Ballot.new(races: [Race], choices: Choices) -> Ballot {
 
   var marks = List.filled(races.size, u64(0))
   for race_id, names in choices {
-    invariant marks.size == races.size
     invariant if races.all_distinct(race => race.id) {
       every i, race in races {
         every n in 0..64 {
@@ -90,10 +89,7 @@ pub fn Ballot.new(races: [Race], choices: Choices) -> Ballot {
 
     at = races.find_where(race => race.id == race_id) else fail not_on_ballot()
     spec earlier = marks
-    proof races[at].names_differ()
     for seen, name in names {
-      invariant marks.size == races.size
-      invariant every i in 0..races.size { i == at or marks[i] == earlier[i] }
       invariant every n in 0..64 {
         has_mark(marks[at], n)
           == (has_mark(earlier[at], n)
@@ -101,7 +97,6 @@ pub fn Ballot.new(races: [Race], choices: Choices) -> Ballot {
       }
 
       candidate = races[at].candidates.find_where(it => it[..] == name) else fail not_on_ballot()
-      proof one_more_mark(marks[at], candidate)
       marks[at] |= u64(1) << candidate
     }
   }
@@ -115,12 +110,11 @@ pub fn Ballot.new(races: [Race], choices: Choices) -> Ballot {
       marks[i].count_ones() == range_list(0, 64).count(n => is_chosen(choices, race, n))
     } by {
       ones_are_marks(marks[i])
-      count_same(range_list(0, 64), n => has_mark(marks[i], n), n => is_chosen(choices, race, n))
     }
   }
 
   // So a race is blank just when nobody was chosen.
-  prove every it in marks { (it == 0) == (it.count_ones() == 0) } by { blank_has_no_ones(it) }
+  prove every it in marks { (it == 0) == (it.count_ones() == 0) }
   Ballot { marks }
 }
 

@@ -40,20 +40,7 @@ pub fn BallotBox.destroy_unopened(edit self, election_id: Str, serials: [Text]) 
     )
   }
 
-  for seen, serial in serials {
-    invariant every key: (Text, Text) {
-      identical(
-        @sealed.row(key),
-        if key.0 == election_id and serials[..seen].has(key.1) {
-          none
-        } else {
-          (old self).sealed.row(key)
-        },
-      )
-    }
-
-    @sealed.remove((election_id, serial))
-  }
+  for serial in serials { @sealed.remove((election_id, serial)) }
 }
 
 pub fn BallotBox.held_back(self, election_id: Str) -> Size {

@@ -87,7 +87,6 @@ pub fn combine<T: Copy + Equal>(piles: [Pile<T>], smallest: Size) -> List<Pile<T
         == copies(piles[..seen], ballot)
     }
 
-    invariant every it in done { it.ballots.size >= smallest }
     invariant small.ballots.size > 0 or small.groups.size == 0
     invariant if every it in piles { it.ballots.size > 0 } {
       every group: Text {

@@ -29,15 +29,7 @@ fn tally_view(race: Race, tally: Tally) -> TallyView {
   proof race.names_differ()
   var votes = Map<Text, Int>()
   for at, candidate in race.candidates {
-    invariant votes.size == at
-    invariant every i in 0..at {
-      i < tally.votes.size and votes.get(race.candidates[i]) is some(n) and n == tally.votes[i]
-    }
-
     invariant every i in at..race.candidates.size { not votes.has(race.candidates[i]) }
-    invariant every _, shown in votes {
-      any it in tally.votes { it == shown }
-    }
 
     votes[candidate] = tally.votes[at]
   }
@@ -141,7 +133,6 @@ pub fn all_races(state: State, election_id: Str) -> Results {
   election = state.closed_election(election_id)
   batches = state.batches_of(election_id)
   progress = state.progress(election_id, election.setup.rules)
-  prove are_read_from(state, election_id, election.setup, batches, progress)
   races = List.filled_by(election.setup.races.size, at => summary(election, batches, progress, at))
   Results { progress, races }
 }

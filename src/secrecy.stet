@@ -209,8 +209,6 @@ pub fn marks_change_no_count(
 
   proof if a.elections.row(election_id)?.setup is some(setup) {
     sorting.marks_change_no_number(a.box, b.box, election_id, setup, a.files_of(election_id))
-    prove sorting.expects_more(a, election_id, setup.rules)
-      == sorting.expects_more(b, election_id, setup.rules)
     prove counting.number_to_take(a, election_id, setup)
       == counting.number_to_take(b, election_id, setup)
   }

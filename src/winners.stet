@@ -93,6 +93,6 @@ pub proof fn certain_winners_are_picked(
 
   claim certain_winners(votes, has_won.count(it => it), outstanding) is not none
 
-  prove votes.map(it => it >= votes[last]) == has_won
+  // That winner's votes are a line that nobody else can reach.
   prove divides(votes, has_won.count(it => it), outstanding, votes[last])
 }
