@@ -17,9 +17,9 @@ None.
 11. A final breakdown, shown or hidden, never depends on which ballots were held back, or in which
     count a ballot was counted.
 12. Every accepted ballot is in exactly one entry of the breakdown, that of its voter's group, and no
- XX
+    entry is smaller than the smallest group.
 13. The stored data doesn't tie a counted ballot to its voter, even one who is alone in their group.
-14. No entry is shown whose ballots all share a mark, or are all blank or all overvoted.
+14. No entry is shown whose ballots all count for one candidate, or are all blank or all overvoted.
 
 ## Other rules
 - An election's races, groups and rules can't be changed once it's set up. The roll can, until closing.
