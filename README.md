@@ -128,48 +128,87 @@ These can still give a choice away:
 
 ## What's proved, checked and tested
 
-**Proved**
+The proofs are about calls that return, and take the store's own code on trust. Reading a request's
+JSON, writing a reply's, and the handlers in src/routes/ that pass requests on are only tested.
+
+**Proved: which ballot counts**
 - At most one of a voter's submissions is accepted. Its voter is on the roll and eligible, it was in
   time or excused, it has no detail outstanding, and every challenge to it was dismissed.
 - A voter who has a submission that would count by itself has one that's accepted or pending.
-- Adding a voter's file to the accounting adds each submission once, under one status.
-- No GET's reply or refusal depends on a stored ballot, only on the tallies that a count has saved.
-  This covers the functions listed in src/secrecy.stet, which are those the routes call.
-- Until an election is final, its counted votes make no difference to the reply or refusal of any GET
-  about it, or of a request to certify, except through who is certain to win. This covers the same
-  functions, and `certify`. It takes the progress as given, and working that out is only tested. It
-  doesn't cover the other writes, whose replies have no votes, or how long a reply takes.
-- A final `by_group`, shown or hidden, is read from the stored breakdown, and doesn't depend on the
-  counts' votes or on the ballots held back. That the right ballots were added to the breakdown is only
-  tested. This doesn't cover an election that an earlier release closed.
-- A candidate's votes in a batch are the number of its ballots that mark them and aren't overvoted.
-  Packing and unpacking the marks, and adding up the batches, are only tested.
-- Shuffling neither loses nor copies a ballot, and nor does combining groups at closing. Given a group's
-  worth of ballots then, no combined group is too small. A count takes no ballots or at least a group's
-  worth. While more are expected, a count that takes any leaves a group's worth for later.
-- Given a race's totals and the number of ballots outstanding, nobody could catch a candidate who's
-  picked as a winner. Working out that number and looking up the winners' names are only tested, and
-  so is that winners are picked whenever they're certain.
+- An election's accounting has each submission once, under its own status, as an envelope or a vote in
+  person.
+- `progress` gives how many voters have something pending, how many ballots the stored totals have, and
+  how many more were accepted. An election is final just when nothing is pending and there are no more.
 
-**Checked on every change,** which is refused if it fails (src/state_rules.stet)
-- No submission leaves its file, and no history or certificate is rewritten.
-- After closing, only a pending submission changes its status.
-- Only a count changes the votes. It takes none out of the totals, and adds no ballots or at least a
-  group's worth. After it, the ballots counted and held back are as many as were accepted.
-- Which groups share an entry never changes. Each group with accepted ballots is named in one entry,
-  which has as many ballots as its groups. Unless it's the only entry, it isn't too small.
-- A certified winner leads every loser by more than the ballots outstanding.
-- Only the board changes an election or its roll.
+**Proved: the votes**
+- A submission that's logged before closing has a ballot sealed under its serial. In each race, that
+  ballot counts for just the candidates chosen, or as blank or overvoted.
+- A count adds to the totals and the ballots held back, taken together, just the votes of the accepted
+  ballots that were still sealed. It adds to each entry just those of its own groups. Then only pending
+  submissions have a sealed ballot, so none is added twice. This is proved of src/counting.stet's
+  `count`, which both routes call.
+- The grouping that's worked out at closing has each group in just one entry. Unless there's only one,
+  each entry's groups have enough ballots.
+- Shuffling neither loses nor copies a ballot.
+- A count takes no ballots or at least a group's worth. While a sealed one is pending, a count that
+  takes any leaves a group's worth for later. Otherwise it takes them all, unless they're too few.
+- A race's `total` is shown just when the election is final, and is the stored one, name by name.
+- `by_group` is shown only then, and no entry in it is too small or voted alike, whatever is stored.
+  That's because both are checked on every read. If neither hides it, a stored breakdown's entries that
+  have ballots are shown as they're stored.
+- Any winners that are shown or certified fill the seats. Each leads every loser by more than the
+  ballots that are pending or uncounted. Given the totals and that number, winners are picked whenever
+  they lead by so much.
+
+These are about one change or one reply each. That over an election's whole life they add up to every
+accepted ballot exactly once is checked by number at each count, and tested vote by vote.
+
+**Proved of every route,** and also checked on every change (src/state_rules.stet)
+- An election's races and rules never change, and it never reopens.
+- No submission leaves its file, each change to a file is in its history, and no history or certificate
+  is rewritten.
+- After closing, only a pending submission changes its status, and a new one is rejected. That a file
+  has no serial twice, which this relies on, is checked at run time.
+- Only a count changes the totals or a breakdown. It takes no vote out of the totals, and adds no
+  ballots or at least a group's worth.
+- Closing stores a breakdown, and which groups share an entry never changes.
+- No sealed ballot is altered. Only a count removes one, and not while it's pending, and only a count
+  changes those held back. This one is only proved, and isn't checked as well.
+
+**Proved: secrecy** (src/secrecy.stet). This covers every request in src/requests.stet. A route that
+reached an election's data in another way wouldn't compile, unless it were in src/routes/accounts.stet.
+Those routes aren't covered, and nor are the log, a panic, or how long a reply takes.
+- No GET's reply or refusal depends on a stored ballot, only on the tallies that a count has saved.
+- No write's does either, apart from a count's, and only certifying goes by those tallies. A ballot's
+  choices make no difference to the reply that logs it, or to anything saved but the ballot itself,
+  unless they name a race or a candidate that the election lacks.
+- A count's reply or refusal goes by which serials are sealed and how many ballots there are, and not
+  by what any of them says.
+- Until an election is final, its counted votes make no difference to the reply or refusal of any GET
+  about it, or of a request to certify, except through who is certain to win.
+- A final `by_group`, shown or hidden, doesn't depend on the counts' votes or on the ballots held back.
+  This doesn't cover an election that an earlier release closed.
+
+**Checked on every change,** which is refused if it fails, but not proved (src/state_rules.stet)
+- After a count, the ballots counted and held back are as many as were accepted, and the entries' votes
+  add up to theirs.
+- Each group with accepted ballots is named in one entry, which has as many ballots as its groups.
+  Unless it's the only entry, it isn't too small.
+- A certified winner still leads every loser by more than the ballots outstanding, after any later
+  count or certificate.
+- Only the board changes an election or its roll, or makes a ruling.
 
 **Only tested**
 - Which submission each of the board's rules prefers, the deadlines for actions, and each route's role.
-- That a final election shows totals, that they're those of the accepted ballots, and that they never
-  change. Whole elections are played at random, and their results are read after every change.
-- That a race can be certified while ballots are pending, if its winner is beyond doubt.
-- Which groups share an entry, that its votes are those of its groups' ballots, and that a race is hidden
-  just when a whole entry voted alike. The random elections are compared with a model that has no counts.
-- That the shuffle is even, and that a final election's stored data doesn't show which of two voters in
-  an entry cast a late ballot.
+- That a valid request is accepted, and so that a race can be certified while ballots are pending.
+- That a final election's totals are those of all its accepted ballots, and never change. Whole
+  elections are played at random, and their results are read after every change.
+- Which groups share an entry, and the order of their names. The random elections are compared with a
+  model that has no counts.
+- That on the whole server, the board can't tell what two voters chose, by mail and in person, through
+  closing, a certificate and a later count.
+- That the shuffle is even, that the ballots kept for a recount are all there, and that a final
+  election's stored data doesn't show which of two voters in an entry cast a late ballot.
 - Elections that an earlier release closed.
 - Staff acting at once, crashes and disk faults.
 - The built server, by test/largest.py, with 3,000 voters and the most races, candidates and groups.
