@@ -1,16 +1,17 @@
 // Plays whole elections at random, and checks them against the ballots that were really cast.
 import random { Rng }
+import tasks
 import server/saved_state
 import ./actions {
   Action, ChallengeRuling, Correction, Envelope, InPersonVote, MissingDetail, NewChallenge,
   Replacement, Ruling,
 }
-import ./ballot { Choices }
+import ./ballot { Ballot, Choices }
 import ./election { InPersonRule, LateRule, Name, Race, ReplacementRule, Setup }
 import ./results { BatchView, TallyView }
 import ./samples { march, usual_setup }
 import ./views { SubmissionView, VoterSearch }
-import ./voter_file { Voter }
+import ./voter_file { Challenge, file_quota, Submission, Voter, VoterFile }
 import ./outcomes
 
 data Cast { serial: Text, voter_id: Text, choices: Choices }
@@ -265,4 +266,59 @@ test "the only numbers shown are those of all accepted ballots, and no early cer
   for race in results.all_races(game.state, "e").races {
     if race.certificate is some(certificate) { expect race.winners == certificate.winners }
   }
+}
+
+// An open election in which each of `size` voters has a file like this, with serials of their own.
+fn election_of(size: Size, setup: Setup, model: VoterFile) -> State {
+  var state = State {}
+  state.elections.insert("e", Election { setup })
+  for voter in 0..size {
+    var file = copy model
+    for edit submission in file.submissions {
+      submission.serial = "{voter}-{submission.serial}"
+      state.box.seal("e", submission.serial, Ballot(setup.races, Map()))
+    }
+
+    for edit challenge in file.challenges {
+      if challenge.serial is some(serial) { challenge.serial = "{voter}-{serial}" }
+    }
+
+    state.files.insert(("e", "v{voter}"), file)
+  }
+
+  state
+}
+
+fn close_by_the_rules(before: State) -> State {
+  var after = copy before, tx = saved_state.fake_tx("bea", march(4), role: access.board_rank)
+  close(edit after, "e", march(4))
+  saved_state.run_rules(before, after, edit tx)
+  expect tx.broken_rule is none
+  after
+}
+
+fn eligible() -> Voter { Voter { name: "Someone", group: "North", is_eligible: true } }
+
+fn first_packet(number: Int) -> Submission {
+  Submission { serial: "{number}", channel: :absentee(1), received_at: march(1) }
+}
+
+// All but the last challenge are to one envelope, so the others have to be compared with each.
+fn slowest_file() -> VoterFile {
+  to_first = Challenge { serial: "0", challenger: "Zed", reason: "so" }
+  VoterFile {
+    voter: eligible(),
+    submissions: List.filled_by(file_quota, at => first_packet(at)),
+    challenges: List.filled(file_quota - 1, to_first) + [Challenge { ..to_first, serial: none }],
+  }
+}
+
+test "full files don't stall closing" {
+  state = election_of(50, usual_setup(), slowest_file())
+  progress = tasks.isolated(
+    limits: tasks.Limits { cpu: :total(100ms) },
+    () => views.progress(close_by_the_rules(state), "e"),
+  )
+
+  expect progress.pending_voters == 50
 }
