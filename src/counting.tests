@@ -11,7 +11,7 @@ import ./election { InPersonRule, LateRule, Name, Race, ReplacementRule, Setup }
 import ./results { BatchView, TallyView }
 import ./samples { march, usual_setup }
 import ./views { SubmissionView, VoterSearch }
-import ./voter_file { Challenge, file_quota, Submission, Voter, VoterFile }
+import ./voter_file { Challenge, file_quota, Submission, Verdict, Voter, VoterFile }
 import ./outcomes
 
 data Cast { serial: Text, voter_id: Text, choices: Choices }
@@ -321,4 +321,52 @@ test "full files don't stall closing" {
   )
 
   expect progress.pending_voters == 50
+}
+
+fn often_full(edit dice: Rng) -> Size {
+  if dice.chance(0.5) { file_quota } else { 1 + dice.below(file_quota) }
+}
+
+// How much of a file has some trait. The slow files are those in which it's all or nearly none.
+fn random_part(edit dice: Rng) -> F64 { [0.0, 0.0, 0.02, 0.5, 1.0][dice.below(5)] }
+
+fn random_file(edit dice: Rng) -> VoterFile {
+  (in_person, late) = (random_part(edit dice), random_part(edit dice))
+  (unwitnessed, struck) = (random_part(edit dice), random_part(edit dice))
+  submissions = List.filled_by(often_full(edit dice), at => Submission {
+    serial: "{at}",
+    channel: if dice.chance(in_person) { :in_person } else { :absentee(1 + dice.below(2)) },
+    received_at: if dice.chance(late) { march(4) } else { march(1) - 1s * dice.below(100) },
+    missing: if dice.chance(unwitnessed) { ["witness"] } else { [] },
+    is_struck: dice.chance(struck),
+  })
+
+  (to_voter, ruled_on) = (random_part(edit dice), random_part(edit dice))
+  challenges = List.filled_by(often_full(edit dice), _ => Challenge {
+    serial: if dice.chance(to_voter) { none } else { "{dice.below(submissions.size)}" },
+    challenger: "Zed",
+    reason: "so",
+    verdict: if dice.chance(ruled_on) { Verdict.all[dice.below(3)] } else { :open },
+  })
+
+  VoterFile { voter: eligible(), newest_packet: 2, submissions, challenges }
+}
+
+// A test's CPU time is counted in steps, so this is the same on any machine. The worst file takes
+// about half of its share.
+test "whatever is on a file, it adds little to the requests that go through them all" (seed: u64) {
+  set_time_limit(5m)
+  var dice = random.new(seed), setup = usual_setup()
+  setup.rules.late = LateRule.all[dice.below(2)]
+  setup.rules.replacement = ReplacementRule.all[dice.below(3)]
+  setup.rules.in_person = InPersonRule.all[dice.below(2)]
+  (files, share) = (5, 6ms)
+  open = election_of(files, setup, random_file(edit dice))
+  tasks.isolated(limits: tasks.Limits { cpu: :total(share * files) }, () => {
+    closed = close_by_the_rules(open)
+    _ = (views.election(closed, "e"), results.all_races(closed, "e"))
+    for status in outcomes.Status.all {
+      _ = views.voters(closed, "e", VoterSearch { status, limit: 1 })
+    }
+  })
 }
