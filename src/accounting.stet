@@ -83,6 +83,7 @@ pub fn Accounting.add(edit self, rules: Rules, file: VoterFile) {
   claim @eligible_voters
     == old @eligible_voters + if file.voter?.is_eligible == true { 1 } else { 0 }
 
+  standings = outcomes.standings_of(rules, file)
   var is_pending = false
   for at, submission in file.submissions {
     invariant every is_in_person: Bool {
@@ -97,7 +98,7 @@ pub fn Accounting.add(edit self, rules: Rules, file: VoterFile) {
       == old (@envelopes.accepted + @in_person_votes.accepted)
         + if any i in 0..at { outcomes.status(rules, file, i) is :accepted } { 1 } else { 0 }
 
-    status = outcomes.status(rules, file, at)
+    status = outcomes.status_among(rules, file, standings, at)
     edit totals = if submission.channel is :in_person { @in_person_votes } else { @envelopes }
     totals.add(status)
     if status is :pending { is_pending = true }

@@ -70,26 +70,39 @@ pub fn precedes(rules: Rules, file: VoterFile, first: Size, second: Size) -> Boo
   first < second
 }
 
-fn is_outranked(rules: Rules, file: VoterFile, at: Size, by: Standing) -> Bool {
+// Each submission's standing, in order. Finding one means reading all the file's challenges, so
+// code that goes through a file finds them just once, and passes them to `status_among`.
+pub fn standings_of(rules: Rules, file: VoterFile) -> List<Standing> {
+  file.submissions.map(submission => standing(rules, file, submission))
+}
+
+fn is_outranked(rules: Rules, file: VoterFile, standings: [Standing], at: Size, by: Standing) -> Bool {
   any other in 0..file.submissions.size {
-    precedes(rules, file, other, at) and standing(rules, file, file.submissions[other]) == by
+    standings[other] == by and precedes(rules, file, other, at)
   }
 }
 
 // The status of the submission at `at`. A valid one waits while one that precedes it is in
 // question, so that no ballot is counted and then has to be taken back.
-pub fn status(rules: Rules, file: VoterFile, at: Size) -> Status {
-  match standing(rules, file, file.submissions[at]) {
+pub fn status_among(rules: Rules, file: VoterFile, standings: [Standing], at: Size) -> Status {
+  match standings[at] {
     :invalid(_) => :rejected
     :voided => :replaced
-    _ if is_outranked(rules, file, at, :valid) => :replaced
+    _ if is_outranked(rules, file, standings, at, :valid) => :replaced
     :in_question => :pending
-    :valid => if is_outranked(rules, file, at, :in_question) { :pending } else { :accepted }
+    :valid => if is_outranked(rules, file, standings, at, :in_question) { :pending } else { :accepted }
   }
 }
 
+pub fn status(rules: Rules, file: VoterFile, at: Size) -> Status {
+  status_among(rules, file, standings_of(rules, file), at)
+}
+
 pub fn has_status(rules: Rules, file: VoterFile, wanted: Status) -> Bool {
-  any at in 0..file.submissions.size { status(rules, file, at) == wanted }
+  claim result == any at in 0..file.submissions.size { status(rules, file, at) == wanted }
+
+  standings = standings_of(rules, file)
+  any at in 0..file.submissions.size { status_among(rules, file, standings, at) == wanted }
 }
 
 // Whether it's pending for a fault of its own, and not just waiting for another submission.
@@ -106,8 +119,8 @@ pub data OpenChallenge { number: Int }
 pub data Waiting { serial: Text }  // a submission that would replace this one if it were accepted
 pub Need is Json { tag = :member("type") }
 
-pub fn needs(rules: Rules, file: VoterFile, at: Size) -> List<Need> {
-  if status(rules, file, at) is not :pending { return [] }
+pub fn needs(rules: Rules, file: VoterFile, standings: [Standing], at: Size) -> List<Need> {
+  if status_among(rules, file, standings, at) is not :pending { return [] }
 
   submission = file.submissions[at]
   var found = submission.missing.map(detail => Need.missing_detail(MissingDetail { detail }))
@@ -119,7 +132,7 @@ pub fn needs(rules: Rules, file: VoterFile, at: Size) -> List<Need> {
   }
 
   for other, rival in file.submissions {
-    if precedes(rules, file, other, at) and standing(rules, file, rival) is :in_question {
+    if standings[other] is :in_question and precedes(rules, file, other, at) {
       found.push(:waiting(Waiting { serial: rival.serial }))
     }
   }

@@ -99,6 +99,7 @@ fn Sorting.add(edit self, box: BallotBox, election_id: Str, setup: Setup, file: 
   claim @expects_more
     == (old @expects_more or is_waiting(box, election_id, setup.rules, file, file.submissions.size))
 
+  standings = outcomes.standings_of(setup.rules, file)
   for at, submission in file.submissions {
     invariant @expects_more
       == (old @expects_more or is_waiting(box, election_id, setup.rules, file, at))
@@ -119,7 +120,7 @@ fn Sorting.add(edit self, box: BallotBox, election_id: Str, setup: Setup, file: 
 
     if not box.is_sealed(election_id, submission.serial) { continue }
 
-    match outcomes.status(setup.rules, file, at) {
+    match outcomes.status_among(setup.rules, file, standings, at) {
       :accepted => {
         voter = file.voter else panic("only a voter on the roll is accepted")
         @accepted.push(Accepted { serial: submission.serial, group: voter.group })

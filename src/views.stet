@@ -5,7 +5,7 @@ import server/http
 import ./accounting { Accounting, Progress }
 import ./actions { Entry }
 import ./election { Rules, Setup }
-import ./outcomes { Need, Rejection, Status }
+import ./outcomes { Need, Rejection, Standing, Status }
 import ./state { State }
 import ./voter_file { Challenge, Verdict, Voter, VoterFile }
 
@@ -39,26 +39,23 @@ pub data SubmissionView is Json {
   needs: List<Need>,
 }
 
-fn submission_at(rules: Rules, voter_id: Str, file: VoterFile, at: Size) -> SubmissionView {
+fn submission_at(rules: Rules, voter_id: Str, file: VoterFile, standings: [Standing], at: Size) -> SubmissionView {
   it = file.submissions[at]
   SubmissionView {
     serial: it.serial,
     voter_id,
     packet: if it.channel is :absentee(packet) { packet } else { none },
     received_at: it.received_at,
-    status: outcomes.status(rules, file, at),
-    rejected_for: if outcomes.standing(rules, file, it) is :invalid(reason) {
-      reason
-    } else {
-      none
-    },
-    needs: outcomes.needs(rules, file, at),
+    status: outcomes.status_among(rules, file, standings, at),
+    rejected_for: if standings[at] is :invalid(reason) { reason } else { none },
+    needs: outcomes.needs(rules, file, standings, at),
   }
 }
 
 pub fn submission(state: State, election_id: Str, serial: Str) -> SubmissionView {
   (voter_id, file) = error.found(state.sender_of(election_id, serial))
-  submission_at(state.election(election_id).setup.rules, voter_id, file, file.position_of(serial))
+  rules = state.election(election_id).setup.rules
+  submission_at(rules, voter_id, file, outcomes.standings_of(rules, file), file.position_of(serial))
 }
 
 pub data ChallengeView is Json {
@@ -83,13 +80,14 @@ pub data VoterView is Json {
 }
 
 fn file_view(rules: Rules, voter_id: Str, file: VoterFile) -> VoterView {
+  standings = outcomes.standings_of(rules, file)
   VoterView {
     id: voter_id,
     on_roll: file.voter,
     newest_packet: file.newest_packet,
     submissions: List.filled_by(
       file.submissions.size,
-      at => submission_at(rules, voter_id, file, at),
+      at => submission_at(rules, voter_id, file, standings, at),
     ),
     challenges: List.filled_by(file.challenges.size, at => challenge_at(file, at)),
   }
