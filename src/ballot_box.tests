@@ -87,6 +87,22 @@ test "the stored data doesn't tie a late voter to their ballot, even if they're 
   expect if_ada.all(it => if_ben.has(it)) and if_ben.all(it => if_ada.has(it))
 }
 
+// If the same voters were always held back, an early winner beside the totals would be about them.
+test "each accepted ballot is as likely as any other to be held back" {
+  ben_at = each(0..6)
+  var open = open_election(), times_held = 0
+  open.cast("North", List.filled_by(6, at => if at == ben_at { Text("Ben") } else { "Ada" }))
+  open.mail("ann", "North", "Ada", is_witnessed: false)
+  for _ in 0..400 {
+    var state = copy open
+    counting.close(edit state, "e", march(4))
+    times_held += 1 - state.batches_of("e")[0].tallies[0].votes[1]
+  }
+
+  // Three of the six are held back, and 60 is six standard deviations.
+  expect (times_held - 200).abs() < 60
+}
+
 test "counted ballots are all kept, in bundles that fit in a row" {
   (races, ada_votes) = (usual_setup().races, bundle_size * 2)
   var box = BallotBox()
