@@ -3,7 +3,9 @@ import json
 import tasks
 import server/access_test { Customer }
 import server/request_search
-import server/scenarios { Reply, TestClient, anonymous, as_user, day, kill, start, wait }
+import server/scenarios {
+  Reply, TestClient, anonymous, as_user, count_files_containing, day, kill, move_clock, start, wait,
+}
 import server/two_worlds
 import ./accounting { Accounting, Progress, Totals }
 import ./election { Setup }
@@ -864,6 +866,49 @@ test "whatever fails, an envelope that was acknowledged is kept, and each ballot
 
     expected = if is_on_file { `{"Ada":3,"Ben":1}` } else { `{"Ada":2,"Ben":1}` }
     expect office.chief().json_at("race.total.votes") == expected
+  })
+}
+
+// A race's marks are stored as 64 bits, so with this many candidates they can spell a word that the
+// data folder can be searched for.
+fn widest_race() -> Setup {
+  var setup = chief_only()
+  setup.races[0].candidates = List.filled_by(64, at => "{at}")
+  setup
+}
+
+fn spelling(word: Str) -> Text {
+  bits = word.bytes.le64(0) else panic("it has 8 letters")
+  List.filled_by(64, at => at).filter(at => ((bits >> at) & 1) == 1).map(at => "{at}").join(`","`)
+}
+
+test "by the time a count replies, the data folder has lost the sealed ballots that it settled" {
+  with_server(() => {
+    office = open_office(widest_race())
+    _ = office.mail(envelope("z1", "zed", spelling("REJECTED")))
+    office.cast_unwitnessed("ann", spelling("DOUBTFUL"))
+    expect count_files_containing("REJECTED") > 0
+
+    _ = office.close()
+    expect count_files_containing("REJECTED") == 0 and count_files_containing("DOUBTFUL") > 0
+
+    _ = office.rule("ann", "reject")
+    _ = office.count_again()
+    expect count_files_containing("DOUBTFUL") == 0
+  })
+}
+
+test "whatever fails at closing, the data folder loses those ballots within a day" {
+  set_time_limit(5m)
+  with_server(() => {
+    office = open_office(widest_race())
+    _ = office.mail(envelope("z1", "zed", spelling("REJECTED")))
+    move_clock(day * 3)
+    _ = simulate(() => office.board.post("/elections/e/close", ""))
+
+    is_closed = office.board.get("/elections/e").json_at("is_closed") == "true"
+    wait(day, jumps: 24)
+    expect (count_files_containing("REJECTED") == 0) == is_closed
   })
 }
 
