@@ -76,7 +76,13 @@ pub fn standings_of(rules: Rules, file: VoterFile) -> List<Standing> {
   file.submissions.map(submission => standing(rules, file, submission))
 }
 
-fn is_outranked(rules: Rules, file: VoterFile, standings: [Standing], at: Size, by: Standing) -> Bool {
+fn is_outranked(
+  rules: Rules,
+  file: VoterFile,
+  standings: [Standing],
+  at: Size,
+  by: Standing,
+) -> Bool {
   any other in 0..file.submissions.size {
     standings[other] == by and precedes(rules, file, other, at)
   }
@@ -90,7 +96,11 @@ pub fn status_among(rules: Rules, file: VoterFile, standings: [Standing], at: Si
     :voided => :replaced
     _ if is_outranked(rules, file, standings, at, :valid) => :replaced
     :in_question => :pending
-    :valid => if is_outranked(rules, file, standings, at, :in_question) { :pending } else { :accepted }
+    :valid => if is_outranked(rules, file, standings, at, :in_question) {
+      :pending
+    } else {
+      :accepted
+    }
   }
 }
 

@@ -39,7 +39,13 @@ pub data SubmissionView is Json {
   needs: List<Need>,
 }
 
-fn submission_at(rules: Rules, voter_id: Str, file: VoterFile, standings: [Standing], at: Size) -> SubmissionView {
+fn submission_at(
+  rules: Rules,
+  voter_id: Str,
+  file: VoterFile,
+  standings: [Standing],
+  at: Size,
+) -> SubmissionView {
   it = file.submissions[at]
   SubmissionView {
     serial: it.serial,
