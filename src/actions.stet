@@ -61,6 +61,36 @@ pub fn apply(edit file: VoterFile, election: Election, action: Action, now: Mome
       and file.submissions[old file.submissions.size].serial == serial
   }
 
+  // Only a ruling strikes or excuses a submission, or takes that back, and only the one it names.
+  claim if succeeds {
+    every at, later in file.submissions {
+      (action is :ruling(ruling) and ruling.serial == later.serial)
+        or if (old file).submissions.get(at) is some(was) {
+          later.is_struck == was.is_struck and later.is_excused == was.is_excused
+        } else {
+          not later.is_struck and not later.is_excused
+        }
+    }
+  }
+
+  // The same goes for a challenge's verdict.
+  claim if succeeds {
+    every at, later in file.challenges {
+      (action is :challenge_ruling(ruling) and ruling.number == at + 1)
+        or later.verdict == ((old file).challenges.get(at)?.verdict else :open)
+    }
+  }
+
+  // A detail stays missing until it's corrected in time, or the board accepts the envelope.
+  claim if succeeds {
+    every at, was in (old file).submissions {
+      every detail in was.missing {
+        (file.submissions.get(at) is some(later) and later.missing.has(detail))
+          or supplies(action, election.setup.rules, was.serial, detail)
+      }
+    }
+  }
+
   if election.is_closed() and not is_allowed_after_closing(election.setup.rules, file, action) {
     fail error.conflict("The election is closed, and that's settled.", code: "closed")
   }
@@ -84,6 +114,15 @@ pub fn apply(edit file: VoterFile, election: Election, action: Action, now: Mome
     :ruling(ruling) => rule_on_submission(edit file, election, ruling)
     :challenge(new) => add_challenge(edit file, new)
     :challenge_ruling(ruling) => rule_on_challenge(edit file, ruling)
+  }
+}
+
+spec fn supplies(action: Action, rules: Rules, serial: Code, detail: Code) -> Bool {
+  match action {
+    :correction(it) =>
+      it.serial == serial and it.detail == detail and it.received_at <= rules.corrections_due
+    :ruling(it) => it.serial == serial and it.decision is :accept
+    else => false
   }
 }
 

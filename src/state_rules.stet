@@ -8,7 +8,7 @@ import ./election { Certificate, Race, Rules, Setup }
 import ./outcomes
 import ./sorting
 import ./state { State }
-import ./voter_file { VoterFile }
+import ./voter_file { Challenge, VoterFile }
 import ./ballot_box { Batch }
 
 pub fn guard_elections(before: State, after: State, edit tx: Tx) {
@@ -43,12 +43,25 @@ pub fn guard_files(before: State, after: State, edit tx: Tx) {
 
   tx.guard_rule("only the board makes a ruling", rulings_by_board)
 
+  rulings_stand = after.files.all_changes(before.files, (_, earlier, later) => {
+    access.is_board(tx.role) or keeps_rulings(earlier else VoterFile {}, later else VoterFile {})
+  })
+
+  tx.guard_rule("only the board changes what's been ruled", rulings_stand)
+
   none_is_lost = after.files.all_changes(before.files, (_, earlier, later) => {
     keeps_submissions(earlier else VoterFile {}, later else VoterFile {})
   })
 
   kept_none_is_lost = tx.keeps_rule("a submission stays on file", none_is_lost)
   proved require kept_none_is_lost
+
+  challenges_stay = after.files.all_changes(before.files, (_, earlier, later) => {
+    keeps_challenges(earlier else VoterFile {}, later else VoterFile {})
+  })
+
+  kept_challenges_stay = tx.keeps_rule("a challenge stays on file", challenges_stay)
+  proved require kept_challenges_stay
 
   stays_settled = after.files.all_changes(before.files, ((election_id, _), earlier, later) => {
     rules = closed_rules(before, election_id) else return true
@@ -76,6 +89,23 @@ fn keeps_submissions(earlier: VoterFile, later: VoterFile) -> Bool {
       and later.submissions[at].channel == was.channel
       and later.submissions[at].received_at == was.received_at
   }
+}
+
+fn keeps_challenges(earlier: VoterFile, later: VoterFile) -> Bool {
+  earlier.challenges.size <= later.challenges.size and every at, was in earlier.challenges {
+    later.challenges[at] == Challenge { ..was, verdict: later.challenges[at].verdict }
+  }
+}
+
+// What's new on the file hasn't been ruled on, and the rest is ruled as it was.
+fn keeps_rulings(earlier: VoterFile, later: VoterFile) -> Bool {
+  (every at, now in later.submissions {
+    was = earlier.submissions.get(at)
+    now.is_struck == (was?.is_struck else false) and now.is_excused == (was?.is_excused else false)
+  })
+    and every at, now in later.challenges {
+      now.verdict == (earlier.challenges.get(at)?.verdict else :open)
+    }
 }
 
 // Returns none while the election is open.

@@ -100,6 +100,47 @@ test "a submission stays on file" {
   }
 }
 
+fn challenge() -> Challenge { Challenge { serial: none, challenger: "Zed", reason: "age" } }
+
+test "a challenge stays on file" {
+  var before = open_election()
+  save_file(edit before, VoterFile { challenges: [challenge()] })
+  cases: List<(List<Challenge>, Text)> = [
+    ([challenge(), challenge()], ""),
+    ([Challenge { ..challenge(), verdict: :dismissed }], ""),
+    ([Challenge { ..challenge(), serial: "1" }], "a challenge stays on file"),
+    ([], "a challenge stays on file"),
+  ]
+
+  for (challenges, rule) in cases {
+    file = VoterFile { challenges }
+    expect broken_rule(before, access.board_rank, state => save_file(edit state, file)) == rule
+  }
+}
+
+test "only the board changes what's been ruled, whatever the history says" {
+  unruled = VoterFile { submissions: [envelope("1")], challenges: [challenge()] }
+  ruled = each(
+    VoterFile { ..unruled, submissions: [Submission { ..envelope("1"), is_struck: true }] },
+    VoterFile { ..unruled, submissions: [Submission { ..envelope("1"), is_excused: true }] },
+    VoterFile { ..unruled, challenges: [Challenge { ..challenge(), verdict: :dismissed }] },
+  )
+
+  rule = "only the board changes what's been ruled"
+  for (earlier, later, by_clerk) in [
+    (VoterFile {}, unruled, ""),
+    (ruled, VoterFile { ..ruled, newest_packet: 2 }, ""),
+    (VoterFile {}, ruled, rule),
+    (unruled, ruled, rule),
+    (ruled, unruled, rule),
+  ] {
+    var before = open_election()
+    save_file(edit before, earlier)
+    expect broken_rule(before, access.board_rank, state => save_file(edit state, later)) == ""
+    expect broken_rule(before, access.clerk_rank, state => save_file(edit state, later)) == by_clerk
+  }
+}
+
 fn set_counts(edit state: State, counts: Int) {
   _ = state.elections.update("e", election => election.counts = counts)
 }
