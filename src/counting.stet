@@ -11,6 +11,13 @@ import ./state { State }
 import ./winners
 
 pub fn close(edit state: State, election_id: Str, now: Moment) {
+  // No vote that could still come in time is shut out, and nothing else keeps an election open.
+  claim succeeds
+    == ((old state).elections.row(election_id) is some(was)
+      and was.counts <= 0
+      and now > was.setup.rules.envelopes_due
+      and now > was.setup.rules.polls_close)
+
   count(edit state, election_id, ready_to_close(state, election_id, now))
 }
 
@@ -156,6 +163,13 @@ pub fn certify(edit state: State, election_id: Str, race_id: Str, stamp: Stamp) 
           )
         }
       }
+  }
+
+  // What's stored is what was replied.
+  claim if succeeds {
+    state.elections.row(election_id) is some(later)
+      and later.certificates.get(race_id) is some(stored)
+      and identical(stored, result)
   }
 
   var election = state.closed_election(election_id)

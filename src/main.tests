@@ -9,7 +9,7 @@ import server/scenarios {
 import server/two_worlds
 import ./accounting { Accounting, Progress, Totals }
 import ./election { Setup }
-import ./samples { usual_setup }
+import ./samples { march, usual_setup }
 
 with scenarios
 
@@ -391,6 +391,16 @@ test "closing waits for both deadlines, counts the accepted ballots and settles 
     expect office.mail(backdated).text_at("rejected_for") == "after_closing"
     expect office.vote_in_person("again", "North-0").text_at("rejected_for") == "after_closing"
     expect office.count_again().body == progress(3, 0, 0)
+  })
+}
+
+test "closing waits for the envelopes too, if they're due after the polls close" {
+  with_server(() => {
+    var setup = usual_setup()
+    setup.rules.envelopes_due = march(5)
+    office = open_office(setup)
+    expect is_refused(office.close(), "still_voting")
+    expect office.close().body == progress(0, 0, 0)
   })
 }
 

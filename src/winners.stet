@@ -17,10 +17,11 @@ pub fn certain_winners(votes: [Size], seats: Int, outstanding: Size) -> List<Boo
   votes.map(it => it >= line)
 }
 
-// Whether these are `seats` of the race's candidates, and each leads all the others by more than
-// the ballots outstanding.
+// Whether these are `seats` different candidates of the race, and each leads all the others by
+// more than the ballots outstanding.
 pub spec fn are_safe(names: [Text], race: Race, votes: fn(Size) -> Int, outstanding: Int) -> Bool {
   names.size == race.seats
+    and names.all_distinct(name => name)
     and (every name in names {
       any candidate in race.candidates { candidate[..] == name[..] }
     })
@@ -42,6 +43,7 @@ pub fn certain_names(race: Race, votes: [Size], outstanding: Size) -> List<Text>
 // They're in the ballot's order, which says nothing about who got more votes.
 fn names_of(race: Race, has_won: [Bool]) -> List<Text> {
   claim if has_won.size == race.candidates.size { result.size == has_won.count(it => it) }
+  claim result.all_distinct(name => name)
   claim every name in result {
     any candidate in race.candidates { candidate[..] == name[..] }
   }
