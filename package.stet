@@ -15,6 +15,7 @@ limits src/main.stet
   // A route reaches an election's data only through src/requests, whose replies src/secrecy covers.
   only src/main, src/requests, src/routes/accounts may use saved_state.Store
   only src/requests may use saved_state.Database.read, saved_state.Database.state
+  only src/requests, src/routes/accounts may use saved_state.Database.write
   nobody may use saved_state.Database.watch, saved_state.Database.change
 
   // No route is let off the proofs of the store's rules.
