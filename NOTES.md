@@ -1,7 +1,29 @@
 # Notes
 
 ## Open questions for the owner
-None.
+- **Should early winners be decided only at a count?** Today `winners` follows each ruling, so it can
+  give a late voter away in a race that isn't close. Take 90 for Ada, 10 for Ben, a smallest group of
+  10, and 86 pending, of which the board rejects 85 and accepts the last. The rejection at which Ada
+  first shows as the winner gives her exact lead so far. Beside the final 91 to 10, that showed the
+  last voter's choice in 12 of 40 tries. It takes about as many rejections as the winner leads by. It's
+  left as it is, since you asked for `winners` and certifying not to change. Deciding them only at a
+  count would stop a clerk from seeing that moment, though not a board that counts after every ruling.
+  Only showing no winner until the election is final would stop both, and that gives up rule 10.
+- **Does rule 13 cover these?** Each takes someone who can read the data folder.
+  - The votes of an entry that voted alike are stored, though `by_group` hides them, so the folder shows
+    each of its voters' choices. They could be erased once the election is final, but not before.
+  - A late ballot waits among those held back while others are pending. With 7 for Ada, 2 for Ben and a
+    smallest group of 3, all four of those were alike in 33 of 100 tries.
+  - An election with too few ballots to count keeps them for good, even if there's just one. They could
+    be destroyed once nothing is pending.
+  - An election that an earlier release counted twice still has each count's ballots apart. They could
+    be mixed, by a one-time change to the stored data.
+- **May a clerk flag a detail that the board has waived?** Today they may, until closing, and the
+  envelope is then pending until the board rules again. Refusing it would make the waiver final.
+- **Should an election have a limit on submissions?** Only each voter has one, and a count gets slower
+  with the total, by about a second for every 100,000. One clerk could log millions, and none can be
+  removed. A limit would keep closing in time, but could then turn away real envelopes. The limit on
+  files already can: with 200,000 of them, an envelope from a new id is refused and isn't accounted for.
 
 ## Rules that must always hold
 1. At most one ballot counts for each voter, and only if they're eligible.
@@ -44,7 +66,8 @@ None.
 - A challenge to a voter covers all their submissions, including later ones. A challenge is listed as
   needing a ruling only while it holds up a submission.
 - An election closes only after both `envelopes_due` and `polls_close`. After that, only pending
-  submissions can be corrected or ruled on, and anything new is logged as rejected.
+  submissions with a fault of their own can be corrected or ruled on, and not one that's just waiting
+  for another. Anything new is logged as rejected.
 - A count destroys the ballots of rejected and replaced submissions unopened, and rewrites the data
   folder without the links to names. If that rewrite is cut short, it's done within a day.
 - Counted ballots are kept for a recount, all shuffled together, with nothing to say which group or which

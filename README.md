@@ -14,7 +14,8 @@ NOTES.md has the open questions, and the rules that aren't given here.
 
 It listens on 127.0.0.1:8080, and keeps its data in data/. `HOST`, `PORT` and `DATA` change those.
 **Until a count opens it, that folder and its backups have each ballot beside its voter's envelope.**
-Guard them as you would the envelopes, and destroy the earlier backups once the election is final.
+Guard them as you would the envelopes. Count again after the last ruling, even if it's a rejection,
+and then destroy the earlier backups.
 
 This runs a small election. Its deadlines have passed, so that it can close at once.
 
@@ -116,12 +117,18 @@ These can still give a choice away:
 - **An early winner, or the lack of one, is set beside very close final totals.** If Ada was certain
   to win with 9 ballots counted and 4 outstanding, and ends on 7 to Ben's 6, all 4 chose Ben.
   A late voter's entry can narrow that further, by showing what nobody in it chose.
+- **Pending ballots are rejected until a winner appears.** That moment gives the exact lead among the
+  ballots counted so far, and the final totals then show how the rest voted, taken together. The race
+  needn't be close, if about as many are rejected as the winner leads by.
+- **Nobody in an entry chose a candidate.** An entry of Ada 9, Ben 0 and 1 blank is shown, and says of
+  each of its voters that they didn't choose Ben.
 - **A hidden breakdown is set beside the totals.** A null `by_group` in a final election means that
   a whole entry voted alike. With 3 ballots in North, 7 in South, and Ada 6, Ben 2, Cy 2, it shows
   that all of North chose Ada.
 - **Someone reads the data folder.** It has every entry's votes, even those that are hidden. Until the
   election is final it also has the ballots held back, and a late one that's among them may be picked
-  out by its entry's votes. No counted ballot is stored with its group or its count.
+  out by its entry's votes, or because they all voted alike. An election with too few ballots to count
+  keeps them there for good. No counted ballot is stored with its group or its count.
 - **The election was closed by an earlier release,** which stored no breakdown. If it left ballots for
   a later count, they lost their groups, so its `by_group` is always null. If that release also made
   the last count, the data folder still has each count's ballots apart.
@@ -135,6 +142,10 @@ JSON, writing a reply's, and the handlers in src/routes/ that pass requests on a
 - At most one of a voter's submissions is accepted. Its voter is on the roll and eligible, it was in
   time or excused, it has no detail outstanding, and every challenge to it was dismissed.
 - A voter who has a submission that would count by itself has one that's accepted or pending.
+- Only a ruling on it rejects or excuses a submission, takes that back, or decides a challenge. A detail
+  stays missing until it's corrected in time, or a ruling accepts that envelope. This is proved of
+  src/actions.stet's `apply`, which every route calls to change a file.
+- An open election can be closed just when both `envelopes_due` and `polls_close` have passed.
 - An election's accounting has each submission once, under its own status, as an envelope or a vote in
   person.
 - `progress` gives how many voters have something pending, how many ballots the stored totals have, and
@@ -156,17 +167,19 @@ JSON, writing a reply's, and the handlers in src/routes/ that pass requests on a
 - `by_group` is shown only then, and no entry in it is too small or voted alike, whatever is stored.
   That's because both are checked on every read. If neither hides it, a stored breakdown's entries that
   have ballots are shown as they're stored.
-- Any winners that are shown or certified fill the seats. Each leads every loser by more than the
-  ballots that are pending or uncounted. Given the totals and that number, winners are picked whenever
-  they lead by so much.
+- Any winners that are shown or certified are different candidates, one for each seat. Each leads every
+  loser by more than the ballots that are pending or uncounted. The certificate that's stored is the one
+  in the reply.
+- Given the totals and that number, winners are picked whenever they lead by so much. That they're then
+  shown is only tested.
 
 These are about one change or one reply each. That over an election's whole life they add up to every
 accepted ballot exactly once is checked by number at each count, and tested vote by vote.
 
 **Proved of every route,** and also checked on every change (src/state_rules.stet)
 - An election's races and rules never change, and it never reopens.
-- No submission leaves its file, each change to a file is in its history, and no history or certificate
-  is rewritten.
+- No submission or challenge leaves its file, each change to a file adds a line to its history, and no
+  history or certificate is rewritten. What that line says is only tested.
 - After closing, only a pending submission changes its status, and a new one is rejected. That a file
   has no serial twice, which this relies on, is checked at run time.
 - Only a count changes the totals or a breakdown. It takes no vote out of the totals, and adds no
@@ -175,9 +188,11 @@ accepted ballot exactly once is checked by number at each count, and tested vote
 - No sealed ballot is altered. Only a count removes one, and not while it's pending, and only a count
   changes those held back. This one is only proved, and isn't checked as well.
 
-**Proved: secrecy** (src/secrecy.stet). This covers every request in src/requests.stet. A route that
-reached an election's data in another way wouldn't compile, unless it were in src/routes/accounts.stet.
-Those routes aren't covered, and nor are the log, a panic, or how long a reply takes.
+**Proved: secrecy** (src/secrecy.stet). This covers every case of `Get`, `Change` and `Count` in
+src/requests.stet, but not the few lines there that send their replies. No other module may read or
+write the store, except that src/routes/accounts.stet may write, and it and src/main.stet may hand the
+store to the library's code for accounts. Those two aren't covered, and nor are the log, a panic, or
+how long a reply takes.
 - No GET's reply or refusal depends on a stored ballot, only on the tallies that a count has saved.
 - No write's does either, apart from a count's, and only certifying goes by those tallies. A ballot's
   choices make no difference to the reply that logs it, or to anything saved but the ballot itself,
@@ -196,10 +211,13 @@ Those routes aren't covered, and nor are the log, a panic, or how long a reply t
   Unless it's the only entry, it isn't too small.
 - A certified winner still leads every loser by more than the ballots outstanding, after any later
   count or certificate.
-- Only the board changes an election or its roll, or makes a ruling.
+- Only the board changes an election or its roll, makes a ruling, or changes what's been ruled.
 
 **Only tested**
-- Which submission each of the board's rules prefers, the deadlines for actions, and each route's role.
+- Which submission each of the board's rules prefers or voids, the deadline for a replacement, and each
+  route's role.
+- That a submission is filed with the packet, time and missing details that were sent, and what a file
+  and the list of pending voters show.
 - That a valid request is accepted, and so that a race can be certified while ballots are pending.
 - That a final election's totals are those of all its accepted ballots, and never change. Whole
   elections are played at random, and their results are read after every change.
@@ -207,9 +225,13 @@ Those routes aren't covered, and nor are the log, a panic, or how long a reply t
   model that has no counts.
 - That on the whole server, the board can't tell what two voters chose, by mail and in person, through
   closing, a certificate and a later count.
-- That the shuffle is even, that the ballots kept for a recount are all there, and that a final
-  election's stored data doesn't show which of two voters in an entry cast a late ballot.
+- That the shuffle is even, that those held back are a random few, that the ballots kept for a recount
+  are all there, and that a final election's stored data doesn't show which of two voters in an entry
+  cast a late ballot.
+- That a count erases the ballots that it destroys from the data folder, or after a fault, within a day.
 - Elections that an earlier release closed.
 - Staff acting at once, crashes and disk faults.
 - The built server, by test/largest.py, with 3,000 voters and the most races, candidates and groups.
   With `VOTERS=200000`, closing took about 3 seconds, a later count 1.5, and the server used 500 MB.
+- That a file of any shape adds only so much work to a count or a read. With 6,000 files that each had
+  100 envelopes and 100 challenges, closing took about 5 seconds.
