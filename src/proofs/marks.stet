@@ -12,9 +12,5 @@ proof fn ones_from(marks: u64, from: Int) {
   decreases 64 - from
   claim (marks >> from).count_ones() == range_list(from, 64).count(n => has_mark(marks, n))
 
-  if from < 63 {
-    ones_from(marks, from + 1)
-  } else {
-    prove ((marks >> 63) >> 1).count_ones() == 0 by bits
-  }
+  if from < 63 { ones_from(marks, from + 1) }
 }
