@@ -832,6 +832,78 @@ test "a race for several seats is hidden if a whole entry shares one mark, thoug
   })
 }
 
+fn flag(staff: TestClient, serial: Str, detail: Str = "witness") -> Reply {
+  body = json.object().put("detail", detail).finish()
+  staff.post("/elections/e/submissions/{serial}/missing-details", body)
+}
+
+// The envelope E1 has no witness, and the board has accepted it.
+fn office_with_waiver() -> Office {
+  office = open_office(chief_only())
+  office.cast_unwitnessed("E1")
+  expect office.rule("E1", "accept").text_at("status") == "accepted"
+  office
+}
+
+test "a clerk can't flag a detail that the board waived, but can flag another" {
+  with_server(() => {
+    office = office_with_waiver()
+    history = office.clerk.get("/elections/e/voters/E1/history").body
+    expect is_refused(flag(office.clerk, "E1"), "waived")
+
+    kill()
+    start([])
+    expect is_refused(flag(office.clerk, "E1"), "waived")
+    expect office.status("E1") == "accepted"
+    expect office.clerk.get("/elections/e/voters/E1/history").body == history
+
+    flagged = flag(office.clerk, "E1", "signature")
+    expect flagged.status() == 200 and flagged.text_at("status") == "pending"
+    expect flagged.json_at("needs") == `[{"type":"missing_detail","detail":"signature"}]`
+  })
+}
+
+test "a waiver outlasts a rejection, and ends when the board or an admin flags the detail" {
+  name = each("bea", "admin")
+  with_server(() => {
+    office = office_with_waiver()
+    for (decision, status) in [("reject", "rejected"), ("accept", "accepted")] {
+      expect office.rule("E1", decision).text_at("status") == status
+      expect is_refused(flag(office.clerk, "E1"), "waived")
+    }
+
+    expect flag(log_in(name), "E1").text_at("status") == "pending"
+    expect office.correct("E1", `{"detail":"witness"}`).text_at("status") == "accepted"
+    expect flag(office.clerk, "E1").text_at("status") == "pending"
+  })
+}
+
+test "a waiver covers just one envelope, and after closing any flag is refused as closed" {
+  with_server(() => {
+    office = office_with_waiver()
+    expect office.mail(envelope("E2", "E1")).status() == 201
+    expect flag(office.clerk, "E2").status() == 200
+    expect office.status("E1") == "accepted"
+
+    _ = office.close()
+    expect is_refused(flag(office.clerk, "E1"), "closed")
+    expect is_refused(flag(office.board, "E1"), "closed")
+  })
+}
+
+test "a waiver stands when clerks flag the detail as the board rules" {
+  with_server(() => {
+    office = open_office(chief_only())
+    office.cast_unwitnessed("E1")
+    replies = simulate(only: [], () => tasks.map_index(3, i => {
+      if i == 0 { office.rule("E1", "accept") } else { flag(office.clerk, "E1") }
+    }))
+
+    expect replies.all(reply => reply.status() == 200 or is_refused(reply, "waived"))
+    expect office.status("E1") == "accepted"
+  })
+}
+
 test "when clerks log one voter's ballots as the board closes, just one is counted" {
   with_server(() => {
     office = open_office()
