@@ -18,9 +18,10 @@ pub type Admin = HasRole<Text, admin_rank>
 
 pub fn is_board(rank: Int) -> Bool { rank >= board_rank }
 
-// When a change is made, and the name of the account that makes it.
-pub data Stamp { at: Moment, by: Text }
+// When a change is made, and the name and the rank of the account that makes it.
+pub data Stamp { at: Moment, by: Text, rank: Int }
 
 pub fn stamp(tx: Tx) -> Stamp {
-  Stamp { at: tx.now, by: tx.members.get(tx.user_id)?.name else panic("only staff make changes") }
+  name = tx.members.get(tx.user_id)?.name else panic("only staff make changes")
+  Stamp { at: tx.now, by: name, rank: tx.role }
 }

@@ -1,6 +1,7 @@
 // What staff can do to a voter's file, and when each thing is refused.
 import error
 import json { Json }
+import ./access { Stamp }
 import ./election { Code, Election, Name, Rules }
 import ./outcomes
 import ./voter_file { Challenge, file_quota, Packet, Reason, Submission, Voter, VoterFile }
@@ -39,7 +40,7 @@ pub Action is Json { tag = :member("type") }
 pub data Entry { at: Moment, by: Text, action: Action }
 pub Entry is Json
 
-pub fn apply(edit file: VoterFile, election: Election, action: Action, now: Moment) {
+pub fn apply(edit file: VoterFile, election: Election, action: Action, stamp: Stamp) {
   // After closing, only a pending submission changes its status, and a new one is rejected.
   claim if succeeds and election.is_closed() {
     outcomes.keeps_statuses(election.setup.rules, old file, file)
@@ -91,10 +92,20 @@ pub fn apply(edit file: VoterFile, election: Election, action: Action, now: Mome
     }
   }
 
+  // Accepting waives just what's missing on that envelope, and only the board's flag ends a waiver.
+  claim if succeeds and (old file).has_distinct_serials() {
+    every at, was in (old file).submissions {
+      file.submissions.get(at) is some(later) and every detail: Code {
+        later.waived.has(detail) == is_waived_after(action, stamp, was, detail)
+      }
+    }
+  }
+
   if election.is_closed() and not is_allowed_after_closing(election.setup.rules, file, action) {
     fail error.conflict("The election is closed, and that's settled.", code: "closed")
   }
 
+  now = stamp.at
   match action {
     :enroll(voter) => enroll(edit file, election, voter)
     :envelope(Envelope { serial, packet, received_at, missing }) => {
@@ -123,6 +134,16 @@ spec fn supplies(action: Action, rules: Rules, serial: Code, detail: Code) -> Bo
       it.serial == serial and it.detail == detail and it.received_at <= rules.corrections_due
     :ruling(it) => it.serial == serial and it.decision is :accept
     else => false
+  }
+}
+
+spec fn is_waived_after(action: Action, stamp: Stamp, was: Submission, detail: Code) -> Bool {
+  match action {
+    :ruling(it) if it.serial == was.serial and it.decision is :accept =>
+      was.waived.has(detail) or was.missing.has(detail)
+    :missing_detail(it) if it.serial == was.serial and it.detail == detail =>
+      was.waived.has(detail) and stamp.rank < access.board_rank
+    else => was.waived.has(detail)
   }
 }
 
@@ -231,6 +252,7 @@ fn rule_on_submission(edit file: VoterFile, election: Election, ruling: Ruling) 
     )
   }
 
+  submission.waived.extend(submission.missing)
   submission.missing.clear()
   submission.is_excused = true
   submission.is_struck = false

@@ -10,7 +10,7 @@ import ./state { State }
 import ./views
 import ./voter_file { Voter }
 
-fn stamp() -> Stamp { Stamp { at: march(1), by: "bea" } }
+fn stamp() -> Stamp { Stamp { at: march(1), by: "bea", rank: access.board_rank } }
 
 fn choice(chief: Text) -> ballot.Choices { Map.of_pairs([("chief", [chief])]) }
 

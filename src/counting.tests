@@ -22,6 +22,8 @@ type Game {
   state: State = State {},
   now: Moment,
   cast: List<Cast> = [],
+  missing: Set<(Text, Text)> = Set(),  // by serial and detail
+  waived: Set<(Text, Text)> = Set(),
   together: List<List<Text>> = [],         // the groups of each entry of `by_group`, from closing
   first_totals: List<TallyView?>? = none,  // each race's, when the election became final
 }
@@ -29,9 +31,13 @@ type Game {
 const voters = 16
 
 // Makes a change as the store would: a refused one is undone, and any other has to keep the rules.
-fn Game.change(edit self, make_edit: fn(edit State, Stamp) fails error.Error) -> Bool {
-  var after = copy @state, tx = saved_state.fake_tx("bea", @now, role: access.board_rank)
-  make_edit(edit after, Stamp { at: @now, by: "bea" }) catch _ { return false }
+fn Game.change(
+  edit self,
+  make_edit: fn(edit State, Stamp) fails error.Error,
+  rank: Int = access.board_rank,
+) -> Bool {
+  var after = copy @state, tx = saved_state.fake_tx("bea", @now, role: rank)
+  make_edit(edit after, Stamp { at: @now, by: "bea", rank }) catch _ { return false }
   saved_state.run_rules(@state, after, edit tx)
   expect tx.broken_rule is none
   @state = after
@@ -125,7 +131,45 @@ fn Game.check_results(edit self) {
 }
 
 fn Game.act(edit self, voter_id: Str, action: Action) -> Bool {
-  @change((state, stamp) => state.record(stamp, "e", state.election("e"), voter_id, action))
+  by_clerk = action is not :enroll(_) | :ruling(_) | :challenge_ruling(_) and @dice.chance(0.7)
+  is_done = @change(
+    (state, stamp) => state.record(stamp, "e", state.election("e"), voter_id, action),
+    if by_clerk { access.clerk_rank } else { @pick([access.board_rank, access.admin_rank]) },
+  )
+
+  if action is :missing_detail(it) {
+    is_barred = by_clerk and @waived.has((it.serial, it.detail))
+    expect is_done == not (is_barred or @state.election("e").is_closed())
+  }
+
+  if is_done { @check_details(voter_id, action) }
+  is_done
+}
+
+// Works out what's missing and what's waived from the actions alone, and compares the file with it.
+fn Game.check_details(edit self, voter_id: Str, done: Action) {
+  match done {
+    :missing_detail(it) => {
+      _ = @waived.swap_remove((it.serial, it.detail))
+      @missing.add((it.serial, it.detail))
+    }
+    :correction(it) => _ = @missing.swap_remove((it.serial, it.detail))
+    :ruling(it) if it.decision is :accept => {
+      for key in @missing {
+        if key.0 == it.serial { @waived.add(key) }
+      }
+
+      @missing.retain(key => key.0 != it.serial)
+    }
+    else => {}
+  }
+
+  for it in @state.files.get(("e", voter_id))?.submissions else [] {
+    for detail in @setup.rules.required_details {
+      expect it.missing.has(detail) == @missing.has((it.serial, detail))
+      expect it.waived.has(detail) == @waived.has((it.serial, detail))
+    }
+  }
 }
 
 fn Game.pick<T: Copy>(edit self, items: [T]) -> T {
@@ -164,18 +208,25 @@ fn Game.vote(edit self, voter_id: Str) {
 
   if @change((state, stamp) => state.submit(stamp, "e", voter_id, serial, action, choices)) {
     @cast.push(Cast { serial, voter_id, choices })
+    if action is :envelope(it) {
+      for detail in it.missing { @missing.add((serial, detail)) }
+    }
   }
 }
 
 fn Game.take_step(edit self) {
   if @cast.is_empty() or @dice.chance(0.5) { return @vote("v{@dice.below(voters + 1)}") }
 
-  Cast { serial, voter_id, .. } = @pick(copy @cast)
+  @act_on(@pick(copy @cast))
+}
+
+fn Game.act_on(edit self, cast: Cast) {
+  Cast { serial, voter_id, .. } = cast
   if @dice.chance(0.05) { return @enroll(voter_id) }
 
   actions: List<Action> = [
     :replacement(Replacement { packet: 2, reason: "lost" }),
-    :missing_detail(MissingDetail { serial, detail: "witness" }),
+    :missing_detail(MissingDetail { serial, detail: @pick(["signature", "witness"]) }),
     :correction(Correction { serial, detail: @pick(["signature", "witness"]), received_at: @now }),
     :ruling(Ruling { serial, decision: @pick([:accept, :reject]), reason: "so" }),
     :challenge(NewChallenge {
@@ -222,7 +273,7 @@ fn Game.settle_one(edit self) {
   expect @act(it.voter_id, action)
 }
 
-fn play(seed: u64) -> Game {
+fn new_game(seed: u64) -> Game {
   var game = Game { dice: random.new(seed), setup: usual_setup(), now: march(1) }
   game.setup.rules.late = game.pick(LateRule.all)
   game.setup.rules.replacement = game.pick(ReplacementRule.all)
@@ -231,7 +282,17 @@ fn play(seed: u64) -> Game {
   game.setup.groups = copy groups[..1 + game.dice.below(groups.size)]
   game.state.elections.insert("e", Election { setup: game.setup })
   for voter in 0..voters { game.enroll("v{voter}") }
+  game
+}
 
+test "whatever staff do to a file, a waiver lasts until the board flags that detail" (seed: u64) {
+  var game = new_game(seed)
+  while game.cast.size < 2 { game.vote("v0") }
+  for _ in 0..60 { game.act_on(game.pick(copy game.cast)) }
+}
+
+fn play(seed: u64) -> Game {
+  var game = new_game(seed)
   for _ in 0..game.dice.below(90) {
     game.now = game.now + 20m
     game.take_step()

@@ -357,7 +357,7 @@ fn record_in(
   }
 
   var file = files.get(key) else VoterFile {}
-  actions.apply(edit file, election, action, stamp.at)
+  actions.apply(edit file, election, action, stamp)
   files.put(key, file)
 
   entry = Entry { at: stamp.at, by: stamp.by, action }

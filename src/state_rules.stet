@@ -49,6 +49,13 @@ pub fn guard_files(before: State, after: State, edit tx: Tx) {
 
   tx.guard_rule("only the board changes what's been ruled", rulings_stand)
 
+  waivers_stand = after.files.all_changes(before.files, (_, earlier, later) => {
+    access.is_board(tx.role) or keeps_waivers(earlier else VoterFile {}, later else VoterFile {})
+  })
+
+  kept_waivers_stand = tx.keeps_rule("only the board gives or takes back a waiver", waivers_stand)
+  proved require kept_waivers_stand
+
   none_is_lost = after.files.all_changes(before.files, (_, earlier, later) => {
     keeps_submissions(earlier else VoterFile {}, later else VoterFile {})
   })
@@ -106,6 +113,18 @@ fn keeps_rulings(earlier: VoterFile, later: VoterFile) -> Bool {
     and every at, now in later.challenges {
       now.verdict == (earlier.challenges.get(at)?.verdict else :open)
     }
+}
+
+// Each submission has the same details waived, and none of them has become missing.
+fn keeps_waivers(earlier: VoterFile, later: VoterFile) -> Bool {
+  every at, now in later.submissions {
+    if earlier.submissions.get(at) is some(was) {
+      now.waived == was.waived
+        and was.waived.all(detail => was.missing.has(detail) or not now.missing.has(detail))
+    } else {
+      now.waived.is_empty()
+    }
+  }
 }
 
 // Returns none while the election is open.

@@ -141,6 +141,28 @@ test "only the board changes what's been ruled, whatever the history says" {
   }
 }
 
+test "only the board gives or takes back a waiver" {
+  unwitnessed = Submission { ..envelope("1"), missing: ["witness"] }
+  waived = Submission { ..envelope("1"), waived: ["witness"] }
+  rule = "only the board gives or takes back a waiver"
+  cases: List<(List<Submission>, Submission, Text)> = [
+    ([waived], Submission { ..waived, missing: ["signature"] }, ""),
+    ([waived], Submission { ..waived, missing: ["witness"] }, rule),
+    ([waived], unwitnessed, rule),
+    ([waived], envelope("1"), rule),
+    ([unwitnessed], waived, rule),
+    ([], waived, rule),
+  ]
+
+  for (earlier, later, by_clerk) in cases {
+    var before = open_election()
+    save_file(edit before, VoterFile { submissions: earlier })
+    file = VoterFile { submissions: [later] }
+    expect broken_rule(before, access.board_rank, state => save_file(edit state, file)) == ""
+    expect broken_rule(before, access.clerk_rank, state => save_file(edit state, file)) == by_clerk
+  }
+}
+
 fn set_counts(edit state: State, counts: Int) {
   _ = state.elections.update("e", election => election.counts = counts)
 }

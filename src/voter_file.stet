@@ -22,6 +22,7 @@ pub data Submission {
   received_at: Moment,
   is_after_closing: Bool = false,
   missing: List<Code> = [],  // required details that are neither corrected nor waived
+  waived: List<Code> = [],   // required details that the board has let it do without
   is_excused: Bool = false,  // whether the board has let it be late
   is_struck: Bool = false,   // whether the board has ruled against it
 }
