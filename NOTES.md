@@ -18,8 +18,6 @@
     be destroyed once nothing is pending.
   - An election that an earlier release counted twice still has each count's ballots apart. They could
     be mixed, by a one-time change to the stored data.
-- **May a clerk flag a detail that the board has waived?** Today they may, until closing, and the
-  envelope is then pending until the board rules again. Refusing it would make the waiver final.
 - **Should an election have a limit on submissions?** Only each voter has one, and a count gets slower
   with the total, by about a second for every 100,000. One clerk could log millions, and none can be
   removed. A limit would keep closing in time, but could then turn away real envelopes. The limit on
@@ -42,6 +40,7 @@
     entry is smaller than the smallest group.
 13. The stored data doesn't tie a counted ballot to its voter, even one who is alone in their group.
 14. No entry is shown whose ballots all count for one candidate, or are all blank or all overvoted.
+15. Nothing that a clerk does takes back a waiver.
 
 ## Other rules
 - An election's races, groups and rules can't be changed once it's set up. The roll can, until closing.
@@ -61,8 +60,12 @@
 - A replacement goes only to an eligible voter, and only until envelopes are due.
 - An envelope with a missing detail is never rejected by the clock. It waits for a correction or a
   ruling, and the board may rule before corrections are due.
-- A ruling to accept waives the details that are missing, excuses lateness under `needs_ruling`, and
-  takes back a rejection. It doesn't dismiss a challenge. Until closing, any ruling can be changed.
+- A ruling to accept waives just the details that are then missing on that envelope, excuses lateness
+  under `needs_ruling`, and takes back a rejection. It doesn't dismiss a challenge. Until closing, any
+  ruling can be changed.
+- A waiver ends only when the board or an admin flags that detail, and not by a rejection. A clerk's
+  flag of it is refused with `waived`, or after closing with `closed`, like any flag. A waiver from a
+  release that didn't store them isn't protected.
 - A challenge to a voter covers all their submissions, including later ones. A challenge is listed as
   needing a ruling only while it holds up a submission.
 - An election closes only after both `envelopes_due` and `polls_close`. After that, only pending

@@ -90,7 +90,7 @@ These go after `/elections/:id`.
 | `POST /envelopes` | clerk | `serial`, `voter_id`, `packet`, `ballot`, `missing?`, `received_at?` |
 | `POST /in-person-votes` | clerk | `serial`, `voter_id`, `ballot`, `received_at?` |
 | `GET /submissions/:serial` | clerk | Its `status`, and what it `needs` or was `rejected_for` |
-| `POST /submissions/:serial/missing-details` | clerk | `detail` |
+| `POST /submissions/:serial/missing-details` | clerk | `detail`. Only the board may flag one that it has waived |
 | `POST /submissions/:serial/corrections` | clerk | `detail`, `received_at?` |
 | `POST /submissions/:serial/rulings` | board | `decision` (`accept` or `reject`), `reason` |
 | `POST /close` | board | Closes the election, and counts it |
@@ -143,7 +143,8 @@ JSON, writing a reply's, and the handlers in src/routes/ that pass requests on a
   time or excused, it has no detail outstanding, and every challenge to it was dismissed.
 - A voter who has a submission that would count by itself has one that's accepted or pending.
 - Only a ruling on it rejects or excuses a submission, takes that back, or decides a challenge. A detail
-  stays missing until it's corrected in time, or a ruling accepts that envelope. This is proved of
+  stays missing until it's corrected in time, or a ruling accepts that envelope. That waives just the
+  details then missing, and only the board's flag of one ends its waiver. This is proved of
   src/actions.stet's `apply`, which every route calls to change a file.
 - An open election can be closed just when both `envelopes_due` and `polls_close` have passed.
 - An election's accounting has each submission once, under its own status, as an envelope or a vote in
@@ -180,6 +181,7 @@ accepted ballot exactly once is checked by number at each count, and tested vote
 - An election's races and rules never change, and it never reopens.
 - No submission or challenge leaves its file, each change to a file adds a line to its history, and no
   history or certificate is rewritten. What that line says is only tested.
+- Only the board takes back a waiver, or makes a waived detail missing again.
 - After closing, only a pending submission changes its status, and a new one is rejected. That a file
   has no serial twice, which this relies on, is checked at run time.
 - Only a count changes the totals or a breakdown. It takes no vote out of the totals, and adds no

@@ -4,6 +4,7 @@ import json { Json }
 import ./access { Stamp }
 import ./election { Code, Election, Name, Rules }
 import ./outcomes
+import ./state_rules
 import ./voter_file { Challenge, file_quota, Packet, Reason, Submission, Voter, VoterFile }
 
 pub data Envelope { serial: Code, packet: Packet, received_at: Moment, missing: List<Code> }
@@ -54,6 +55,7 @@ pub fn apply(edit file: VoterFile, election: Election, action: Action, stamp: St
     }
   }
 
+  claim if succeeds { state_rules.keeps_submissions(old file, file) }
   claim if succeeds and action is not :enroll(_) { file.voter == old file.voter }
   claim if succeeds
       and action is :envelope(Envelope { serial, .. })
@@ -101,6 +103,10 @@ pub fn apply(edit file: VoterFile, election: Election, action: Action, stamp: St
     }
   }
 
+  claim if succeeds and not access.is_board(stamp.rank) {
+    state_rules.keeps_waivers(old file, file)
+  }
+
   if election.is_closed() and not is_allowed_after_closing(election.setup.rules, file, action) {
     fail error.conflict("The election is closed, and that's settled.", code: "closed")
   }
@@ -120,7 +126,7 @@ pub fn apply(edit file: VoterFile, election: Election, action: Action, stamp: St
       submit(edit file, election, Submission { serial, channel: :in_person, received_at }, now)
     }
     :replacement(replacement) => issue_replacement(edit file, election, replacement.packet, now)
-    :missing_detail(found) => flag_missing(edit file, election, found)
+    :missing_detail(found) => flag_missing(edit file, election, found, stamp.rank)
     :correction(correction) => correct(edit file, election, correction, now)
     :ruling(ruling) => rule_on_submission(edit file, election, ruling)
     :challenge(new) => add_challenge(edit file, new)
@@ -210,10 +216,20 @@ fn issue_replacement(edit file: VoterFile, election: Election, packet: Packet, n
   file.newest_packet = packet
 }
 
-fn flag_missing(edit file: VoterFile, election: Election, found: MissingDetail) {
+// Flagging a waived detail takes the waiver back.
+fn flag_missing(edit file: VoterFile, election: Election, found: MissingDetail, rank: Int) {
   check_is_required(election.setup.rules, found.detail)
   at = file.position_of(found.serial)
-  file.submissions[at].missing.push_unique(found.detail)
+  edit submission = file.submissions[at]
+  if submission.waived.has(found.detail) {
+    if not access.is_board(rank) {
+      fail error.conflict("The board has waived that detail.", code: "waived")
+    }
+
+    submission.waived.retain(detail => detail != found.detail)
+  }
+
+  submission.missing.push_unique(found.detail)
 }
 
 fn correct(edit file: VoterFile, election: Election, correction: Correction, now: Moment) {

@@ -43,18 +43,18 @@ pub fn guard_files(before: State, after: State, edit tx: Tx) {
 
   tx.guard_rule("only the board makes a ruling", rulings_by_board)
 
+  waivers_stand = after.files.all_changes(before.files, (_, earlier, later) => {
+    access.is_board(tx.role) or keeps_waivers(earlier else VoterFile {}, later else VoterFile {})
+  })
+
+  kept_waivers_stand = tx.keeps_rule("only the board takes back a waiver", waivers_stand)
+  proved require kept_waivers_stand
+
   rulings_stand = after.files.all_changes(before.files, (_, earlier, later) => {
     access.is_board(tx.role) or keeps_rulings(earlier else VoterFile {}, later else VoterFile {})
   })
 
   tx.guard_rule("only the board changes what's been ruled", rulings_stand)
-
-  waivers_stand = after.files.all_changes(before.files, (_, earlier, later) => {
-    access.is_board(tx.role) or keeps_waivers(earlier else VoterFile {}, later else VoterFile {})
-  })
-
-  kept_waivers_stand = tx.keeps_rule("only the board gives or takes back a waiver", waivers_stand)
-  proved require kept_waivers_stand
 
   none_is_lost = after.files.all_changes(before.files, (_, earlier, later) => {
     keeps_submissions(earlier else VoterFile {}, later else VoterFile {})
@@ -90,7 +90,7 @@ pub fn guard_files(before: State, after: State, edit tx: Tx) {
   proved require kept_history_is_fixed
 }
 
-fn keeps_submissions(earlier: VoterFile, later: VoterFile) -> Bool {
+pub fn keeps_submissions(earlier: VoterFile, later: VoterFile) -> Bool {
   earlier.submissions.size <= later.submissions.size and every at, was in earlier.submissions {
     later.submissions[at].serial == was.serial
       and later.submissions[at].channel == was.channel
@@ -108,22 +108,22 @@ fn keeps_challenges(earlier: VoterFile, later: VoterFile) -> Bool {
 fn keeps_rulings(earlier: VoterFile, later: VoterFile) -> Bool {
   (every at, now in later.submissions {
     was = earlier.submissions.get(at)
-    now.is_struck == (was?.is_struck else false) and now.is_excused == (was?.is_excused else false)
+    now.is_struck == (was?.is_struck else false)
+      and now.is_excused == (was?.is_excused else false)
+      and now.waived == (was?.waived else [])
   })
     and every at, now in later.challenges {
       now.verdict == (earlier.challenges.get(at)?.verdict else :open)
     }
 }
 
-// Each submission has the same details waived, and none of them has become missing.
-fn keeps_waivers(earlier: VoterFile, later: VoterFile) -> Bool {
-  every at, now in later.submissions {
-    if earlier.submissions.get(at) is some(was) {
-      now.waived == was.waived
-        and was.waived.all(detail => was.missing.has(detail) or not now.missing.has(detail))
-    } else {
-      now.waived.is_empty()
-    }
+// Each waived detail is still waived, and hasn't become missing.
+pub fn keeps_waivers(earlier: VoterFile, later: VoterFile) -> Bool {
+  every at, was in earlier.submissions {
+    was.waived.all(detail => {
+      now = later.submissions.get(at) else return false
+      now.waived.has(detail) and (was.missing.has(detail) or not now.missing.has(detail))
+    })
   }
 }
 

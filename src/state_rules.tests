@@ -144,14 +144,14 @@ test "only the board changes what's been ruled, whatever the history says" {
 test "only the board gives or takes back a waiver" {
   unwitnessed = Submission { ..envelope("1"), missing: ["witness"] }
   waived = Submission { ..envelope("1"), waived: ["witness"] }
-  rule = "only the board gives or takes back a waiver"
+  rule = "only the board takes back a waiver"
   cases: List<(List<Submission>, Submission, Text)> = [
     ([waived], Submission { ..waived, missing: ["signature"] }, ""),
     ([waived], Submission { ..waived, missing: ["witness"] }, rule),
     ([waived], unwitnessed, rule),
     ([waived], envelope("1"), rule),
-    ([unwitnessed], waived, rule),
-    ([], waived, rule),
+    ([unwitnessed], waived, "only the board changes what's been ruled"),
+    ([], waived, "only the board changes what's been ruled"),
   ]
 
   for (earlier, later, by_clerk) in cases {
