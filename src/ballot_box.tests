@@ -1,11 +1,12 @@
 // What a count leaves in the stored data, and what it makes of an earlier release's.
 import server/saved_state
 import ./access { Stamp }
-import ./actions { Envelope, Ruling }
+import ./actions { Decision, Envelope, Ruling }
 import ./counting
 import ./election { Election }
 import ./results
 import ./samples { march, usual_setup }
+import ./sorting
 import ./state { State }
 import ./views
 import ./voter_file { Voter }
@@ -32,8 +33,8 @@ fn State.cast(edit self, group: Text, choices: [Text]) {
   for at, chief in choices { @mail("{group}-{at}", group, chief) }
 }
 
-fn State.accept_and_count(edit self, id: Text) {
-  ruling = Ruling { serial: id, decision: :accept, reason: "so" }
+fn State.rule_and_count(edit self, id: Text, decision: Decision) {
+  ruling = Ruling { serial: id, decision, reason: "so" }
   @record(stamp(), "e", @election("e"), id, :ruling(ruling))
   @count_again()
 }
@@ -46,9 +47,9 @@ fn State.count_again(edit self) {
   expect tx.broken_rule is none
 }
 
-fn open_election() -> State {
+fn open_election(setup: Setup = usual_setup()) -> State {
   var state = State {}
-  state.elections.insert("e", Election { setup: usual_setup() })
+  state.elections.insert("e", Election { setup })
   state
 }
 
@@ -59,7 +60,7 @@ fn with_late_voter(ann: Text, south: [Text]) -> State {
   state.cast("South", south)
   state.mail("ann", "At large", ann, is_witnessed: false)
   counting.close(edit state, "e", march(4))
-  state.accept_and_count("ann")
+  state.rule_and_count("ann", :accept)
   state
 }
 
@@ -85,6 +86,83 @@ test "the stored data doesn't tie a late voter to their ballot, even if they're 
   }
 
   expect if_ada.all(it => if_ben.has(it)) and if_ben.all(it => if_ada.has(it))
+}
+
+// One group splits, one is all for Ben, and one is mostly for Ada.
+fn landslide_votes(is_swapped: Bool) -> List<(Text, List<Text>)> {
+  (alike, other): (Text, Text) = if is_swapped { ("South", "North") } else { ("North", "South") }
+  votes: List<(Text, List<Text>)> = [
+    ("East", ["Ada", "Ada", "Ben", "Ben"]),
+    (alike, ["Ben", "Ben", "Ben", "Ben"]),
+    (other, ["Ada", "Ada", "Ada", "Ben"]),
+  ]
+
+  votes.sorted()
+}
+
+fn landslide(is_swapped: Bool) -> State {
+  var state = open_election(Setup { ..usual_setup(), groups: ["East", "North", "South"] })
+  for (group, choices) in landslide_votes(is_swapped) { state.cast(group, choices) }
+  state
+}
+
+fn closed(take state: State) -> State {
+  counting.close(edit state, "e", march(4))
+  state
+}
+
+fn State.expect_only_totals_for_chief(self) {
+  chief = results.one_race(self, "e", "chief")
+  expect chief.race.total?.votes.values() == [5, 7] and chief.by_group is none
+
+  Remains { bundles, batches, breakdown } = @remains()
+  by_entry = batches.filter(it => not it.groups.is_empty()) + (breakdown?.batches() else [])
+  expect by_entry.map(it => "{it.groups.join("+")}: {it.ballots}")
+    == ["East: 4", "North: 4", "South: 4"]
+  for entry in by_entry {
+    expect entry.tallies[0] == Tally { votes: [0, 0], blank: 0, overvoted: 0 }
+  }
+
+  expect bundles.map(it => batch_of([], it.ballots, usual_setup().races).tallies[0].votes)
+    == [[0, 0], [5, 7]]
+}
+
+test "closing erases the votes that it hides, so nothing stored says which entry voted alike" {
+  (north, south) = (closed(landslide(is_swapped: false)), closed(landslide(is_swapped: true)))
+  north.expect_only_totals_for_chief()
+  expect north.remains().breakdown == south.remains().breakdown
+}
+
+test "a later count erases them if it makes the election final, and another changes nothing" {
+  var open = landslide(is_swapped: false)
+  open.mail("ann", "North", "Ada", is_witnessed: false)
+  var state = closed(open)
+  state.rule_and_count("ann", :reject)
+  for _ in 0..2 {
+    state.expect_only_totals_for_chief()
+    expect state.remains().breakdown == closed(landslide(is_swapped: false)).remains().breakdown
+    state.count_again()
+  }
+}
+
+// Stores what closing did before hidden votes were erased, if nothing was pending.
+fn State.close_without_erasing(edit self) {
+  setup = @election("e").setup
+  accepted = sorting.sort_sealed(self, "e", setup).accepted
+  var breakdown = Breakdown(setup, accepted)
+  @box.add_to(edit breakdown, "e", setup.races, accepted)
+  @breakdowns.insert("e", breakdown)
+  @replace_batches("e", @box.count("e", setup, accepted, false) else panic("they're enough"))
+  @elections.put("e", Election { setup, counts: 1 })
+}
+
+test "an election that's already final has its hidden votes erased by its next count" {
+  var state = landslide(is_swapped: false)
+  state.close_without_erasing()
+  shown = results.all_races(state, "e")
+  state.count_again()
+  state.expect_only_totals_for_chief()
+  expect results.all_races(state, "e") == shown
 }
 
 // If the same voters were always held back, an early winner beside the totals would be about them.
@@ -146,7 +224,7 @@ test "an election that was closed before, with ballots held back, has totals but
     "Ada", "Ben", "Ben",
   ])
 
-  state.accept_and_count("ann")
+  state.rule_and_count("ann", :accept)
   chief = results.one_race(state, "e", "chief")
   expect chief.race.total?.votes.values() == [4, 5] and chief.by_group is none
   expect state.remains().bundles.map(it => it.ballots.size) == [0, 9]
@@ -163,6 +241,18 @@ test "an election that was closed before, with nothing pending, keeps its breakd
   shown = results.one_race(state, "e", "chief").by_group else panic("it's hidden")
   expect shown.map(it => "{it.groups.join("+")}: {it.tally.votes.values()}")
     == ["North: [3, 1]", "South: [1, 3]"]
+}
+
+test "an election that was closed before has its hidden votes erased, and its bundles mixed" {
+  var state = landslide(is_swapped: false)
+  state.close_as_before(
+    landslide_votes(is_swapped: false).map(((group, choices)) => (List.filled(1, group), choices)),
+    held: [],
+  )
+  shown = results.all_races(state, "e")
+  state.count_again()
+  state.expect_only_totals_for_chief()
+  expect results.all_races(state, "e") == shown
 }
 
 test "an election that an earlier release counted twice has no breakdown" {

@@ -8,7 +8,7 @@ import server/scenarios {
 }
 import server/two_worlds
 import ./accounting { Accounting, Progress, Totals }
-import ./election { Setup }
+import ./election { Race, Setup }
 import ./samples { march, usual_setup }
 
 with scenarios
@@ -832,6 +832,64 @@ test "a race for several seats is hidden if a whole entry shares one mark, thoug
   })
 }
 
+// North is all for Ben. For treasurer, each group has three for Cy and one for Di.
+fn office_with_landslide() -> Office {
+  var setup = four_groups()
+  setup.races.push(Race { id: "treasurer", title: "Treasurer", candidates: ["Cy", "Di"] })
+  office = open_office(setup)
+  for (group, choices) in [
+    ("East", ["Ada", "Ada", "Ben", "Ben"]),
+    ("North", ["Ben", "Ben", "Ben", "Ben"]),
+    ("South", ["Ada", "Ada", "Ada", "Ben"]),
+  ] {
+    for at, chief in choices {
+      (id, treasurer) = ("{group}-{at}", if at == 0 { "Di" } else { "Cy" })
+      office.enroll([id], group)
+      body =
+        envelope(id, id, chief).replace(`"chief":`, "\"treasurer\":[\"{treasurer}\"],\"chief\":")
+      expect office.mail(body).status() == 201
+    }
+  }
+
+  office
+}
+
+test "erasing one race's votes leaves its totals, its winner and another race's breakdown" {
+  with_server(() => {
+    office = office_with_landslide()
+    _ = office.close()
+    entries = ["East", "North", "South"].map(group => {
+      `{"groups":["GROUP"],"ballots":4,"tally":{"votes":{"Cy":3,"Di":1},"blank":0,"overvoted":0}}`.replace(
+        "GROUP",
+        group,
+      )
+    })
+
+    for _ in 0..2 {
+      office.expect_final(ada: 5, ben: 7)
+      expect office.chief().json_at("by_group") == "null"
+      expect office.clerk.get("/elections/e/results/treasurer").json_at("by_group")
+        == "[{entries.join(",")}]"
+
+      kill()
+      start([])
+    }
+
+    expect office.certify().json_at("winners") == `["Ben"]`
+  })
+}
+
+test "nothing is erased while a late ballot could end an entry's voting alike" {
+  with_server(() => {
+    office = office_with_landslide()
+    office.cast_unwitnessed("ann")
+    _ = office.close()
+    office.accept_and_count(["ann"])
+    office.expect_final(ada: 6, ben: 7)
+    expect office.by_group() == ["East: Ada 2, Ben 2", "North: Ada 1, Ben 4", "South: Ada 3, Ben 1"]
+  })
+}
+
 fn flag(staff: TestClient, serial: Str, detail: Str = "witness") -> Reply {
   body = json.object().put("detail", detail).finish()
   staff.post("/elections/e/submissions/{serial}/missing-details", body)
@@ -991,6 +1049,50 @@ test "whatever fails at closing, the data folder loses those ballots within a da
     is_closed = office.board.get("/elections/e").json_at("is_closed") == "true"
     wait(day, jumps: 24)
     expect (count_files_containing("REJECTED") == 0) == is_closed
+  })
+}
+
+// North's votes for each candidate. All four of its ballots mark the first.
+const north_votes: List<Int> = [4, 1, 3, 2, 2, 3, 1, 1, 2, 3, 3, 1]
+
+// A small number is stored as one byte, so the data folder can be searched for those.
+fn has_north_votes() -> Bool {
+  count_files_containing(north_votes.map(votes => u8(votes)).utf8_lossy()) > 0
+}
+
+fn office_with_north_votes() -> Office {
+  var setup = widest_race()
+  setup.races[0].seats = north_votes.size
+  office = open_office(setup)
+  candidates = List.filled_by(north_votes.size, at => at)
+  office.cast("North", List.filled_by(4, voter => {
+    candidates.filter(at => voter < north_votes[at]).map(at => "{at}").join(`","`)
+  }))
+
+  office.cast("South", ["0", "1", "2"])
+  office.cast_unwitnessed("ann", "0")
+  _ = office.close()
+  _ = office.rule("ann", "reject")
+  expect has_north_votes()
+  office
+}
+
+test "by the time the final count replies, the hidden votes are erased from the data folder" {
+  with_server(() => {
+    expect office_with_north_votes().count_again().status() == 200
+    expect not has_north_votes()
+  })
+}
+
+test "whatever fails at the final count, the hidden votes are erased within a day" {
+  set_time_limit(5m)
+  with_server(() => {
+    office = office_with_north_votes()
+    _ = simulate(() => office.count_again())
+
+    is_final = office.chief().json_at("race.total") != "null"
+    wait(day, jumps: 24)
+    expect has_north_votes() == not is_final
   })
 }
 
