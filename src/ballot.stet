@@ -180,3 +180,8 @@ pub fn tally(ballots: [Ballot], race_at: Size, race: Race) -> Tally {
 pub fn Tally.is_unanimous(self, ballots: Size) -> Bool {
   @votes.has(ballots) or @blank == ballots or @overvoted == ballots
 }
+
+// Every ballot adds to one of its numbers, so this is true only if it has none, or was erased.
+pub fn Tally.is_empty(self) -> Bool {
+  @votes.all(it => it == 0) and @blank == 0 and @overvoted == 0
+}

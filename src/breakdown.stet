@@ -108,6 +108,15 @@ pub fn Breakdown.batches(self) -> List<Batch> {
   @entries.filter(entry => entry.batch.ballots > 0).map(entry => entry.batch)
 }
 
+// If all of an entry's ballots share a mark, its tally would show that each of its voters made it.
+// Then the race has no entry shown, since the total less the others would give that one away. No
+// count leaves a final entry too small, but this doesn't rely on that.
+pub fn is_hidden(entries: [Batch], setup: Setup, race_at: Size) -> Bool {
+  entries.any(entry => {
+    entry.ballots < setup.rules.smallest_group or entry.tallies[race_at].is_unanimous(entry.ballots)
+  })
+}
+
 proof fn once_each(groups: [Text], group: Text) {
   require groups.all_distinct(it => it)
   claim groups.count_of(group) == if groups.has(group) { 1 } else { 0 }

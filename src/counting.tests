@@ -124,10 +124,20 @@ fn Game.check_results(edit self) {
     expect totals[at] == if is_final { some(true_total(race, ballots)) } else { none }
     expect one.race.total == totals[at]
     expect one.by_group == if is_final { @true_by_group(race, ballots) } else { none }
+    if is_final and one.by_group is none { @expect_only_totals_stored(at) }
   }
 
   if @first_totals is some(first) { expect totals == first }
   if is_final { @first_totals = totals }
+}
+
+// Apart from the totals, every number that's stored for the race is 0.
+fn Game.expect_only_totals_stored(self, race_at: Size) {
+  expect @state.batches_of("e").map(batch => batch.groups) == [[]]
+  for entry in @state.breakdowns.all().values().flat_map(it => it.entries) {
+    tally = entry.batch.tallies[race_at]
+    expect tally.votes.sum() + tally.blank + tally.overvoted == 0
+  }
 }
 
 fn Game.act(edit self, voter_id: Str, action: Action) -> Bool {

@@ -4,6 +4,7 @@ import json { Json }
 import ./accounting { Progress }
 import ./ballot { Figure, Line, Tally }
 import ./ballot_box { Batch }
+import ./breakdown
 import ./election { Certificate, Election, Race, Setup }
 import ./state { State }
 import ./winners
@@ -173,9 +174,6 @@ spec fn shows_or_hides(
   }
 }
 
-// If all of a batch's ballots share a mark, its tally would show that each of its voters made it.
-// Then no batch is shown, since the total less the others would give that one away. No count leaves
-// a final batch too small, but this doesn't rely on that.
 fn by_group(batches: [Batch], setup: Setup, race_at: Size) -> List<BatchView>? {
   spec smallest = setup.rules.smallest_group
   claim if result is some(entries) {
@@ -186,8 +184,7 @@ fn by_group(batches: [Batch], setup: Setup, race_at: Size) -> List<BatchView>? {
     and shows_or_hides(result, batches, race_at, race, smallest)
 
   race = setup.races[race_at]
-  if batches.any(batch => batch.ballots < setup.rules.smallest_group) { return none }
-  if batches.any(batch => batch.tallies[race_at].is_unanimous(batch.ballots)) { return none }
+  if breakdown.is_hidden(batches, setup, race_at) { return none }
 
   batches.map(batch => {
     BatchView {

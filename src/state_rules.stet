@@ -279,6 +279,16 @@ pub fn guard_breakdowns(before: State, after: State, edit tx: Tx) {
 
   tx.guard_rule("the entries add up to the totals and the ballots held back", has_all_votes)
 
+  are_erased = after.elections.all_changes(before.elections, (id, _, later) => {
+    setup = later?.setup else return true
+    if not is_count(before, after, id) { return true }
+
+    entries = after.batches_by_group(id) else return true
+    not after.progress(id, setup.rules).is_final() or has_no_hidden_votes(entries, setup)
+  })
+
+  tx.guard_rule("a final election stores no votes by group that it hides", are_erased)
+
   is_stored = after.elections.all_changes(before.elections, (id, earlier, later) => {
     earlier?.is_closed() == true or later?.is_closed() != true or after.breakdowns.has(id)
   })
@@ -289,6 +299,12 @@ pub fn guard_breakdowns(before: State, after: State, edit tx: Tx) {
 
 fn grouping(breakdown: Breakdown) -> List<List<Text>> {
   breakdown.entries.map(entry => entry.groups)
+}
+
+fn has_no_hidden_votes(entries: [Batch], setup: Setup) -> Bool {
+  every at in 0..setup.races.size {
+    not breakdown.is_hidden(entries, setup, at) or entries.all(it => it.tallies[at].is_empty())
+  }
 }
 
 // A group with no accepted ballots is left out.

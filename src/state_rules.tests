@@ -200,7 +200,7 @@ test "what's settled at closing stays settled" {
 fn batch_of(ada: Size, ben: Size) -> Batch {
   tallies: List<Tally> = [
     Tally { votes: [ada, ben], blank: 0, overvoted: 0 },
-    Tally { votes: [0, 0, 0], blank: ada + ben, overvoted: 0 },
+    Tally { votes: [ben, 0, 0], blank: ada, overvoted: 0 },
   ]
 
   Batch { groups: [], ballots: ada + ben, tallies }
@@ -254,8 +254,9 @@ test "closing stores a breakdown" {
     == "closing stores a breakdown"
 }
 
+// One of its ballots is for Ben, so it has nothing to hide.
 fn entry_of(groups: List<Text>, ballots: Size) -> breakdown.Entry {
-  breakdown.Entry { groups, batch: Batch { ..batch_of(ada: ballots, ben: 0), groups } }
+  breakdown.Entry { groups, batch: Batch { ..batch_of(ada: ballots - 1, ben: 1), groups } }
 }
 
 // Three ballots from North, three from South and one from At large are accepted.
@@ -268,7 +269,7 @@ fn ready_to_close() -> State {
 }
 
 fn save_count(edit state: State, entries: List<breakdown.Entry>) {
-  state.batches.put(("e", 0), batch_of(ada: 7, ben: 0))
+  state.batches.put(("e", 0), batch_of(ada: 5, ben: 2))
   state.breakdowns.put("e", Breakdown { entries })
   _ = state.elections.update("e", election => election.counts += 1)
 }
@@ -298,7 +299,7 @@ test "the entries add up to the totals" {
   rule = "the entries add up to the totals and the ballots held back"
   (north, south) = (entry_of(["North"], 3), entry_of(["South", "At large"], 4))
   var other_vote = north, extra_vote = north, other_race = north
-  other_vote.batch.tallies[0].votes = [2, 1]
+  other_vote.batch.tallies[0].votes = [1, 2]
   extra_vote.batch.tallies[0].votes = [3, 1]
   other_race.batch.tallies[1] = Tally { votes: [0, 0, 0], blank: 2, overvoted: 1 }
   for (entry, broken) in [(north, ""), (other_vote, rule), (extra_vote, rule), (other_race, rule)] {
@@ -307,6 +308,29 @@ test "the entries add up to the totals" {
       south,
     ])) == broken
   }
+}
+
+// All of North chose Ada.
+fn alike_entries() -> List<breakdown.Entry> {
+  var north = entry_of(["North"], 3), south = entry_of(["South", "At large"], 4)
+  north.batch.tallies[0].votes = [3, 0]
+  south.batch.tallies[0].votes = [2, 2]
+  [north, south]
+}
+
+// What closing with these entries breaks if that makes the election final, and if it doesn't.
+fn broken_by_closing(entries: List<breakdown.Entry>) -> List<Text> {
+  var in_doubt = ready_to_close()
+  unsigned = Submission { ..envelope("d"), missing: ["signature"] }
+  in_doubt.files.put(("e", "d"), VoterFile { voter: ann(), submissions: [unsigned] })
+  [ready_to_close(), in_doubt].map(before => {
+    broken_rule(before, access.board_rank, state => save_count(edit state, entries))
+  })
+}
+
+test "a final election stores no votes by group that it hides" {
+  expect broken_by_closing(alike_entries())
+    == ["a final election stores no votes by group that it hides", ""]
 }
 
 test "only a count changes a breakdown, whose groups are settled at closing" {
