@@ -104,7 +104,7 @@ fn batch_of(take groups: List<Text>, ballots: [Ballot], races: [Race]) -> Batch 
 }
 
 // Whether the entries have the votes of the counted batches and the ballots held back, and no
-// others.
+// others. Once none is held back, a race may instead have been erased from them all.
 pub fn BallotBox.agrees_with(
   self,
   breakdown: Breakdown,
@@ -113,7 +113,11 @@ pub fn BallotBox.agrees_with(
   races: [Race],
 ) -> Bool {
   held = batch_of([], @held.get(election_id)?.ballots else [], races)
-  merge(breakdown.entries.map(entry => entry.batch), races) == merge(counted + [held], races)
+  by_entry = merge(breakdown.entries.map(entry => entry.batch), races)
+  whole = merge(counted + [held], races)
+  by_entry.ballots == whole.ballots and every at, tally in by_entry.tallies {
+    tally == whole.tallies[at] or (held.ballots == 0 and tally.is_empty())
+  }
 }
 
 // A submission whose ballot is to be opened.

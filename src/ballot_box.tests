@@ -42,7 +42,7 @@ fn State.rule_and_count(edit self, id: Text, decision: Decision) {
 // The count has to keep the store's rules.
 fn State.count_again(edit self) {
   var before = copy self, tx = saved_state.fake_tx("bea", march(4), role: access.board_rank)
-  counting.count_again(edit self, "e")
+  _ = counting.count_again(edit self, "e")
   saved_state.run_rules(before, self, edit tx)
   expect tx.broken_rule is none
 }
@@ -59,7 +59,7 @@ fn with_late_voter(ann: Text, south: [Text]) -> State {
   state.cast("North", ["Ada", "Ada", "Ada", "Ada"])
   state.cast("South", south)
   state.mail("ann", "At large", ann, is_witnessed: false)
-  counting.close(edit state, "e", march(4))
+  _ = counting.close(edit state, "e", march(4))
   state.rule_and_count("ann", :accept)
   state
 }
@@ -107,7 +107,7 @@ fn landslide(is_swapped: Bool) -> State {
 }
 
 fn closed(take state: State) -> State {
-  counting.close(edit state, "e", march(4))
+  _ = counting.close(edit state, "e", march(4))
   state
 }
 
@@ -173,7 +173,7 @@ test "each accepted ballot is as likely as any other to be held back" {
   open.mail("ann", "North", "Ada", is_witnessed: false)
   for _ in 0..400 {
     var state = copy open
-    counting.close(edit state, "e", march(4))
+    _ = counting.close(edit state, "e", march(4))
     times_held += 1 - state.batches_of("e")[0].tallies[0].votes[1]
   }
 

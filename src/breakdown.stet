@@ -1,5 +1,6 @@
 // An election's votes by group. A ballot is added as it's opened, whether it's then counted or held
-// back. Only the sums are kept, since one count may add a single ballot to an entry.
+// back. Only the sums are kept, since one count may add a single ballot to an entry. Once the
+// election is final, those of a race that's hidden are erased.
 import ./ballot { Figure }
 import ./ballot_box { Accepted, Batch }
 import ./election { Race, Setup }
@@ -110,11 +111,52 @@ pub fn Breakdown.batches(self) -> List<Batch> {
 
 // If all of an entry's ballots share a mark, its tally would show that each of its voters made it.
 // Then the race has no entry shown, since the total less the others would give that one away. No
-// count leaves a final entry too small, but this doesn't rely on that.
+// count leaves a final entry too small, but this doesn't rely on that. An erased race stays hidden.
 pub fn is_hidden(entries: [Batch], setup: Setup, race_at: Size) -> Bool {
   entries.any(entry => {
-    entry.ballots < setup.rules.smallest_group or entry.tallies[race_at].is_unanimous(entry.ballots)
+    tally = entry.tallies[race_at]
+    entry.ballots < setup.rules.smallest_group
+      or tally.is_unanimous(entry.ballots)
+      or tally.is_empty()
   })
+}
+
+// Takes each hidden race's votes out of every entry.
+pub fn Breakdown.erase_hidden(edit self, setup: Setup) {
+  claim @is_erased_from(old self, setup)
+
+  (batches, no_votes) = (@batches(), ballot_box.merge([], setup.races))
+  hidden = List.filled_by(setup.races.size, at => is_hidden(batches, setup, at))
+  @entries = @entries.map(entry => {
+    tallies = List.filled_by(setup.races.size, at => {
+      if hidden[at] { no_votes.tallies[at] } else { entry.batch.tallies[at] }
+    })
+
+    Entry { ..entry, batch: Batch { ..entry.batch, tallies } }
+  })
+}
+
+// Whether it has no votes in the races that `earlier` hides, and is otherwise the same.
+pub spec fn Breakdown.is_erased_from(self, earlier: Breakdown, setup: Setup) -> Bool {
+  @entries.size == earlier.entries.size and every n, was in earlier.entries {
+    now = @entries[n]
+    now.groups == was.groups
+      and now.batch.groups == was.batch.groups
+      and now.batch.ballots == was.batch.ballots
+      and now.batch.tallies.size == setup.races.size
+      and every at, tally in now.batch.tallies {
+        if earlier.hides(setup, at) { tally.is_empty() } else { was.batch.tallies.get(at) == tally }
+      }
+  }
+}
+
+pub spec fn Breakdown.hides(self, setup: Setup, race_at: Size) -> Bool {
+  any entry in @entries {
+    entry.batch.ballots > 0
+      and (entry.batch.ballots < setup.rules.smallest_group
+        or (entry.batch.tallies.get(race_at) is some(tally)
+          and (tally.is_unanimous(entry.batch.ballots) or tally.is_empty())))
+  }
 }
 
 proof fn once_each(groups: [Text], group: Text) {

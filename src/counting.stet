@@ -1,16 +1,18 @@
 // Closing an election, counting what's accepted afterward, and certifying its races.
 import error
 import ./access { Stamp }
+import ./accounting { Progress }
 import ./ballot { Figure }
 import ./ballot_box
 import ./breakdown { Breakdown }
 import ./election { Certificate, Election, Rules, Setup }
+import ./erasing
 import ./mixing
 import ./sorting { Sorting }
 import ./state { State }
 import ./winners
 
-pub fn close(edit state: State, election_id: Str, now: Moment) {
+pub fn close(edit state: State, election_id: Str, now: Moment) -> Progress {
   // No vote that could still come in time is shut out, and nothing else keeps an election open.
   claim succeeds
     == ((old state).elections.row(election_id) is some(was)
@@ -18,7 +20,7 @@ pub fn close(edit state: State, election_id: Str, now: Moment) {
       and now > was.setup.rules.envelopes_due
       and now > was.setup.rules.polls_close)
 
-  count(edit state, election_id, ready_to_close(state, election_id, now))
+  count_and_erase(edit state, election_id, ready_to_close(state, election_id, now))
 }
 
 pub fn ready_to_close(state: State, election_id: Str, now: Moment) -> Election {
@@ -33,8 +35,18 @@ pub fn ready_to_close(state: State, election_id: Str, now: Moment) -> Election {
   election
 }
 
-pub fn count_again(edit state: State, election_id: Str) {
-  count(edit state, election_id, state.closed_election(election_id))
+pub fn count_again(edit state: State, election_id: Str) -> Progress {
+  count_and_erase(edit state, election_id, state.closed_election(election_id))
+}
+
+fn count_and_erase(edit state: State, election_id: Str, election: Election) -> Progress {
+  count(edit state, election_id, election)
+  progress = state.progress(election_id, election.setup.rules)
+  if progress.is_final() {
+    erasing.erase_hidden_votes(edit state, election_id, election.setup)
+  }
+
+  progress
 }
 
 // Afterward, only pending submissions still have a ballot under their serial.

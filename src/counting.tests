@@ -255,7 +255,7 @@ fn Game.act_on(edit self, cast: Cast) {
 }
 
 fn Game.count_and_certify(edit self) {
-  expect @change((state, _) => count_again(edit state, "e"))
+  expect @change((state, _) => { _ = count_again(edit state, "e") })
   for race in copy @setup.races {
     _ = @change((state, stamp) => { _ = certify(edit state, "e", race.id, stamp) })
   }
@@ -310,7 +310,7 @@ fn play(seed: u64) -> Game {
 
   game.now = march(4)
   game.together = game.true_grouping()
-  expect game.change((state, stamp) => close(edit state, "e", stamp.at))
+  expect game.change((state, stamp) => { _ = close(edit state, "e", stamp.at) })
   while not game.with_status(:pending).is_empty() {
     game.settle_one()
     game.take_step()
@@ -362,7 +362,7 @@ fn election_of(size: Size, setup: Setup, model: VoterFile) -> State {
 
 fn close_by_the_rules(before: State) -> State {
   var after = copy before, tx = saved_state.fake_tx("bea", march(4), role: access.board_rank)
-  close(edit after, "e", march(4))
+  _ = close(edit after, "e", march(4))
   saved_state.run_rules(before, after, edit tx)
   expect tx.broken_rule is none
   after
@@ -388,7 +388,7 @@ test "full files don't stall closing" {
   state = election_of(50, usual_setup(), slowest_file())
   progress = tasks.isolated(
     limits: tasks.Limits { cpu: :total(100ms) },
-    () => views.progress(close_by_the_rules(state), "e"),
+    () => close_by_the_rules(state).progress("e", usual_setup().rules),
   )
 
   expect progress.pending_voters == 50

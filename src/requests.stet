@@ -170,8 +170,8 @@ pub fn count(request: Request, caller: SignedIn<Text>, election_id: Str, kind: C
     http.json_of(200, make_count(edit state, tx.now, election_id, kind))
   })
 
-  // The store's journal still has each ballot beside its serial. The count stands even if this
-  // fails, and the store's upkeep then erases them within a day.
+  // The store's journal still has each ballot beside its serial, and any hidden votes. The count
+  // stands even if this fails, and the store's upkeep then erases them within a day.
   database.erase_removed_data() catch failure {
     logging.warn("opened ballots aren't erased yet", [("why", "{failure}")])
   }
@@ -195,6 +195,4 @@ pub fn make_count(edit state: State, now: Moment, election_id: Str, kind: Count)
     :closing => counting.close(edit state, election_id, now)
     :later => counting.count_again(edit state, election_id)
   }
-
-  views.progress(state, election_id)
 }

@@ -169,7 +169,8 @@ spec fn shows_or_hides(
     any batch in batches {
       batch.ballots < smallest
         or (batch.tallies.get(race_at) is some(tally)
-          and (tally.votes + [tally.blank, tally.overvoted]).has(batch.ballots))
+          and ((tally.votes + [tally.blank, tally.overvoted]).has(batch.ballots)
+            or tally.is_empty()))
     }
   }
 }

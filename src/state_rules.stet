@@ -283,8 +283,9 @@ pub fn guard_breakdowns(before: State, after: State, edit tx: Tx) {
     setup = later?.setup else return true
     if not is_count(before, after, id) { return true }
 
+    // A count holds ballots back until the election is final, so this needn't read every file.
     entries = after.batches_by_group(id) else return true
-    not after.progress(id, setup.rules).is_final() or has_no_hidden_votes(entries, setup)
+    after.box.held_back(id) > 0 or has_no_hidden_votes(entries, setup)
   })
 
   tx.guard_rule("a final election stores no votes by group that it hides", are_erased)

@@ -2,8 +2,8 @@
 // would notice if a rule were weakened.
 import server/saved_state
 import ./actions { Action, ChallengeRuling, Entry, Ruling }
-import ./ballot { Tally }
-import ./ballot_box { Batch }
+import ./ballot { Ballot, Tally }
+import ./ballot_box { Accepted, Batch }
 import ./election { Election, Name }
 import ./samples { usual_setup }
 import ./voter_file { Submission, Voter }
@@ -320,17 +320,30 @@ fn alike_entries() -> List<breakdown.Entry> {
 
 // What closing with these entries breaks if that makes the election final, and if it doesn't.
 fn broken_by_closing(entries: List<breakdown.Entry>) -> List<Text> {
-  var in_doubt = ready_to_close()
-  unsigned = Submission { ..envelope("d"), missing: ["signature"] }
-  in_doubt.files.put(("e", "d"), VoterFile { voter: ann(), submissions: [unsigned] })
-  [ready_to_close(), in_doubt].map(before => {
-    broken_rule(before, access.board_rank, state => save_count(edit state, entries))
-  })
+  setup = usual_setup()
+  [false, true].map(holds_back => broken_rule(ready_to_close(), access.board_rank, state => {
+    save_count(edit state, entries)
+    if holds_back {
+      choices: ballot.Choices = Map.of_pairs([("chief", ["Ada"])])
+      state.box.seal("e", "v0", Ballot(setup.races, choices) catch _ { panic("Ada is running") })
+      _ = state.box.count("e", setup, [Accepted { serial: "v0", group: "North" }], true)
+      state.batches.put(("e", 0), batch_of(ada: 4, ben: 2))
+    }
+  }))
 }
 
 test "a final election stores no votes by group that it hides" {
   expect broken_by_closing(alike_entries())
     == ["a final election stores no votes by group that it hides", ""]
+}
+
+test "a race's votes are erased from all of the entries or none, and only once it's final" {
+  rule = "the entries add up to the totals and the ballots held back"
+  var entries = alike_entries()
+  entries[0].batch.tallies[0].votes = [0, 0]
+  expect broken_by_closing(entries) == [rule, rule]
+  entries[1].batch.tallies[0].votes = [0, 0]
+  expect broken_by_closing(entries) == ["", rule]
 }
 
 test "only a count changes a breakdown, whose groups are settled at closing" {

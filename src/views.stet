@@ -2,7 +2,7 @@
 import error
 import json { Json }
 import server/http
-import ./accounting { Accounting, Progress }
+import ./accounting { Accounting }
 import ./actions { Entry }
 import ./election { Rules, Setup }
 import ./outcomes { Need, Rejection, Standing, Status }
@@ -23,10 +23,6 @@ pub fn election(state: State, election_id: Str) -> ElectionView {
   found = state.election(election_id)
   accounting = state.accounting(election_id, found.setup.rules)
   ElectionView { setup: found.setup, is_closed: found.is_closed(), accounting }
-}
-
-pub fn progress(state: State, election_id: Str) -> Progress {
-  state.progress(election_id, state.closed_election(election_id).setup.rules)
 }
 
 pub data SubmissionView is Json {

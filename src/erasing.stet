@@ -1,0 +1,18 @@
+// Takes out of a final election's stored data the votes by group that its results hide.
+import ./election { Setup }
+import ./state { State }
+
+pub fn erase_hidden_votes(edit state: State, election_id: Str, setup: Setup) {
+  // Until then, a late ballot may end an entry's voting alike.
+  proved require state.is_final(election_id, setup.rules)
+
+  claim identical(state, State { ..old state, breakdowns: state.breakdowns })
+  claim state.breakdowns.differs_only_at(old state.breakdowns, election_id)
+  claim if (old state).breakdowns.row(election_id) is some(was) {
+    state.breakdowns.row(election_id) is some(now) and now.is_erased_from(was, setup)
+  } else {
+    not state.breakdowns.has(election_id)
+  }
+
+  _ = state.breakdowns.update(election_id, breakdown => breakdown.erase_hidden(setup))
+}
