@@ -352,6 +352,8 @@ pub fn BallotBox.count(
   batch
 }
 
+pub fn BallotBox.mix_counted(edit self, election_id: Str) { @keep_counted(election_id, []) }
+
 // Mixes these ballots in with all that were counted before, so that none can be traced to its
 // count.
 fn BallotBox.keep_counted(edit self, election_id: Str, take ballots: List<Ballot>) {

@@ -262,6 +262,10 @@ test "an election that an earlier release counted twice has no breakdown" {
     held: [],
   )
 
+  stored = state.remains()
+  state.count_again()
+  expect state.remains() == stored
+
   chief = results.one_race(state, "e", "chief")
   expect chief.race.total?.votes.values() == [4, 4] and chief.by_group is none
 }

@@ -36,7 +36,9 @@ pub fn ready_to_close(state: State, election_id: Str, now: Moment) -> Election {
 }
 
 pub fn count_again(edit state: State, election_id: Str) -> Progress {
-  count_and_erase(edit state, election_id, state.closed_election(election_id))
+  election = state.closed_election(election_id)
+  erasing.separate_old_totals(edit state, election_id, election.setup)
+  count_and_erase(edit state, election_id, election)
 }
 
 fn count_and_erase(edit state: State, election_id: Str, election: Election) -> Progress {

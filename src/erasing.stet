@@ -1,4 +1,7 @@
 // Takes out of a final election's stored data the votes by group that its results hide.
+import ./ballot { Figure }
+import ./ballot_box
+import ./breakdown { Breakdown, Entry }
 import ./election { Setup }
 import ./state { State }
 
@@ -14,5 +17,28 @@ pub fn erase_hidden_votes(edit state: State, election_id: Str, setup: Setup) {
     not state.breakdowns.has(election_id)
   }
 
-  _ = state.breakdowns.update(election_id, breakdown => breakdown.erase_hidden(setup))
+  _ = state.breakdowns.update(election_id, it => it.erase_hidden(setup))
+}
+
+// Before breakdowns were kept, closing stored a batch and a bundle of ballots for each entry, and
+// no other totals. If such an election has votes to erase, this stores it as closing now would.
+pub fn separate_old_totals(edit state: State, election_id: Str, setup: Setup) {
+  claim every figure: Figure {
+    if figure.is_in(setup.races) {
+      state.counted(election_id, figure) == old state.counted(election_id, figure)
+    }
+  }
+
+  if state.breakdowns.has(election_id) { return }
+  batches = state.batches_by_group(election_id) else return
+  hides_a_race = any at in 0..setup.races.size { breakdown.is_hidden(batches, setup, at) }
+  if not (hides_a_race and state.progress(election_id, setup.rules).is_final()) { return }
+
+  totals = ballot_box.merge(batches, setup.races)
+  if totals.ballots < setup.rules.smallest_group { panic("no count takes so few ballots") }
+
+  entries = batches.map(batch => Entry { groups: batch.groups, batch })
+  state.breakdowns.insert(election_id, Breakdown { entries })
+  state.replace_batches(election_id, totals)
+  state.box.mix_counted(election_id)
 }

@@ -251,8 +251,11 @@ pub fn guard_breakdowns(before: State, after: State, edit tx: Tx) {
   proved require kept_by_count
 
   is_settled = after.breakdowns.all_changes(before.breakdowns, (id, earlier, later) => {
-    if earlier is none { return closed_rules(before, id) is none }
-    earlier.map(it => grouping(it)) == later.map(it => grouping(it))
+    if earlier is none and closed_rules(before, id) is none { return true }
+
+    // Before breakdowns were kept, closing left the groups in its batches.
+    settled = earlier.map(it => grouping(it)) else before.batches_of(id).map(it => it.groups)
+    later.map(it => grouping(it)) == settled
   })
 
   kept_is_settled =

@@ -360,6 +360,15 @@ test "only a count changes a breakdown, whose groups are settled at closing" {
 
   closed.breakdowns.remove("e")
   expect broken_rule(closed, access.board_rank, state => save_count(edit state, apart)) == rule
+
+  // This is how an earlier release stored them.
+  for at, entry in apart { closed.batches.put(("e", at), entry.batch) }
+  for (entries, broken) in [(apart, ""), (together, rule)] {
+    expect broken_rule(closed, access.board_rank, state => {
+      state.batches.remove(("e", 1))
+      save_count(edit state, entries)
+    }) == broken
+  }
 }
 
 fn certify_chief(edit state: State, winner: Text) {
