@@ -1,6 +1,8 @@
 // An election's votes by group. A ballot is added as it's opened, whether it's then counted or held
 // back. Only the sums are kept, since one count may add a single ballot to an entry. Once the
 // election is final, those of a race that's hidden are erased.
+part proofs/erased
+
 import ./ballot { Figure }
 import ./ballot_box { Accepted, Batch }
 import ./election { Race, Setup }
@@ -113,6 +115,8 @@ pub fn Breakdown.batches(self) -> List<Batch> {
 // Then the race has no entry shown, since the total less the others would give that one away. No
 // count leaves a final entry too small, but this doesn't rely on that. An erased race stays hidden.
 pub fn is_hidden(entries: [Batch], setup: Setup, race_at: Size) -> Bool {
+  claim result == any entry in entries { hides_race(entry, setup, race_at) }
+
   entries.any(entry => {
     tally = entry.tallies[race_at]
     entry.ballots < setup.rules.smallest_group
@@ -152,11 +156,14 @@ pub spec fn Breakdown.is_erased_from(self, earlier: Breakdown, setup: Setup) -> 
 
 pub spec fn Breakdown.hides(self, setup: Setup, race_at: Size) -> Bool {
   any entry in @entries {
-    entry.batch.ballots > 0
-      and (entry.batch.ballots < setup.rules.smallest_group
-        or (entry.batch.tallies.get(race_at) is some(tally)
-          and (tally.is_unanimous(entry.batch.ballots) or tally.is_empty())))
+    entry.batch.ballots > 0 and hides_race(entry.batch, setup, race_at)
   }
+}
+
+spec fn hides_race(entry: Batch, setup: Setup, race_at: Size) -> Bool {
+  entry.ballots < setup.rules.smallest_group
+    or (entry.tallies.get(race_at) is some(tally)
+      and (tally.is_unanimous(entry.ballots) or tally.is_empty()))
 }
 
 proof fn once_each(groups: [Text], group: Text) {

@@ -2,7 +2,7 @@
 import error
 import ./access { Stamp }
 import ./accounting { Progress }
-import ./ballot { Figure }
+import ./ballot { Figure, Line }
 import ./ballot_box
 import ./breakdown { Breakdown }
 import ./election { Certificate, Election, Rules, Setup }
@@ -42,6 +42,22 @@ pub fn count_again(edit state: State, election_id: Str) -> Progress {
 }
 
 fn count_and_erase(edit state: State, election_id: Str, election: Election) -> Progress {
+  claim result.is_final() == state.is_final(election_id, election.setup.rules)
+  claim adds_to_totals(old state, state, election_id, election.setup)
+  claim if not result.is_final() {
+    adds_to_entries(old state, state, election_id, election.setup)
+  }
+
+  claim if result.is_final() and state.breakdowns.row(election_id) is some(stored) {
+    every entry in stored.entries {
+      every at, tally in entry.batch.tallies {
+        if stored.hides(election.setup, at) {
+          every line: Line { tally.number(line) == 0 }
+        }
+      }
+    }
+  }
+
   count(edit state, election_id, election)
   progress = state.progress(election_id, election.setup.rules)
   if progress.is_final() {

@@ -7,8 +7,10 @@ import ./access { Stamp }
 import ./accounting { Progress }
 import ./ballot { Ballot, Choices }
 import ./ballot_box { BallotBox, Batch }
+import ./breakdown
 import ./counting
-import ./election { Code, Race }
+import ./election { Code, Race, Setup }
+import ./erasing
 import ./requests { Change, Count, Get, NewSubmission }
 import ./results
 import ./sorting
@@ -121,6 +123,44 @@ pub proof fn counts_change_no_breakdown(a: State, b: State, election_id: Str, ra
     if results.one_race(b, election_id, race_id) returns second {
       identical(first.by_group, second.by_group)
     }
+  }
+}
+
+// Erasing a final election's hidden votes makes no difference to any GET's reply or refusal.
+pub fn erasing_changes_no_reply(
+  edit state: State,
+  election_id: Str,
+  setup: Setup,
+  get: Get,
+) -> ProofOnly<Bool> fails nothing {
+  proved require state.elections.row(election_id)?.setup == setup
+  proved require state.is_final(election_id, setup.rules)
+  claim result
+
+  before = outcome_of(state, election_id, get)
+  erasing.erase_hidden_votes(edit state, election_id, setup)
+  proof if get is :one_race(id) { erased_race_agrees(old state, state, election_id, setup, id) }
+  after = outcome_of(state, election_id, get)
+  proof_only(identical(before, after))
+}
+
+proof fn erased_race_agrees(a: State, b: State, election_id: Str, setup: Setup, race_id: Str) {
+  require a.elections.row(election_id)?.setup == setup
+  require identical(b, State { ..a, breakdowns: b.breakdowns })
+  require if a.breakdowns.row(election_id) is some(was) {
+    b.breakdowns.row(election_id) is some(now) and now.is_erased_from(was, setup)
+  } else {
+    not b.breakdowns.has(election_id)
+  }
+
+  claim if results.one_race(a, election_id, race_id) returns first {
+    if results.one_race(b, election_id, race_id) returns second { identical(first, second) }
+  }
+
+  if a.breakdowns.row(election_id) is some(was)
+      and b.breakdowns.row(election_id) is some(now)
+      and setup.races.find_where(race => race.id[..] == race_id) is some(at) {
+    breakdown.erasing_shows_the_same(was, now, setup, at)
   }
 }
 
