@@ -59,11 +59,14 @@ def group_of(voter):
 
 
 def ballot_of(voter):
-    """The first two candidates win the first race by far. All the other marks are random."""
+    """The first two candidates win the first race by far, and the last group votes alike in all but the
+    first two races. All the other marks are random."""
     dice = random.Random(voter)
     ballot = {race: dice.sample(CANDIDATES, SEATS) for race in RACES}
     if voter % 2 == 0:
         ballot[RACES[0]] = CANDIDATES[:SEATS]
+    if group_of(voter) == GROUPS[-1]:
+        ballot.update({race: CANDIDATES[:SEATS] for race in RACES[2:]})
     return ballot
 
 
@@ -145,6 +148,7 @@ try:
         votes = collections.Counter(name for voter in own for name in ballot_of(voter)["race-1"])
         assert entry["ballots"] == len(own) >= 15
         assert entry["tally"]["votes"] == {name: votes[name] for name in CANDIDATES}
+    assert timed("GET", f"/elections/e/results/{RACES[-1]}")["by_group"] is None
     assert "Candidate" not in open("log").read(), "a choice is in the log"
 
     fill_one_file(setup)
