@@ -1,27 +1,14 @@
 # Notes
 
 ## Open questions for the owner
-- **Should early winners be decided only at a count?** Today `winners` follows each ruling, so it can
-  give a late voter away in a race that isn't close. Take 90 for Ada, 10 for Ben, a smallest group of
-  10, and 86 pending, of which the board rejects 85 and accepts the last. The rejection at which Ada
-  first shows as the winner gives her exact lead so far. Beside the final 91 to 10, that showed the
-  last voter's choice in 12 of 40 tries. It takes about as many rejections as the winner leads by. It's
-  left as it is, since you asked for `winners` and certifying not to change. Deciding them only at a
-  count would stop a clerk from seeing that moment, though not a board that counts after every ruling.
-  Only showing no winner until the election is final would stop both, and that gives up rule 10.
-- **Does rule 13 cover these?** Each takes someone who can read the data folder.
-  - The votes of an entry that voted alike are stored, though `by_group` hides them, so the folder shows
-    each of its voters' choices. They could be erased once the election is final, but not before.
-  - A late ballot waits among those held back while others are pending. With 7 for Ada, 2 for Ben and a
-    smallest group of 3, all four of those were alike in 33 of 100 tries.
-  - An election with too few ballots to count keeps them for good, even if there's just one. They could
-    be destroyed once nothing is pending.
-  - An election that an earlier release counted twice still has each count's ballots apart. They could
-    be mixed, by a one-time change to the stored data.
-- **Should an election have a limit on submissions?** Only each voter has one, and a count gets slower
-  with the total, by about a second for every 100,000. One clerk could log millions, and none can be
-  removed. A limit would keep closing in time, but could then turn away real envelopes. The limit on
-  files already can: with 200,000 of them, an envelope from a new id is refused and isn't accounted for.
+- **Should the ballots kept for a recount be split by race?** Each has all its races together. If a shown
+  breakdown has votes for Di only in North, every stored ballot for Di is North's, along with its choice
+  in a hidden race. That can bring back some erased votes, or all of an entry's. Shuffling each race
+  apart would stop it and still allow a recount, but you asked for those ballots to stay, so they do.
+- **Should an election that an earlier release counted twice lose its first count's groups?** Its
+  `by_group` is always null, yet that count's votes and ballots are stored by entry. You said that its
+  separate counts stay as today, so they do, and rule 16 leaves it out. One that the release counted
+  just once is erased like any other.
 
 ## Rules that must always hold
 1. At most one ballot counts for each voter, and only if they're eligible.
@@ -38,9 +25,14 @@
     count a ballot was counted.
 12. Every accepted ballot is in exactly one entry of the breakdown, that of its voter's group, and no
     entry is smaller than the smallest group.
-13. The stored data doesn't tie a counted ballot to its voter, even one who is alone in their group.
+13. Once an election is final, its stored data doesn't tie a counted ballot to its voter, even one who
+    is alone in their group, within the limits that README.md lists. Ballots held back, those of an
+    election too small to count, and an earlier release's separate counts stay stored.
 14. No entry is shown whose ballots all count for one candidate, or are all blank or all overvoted.
 15. Nothing that a clerk does takes back a waiver.
+16. Once an election is final, its stored data has no votes by group that its results hide. If an earlier
+    release made it final, that holds from its next count, unless that release counted it twice.
+17. Erasing those votes changes no answer, and none is erased before the election is final.
 
 ## Other rules
 - An election's races, groups and rules can't be changed once it's set up. The roll can, until closing.
@@ -72,9 +64,11 @@
   submissions with a fault of their own can be corrected or ruled on, and not one that's just waiting
   for another. Anything new is logged as rejected.
 - A count destroys the ballots of rejected and replaced submissions unopened, and rewrites the data
-  folder without the links to names. If that rewrite is cut short, it's done within a day.
+  folder without the links to names, or any votes that it erased. If that rewrite is cut short, it's
+  done within a day.
 - Counted ballots are kept for a recount, all shuffled together, with nothing to say which group or which
-  count they came from. So the totals can be recounted from them, and the breakdown can't.
+  count they came from. So the totals can be recounted from them, and the breakdown can't. Those
+  that an earlier release kept by entry are shuffled together when their election has votes erased.
 - While anything is pending, a count holds back a smallest group's worth of random ballots to mix with
   the late ones. A close race waits for those too.
 - If an election has accepted ballots, but fewer than the smallest group, they aren't counted. It's
@@ -89,10 +83,12 @@
   candidate, even if their other marks in that race differ, or are all blank, or are all overvoted.
 - `by_group` is always null if the election was closed before breakdowns were stored, and had ballots
   left for a later count.
+- Early `winners` follow each ruling, and don't wait for a count.
 - A tied race can't be certified, and a runoff is a new election.
 - A race with as many seats as candidates can be certified as soon as the election closes.
 - Ballots that are accepted after a race is certified are still added to its totals.
 - Results are shown only to staff. The board publishes them.
 - An election has at most 200,000 voters' files, 50 races, 64 candidates in a race and 200 groups. A
-  voter has at most 100 packets, 100 submissions and 100 challenges.
+  voter has at most 100 packets, 100 submissions and 100 challenges. An election has no limit on
+  submissions, but with 200,000 files, one from a new id is refused.
 - An admin chooses a new account's first password, so its holder should change it.

@@ -15,7 +15,8 @@ NOTES.md has the open questions, and the rules that aren't given here.
 It listens on 127.0.0.1:8080, and keeps its data in data/. `HOST`, `PORT` and `DATA` change those.
 **Until a count opens it, that folder and its backups have each ballot beside its voter's envelope.**
 Guard them as you would the envelopes. Count again after the last ruling, even if it's a rejection,
-and then destroy the earlier backups.
+and then destroy the earlier backups. Do the same for each election that an earlier release made final,
+to erase the votes that it hides.
 
 This runs a small election. Its deadlines have passed, so that it can close at once.
 
@@ -112,6 +113,10 @@ A race's `by_group` stays null if a whole entry **voted alike** in it: all of it
 candidate, or all are blank, or all are overvoted. In a race for several seats, one shared mark is
 enough, even if their other marks differ, since it would show that each of those voters made it.
 
+The count that makes an election final erases every entry's votes in such a race from the data folder,
+with its blanks and overvotes. The totals, the ballots kept for a recount, each entry's groups and number
+of ballots, and the other races' breakdowns stay.
+
 These can still give a choice away:
 - **Everyone in an election votes alike,** even by one shared mark. The totals then show that each did.
 - **An early winner, or the lack of one, is set beside very close final totals.** If Ada was certain
@@ -125,13 +130,19 @@ These can still give a choice away:
 - **A hidden breakdown is set beside the totals.** A null `by_group` in a final election means that
   a whole entry voted alike. With 3 ballots in North, 7 in South, and Ada 6, Ben 2, Cy 2, it shows
   that all of North chose Ada.
-- **Someone reads the data folder.** It has every entry's votes, even those that are hidden. Until the
-  election is final it also has the ballots held back, and a late one that's among them may be picked
-  out by its entry's votes, or because they all voted alike. An election with too few ballots to count
-  keeps them there for good. No counted ballot is stored with its group or its count.
-- **The election was closed by an earlier release,** which stored no breakdown. If it left ballots for
-  a later count, they lost their groups, so its `by_group` is always null. If that release also made
-  the last count, the data folder still has each count's ballots apart.
+- **Someone reads the data folder before the election is final,** or a backup from then. It has every
+  entry's votes, even those that will be hidden. It also has the ballots held back, and a late one that's
+  among them may be picked out by its entry's votes, or because they all voted alike. An election with
+  too few ballots to count is never final, and keeps all that for good.
+- **Someone reads it once the election is final.** It has who voted, and all that the results show. It
+  also has each counted ballot, with no group or count, but with all its races together. So whoever can
+  pick a ballot out by some of its marks learns the rest. A voter's unusual marks can do that, and so can
+  a shown breakdown: if only North has votes for Di, the ballots for Di show how those voters of North
+  chose in a hidden race. Erasing doesn't wipe the disk's freed blocks, so hand over a copy of the folder.
+- **The election was closed by an earlier release,** which stored no breakdown, and kept each entry's
+  ballots apart. They're mixed only by a count that takes more ballots or erases votes. If it left ballots
+  for a later count, they lost their groups, so its `by_group` is always null. If that release also made
+  the last count, the data folder still has each count's ballots and votes apart, the first by entry.
 
 ## What's proved, checked and tested
 
@@ -159,6 +170,8 @@ JSON, writing a reply's, and the handlers in src/routes/ that pass requests on a
   ballots that were still sealed. It adds to each entry just those of its own groups. Then only pending
   submissions have a sealed ballot, so none is added twice. This is proved of src/counting.stet's
   `count`, which both routes call.
+- If the election is then final, its stored breakdown is left with no votes in any race that it hides.
+  Erasing changes nothing else, and isn't done before then.
 - The grouping that's worked out at closing has each group in just one entry. Unless there's only one,
   each entry's groups have enough ballots.
 - Shuffling neither loses nor copies a ballot.
@@ -166,8 +179,8 @@ JSON, writing a reply's, and the handlers in src/routes/ that pass requests on a
   takes any leaves a group's worth for later. Otherwise it takes them all, unless they're too few.
 - A race's `total` is shown just when the election is final, and is the stored one, name by name.
 - `by_group` is shown only then, and no entry in it is too small or voted alike, whatever is stored.
-  That's because both are checked on every read. If neither hides it, a stored breakdown's entries that
-  have ballots are shown as they're stored.
+  That's because both are checked on every read. If neither hides it, and its votes weren't erased, a
+  stored breakdown's entries that have ballots are shown as they're stored.
 - Any winners that are shown or certified are different candidates, one for each seat. Each leads every
   loser by more than the ballots that are pending or uncounted. The certificate that's stored is the one
   in the reply.
@@ -205,10 +218,12 @@ how long a reply takes.
   about it, or of a request to certify, except through who is certain to win.
 - A final `by_group`, shown or hidden, doesn't depend on the counts' votes or on the ballots held back.
   This doesn't cover an election that an earlier release closed.
+- Erasing a stored breakdown's hidden votes changes no reply or refusal of a GET about that election.
 
 **Checked on every change,** which is refused if it fails, but not proved (src/state_rules.stet)
 - After a count, the ballots counted and held back are as many as were accepted, and the entries' votes
-  add up to theirs.
+  add up to theirs. Once none is held back, a race may instead have no votes in any entry, and has to if
+  it's hidden.
 - Each group with accepted ballots is named in one entry, which has as many ballots as its groups.
   Unless it's the only entry, it isn't too small.
 - A certified winner still leads every loser by more than the ballots outstanding, after any later
@@ -230,8 +245,9 @@ how long a reply takes.
 - That the shuffle is even, that those held back are a random few, that the ballots kept for a recount
   are all there, and that a final election's stored data doesn't show which of two voters in an entry
   cast a late ballot.
-- That a count erases the ballots that it destroys from the data folder, or after a fault, within a day.
-- Elections that an earlier release closed.
+- That the ballots that a count destroys, and the votes that it erases, leave the data folder at once, or
+  after a fault, within a day.
+- Elections that an earlier release closed with no breakdown, including the erasing of their votes.
 - Staff acting at once, crashes and disk faults.
 - The built server, by test/largest.py, with 3,000 voters and the most races, candidates and groups.
   With `VOTERS=200000`, closing took about 3 seconds, a later count 1.5, and the server used 500 MB.
