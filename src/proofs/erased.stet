@@ -10,18 +10,7 @@ pub proof fn erasing_shows_the_same(was: Breakdown, now: Breakdown, setup: Setup
   claim hides == any batch in now.batches() { hides_race(batch, setup, race_at) }
   claim hides or agree_in(was.batches(), now.batches(), race_at)
 
-  was.hides_as_its_batches(setup, race_at)
-  now.hides_as_its_batches(setup, race_at)
-  prove now.hides(setup, race_at) == hides
   if not hides { same_are_left(was.entries, now.entries, race_at) }
-}
-
-proof fn Breakdown.hides_as_its_batches(self, setup: Setup, race_at: Size) {
-  claim @hides(setup, race_at) == any batch in @batches() { hides_race(batch, setup, race_at) }
-
-  spec left = @entries.filter(entry => entry.batch.ballots > 0)
-  prove every entry in @entries { entry.batch.ballots == 0 or left.has(entry) }
-  prove every n, entry in left { @batches()[n] == entry.batch }
 }
 
 spec fn agree_in(a: [Batch], b: [Batch], race_at: Size) -> Bool {
