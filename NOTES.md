@@ -1,20 +1,17 @@
 # Notes
 
 ## Open questions for the owner
-- **Should the ballots kept for a recount be split by race?** Each has all its races together. If a shown
-  breakdown has votes for Di only in North, every stored ballot for Di is North's, along with its choice
-  in a hidden race. That can bring back some erased votes, or all of an entry's. Shuffling each race
-  apart would stop it and still allow a recount, but you asked for those ballots to stay, so they do.
-- **Should an election that an earlier release counted twice lose its first count's groups?** Its
-  `by_group` is always null, yet that count's votes and ballots are stored by entry. You said that its
-  separate counts stay as today, so they do, and rule 16 leaves it out. One that the release counted
-  just once is erased like any other.
+- **Should a paper election keep its early winners until more lots are counted?** A lot's serials are
+  known, so a winner who appears early can say how its voters chose. With one lot of 4 counted and 3
+  ballots to come, Ada is certain only if all 4 chose her, and any staff can see that she is. You said
+  that the rules on early winners apply, so they do, and README.md lists this as a limit of rule 2. The
+  board avoids it by counting only once every lot is agreed and nothing is pending.
 
 ## Rules that must always hold
 1. At most one ballot counts for each voter, and only if they're eligible.
 2. No answer links a voter's name to their choices, within the limits that README.md lists.
 3. Every envelope that was logged is accepted, rejected, replaced or pending. None disappears.
-4. Every accepted ballot is counted once, as it was marked, and no other ballot is.
+4. Every accepted ballot is counted once, as it was marked or on paper as it was read, and no other is.
 5. No race is certified while a ballot that's pending or uncounted could change who wins.
 6. What was settled at closing stays settled.
 7. Only the board sets the rules and the roll, rules on envelopes, closes and certifies.
@@ -33,12 +30,21 @@
 16. Once an election is final, its stored data has no votes by group that its results hide. If an earlier
     release made it final, that holds from its next count, unless that release counted it twice.
 17. Erasing those votes changes no answer, and none is erased before the election is final.
+18. A paper election never takes a ballot along with a name or a serial.
+19. Only accepted submissions are ever in a lot, each in one at most, and no lot is smaller than the
+    smallest group. A lot's serials never change.
+20. A lot is counted once, and only as two different accounts both read it.
+21. Correctly read, a paper election ends with the totals and breakdowns that it would have had with its
+    ballots sent at logging.
+22. Apart from the results, an answer says nothing of a reading's marks but whether it agrees with another.
+23. After a count, no reading that was counted or discarded is stored.
 
 ## Other rules
 - An election's races, groups and rules can't be changed once it's set up. The roll can, until closing.
 - Every voter gets every race. A district's race needs an election of its own, with its own roll.
-- A ballot's choices are sent along with its envelope, and no route gives them back. Whoever or
-  whatever sends that request sees them, so it should be a scanner and not a person.
+- Unless the election is on paper, a ballot's choices are sent along with its envelope, and no route
+  gives them back. Whoever or whatever sends that request sees them, so it should be a scanner and not
+  a person. A `ballot` of null is the same as none.
 - Ids and serials are compared exactly, including case. A serial is used once in an election.
 - A submission from an id that isn't on the roll is logged as rejected. It's judged afresh if the
   board enrolls that id. One logged for the wrong voter is rejected by a ruling, and logged again
@@ -67,10 +73,19 @@
   folder without the links to names, or any votes that it erased. If that rewrite is cut short, it's
   done within a day.
 - Counted ballots are kept for a recount, all shuffled together, with nothing to say which group or which
-  count they came from. So the totals can be recounted from them, and the breakdown can't. Those
-  that an earlier release kept by entry are shuffled together when their election has votes erased.
+  count or lot they came from. Each stays whole, with all its races. So the totals can be recounted from
+  them, and the breakdown can't. Those that an earlier release kept by entry are shuffled together when
+  their election has votes erased.
+- An election that an earlier release counted twice keeps both counts stored, the first by entry.
 - While anything is pending, a count holds back a smallest group's worth of random ballots to mix with
-  the late ones. A close race waits for those too.
+  the late ones. A close race waits for those too. On paper, each entry with a pending voter holds back
+  that many of its own submissions from its lots, and draws them afresh at each count.
+- Serials are put in order by their bytes, so E10 comes before E2, and Z1 before a1.
+- Two readings are compared by their marks, even in a race that's overvoted. A name that's given twice
+  is one mark.
+- An agreed lot can't be read again, even if both readers were wrong. A reading stands if its account
+  is later disabled.
+- A reading that isn't a list of ballots gets 400 before its lot is looked at.
 - If an election has accepted ballots, but fewer than the smallest group, they aren't counted. It's
   never final, and no contested race can be certified. One with none is final, with totals of 0.
 - Which groups are reported together is settled at closing, from all the ballots accepted by then. In
