@@ -55,7 +55,11 @@ pub data Rules {
   replacement: ReplacementRule,
   in_person: InPersonRule,
   smallest_group: GroupSize,  // the fewest ballots whose votes may be reported together
+  paper: Bool? = none,        // optional, so that a setup which left it out is shown without it
 }
+
+// Whether ballots stay in their envelopes until after closing, and are then read in lots.
+pub fn Rules.is_paper(self) -> Bool { @paper == true }
 
 type Races = List<Race>
   where 1 <= it.size <= 50 and Set.of(it.map(race => race.id)).size == it.size,

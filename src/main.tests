@@ -1096,6 +1096,58 @@ test "whatever fails at the final count, the hidden votes are erased within a da
   })
 }
 
+fn on_paper(take setup: Setup = four_groups()) -> Setup {
+  setup.rules.paper = true
+  setup
+}
+
+fn unopened(serial: Str, voter_id: Str, more: Str = "") -> Text {
+  "\{{more}\"serial\":\"{serial}\",\"voter_id\":\"{voter_id}\",\"packet\":1}"
+}
+
+fn Office.vote_on_paper(self, serial: Str, voter_id: Str) -> Reply {
+  @clerk.post("/elections/e/in-person-votes", unopened(serial, voter_id).replace(`,"packet":1`, ""))
+}
+
+fn is_bad(reply: Reply, code: Str) -> Bool {
+  reply.status() == 400 and reply.text_at("error") == code
+}
+
+test "a paper election logs envelopes and votes in person only without their ballots" {
+  ballot = each(`{"chief":["Ada"]}`, `{"chief":["Zed"]}`, `{}`)
+  with_server(() => {
+    office = open_office(on_paper())
+    expect office.clerk.get("/elections/e").json_at("setup.rules.paper") == "true"
+    office.enroll(["ann", "bo"])
+    opened = "\"ballot\":{ballot},"
+    expect is_bad(office.mail(unopened("E1", "ann", more: opened)), "paper_ballot")
+    in_person = unopened("P1", "bo", more: opened).replace(`,"packet":1`, "")
+    expect is_bad(office.clerk.post("/elections/e/in-person-votes", in_person), "paper_ballot")
+    expect office.submission("E1").status() == 404 and office.submission("P1").status() == 404
+
+    for logged in [office.mail(unopened("E1", "ann")), office.vote_on_paper("P1", "bo")] {
+      expect logged.status() == 201 and logged.text_at("status") == "accepted"
+    }
+  })
+}
+
+test "any other election needs a ballot with each submission" {
+  paper: Bool? = each(none, some(false))
+  with_server(() => {
+    var setup = usual_setup()
+    setup.rules.paper = paper
+    office = open_office(setup)
+    expect office.clerk.get("/elections/e").contains("paper") == (paper is not none)
+    office.enroll(["ann"])
+    for reply in [office.mail(unopened("E1", "ann")), office.vote_on_paper("P1", "ann")] {
+      expect reply.status() == 400
+      expect reply.body == `{"error":"bad_request","message":"ballot: is needed","field":"ballot"}`
+    }
+
+    expect office.mail(envelope("E1", "ann")).status() == 201
+  })
+}
+
 // Takes an election of its own through every route. Its deadlines have passed, so that it can
 // close.
 fn set_up_customer(name: Str) -> Customer {

@@ -53,7 +53,7 @@ pub data NewSubmission {
 pub type Change =
   | set_up(Setup)
   | enroll(List<(Code, Voter)>)
-  | submit(NewSubmission, Choices)
+  | submit(NewSubmission, Choices?)
   | correct(serial: Code, detail: Code, received_at: Moment?)
   | act_on_submission(serial: Code, action: Action)
   | act_on_voter(id: Code, action: Action)
@@ -106,7 +106,7 @@ fn submit(
   stamp: Stamp,
   election_id: Str,
   new: NewSubmission,
-  choices: Choices,
+  choices: Choices?,
 ) -> Response {
   // The submission goes on its voter's file. Until closing, what was chosen is sealed under its
   // serial.
@@ -118,11 +118,17 @@ fn submit(
 
   claim if succeeds
       and state.elections.row(election_id) is some(election)
-      and not election.is_closed() {
-    every figure: Figure {
+      and not election.is_closed()
+      and not election.setup.rules.is_paper() {
+    choices is some(chosen) and every figure: Figure {
       state.box.adds_to(election_id, new.serial, election.setup.races, figure)
-        == ballot.is_meant_for(choices, election.setup.races, figure)
+        == ballot.is_meant_for(chosen, election.setup.races, figure)
     }
+  }
+
+  // A paper election takes no ballot with a name.
+  claim if succeeds and state.elections.row(election_id)?.setup.rules.paper == true {
+    choices is none and identical(state.box, (old state).box)
   }
 
   (serial, received_at) = (new.serial, new.received_at else stamp.at)

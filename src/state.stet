@@ -364,7 +364,7 @@ fn record_in(
   history.insert((election_id, voter_id, history.count_under(key)), entry)
 }
 
-// Records the action that logs a submission, and seals its ballot.
+// Records the action that logs a submission, and seals its ballot, unless that's on paper.
 pub fn State.submit(
   edit self,
   stamp: Stamp,
@@ -372,15 +372,21 @@ pub fn State.submit(
   voter_id: Str,
   serial: Str,
   action: Action,
-  choices: Choices,
+  choices: Choices?,
 ) {
   election = @election(election_id)
+  if election.setup.rules.is_paper() {
+    error.check(choices is none, "A paper ballot stays in its envelope.", code: "paper_ballot")
+  } else {
+    _ = error.check_field("ballot", choices, "is needed")
+  }
+
   if @sender_of(election_id, serial) is not none {
     fail error.conflict("That serial has already been logged.", code: "already_logged")
   }
 
   @record(stamp, election_id, election, voter_id, action)
-  sealed = Ballot(election.setup.races, choices)
+  sealed = Ballot(election.setup.races, choices else return)
 
   // After closing it can never count, so there's no reason to keep it beside a name.
   if not election.is_closed() { @box.seal(election_id, serial, sealed) }

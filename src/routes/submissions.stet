@@ -33,7 +33,7 @@ data NewEnvelope is Json {
   packet: Packet,
   received_at: Moment?,
   missing: Details = [],
-  ballot: Choices,
+  ballot: Choices?,
 }
 
 fn log_envelope(clerk: Clerk, request: Request, election_id: Code, new: NewEnvelope) -> Response {
@@ -42,7 +42,12 @@ fn log_envelope(clerk: Clerk, request: Request, election_id: Code, new: NewEnvel
   requests.write(request, clerk.caller, election_id, :submit(envelope, ballot))
 }
 
-data NewInPersonVote is Json { serial: Code, voter_id: Code, received_at: Moment?, ballot: Choices }
+data NewInPersonVote is Json {
+  serial: Code,
+  voter_id: Code,
+  received_at: Moment?,
+  ballot: Choices?,
+}
 
 fn log_in_person_vote(
   clerk: Clerk,
