@@ -8,6 +8,7 @@ import ./breakdown { Breakdown }
 import ./election { Certificate, Election, Rules, Setup }
 import ./erasing
 import ./mixing
+import ./paper
 import ./sorting { Sorting }
 import ./state { State }
 import ./winners
@@ -58,7 +59,12 @@ fn count_and_erase(edit state: State, election_id: Str, election: Election) -> P
     }
   }
 
-  count(edit state, election_id, election)
+  if election.setup.rules.is_paper() {
+    count_paper(edit state, election_id, election)
+  } else {
+    count(edit state, election_id, election)
+  }
+
   progress = state.progress(election_id, election.setup.rules)
   if progress.is_final() {
     erasing.erase_hidden_votes(edit state, election_id, election.setup)
@@ -118,6 +124,17 @@ fn count(edit state: State, election_id: Str, election: Election) {
   }
 
   state.box.destroy_unopened(election_id, discarded)
+  state.elections.put(election_id, Election { ..election, counts: election.counts + 1 })
+}
+
+fn count_paper(edit state: State, election_id: Str, election: Election) {
+  setup = election.setup
+  waiting = paper.find_waiting(state, election_id, setup.rules)
+  if not election.is_closed() {
+    state.breakdowns.insert(election_id, Breakdown(setup, waiting.accepted))
+  }
+
+  paper.make_lots(edit state, election_id, setup.rules, waiting)
   state.elections.put(election_id, Election { ..election, counts: election.counts + 1 })
 }
 

@@ -4,10 +4,15 @@ import ./ballot_box { Accepted }
 import ./election { GroupSize }
 import ./mixing
 
+pub type Stage = unread | read_once | agreed | counted
+
 pub data Lot {
   entry: Size,         // its place in the breakdown
   groups: List<Text>,  // those of the entry's groups that have a ballot in it
   serials: List<Text>,
+  stage: Stage = :unread,
+  read_by: List<Text> = [],  // the names of the accounts whose readings stand, in order
+  disagreements: Int = 0,
 }
 
 // Divides up one entry's accepted submissions that are in no lot yet. While more may be accepted, a

@@ -13,6 +13,7 @@ import ./access
 import ./routes/accounts
 import ./routes/counts
 import ./routes/elections
+import ./routes/lots
 import ./routes/submissions
 import ./routes/voters
 import ./secrecy
@@ -23,6 +24,7 @@ fn add_routes(edit router: http.Router<Text>) {
   elections.add_routes(edit router)
   voters.add_routes(edit router)
   submissions.add_routes(edit router)
+  lots.add_routes(edit router)
   counts.add_routes(edit router)
   router.health("/healthz", () => true)
 }

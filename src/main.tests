@@ -1148,6 +1148,105 @@ test "any other election needs a ballot with each submission" {
   })
 }
 
+// Such as N1 to N5, or E01 to E52.
+fn numbered(prefix: Str, last: Size) -> List<Text> {
+  List.filled_by(last, at => "{prefix}{(at + 1).zero_pad("{last}".size)}")
+}
+
+// Enrolls a voter for each serial, which is also their id, and logs their envelope.
+fn Office.send(self, group: Str, serials: [Text], more: Str = "") {
+  @enroll(serials, group)
+  for serial in serials { expect @mail(unopened(serial, serial, more)).status() == 201 }
+}
+
+const unwitnessed = `"missing":["witness"],`
+
+fn Office.lot(self, number: Int) -> Reply { @clerk.get("/elections/e/lots/{number}") }
+
+// Each lot's serials.
+fn Office.lots(self) -> List<List<Text>> {
+  page = @clerk.get("/elections/e/lots")
+  List.filled_by(page.int_at("lots.size"), at => {
+    expect page.int_at("lots.{at}.number") == at + 1
+    expect page.json_at("lots.{at}") == @lot(at + 1).body
+    json.decode<List<Text>>(page.json_at("lots.{at}.serials"))
+  })
+}
+
+// Lot 1 is North's N1 to N4, and lot 2 is South's P1, S1 and S2.
+fn office_with_two_lots(setup: Setup = on_paper()) -> Office {
+  office = open_office(setup)
+  office.send("North", numbered("N", 5))
+  office.send("South", numbered("S", 3))
+  expect office.rule("N5", "reject").status() == 200
+  expect office.vote_on_paper("P1", "S3").status() == 201
+  expect office.lots().is_empty() and office.lot(1).status() == 404
+  expect office.close().body == progress(0, 7, 0)
+  office
+}
+
+test "closing a paper election puts each entry's accepted submissions in lots" {
+  with_server(() => {
+    office = office_with_two_lots()
+    expect office.lots() == [["N1", "N2", "N3", "N4"], ["P1", "S1", "S2"]]
+    expect office.lot(2).body
+      == `{"number":2,"serials":["P1","S1","S2"],"status":"unread","read_by":[],"disagreements":0}`
+    for path in ["e/lots/0", "e/lots/3", "e/lots/first", "f/lots", "f/lots/1"] {
+      expect office.clerk.get("/elections/{path}").status() == 404
+    }
+
+    expect office.mail(unopened("late", "N5")).text_at("rejected_for") == "after_closing"
+    expect office.count_again().body == progress(0, 7, 0) and office.lots().size == 2
+  })
+}
+
+test "any other election has no lots" {
+  with_server(() => {
+    office = open_office()
+    office.cast("North", ["Ada", "Ben", "Ada"])
+    expect office.close().body == progress(3, 0, 0)
+    expect office.clerk.get("/elections/e/lots").body == `{"lots":[]}`
+  })
+}
+
+test "an entry's submissions wait for its pending voter if too few would be left" {
+  with_server(() => {
+    office = open_office(on_paper())
+    office.send("East", ["E1"])
+    office.send("North", numbered("N", 5))
+    office.send("South", numbered("S", 4))
+    office.send("West", ["W1"], unwitnessed)
+    expect office.close().body == progress(0, 10, 1)
+    expect office.lots() == [["E1", "S1", "S2", "S3", "S4"]]
+
+    office.accept_and_count(["W1"])
+    expect office.lots() == [["E1", "S1", "S2", "S3", "S4"], ["N1", "N2", "N3", "N4", "N5", "W1"]]
+  })
+}
+
+test "a paper election with too few ballots never has a lot" {
+  with_server(() => {
+    office = open_office(on_paper())
+    office.send("North", ["N1", "N2"])
+    expect office.close().body == progress(0, 2, 0)
+    expect office.count_again().body == progress(0, 2, 0) and office.lots().is_empty()
+  })
+}
+
+test "a large entry is split in order of serial, and its lots come in pages" {
+  with_server(() => {
+    (office, serials) = (open_office(on_paper()), numbered("E", 52))
+    office.send("East", serials.reversed())
+    _ = office.close()
+    expect office.lots() == [copy serials[..18], copy serials[18..35], copy serials[35..]]
+
+    first = office.clerk.get("/elections/e/lots?limit=2")
+    expect first.int_at("lots.size") == 2 and first.int_at("lots.1.number") == 2
+    rest = office.clerk.get("/elections/e/lots?limit=2&from={first.text_at("next")}")
+    expect rest.body == "\{\"lots\":[{office.lot(3).body}]}"
+  })
+}
+
 // Takes an election of its own through every route. Its deadlines have passed, so that it can
 // close.
 fn set_up_customer(name: Str) -> Customer {
@@ -1183,6 +1282,19 @@ fn set_up_customer(name: Str) -> Customer {
     _ = board.post("{path}/counts", "")
     _ = board.post("{path}/results/chief/certificate", "")
   }
+
+  paper = "/elections/{name}-paper"
+  _ = board.put(paper, json.encode(on_paper()).replace("2027-03", "2027-02"))
+  _ = board.post("{paper}/voters", roll(["a", "b", "c"], "North"))
+  for voter in ["a", "b", "c"] {
+    _ = clerk.post(
+      "{paper}/envelopes",
+      unopened(voter, voter, `"received_at":"2027-02-01T00:00:00Z",`),
+    )
+  }
+
+  _ = board.post("{paper}/close", "")
+  _ = clerk.get("{paper}/lots/1")
 
   _ = hire(admin, "{name}-spare", "clerk").post(
     "/password",

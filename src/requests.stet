@@ -11,7 +11,7 @@ import ./counting
 import ./election { Code, Details, Election, Setup }
 import ./results
 import ./state { database, State, voters_with }
-import ./views { VoterSearch }
+import ./views { LotSearch, VoterSearch }
 import ./voter_file { Packet, Voter }
 
 pub type Get =
@@ -21,6 +21,8 @@ pub type Get =
   | voter(id: Text)
   | history(voter_id: Text)
   | submission(serial: Text)
+  | lots(LotSearch)
+  | lot(number: Int)
   | all_races
   | one_race(id: Text)
 
@@ -36,6 +38,8 @@ pub fn reply_to(state: State, election_id: Str, get: Get) -> Response {
     :voter(id) => http.json_of(200, views.voter(state, election_id, id))
     :history(voter_id) => http.json_of(200, views.history(state, election_id, voter_id))
     :submission(serial) => http.json_of(200, views.submission(state, election_id, serial))
+    :lots(search) => http.json_of(200, views.lots(state, election_id, search))
+    :lot(number) => http.json_of(200, views.lot(state, election_id, number))
     :all_races => http.json_of(200, results.all_races(state, election_id))
     :one_race(id) => http.json_of(200, results.one_race(state, election_id, id))
   }

@@ -9,6 +9,7 @@ import ./ballot { Ballot, Choices, Figure }
 import ./ballot_box { BallotBox, Batch }
 import ./breakdown { Breakdown }
 import ./election { Code, Election, Rules }
+import ./lot { Lot }
 import ./outcomes { Status }
 import ./state_rules
 import ./voter_file { Voter, VoterFile }
@@ -34,6 +35,7 @@ pub type State {
   // election that was closed before breakdowns were kept can have more.
   pub batches: store.Table<(Text, Int), Batch> = store.Table(),
   pub breakdowns: store.Table<Text, Breakdown> = store.Table(),  // by election, from its closing
+  pub lots: store.Table<(Text, Int), Lot> = store.Table(),       // by election, and numbered from 1
 }
 
 pub State is store.Tables
@@ -49,6 +51,10 @@ pub fn State.closed_election(self, id: Str) -> Election {
   }
 
   election
+}
+
+pub fn State.lots_of(self, election_id: Str) -> List<Lot> {
+  @lots.all().under(election_id).values()
 }
 
 pub fn State.batches_of(self, election_id: Str) -> List<Batch> {
@@ -397,10 +403,11 @@ pub State is saved_state.Stored {
 
   fn rules(before: State, after: State, edit tx: Tx) {
     // A new table won't compile until it's listed here.
-    State { elections: _, files: _, history: _, box: _, batches: _, breakdowns: _ } = after
+    State { elections: _, files: _, history: _, box: _, batches: _, breakdowns: _, lots: _ } = after
 
     state_rules.guard_elections(before, after, edit tx)
     state_rules.guard_files(before, after, edit tx)
+    state_rules.guard_lots(before, after, edit tx)
     state_rules.guard_counts(before, after, edit tx)
     state_rules.guard_breakdowns(before, after, edit tx)
     state_rules.guard_certificates(before, after, edit tx)

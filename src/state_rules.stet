@@ -149,6 +149,46 @@ fn keeps_settled(rules: Rules, earlier: VoterFile, later: VoterFile) -> Bool {
   }
 }
 
+pub fn guard_lots(before: State, after: State, edit tx: Tx) {
+  are_fixed = after.lots.all_changes(before.lots, (_, earlier, later) => {
+    was = earlier else return true
+    later is some(now)
+      and now.serials == was.serials
+      and now.entry == was.entry
+      and now.groups == was.groups
+  })
+
+  kept_are_fixed = tx.keeps_rule("a lot keeps its serials", are_fixed)
+  proved require kept_are_fixed
+
+  by_count = after.lots.all_changes(before.lots, ((id, _), earlier, later) => {
+    earlier is not none
+      or (is_count(before, after, id)
+        and closed_rules(after, id) is some(rules)
+        and rules.is_paper()
+        and later is some(new)
+        and new.serials.size >= rules.smallest_group)
+  })
+
+  kept_by_count =
+    tx.keeps_rule("only a count of paper ballots makes a lot, and it's large enough", by_count)
+  proved require kept_by_count
+
+  are_accepted = after.elections.all_changes(before.elections, (id, _, later) => {
+    rules = later?.setup.rules else return true
+    not (rules.is_paper() and is_count(before, after, id)) or has_sound_lots(after, id, rules)
+  })
+
+  tx.guard_rule("only accepted submissions are in a lot, each in one at most", are_accepted)
+}
+
+// Whether as many accepted submissions are in a lot as the lots have places. No two share a serial.
+fn has_sound_lots(state: State, election_id: Str, rules: Rules) -> Bool {
+  serials = state.lots_of(election_id).flat_map(it => it.serials)
+  accepted_by_group(state, election_id, rules, among: Set.of(serials)).values().sum()
+    == serials.size
+}
+
 pub fn guard_counts(before: State, after: State, edit tx: Tx) {
   large_enough = after.batches.all_changes(before.batches, ((election_id, _), _, batch) => {
     rules = closed_rules(after, election_id) else return false
@@ -162,8 +202,9 @@ pub fn guard_counts(before: State, after: State, edit tx: Tx) {
     election = later else return true
     if not is_count(before, after, id) { return true }
 
+    rules = election.setup.rules
     after.ballots_counted(id) + after.box.held_back(id)
-      == after.accounting(id, election.setup.rules).accepted()
+      == (taken_on_paper(after, id, rules)?.size else after.accounting(id, rules).accepted())
   })
 
   tx.guard_rule("a count takes as many ballots as were accepted", adds_up)
@@ -184,6 +225,14 @@ pub fn guard_counts(before: State, after: State, edit tx: Tx) {
     only_adds,
   )
   proved require kept_only_adds
+}
+
+// The serials of a paper election's counted lots. Any other election's count takes all that are
+// accepted.
+fn taken_on_paper(state: State, election_id: Str, rules: Rules) -> Set<Text>? {
+  if not rules.is_paper() { return none }
+
+  Set.of(state.lots_of(election_id).filter(it => it.stage is :counted).flat_map(it => it.serials))
 }
 
 // Whether the ballots that are sealed or held back are left alone, except by a count of their
@@ -266,8 +315,10 @@ pub fn guard_breakdowns(before: State, after: State, edit tx: Tx) {
     rules = later?.setup.rules else return true
     if not is_count(before, after, id) { return true }
 
-    after.breakdowns.read(id, it => has_own_ballots(it, accepted_by_group(after, id, rules), rules))
-      else true
+    after.breakdowns.read(id, it => {
+      taken = accepted_by_group(after, id, rules, among: taken_on_paper(after, id, rules))
+      has_own_ballots(it, taken, rules)
+    }) else true
   })
 
   tx.guard_rule("each entry has as many ballots as its groups, and is large enough", adds_up)
@@ -286,9 +337,8 @@ pub fn guard_breakdowns(before: State, after: State, edit tx: Tx) {
     setup = later?.setup else return true
     if not is_count(before, after, id) { return true }
 
-    // A count holds ballots back until the election is final, so this needn't read every file.
     entries = after.batches_by_group(id) else return true
-    after.box.held_back(id) > 0 or has_no_hidden_votes(entries, setup)
+    not is_final_count(after, id, setup.rules) or has_no_hidden_votes(entries, setup)
   })
 
   tx.guard_rule("a final election stores no votes by group that it hides", are_erased)
@@ -301,6 +351,13 @@ pub fn guard_breakdowns(before: State, after: State, edit tx: Tx) {
   proved require kept_is_stored
 }
 
+fn is_final_count(after: State, election_id: Str, rules: Rules) -> Bool {
+  if rules.is_paper() { return after.progress(election_id, rules).is_final() }
+
+  // A count holds ballots back until the election is final, so this needn't read every file.
+  after.box.held_back(election_id) == 0
+}
+
 fn grouping(breakdown: Breakdown) -> List<List<Text>> {
   breakdown.entries.map(entry => entry.groups)
 }
@@ -311,13 +368,24 @@ fn has_no_hidden_votes(entries: [Batch], setup: Setup) -> Bool {
   }
 }
 
-// A group with no accepted ballots is left out.
-fn accepted_by_group(state: State, election_id: Str, rules: Rules) -> Map<Text, Int> {
+// A group with no accepted ballots is left out. With `among`, so are those with other serials.
+fn accepted_by_group(
+  state: State,
+  election_id: Str,
+  rules: Rules,
+  among: Set<Text>?,
+) -> Map<Text, Int> {
   var accepted = Map<Text, Int>()
   for row in state.files.all().under(election_id) {
     file = row.value()
-    if file.voter is some(voter) and outcomes.has_status(rules, file, :accepted) {
-      accepted.increment(voter.group)
+    voter = file.voter else continue
+    standings = outcomes.standings_of(rules, file)
+    for at, submission in file.submissions {
+      if among is some(serials) and not serials.has(submission.serial) { continue }
+
+      if outcomes.status_among(rules, file, standings, at) is :accepted {
+        accepted.increment(voter.group)
+      }
     }
   }
 
@@ -325,12 +393,14 @@ fn accepted_by_group(state: State, election_id: Str, rules: Rules) -> Map<Text, 
 }
 
 // An only entry may be too small, since it has all the ballots, and isn't shown until they're
-// enough.
+// enough. On paper, an entry is empty until one of its lots is counted.
 fn has_own_ballots(breakdown: Breakdown, accepted: Map<Text, Int>, rules: Rules) -> Bool {
   named = breakdown.entries.flat_map(entry => entry.batch.groups)
   named.sorted() == accepted.keys().sorted() and breakdown.entries.all(entry => {
     entry.batch.ballots == entry.batch.groups.sum(group => accepted[group])
-      and (entry.batch.ballots >= rules.smallest_group or breakdown.entries.size == 1)
+      and (entry.batch.ballots >= rules.smallest_group
+        or breakdown.entries.size == 1
+        or (rules.is_paper() and entry.batch.ballots == 0))
   })
 }
 

@@ -5,6 +5,7 @@ import ./actions { Action, ChallengeRuling, Entry, Ruling }
 import ./ballot { Ballot, Tally }
 import ./ballot_box { Accepted, Batch }
 import ./election { Election, Name }
+import ./lot { Lot }
 import ./samples { usual_setup }
 import ./voter_file { Submission, Voter }
 
@@ -398,4 +399,65 @@ test "a certificate names winners who can't be caught, and never changes" {
   certify_chief(edit before, "Ben")
   expect broken_rule(before, access.board_rank, state => certify_chief(edit state, "Ada"))
     == "a certificate never changes"
+}
+
+fn paper_setup() -> Setup {
+  var setup = usual_setup()
+  setup.rules.paper = true
+  setup
+}
+
+// North's v0 to v5 are accepted, and Ann's envelope is pending.
+fn with_envelopes(setup: Setup = paper_setup()) -> State {
+  var state = State {}
+  state.elections.insert("e", Election { setup, counts: 1 })
+  state.breakdowns.put("e", Breakdown(setup, []))
+  add_accepted(edit state, 6)
+  unsigned = Submission { ..envelope("ann"), missing: ["signature"] }
+  state.files.put(("e", "ann"), VoterFile { voter: ann(), submissions: [unsigned] })
+  state
+}
+
+fn lot_of(serials: List<Text>) -> Lot { Lot { entry: 0, groups: ["North"], serials } }
+
+test "only a count makes a lot, which is large enough, and has accepted submissions of its own" {
+  made = "only a count of paper ballots makes a lot, and it's large enough"
+  accepted = "only accepted submissions are in a lot, each in one at most"
+  cases: List<(List<Text>, Int, Text)> = [
+    (["v3", "v4", "v5"], 2, ""),
+    (["v3", "v4", "v5"], 1, made),
+    (["v3", "v4"], 2, made),
+    (["v3", "v4", "ann"], 2, accepted),
+    (["v3", "v4", "nobody"], 2, accepted),
+    (["v3", "v4", "v4"], 2, accepted),
+    (["v2", "v3", "v4"], 2, accepted),
+  ]
+
+  var before = with_envelopes()
+  before.lots.put(("e", 1), lot_of(["v0", "v1", "v2"]))
+  for (serials, counts, rule) in cases {
+    expect broken_rule(before, access.board_rank, state => {
+      state.lots.put(("e", 2), lot_of(serials))
+      set_counts(edit state, counts)
+    }) == rule
+  }
+
+  expect broken_rule(with_envelopes(usual_setup()), access.board_rank, state => {
+    state.lots.put(("e", 1), lot_of(["v0", "v1", "v2"]))
+    set_counts(edit state, 2)
+  }) == made
+}
+
+test "a lot keeps its serials" {
+  (rule, first) = ("a lot keeps its serials", lot_of(["v0", "v1", "v2"]))
+  var before = with_envelopes()
+  before.lots.put(("e", 1), first)
+  expect broken_rule(before, access.board_rank, state => state.lots.remove(("e", 1))) == rule
+  for other in [
+    lot_of(["v0", "v1", "v3"]),
+    Lot { ..first, entry: 1 },
+    Lot { ..first, groups: [] },
+  ] {
+    expect broken_rule(before, access.board_rank, state => state.lots.put(("e", 1), other)) == rule
+  }
 }

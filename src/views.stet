@@ -5,6 +5,7 @@ import server/http
 import ./accounting { Accounting }
 import ./actions { Entry }
 import ./election { Rules, Setup }
+import ./lot { Lot, Stage }
 import ./outcomes { Need, Rejection, Standing, Status }
 import ./state { State }
 import ./voter_file { Challenge, Verdict, Voter, VoterFile }
@@ -124,4 +125,37 @@ pub fn history(state: State, election_id: Str, voter_id: Str) -> List<Entry> {
   if not state.files.has((election_id, voter_id)) { fail error.not_found() }
 
   state.history.all().under((election_id, voter_id)).values()
+}
+
+pub data LotView is Json {
+  number: Int,
+  serials: List<Text>,
+  status: Stage,
+  read_by: List<Text>,
+  disagreements: Int,
+}
+
+fn lot_view(number: Int, shown: Lot) -> LotView {
+  Lot { serials, stage, read_by, disagreements, .. } = shown
+  LotView { number, serials, status: stage, read_by, disagreements }
+}
+
+pub fn lot(state: State, election_id: Str, number: Int) -> LotView {
+  lot_view(number, error.found(state.lots.get((election_id, number))))
+}
+
+pub data LotSearch is http.Query { status: Stage?, from: Text = "", limit: PageSize = 100 }
+
+pub data LotPage is Json { lots: List<LotView>, next: Text? }
+
+pub fn lots(state: State, election_id: Str, search: LotSearch) -> LotPage {
+  if not state.elections.has(election_id) { fail error.not_found() }
+
+  page = state.lots.all().under(election_id).page(search.from, search.limit, ((_, number), it) => {
+    if search.status is some(status) and it.stage != status { return none }
+
+    lot_view(number, it)
+  })
+
+  LotPage { lots: page.items, next: page.next }
 }

@@ -1,0 +1,42 @@
+// Puts a paper election's accepted submissions into lots.
+import ./ballot_box { Accepted }
+import ./election { Rules }
+import ./lot
+import ./outcomes
+import ./state { State }
+
+// The accepted submissions that are in no lot, and the groups that have a pending voter.
+pub data Waiting { accepted: List<Accepted> = [], unsettled: Set<Text> = Set() }
+
+pub fn find_waiting(state: State, election_id: Str, rules: Rules) -> Waiting {
+  in_lots = Set.of(state.lots_of(election_id).flat_map(it => it.serials))
+  var waiting = Waiting {}
+  for row in state.files.all().under(election_id) {
+    file = row.value()
+    voter = file.voter else continue  // Whatever they sent is rejected.
+    standings = outcomes.standings_of(rules, file)
+    for at, submission in file.submissions {
+      match outcomes.status_among(rules, file, standings, at) {
+        :accepted if not in_lots.has(submission.serial) =>
+          waiting.accepted.push(Accepted { serial: submission.serial, group: voter.group })
+        :pending => waiting.unsettled.add(voter.group)
+        else => {}
+      }
+    }
+  }
+
+  waiting
+}
+
+// A lot never mixes two entries, since its votes couldn't be told apart again.
+pub fn make_lots(edit state: State, election_id: Str, rules: Rules, waiting: Waiting) {
+  entries = state.breakdowns.get(election_id)?.entries else panic("closing stores a breakdown")
+  by_group = waiting.accepted.group_by(it => it.group)
+  for at, entry in entries {
+    own = entry.groups.flat_map(group => by_group.get(group) else [])
+    expects_more = entry.groups.any(group => waiting.unsettled.has(group))
+    for new in lot.divide(at, own, rules.smallest_group, expects_more) {
+      state.lots.insert((election_id, state.lots.count_under(election_id) + 1), new)
+    }
+  }
+}
