@@ -11,6 +11,7 @@ limits src/main.stet
   only src/ballot_box may use src/ballot.tally
   only src/counting may use src/ballot_box.BallotBox.add_to, src/ballot_box.BallotBox.count
   only src/state_rules may use src/ballot_box.BallotBox.agrees_with
+  only src/paper, src/secrecy may use src/ballot_box.BallotBox.was_read_as
 
   // A route reaches an election's data only through src/requests, whose replies src/secrecy covers.
   only src/main, src/requests, src/routes/accounts may use saved_state.Store

@@ -8,6 +8,7 @@ import ./election { max_candidates, Race }
 // For each race in order, bit n is set if its nth candidate is marked.
 pub type Ballot { marks: List<u64> }
 pub Ballot is store.Row
+pub Ballot is Ordered
 
 // The candidates who are marked, by race id. A race that's left out is blank.
 pub type Choices = Map<Text, List<Text>>

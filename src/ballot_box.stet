@@ -1,12 +1,12 @@
 // Where ballots are kept. The tables are private, so this is the only module that can read one, and
-// all that it gives out is tallies.
+// all that it gives out is tallies, and whether two readings of a lot agree.
 import server/store
 import ./ballot { Ballot, Figure, Line, Tally }
 import ./breakdown { Breakdown }
 import ./election { Race, Setup }
 import ./mixing
 
-// Ballots that have lost their names and have been shuffled.
+// Ballots that have lost their names, and the order that they came in.
 data Bundle { ballots: List<Ballot> }
 
 // The largest election's ballots wouldn't fit in one row, which can have 64 MiB.
@@ -17,6 +17,8 @@ pub type BallotBox {
   held: store.Table<Text, Bundle> = store.Table(),            // by election, until its next count
   // by election and then in order, for a recount
   counted: store.Table<(Text, Int), Bundle> = store.Table(),
+  // by election and lot, until it's counted
+  readings: store.Table<(Text, Int), Bundle> = store.Table(),
 }
 
 pub BallotBox is store.Tables
@@ -45,6 +47,28 @@ pub fn BallotBox.destroy_unopened(edit self, election_id: Str, serials: [Text]) 
 
 pub fn BallotBox.held_back(self, election_id: Str) -> Size {
   @held.read(election_id, bundle => bundle.ballots.size) else 0
+}
+
+// It's sorted, so its order says nothing even if the staff didn't shuffle the lot.
+pub fn BallotBox.keep_reading(edit self, election_id: Str, number: Int, ballots: [Ballot]) {
+  @readings.put((election_id, number), Bundle { ballots: ballots.sorted() })
+}
+
+pub fn BallotBox.discard_reading(edit self, election_id: Str, number: Int) {
+  @readings.remove((election_id, number))
+}
+
+pub fn BallotBox.has_reading(self, election_id: Str, number: Int) -> Bool {
+  @readings.has((election_id, number))
+}
+
+// Whether the lot's stored reading has just these ballots, in any order.
+pub fn BallotBox.was_read_as(self, election_id: Str, number: Int, ballots: [Ballot]) -> Bool {
+  @reading(election_id, number) == ballots.sorted()
+}
+
+fn BallotBox.reading(self, election_id: Str, number: Int) -> List<Ballot> {
+  @readings.get((election_id, number))?.ballots else panic("the lot has been read")
 }
 
 // The votes on some ballots, with a tally for each race. A count's batch has no `groups`, since the

@@ -1244,6 +1244,109 @@ test "a large entry is split in order of serial, and its lots come in pages" {
     expect first.int_at("lots.size") == 2 and first.int_at("lots.1.number") == 2
     rest = office.clerk.get("/elections/e/lots?limit=2&from={first.text_at("next")}")
     expect rest.body == "\{\"lots\":[{office.lot(3).body}]}"
+
+    expect read(office.clerk, 2, votes_for(ada: 17, ben: 0)).status() == 200
+    expect office.clerk.get("/elections/e/lots?status=unread").json_at("lots")
+      == "[{office.lot(1).body},{office.lot(3).body}]"
+    expect office.clerk.get("/elections/e/lots?status=read_once").json_at("lots")
+      == "[{office.lot(2).body}]"
+  })
+}
+
+// Each ballot is a name for chief, or else is already JSON.
+fn read(staff: TestClient, number: Int, ballots: [Text]) -> Reply {
+  objects = ballots.map(it => if it.starts_with("\{") { it } else { "\{\"chief\":[\"{it}\"]}" })
+  staff.post("/elections/e/lots/{number}/readings", "\{\"ballots\":[{objects.join(",")}]}")
+}
+
+// A lot's status, its readers and its disagreements.
+fn standing(lot: Reply) -> Text {
+  expect lot.status() == 200
+  readers = json.decode<List<Text>>(lot.json_at("read_by"))
+  "{lot.text_at("status")} [{readers.join(" ")}] {lot.int_at("disagreements")}"
+}
+
+fn two_clerks() -> (TestClient, TestClient) {
+  admin = log_in("admin")
+  (hire(admin, "one", "clerk"), hire(admin, "two", "clerk"))
+}
+
+test "a lot is agreed when two accounts read it alike, and starts again if they don't" {
+  with_server(() => {
+    (office, (one, two)) = (office_with_two_lots(), two_clerks())
+    (right, wrong) = (votes_for(ada: 3, ben: 1), votes_for(ada: 2, ben: 2))
+    for ballots in [wrong, right, right] {
+      expect standing(read(one, 1, ballots)) == "read_once [one] 0"
+    }
+
+    expect office.count_again().body == progress(0, 7, 0)
+    expect is_refused(read(two, 1, ["Ada", "Ada", "Ada"]), "wrong_number")
+    expect is_bad(read(two, 1, ["Ada", "Ada", "Ada", "Zed"]), "bad_ballot")
+    expect standing(office.lot(1)) == "read_once [one] 0"
+
+    expect standing(read(two, 1, wrong)) == "unread [] 1"
+    expect standing(read(two, 1, right.reversed())) == "read_once [two] 1"
+    kill()
+    start([])
+    expect standing(read(one, 1, right)) == "agreed [two one] 1"
+    for staff in [office.board, one, two] {
+      expect is_refused(read(staff, 1, right), "already_agreed")
+    }
+
+    expect standing(office.lot(1)) == "agreed [two one] 1"
+    expect standing(office.lot(2)) == "unread [] 0"
+  })
+}
+
+test "a reading is refused for its lot, then its number of ballots, and then their marks" {
+  with_server(() => {
+    office = open_office(on_paper())
+    office.send("North", numbered("N", 3))
+    expect read(office.clerk, 1, ["Zed"]).status() == 404
+
+    _ = office.close()
+    expect read(office.clerk, 2, ["Zed"]).status() == 404
+    for size in [0, 2, 4] {
+      expect is_refused(read(office.clerk, 1, List.filled(size, Text("Zed"))), "wrong_number")
+    }
+
+    expect is_bad(read(office.clerk, 1, ["Ada", "Ada", `{"mayor":[]}`]), "bad_ballot")
+    for staff in [office.clerk, office.board] { _ = read(staff, 1, ["Ada", "Ada", "Ada"]) }
+    expect is_refused(read(office.clerk, 1, ["Zed"]), "already_agreed")
+  })
+}
+
+test "readings are compared ballot by ballot, and not by their totals" {
+  with_server(() => {
+    var setup = on_paper()
+    setup.races.push(Race { id: "treasurer", title: "Treasurer", candidates: ["Cy", "Di", "Ed"] })
+    (office, (one, two)) = (open_office(setup), two_clerks())
+    office.send("North", numbered("N", 3))
+    _ = office.close()
+
+    ada_cy: Text = `{"chief":["Ada"],"treasurer":["Cy"]}`
+    ben_di: Text = `{"chief":["Ben"],"treasurer":["Di"]}`
+    _ = read(one, 1, [ada_cy, ben_di, "Ada"])
+    expect standing(read(two, 1, [ada_cy.replace("Cy", "Di"), ben_di.replace("Di", "Cy"), "Ada"]))
+      == "unread [] 1"
+
+    // Both are overvoted, but not by the same marks.
+    _ = read(one, 1, [ada_cy, ben_di, `{"treasurer":["Cy","Di"]}`])
+    expect standing(read(two, 1, [ada_cy, ben_di, `{"treasurer":["Cy","Ed"]}`])) == "unread [] 2"
+
+    _ = read(one, 1, [ada_cy, ben_di, "Ada"])
+    expect standing(read(two, 1, [ada_cy, ben_di, `{"chief":["Ada"],"treasurer":[]}`]))
+      == "agreed [one two] 2"
+  })
+}
+
+test "a repeated idempotency key can't confirm a guess at a reading" {
+  with_server(() => {
+    clerk = office_with_two_lots().clerk.with_header("idempotency-key", "k")
+    expect read(clerk, 2, ["Ada", "Ada", "Ada"]).status() == 200
+    for guess in ["Ada", "Ben"] {
+      expect is_refused(read(clerk, 2, ["Ada", "Ada", guess]), "already_done")
+    }
   })
 }
 
@@ -1294,7 +1397,7 @@ fn set_up_customer(name: Str) -> Customer {
   }
 
   _ = board.post("{paper}/close", "")
-  _ = clerk.get("{paper}/lots/1")
+  _ = clerk.post("{paper}/lots/1/readings", `{"ballots":[{"chief":["Ada"]},{},{}]}`)
 
   _ = hire(admin, "{name}-spare", "clerk").post(
     "/password",

@@ -1,7 +1,9 @@
-// Puts a paper election's accepted submissions into lots.
+// Puts a paper election's accepted submissions into lots, and takes the staff's readings of them.
+import error
+import ./ballot { Ballot, Choices }
 import ./ballot_box { Accepted }
-import ./election { Rules }
-import ./lot
+import ./election { Race, Rules }
+import ./lot { Lot }
 import ./outcomes
 import ./state { State }
 
@@ -39,4 +41,34 @@ pub fn make_lots(edit state: State, election_id: Str, rules: Rules, waiting: Wai
       state.lots.insert((election_id, state.lots.count_under(election_id) + 1), new)
     }
   }
+}
+
+// `by` is the name of the account that read the lot.
+pub fn record_reading(edit state: State, election_id: Str, number: Int, by: Str, read: [Choices]) {
+  var found = error.found(state.lots.get((election_id, number)))
+  if found.stage is :agreed | :counted {
+    fail error.conflict("Two readings of that lot already agree.", code: "already_agreed")
+  }
+
+  if read.size != found.serials.size {
+    fail error.conflict("That lot has {found.serials.size} ballots.", code: "wrong_number")
+  }
+
+  ballots = ballots_of(state.election(election_id).setup.races, read)
+  if found.stage is :unread or found.read_by.has(by) {
+    state.box.keep_reading(election_id, number, ballots)
+    found = Lot { ..found, stage: :read_once, read_by: [by] }
+  } else if state.box.was_read_as(election_id, number, ballots) {
+    found.stage = :agreed
+    found.read_by.push(by)
+  } else {
+    state.box.discard_reading(election_id, number)
+    found = Lot { ..found, stage: :unread, read_by: [], disagreements: found.disagreements + 1 }
+  }
+
+  state.lots.put((election_id, number), found)
+}
+
+pub fn ballots_of(races: [Race], read: [Choices]) -> List<Ballot> {
+  read.map(choices => Ballot(races, choices))
 }

@@ -9,6 +9,7 @@ import ./actions { Action, Correction, Envelope, InPersonVote }
 import ./ballot { Choices, Figure }
 import ./counting
 import ./election { Code, Details, Election, Setup }
+import ./paper
 import ./results
 import ./state { database, State, voters_with }
 import ./views { LotSearch, VoterSearch }
@@ -61,6 +62,7 @@ pub type Change =
   | correct(serial: Code, detail: Code, received_at: Moment?)
   | act_on_submission(serial: Code, action: Action)
   | act_on_voter(id: Code, action: Action)
+  | read_lot(number: Int, ballots: List<Choices>)
   | certify(race_id: Code)
 
 pub fn write(
@@ -91,6 +93,10 @@ pub fn carry_out(edit state: State, stamp: Stamp, election_id: Str, change: Chan
     :act_on_submission(serial, action) =>
       act_on_submission(edit state, stamp, election_id, serial, action)
     :act_on_voter(id, action) => act_on_voter(edit state, stamp, election_id, id, action)
+    :read_lot(number, ballots) => {
+      paper.record_reading(edit state, election_id, number, stamp.by, ballots)
+      http.json_of(200, views.lot(state, election_id, number))
+    }
     :certify(race_id) =>
       Created(counting.certify(edit state, election_id, race_id, stamp)).respond()
   }
@@ -180,8 +186,9 @@ pub fn count(request: Request, caller: SignedIn<Text>, election_id: Str, kind: C
     http.json_of(200, make_count(edit state, tx.now, election_id, kind))
   })
 
-  // The store's journal still has each ballot beside its serial, and any hidden votes. The count
-  // stands even if this fails, and the store's upkeep then erases them within a day.
+  // The store's journal still has each ballot beside its serial, the readings that are done with,
+  // and any hidden votes. The count stands even if this fails, and the store's upkeep then erases
+  // them within a day.
   database.erase_removed_data() catch failure {
     logging.warn("opened ballots aren't erased yet", [("why", "{failure}")])
   }

@@ -5,6 +5,7 @@ import ./access
 import ./ballot { Figure }
 import ./breakdown { Breakdown }
 import ./election { Certificate, Race, Rules, Setup }
+import ./lot { Lot }
 import ./outcomes
 import ./sorting
 import ./state { State }
@@ -180,6 +181,32 @@ pub fn guard_lots(before: State, after: State, edit tx: Tx) {
   })
 
   tx.guard_rule("only accepted submissions are in a lot, each in one at most", are_accepted)
+
+  read_twice = after.lots.all_changes(before.lots, (_, earlier, later) => {
+    now = later else return true
+    if earlier is some(was) { may_follow(was, now) } else { now.stage is :unread }
+  })
+
+  kept_read_twice =
+    tx.keeps_rule("a lot is agreed only by a second account, and for good", read_twice)
+  proved require kept_read_twice
+
+  has_reading = after.lots.all_changes(before.lots, ((id, number), _, later) => {
+    after.box.has_reading(id, number) == (later?.stage is some(:read_once | :agreed))
+  })
+
+  tx.guard_rule("a lot's reading is stored just until it's discarded or counted", has_reading)
+}
+
+fn may_follow(was: Lot, now: Lot) -> Bool {
+  match (was.stage, now.stage) {
+    (:unread | :read_once, :unread) => now.read_by.is_empty()
+    (:unread | :read_once, :read_once) => now.read_by.size == 1
+    (:read_once, :agreed) => now.read_by.last() is some(second)
+      and now.read_by == was.read_by + [second]
+      and not was.read_by.has(second)
+    else => now == was
+  }
 }
 
 // Whether as many accepted submissions are in a lot as the lots have places. No two share a serial.

@@ -5,7 +5,8 @@ import ./actions { Action, ChallengeRuling, Entry, Ruling }
 import ./ballot { Ballot, Tally }
 import ./ballot_box { Accepted, Batch }
 import ./election { Election, Name }
-import ./lot { Lot }
+import ./lot { Lot, Stage }
+import ./paper
 import ./samples { usual_setup }
 import ./voter_file { Submission, Voter }
 
@@ -460,4 +461,64 @@ test "a lot keeps its serials" {
   ] {
     expect broken_rule(before, access.board_rank, state => state.lots.put(("e", 1), other)) == rule
   }
+}
+
+fn ballots_for(names: [Text]) -> List<Ballot> {
+  read = names.map(name => Map.of_pairs([(Text("chief"), List.filled(1, name))]))
+  paper.ballots_of(usual_setup().races, read) catch _ { panic("they're running") }
+}
+
+// Stores lot 1 at this stage, with a reading if it should have one.
+fn save_lot(edit state: State, stage: Stage, read_by: List<Text>) {
+  state.lots.put(("e", 1), Lot { ..lot_of(["v0", "v1", "v2"]), stage, read_by })
+  if stage is :read_once | :agreed {
+    state.box.keep_reading("e", 1, ballots_for(["Ada", "Ada", "Ben"]))
+  } else {
+    state.box.discard_reading("e", 1)
+  }
+}
+
+test "a lot is agreed only by a second account, and for good" {
+  rule = "a lot is agreed only by a second account, and for good"
+  cases: List<(Stage, List<Text>, Stage, List<Text>, Text)> = [
+    (:unread, [], :read_once, ["one"], ""),
+    (:read_once, ["one"], :unread, [], ""),
+    (:read_once, ["one"], :agreed, ["one", "two"], ""),
+    (:unread, [], :read_once, [], rule),
+    (:unread, [], :agreed, ["one", "two"], rule),
+    (:read_once, ["one"], :unread, ["one"], rule),
+    (:read_once, ["one"], :agreed, ["one"], rule),
+    (:read_once, ["one"], :agreed, ["one", "one"], rule),
+    (:read_once, ["one"], :agreed, ["bea", "two"], rule),
+    (:read_once, ["one"], :counted, ["one"], rule),
+    (:agreed, ["one", "two"], :unread, [], rule),
+    (:agreed, ["one", "two"], :agreed, ["one", "bea"], rule),
+    (:counted, ["one", "two"], :agreed, ["one", "two"], rule),
+  ]
+
+  for (was, was_by, now, now_by, broken) in cases {
+    var before = with_envelopes()
+    save_lot(edit before, was, was_by)
+    expect broken_rule(before, access.clerk_rank, state => save_lot(edit state, now, now_by))
+      == broken
+  }
+
+  expect broken_rule(with_envelopes(), access.board_rank, state => {
+    save_lot(edit state, :agreed, ["one", "two"])
+    set_counts(edit state, 2)
+  }) == rule
+}
+
+test "a lot's reading is stored just until it's discarded or counted" {
+  rule = "a lot's reading is stored just until it's discarded or counted"
+  var before = with_envelopes()
+  save_lot(edit before, :read_once, ["one"])
+  expect broken_rule(before, access.clerk_rank, state => {
+    state.lots.put(("e", 1), lot_of(["v0", "v1", "v2"]))
+  }) == rule
+
+  expect broken_rule(before, access.clerk_rank, state => {
+    save_lot(edit state, :agreed, ["one", "two"])
+    state.box.discard_reading("e", 1)
+  }) == rule
 }
