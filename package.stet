@@ -10,6 +10,7 @@ limits src/main.stet
   // Ballots are only ever read by a count.
   only src/ballot_box may use src/ballot.tally
   only src/counting may use src/ballot_box.BallotBox.add_to, src/ballot_box.BallotBox.count
+  only src/counting may use src/ballot_box.BallotBox.add_lots_to, src/ballot_box.BallotBox.count_lots
   only src/state_rules may use src/ballot_box.BallotBox.agrees_with
   only src/paper, src/secrecy may use src/ballot_box.BallotBox.was_read_as
 

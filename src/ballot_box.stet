@@ -4,6 +4,7 @@ import server/store
 import ./ballot { Ballot, Figure, Line, Tally }
 import ./breakdown { Breakdown }
 import ./election { Race, Setup }
+import ./lot { Lot }
 import ./mixing
 
 // Ballots that have lost their names, and the order that they came in.
@@ -371,6 +372,45 @@ pub fn BallotBox.count(
   @held.put(election_id, Bundle { ballots: rest })
   if pool.is_empty() { return none }
 
+  batch = batch_of([], pool, setup.races)
+  @keep_counted(election_id, pool)
+  batch
+}
+
+// Adds each lot's reading to its entry. The lots come with their numbers.
+pub fn BallotBox.add_lots_to(
+  self,
+  edit breakdown: Breakdown,
+  election_id: Str,
+  races: [Race],
+  lots: [(Int, Lot)],
+) {
+  for (number, it) in lots {
+    breakdown.entries[it.entry].add(
+      batch_of(it.groups, @reading(election_id, number), races),
+      races,
+    )
+  }
+}
+
+// Separates these lots' readings from their lots, and returns their votes.
+pub fn BallotBox.count_lots(
+  edit self,
+  election_id: Str,
+  setup: Setup,
+  lots: [(Int, Lot)],
+) -> Batch {
+  var pool = List<Ballot>()
+  for (number, it) in lots {
+    ballots = @reading(election_id, number)
+    if ballots.size != it.serials.size { panic("a reading has a ballot for each serial") }
+
+    pool.extend(ballots)
+  }
+
+  if pool.size < setup.rules.smallest_group { panic("no lot is so small") }
+
+  for (number, _) in lots { @discard_reading(election_id, number) }
   batch = batch_of([], pool, setup.races)
   @keep_counted(election_id, pool)
   batch

@@ -4,6 +4,7 @@ import ./access { Stamp }
 import ./actions { Decision, Envelope, Ruling }
 import ./counting
 import ./election { Election }
+import ./paper
 import ./results
 import ./samples { march, usual_setup }
 import ./sorting
@@ -26,7 +27,14 @@ fn State.mail(edit self, id: Text, group: Text, chief: Text, is_witnessed: Bool 
     missing: if is_witnessed { [] } else { ["witness"] },
   }
 
-  @submit(stamp(), "e", id, id, :envelope(envelope), choice(chief))
+  @submit(
+    stamp(),
+    "e",
+    id,
+    id,
+    :envelope(envelope),
+    if @election("e").setup.rules.is_paper() { none } else { choice(chief) },
+  )
 }
 
 fn State.cast(edit self, group: Text, choices: [Text]) {
@@ -68,7 +76,7 @@ fn with_late_voter(ann: Text, south: [Text]) -> State {
 data Remains { bundles: List<Bundle>, batches: List<Batch>, breakdown: Breakdown? }
 
 fn State.remains(self) -> Remains {
-  expect @box.sealed.size() == 0
+  expect @box.sealed.size() == 0 and @box.readings.size() == 0
   Remains {
     bundles: @box.held.all().values() + @box.counted.all().values(),
     batches: @batches_of("e"),
@@ -100,8 +108,10 @@ fn landslide_votes(is_swapped: Bool) -> List<(Text, List<Text>)> {
   votes.sorted()
 }
 
-fn landslide(is_swapped: Bool) -> State {
-  var state = open_election(Setup { ..usual_setup(), groups: ["East", "North", "South"] })
+fn landslide(is_swapped: Bool, is_paper: Bool = false) -> State {
+  var setup = Setup { ..usual_setup(), groups: ["East", "North", "South"] }
+  setup.rules.paper = is_paper
+  var state = open_election(setup)
   for (group, choices) in landslide_votes(is_swapped) { state.cast(group, choices) }
   state
 }
@@ -123,8 +133,9 @@ fn State.expect_only_totals_for_chief(self) {
     expect entry.tallies[0] == Tally { votes: [0, 0], blank: 0, overvoted: 0 }
   }
 
-  expect bundles.map(it => batch_of([], it.ballots, usual_setup().races).tallies[0].votes)
-    == [[0, 0], [5, 7]]
+  // A paper election has no bundle for ballots held back.
+  kept = bundles.map(it => batch_of([], it.ballots, usual_setup().races).tallies[0].votes)
+  expect kept == if @election("e").setup.rules.is_paper() { [[5, 7]] } else { [[0, 0], [5, 7]] }
 }
 
 test "closing erases the votes that it hides, so nothing stored says which entry voted alike" {
@@ -143,6 +154,47 @@ test "a later count erases them if it makes the election final, and another chan
     expect state.remains().breakdown == closed(landslide(is_swapped: false)).remains().breakdown
     state.count_again()
   }
+}
+
+fn State.read(edit self, number: Int, by: Str, choices: [Text]) {
+  paper.record_reading(edit self, "e", number, by, choices.map(chief => choice(chief)))
+}
+
+fn landslide_on_paper(is_swapped: Bool) -> State {
+  var state = closed(landslide(is_swapped, is_paper: true))
+  for at, (_, choices) in landslide_votes(is_swapped) {
+    for by in ["one", "two"] { state.read(at + 1, by, choices) }
+  }
+
+  state.count_again()
+  state
+}
+
+test "a final paper election stores no votes by lot, and no hidden ones by entry" {
+  (north, south) = (landslide_on_paper(is_swapped: false), landslide_on_paper(is_swapped: true))
+  north.expect_only_totals_for_chief()
+  expect north.remains().breakdown == south.remains().breakdown
+  expect north.remains().batches == south.remains().batches
+  expect north.lots_of("e") == south.lots_of("e")
+}
+
+test "a lot's ballots are shuffled with the rest" {
+  // Were they kept by lot, North's four for Ben would always be in the middle.
+  var firsts_in_middle = List<Ballot>()
+  for _ in 0..40 {
+    firsts_in_middle.push_unique(
+      landslide_on_paper(is_swapped: false).remains().bundles[0].ballots[4]
+    )
+  }
+
+  expect firsts_in_middle.size == 2
+}
+
+test "a stored reading doesn't keep the order that its ballots were read in" {
+  var first = closed(landslide(is_swapped: false, is_paper: true)), second = copy first
+  first.read(1, "one", ["Ben", "Ada", "Ada", "Ada"])
+  second.read(1, "one", ["Ada", "Ada", "Ben", "Ada"])
+  expect first.box.readings.all().values() == second.box.readings.all().values()
 }
 
 // Stores what closing did before hidden votes were erased, if nothing was pending.

@@ -127,6 +127,7 @@ fn count(edit state: State, election_id: Str, election: Election) {
   state.elections.put(election_id, Election { ..election, counts: election.counts + 1 })
 }
 
+// Counts the lots that are agreed, and makes new ones.
 fn count_paper(edit state: State, election_id: Str, election: Election) {
   setup = election.setup
   waiting = paper.find_waiting(state, election_id, setup.rules)
@@ -134,8 +135,23 @@ fn count_paper(edit state: State, election_id: Str, election: Election) {
     state.breakdowns.insert(election_id, Breakdown(setup, waiting.accepted))
   }
 
+  count_agreed_lots(edit state, election_id, setup)
   paper.make_lots(edit state, election_id, setup.rules, waiting)
   state.elections.put(election_id, Election { ..election, counts: election.counts + 1 })
+}
+
+fn count_agreed_lots(edit state: State, election_id: Str, setup: Setup) {
+  agreed = paper.agreed_lots(state, election_id)
+  if agreed.is_empty() { return }
+
+  _ = state.breakdowns.update(election_id, breakdown => {
+    state.box.add_lots_to(edit breakdown, election_id, setup.races, agreed)
+  })
+
+  earlier = state.batches_of(election_id)
+  batch = state.box.count_lots(election_id, setup, agreed)
+  state.replace_batches(election_id, ballot_box.merge(earlier + [batch], setup.races))
+  paper.mark_counted(edit state, election_id, agreed)
 }
 
 // Each figure of the totals, taken with the ballots held back, grows by just what the accepted

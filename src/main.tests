@@ -1294,6 +1294,9 @@ test "a lot is agreed when two accounts read it alike, and starts again if they 
     }
 
     expect standing(office.lot(1)) == "agreed [two one] 1"
+    expect office.count_again().body == progress(4, 3, 0)
+    expect is_refused(read(office.board, 1, right), "already_agreed")
+    expect standing(office.lot(1)) == "counted [two one] 1"
     expect standing(office.lot(2)) == "unread [] 0"
   })
 }
@@ -1347,6 +1350,64 @@ test "a repeated idempotency key can't confirm a guess at a reading" {
     for guess in ["Ada", "Ben"] {
       expect is_refused(read(clerk, 2, ["Ada", "Ada", guess]), "already_done")
     }
+  })
+}
+
+fn Office.read_as(self, number: Int, ballots: [Text]) {
+  expect read(@clerk, number, ballots).text_at("status") == "read_once"
+  expect read(@board, number, ballots).text_at("status") == "agreed"
+}
+
+test "a count adds each agreed lot to the totals and its entry, once" {
+  with_server(() => {
+    office = office_with_two_lots()
+    office.read_as(1, votes_for(ada: 3, ben: 1))
+    office.expect_no_numbers(progress(0, 7, 0))
+    for _ in 0..2 { expect office.count_again().body == progress(4, 3, 0) }
+    office.expect_no_numbers(progress(4, 3, 0))
+    expect is_refused(office.certify(), "could_change")
+
+    office.read_as(2, ["Ada", "Ben", `{}`])
+    for _ in 0..2 {
+      expect office.count_again().body == progress(7, 0, 0)
+      chief = office.chief()
+      expect chief.json_at("race.total") == `{"votes":{"Ada":4,"Ben":2},"blank":1,"overvoted":0}`
+      expect chief.int_at("by_group.size") == 2
+      expect chief.json_at("by_group.0")
+        == `{"groups":["North"],"ballots":4,"tally":{"votes":{"Ada":3,"Ben":1},"blank":0,"overvoted":0}}`
+      expect chief.json_at("by_group.1")
+        == `{"groups":["South"],"ballots":3,"tally":{"votes":{"Ada":1,"Ben":1},"blank":1,"overvoted":0}}`
+    }
+  })
+}
+
+test "a late envelope is opened with those held back for it, after an early certificate" {
+  is_accepted = each(true, false)
+  with_server(() => {
+    (office, north) = (open_office(on_paper()), numbered("N", 10))
+    office.send("North", north)
+    office.send("North", ["late"], unwitnessed)
+    office.send("South", numbered("S", 4))
+    expect office.close().body == progress(0, 14, 1)
+    lots = office.lots()
+    held = north.filter(serial => not lots[0].has(serial))
+    expect lots.size == 2 and lots[0].size == 7 and held.size == 3 and lots[1] == numbered("S", 4)
+
+    office.read_as(1, votes_for(ada: 7, ben: 0))
+    office.read_as(2, votes_for(ada: 3, ben: 1))
+    expect office.count_again().body == progress(11, 3, 1) and office.lots() == lots
+    office.expect_no_numbers(progress(11, 3, 1))
+    expect office.certify().json_at("winners") == `["Ada"]`
+
+    _ = office.rule("late", if is_accepted { "accept" } else { "reject" })
+    _ = office.count_again()
+    expect office.lots() == lots + [if is_accepted { held + ["late"] } else { held }]
+
+    ben = if is_accepted { 3 } else { 2 }
+    office.read_as(3, votes_for(ada: 1, ben))
+    _ = office.count_again()
+    office.expect_final(ada: 11, ben: ben + 1)
+    expect office.by_group() == ["North: Ada 8, Ben {ben}", "South: Ada 3, Ben 1"]
   })
 }
 

@@ -72,3 +72,19 @@ pub fn record_reading(edit state: State, election_id: Str, number: Int, by: Str,
 pub fn ballots_of(races: [Race], read: [Choices]) -> List<Ballot> {
   read.map(choices => Ballot(races, choices))
 }
+
+// The lots that a count takes, with their numbers.
+pub fn agreed_lots(state: State, election_id: Str) -> List<(Int, Lot)> {
+  var agreed = List<(Int, Lot)>()
+  for row in state.lots.all().under(election_id) {
+    if row.value().stage is :agreed { agreed.push((row.key().1, row.value())) }
+  }
+
+  agreed
+}
+
+pub fn mark_counted(edit state: State, election_id: Str, agreed: [(Int, Lot)]) {
+  for (number, it) in agreed {
+    state.lots.put((election_id, number), Lot { ..it, stage: :counted })
+  }
+}

@@ -191,6 +191,13 @@ pub fn guard_lots(before: State, after: State, edit tx: Tx) {
     tx.keeps_rule("a lot is agreed only by a second account, and for good", read_twice)
   proved require kept_read_twice
 
+  counted_by_count = after.lots.all_changes(before.lots, ((id, _), earlier, later) => {
+    later?.stage is not some(:counted) or earlier == later or is_count(before, after, id)
+  })
+
+  kept_counted_by_count = tx.keeps_rule("only a count takes a lot", counted_by_count)
+  proved require kept_counted_by_count
+
   has_reading = after.lots.all_changes(before.lots, ((id, number), _, later) => {
     after.box.has_reading(id, number) == (later?.stage is some(:read_once | :agreed))
   })
@@ -205,6 +212,7 @@ fn may_follow(was: Lot, now: Lot) -> Bool {
     (:read_once, :agreed) => now.read_by.last() is some(second)
       and now.read_by == was.read_by + [second]
       and not was.read_by.has(second)
+    (:agreed, :counted) => now.read_by == was.read_by
     else => now == was
   }
 }

@@ -522,3 +522,46 @@ test "a lot's reading is stored just until it's discarded or counted" {
     state.box.discard_reading("e", 1)
   }) == rule
 }
+
+test "only a count takes a lot, and the totals and its entry then have its ballots" {
+  var before = with_envelopes()
+  save_lot(edit before, :agreed, ["one", "two"])
+  cases: List<(Stage, Int, Size, Size, Text)> = [
+    (:counted, 2, 3, 3, ""),
+    (:agreed, 2, 0, 0, ""),
+    (:counted, 1, 0, 0, "only a count takes a lot"),
+    (:counted, 2, 0, 0, "a count takes as many ballots as were accepted"),
+    (:agreed, 2, 3, 3, "a count takes as many ballots as were accepted"),
+    (:counted, 2, 6, 6, "a count takes as many ballots as were accepted"),
+    (:counted, 2, 3, 0, "each entry has as many ballots as its groups, and is large enough"),
+  ]
+
+  for (stage, counts, in_totals, in_entry, rule) in cases {
+    expect broken_rule(before, access.board_rank, state => {
+      save_lot(edit state, stage, ["one", "two"])
+      set_counts(edit state, counts)
+      if in_totals > 0 { state.batches.put(("e", 0), entry_of([], in_totals).batch) }
+      if in_entry > 0 {
+        _ = state.breakdowns.update(
+          "e",
+          it => it.entries[0].batch = entry_of(["North"], in_entry).batch,
+        )
+      }
+    }) == rule
+  }
+}
+
+test "a paper election has to erase its hidden votes once it's final" {
+  is_final = each(false, true)
+  var before = with_envelopes()
+  for id in ["v3", "v4", "v5"] { before.files.remove(("e", id)) }
+  if is_final { before.files.remove(("e", "ann")) }
+  save_lot(edit before, :agreed, ["one", "two"])
+  alike = Batch { ..batch_of(ada: 3, ben: 0), groups: ["North"] }
+  expect broken_rule(before, access.board_rank, state => {
+    save_lot(edit state, :counted, ["one", "two"])
+    set_counts(edit state, 2)
+    state.batches.put(("e", 0), alike)
+    _ = state.breakdowns.update("e", it => it.entries[0].batch = alike)
+  }) == if is_final { "a final election stores no votes by group that it hides" } else { "" }
+}
