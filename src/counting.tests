@@ -8,6 +8,7 @@ import ./actions {
 }
 import ./ballot { Ballot, Choices }
 import ./election { InPersonRule, LateRule, Name, Race, ReplacementRule, Setup }
+import ./lot { Lot }
 import ./results { BatchView, TallyView }
 import ./samples { march, usual_setup }
 import ./views { SubmissionView, VoterSearch }
@@ -216,7 +217,8 @@ fn Game.vote(edit self, voter_id: Str) {
     })
   }
 
-  if @change((state, stamp) => state.submit(stamp, "e", voter_id, serial, action, choices)) {
+  sent = if @setup.rules.is_paper() { none } else { some(choices) }
+  if @change((state, stamp) => state.submit(stamp, "e", voter_id, serial, action, sent)) {
     @cast.push(Cast { serial, voter_id, choices })
     if action is :envelope(it) {
       for detail in it.missing { @missing.add((serial, detail)) }
@@ -254,8 +256,64 @@ fn Game.act_on(edit self, cast: Cast) {
   _ = @act(voter_id, @pick(actions))
 }
 
+// Checks what a count did to the lots, by the words of the rule. No entry here has over 25.
+fn Game.check_lots(self, earlier: [Lot]) {
+  (lots, smallest) = (@state.lots_of("e"), @setup.rules.smallest_group)
+  for at, was in earlier {
+    expect lots[at] == if was.stage is :agreed { Lot { ..was, stage: :counted } } else { was }
+  }
+
+  pending = @cast.filter(it => views.submission(@state, "e", it.serial).status is :pending)
+  waiting = @accepted_ballots().filter(it => not earlier.any(was => was.serials.has(it.serial)))
+  var next = earlier.size
+  for groups in @together {
+    own = @ballots_from(groups, waiting).map(it => it.serial)
+    size = own.size - if @ballots_from(groups, pending).is_empty() { 0 } else { smallest }
+    if size < smallest or not @setup.rules.is_paper() { continue }
+
+    expect lots[next].serials.size == size
+    expect lots[next].serials == own.filter(serial => lots[next].serials.has(serial)).sorted()
+    next += 1
+  }
+
+  expect lots.size == next
+}
+
+// Someone reads a lot, in any order. Only Cal makes mistakes, and nobody ever agrees with those.
+fn Game.read_one(edit self) {
+  lots = views.lots(@state, "e", views.LotSearch { status: none }).lots
+  was = @dice.choice(lots.filter(it => it.status is :unread | :read_once)) else return
+  by = @pick<Text>(["ann", "bo", "cal"])
+  var ballots = @cast.filter(it => was.serials.has(it.serial)).map(it => it.choices)
+  @dice.shuffle(edit ballots)
+  if by == "cal" {
+    edit marks = ballots[0].get_or_insert("council", [])
+    if marks.has("Ed") { marks.retain(name => name != "Ed") } else { marks.push("Ed") }
+  }
+
+  expect @change(
+    (state, _) => paper.record_reading(edit state, "e", was.number, by, ballots),
+    access.clerk_rank,
+  )
+
+  readers = Set.of(was.read_by + [by]).keys()
+  differs = readers.size == 2 and readers.has("cal")
+  expect views.lot(@state, "e", was.number) == views.LotView {
+    ..was,
+    status: if differs { :unread } else if readers.size == 2 { :agreed } else { :read_once },
+    read_by: if differs { [] } else { readers },
+    disagreements: was.disagreements + if differs { 1 } else { 0 },
+  }
+}
+
 fn Game.count_and_certify(edit self) {
+  if @setup.rules.is_paper() {
+    for _ in 0..@dice.below(8) { @read_one() }
+  }
+
+  earlier = @state.lots_of("e")
   expect @change((state, _) => { _ = count_again(edit state, "e") })
+  @check_lots(earlier)
   for race in copy @setup.races {
     _ = @change((state, stamp) => { _ = certify(edit state, "e", race.id, stamp) })
   }
@@ -283,8 +341,9 @@ fn Game.settle_one(edit self) {
   expect @act(it.voter_id, action)
 }
 
-fn new_game(seed: u64) -> Game {
+fn new_game(seed: u64, is_paper: Bool = false) -> Game {
   var game = Game { dice: random.new(seed), setup: usual_setup(), now: march(1) }
+  game.setup.rules.paper = is_paper
   game.setup.rules.late = game.pick(LateRule.all)
   game.setup.rules.replacement = game.pick(ReplacementRule.all)
   game.setup.rules.in_person = game.pick(InPersonRule.all)
@@ -301,8 +360,8 @@ test "whatever staff do to a file, a waiver lasts until the board flags that det
   for _ in 0..60 { game.act_on(game.pick(copy game.cast)) }
 }
 
-fn play(seed: u64) -> Game {
-  var game = new_game(seed)
+fn play(seed: u64, is_paper: Bool) -> Game {
+  var game = new_game(seed, is_paper)
   for _ in 0..game.dice.below(90) {
     game.now = game.now + 20m
     game.take_step()
@@ -311,6 +370,7 @@ fn play(seed: u64) -> Game {
   game.now = march(4)
   game.together = game.true_grouping()
   expect game.change((state, stamp) => { _ = close(edit state, "e", stamp.at) })
+  game.check_lots([])
   while not game.with_status(:pending).is_empty() {
     game.settle_one()
     game.take_step()
@@ -318,6 +378,7 @@ fn play(seed: u64) -> Game {
   }
 
   game.count_and_certify()
+  while game.state.lots_of("e").any(it => it.stage is not :counted) { game.count_and_certify() }
   for _ in 0..3 { game.take_step() }
   game.count_and_certify()
   game
@@ -327,7 +388,18 @@ test "the only numbers shown are those of all accepted ballots, and no early cer
   seed: u64,
 ) {
   set_time_limit(5m)
-  game = play(seed)
+  check_ending(play(seed, is_paper: false))
+}
+
+// Both kinds are checked against one model of the results, which knows nothing of lots.
+test "correctly read, a paper election ends as if its ballots had been sent at logging" (
+  seed: u64,
+) {
+  set_time_limit(5m)
+  check_ending(play(seed, is_paper: true))
+}
+
+fn check_ending(game: Game) {
   accepted = game.with_status(:accepted)
   expect Set.of(accepted.map(it => it.voter_id)).size == accepted.size
   expect game.cast.all(it => not game.state.box.is_sealed("e", it.serial))
@@ -347,6 +419,8 @@ fn election_of(size: Size, setup: Setup, model: VoterFile) -> State {
     var file = copy model
     for edit submission in file.submissions {
       submission.serial = "{voter}-{submission.serial}"
+      if setup.rules.is_paper() { continue }
+
       state.box.seal("e", submission.serial, Ballot(setup.races, Map()))
     }
 
@@ -431,8 +505,9 @@ test "whatever is on a file, it adds little to the requests that go through them
   setup.rules.late = LateRule.all[dice.below(2)]
   setup.rules.replacement = ReplacementRule.all[dice.below(3)]
   setup.rules.in_person = InPersonRule.all[dice.below(2)]
-  (files, share) = (5, 6ms)
-  open = election_of(files, setup, random_file(edit dice))
+  (files, share, file) = (5, 6ms, random_file(edit dice))
+  setup.rules.paper = each(false, true)
+  open = election_of(files, setup, file)
   tasks.isolated(limits: tasks.Limits { cpu: :total(share * files) }, () => {
     closed = close_by_the_rules(open)
     _ = (views.election(closed, "e"), results.all_races(closed, "e"))

@@ -1411,6 +1411,72 @@ test "a late envelope is opened with those held back for it, after an early cert
   })
 }
 
+test "when staff read a lot as the board counts, just two of them agree it, and it's counted once" {
+  with_server(() => {
+    (office, (one, two)) = (office_with_two_lots(), two_clerks())
+    office.read_as(2, votes_for(ada: 1, ben: 2))
+    readers = [one, one, two, office.clerk]
+    replies = simulate(only: [], () => tasks.map_index(6, i => {
+      if i < 4 { read(readers[i], 1, votes_for(ada: 3, ben: 1)) } else { office.count_again() }
+    }))
+
+    expect replies.all(reply => reply.status() == 200 or is_refused(reply, "already_agreed"))
+    expect replies.count(reply => reply.contains(`"status":"agreed"`)) == 1
+    lot = office.lot(1)
+    expect lot.int_at("read_by.size") == 2 and lot.text_at("read_by.0") != lot.text_at("read_by.1")
+
+    _ = office.count_again()
+    office.expect_final(ada: 4, ben: 3)
+  })
+}
+
+test "whatever fails, a reading that was acknowledged is kept, and its lot is counted once" {
+  set_time_limit(5m)
+  with_server(() => {
+    (office, ballots) = (office_with_two_lots(), votes_for(ada: 3, ben: 1))
+    office.read_as(2, votes_for(ada: 1, ben: 2))
+    _ = read(office.clerk, 1, ballots)
+    (second, _) = simulate(() => (read(office.board, 1, ballots), office.count_again()))
+
+    again = read(office.board, 1, ballots)
+    if second.end is :status(200) { expect is_refused(again, "already_agreed") }
+    _ = office.count_again()
+    office.expect_final(ada: 4, ben: 3)
+    expect office.by_group() == ["North: Ada 3, Ben 1", "South: Ada 1, Ben 2"]
+  })
+}
+
+// One of lot 1's readings was replaced and one was discarded, and lot 2's stands.
+fn office_with_spelled_readings() -> Office {
+  office = office_with_two_lots(on_paper(widest_race()))
+  for word in ["REPLACED", "MISTAKEN"] {
+    _ = read(office.clerk, 1, [spelling(word), "0", "0", "0"])
+  }
+
+  expect standing(read(office.board, 1, ["0", "0", "0", "0"])) == "unread [] 1"
+  _ = read(office.clerk, 2, [spelling("STANDING"), "0", "0"])
+  expect count_files_containing("REPLACED") > 0 and count_files_containing("MISTAKEN") > 0
+  office
+}
+
+test "by the time a count replies, the data folder has lost the readings that don't stand" {
+  with_server(() => {
+    expect office_with_spelled_readings().count_again().body == progress(0, 7, 0)
+    expect count_files_containing("REPLACED") == 0 and count_files_containing("MISTAKEN") == 0
+    expect count_files_containing("STANDING") > 0
+  })
+}
+
+test "whatever fails at a count, the data folder loses those readings within a day" {
+  set_time_limit(5m)
+  with_server(() => {
+    office = office_with_spelled_readings()
+    _ = simulate(() => office.count_again())
+    wait(day, jumps: 24)
+    expect count_files_containing("REPLACED") == 0 and count_files_containing("MISTAKEN") == 0
+  })
+}
+
 // Takes an election of its own through every route. Its deadlines have passed, so that it can
 // close.
 fn set_up_customer(name: Str) -> Customer {
