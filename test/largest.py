@@ -6,6 +6,7 @@ import concurrent.futures
 import http.client
 import json
 import os
+import pathlib
 import random
 import subprocess
 import threading
@@ -39,7 +40,7 @@ def call(method, path, body=None, status=200):
     headers = {"Content-Type": "application/json"}
     if token:
         headers["Authorization"] = f"Bearer {token}"
-    local.connection.request(method, path, None if body is None else json.dumps(body), headers)
+    local.connection.request(method, path, body if body is None or type(body) is str else json.dumps(body), headers)
     reply = local.connection.getresponse()
     text = reply.read()
     assert reply.status == status, (method, path, reply.status, text)
@@ -79,6 +80,79 @@ def mail(voter):
     }, 201)
 
 
+def enroll(election, size, group_of):
+    for first in range(0, size, 1_000):
+        voters = [{"id": f"V{n}", "name": f"Voter {n}", "group": group_of(n), "is_eligible": True}
+                  for n in range(first, min(first + 1_000, size))]
+        call("POST", f"/elections/{election}/voters", {"voters": voters}, 204)
+
+
+def in_parallel(send, items):
+    with concurrent.futures.ThreadPoolExecutor(SENDERS) as senders:
+        return list(senders.map(send, items))
+
+
+def log_on_paper(election, setup, size, group_of, pending=None):
+    call("PUT", f"/elections/{election}", {**setup, "rules": {**setup["rules"], "paper": True}}, 201)
+    enroll(election, size, group_of)
+    in_parallel(lambda voter: call("POST", f"/elections/{election}/envelopes", {
+        "serial": f"S{voter}", "voter_id": f"V{voter}", "packet": 1,
+        "received_at": "2020-01-01T00:00:00Z", "missing": ["signature"] if voter == pending else [],
+    }, 201), range(size))
+
+
+def read_unread_lots(readers):
+    global token
+    lots, cursor = [], ""
+    while cursor is not None:
+        page = timed("GET", f"/elections/p/lots?status=unread&limit=1000&from={cursor}")
+        lots += page["lots"]
+        cursor = page.get("next")
+    for token, status in zip(readers, ["read_once", "agreed"]):
+        replies = in_parallel(lambda lot: call("POST", f"/elections/p/lots/{lot['number']}/readings", {
+            "ballots": [ballot_of(int(serial[1:])) for serial in random.sample(lot["serials"], len(lot["serials"]))],
+        }), lots)
+        assert all(reply["status"] == status for reply in replies)
+
+
+def repeat_on_paper(setup, readers):
+    """Runs the election "e" again, and has to get the same results."""
+    log_on_paper("p", setup, VOTERS, group_of, pending=VOTERS - 1)
+    assert timed("POST", "/elections/p/close") == {"counted": 0, "uncounted": VOTERS - 1, "pending_voters": 1}
+    read_unread_lots(readers)
+    assert timed("POST", "/elections/p/counts")["pending_voters"] == 1
+    assert timed("POST", "/elections/p/results/race-0/certificate", status=201)["winners"] == CANDIDATES[:SEATS]
+    call("POST", f"/elections/p/submissions/S{VOTERS - 1}/rulings", {"decision": "accept", "reason": "known to us"})
+    timed("POST", "/elections/p/counts")
+    read_unread_lots(readers)
+    assert timed("POST", "/elections/p/counts") == {"counted": VOTERS, "uncounted": 0, "pending_voters": 0}
+    for race in RACES[1:3] + RACES[-1:]:
+        assert call("GET", f"/elections/p/results/{race}") == call("GET", f"/elections/e/results/{race}")
+
+
+def times_stored(word):
+    return sum(path.read_bytes().count(word) for path in pathlib.Path("data").rglob("*") if path.is_file())
+
+
+def read_largest_lot(setup, readers):
+    """Sends readings of just 16 MiB, for a lot of 2,000."""
+    global token
+    log_on_paper("l", {**setup, "rules": {**setup["rules"], "smallest_group": 1_000}}, 2_000, lambda _: GROUPS[0])
+    call("POST", "/elections/l/close")
+    path, limit = "/elections/l/lots/1/readings", 16 << 20
+    too_many = '{"ballots":[' + "{}," * (limit // 3 - 6) + "{}]}"
+    assert timed("POST", path, too_many, 409)["error"] == "wrong_number"
+
+    # A race's marks are stored as 64 bits, so one ballot can spell a word to search the data folder for.
+    bits = int.from_bytes(b"SPELLING", "little")
+    ballots = [{race: CANDIDATES[-9:] for race in RACES} for _ in range(1_999)]
+    ballots.append({RACES[0]: [name for at, name in enumerate(CANDIDATES) if bits >> at & 1]})
+    for token in readers:
+        timed("POST", path, json.dumps({"ballots": ballots}).ljust(limit))
+    assert timed("POST", "/elections/l/counts") == {"counted": 2_000, "uncounted": 0, "pending_voters": 0}
+    assert times_stored(b"SPELLING") == 1, "it isn't stored just for the recount"
+
+
 def fill_one_file(setup):
     """Gives one voter the most submissions and challenges that a file can have, all of them pending."""
     call("PUT", "/elections/f", setup, 201)
@@ -111,12 +185,8 @@ try:
             "smallest_group": 15,
         },
     }, 201)
-    for first in range(0, VOTERS, 1_000):
-        voters = [{"id": f"V{n}", "name": f"Voter {n}", "group": group_of(n), "is_eligible": True}
-                  for n in range(first, min(first + 1_000, VOTERS))]
-        call("POST", "/elections/e/voters", {"voters": voters}, 204)
-    with concurrent.futures.ThreadPoolExecutor(SENDERS) as senders:
-        list(senders.map(mail, range(VOTERS)))
+    enroll("e", VOTERS, group_of)
+    in_parallel(mail, range(VOTERS))
 
     if VOTERS == 200_000:
         one_more = {"id": "extra", "name": "Extra", "group": GROUPS[0], "is_eligible": True}
@@ -149,6 +219,12 @@ try:
         assert entry["ballots"] == len(own) >= 15
         assert entry["tally"]["votes"] == {name: votes[name] for name in CANDIDATES}
     assert timed("GET", f"/elections/e/results/{RACES[-1]}")["by_group"] is None
+
+    second = {"name": "second", "password": "another long password"}
+    call("POST", "/staff", {**second, "role": "board"}, 201)
+    readers = [token, call("POST", "/login", second)["token"]]
+    repeat_on_paper(setup, readers)
+    read_largest_lot(setup, readers)
     assert "Candidate" not in open("log").read(), "a choice is in the log"
 
     fill_one_file(setup)
