@@ -65,7 +65,48 @@ pub fn BallotBox.has_reading(self, election_id: Str, number: Int) -> Bool {
 
 // Whether the lot's stored reading has just these ballots, in any order.
 pub fn BallotBox.was_read_as(self, election_id: Str, number: Int, ballots: [Ballot]) -> Bool {
-  @reading(election_id, number) == ballots.sorted()
+  claim @reading_of(election_id, number) is some(stored)
+    and result == is_permutation(stored, ballots)
+
+  first = @reading(election_id, number)
+  spec unsorted = first
+  (a, b) = (first.sorted(), ballots.sorted())
+  prove if is_permutation(unsorted, ballots) { is_permutation(a, b) }
+  prove a.is_sorted() and b.is_sorted()
+  prove every x: Ballot {
+    every y: Ballot { x < y or y < x or identical(x, y) }
+  }
+
+  prove if is_permutation(a, b) { a == b } by { permutation_sorted(a, b, (x, y) => x < y) }
+  a == b
+}
+
+pub spec fn BallotBox.reading_of(self, election_id: Str, number: Int) -> List<Ballot>? {
+  @readings.row((election_id, number))?.ballots
+}
+
+// What the lot's stored reading adds to the figure.
+pub spec fn BallotBox.read_for(
+  self,
+  election_id: Str,
+  number: Int,
+  races: [Race],
+  figure: Figure,
+) -> Int {
+  ballots = @reading_of(election_id, number) else return 0
+  ballots.count(ballot => ballot.adds_to(races, figure))
+}
+
+// The same for these lots, or with an `entry`, for those of them that belong to it.
+pub spec fn BallotBox.from_lots(
+  self,
+  election_id: Str,
+  lots: [(Int, Lot)],
+  entry: Int?,
+  races: [Race],
+  figure: Figure,
+) -> Int {
+  lots.sum(it => if it.1.is_in(entry) { @read_for(election_id, it.0, races, figure) } else { 0 })
 }
 
 fn BallotBox.reading(self, election_id: Str, number: Int) -> List<Ballot> {
@@ -172,6 +213,11 @@ pub spec fn BallotBox.seals_the_same(self, other: BallotBox, election_id: Str) -
 
 pub spec fn BallotBox.holds_the_same(self, other: BallotBox, election_id: Str) -> Bool {
   identical(@held.row(election_id), other.held.row(election_id))
+}
+
+// Whether they have the same ballots sealed and held back, in every election.
+pub spec fn BallotBox.keeps_sealed_and_held(self, other: BallotBox) -> Bool {
+  identical(@sealed, other.sealed) and identical(@held, other.held)
 }
 
 // What the ballots held back will add to the figure.
@@ -385,7 +431,29 @@ pub fn BallotBox.add_lots_to(
   races: [Race],
   lots: [(Int, Lot)],
 ) {
-  for (number, it) in lots {
+  claim breakdown.entries.size == old breakdown.entries.size
+  claim every at, was in old breakdown.entries { breakdown.entries[at].groups == was.groups }
+  claim every at, was in old breakdown.entries {
+    every figure: Figure {
+      if figure.is_in(races) {
+        breakdown.entries[at].batch.number(figure)
+          == was.batch.number(figure) + @from_lots(election_id, lots, at, races, figure)
+      }
+    }
+  }
+
+  for seen, (number, it) in lots {
+    invariant breakdown.entries.size == old breakdown.entries.size
+    invariant every at, was in old breakdown.entries { breakdown.entries[at].groups == was.groups }
+    invariant every at, was in old breakdown.entries {
+      every figure: Figure {
+        if figure.is_in(races) {
+          breakdown.entries[at].batch.number(figure)
+            == was.batch.number(figure) + @from_lots(election_id, lots[..seen], at, races, figure)
+        }
+      }
+    }
+
     breakdown.entries[it.entry].add(
       batch_of(it.groups, @reading(election_id, number), races),
       races,
@@ -400,8 +468,35 @@ pub fn BallotBox.count_lots(
   setup: Setup,
   lots: [(Int, Lot)],
 ) -> Batch {
+  claim result.ballots == lots.sum(it => it.1.serials.size)
+  claim result.ballots >= setup.rules.smallest_group
+  claim every figure: Figure {
+    if figure.is_in(setup.races) {
+      result.number(figure) == (old self).from_lots(election_id, lots, none, setup.races, figure)
+        and 0 <= result.number(figure) <= result.ballots
+    }
+  }
+
+  claim @keeps_sealed_and_held(old self)
+  claim every key: (Text, Int) {
+    identical(
+      @readings.row(key),
+      if key.0 == election_id and lots.any(it => it.0 == key.1) {
+        none
+      } else {
+        (old self).readings.row(key)
+      },
+    )
+  }
+
   var pool = List<Ballot>()
-  for (number, it) in lots {
+  for seen, (number, it) in lots {
+    invariant pool.size == lots[..seen].sum(taken => taken.1.serials.size)
+    invariant every figure: Figure {
+      pool.count(ballot => ballot.adds_to(setup.races, figure))
+        == @from_lots(election_id, lots[..seen], none, setup.races, figure)
+    }
+
     ballots = @reading(election_id, number)
     if ballots.size != it.serials.size { panic("a reading has a ballot for each serial") }
 

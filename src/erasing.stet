@@ -29,6 +29,9 @@ pub fn separate_old_totals(edit state: State, election_id: Str, setup: Setup) {
     }
   }
 
+  claim state.breakdowns.differs_only_at(old state.breakdowns, election_id)
+  claim if old state.breakdowns.has(election_id) { identical(state, old state) }
+
   if state.breakdowns.has(election_id) { return }
   batches = state.batches_by_group(election_id) else return
   hides_a_race = any at in 0..setup.races.size { breakdown.is_hidden(batches, setup, at) }

@@ -15,6 +15,15 @@ pub data Lot {
   disagreements: Int = 0,
 }
 
+pub spec fn Lot.is_in(self, entry: Int?) -> Bool {
+  if entry is some(at) { @entry == at } else { true }
+}
+
+// Whether nobody has read it yet, and it's large enough.
+pub spec fn Lot.is_new(self, smallest: Int) -> Bool {
+  @stage is :unread and @read_by.size == 0 and @disagreements == 0 and @serials.size >= smallest
+}
+
 // Divides up one entry's accepted submissions that are in no lot yet. While more may be accepted, a
 // random group's worth waits, so that even one late ballot has others to be opened with.
 pub fn divide(
@@ -23,7 +32,7 @@ pub fn divide(
   smallest: GroupSize,
   expects_more: Bool,
 ) -> List<Lot> {
-  claim every lot in result { lot.entry == entry and lot.serials.size >= smallest }
+  claim every lot in result { lot.entry == entry and lot.is_new(smallest) }
   claim every lot in result {
     every serial in lot.serials { (old waiting).any(it => it.serial == serial) }
   }

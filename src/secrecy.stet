@@ -11,6 +11,7 @@ import ./breakdown
 import ./counting
 import ./election { Code, Race, Setup }
 import ./erasing
+import ./paper
 import ./requests { Change, Count, Get, NewSubmission }
 import ./results
 import ./sorting
@@ -170,7 +171,7 @@ spec fn differ_in_votes(a: State, b: State) -> Bool {
 }
 
 // No ballot or stored vote makes a difference to a change's reply or refusal, or to what it saves
-// outside the box. Certifying alone goes by the totals.
+// outside the box. Certifying alone goes by the totals, and a reading by its own lot's last one.
 pub fn votes_change_no_write(
   edit a: State,
   edit b: State,
@@ -180,6 +181,10 @@ pub fn votes_change_no_write(
 ) -> ProofOnly<Bool> fails nothing {
   proved require differ_in_votes(a, b)
   proved require if change is :certify(_) { identical(a.batches, b.batches) }
+  proved require if change is :read_lot(number, _) {
+    identical(a.box.reading_of(election_id, number), b.box.reading_of(election_id, number))
+  }
+
   claim result
 
   first = outcome_of_change(edit a, stamp, election_id, change)
@@ -208,6 +213,39 @@ pub fn choices_change_no_write(
   proof_only(identical(first, second) and identical(b, State { ..a, box: b.box }))
 }
 
+// Nor do the marks of a reading, or of the one that's stored, except for whether another account's
+// agrees. An account can't even tell that of its own two.
+pub fn marks_change_no_reading(
+  edit a: State,
+  edit b: State,
+  stamp: Stamp,
+  election_id: Str,
+  number: Int,
+  read: List<Choices>,
+  other: List<Choices>,
+) -> ProofOnly<Bool> fails nothing {
+  proved require differ_in_votes(a, b) and read.size == other.size
+  claim result
+
+  races = a.elections.get(election_id)?.setup.races else return proof_only(true)
+  ballots = (paper.ballots_of(races, read), paper.ballots_of(races, other)) catch _ {
+    return proof_only(true)
+  }
+
+  is_second = a.lots.get((election_id, number)) is some(it)
+    and it.stage is :read_once
+    and not it.read_by.has(stamp.by)
+  if is_second
+      and a.box.was_read_as(election_id, number, ballots.0)
+        != b.box.was_read_as(election_id, number, ballots.1) {
+    return proof_only(true)
+  }
+
+  first = outcome_of_change(edit a, stamp, election_id, :read_lot(number, read))
+  second = outcome_of_change(edit b, stamp, election_id, :read_lot(number, other))
+  proof_only(identical(first, second) and differ_in_votes(a, b))
+}
+
 type CountOutcome = counted(Progress) | refused(error.Error)
 
 fn refusal_of_count(state: State, now: Moment, election_id: Str, kind: Count) -> error.Error? {
@@ -233,8 +271,8 @@ fn outcome_of_count(edit state: State, now: Moment, election_id: Str, kind: Coun
   })
 }
 
-// A count's reply or refusal goes by which serials are sealed, and by how many ballots are counted
-// and held back, but not by what any of them says.
+// A count's reply or refusal goes by which serials are sealed or in agreed lots, and by how many
+// ballots are counted and held back, but not by what any of them says.
 pub fn marks_change_no_count(
   edit a: State,
   edit b: State,

@@ -57,6 +57,24 @@ pub fn State.lots_of(self, election_id: Str) -> List<Lot> {
   @lots.all().under(election_id).values()
 }
 
+pub spec fn State.lot_rows(self, election_id: Str) -> SpecMap<(Text, Int), Lot> {
+  @lots.contents().filter((key, _) => key.0 == election_id)
+}
+
+pub fn State.serials_in_lots(self, election_id: Str) -> Set<Text> {
+  claim every serial: Text {
+    if @is_in_a_lot(election_id, serial) { result.has(serial) }
+  }
+
+  Set.of(@lots_of(election_id).flat_map(it => it.serials))
+}
+
+pub spec fn State.is_in_a_lot(self, election_id: Str, serial: Str) -> Bool {
+  any key: (Text, Int) {
+    key.0 == election_id and @lots.row(key) is some(it) and it.serials.has(serial)
+  }
+}
+
 pub fn State.batches_of(self, election_id: Str) -> List<Batch> {
   claim every figure: Figure {
     result.sum(batch => batch.number(figure)) == @counted(election_id, figure)
@@ -416,6 +434,7 @@ pub State is saved_state.Stored {
     // proved for each route.
     if not tx.skips_proof {
       proved require state_rules.keeps_ballots(before, after)
+      proved require state_rules.keeps_agreed_readings(before, after)
     }
   }
 }

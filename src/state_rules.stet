@@ -286,6 +286,15 @@ pub spec fn keeps_ballots(before: State, after: State) -> Bool {
   }
 }
 
+// Whether an agreed lot has the reading that it had, even in the change that agrees it.
+pub spec fn keeps_agreed_readings(before: State, after: State) -> Bool {
+  every key: (Text, Int) {
+    if after.lots.row(key)?.stage is some(:agreed) {
+      identical(after.box.reading_of(key.0, key.1), before.box.reading_of(key.0, key.1))
+    }
+  }
+}
+
 // Whether this change is a count of the election.
 fn is_count(before: State, after: State, election_id: Str) -> Bool {
   (before.elections.read(election_id, it => it.counts) else 0)
