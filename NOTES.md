@@ -5,7 +5,7 @@
   known, so a winner who appears early can say how its voters chose. With one lot of 4 counted and 3
   ballots to come, Ada is certain only if all 4 chose her, and any staff can see that she is. You said
   that the rules on early winners apply, so they do, and README.md lists this as a limit of rule 2. The
-  board avoids it by counting only once every lot is agreed and nothing is pending.
+  board avoids it if it settles what's pending before closing, and counts only once every lot is agreed.
 
 ## Rules that must always hold
 1. At most one ballot counts for each voter, and only if they're eligible.

@@ -4,6 +4,7 @@ An HTTP service for an election board whose citizens vote from far away. Clerks 
 replacements, missing details, corrections, challenges and votes in person. The service decides
 which submission counts for each voter, and lists what still needs a ruling, without showing any
 ballot. At closing it separates the accepted ballots from their names, shuffles them and counts them.
+With paper ballots, it says which envelopes to open together, and counts what two of the staff read in them.
 
 NOTES.md has the open questions, and the rules that aren't given here.
 
@@ -52,6 +53,67 @@ api GET /elections/general/results/chief
 api POST /elections/general/results/chief/certificate
 ```
 
+## A paper election
+
+With `"paper": true` in its rules, envelopes and votes in person are logged and ruled on unopened, with
+no `ballot`. Closing puts the accepted ones in **lots**. Staff open a lot's envelopes together, shuffle
+the ballots, and have two accounts each send what they read. A count then takes the lots that are agreed.
+This goes on from the shell above.
+
+```sh
+api POST /staff --json '{"name": "cal", "password": "another long password", "role": "clerk"}'
+CAL=$(curl -s 127.0.0.1:8080/login --json '{"name": "cal", "password": "another long password"}' |
+  sed 's/.*"token":"\([^"]*\)".*/\1/')
+
+api PUT /elections/paper --json '{
+  "name": "Paper election",
+  "groups": ["North"],
+  "races": [{"id": "chief", "title": "Chief", "seats": 1, "candidates": ["Ada", "Ben"]}],
+  "rules": {
+    "envelopes_due": "2026-11-03T20:00:00Z", "polls_close": "2026-11-03T20:00:00Z",
+    "corrections_due": "2026-11-10T20:00:00Z", "required_details": ["signature", "witness"],
+    "late": "needs_ruling", "replacement": "newest_packet", "in_person": "in_person_counts",
+    "smallest_group": 3, "paper": true}}'
+
+for n in 1 2 3 4 5; do
+  api POST /elections/paper/voters --json '{"voters": [
+    {"id": "V'$n'", "name": "Voter '$n'", "group": "North", "is_eligible": true}]}'
+  api POST /elections/paper/envelopes --json '{"serial": "E'$n'", "voter_id": "V'$n'", "packet": 1,
+    "received_at": "2026-11-01T12:00:00Z"}'
+done
+
+api POST /elections/paper/submissions/E5/rulings --json '{"decision": "reject", "reason": "It came unsealed."}'
+api POST /elections/paper/close
+api GET '/elections/paper/lots?status=unread'    # Lot 1 is E1 to E4.
+
+api POST /elections/paper/lots/1/readings --json '{"ballots": [
+  {"chief": ["Ada"]}, {"chief": ["Ben"]}, {"chief": ["Ada"]}, {}]}'
+(TOKEN=$CAL; api POST /elections/paper/lots/1/readings --json '{"ballots": [
+  {}, {"chief": ["Ada"]}, {"chief": ["Ada"]}, {"chief": ["Ben"]}]}')
+
+api POST /elections/paper/counts
+api GET /elections/paper/results/chief
+api POST /elections/paper/results/chief/certificate
+```
+
+Closing and each later count make new lots for each entry of the breakdown, from its accepted submissions
+that are in none yet. While one of its voters is pending, a random `smallest_group` of them wait. If fewer
+than that are left, they all do. The rest are split in order of serial, as evenly as can be, into the fewest
+lots of at most 25, or twice `smallest_group` if that's more. So after the last ruling the board counts to
+make the last lots, and again once they're agreed.
+
+A reading has one ballot for each serial, in any order. Enter an envelope that's empty, or has several
+ballots, as one blank, `{}`.
+
+| A lot's `status` | What comes next |
+|-|-|
+| `unread` | Any reading makes it `read_once` |
+| `read_once` | The same account's next reading replaces its first. Another's makes it `agreed` if it has the same ballots, mark for mark. If not, both are discarded, it's `unread` again, and `disagreements` goes up |
+| `agreed` | The next count makes it `counted`. Until then its submissions are `uncounted` |
+| `counted` | Nothing. Its ballots are shuffled in with the rest, and its reading has left the data folder |
+
+A reading is refused with 409 `already_agreed`, 409 `wrong_number` or 400 `bad_ballot`, in that order.
+
 ## The board's rules
 
 | Rule | Meaning |
@@ -63,6 +125,7 @@ api POST /elections/general/results/chief/certificate
 | `replacement` | Which envelope counts: the `first_received`, or the `newest_packet`. With `voids_earlier`, a replacement cancels the earlier packets even if it never comes back |
 | `in_person` | If a voter does both: `in_person_counts`, or `absentee_counts` |
 | `smallest_group` | The fewest ballots that are reported together, from 3 to 1,000. Use 10 or more in a real election, since a small batch often votes all alike |
+| `paper` | Optional. If it's true, ballots stay in their envelopes until they're opened in lots |
 
 ## Routes
 
@@ -88,14 +151,16 @@ These go after `/elections/:id`.
 | `POST /voters/:voter/replacements` | clerk | `packet`, which is 2 for the first, and `reason` |
 | `POST /voters/:voter/challenges` | clerk | `challenger`, `reason`, `serial?`. With no serial it's the voter who is challenged |
 | `POST /voters/:voter/challenges/:number/rulings` | board | `decision` (`uphold` or `dismiss`), `reason` |
-| `POST /envelopes` | clerk | `serial`, `voter_id`, `packet`, `ballot`, `missing?`, `received_at?` |
-| `POST /in-person-votes` | clerk | `serial`, `voter_id`, `ballot`, `received_at?` |
+| `POST /envelopes` | clerk | `serial`, `voter_id`, `packet`, `ballot`, `missing?`, `received_at?`. On paper, a `ballot` gets 400 `paper_ballot` |
+| `POST /in-person-votes` | clerk | `serial`, `voter_id`, `ballot`, `received_at?`. On paper, no `ballot` |
 | `GET /submissions/:serial` | clerk | Its `status`, and what it `needs` or was `rejected_for` |
 | `POST /submissions/:serial/missing-details` | clerk | `detail`. Only the board may flag one that it has waived |
 | `POST /submissions/:serial/corrections` | clerk | `detail`, `received_at?` |
 | `POST /submissions/:serial/rulings` | board | `decision` (`accept` or `reject`), `reason` |
-| `POST /close` | board | Closes the election, and counts it |
-| `POST /counts` | board | Counts what has been accepted since, with what was held back |
+| `POST /close` | board | Closes the election, and counts it, or on paper makes its lots |
+| `GET /lots`, `GET /lots/:number` | clerk | `number`, `serials`, `status`, `read_by` and `disagreements`. The list is paged like voters, and takes a `status` |
+| `POST /lots/:number/readings` | clerk | `ballots`, up to 16 MiB |
+| `POST /counts` | board | Counts what has been accepted since, with what was held back. On paper, counts the agreed lots and makes new ones |
 | `GET /results`, `GET /results/:race` | clerk | Progress and winners, and each `total` once the election is final. One race then also comes `by_group` |
 | `POST /results/:race/certificate` | board | Certifies it |
 
@@ -144,6 +209,26 @@ These can still give a choice away:
   for a later count, they lost their groups, so its `by_group` is always null. If that release also made
   the last count, the data folder still has each count's ballots and votes apart, the first by entry.
 
+### What lots can give away
+Any staff can see whose envelopes are in a lot, so whatever is learned of its votes is about those voters.
+A larger `smallest_group` makes most of these less likely.
+- **Those who read a lot see all its ballots.** If it voted alike, even by one shared mark, they know that
+  each of its voters made that mark, though no result shows it. If nobody in it chose Ben, they know that too.
+  They may also know a ballot by its handwriting or its marks, and the service can't make them shuffle.
+- **Readers can subtract.** The final results, less the lots that they read, are the votes of the other
+  lots. If that leaves one lot, such as a late voter's, they learn its votes without opening it.
+- **An early winner is about the lots counted so far.** With one lot of 4 counted and 3 ballots to come, Ada
+  is certain only if all 4 chose her, and any staff can see that she is. Each further count can say as
+  much of the lots that it adds. To avoid that, settle what's pending before closing, and count only once
+  every lot is agreed.
+- **A reading can be a guess.** Someone who never saw a `read_once` lot learns its ballots if their guess
+  agrees. `read_by` then names them. A wrong guess discards the real reading, and shows only in `disagreements`.
+- **The data folder has each reading beside its lot's serials** until a count takes it, and so do backups
+  from then. One that was replaced or discarded stays there until the next count, or for a day. Until the
+  election is final, an entry's stored votes are those of its counted lots, which may be just one.
+
+Two accounts needn't be two people, and an admin can add accounts. Whoever holds two can have any reading counted.
+
 ## What's proved, checked and tested
 
 The proofs are about calls that return, and take the store's own code on trust. Reading a request's
@@ -164,11 +249,11 @@ JSON, writing a reply's, and the handlers in src/routes/ that pass requests on a
   how many more were accepted. An election is final just when nothing is pending and there are no more.
 
 **Proved: the votes**
-- A submission that's logged before closing has a ballot sealed under its serial. In each race, that
-  ballot counts for just the candidates chosen, or as blank or overvoted.
-- A count adds to the totals and the ballots held back, taken together, just the votes of the accepted
-  ballots that were still sealed. It adds to each entry just those of its own groups. Then only pending
-  submissions have a sealed ballot, so none is added twice. This is proved of src/counting.stet's
+- Unless it's on paper, a submission that's logged before closing has a ballot sealed under its serial.
+  In each race, that ballot counts for just the candidates chosen, or as blank or overvoted.
+- A count of those adds to the totals and the ballots held back, taken together, just the votes of the
+  accepted ballots that were still sealed. It adds to each entry just those of its own groups. Then only
+  pending submissions have a sealed ballot, so none is added twice. This is proved of src/counting.stet's
   `count`, which both routes call.
 - If the election is then final, its stored breakdown is left with no votes in any race that it hides.
   Erasing changes nothing else, and isn't done before then.
@@ -176,7 +261,8 @@ JSON, writing a reply's, and the handlers in src/routes/ that pass requests on a
   each entry's groups have enough ballots.
 - Shuffling neither loses nor copies a ballot.
 - A count takes no ballots or at least a group's worth. While a sealed one is pending, a count that
-  takes any leaves a group's worth for later. Otherwise it takes them all, unless they're too few.
+  takes any leaves a group's worth for later. Otherwise it takes all the sealed ones that are accepted,
+  and those held back, unless they're too few.
 - A race's `total` is shown just when the election is final, and is the stored one, name by name.
 - `by_group` is shown only then, and no entry in it is too small or voted alike, whatever is stored.
   That's because both are checked on every read. If neither hides it, and its votes weren't erased, a
@@ -186,6 +272,18 @@ JSON, writing a reply's, and the handlers in src/routes/ that pass requests on a
   in the reply.
 - Given the totals and that number, winners are picked whenever they lead by so much. That they're then
   shown is only tested.
+
+**Proved: paper ballots**
+- A paper election logs no submission that comes with a ballot.
+- A new lot has only accepted submissions that were in no earlier lot.
+- Given an entry's waiting submissions, and whether it has a pending voter, the right number go into lots.
+  src/lot.stet's `split` makes the fewest that aren't too large, as evenly as can be, and larger first.
+- A reading that's taken has one ballot for each serial. It makes a lot agreed just when another account's
+  reading stands and has the same ballots, in any order. If that one differs, it's discarded.
+- Otherwise the stored reading counts for just the candidates that were sent. So an agreed one counts for
+  what both accounts sent.
+- A count adds to the totals just the votes of the agreed lots' readings, and to each entry just those of
+  the lots that were made for it. Those lots are then counted and have no reading, and no other lot changes.
 
 These are about one change or one reply each. That over an election's whole life they add up to every
 accepted ballot exactly once is checked by number at each count, and tested vote by vote.
@@ -202,18 +300,25 @@ accepted ballot exactly once is checked by number at each count, and tested vote
 - Closing stores a breakdown, and which groups share an entry never changes.
 - No sealed ballot is altered. Only a count removes one, and not while it's pending, and only a count
   changes those held back. This one is only proved, and isn't checked as well.
+- Only a count of a paper election makes a lot. None is smaller than the smallest group, and its serials
+  never change.
+- A lot is agreed only after one reading, by adding an account that isn't its reader. After that it can
+  only become counted, by a count, and then never changes.
+- An agreed lot's stored reading never changes. This too is only proved.
 
 **Proved: secrecy** (src/secrecy.stet). This covers every case of `Get`, `Change` and `Count` in
 src/requests.stet, but not the few lines there that send their replies. No other module may read or
 write the store, except that src/routes/accounts.stet may write, and it and src/main.stet may hand the
 store to the library's code for accounts. Those two aren't covered, and nor are the log, a panic, or
 how long a reply takes.
-- No GET's reply or refusal depends on a stored ballot, only on the tallies that a count has saved.
-- No write's does either, apart from a count's, and only certifying goes by those tallies. A ballot's
-  choices make no difference to the reply that logs it, or to anything saved but the ballot itself,
-  unless they name a race or a candidate that the election lacks.
-- A count's reply or refusal goes by which serials are sealed and how many ballots there are, and not
-  by what any of them says.
+- No GET's reply or refusal depends on a stored ballot or reading, only on the tallies that a count has saved.
+- No write's does either, apart from a count's and a reading's, and only certifying goes by those tallies.
+  A ballot's choices make no difference to the reply that logs it, or to anything saved but the ballot
+  itself, unless they name a race or a candidate that the election lacks.
+- A reading's marks, and those of the one that's stored, make no difference to its reply or to the lot,
+  except by whether another account's agrees, or by naming a race or a candidate that the election lacks.
+- A count's reply or refusal goes by which serials are sealed or in agreed lots and how many ballots there
+  are, and not by what any of them says.
 - Until an election is final, its counted votes make no difference to the reply or refusal of any GET
   about it, or of a request to certify, except through who is certain to win.
 - A final `by_group`, shown or hidden, doesn't depend on the counts' votes or on the ballots held back.
@@ -226,6 +331,9 @@ how long a reply takes.
   it's hidden.
 - Each group with accepted ballots is named in one entry, which has as many ballots as its groups.
   Unless it's the only entry, it isn't too small.
+- On paper, those two go by the accepted submissions in counted lots, so an entry is empty until it has one.
+- After a count, every serial in a lot is an accepted submission's, and is in just one lot, once.
+- A lot that changes has a stored reading just if it's read once or agreed.
 - A certified winner still leads every loser by more than the ballots outstanding, after any later
   count or certificate.
 - Only the board changes an election or its roll, makes a ruling, or changes what's been ruled.
@@ -240,16 +348,23 @@ how long a reply takes.
   elections are played at random, and their results are read after every change.
 - Which groups share an entry, and the order of their names. The random elections are compared with a
   model that has no counts.
+- That a paper election that's correctly read ends with the same totals and breakdowns as any other. Random
+  ones are compared with the same model, and test/largest.py runs one election both ways.
+- Which of an entry's submissions are waiting and whether it has a pending voter, and so that every
+  accepted one gets a lot in the end. Also the order of lots and serials, a reading's refusals, and that
+  it's recorded under its sender's name.
 - That on the whole server, the board can't tell what two voters chose, by mail and in person, through
   closing, a certificate and a later count.
 - That the shuffle is even, that those held back are a random few, that the ballots kept for a recount
   are all there, and that a final election's stored data doesn't show which of two voters in an entry
   cast a late ballot.
-- That the ballots that a count destroys, and the votes that it erases, leave the data folder at once, or
-  after a fault, within a day.
+- That the ballots that a count destroys, the votes that it erases and the readings that were discarded
+  leave the data folder at once, or after a fault, within a day. That a counted reading does is tested
+  only without faults.
 - Elections that an earlier release closed with no breakdown, including the erasing of their votes.
 - Staff acting at once, crashes and disk faults.
 - The built server, by test/largest.py, with 3,000 voters and the most races, candidates and groups.
   With `VOTERS=200000`, closing took about 3 seconds, a later count 1.5, and the server used 500 MB.
+  On paper, closing took 1 second and counting 8,000 lots took 2. A reading of 16 MiB takes under 1.
 - That a file of any shape adds only so much work to a count or a read. With 6,000 files that each had
   100 envelopes and 100 challenges, closing took about 5 seconds.

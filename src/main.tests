@@ -1381,6 +1381,17 @@ test "a count adds each agreed lot to the totals and its entry, once" {
   })
 }
 
+// README.md lists this among what lots can give away.
+test "a paper election shows an early winner, even if that takes every ballot of a lot" {
+  with_server(() => {
+    office = office_with_two_lots()
+    office.read_as(1, votes_for(ada: 4, ben: 0))
+    _ = office.count_again()
+    office.expect_no_numbers(progress(4, 3, 0))
+    expect office.chief().json_at("race.winners") == `["Ada"]`
+  })
+}
+
 test "a late envelope is opened with those held back for it, after an early certificate" {
   is_accepted = each(true, false)
   with_server(() => {
