@@ -68,15 +68,8 @@ pub fn BallotBox.was_read_as(self, election_id: Str, number: Int, ballots: [Ball
   claim @reading_of(election_id, number) is some(stored)
     and result == is_permutation(stored, ballots)
 
-  first = @reading(election_id, number)
-  spec unsorted = first
-  (a, b) = (first.sorted(), ballots.sorted())
-  prove if is_permutation(unsorted, ballots) { is_permutation(a, b) }
+  (a, b) = (@reading(election_id, number).sorted(), ballots.sorted())
   prove a.is_sorted() and b.is_sorted()
-  prove every x: Ballot {
-    every y: Ballot { x < y or y < x or identical(x, y) }
-  }
-
   prove if is_permutation(a, b) { a == b } by { permutation_sorted(a, b, (x, y) => x < y) }
   a == b
 }
@@ -443,8 +436,6 @@ pub fn BallotBox.add_lots_to(
   }
 
   for seen, (number, it) in lots {
-    invariant breakdown.entries.size == old breakdown.entries.size
-    invariant every at, was in old breakdown.entries { breakdown.entries[at].groups == was.groups }
     invariant every at, was in old breakdown.entries {
       every figure: Figure {
         if figure.is_in(races) {

@@ -51,7 +51,6 @@ pub fn count_again(edit state: State, election_id: Str) -> Progress {
 
   election = state.closed_election(election_id)
   erasing.separate_old_totals(edit state, election_id, election.setup)
-  prove grows_by(old state, state, election_id, election.setup, 0)
   prove number_to_take(state, election_id, election.setup)
     == number_to_take(old state, election_id, election.setup)
   prove keeps_entries(old state, state, election_id)
@@ -195,7 +194,6 @@ fn count_agreed_lots(edit state: State, election_id: Str, setup: Setup) {
   })
 
   earlier = state.batches_of(election_id)
-  prove earlier.sum(it => it.number(:ballots)) >= 0
   batch = state.box.count_lots(election_id, setup, agreed)
   state.replace_batches(election_id, ballot_box.merge(earlier + [batch], setup.races))
   paper.mark_counted(edit state, election_id, agreed)

@@ -61,8 +61,6 @@ pub fn make_lots(edit state: State, election_id: Str, rules: Rules, waiting: Wai
     prove every it in own { waiting.accepted.has(it) }
     expects_more = entry.groups.any(group => waiting.unsettled.has(group))
     for new in lot.divide(at, own, rules.smallest_group, expects_more) {
-      invariant adds_lots(old state, state, election_id, rules, waiting.accepted)
-
       state.lots.insert((election_id, state.lots.count_under(election_id) + 1), new)
     }
   }
