@@ -1488,11 +1488,30 @@ test "whatever fails at a count, the data folder loses those readings within a d
   })
 }
 
+// Lot 1 is counted, and lot 2 is left read once.
+fn set_up_on_paper(path: Str, board: TestClient, clerk: TestClient) {
+  _ = board.put(path, json.encode(on_paper(usual_setup())).replace("2027-03", "2027-02"))
+  _ = board.post("{path}/voters", roll(["a", "b", "c"], "North"))
+  _ = board.post("{path}/voters", roll(["d", "e", "f"], "South"))
+  in_time = `"received_at":"2027-02-01T00:00:00Z",`
+  for voter in ["a", "b", "c", "d", "e", "f"] {
+    _ = clerk.post("{path}/envelopes", unopened(voter, voter, in_time))
+  }
+
+  _ = board.post("{path}/close", "")
+  for (staff, number) in [(clerk, 1), (board, 1), (clerk, 2)] {
+    _ = staff.post("{path}/lots/{number}/readings", `{"ballots":[{"chief":["Ada"]},{},{}]}`)
+  }
+
+  _ = board.post("{path}/counts", "")
+}
+
 // Takes an election of its own through every route. Its deadlines have passed, so that it can
 // close.
 fn set_up_customer(name: Str) -> Customer {
   admin = log_in("admin")
   (board, clerk) = (hire(admin, "{name}-board", "board"), hire(admin, "{name}-clerk", "clerk"))
+  set_up_on_paper("/elections/{name}-paper", board, clerk)
   setup = json.encode(usual_setup())
   for (id, rules) in [
     ("{name}-open", setup),
@@ -1524,19 +1543,6 @@ fn set_up_customer(name: Str) -> Customer {
     _ = board.post("{path}/results/chief/certificate", "")
   }
 
-  paper = "/elections/{name}-paper"
-  _ = board.put(paper, json.encode(on_paper()).replace("2027-03", "2027-02"))
-  _ = board.post("{paper}/voters", roll(["a", "b", "c"], "North"))
-  for voter in ["a", "b", "c"] {
-    _ = clerk.post(
-      "{paper}/envelopes",
-      unopened(voter, voter, `"received_at":"2027-02-01T00:00:00Z",`),
-    )
-  }
-
-  _ = board.post("{paper}/close", "")
-  _ = clerk.post("{paper}/lots/1/readings", `{"ballots":[{"chief":["Ada"]},{},{}]}`)
-
   _ = hire(admin, "{name}-spare", "clerk").post(
     "/password",
     "\{\"old_password\":\"{name}-spare password\",\"new_password\":\"another password\"}",
@@ -1564,7 +1570,7 @@ test "each route refuses strangers, and staff whose role is too low" {
 
 test "no sequence of requests breaks a rule or causes a panic" (seed: request_search.Seed) {
   set_time_limit(5m)
-  request_search.run(with_server, seed, set_up_customer)
+  request_search.run(with_server, seed, set_up_customer, requests: 3_000)
 }
 
 fn add_disabled_account(admin: TestClient, role: Str) {
