@@ -1,11 +1,7 @@
 # Notes
 
 ## Open questions for the owner
-- **Should a paper election keep its early winners until more lots are counted?** A lot's serials are
-  known, so a winner who appears early can say how its voters chose. With one lot of 4 counted and 3
-  ballots to come, Ada is certain only if all 4 chose her, and any staff can see that she is. You said
-  that the rules on early winners apply, so they do, and README.md lists this as a limit of rule 2. The
-  board avoids it if it settles what's pending before closing, and counts only once every lot is agreed.
+None.
 
 ## Rules that must always hold
 1. At most one ballot counts for each voter, and only if they're eligible.
@@ -14,7 +10,7 @@
 4. Every accepted ballot is counted once, as it was marked or on paper as it was read, and no other is.
 5. No race is certified while a ballot that's pending or uncounted could change who wins.
 6. What was settled at closing stays settled.
-7. Only the board sets the rules and the roll, rules on envelopes, closes and certifies.
+7. Only the board sets the rules and the roll, rules on envelopes, closes, certifies and records a draw.
 8. Until an election is final, its counted ballots affect no answer, except through who is certain to win.
 9. An election shows only one set of totals, ever, and it has every accepted ballot exactly once.
 10. A race whose winner is beyond doubt can be certified while ballots are pending.
@@ -38,6 +34,8 @@
     ballots sent at logging.
 22. Apart from the results, an answer says nothing of a reading's marks but whether it agrees with another.
 23. After a count, no reading that was counted or discarded is stored.
+24. A draw never seats a candidate ahead of one with more votes.
+25. Once a draw is recorded, it never changes.
 
 ## Other rules
 - An election's races, groups and rules can't be changed once it's set up. The roll can, until closing.
@@ -99,7 +97,12 @@
 - `by_group` is always null if the election was closed before breakdowns were stored, and had ballots
   left for a later count.
 - Early `winners` follow each ruling, and don't wait for a count.
-- A tied race can't be certified, and a runoff is a new election.
+- A tied race is certified only by a draw, and a runoff is a new election.
+- A race has no `tie` until its election is final, however level the votes counted so far, and until then
+  a draw gets `no_tie`. Rules 5 and 8 need that. So an election that's too small to count never has one.
+- Candidates with no votes can be tied. In a final election with no ballots, every contested race is.
+- A drawn name has to be spelled exactly as on the ballot. A draw with no list of names, or no fit
+  `reason`, gets 400 `bad_request` before its race is looked at.
 - A race with as many seats as candidates can be certified as soon as the election closes.
 - Ballots that are accepted after a race is certified are still added to its totals.
 - Results are shown only to staff. The board publishes them.
