@@ -8,7 +8,7 @@ import server/scenarios {
 }
 import server/two_worlds
 import ./accounting { Accounting, Progress, Totals }
-import ./election { Race, Setup }
+import ./election { Name, Race, Setup }
 import ./samples { march, usual_setup }
 
 with scenarios
@@ -535,6 +535,7 @@ fn Office.expect_no_numbers(self, expected_progress: Str) {
   expect all.json_at("progress") == expected_progress and all.json_at("races.0.total") == "null"
   expect chief.json_at("progress") == expected_progress and chief.json_at("race.total") == "null"
   expect chief.json_at("by_group") == "null"
+  expect all.json_at("races.0.tie") == "null" and chief.json_at("race.tie") == "null"
 }
 
 fn Office.expect_final(self, ada: Size, ben: Size) {
@@ -1485,6 +1486,95 @@ test "whatever fails at a count, the data folder loses those readings within a d
     _ = simulate(() => office.count_again())
     wait(day, jumps: 24)
     expect count_files_containing("REPLACED") == 0 and count_files_containing("MISTAKEN") == 0
+  })
+}
+
+fn one_race(id: Text, seats: Int, candidates: List<Name>) -> Setup {
+  Setup {
+    ..usual_setup(),
+    groups: ["North"],
+    races: [Race { id, title: "A race", seats, candidates }],
+  }
+}
+
+// Closes an election of one race. Each ballot is the names that it marks, such as "Ada Ben".
+fn closed_with(setup: Setup, ballots: [Text]) -> Office {
+  office = open_office(setup)
+  for at, marks in ballots {
+    office.enroll(["v{at}"])
+    body = envelope("v{at}", "v{at}", marks.replace(" ", `","`)).replace("chief", setup.races[0].id)
+    expect office.mail(body).text_at("status") == "accepted"
+  }
+
+  expect office.close().body == progress(ballots.size, 0, 0)
+  office
+}
+
+fn chief_with(ballots: [Text], seats: Int = 1) -> Office {
+  closed_with(one_race("chief", seats, ["Ada", "Ben", "Cy"]), ballots)
+}
+
+fn tied_chief() -> Office { chief_with(["Ada", "Ada", "Ben", "Ben", "Cy"]) }
+
+fn tied_council() -> Office {
+  council = one_race("council", 3, ["Di", "Ed", "Flo", "Gus", "Hal"])
+  closed_with(council, ["Di Ed Gus", "Ed Gus Hal", "Di Gus Hal", "Flo"])
+}
+
+// A field of a race, which both kinds of results have to show alike.
+fn Office.shown(self, field: Str, race_id: Str = "chief") -> Text {
+  (all, one) = (@clerk.get("/elections/e/results"), @clerk.get("/elections/e/results/{race_id}"))
+  expect all.body.contains(one.json_at("race"))
+  one.json_at("race.{field}")
+}
+
+const ada_and_ben = `{"candidates":["Ada","Ben"],"seats":1}`
+
+test "the results show who is tied, and a tied race gets no ordinary certificate" {
+  with_server(() => {
+    office = tied_chief()
+    expect office.shown("tie") == ada_and_ben and office.shown("winners") == "null"
+    expect is_refused(office.certify(), "tied")
+  })
+}
+
+test "a tie has all who are level for the last seat, and the seats that are left for them" {
+  with_server(() => {
+    expect tied_council().shown("tie", "council") == `{"candidates":["Di","Ed","Hal"],"seats":2}`
+  })
+}
+
+test "level candidates aren't tied if they all lose, or all win" {
+  cases: List<(List<Text>, Int, Text)> = [
+    (["Ada", "Ada", "Ada", "Ben", "Cy"], 1, `["Ada"]`),
+    (["Ada Ben", "Ada Ben", "Cy"], 2, `["Ada","Ben"]`),
+  ]
+
+  (ballots, seats, winners) = cases[each(0..2)]
+  with_server(() => {
+    office = chief_with(ballots, seats)
+    expect office.shown("tie") == "null" and office.shown("winners") == winners
+  })
+}
+
+test "level votes are no tie until the election is final" {
+  with_server(() => {
+    office = open_office(on_paper())
+    office.send("North", numbered("N", 4))
+    office.send("South", numbered("S", 4))
+    office.send("South", ["late"], unwitnessed)
+    _ = office.close()
+    office.read_as(1, votes_for(ada: 2, ben: 2))
+    expect office.count_again().body == progress(4, 4, 1)
+    expect office.shown("tie") == "null"
+
+    _ = office.rule("late", "reject")
+    expect office.count_again().body == progress(4, 4, 0)
+    expect office.shown("tie") == "null"
+
+    office.read_as(2, votes_for(ada: 2, ben: 2))
+    _ = office.count_again()
+    expect office.shown("tie") == ada_and_ben
   })
 }
 

@@ -7,7 +7,7 @@ import ./ballot_box { Batch }
 import ./breakdown
 import ./election { Certificate, Election, Race, Setup }
 import ./state { State }
-import ./winners
+import ./winners { Tie }
 
 pub data TallyView { votes: Map<Text, Int>, blank: Int, overvoted: Int }
 
@@ -44,6 +44,7 @@ pub data RaceSummary {
   seats: Int,
   total: TallyView?,     // none until the election is final
   winners: List<Text>?,  // none until the race can be certified
+  tie: Tie?,             // none until the election is final, and kept after a draw
   certificate: Certificate?,
 }
 
@@ -78,6 +79,7 @@ fn summary(election: Election, batches: [Batch], progress: Progress, race_at: Si
     seats: race.seats,
     total: if progress.is_final() { tally_view(race, total) } else { none },
     winners: winners.certain_names(race, total.votes, progress.outstanding()),
+    tie: winners.tie(race, total.votes, progress.outstanding()),
     certificate: election.certificates.get(race.id),
   }
 }

@@ -1,5 +1,5 @@
-// Who has won a race, whatever its outstanding ballots say. Each of those could give any candidate
-// one more vote.
+// Who has won a race, whatever its outstanding ballots say, or else who is tied. Each of those
+// ballots could give any candidate one more vote.
 import ./election { Race }
 
 // Whether exactly `seats` candidates have reached `line`, and nobody else still can.
@@ -57,6 +57,25 @@ fn names_of(race: Race, has_won: [Bool]) -> List<Text> {
   }
 
   names
+}
+
+// All who are level for the last seat, in the ballot's order, and how many of them get a seat.
+pub data Tie { candidates: List<Text>, seats: Int }
+
+// How many votes each of the tied candidates has. Nobody is tied while a ballot is outstanding,
+// since it could part them, and since saying who is level would show votes early.
+fn tied_at(votes: [Size], seats: Int, outstanding: Size) -> Size? {
+  if outstanding > 0 { return none }
+
+  votes.first_where(level => votes.count(it => it > level) < seats < votes.count(it => it >= level))
+}
+
+pub fn tie(race: Race, votes: [Size], outstanding: Size) -> Tie? {
+  level = try tied_at(votes, race.seats, outstanding)
+  Tie {
+    candidates: names_of(race, votes.map(it => it == level)),
+    seats: race.seats - votes.count(it => it > level),
+  }
 }
 
 // However the outstanding ballots turn out, each winner ends up ahead of everyone who didn't win.

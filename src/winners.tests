@@ -44,3 +44,32 @@ test "winners are withheld only if some ballots really could change them" {
     }
   }
 }
+
+fn race_of(seats: Int) -> Race {
+  Race { id: "council", title: "Council", seats, candidates: ["Ed", "Di", "Gus", "Flo", "Al"] }
+}
+
+// Ranks the candidates, and looks at the two on either side of the last seat.
+fn plain_tie(race: Race, votes: [Size]) -> Tie? {
+  ranked = votes.sorted().reversed()
+  last = ranked[race.seats - 1]
+  if ranked.get(race.seats) != last { return none }
+
+  level = List.filled_by(votes.size, at => at).filter(at => votes[at] == last)
+  Tie {
+    candidates: level.map(at => Text(race.candidates[at])),
+    seats: ranked[..race.seats].count(it => it == last),
+  }
+}
+
+test "a race has either winners or a tie, and no tie while a ballot is outstanding" {
+  for code in 0..1_024 {
+    votes = List.filled_by(5, at => Size(code / 4.pow(at) % 4))
+    for seats in 1..=5 {
+      race = race_of(seats)
+      expect tie(race, votes, outstanding: 0) == plain_tie(race, votes)
+      expect (tie(race, votes, 0) is none) == (certain_names(race, votes, 0) is not none)
+      expect tie(race, votes, outstanding: 1) is none
+    }
+  }
+}
