@@ -5,7 +5,7 @@ import ./accounting { Progress }
 import ./ballot { Figure, Line }
 import ./ballot_box
 import ./breakdown { Breakdown }
-import ./election { Certificate, Election, Rules, Setup }
+import ./election { Certificate, Draw, Election, Rules, Setup }
 import ./erasing
 import ./lot { Lot }
 import ./mixing
@@ -343,10 +343,17 @@ spec fn in_entry(state: State, election_id: Str, at: Int, figure: Figure) -> Int
   if breakdown.entries.get(at) is some(entry) { entry.batch.number(figure) } else { 0 }
 }
 
-pub fn certify(edit state: State, election_id: Str, race_id: Str, stamp: Stamp) -> Certificate {
+// A tied race needs a `draw`, and any other is refused if it has one.
+pub fn certify(
+  edit state: State,
+  election_id: Str,
+  race_id: Str,
+  draw: Draw?,
+  stamp: Stamp,
+) -> Certificate {
   // The winners would keep their lead even if every voter with an accepted or pending ballot,
   // beyond the number counted, chose a loser.
-  claim if succeeds {
+  claim if succeeds and draw is none {
     (old state).elections.row(election_id) is some(was)
       and was.is_closed()
       and every race_at, asked in was.setup.races {
@@ -382,19 +389,25 @@ pub fn certify(edit state: State, election_id: Str, race_id: Str, stamp: Stamp) 
 
   prove every other, it in election.setup.races { it.id[..] != race_id or other == at }
   outstanding = state.progress(election_id, election.setup.rules).outstanding()
-  names = winners.certain_names(race, votes, outstanding) else {
-    if outstanding == 0 {
-      fail error.conflict("There's a tie for the last seat.", code: "tied")
-    }
-
-    fail error.conflict(
-      "Ballots that are pending or uncounted could change who wins.",
-      code: "could_change",
-    )
+  names = if draw is some(it) {
+    winners.names_after_draw(race, votes, outstanding, it.drawn)
+  } else {
+    winners.certain_names(race, votes, outstanding) else fail undecided(outstanding)
   }
 
-  certificate = Certificate { winners: names, at: stamp.at, by: stamp.by }
+  certificate = Certificate { winners: names, at: stamp.at, by: stamp.by, draw }
   election.certificates[race_id] = certificate
   state.elections.put(election_id, election)
   certificate
+}
+
+fn undecided(outstanding: Size) -> error.Error {
+  if outstanding == 0 {
+    return error.conflict("There's a tie for the last seat.", code: "tied")
+  }
+
+  error.conflict(
+    "Ballots that are pending or uncounted could change who wins.",
+    code: "could_change",
+  )
 }

@@ -315,7 +315,7 @@ fn Game.count_and_certify(edit self) {
   expect @change((state, _) => { _ = count_again(edit state, "e") })
   @check_lots(earlier)
   for race in copy @setup.races {
-    _ = @change((state, stamp) => { _ = certify(edit state, "e", race.id, stamp) })
+    _ = @change((state, stamp) => { _ = certify(edit state, "e", race.id, none, stamp) })
   }
 }
 

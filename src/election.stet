@@ -3,6 +3,7 @@
 import error
 import json { Json }
 import unicode
+import ./voter_file { Reason }
 
 // An id that the board or a clerk chooses, such as an enrollment number. It can go in a path.
 pub type Code = Text where is_code(it), "must be 1 to 40 letters, digits, dashes or underscores"
@@ -75,8 +76,12 @@ pub fn Setup.position_of(self, race_id: Str) -> Size {
   error.found(@races.find_where(race => race.id[..] == race_id))
 }
 
-// `by` is the name of a staff account.
-pub data Certificate { winners: List<Text>, at: Moment, by: Text }
+// The names that won a public draw among tied candidates, as the board sent them.
+pub data Draw { drawn: List<Text>, reason: Reason }
+pub Draw is Json
+
+// `by` is the name of a staff account. Only a tied race's has a `draw`.
+pub data Certificate { winners: List<Text>, at: Moment, by: Text, draw: Draw? = none }
 pub Certificate is Json
 
 pub data Election {

@@ -1528,6 +1528,14 @@ fn Office.shown(self, field: Str, race_id: Str = "chief") -> Text {
   one.json_at("race.{field}")
 }
 
+fn draw_of(names: List<Text>) -> Text {
+  json.object().put("drawn", names).put("reason", "Drawn from a basket.").finish()
+}
+
+fn Office.draw(self, names: List<Text>, race_id: Str = "chief") -> Reply {
+  @board.post("/elections/e/results/{race_id}/draw", draw_of(names))
+}
+
 const ada_and_ben = `{"candidates":["Ada","Ben"],"seats":1}`
 
 test "the results show who is tied, and a tied race gets no ordinary certificate" {
@@ -1538,9 +1546,92 @@ test "the results show who is tied, and a tied race gets no ordinary certificate
   })
 }
 
+test "a draw certifies a tied race for good, and leaves its tie and its votes as they were" {
+  with_server(() => {
+    office = tied_chief()
+    (total, by_group) = (office.shown("total"), office.chief().json_at("by_group"))
+    certificate = office.draw(["Ben"])
+    expect certificate.status() == 201 and certificate.json_at("winners") == `["Ben"]`
+    expect certificate.text_at("by") == "bea"
+    expect certificate.json_at("draw") == `{"drawn":["Ben"],"reason":"Drawn from a basket."}`
+
+    for _ in 0..2 {
+      for reply in [office.draw(["Ada"]), office.draw(["Ben"]), office.certify()] {
+        expect is_refused(reply, "already_certified")
+      }
+
+      expect office.shown("certificate") == certificate.body
+        and office.shown("winners") == `["Ben"]`
+      expect office.shown("tie") == ada_and_ben and office.shown("total") == total
+      expect office.chief().json_at("by_group") == by_group and by_group != "null"
+
+      kill()
+      start([])
+      expect office.count_again().status() == 200
+    }
+  })
+}
+
 test "a tie has all who are level for the last seat, and the seats that are left for them" {
   with_server(() => {
     expect tied_council().shown("tie", "council") == `{"candidates":["Di","Ed","Hal"],"seats":2}`
+  })
+}
+
+test "a draw has a different tied candidate for each seat, and its winners are in the ballot's order" {
+  with_server(() => {
+    office = tied_council()
+    for names in [
+      "", "Di", "Di Ed Hal", "Di Di", "Di Di Hal", "Di Gus", "Di Flo", "Di Zed", "Di hal",
+    ] {
+      expect is_bad(office.draw(names.words().map(it => Text(it)), "council"), "bad_draw")
+    }
+
+    (path, sound) = ("/elections/e/results/council/draw", draw_of(["Hal", "Di"]))
+    for body in [
+      `{"drawn":["Hal","Di"]}`,
+      `{"drawn":["Hal","Di"],"reason":" "}`,
+      `{"reason":"so"}`,
+    ] {
+      expect is_bad(office.board.post(path, body), "bad_request")
+    }
+
+    expect office.clerk.post(path, sound).status() == 403
+    expect office.draw(["Hal", "Di"], "mayor").status() == 404
+    expect office.shown("certificate", "council") == "null"
+
+    certificate = office.board.post(path, sound)
+    expect certificate.json_at("winners") == `["Di","Gus","Hal"]`
+    expect certificate.json_at("draw.drawn") == `["Hal","Di"]`
+    expect office.shown("winners", "council") == `["Di","Gus","Hal"]`
+  })
+}
+
+test "candidates with no votes can be tied, and a draw leaves a hidden breakdown hidden" {
+  with_server(() => {
+    office = chief_with(["Ada", "Ada", "Ada"], seats: 2)
+    expect office.shown("tie") == `{"candidates":["Ben","Cy"],"seats":1}`
+    expect office.chief().json_at("by_group") == "null"
+    expect office.draw(["Cy"]).json_at("winners") == `["Ada","Cy"]`
+    expect office.chief().json_at("by_group") == "null"
+  })
+}
+
+test "an election with no ballots is settled by a draw, and one with too few has no tie" {
+  has_ballots = each(false, true)
+  with_server(() => {
+    office = open_office(chief_only())
+    if has_ballots { office.cast("North", ["Ada", "Ben"]) }
+    expect is_refused(office.draw(["Ben"]), "not_closed")
+    expect is_refused(office.draw(["Zed"], "mayor"), "not_closed")
+
+    _ = office.close()
+    if has_ballots {
+      expect office.shown("tie") == "null" and is_refused(office.draw(["Ben"]), "no_tie")
+    } else {
+      expect office.shown("tie") == ada_and_ben
+      expect office.draw(["Ben"]).json_at("winners") == `["Ben"]`
+    }
   })
 }
 
@@ -1554,6 +1645,12 @@ test "level candidates aren't tied if they all lose, or all win" {
   with_server(() => {
     office = chief_with(ballots, seats)
     expect office.shown("tie") == "null" and office.shown("winners") == winners
+    for name in ["Ben", "Ada", "Zed"] { expect is_refused(office.draw([name]), "no_tie") }
+
+    certificate = office.certify()
+    expect certificate.status() == 201 and certificate.json_at("winners") == winners
+    expect not certificate.body.contains("draw") and office.shown("certificate") == certificate.body
+    expect is_refused(office.draw(["Ada"]), "already_certified")
   })
 }
 
@@ -1566,15 +1663,40 @@ test "level votes are no tie until the election is final" {
     _ = office.close()
     office.read_as(1, votes_for(ada: 2, ben: 2))
     expect office.count_again().body == progress(4, 4, 1)
-    expect office.shown("tie") == "null"
+    expect office.shown("tie") == "null" and is_refused(office.draw(["Ada"]), "no_tie")
 
     _ = office.rule("late", "reject")
     expect office.count_again().body == progress(4, 4, 0)
-    expect office.shown("tie") == "null"
+    expect office.shown("tie") == "null" and is_refused(office.draw(["Ada"]), "no_tie")
 
     office.read_as(2, votes_for(ada: 2, ben: 2))
     _ = office.count_again()
     expect office.shown("tie") == ada_and_ben
+  })
+}
+
+test "a draw in a paper election settles just its own race" {
+  with_server(() => {
+    var setup = on_paper(one_race("chief", 1, ["Ada", "Ben", "Cy"]))
+    setup.races.push(Race { id: "treasurer", title: "Treasurer", candidates: ["Di", "Ed"] })
+    office = open_office(setup)
+    office.send("North", numbered("N", 4))
+    _ = office.close()
+    office.read_as(1, [
+      `{"chief":["Ada"],"treasurer":["Di"]}`,
+      `{"chief":["Ada"],"treasurer":["Ed"]}`,
+      `{"chief":["Ben"],"treasurer":["Di"]}`,
+      `{"chief":["Ben"],"treasurer":["Ed"]}`,
+    ])
+
+    _ = office.count_again()
+    di_and_ed = `{"candidates":["Di","Ed"],"seats":1}`
+    expect office.shown("tie") == ada_and_ben and office.shown("tie", "treasurer") == di_and_ed
+
+    certificate = office.draw(["Ada"])
+    expect certificate.status() == 201 and office.shown("certificate") == certificate.body
+    expect office.shown("tie", "treasurer") == di_and_ed
+    for field in ["winners", "certificate"] { expect office.shown(field, "treasurer") == "null" }
   })
 }
 
@@ -1631,6 +1753,7 @@ fn set_up_customer(name: Str) -> Customer {
     _ = board.post("{path}/voters/c/challenges/1/rulings", ruling("dismiss"))
     _ = board.post("{path}/counts", "")
     _ = board.post("{path}/results/chief/certificate", "")
+    _ = board.post("{path}/results/council/draw", draw_of(["Ed", "Cy"]))
   }
 
   _ = hire(admin, "{name}-spare", "clerk").post(
@@ -1752,6 +1875,7 @@ test "nobody can tell two voters' choices through closing, a certificate and a l
 
     expect board.vote_in_person("again", "bo").text_at("status") == "replaced"
     expect office.close().body == progress(7, 3, 1)
+    expect is_refused(office.draw(["Ben"]), "no_tie")
     expect office.certify().json_at("winners") == `["Ada"]`
     expect office.count_again().body == progress(7, 3, 1)
     if is_final {

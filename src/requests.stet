@@ -8,7 +8,7 @@ import ./accounting { Progress }
 import ./actions { Action, Correction, Envelope, InPersonVote }
 import ./ballot { Choices, Figure }
 import ./counting
-import ./election { Code, Details, Election, Setup }
+import ./election { Code, Details, Draw, Election, Setup }
 import ./paper
 import ./results
 import ./state { database, State, voters_with }
@@ -63,7 +63,7 @@ pub type Change =
   | act_on_submission(serial: Code, action: Action)
   | act_on_voter(id: Code, action: Action)
   | read_lot(number: Int, ballots: List<Choices>)
-  | certify(race_id: Code)
+  | certify(race_id: Code, draw: Draw?)
 
 pub fn write(
   request: Request,
@@ -97,8 +97,8 @@ pub fn carry_out(edit state: State, stamp: Stamp, election_id: Str, change: Chan
       paper.record_reading(edit state, election_id, number, stamp.by, ballots)
       http.json_of(200, views.lot(state, election_id, number))
     }
-    :certify(race_id) =>
-      Created(counting.certify(edit state, election_id, race_id, stamp)).respond()
+    :certify(race_id, draw) =>
+      Created(counting.certify(edit state, election_id, race_id, draw, stamp)).respond()
   }
 }
 

@@ -43,7 +43,7 @@ pub data RaceSummary {
   title: Text,
   seats: Int,
   total: TallyView?,     // none until the election is final
-  winners: List<Text>?,  // none until the race can be certified
+  winners: List<Text>?,  // none until the race can be certified, or its tie is drawn
   tie: Tie?,             // none until the election is final, and kept after a draw
   certificate: Certificate?,
 }
@@ -73,14 +73,19 @@ fn summary(election: Election, batches: [Batch], progress: Progress, race_at: Si
     }
   }
 
+  certificate: read Certificate? = election.certificates.get(race.id)
   RaceSummary {
     id: race.id,
     title: race.title,
     seats: race.seats,
     total: if progress.is_final() { tally_view(race, total) } else { none },
-    winners: winners.certain_names(race, total.votes, progress.outstanding()),
+    winners: if certificate is some(it) and it.draw is not none {
+      it.winners
+    } else {
+      winners.certain_names(race, total.votes, progress.outstanding())
+    },
     tie: winners.tie(race, total.votes, progress.outstanding()),
-    certificate: election.certificates.get(race.id),
+    certificate,
   }
 }
 

@@ -9,7 +9,7 @@ import ./ballot { Ballot, Choices }
 import ./ballot_box { BallotBox, Batch }
 import ./breakdown
 import ./counting
-import ./election { Code, Race, Setup }
+import ./election { Code, Draw, Race, Setup }
 import ./erasing
 import ./paper
 import ./requests { Change, Count, Get, NewSubmission }
@@ -98,19 +98,20 @@ fn outcome_of_change(edit state: State, stamp: Stamp, election_id: Str, change: 
   :replied(response)
 }
 
-// The same goes for certifying, which is the only write whose answer goes by the votes.
+// The same goes for certifying, with a draw or without. No other write's answer goes by the votes.
 pub fn early_votes_change_no_certificate(
   edit a: State,
   edit b: State,
   election_id: Str,
   race_id: Code,
+  draw: Draw?,
   stamp: Stamp,
 ) -> ProofOnly<Bool> fails nothing {
   proved require differ_in_early_votes(a, b, election_id)
   claim result
 
-  first = outcome_of_change(edit a, stamp, election_id, :certify(race_id))
-  second = outcome_of_change(edit b, stamp, election_id, :certify(race_id))
+  first = outcome_of_change(edit a, stamp, election_id, :certify(race_id, draw))
+  second = outcome_of_change(edit b, stamp, election_id, :certify(race_id, draw))
   proof_only(identical(first, second))
 }
 
@@ -180,7 +181,7 @@ pub fn votes_change_no_write(
   change: Change,
 ) -> ProofOnly<Bool> fails nothing {
   proved require differ_in_votes(a, b)
-  proved require if change is :certify(_) { identical(a.batches, b.batches) }
+  proved require if change is :certify(_, _) { identical(a.batches, b.batches) }
   proved require if change is :read_lot(number, _) {
     identical(a.box.reading_of(election_id, number), b.box.reading_of(election_id, number))
   }

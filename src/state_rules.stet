@@ -467,7 +467,11 @@ pub fn guard_certificates(before: State, after: State, edit tx: Tx) {
     batches = after.batches_of(id)
     election.is_closed() and every at, race in election.setup.races {
       if election.certificates.get(race.id) is some(certificate) {
-        is_beyond_doubt(certificate, race, ballot_box.total(batches, at, race).votes, outstanding)
+        if certificate.draw is none {
+          is_beyond_doubt(certificate, race, ballot_box.total(batches, at, race).votes, outstanding)
+        } else {
+          outstanding == 0
+        }
       } else {
         true
       }
@@ -475,6 +479,25 @@ pub fn guard_certificates(before: State, after: State, edit tx: Tx) {
   })
 
   tx.guard_rule("no outstanding ballots could change a certified winner", are_safe)
+
+  are_fair = after.elections.all_changes(before.elections, (id, _, later) => {
+    election = later else return true
+    every at, race in election.setup.races {
+      if election.certificates.get(race.id) is some(certificate)
+          and certificate.draw is some(draw) {
+        settles_a_tie(
+          certificate.winners,
+          draw.drawn,
+          race,
+          ballot_box.total(after.batches_of(id), at, race).votes,
+        )
+      } else {
+        true
+      }
+    }
+  })
+
+  tx.guard_rule("a draw chooses only among those who are level for the last seat", are_fair)
 }
 
 // This doesn't call winners.stet, so that a slip there can't get past it.
@@ -485,4 +508,18 @@ fn is_beyond_doubt(certificate: Certificate, race: Race, votes: [Size], outstand
       not has_won[winner] or has_won[loser] or votes[winner] > votes[loser] + outstanding
     }
   }
+}
+
+// Whether no loser has more votes than a winner, and those drawn are the winners who are level with
+// one. Like `is_beyond_doubt`, it doesn't call winners.stet.
+fn settles_a_tie(winners: [Text], drawn: [Text], race: Race, votes: [Size]) -> Bool {
+  positions = List.filled_by(votes.size, at => at)
+  seated = positions.filter(at => winners.has(race.candidates[at]))
+  best_loser =
+    positions.filter(at => not seated.has(at)).map(at => votes[at]).max() else return false
+  level = seated.filter(at => votes[at] == best_loser).map(at => Text(race.candidates[at]))
+  seated.size == race.seats
+    and seated.all(at => votes[at] >= best_loser)
+    and not drawn.is_empty()
+    and drawn.sorted() == level.sorted()
 }

@@ -4,7 +4,7 @@ import server/saved_state
 import ./actions { Action, ChallengeRuling, Entry, Ruling }
 import ./ballot { Ballot, Tally }
 import ./ballot_box { Accepted, Batch }
-import ./election { Election, Name }
+import ./election { Draw, Election, Name }
 import ./lot { Lot, Stage }
 import ./paper
 import ./samples { usual_setup }
@@ -400,6 +400,71 @@ test "a certificate names winners who can't be caught, and never changes" {
   certify_chief(edit before, "Ben")
   expect broken_rule(before, access.board_rank, state => certify_chief(edit state, "Ada"))
     == "a certificate never changes"
+}
+
+// Six ballots are counted, with these votes for the council's two seats among Cy, Di and Ed.
+fn with_council_votes(votes: List<Size>) -> State {
+  var state = closed_election(), batch = batch_of(ada: 3, ben: 3)
+  add_accepted(edit state, 6)
+  batch.tallies[1] = Tally { votes, blank: 0, overvoted: 0 }
+  state.batches.put(("e", 0), batch)
+  state
+}
+
+fn draw_council(edit state: State, winners: List<Text>, drawn: List<Text>, reason: Str = "so") {
+  draw = Draw { drawn, reason }
+  certificate = Certificate { winners, at: Moment.epoch(), by: "bea", draw }
+  _ = state.elections.update("e", election => election.certificates["council"] = certificate)
+}
+
+test "a draw chooses only among those who are level for the last seat" {
+  rule = "a draw chooses only among those who are level for the last seat"
+  cases: List<(List<Size>, List<Text>, List<Text>, Text)> = [
+    ([4, 3, 3], ["Cy", "Ed"], ["Ed"], ""),
+    ([3, 3, 3], ["Cy", "Ed"], ["Ed", "Cy"], ""),
+    ([4, 3, 3], ["Di", "Ed"], ["Di", "Ed"], rule),
+    ([3, 3, 2], ["Cy", "Ed"], ["Cy"], rule),
+    ([4, 3, 3], ["Cy", "Ed"], ["Di"], rule),
+    ([4, 3, 3], ["Cy", "Ed"], ["Cy", "Ed"], rule),
+    ([3, 3, 3], ["Cy"], ["Cy"], rule),
+    ([3, 3, 3], ["Cy", "Di", "Ed"], ["Cy", "Di", "Ed"], rule),
+    ([4, 3, 2], ["Cy", "Di"], ["Di"], rule),
+    ([4, 3, 2], ["Cy", "Di"], [], rule),
+  ]
+
+  for (votes, winners, drawn, broken) in cases {
+    expect broken_rule(
+      with_council_votes(votes),
+      access.board_rank,
+      state => draw_council(edit state, winners, drawn),
+    ) == broken
+  }
+}
+
+test "only the board records a draw, once no ballot is outstanding, and it never changes" {
+  var before = with_council_votes([4, 3, 3])
+  expect broken_rule(
+    before,
+    access.clerk_rank,
+    state => draw_council(edit state, ["Cy", "Ed"], ["Ed"]),
+  ) == "only the board changes an election"
+
+  var in_doubt = copy before
+  add_accepted(edit in_doubt, 1)
+  expect broken_rule(
+    in_doubt,
+    access.board_rank,
+    state => draw_council(edit state, ["Cy", "Ed"], ["Ed"]),
+  ) == "no outstanding ballots could change a certified winner"
+
+  draw_council(edit before, ["Cy", "Ed"], ["Ed"])
+  for (name, reason) in [("Di", "so"), ("Ed", "otherwise")] {
+    expect broken_rule(
+      before,
+      access.board_rank,
+      state => draw_council(edit state, ["Cy", name], [name], reason),
+    ) == "a certificate never changes"
+  }
 }
 
 fn paper_setup() -> Setup {

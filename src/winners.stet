@@ -1,5 +1,6 @@
 // Who has won a race, whatever its outstanding ballots say, or else who is tied. Each of those
 // ballots could give any candidate one more vote.
+import error
 import ./election { Race }
 
 // Whether exactly `seats` candidates have reached `line`, and nobody else still can.
@@ -71,11 +72,32 @@ fn tied_at(votes: [Size], seats: Int, outstanding: Size) -> Size? {
 }
 
 pub fn tie(race: Race, votes: [Size], outstanding: Size) -> Tie? {
-  level = try tied_at(votes, race.seats, outstanding)
+  tie_at(race, votes, try tied_at(votes, race.seats, outstanding))
+}
+
+fn tie_at(race: Race, votes: [Size], level: Size) -> Tie {
   Tie {
     candidates: names_of(race, votes.map(it => it == level)),
     seats: race.seats - votes.count(it => it > level),
   }
+}
+
+// Those with more votes than the tied candidates, and those of them who were drawn.
+pub fn names_after_draw(race: Race, votes: [Size], outstanding: Size, drawn: [Text]) -> List<Text> {
+  level = tied_at(votes, race.seats, outstanding)
+    else fail error.conflict("There's no tie to settle.", code: "no_tie")
+
+  tied = tie_at(race, votes, level)
+  error.check(
+    drawn.size == tied.seats and tied.candidates.count(name => drawn.has(name)) == drawn.size,
+    "A draw has to name a different tied candidate for each of the tie's seats.",
+    code: "bad_draw",
+  )
+
+  names_of(
+    race,
+    List.filled_by(votes.size, at => votes[at] > level or drawn.has(race.candidates[at])),
+  )
 }
 
 // However the outstanding ballots turn out, each winner ends up ahead of everyone who didn't win.

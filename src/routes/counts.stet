@@ -2,7 +2,7 @@
 import server/http { Request, Response }
 import server/verbs { Verbs }
 import /src/access { Board, Clerk }
-import /src/election { Code }
+import /src/election { Code, Draw }
 import /src/requests
 
 // A count is one change, so that it either happens or doesn't. In the largest election that takes
@@ -16,6 +16,11 @@ pub fn add_routes(edit router: http.Router<Text>) {
     group.read("GET /elections/:election_id/results", show_results)
     group.read("GET /elections/:election_id/results/:race_id", show_race)
     group.write("POST /elections/:election_id/results/:race_id/certificate", certify)
+
+    // This has room for 63 of the longest names and the longest reason, with every byte escaped.
+    group.with(http.Options { max_body: 128 << 10 }, larger => {
+      larger.write("POST /elections/:election_id/results/:race_id/draw", record_draw)
+    })
   })
 }
 
@@ -36,5 +41,15 @@ fn show_race(_: Clerk, request: Request, election_id: Code, race_id: Code) -> Re
 }
 
 fn certify(board: Board, request: Request, election_id: Code, race_id: Code) -> Response {
-  requests.write(request, board.caller, election_id, :certify(race_id))
+  requests.write(request, board.caller, election_id, :certify(race_id, draw: none))
+}
+
+fn record_draw(
+  board: Board,
+  request: Request,
+  election_id: Code,
+  race_id: Code,
+  draw: Draw,
+) -> Response {
+  requests.write(request, board.caller, election_id, :certify(race_id, draw))
 }
