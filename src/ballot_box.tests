@@ -322,6 +322,21 @@ test "an election that an earlier release counted twice has no breakdown" {
   expect chief.race.total?.votes.values() == [4, 4] and chief.by_group is none
 }
 
+test "a tie in an election that was closed before goes by all its batches, and can be drawn" {
+  var state = two_groups()
+  state.close_as_before(
+    [(["North"], ["Ada", "Ada", "Ada", "Ben"]), (["South"], ["Ada", "Ben", "Ben", "Ben"])],
+    held: [],
+  )
+
+  draw = election.Draw { drawn: ["Ben"], reason: "so" }
+  stamp = access.Stamp { at: march(5), by: "bea", rank: access.board_rank }
+  _ = counting.certify(edit state, "e", "chief", draw, stamp)
+  state.count_again()
+  chief = results.one_race(state, "e", "chief").race
+  expect chief.tie?.candidates == ["Ada", "Ben"] and chief.winners == ["Ben"]
+}
+
 test "a stored entry that's too small hides the breakdown" {
   var state = two_groups()
   state.close_as_before(

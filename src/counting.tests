@@ -7,13 +7,14 @@ import ./actions {
   Replacement, Ruling,
 }
 import ./ballot { Ballot, Choices }
-import ./election { InPersonRule, LateRule, Name, Race, ReplacementRule, Setup }
+import ./election { Draw, InPersonRule, LateRule, Name, Race, ReplacementRule, Setup }
 import ./lot { Lot }
 import ./results { BatchView, TallyView }
 import ./samples { march, usual_setup }
 import ./views { SubmissionView, VoterSearch }
 import ./voter_file { Challenge, file_quota, Submission, Verdict, Voter, VoterFile }
 import ./outcomes
+import ./winners { Tie }
 
 data Cast { serial: Text, voter_id: Text, choices: Choices }
 
@@ -27,6 +28,7 @@ type Game {
   waived: Set<(Text, Text)> = Set(),
   together: List<List<Text>> = [],         // the groups of each entry of `by_group`, from closing
   first_totals: List<TallyView?>? = none,  // each race's, when the election became final
+  draws: Map<Text, Certificate> = Map(),   // by race id
 }
 
 const voters = 16
@@ -54,6 +56,16 @@ fn true_total(race: Race, ballots: [Cast]) -> TallyView {
     blank: marked.count(names => names.is_empty()),
     overvoted: marked.size - valid.size,
   }
+}
+
+// A candidate is tied if they'd have a seat by winning every draw, and none by losing them all.
+fn true_tie(race: Race, total: TallyView) -> Tie? {
+  (names, votes) = (total.votes.keys(), total.votes.values())
+  sure = names.filter(name => votes.count(it => it >= total.votes[name]) <= race.seats)
+  hopeful = names.filter(name => votes.count(it => it > total.votes[name]) < race.seats)
+  if hopeful == sure { return none }
+
+  Tie { candidates: hopeful.filter(name => not sure.has(name)), seats: race.seats - sure.size }
 }
 
 fn Game.accepted_ballots(self) -> List<Cast> {
@@ -124,6 +136,11 @@ fn Game.check_results(edit self) {
     one = results.one_race(@state, "e", race.id)
     expect totals[at] == if is_final { some(true_total(race, ballots)) } else { none }
     expect one.race.total == totals[at]
+    expect one.race.tie == if totals[at] is some(total) { true_tie(race, total) } else { none }
+    if @draws.get(race.id) is some(drawn) {
+      expect one.race.certificate == drawn and one.race.winners == drawn.winners
+    }
+
     expect one.by_group == if is_final { @true_by_group(race, ballots) } else { none }
     if is_final and one.by_group is none { @expect_only_totals_stored(at) }
   }
@@ -306,6 +323,29 @@ fn Game.read_one(edit self) {
   }
 }
 
+// The board sends some names, which are often the right number of the tied ones.
+fn Game.try_draw(edit self, race: Race) {
+  shown = results.one_race(@state, "e", race.id).race
+  var names = race.candidates.map(name => Text(name)), size = @dice.below(3)
+  if shown.tie is some(tie) and @dice.chance(0.7) { (names, size) = (tie.candidates, tie.seats) }
+
+  draw = Draw { drawn: List.filled_by(size, _ => @pick(names)), reason: "so" }
+  is_done = @change((state, stamp) => { _ = certify(edit state, "e", race.id, draw, stamp) })
+  expect is_done
+    == (shown.certificate is none
+      and shown.tie is some(tie)
+      and size == tie.seats
+      and Set.of(draw.drawn).size == size
+      and draw.drawn.all(name => tie.candidates.has(name)))
+
+  if is_done and shown.total is some(total) {
+    level = total.votes[draw.drawn[0]]
+    seated = total.votes.keys().filter(name => total.votes[name] > level or draw.drawn.has(name))
+    @draws[race.id] = Certificate { winners: seated, at: @now, by: "bea", draw }
+    @check_results()
+  }
+}
+
 fn Game.count_and_certify(edit self) {
   if @setup.rules.is_paper() {
     for _ in 0..@dice.below(8) { @read_one() }
@@ -315,6 +355,7 @@ fn Game.count_and_certify(edit self) {
   expect @change((state, _) => { _ = count_again(edit state, "e") })
   @check_lots(earlier)
   for race in copy @setup.races {
+    @try_draw(race)
     _ = @change((state, stamp) => { _ = certify(edit state, "e", race.id, none, stamp) })
   }
 }

@@ -1700,6 +1700,33 @@ test "a draw in a paper election settles just its own race" {
   })
 }
 
+test "when the board sends several draws as it counts, just one is recorded" {
+  with_server(() => {
+    office = tied_chief()
+    replies = simulate(only: [], () => tasks.map_index(4, i => match i {
+      0 => office.draw(["Ada"])
+      1 | 2 => office.draw(["Ben"])
+      else => office.count_again()
+    }))
+
+    expect replies.map(reply => reply.status()).sorted() == [200, 201, 409, 409]
+    expect replies.any(reply => reply.body == office.shown("certificate"))
+  })
+}
+
+test "whatever fails, a draw that was acknowledged is kept, and no other replaces it" {
+  set_time_limit(5m)
+  with_server(() => {
+    office = tied_chief()
+    first = simulate(() => office.draw(["Ben"]))
+    is_kept = office.shown("certificate") != "null"
+    if first.end is :status(201) { expect office.shown("certificate") == first.body }
+
+    expect office.draw(["Ada"]).status() == if is_kept { 409 } else { 201 }
+    expect office.shown("winners") == if is_kept { `["Ben"]` } else { `["Ada"]` }
+  })
+}
+
 // Lot 1 is counted, and lot 2 is left read once.
 fn set_up_on_paper(path: Str, board: TestClient, clerk: TestClient) {
   _ = board.put(path, json.encode(on_paper(usual_setup())).replace("2027-03", "2027-02"))

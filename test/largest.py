@@ -20,6 +20,7 @@ RACES = [f"race-{n}" for n in range(50)]
 CANDIDATES = [f"Candidate {n}" for n in range(64)]
 GROUPS = [f"Group {n}" for n in range(200)]
 SEATS = 2
+TIED_RACE = RACES[3]
 
 local = threading.local()
 token = None
@@ -61,13 +62,14 @@ def group_of(voter):
 
 def ballot_of(voter):
     """The first two candidates win the first race by far, and the last group votes alike in all but the
-    first two races. All the other marks are random."""
+    first two races. Everyone marks just the first candidate in TIED_RACE. All the other marks are random."""
     dice = random.Random(voter)
     ballot = {race: dice.sample(CANDIDATES, SEATS) for race in RACES}
     if voter % 2 == 0:
         ballot[RACES[0]] = CANDIDATES[:SEATS]
     if group_of(voter) == GROUPS[-1]:
         ballot.update({race: CANDIDATES[:SEATS] for race in RACES[2:]})
+    ballot[TIED_RACE] = CANDIDATES[:1]
     return ballot
 
 
@@ -115,6 +117,23 @@ def read_unread_lots(readers):
         assert all(reply["status"] == status for reply in replies)
 
 
+def draw_last_seat(election):
+    path = f"/elections/{election}/results/{TIED_RACE}"
+    assert call("GET", path)["race"]["tie"] == {"candidates": CANDIDATES[1:], "seats": 1}
+    certificate = timed("POST", f"{path}/draw", {"drawn": CANDIDATES[-1:], "reason": "from a basket"}, 201)
+    assert certificate["winners"] == [CANDIDATES[0], CANDIDATES[-1]]
+
+
+def send_largest_draw(setup):
+    """Draws 63 of 64 of the longest names, with the longest reason. JSON takes 6 bytes for each \\1."""
+    names = [f"{n:02}".ljust(200, "\1") for n in range(64)]
+    call("PUT", "/elections/d", {**setup, "races": [{"id": "r", "title": "r", "seats": 63, "candidates": names}]}, 201)
+    call("POST", "/elections/d/close")
+    draw = {"drawn": names[:0:-1], "reason": "r".ljust(2_000, "\1")}
+    certificate = timed("POST", "/elections/d/results/r/draw", draw, 201)
+    assert certificate["winners"] == names[1:] and certificate["draw"] == draw
+
+
 def repeat_on_paper(setup, readers):
     """Runs the election "e" again, and has to get the same results."""
     log_on_paper("p", setup, VOTERS, group_of, pending=VOTERS - 1)
@@ -128,6 +147,7 @@ def repeat_on_paper(setup, readers):
     assert timed("POST", "/elections/p/counts") == {"counted": VOTERS, "uncounted": 0, "pending_voters": 0}
     for race in RACES[1:3] + RACES[-1:]:
         assert call("GET", f"/elections/p/results/{race}") == call("GET", f"/elections/e/results/{race}")
+    draw_last_seat("p")
 
 
 def times_stored(word):
@@ -219,6 +239,7 @@ try:
         assert entry["ballots"] == len(own) >= 15
         assert entry["tally"]["votes"] == {name: votes[name] for name in CANDIDATES}
     assert timed("GET", f"/elections/e/results/{RACES[-1]}")["by_group"] is None
+    draw_last_seat("e")
 
     second = {"name": "second", "password": "another long password"}
     call("POST", "/staff", {**second, "role": "board"}, 201)
@@ -228,6 +249,7 @@ try:
     assert "Candidate" not in open("log").read(), "a choice is in the log"
 
     fill_one_file(setup)
+    send_largest_draw(setup)
 
     server.terminate()
     assert server.wait(30) == 0, "the server didn't stop cleanly"
