@@ -368,6 +368,28 @@ pub fn certify(
       }
   }
 
+  // A draw waits until no ballot is to come, and seats nobody ahead of someone with more votes.
+  claim if succeeds and draw is some(sent) {
+    (old state).elections.row(election_id) is some(was)
+      and was.is_closed()
+      and (old state).is_final(election_id, was.setup.rules)
+      and every race_at, asked in was.setup.races {
+        if asked.id[..] == race_id {
+          winners.are_fair(
+            result.winners,
+            sent.drawn,
+            asked,
+            candidate => (old state).counted(election_id, :race(race_at, :votes(candidate))),
+          )
+        }
+      }
+  }
+
+  claim if succeeds { identical(result.draw, draw) }
+
+  // Nothing else changes, and so no total, tie or breakdown does.
+  claim identical(state, State { ..old state, elections: state.elections })
+
   // What's stored is what was replied.
   claim if succeeds {
     state.elections.row(election_id) is some(later)

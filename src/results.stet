@@ -53,7 +53,8 @@ pub RaceSummary is Json { writes_null = true }
 fn summary(election: Election, batches: [Batch], progress: Progress, race_at: Size) -> RaceSummary {
   claim every state: State {
     every id: Text {
-      if are_read_from(state, id, election.setup, batches, progress) {
+      if are_read_from(state, id, election.setup, batches, progress)
+          and identical(state.elections.row(id), some(election)) {
         result.is_true_to(state, id, election.setup, race_at)
       }
     }
@@ -103,8 +104,8 @@ spec fn are_read_from(
     and (progress.uncounted + progress.pending_voters == 0) == state.is_final(id, setup.rules)
 }
 
-// Whether it has the race's stored totals just when the election is final, and any winners in it
-// are safe.
+// Whether it has the race's stored totals just when the election is final, no tie before then, and
+// its stored certificate. Its winners are those of a recorded draw, or else are safe.
 spec fn RaceSummary.is_true_to(
   self,
   state: State,
@@ -118,7 +119,12 @@ spec fn RaceSummary.is_true_to(
     and (if @total is some(total) {
       total.shows(race, line => state.counted(election_id, :race(race_at, line)))
     })
-    and (if @winners is some(names) {
+    and (@tie is none or state.is_final(election_id, setup.rules))
+    and state.elections.row(election_id) is some(election)
+    and @certificate == election.certificates.get(race.id)
+    and (if @certificate is some(it) and it.draw is not none {
+      @winners == it.winners
+    } else if @winners is some(names) {
       winners.are_safe(
         names,
         race,
