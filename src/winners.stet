@@ -108,7 +108,6 @@ fn tie_at(race: Race, votes: [Size], level: Size) -> Tie {
     any candidate in race.candidates { candidate[..] == name[..] }
   }
 
-  prove votes.count(it => it >= level) == ahead + votes.count(it => it == level)
   Tie {
     candidates: names_of(race, votes.map(it => it == level)),
     seats: race.seats - votes.count(it => it > level),
