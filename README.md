@@ -6,7 +6,7 @@ which submission counts for each voter, and lists what still needs a ruling, wit
 ballot. At closing it separates the accepted ballots from their names, shuffles them and counts them.
 With paper ballots, it says which envelopes to open together, and counts what two of the staff read in them.
 
-NOTES.md has the open questions, and the rules that aren't given here.
+NOTES.md has any open questions, and the rules that aren't given here.
 
 ## Running it
 
@@ -114,6 +114,24 @@ ballots, as one blank, `{}`.
 
 A reading is refused with 409 `already_agreed`, 409 `wrong_number` or 400 `bad_ballot`, in that order.
 
+## A tie
+
+A race is **tied** when candidates with equal votes are level for its last seat, so that only some of them
+can have one. Once the election is final, its `tie` has those `candidates`, in the ballot's order, and how
+many `seats` are left for them. Otherwise `tie` is null. The board draws names in public, and records them.
+Had Ada and Ben been tied in the first election above, it would have sent this in place of the last line.
+
+```sh
+api POST /elections/general/results/chief/draw --json '{"drawn": ["Ben"], "reason": "Drawn from a basket."}'
+```
+
+That certifies the race, for good. Its `winners` are those with more votes than the tied candidates and
+those drawn, in the ballot's order, and its certificate has the `draw` as it was sent. `tie` and the votes
+stay as they were.
+
+A draw is refused as a certificate is, with 404, 409 `not_closed` or 409 `already_certified`. Next comes 409
+`no_tie`, and then 400 `bad_draw`, unless `drawn` has a different one of the tie's candidates for each of its seats.
+
 ## The board's rules
 
 | Rule | Meaning |
@@ -161,8 +179,9 @@ These go after `/elections/:id`.
 | `GET /lots`, `GET /lots/:number` | clerk | `number`, `serials`, `status`, `read_by` and `disagreements`. The list is paged like voters, and takes a `status` |
 | `POST /lots/:number/readings` | clerk | `ballots`, up to 16 MiB |
 | `POST /counts` | board | Counts what has been accepted since, with what was held back. On paper, counts the agreed lots and makes new ones |
-| `GET /results`, `GET /results/:race` | clerk | Progress and winners, and each `total` once the election is final. One race then also comes `by_group` |
-| `POST /results/:race/certificate` | board | Certifies it |
+| `GET /results`, `GET /results/:race` | clerk | Progress and winners, and each `total` and `tie` once the election is final. One race then also comes `by_group` |
+| `POST /results/:race/certificate` | board | Certifies it, unless it's tied |
+| `POST /results/:race/draw` | board | `drawn`, `reason`. Certifies a tied race |
 
 ## When totals are shown, and what can still give a choice away
 
@@ -267,11 +286,21 @@ JSON, writing a reply's, and the handlers in src/routes/ that pass requests on a
 - `by_group` is shown only then, and no entry in it is too small or voted alike, whatever is stored.
   That's because both are checked on every read. If neither hides it, and its votes weren't erased, a
   stored breakdown's entries that have ballots are shown as they're stored.
-- Any winners that are shown or certified are different candidates, one for each seat. Each leads every
-  loser by more than the ballots that are pending or uncounted. The certificate that's stored is the one
-  in the reply.
+- Unless there was a draw, any winners that are shown or certified are different candidates, one for each
+  seat. Each leads every loser by more than the ballots that are pending or uncounted.
+- The certificate that's stored is the one in the reply, and the results show the one that's stored.
 - Given the totals and that number, winners are picked whenever they lead by so much. That they're then
   shown is only tested.
+
+**Proved: ties and draws**
+- No `tie` is shown, and no draw is taken, until the election is final.
+- A draw's winners are different candidates, one for each seat, and include those drawn. By the stored
+  totals, no loser has more votes than any of them, or as many as one who wasn't drawn.
+- Its certificate has the draw as it was sent, and the results show that certificate's winners. A draw
+  changes no stored vote.
+- Given a final election's totals, a tie is found just when some who are level can have a seat but not all,
+  and has just those candidates and their seats. Names settle it just when they're a different one of those
+  for each seat. That this tie is then shown, and such a draw accepted, is only tested.
 
 **Proved: paper ballots**
 - A paper election logs no submission that comes with a ballot.
@@ -291,7 +320,7 @@ accepted ballot exactly once is checked by number at each count, and tested vote
 **Proved of every route,** and also checked on every change (src/state_rules.stet)
 - An election's races and rules never change, and it never reopens.
 - No submission or challenge leaves its file, each change to a file adds a line to its history, and no
-  history or certificate is rewritten. What that line says is only tested.
+  history, certificate or draw is rewritten. What that line says is only tested.
 - Only the board takes back a waiver, or makes a waived detail missing again.
 - After closing, only a pending submission changes its status, and a new one is rejected. That a file
   has no serial twice, which this relies on, is checked at run time.
@@ -312,15 +341,15 @@ write the store, except that src/routes/accounts.stet may write, and it and src/
 store to the library's code for accounts. Those two aren't covered, and nor are the log, a panic, or
 how long a reply takes.
 - No GET's reply or refusal depends on a stored ballot or reading, only on the tallies that a count has saved.
-- No write's does either, apart from a count's and a reading's, and only certifying goes by those tallies.
-  A ballot's choices make no difference to the reply that logs it, or to anything saved but the ballot
-  itself, unless they name a race or a candidate that the election lacks.
+- No write's does either, apart from a count's and a reading's, and only certifying, with a draw or
+  without, goes by those tallies. A ballot's choices make no difference to the reply that logs it, or to
+  anything saved but the ballot itself, unless they name a race or a candidate that the election lacks.
 - A reading's marks, and those of the one that's stored, make no difference to its reply or to the lot,
   except by whether another account's agrees, or by naming a race or a candidate that the election lacks.
 - A count's reply or refusal goes by which serials are sealed or in agreed lots and how many ballots there
   are, and not by what any of them says.
 - Until an election is final, its counted votes make no difference to the reply or refusal of any GET
-  about it, or of a request to certify, except through who is certain to win.
+  about it, of a request to certify, or of a draw, except through who is certain to win.
 - A final `by_group`, shown or hidden, doesn't depend on the counts' votes or on the ballots held back.
   This doesn't cover an election that an earlier release closed.
 - Erasing a stored breakdown's hidden votes changes no reply or refusal of a GET about that election.
@@ -335,8 +364,9 @@ how long a reply takes.
 - After a count, every serial in a lot is an accepted submission's, and is in just one lot, once.
 - A lot that changes has a stored reading just if it's read once or agreed.
 - A certified winner still leads every loser by more than the ballots outstanding, after any later
-  count or certificate.
-- Only the board changes an election or its roll, makes a ruling, or changes what's been ruled.
+  count or certificate. With a draw, no ballot is outstanding, no loser has more votes than a winner, and
+  those drawn are just the winners who are level with a loser.
+- Only the board changes an election or its roll, records a draw, makes a ruling, or changes what's been ruled.
 
 **Only tested**
 - Which submission each of the board's rules prefers or voids, the deadline for a replacement, and each
@@ -344,6 +374,8 @@ how long a reply takes.
 - That a submission is filed with the packet, time and missing details that were sent, and what a file
   and the list of pending voters show.
 - That a valid request is accepted, and so that a race can be certified while ballots are pending.
+- That winners and tied candidates are in the ballot's order, that a final race has either winners or a tie
+  before any draw, and which refusal a draw gets.
 - That a final election's totals are those of all its accepted ballots, and never change. Whole
   elections are played at random, and their results are read after every change.
 - Which groups share an entry, and the order of their names. The random elections are compared with a
