@@ -129,8 +129,9 @@ That certifies the race, for good. Its `winners` are those with more votes than 
 those drawn, in the ballot's order, and its certificate has the `draw` as it was sent. `tie` and the votes
 stay as they were.
 
-A draw is refused as a certificate is, with 404, 409 `not_closed` or 409 `already_certified`. Next comes 409
-`no_tie`, and then 400 `bad_draw`, unless `drawn` has a different one of the tie's candidates for each of its seats.
+A draw is refused as a certificate is, with 404, 409 `not_closed` or 409 `already_certified`. Next comes
+409 `no_tie`. Then it's 400 `bad_draw`, unless `drawn` has one name for each of the tie's seats, all different,
+and all from its `candidates`.
 
 ## The board's rules
 
