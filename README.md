@@ -254,14 +254,16 @@ Two accounts needn't be two people, and an admin can add accounts. Whoever holds
 The proofs are about calls that return, and take the store's own code on trust. Reading a request's
 JSON, writing a reply's, and the handlers in src/routes/ that pass requests on are only tested.
 
-**Proved: which ballot counts**
+**Proved: which ballot counts.** These go by what's on the voter's file, where a time is the clerk's word.
+That the roll, submissions, flags, challenges and rulings are filed as they were sent is only tested.
 - At most one of a voter's submissions is accepted. Its voter is on the roll and eligible, it was in
   time or excused, it has no detail outstanding, and every challenge to it was dismissed.
-- A voter who has a submission that would count by itself has one that's accepted or pending.
-- Only a ruling on it rejects or excuses a submission, takes that back, or decides a challenge. A detail
-  stays missing until it's corrected in time, or a ruling accepts that envelope. That waives just the
-  details then missing, and only the board's flag of one ends its waiver. This is proved of
-  src/actions.stet's `apply`, which every route calls to change a file.
+- Nobody loses their vote by sending more than one. If one is judged sound by itself, the voter has one
+  that's accepted or pending. That a submission with no fault is judged sound is only tested.
+- Only a ruling changes what the board has decided about a submission or a challenge, and only about the
+  one that it names. A submission can still be rejected with no ruling, as when its voter isn't eligible.
+- A detail stays missing until it's corrected in time, or a ruling accepts that envelope. That waives just
+  the details then missing, and only the board's flag of one ends its waiver.
 - An open election can be closed just when both `envelopes_due` and `polls_close` have passed.
 - An election's accounting has each submission once, under its own status, as an envelope or a vote in
   person.
@@ -271,27 +273,25 @@ JSON, writing a reply's, and the handlers in src/routes/ that pass requests on a
 **Proved: the votes**
 - Unless it's on paper, a submission that's logged before closing has a ballot sealed under its serial.
   In each race, that ballot counts for just the candidates chosen, or as blank or overvoted.
-- A count of those adds to the totals and the ballots held back, taken together, just the votes of the
-  accepted ballots that were still sealed. It adds to each entry just those of its own groups. Then only
-  pending submissions have a sealed ballot, so none is added twice. This is proved of src/counting.stet's
-  `count`, which both routes call.
+- A count opens just the accepted ballots that are still sealed. Each is added to its own group's entry,
+  and is either added to the totals or held back. Then only pending submissions have a sealed ballot, so
+  none is added twice.
 - If the election is then final, its stored breakdown is left with no votes in any race that it hides.
   Erasing changes nothing else, and isn't done before then.
 - The grouping that's worked out at closing has each group in just one entry. Unless there's only one,
   each entry's groups have enough ballots.
 - Shuffling neither loses nor copies a ballot.
-- A count takes no ballots or at least a group's worth. While a sealed one is pending, a count that
-  takes any leaves a group's worth for later. Otherwise it takes all the sealed ones that are accepted,
-  and those held back, unless they're too few.
+- A count adds to the totals either no ballots or at least `smallest_group`. While a sealed ballot is pending,
+  a count that adds any holds back that many for later. With none pending, it adds all, unless they're too few.
 - A race's `total` is shown just when the election is final, and is the stored one, name by name.
 - `by_group` is shown only then, and no entry in it is too small or voted alike, whatever is stored.
-  That's because both are checked on every read. If neither hides it, and its votes weren't erased, a
-  stored breakdown's entries that have ballots are shown as they're stored.
+  That's because both are checked on every read. Unless that hides the race, or its votes were erased,
+  each entry that has ballots is shown as it's stored.
 - Unless there was a draw, any winners that are shown or certified are different candidates, one for each
   seat. Each leads every loser by more than the ballots that are pending or uncounted.
 - The certificate that's stored is the one in the reply, and the results show the one that's stored.
-- Given the totals and that number, winners are picked whenever they lead by so much. That they're then
-  shown is only tested.
+- Winners are found whenever they lead by more than the ballots that are pending or uncounted. That
+  they're then shown is only tested.
 
 **Proved: ties and draws**
 - No `tie` is shown, and no draw is taken, until the election is final.
@@ -299,24 +299,29 @@ JSON, writing a reply's, and the handlers in src/routes/ that pass requests on a
   totals, no loser has more votes than any of them, or as many as one who wasn't drawn.
 - Its certificate has the draw as it was sent, and the results show that certificate's winners. A draw
   changes no stored vote.
-- Given a final election's totals, a tie is found just when some who are level can have a seat but not all,
-  and has just those candidates and their seats. Names settle it just when they're a different one of those
-  for each seat. That this tie is then shown, and such a draw accepted, is only tested.
+- A tie is found in a final election's totals just when candidates are level and only some of them can have
+  a seat. It has just those candidates, and the seats left for them. That the results show this same tie
+  is only tested.
+- A draw settles a tie just when it names a different tied candidate for each of those seats. That the
+  route then accepts it is only tested.
 
 **Proved: paper ballots**
 - A paper election logs no submission that comes with a ballot.
-- A new lot has only accepted submissions that were in no earlier lot.
-- Given an entry's waiting submissions, and whether it has a pending voter, the right number go into lots.
-  src/lot.stet's `split` makes the fewest that aren't too large, as evenly as can be, and larger first.
+- A count's new lots have only accepted submissions that were in no lot before it. That none is in two of
+  the new lots is checked at each count.
+- The right number of an entry's waiting submissions go into lots. They're split into the fewest that aren't
+  too large, as evenly as can be, and larger first. Finding which are waiting, and whether the entry has a
+  pending voter, is only tested.
 - A reading that's taken has one ballot for each serial. It makes a lot agreed just when another account's
   reading stands and has the same ballots, in any order. If that one differs, it's discarded.
-- Otherwise the stored reading counts for just the candidates that were sent. So an agreed one counts for
-  what both accounts sent.
-- A count adds to the totals just the votes of the agreed lots' readings, and to each entry just those of
-  the lots that were made for it. Those lots are then counted and have no reading, and no other lot changes.
+- A reading that stands counts for just the candidates that were sent. So an agreed one counts for what
+  both accounts sent.
+- A count adds just the votes of the agreed lots' readings, each to the totals and to its lot's entry. Those
+  lots are then counted and have no reading, and no other lot changes. That a lot's entry is that of its
+  voters is checked by number at each count, and tested.
 
-These are about one change or one reply each. That over an election's whole life they add up to every
-accepted ballot exactly once is checked by number at each count, and tested vote by vote.
+Each proof above is about one change or one reply. That a whole election counts every accepted ballot
+exactly once is checked by number at each count, and tested vote by vote.
 
 **Proved of every route,** and also checked on every change (src/state_rules.stet)
 - An election's races and rules never change, and it never reopens.
@@ -336,23 +341,28 @@ accepted ballot exactly once is checked by number at each count, and tested vote
   only become counted, by a count, and then never changes.
 - An agreed lot's stored reading never changes. This too is only proved.
 
-**Proved: secrecy** (src/secrecy.stet). This covers every case of `Get`, `Change` and `Count` in
-src/requests.stet, but not the few lines there that send their replies. No other module may read or
-write the store, except that src/routes/accounts.stet may write, and it and src/main.stet may hand the
-store to the library's code for accounts. Those two aren't covered, and nor are the log, a panic, or
-how long a reply takes.
-- No GET's reply or refusal depends on a stored ballot or reading, only on the tallies that a count has saved.
-- No write's does either, apart from a count's and a reading's, and only certifying, with a draw or
-  without, goes by those tallies. A ballot's choices make no difference to the reply that logs it, or to
-  anything saved but the ballot itself, unless they name a race or a candidate that the election lacks.
+**Proved: secrecy** (src/secrecy.stet). These limit what a reply can depend on. **They don't prove that
+nobody can work out a voter's choices** from the winners, totals and breakdowns that are shown. See
+"When totals are shown, and what can still give a choice away".
+
+They cover every request about an election, apart from the few lines in src/requests.stet that send the
+reply. They don't cover the routes for accounts, src/main.stet, the log, a panic, or how long a reply takes.
+No other code may reach the store.
+- No GET's reply or refusal depends on a stored ballot or reading. Votes reach it only through the sums that
+  a count has saved.
+- No write's reply or refusal depends on one either, apart from a count's and a reading's, below. Of the
+  other writes, only certifying and drawing go by the saved sums.
+- A ballot's choices make no difference to the reply that logs it, or to anything saved but the ballot
+  itself, unless they name a race or a candidate that the election lacks.
 - A reading's marks, and those of the one that's stored, make no difference to its reply or to the lot,
   except by whether another account's agrees, or by naming a race or a candidate that the election lacks.
 - A count's reply or refusal goes by which serials are sealed or in agreed lots and how many ballots there
   are, and not by what any of them says.
 - Until an election is final, its counted votes make no difference to the reply or refusal of any GET
   about it, of a request to certify, or of a draw, except through who is certain to win.
-- A final `by_group`, shown or hidden, doesn't depend on the counts' votes or on the ballots held back.
-  This doesn't cover an election that an earlier release closed.
+- A final `by_group`, shown or hidden, takes its votes from the stored breakdown alone, and not from what
+  any one count took or held back. This doesn't cover an election that an earlier release closed with no
+  breakdown.
 - Erasing a stored breakdown's hidden votes changes no reply or refusal of a GET about that election.
 
 **Checked on every change,** which is refused if it fails, but not proved (src/state_rules.stet)
@@ -369,11 +379,10 @@ how long a reply takes.
   those drawn are just the winners who are level with a loser.
 - Only the board changes an election or its roll, records a draw, makes a ruling, or changes what's been ruled.
 
-**Only tested**
+**Only tested,** besides what's named above
 - Which submission each of the board's rules prefers or voids, the deadline for a replacement, and each
   route's role.
-- That a submission is filed with the packet, time and missing details that were sent, and what a file
-  and the list of pending voters show.
+- What a file and the list of pending voters show.
 - That a valid request is accepted, and so that a race can be certified while ballots are pending.
 - That winners and tied candidates are in the ballot's order, that a final race has either winners or a tie
   before any draw, and which refusal a draw gets.
@@ -383,9 +392,8 @@ how long a reply takes.
   model that has no counts.
 - That a paper election that's correctly read ends with the same totals and breakdowns as any other. Random
   ones are compared with the same model, and test/largest.py runs one election both ways.
-- Which of an entry's submissions are waiting and whether it has a pending voter, and so that every
-  accepted one gets a lot in the end. Also the order of lots and serials, a reading's refusals, and that
-  it's recorded under its sender's name.
+- That every accepted submission on paper gets a lot in the end. Also the order of lots and serials, a
+  reading's refusals, and that it's recorded under its sender's name.
 - That on the whole server, the board can't tell what two voters chose, by mail and in person, through
   closing, a certificate and a later count.
 - That the shuffle is even, that those held back are a random few, that the ballots kept for a recount
