@@ -67,3 +67,49 @@ In a scratch copy I made four slips together, and `stet prove` still passed with
 - A lot is added to another entry of the breakdown.
 
 The real code has none of them. README.md now says that no proof covers those parts.
+
+## 2027-01-09, of 069dc51
+
+**No bug found.** This review looked where the one above didn't. It left README.md's account of the proofs alone.
+
+### What I tried, on the built server
+- **Accounts.** Logging in under another case or with a new password doesn't make a second reader of a lot.
+  A disabled account's name can't be taken, and a restart doesn't bring back a disabled admin. When two
+  admins disable each other at once, just one succeeds.
+- **Upgrades.** 600 random elections in one folder, on real builds of all six earlier releases and this one
+  in turn, most of them upgraded partway. Totals, breakdowns, early certificates and draws agreed with a
+  model. Once the folder has draws and a paper election, each earlier release refuses it.
+- **Erasing.** 40 elections closed 8 at a time beside 40,000 other ballots, callers who hang up, and a stop
+  during closing. Each time, a marked ballot left the folder. After a kill during closing it stayed until a
+  minute after the restart. In a simulation, running only six hours a day didn't put erasing off.
+- **The real clock.** 6,000 submissions with no `received_at`, sent as both deadlines passed and the board
+  closed. Just those in time were counted. Also time zones, and years from 1 to 9999.
+- **Input.** Repeated and misspelled JSON fields, and misshapen ballots, are refused, and no choice reached
+  the log. Also idempotency keys, the same serials in elections such as `g`, `g1` and `G`, and paging while ruling.
+- **Size.** 200,000 voters with 450,000 submissions and 200,000 challenges, and 150,000 voters pending.
+  Closing took under 2 seconds while others read and ruled, and 32 readers at once all got answers.
+- **Files that can't grow, or are replaced or deleted in use.** Writes are refused. After a size limit or
+  replaced files, a restart had all that was acknowledged. See gap 17 for a replaced folder.
+
+### More gaps for the owner to decide
+I saw each of these. They're numbered on from the list above, and none counts as a bug.
+
+12. **A copy of the folder for one election gives away the others.** README.md says to hand over a copy once
+    the election is final. With a runoff open, the folder had a runoff ballot unencrypted beside its serial.
+    It also has the staff's password hashes. That advice mentions neither, and no route exports one
+    election, or its ballots for a recount.
+13. **A correction in time can fail to save a ballot.** The board rejected an envelope for its signature before
+    `corrections_due`. The voter's correction then got 200, but the envelope stayed rejected, and wasn't listed
+    as needing a ruling. If the board rejects it after closing, a correction in time gets `closed`.
+14. **A mistyped voter id loses a vote, and nothing asks for a ruling.** An envelope for `v4`, where the roll has
+    `V4`, is rejected as `not_on_roll`. It isn't under `?status=pending`, and closing goes ahead. After that it
+    can't be mended, so staff have to look through `?status=rejected` first.
+15. **A clerk can get round a ruling, or hold up a vote in person.** After the board upheld a challenge to E3, a
+    clerk logged the same packet as `e3`, and it was accepted with no ruling. A clerk can also flag a witness as
+    missing from a vote in person, which makes it pending, though that's a detail of an outer envelope.
+16. **Two limits have no way out.** An election whose `envelopes_due` was typed as 2062 can't be closed, changed or
+    deleted, so its ballots stay beside their serials. And after 100 false envelopes in a voter's name, the real
+    one gets `file_full`, even though the board has rejected them all.
+17. **Swapping the folder under a running server splits its data.** I renamed it and put a copy in its place. For
+    up to a second, envelopes still got 201, and were saved only in the renamed folder. Then writes got 503,
+    while `/healthz` still said `ok`.
