@@ -9,7 +9,7 @@ import server/scenarios {
 import server/two_worlds
 import ./accounting { Accounting, Progress, Totals }
 import ./election { Name, Race, Setup }
-import ./samples { march, usual_setup }
+import ./samples { march, november, usual_setup }
 
 with scenarios
 
@@ -1938,5 +1938,139 @@ test "a repeated idempotency key can't confirm a guess at a ballot" {
         "already_done",
       )
     }
+  })
+}
+
+// An election for chief whose deadlines were in November. V1 to V4 are eligible.
+data PastElection { office: Office, is_paper: Bool }
+
+fn past_election(is_paper: Bool) -> PastElection {
+  var setup = Setup { ..chief_only(), groups: ["North"] }
+  setup.rules.envelopes_due = november(3)
+  setup.rules.polls_close = november(3)
+  setup.rules.corrections_due = november(10)
+  setup.rules.paper = is_paper
+  office = open_office(setup)
+  office.enroll(numbered("V", 4))
+  PastElection { office, is_paper }
+}
+
+// Logs packet 1, or a vote in person, and returns how it stands.
+fn PastElection.log(
+  self,
+  serial: Str,
+  voter_id: Str,
+  chief: Str = "Ada",
+  at: Str = "2026-11-01T12:00:00Z",
+  missing: Str = "",
+  is_in_person: Bool = false,
+) -> Text {
+  more = "\"received_at\":\"{at}\",{missing}"
+  body = if @is_paper {
+    unopened(serial, voter_id, more)
+  } else {
+    envelope(serial, voter_id, chief, 1, more)
+  }
+
+  reply = if is_in_person {
+    @office.clerk.post("/elections/e/in-person-votes", body.replace(`,"packet":1`, ""))
+  } else {
+    @office.mail(body)
+  }
+
+  expect reply.status() == 201
+  summary(reply)
+}
+
+// A submission's status, with what it needs or was rejected for, as in "pending: witness, late".
+fn summary(submission: Reply) -> Text {
+  status = submission.text_at("status")
+  if status == "rejected" { return "rejected: {submission.text_at("rejected_for")}" }
+
+  needs = List.filled_by(submission.int_at("needs.size"), at => {
+    match submission.text_at("needs.{at}.type")[..] {
+      "missing_detail" => submission.text_at("needs.{at}.detail")
+      "waiting" => "waiting for {submission.text_at("needs.{at}.serial")}"
+      else => submission.text_at("needs.{at}.type")
+    }
+  })
+
+  if needs.is_empty() { status } else { "{status}: {needs.join(", ")}" }
+}
+
+fn Office.stands(self, serial: Str) -> Text { summary(@submission(serial)) }
+
+fn Office.pending_voters(self) -> List<Text> {
+  page = @clerk.get("/elections/e/voters?status=pending")
+  List.filled_by(page.int_at("voters.size"), at => page.text_at("voters.{at}.id"))
+}
+
+test "a packet that's logged again after an upheld challenge waits for the board" {
+  is_paper = each(false, true)
+  with_server(() => {
+    past = past_election(is_paper)
+    office = past.office
+    _ = past.log("E1", "V1")
+    _ = office.challenge("V1", "E1")
+    _ = office.rule_on_challenge("V1", 1, "uphold")
+    expect past.log("e1", "V1") == "pending: copy"
+
+    for _ in 0..2 {
+      expect office.submission("e1").json_at("needs") == `[{"type":"copy"}]`
+      expect office.pending_voters() == ["V1"]
+      kill()
+      start([])
+    }
+
+    expect summary(office.rule("e1", "accept")) == "accepted"
+    expect office.stands("E1") == "rejected: challenge_upheld"
+    expect is_refused(office.rule("e1", "accept"), "nothing_to_waive")
+
+    expect past.log("P1", "V2", is_in_person: true) == "accepted"
+    _ = office.rule("P1", "reject")
+    expect past.log("P2", "V2", is_in_person: true) == "pending: copy"
+  })
+}
+
+test "a backdated copy replaces the real envelope only if the board accepts it" {
+  (is_paper, is_accepted) = (each(false, true), each(false, true))
+  with_server(() => {
+    past = past_election(is_paper)
+    office = past.office
+    for at, chief in votes_for(ada: 3, ben: 1) { _ = past.log("E{at + 1}", "V{at + 1}", chief) }
+    expect past.log("X1", "V1", "Ben", at: "2001-01-01T00:00:00Z") == "pending: copy"
+    expect office.stands("E1") == "pending: waiting for X1"
+
+    expect office.close().body == progress(0, 3, 1)
+    expect office.rule("X1", if is_accepted { "accept" } else { "reject" }).status() == 200
+    _ = office.count_again()
+    expect office.stands("E1") == if is_accepted { "replaced" } else { "accepted" }
+
+    (ada, ben) = if is_accepted { (2, 2) } else { (3, 1) }
+    if is_paper {
+      expect office.lots()
+        == [if is_accepted { ["E2", "E3", "E4", "X1"] } else { ["E1", "E2", "E3", "E4"] }]
+      office.read_as(1, votes_for(ada, ben))
+      _ = office.count_again()
+    }
+
+    office.expect_final(ada, ben)
+  })
+}
+
+test "a later copy needs a ruling only once the first is rejected, and a first vote in person is none" {
+  is_paper = each(false, true)
+  with_server(() => {
+    past = past_election(is_paper)
+    office = past.office
+    expect past.log("E1", "V1") == "accepted"
+    expect past.log("X1", "V1", at: "2026-11-02T12:00:00Z") == "replaced"
+    expect office.pending_voters().is_empty()
+    _ = office.rule("E1", "reject")
+    expect office.stands("X1") == "pending: copy"
+
+    _ = past.log("E2", "V2")
+    expect past.log("P2", "V2", is_in_person: true) == "accepted"
+    expect office.stands("E2") == "replaced"
   })
 }

@@ -7,6 +7,10 @@ pub fn march(day: Int) -> Moment {
   time.parse("2027-03-{day.zero_pad(2)}T20:00:00Z") else panic("no such day")
 }
 
+pub fn november(day: Int) -> Moment {
+  time.parse("2026-11-{day.zero_pad(2)}T20:00:00Z") else panic("no such day")
+}
+
 pub fn usual_rules() -> Rules {
   Rules {
     envelopes_due: march(2),
