@@ -64,6 +64,15 @@ pub fn apply(edit file: VoterFile, election: Election, action: Action, stamp: St
       and file.submissions[old file.submissions.size].serial == serial
   }
 
+  // Logging a packet or a vote in person again neither counts it nor costs the voter a ballot.
+  claim if succeeds and is_repeated(old file, action) {
+    outcomes.status(election.setup.rules, file, old file.submissions.size) is not :accepted
+      and every at in 0..old file.submissions.size {
+        (outcomes.status(election.setup.rules, file, at) is :replaced)
+          == (outcomes.status(election.setup.rules, old file, at) is :replaced)
+      }
+  }
+
   // Only a ruling strikes or excuses a submission, or takes that back, and only the one it names.
   claim if succeeds {
     every at, later in file.submissions {
@@ -131,6 +140,16 @@ pub fn apply(edit file: VoterFile, election: Election, action: Action, stamp: St
     :ruling(ruling) => rule_on_submission(edit file, election, ruling)
     :challenge(new) => add_challenge(edit file, new)
     :challenge_ruling(ruling) => rule_on_challenge(edit file, ruling)
+  }
+}
+
+spec fn is_repeated(file: VoterFile, action: Action) -> Bool {
+  any was in file.submissions {
+    match action {
+      :envelope(it) => was.channel is :absentee(packet) and packet == it.packet
+      :in_person_vote(_) => was.channel is :in_person
+      else => false
+    }
   }
 }
 

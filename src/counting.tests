@@ -1,4 +1,5 @@
 // Plays whole elections at random, and checks them against the ballots that were really cast.
+import json
 import random { Rng }
 import tasks
 import server/saved_state
@@ -16,7 +17,8 @@ import ./voter_file { Challenge, file_quota, Submission, Verdict, Voter, VoterFi
 import ./outcomes
 import ./winners { Tie }
 
-data Cast { serial: Text, voter_id: Text, choices: Choices }
+// A vote in person has no `packet`.
+data Cast { serial: Text, voter_id: Text, packet: Int?, choices: Choices }
 
 type Game {
   dice: Rng,
@@ -26,6 +28,7 @@ type Game {
   cast: List<Cast> = [],
   missing: Set<(Text, Text)> = Set(),  // by serial and detail
   waived: Set<(Text, Text)> = Set(),
+  copies: Set<Text> = Set(),               // the serials of those that the board hasn't accepted
   together: List<List<Text>> = [],         // the groups of each entry of `by_group`, from closing
   first_totals: List<TallyView?>? = none,  // each race's, when the election became final
   draws: Map<Text, Certificate> = Map(),   // by race id
@@ -170,8 +173,24 @@ fn Game.act(edit self, voter_id: Str, action: Action) -> Bool {
     expect is_done == not (is_barred or @state.election("e").is_closed())
   }
 
-  if is_done { @check_details(voter_id, action) }
+  if is_done {
+    @check_details(voter_id, action)
+    @check_rulings(voter_id, action)
+  }
+
   is_done
+}
+
+// Works out from the actions alone what only the board may let count, and compares the file with
+// it.
+fn Game.check_rulings(edit self, voter_id: Str, done: Action) {
+  if done is :ruling(it) and it.decision is :accept { _ = @copies.swap_remove(it.serial) }
+
+  for it in views.voter(@state, "e", voter_id).submissions {
+    is_copy = @copies.has(it.serial)
+    expect not (is_copy and it.status is :accepted)
+    expect json.encode(it.needs).contains("copy") == (is_copy and it.status is :pending)
+  }
 }
 
 // Works out what's missing and what's waived from the actions alone, and compares the file with it.
@@ -214,8 +233,11 @@ fn Game.enroll(edit self, voter_id: Str) {
   _ = @act(voter_id, :enroll(voter))
 }
 
+// The date that a clerk gives.
+fn Game.received_at(edit self) -> Moment { @now - @pick([0s, 0s, 0s, 20m, 1_000h]) }
+
 fn Game.vote(edit self, voter_id: Str) {
-  (serial, received_at) = ("s{@cast.size}", @now)
+  (serial, received_at) = ("s{@cast.size}", @received_at())
   var choices: Choices = Map()
   for race in copy @setup.races {
     choices[race.id] = race.candidates
@@ -236,10 +258,14 @@ fn Game.vote(edit self, voter_id: Str) {
 
   sent = if @setup.rules.is_paper() { none } else { some(choices) }
   if @change((state, stamp) => state.submit(stamp, "e", voter_id, serial, action, sent)) {
-    @cast.push(Cast { serial, voter_id, choices })
+    packet: Int? = if action is :envelope(it) { it.packet } else { none }
+    if @cast.any(it => it.voter_id == voter_id and it.packet == packet) { @copies.add(serial) }
+    @cast.push(Cast { serial, voter_id, packet, choices })
     if action is :envelope(it) {
       for detail in it.missing { @missing.add((serial, detail)) }
     }
+
+    @check_rulings(voter_id, action)
   }
 }
 
