@@ -36,6 +36,7 @@ None.
 23. After a count, no reading that was counted or discarded is stored.
 24. A draw never seats a candidate ahead of one with more votes.
 25. Once a draw is recorded, it never changes.
+26. A copy counts only after the board rules to accept it.
 
 ## Other rules
 - An election's races, groups and rules can't be changed once it's set up. The roll can, until closing.
@@ -51,14 +52,16 @@ None.
   that wasn't issued, or a time in the future. There are no write-ins.
 - A race that's left off a ballot is blank. One with too many marks counts for nobody in that race.
 - Deadlines go by `received_at`, which is the clerk's word. The deadline itself is in time.
-- Of two copies of one packet, or two votes in person, the first received counts, and then the first logged.
+- Of two sound envelopes with one packet, or two sound votes in person, the first received counts, and then
+  the first logged. So a copy that the board accepts can still be replaced.
+- A submission from a release that didn't mark copies is never one, but a later one can be a copy of it.
 - A sound submission is pending while one that would replace it is. If that's rejected, it counts.
 - A replacement goes only to an eligible voter, and only until envelopes are due.
 - An envelope with a missing detail is never rejected by the clock. It waits for a correction or a
   ruling, and the board may rule before corrections are due.
 - A ruling to accept waives just the details that are then missing on that envelope, excuses lateness
-  under `needs_ruling`, and takes back a rejection. It doesn't dismiss a challenge. Until closing, any
-  ruling can be changed.
+  under `needs_ruling`, clears a copy for good, and takes back a rejection. It doesn't dismiss a challenge.
+  Until closing, any ruling can be changed.
 - A waiver ends only when the board or an admin flags that detail, and not by a rejection. A clerk's
   flag of it is refused with `waived`, or after closing with `closed`, like any flag. A waiver from a
   release that didn't store them isn't protected.

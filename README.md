@@ -133,6 +133,36 @@ A draw is refused as a certificate is, with 404, 409 `not_closed` or 409 `alread
 409 `no_tie`. Then it's 400 `bad_draw`, unless `drawn` has one name for each of the tie's seats, all different,
 and all from its `candidates`.
 
+## What needs a ruling
+
+A pending submission lists its `needs`, each with a `type`.
+
+| `type` | Why it's pending | What settles it |
+|-|-|-|
+| `missing_detail` | It lacks that `detail` | A correction in time, or a ruling |
+| `late` | It missed its deadline, under `needs_ruling` | A ruling |
+| `copy` | When it was logged, its voter's file already had that packet, or a vote in person, with any status | A ruling |
+| `challenge` | The challenge with that `number` is open | A ruling on the challenge |
+| `waiting` | The one with that `serial` would replace it, and is pending | Settling that one |
+
+A copy that comes after a sound submission in the board's order is just `replaced`, unless that one is later rejected.
+
+### What a clerk's word can still decide
+The service can't see an envelope, so with no ruling it takes a clerk's word for these. Each is in the
+voter's history, under that clerk's name.
+- **Whose it is, and its choices.** The first envelope or vote in person that's logged for a voter is no copy,
+  even if it's forged. The real one is then the copy, and if it's dated later, it's `replaced` and needs no
+  ruling. `?status=replaced` finds those voters.
+- **Which kind it is.** A first vote in person replaces an envelope under `in_person_counts`, and a first envelope
+  replaces a vote in person under `absentee_counts`. Until envelopes are due, a clerk can issue a replacement
+  packet and log it. That can replace or void an earlier one. Any of these can count after the board has
+  rejected the voter's other submission, unless it upheld a challenge to the voter.
+- **When it came.** The date decides whether a submission or a correction is in time, and under
+  `first_received`, which of two packets counts.
+- **Whether a detail is missing, or has been supplied.**
+
+A clerk can also hold up a sound submission until the board rules, by a flag, a challenge or a backdated copy.
+
 ## The board's rules
 
 | Rule | Meaning |

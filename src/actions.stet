@@ -73,6 +73,18 @@ pub fn apply(edit file: VoterFile, election: Election, action: Action, stamp: St
       }
   }
 
+  // It's filed as a copy, and stays one until the board accepts it.
+  claim if succeeds and (old file).has_distinct_serials() {
+    every at, later in file.submissions {
+      later.is_copy
+        == if (old file).submissions.get(at) is some(was) {
+          was.is_copy and not accepts(action, was.serial)
+        } else {
+          is_repeated(old file, action)
+        }
+    }
+  }
+
   // Only a ruling strikes or excuses a submission, or takes that back, and only the one it names.
   claim if succeeds {
     every at, later in file.submissions {
@@ -153,6 +165,10 @@ spec fn is_repeated(file: VoterFile, action: Action) -> Bool {
   }
 }
 
+spec fn accepts(action: Action, serial: Code) -> Bool {
+  action is :ruling(it) and it.serial == serial and it.decision is :accept
+}
+
 spec fn supplies(action: Action, rules: Rules, serial: Code, detail: Code) -> Bool {
   match action {
     :correction(it) =>
@@ -211,7 +227,12 @@ fn submit(edit file: VoterFile, election: Election, submission: Submission, now:
   }
 
   check_has_room(file.submissions.size)
-  file.submissions.push(Submission { ..submission, is_after_closing: election.is_closed() })
+  is_copy = file.submissions.any(earlier => earlier.channel == submission.channel)
+  file.submissions.push(Submission {
+    ..submission,
+    is_after_closing: election.is_closed(),
+    is_copy,
+  })
 }
 
 // The clerk names the packet, so that a request that's sent twice can't void the one it issued.
@@ -268,8 +289,8 @@ fn correct(edit file: VoterFile, election: Election, correction: Correction, now
   file.submissions[at].missing.retain(detail => detail != correction.detail)
 }
 
-// Accepting waives the details that are missing now, excuses lateness if the rules allow that, and
-// takes back a rejection. A challenge needs a ruling of its own.
+// Accepting waives the details that are missing now, excuses lateness if the rules allow that, lets
+// a copy stand, and takes back a rejection. A challenge needs a ruling of its own.
 fn rule_on_submission(edit file: VoterFile, election: Election, ruling: Ruling) {
   rules = election.setup.rules
   at = file.position_of(ruling.serial)
@@ -280,7 +301,10 @@ fn rule_on_submission(edit file: VoterFile, election: Election, ruling: Ruling) 
   }
 
   is_excusable = rules.late is :needs_ruling and outcomes.is_late(rules, submission)
-  if submission.missing.is_empty() and not is_excusable and not submission.is_struck {
+  if submission.missing.is_empty()
+      and not is_excusable
+      and not submission.is_copy
+      and not submission.is_struck {
     fail error.conflict(
       "It has no fault that the rules let the board waive.",
       code: "nothing_to_waive",
@@ -290,6 +314,7 @@ fn rule_on_submission(edit file: VoterFile, election: Election, ruling: Ruling) 
   submission.waived.extend(submission.missing)
   submission.missing.clear()
   submission.is_excused = true
+  submission.is_copy = false
   submission.is_struck = false
 }
 

@@ -178,7 +178,8 @@ test "envelopes and votes in person are logged and ruled on, and their ballots a
     wait(day * 2)
     expect office.mail(envelope("c1", "cy")).json_at("needs") == `[{"type":"late"}]`
     in_time = envelope("c2", "cy", more: `"received_at":"2027-03-02T20:00:00Z",`)
-    expect office.mail(in_time).text_at("status") == "accepted"
+    expect office.mail(in_time).json_at("needs") == `[{"type":"copy"}]`
+    expect office.rule("c2", "accept").text_at("status") == "accepted"
   })
 }
 
@@ -969,12 +970,13 @@ test "when clerks log one voter's ballots as the board closes, just one is count
     office.cast("North", ["Ada", "Ben", "Ada"])
     office.enroll(["ann"])
     _ = office.mail(envelope("a0", "ann", chief: "Ada"))
+    _ = office.replace("ann")
     wait(day * 3)
 
     earlier = `"received_at":"2027-03-01T00:00:00Z",`
     statuses = simulate(only: [], () => tasks.map_index(4, i => match i {
       0 | 1 => office.board.post("/elections/e/close", "").status()
-      else => office.mail(envelope("a1", "ann", chief: "Ben", more: earlier)).status()
+      else => office.mail(envelope("a1", "ann", chief: "Ben", packet: 2, more: earlier)).status()
     }))
 
     expect statuses.sorted() == [200, 201, 409, 409]
@@ -2072,5 +2074,17 @@ test "a later copy needs a ruling only once the first is rejected, and a first v
     _ = past.log("E2", "V2")
     expect past.log("P2", "V2", is_in_person: true) == "accepted"
     expect office.stands("E2") == "replaced"
+  })
+}
+
+test "when clerks log one packet at once, all but one are copies" {
+  with_server(() => {
+    (past, serials) = (past_election(is_paper: false), numbered("E", 3))
+    logged = simulate(only: [], () => tasks.map_index(3, i => past.log(serials[i], "V1")))
+    expect logged.sorted() == ["accepted", "replaced", "replaced"]
+
+    first = logged.find("accepted") else panic("one was")
+    _ = past.office.rule(serials[first], "reject")
+    expect serials.count(serial => past.office.stands(serial).starts_with("pending: copy")) == 2
   })
 }

@@ -42,6 +42,8 @@ pub fn standing(rules: Rules, file: VoterFile, submission: Submission) -> Standi
     return if rules.late is :reject { :invalid(:late) } else { :in_question }
   }
 
+  if submission.is_copy { return :in_question }
+
   if submission.missing.is_empty() and not file.has_challenge(submission, :open) {
     :valid
   } else {
@@ -62,7 +64,7 @@ fn tier(rules: Rules, submission: Submission) -> Int {
 }
 
 // Whether the submission at `first` would count rather than the one at `second`. Within a tier the
-// earlier one does, so a copy of an envelope can't displace the original.
+// one that was received first does.
 pub fn precedes(rules: Rules, file: VoterFile, first: Size, second: Size) -> Bool {
   (a, b) = (file.submissions[first], file.submissions[second])
   if tier(rules, a) != tier(rules, b) { return tier(rules, a) < tier(rules, b) }
@@ -122,7 +124,12 @@ pub fn awaits_ruling(rules: Rules, file: VoterFile, at: Size) -> Bool {
 }
 
 // Something that has to be settled before a pending submission can be accepted.
-pub type Need = missing_detail(MissingDetail) | late | challenge(OpenChallenge) | waiting(Waiting)
+pub type Need =
+  | missing_detail(MissingDetail)
+  | late
+  | copy
+  | challenge(OpenChallenge)
+  | waiting(Waiting)
 
 pub data MissingDetail { detail: Text }
 pub data OpenChallenge { number: Int }
@@ -135,6 +142,7 @@ pub fn needs(rules: Rules, file: VoterFile, standings: [Standing], at: Size) -> 
   submission = file.submissions[at]
   var found = submission.missing.map(detail => Need.missing_detail(MissingDetail { detail }))
   if is_late(rules, submission) { found.push(:late) }
+  if submission.is_copy { found.push(:copy) }
   for index, challenge in file.challenges {
     if challenge.verdict is :open and challenge.covers(submission) {
       found.push(:challenge(OpenChallenge { number: index + 1 }))
@@ -165,7 +173,7 @@ pub proof fn only_a_sound_ballot_counts(rules: Rules, file: VoterFile, at: Size)
   spec due = if it.channel is :in_person { rules.polls_close } else { rules.envelopes_due }
 
   claim file.voter is some(voter) and voter.is_eligible
-  claim it.missing.size == 0 and not it.is_struck and not it.is_after_closing
+  claim it.missing.size == 0 and not it.is_struck and not it.is_copy and not it.is_after_closing
   claim it.received_at <= due or (rules.late is :needs_ruling and it.is_excused)
   claim every challenge in file.challenges {
     if challenge.serial is none or challenge.serial == it.serial { challenge.verdict is :dismissed }

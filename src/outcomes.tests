@@ -50,7 +50,7 @@ test "the board's rule says whether a vote in person beats an envelope" {
     == "accepted replaced"
 }
 
-test "a second copy doesn't displace the first, even if they came at the same moment" {
+test "of two copies that both stand, the first received counts, and then the first logged" {
   expect decided(file_of([envelope(1, day: 2), envelope(1, day: 1)])) == "replaced accepted"
   expect decided(file_of([in_person(), in_person()])) == "accepted replaced"
 }

@@ -112,6 +112,7 @@ fn keeps_rulings(earlier: VoterFile, later: VoterFile) -> Bool {
     now.is_struck == (was?.is_struck else false)
       and now.is_excused == (was?.is_excused else false)
       and now.waived == (was?.waived else [])
+      and (was is none or was?.is_copy == now.is_copy)
   })
     and every at, now in later.challenges {
       now.verdict == (earlier.challenges.get(at)?.verdict else :open)

@@ -143,6 +143,22 @@ test "only the board changes what's been ruled, whatever the history says" {
   }
 }
 
+test "a clerk can log a copy, and only the board lets it stand" {
+  original = envelope("1")
+  logged = VoterFile { submissions: [original, Submission { ..envelope("2"), is_copy: true }] }
+  cleared = VoterFile { submissions: [original, envelope("2")] }
+  for (earlier, later, by_clerk) in [
+    (VoterFile { submissions: [original] }, logged, ""),
+    (logged, cleared, "only the board changes what's been ruled"),
+    (cleared, logged, "only the board changes what's been ruled"),
+  ] {
+    var before = open_election()
+    save_file(edit before, earlier)
+    expect broken_rule(before, access.board_rank, state => save_file(edit state, later)) == ""
+    expect broken_rule(before, access.clerk_rank, state => save_file(edit state, later)) == by_clerk
+  }
+}
+
 test "only the board gives or takes back a waiver" {
   unwitnessed = Submission { ..envelope("1"), missing: ["witness"] }
   waived = Submission { ..envelope("1"), waived: ["witness"] }

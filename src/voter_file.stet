@@ -25,6 +25,7 @@ pub data Submission {
   waived: List<Code> = [],   // required details that the board has let it do without
   is_excused: Bool = false,  // whether the board has let it be late
   is_struck: Bool = false,   // whether the board has ruled against it
+  is_copy: Bool = false,     // until the board accepts it, if an earlier one has its channel
 }
 
 pub type Verdict = open | upheld | dismissed
