@@ -2088,3 +2088,72 @@ test "when clerks log one packet at once, all but one are copies" {
     expect serials.count(serial => past.office.stands(serial).starts_with("pending: copy")) == 2
   })
 }
+
+fn Office.supply(self, serial: Str, detail: Str, at: Str = "2026-11-05T12:00:00Z") -> Reply {
+  @correct(serial, json.object().put("detail", detail).put("received_at", at).finish())
+}
+
+test "a correction in time sets a rejection aside, until the board rules again" {
+  is_paper = each(false, true)
+  with_server(() => {
+    past = past_election(is_paper)
+    office = past.office
+    for n in 1..=3 {
+      _ = past.log("E{n}", "V{n}", missing: unsigned)
+      expect summary(office.rule("E{n}", "reject")) == "rejected: board_ruling"
+      corrected = office.supply("E{n}", "signature")
+      expect corrected.status() == 200 and corrected.json_at("needs") == `[{"type":"new_ruling"}]`
+    }
+
+    kill()
+    start([])
+    expect office.pending_voters() == ["V1", "V2", "V3"]
+    expect summary(office.rule("E1", "accept")) == "accepted"
+    expect summary(office.rule("E2", "reject")) == "rejected: board_ruling"
+    expect office.close().body == progress(0, 1, 1)
+    expect summary(office.rule("E3", "accept")) == "accepted"
+  })
+}
+
+test "only a correction that's taken sets a rejection aside, and none is after closing" {
+  is_paper = each(false, true)
+  with_server(() => {
+    past = past_election(is_paper)
+    office = past.office
+    _ = past.log("E1", "V1", missing: `"missing":["signature","witness"],`)
+    _ = office.rule("E1", "reject")
+    expect is_refused(office.supply("E1", "signature", "2026-11-11T12:00:00Z"), "past_deadline")
+    expect office.stands("E1") == "rejected: board_ruling"
+    expect summary(office.supply("E1", "signature")) == "pending: witness, new_ruling"
+    expect summary(office.supply("E1", "witness")) == "pending: new_ruling"
+
+    _ = past.log("E2", "V2", missing: unsigned)
+    _ = office.rule("E2", "reject")
+    _ = office.close()
+    expect is_refused(office.supply("E2", "signature"), "closed")
+    expect office.stands("E2") == "rejected: board_ruling"
+    expect summary(office.rule("E1", "reject")) == "rejected: board_ruling"
+  })
+}
+
+test "an envelope whose rejection is set aside is otherwise judged as any other" {
+  with_server(() => {
+    past = past_election(is_paper: false)
+    office = past.office
+    for n in 1..=2 {
+      _ = past.log("E{n}", "V{n}", missing: unsigned)
+      _ = office.rule("E{n}", "reject")
+    }
+
+    _ = office.challenge("V1", "E1")
+    _ = office.rule_on_challenge("V1", 1, "uphold")
+    expect summary(office.supply("E1", "signature")) == "rejected: challenge_upheld"
+    _ = office.rule_on_challenge("V1", 1, "dismiss")
+    expect office.stands("E1") == "pending: new_ruling"
+
+    _ = past.log("P2", "V2", is_in_person: true)
+    expect summary(office.supply("E2", "signature")) == "replaced"
+    _ = office.rule("P2", "reject")
+    expect office.stands("E2") == "pending: new_ruling"
+  })
+}
