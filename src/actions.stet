@@ -115,6 +115,14 @@ pub fn apply(edit file: VoterFile, election: Election, action: Action, stamp: St
     }
   }
 
+  // No correction is taken only for an earlier ruling to leave its submission rejected.
+  claim if succeeds and action is :correction(correction) and (old file).has_distinct_serials() {
+    every later in file.submissions {
+      later.serial != correction.serial
+        or outcomes.standing(election.setup.rules, file, later) is not :invalid(:board_ruling)
+    }
+  }
+
   // Accepting waives just what's missing on that envelope, and only the board's flag ends a waiver.
   claim if succeeds and (old file).has_distinct_serials() {
     every at, was in (old file).submissions {

@@ -28,10 +28,12 @@ type Game {
   cast: List<Cast> = [],
   missing: Set<(Text, Text)> = Set(),  // by serial and detail
   waived: Set<(Text, Text)> = Set(),
-  copies: Set<Text> = Set(),               // the serials of those that the board hasn't accepted
-  together: List<List<Text>> = [],         // the groups of each entry of `by_group`, from closing
+  copies: Set<Text> = Set(),  // the serials of those that the board hasn't accepted
+  struck: Set<Text> = Set(),  // those whose last ruling was to reject
+  corrected: Set<Text> = Set(),  // those that have had a correction since their last ruling
+  together: List<List<Text>> = [],  // the groups of each entry of `by_group`, from closing
   first_totals: List<TallyView?>? = none,  // each race's, when the election became final
-  draws: Map<Text, Certificate> = Map(),   // by race id
+  draws: Map<Text, Certificate> = Map(),  // by race id
 }
 
 const voters = 16
@@ -184,13 +186,30 @@ fn Game.act(edit self, voter_id: Str, action: Action) -> Bool {
 // Works out from the actions alone what only the board may let count, and compares the file with
 // it.
 fn Game.check_rulings(edit self, voter_id: Str, done: Action) {
-  if done is :ruling(it) and it.decision is :accept { _ = @copies.swap_remove(it.serial) }
+  if done is :correction(it) { @corrected.add(it.serial) }
+  if done is :ruling(it) {
+    _ = @corrected.swap_remove(it.serial)
+    if it.decision is :accept {
+      _ = (@copies.swap_remove(it.serial), @struck.swap_remove(it.serial))
+    } else {
+      @struck.add(it.serial)
+    }
+  }
 
   for it in views.voter(@state, "e", voter_id).submissions {
-    is_copy = @copies.has(it.serial)
-    expect not (is_copy and it.status is :accepted)
-    expect json.encode(it.needs).contains("copy") == (is_copy and it.status is :pending)
+    (is_copy, is_struck) = (@copies.has(it.serial), @struck.has(it.serial))
+    if is_copy or is_struck { expect it.status is not :accepted }
+    if it.rejected_for is some(:board_ruling) { expect @is_rejected_by_board(it.serial) }
+    if @is_rejected_by_board(it.serial) { expect it.status is not :pending }
+
+    needs = json.encode(it.needs)
+    expect needs.contains("copy") == (is_copy and it.status is :pending)
+    expect needs.contains("new_ruling") == (is_struck and it.status is :pending)
   }
+}
+
+fn Game.is_rejected_by_board(self, serial: Str) -> Bool {
+  @struck.has(serial) and not @corrected.has(serial)
 }
 
 // Works out what's missing and what's waived from the actions alone, and compares the file with it.
