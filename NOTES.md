@@ -1,7 +1,8 @@
 # Notes
 
 ## Open questions for the owner
-None.
+- **Should a correction also set aside the rejection of a vote in person?** The rule was given for envelopes,
+  but a clerk can flag a detail of either. For now it does, since that voter would lose their vote the same way.
 
 ## Rules that must always hold
 1. At most one ballot counts for each voter, and only if they're eligible.
@@ -36,7 +37,7 @@ None.
 23. After a count, no reading that was counted or discarded is stored.
 24. A draw never seats a candidate ahead of one with more votes.
 25. Once a draw is recorded, it never changes.
-26. A copy counts only after the board rules to accept it.
+26. A copy, or an envelope that the board rejected, counts only after the board rules to accept it.
 
 ## Other rules
 - An election's races, groups and rules can't be changed once it's set up. The roll can, until closing.
@@ -59,6 +60,8 @@ None.
 - A replacement goes only to an eligible voter, and only until envelopes are due.
 - An envelope with a missing detail is never rejected by the clock. It waits for a correction or a
   ruling, and the board may rule before corrections are due.
+- A correction sets a rejection aside whatever the board's reason was, and even if the detail was flagged
+  after it. One that an earlier release took sets nothing aside.
 - A ruling to accept waives just the details that are then missing on that envelope, excuses lateness
   under `needs_ruling`, clears a copy for good, and takes back a rejection. It doesn't dismiss a challenge.
   Until closing, any ruling can be changed.

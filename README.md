@@ -142,10 +142,15 @@ A pending submission lists its `needs`, each with a `type`.
 | `missing_detail` | It lacks that `detail` | A correction in time, or a ruling |
 | `late` | It missed its deadline, under `needs_ruling` | A ruling |
 | `copy` | When it was logged, its voter's file already had that packet, or a vote in person, with any status | A ruling |
+| `new_ruling` | The board rejected it, and then a correction was taken, which sets that rejection aside | A ruling |
 | `challenge` | The challenge with that `number` is open | A ruling on the challenge |
 | `waiting` | The one with that `serial` would replace it, and is pending | Settling that one |
 
 A copy that comes after a sound submission in the board's order is just `replaced`, unless that one is later rejected.
+
+**After closing, a rejection is final.** A rejected envelope's correction then gets 409 `closed`, even if it came
+before `corrections_due`. So a board that closes before then should leave an envelope with a missing detail
+pending, and reject it only once that time has passed.
 
 ### What a clerk's word can still decide
 The service can't see an envelope, so with no ruling it takes a clerk's word for these. Each is in the
@@ -159,7 +164,8 @@ voter's history, under that clerk's name.
   rejected the voter's other submission, unless it upheld a challenge to the voter.
 - **When it came.** The date decides whether a submission or a correction is in time, and under
   `first_received`, which of two packets counts.
-- **Whether a detail is missing, or has been supplied.**
+- **Whether a detail is missing, or has been supplied.** Until closing, a clerk can so send a rejected
+  envelope back to the board, though not make it count.
 
 A clerk can also hold up a sound submission until the board rules, by a flag, a challenge or a backdated copy.
 

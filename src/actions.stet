@@ -97,7 +97,23 @@ pub fn apply(edit file: VoterFile, election: Election, action: Action, stamp: St
     }
   }
 
-  // The same goes for a challenge's verdict.
+  // Each ruling replaces the last, and nothing but a correction sets a rejection aside.
+  claim if succeeds and (old file).has_distinct_serials() {
+    every at, later in file.submissions {
+      if (old file).submissions.get(at) is some(was) {
+        match action {
+          :ruling(it) if it.serial == was.serial =>
+            later.is_struck == (it.decision is :reject) and not later.is_set_aside
+          :correction(it) if it.serial == was.serial => later.is_set_aside == was.is_struck
+          else => later.is_set_aside == was.is_set_aside
+        }
+      } else {
+        not later.is_set_aside
+      }
+    }
+  }
+
+  // Only a ruling changes a challenge's verdict, and only the one it names.
   claim if succeeds {
     every at, later in file.challenges {
       (action is :challenge_ruling(ruling) and ruling.number == at + 1)
@@ -283,7 +299,8 @@ fn flag_missing(edit file: VoterFile, election: Election, found: MissingDetail, 
 fn correct(edit file: VoterFile, election: Election, correction: Correction, now: Moment) {
   check_has_happened(correction.received_at, now)
   at = file.position_of(correction.serial)
-  if not file.submissions[at].missing.has(correction.detail) {
+  edit submission = file.submissions[at]
+  if not submission.missing.has(correction.detail) {
     fail error.conflict("That detail isn't missing.", code: "not_missing")
   }
 
@@ -294,7 +311,10 @@ fn correct(edit file: VoterFile, election: Election, correction: Correction, now
     )
   }
 
-  file.submissions[at].missing.retain(detail => detail != correction.detail)
+  submission.missing.retain(detail => detail != correction.detail)
+
+  // The board may have rejected it for this very detail, so it has to look again.
+  submission.is_set_aside = submission.is_struck
 }
 
 // Accepting waives the details that are missing now, excuses lateness if the rules allow that, lets
@@ -305,6 +325,7 @@ fn rule_on_submission(edit file: VoterFile, election: Election, ruling: Ruling) 
   edit submission = file.submissions[at]
   if ruling.decision is :reject {
     submission.is_struck = true
+    submission.is_set_aside = false
     return
   }
 
@@ -324,6 +345,7 @@ fn rule_on_submission(edit file: VoterFile, election: Election, ruling: Ruling) 
   submission.is_excused = true
   submission.is_copy = false
   submission.is_struck = false
+  submission.is_set_aside = false
 }
 
 fn add_challenge(edit file: VoterFile, new: NewChallenge) {

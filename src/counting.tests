@@ -414,7 +414,7 @@ fn Game.settle_one(edit self) {
   listed = views.voters(@state, "e", VoterSearch { status: :pending }).voters
   it = @pick(listed.flat_map(voter => voter.submissions.filter(it => it.status is :pending)))
   action: Action = match @pick(it.needs) {
-    :missing_detail(_) | :late | :copy =>
+    :missing_detail(_) | :late | :copy | :new_ruling =>
       :ruling(Ruling { serial: it.serial, decision: @pick([:accept, :reject]), reason: "so" })
     :challenge(open) => :challenge_ruling(ChallengeRuling {
       number: open.number,

@@ -2157,3 +2157,19 @@ test "an envelope whose rejection is set aside is otherwise judged as any other"
     expect office.stands("E2") == "pending: new_ruling"
   })
 }
+
+test "when a clerk corrects an envelope as the board rejects it, the later of the two prevails" {
+  with_server(() => {
+    past = past_election(is_paper: false)
+    office = past.office
+    _ = past.log("E1", "V1", missing: unsigned)
+    replies = simulate(only: [], () => tasks.map_index(2, i => {
+      if i == 0 { office.supply("E1", "signature") } else { office.rule("E1", "reject") }
+    }))
+
+    expect replies.all(reply => reply.status() == 200)
+    last = office.clerk.get("/elections/e/voters/V1/history").text_at("3.action.type")
+    expect office.stands("E1")
+      == if last == "correction" { "pending: new_ruling" } else { "rejected: board_ruling" }
+  })
+}

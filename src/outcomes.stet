@@ -36,13 +36,14 @@ pub fn standing(rules: Rules, file: VoterFile, submission: Submission) -> Standi
   // This comes before the rulings, so that one made after closing can't change a voided envelope.
   if is_voided(rules, file, submission) { return :voided }
 
-  if submission.is_struck { return :invalid(:board_ruling) }
+  if submission.rejection_stands() { return :invalid(:board_ruling) }
   if file.has_challenge(submission, :upheld) { return :invalid(:challenge_upheld) }
   if is_late(rules, submission) {
     return if rules.late is :reject { :invalid(:late) } else { :in_question }
   }
 
-  if submission.is_copy { return :in_question }
+  // Only the board lets a copy count, or one whose rejection is set aside.
+  if submission.is_copy or submission.is_struck { return :in_question }
 
   if submission.missing.is_empty() and not file.has_challenge(submission, :open) {
     :valid
@@ -128,6 +129,7 @@ pub type Need =
   | missing_detail(MissingDetail)
   | late
   | copy
+  | new_ruling
   | challenge(OpenChallenge)
   | waiting(Waiting)
 
@@ -143,6 +145,7 @@ pub fn needs(rules: Rules, file: VoterFile, standings: [Standing], at: Size) -> 
   var found = submission.missing.map(detail => Need.missing_detail(MissingDetail { detail }))
   if is_late(rules, submission) { found.push(:late) }
   if submission.is_copy { found.push(:copy) }
+  if submission.is_set_aside { found.push(:new_ruling) }
   for index, challenge in file.challenges {
     if challenge.verdict is :open and challenge.covers(submission) {
       found.push(:challenge(OpenChallenge { number: index + 1 }))

@@ -105,7 +105,8 @@ fn keeps_challenges(earlier: VoterFile, later: VoterFile) -> Bool {
   }
 }
 
-// What's new on the file hasn't been ruled on, and the rest is ruled as it was.
+// What's new on the file hasn't been ruled on, and the rest is ruled as it was. A correction may
+// set a rejection aside.
 fn keeps_rulings(earlier: VoterFile, later: VoterFile) -> Bool {
   (every at, now in later.submissions {
     was = earlier.submissions.get(at)
@@ -113,6 +114,8 @@ fn keeps_rulings(earlier: VoterFile, later: VoterFile) -> Bool {
       and now.is_excused == (was?.is_excused else false)
       and now.waived == (was?.waived else [])
       and (was is none or was?.is_copy == now.is_copy)
+      and (now.is_set_aside == (was?.is_set_aside else false)
+        or (now.is_set_aside and now.missing.size < (was?.missing.size else 0)))
   })
     and every at, now in later.challenges {
       now.verdict == (earlier.challenges.get(at)?.verdict else :open)

@@ -159,6 +159,24 @@ test "a clerk can log a copy, and only the board lets it stand" {
   }
 }
 
+test "a clerk sets a rejection aside only by a correction, and can't take it back or restore it" {
+  struck = Submission { ..envelope("1"), missing: ["witness"], is_struck: true }
+  set_aside = Submission { ..struck, is_set_aside: true }
+  rule = "only the board changes what's been ruled"
+  for (earlier, later, by_clerk) in [
+    (struck, Submission { ..set_aside, missing: [] }, ""),
+    (struck, set_aside, rule),
+    (set_aside, Submission { ..struck, missing: [] }, rule),
+    (set_aside, envelope("1"), rule),
+  ] {
+    var before = open_election()
+    save_file(edit before, VoterFile { submissions: [earlier] })
+    file = VoterFile { submissions: [later] }
+    expect broken_rule(before, access.board_rank, state => save_file(edit state, file)) == ""
+    expect broken_rule(before, access.clerk_rank, state => save_file(edit state, file)) == by_clerk
+  }
+}
+
 test "only the board gives or takes back a waiver" {
   unwitnessed = Submission { ..envelope("1"), missing: ["witness"] }
   waived = Submission { ..envelope("1"), waived: ["witness"] }

@@ -21,12 +21,15 @@ pub data Submission {
   channel: Channel,
   received_at: Moment,
   is_after_closing: Bool = false,
-  missing: List<Code> = [],  // required details that are neither corrected nor waived
-  waived: List<Code> = [],   // required details that the board has let it do without
-  is_excused: Bool = false,  // whether the board has let it be late
-  is_struck: Bool = false,   // whether the board has ruled against it
-  is_copy: Bool = false,     // until the board accepts it, if an earlier one has its channel
+  missing: List<Code> = [],    // required details that are neither corrected nor waived
+  waived: List<Code> = [],     // required details that the board has let it do without
+  is_excused: Bool = false,    // whether the board has let it be late
+  is_struck: Bool = false,     // whether the board's last ruling was against it
+  is_set_aside: Bool = false,  // whether it has been corrected since that rejection
+  is_copy: Bool = false,       // until the board accepts it, if an earlier one has its channel
 }
+
+pub fn Submission.rejection_stands(self) -> Bool { @is_struck and not @is_set_aside }
 
 pub type Verdict = open | upheld | dismissed
 
