@@ -2173,3 +2173,75 @@ test "when a clerk corrects an envelope as the board rejects it, the later of th
       == if last == "correction" { "pending: new_ruling" } else { "rejected: board_ruling" }
   })
 }
+
+test "closing waits until a mistyped id's envelope is rejected, or the id is enrolled" {
+  (is_paper, remedy) = (each(false, true), each("reject", "eligible", "not eligible"))
+  with_server(() => {
+    past = past_election(is_paper)
+    office = past.office
+    expect past.log("E4", "v4") == "rejected: not_on_roll"
+    refusal = office.close()
+    expect is_refused(refusal, "not_on_roll")
+    expect refusal.text_at("message").ends_with(" 1 is left: E4")
+    expect office.clerk.get("/elections/e").json_at("is_closed") == "false"
+
+    if remedy == "reject" {
+      expect summary(office.rule("E4", "reject")) == "rejected: not_on_roll"
+      expect past.log("E4b", "V4") == "accepted"
+    } else {
+      office.enroll(["v4"], is_eligible: remedy == "eligible")
+    }
+
+    expect office.close().status() == 200
+    expect past.log("Z1", "zed") == "rejected: after_closing"
+    expect is_refused(office.close(), "closed") and office.count_again().status() == 200
+  })
+}
+
+test "only a rejection that stands lets an election close over an unknown id" {
+  with_server(() => {
+    past = past_election(is_paper: false)
+    office = past.office
+    serials = numbered("Z", 4)
+    for serial in serials[..3] { _ = past.log(serial, "zed", missing: unsigned) }
+    _ = past.log("Z4", "zoe", is_in_person: true)
+    for serial in serials[..3] { _ = office.rule(serial, "reject") }
+    _ = (office.rule("Z2", "accept"), office.supply("Z3", "signature"))
+    _ = (office.challenge("zoe"), office.rule_on_challenge("zoe", 1, "uphold"))
+    expect office.close().text_at("message").ends_with(" 3 are left: Z2, Z3, Z4")
+
+    for serial in serials[1..] { _ = office.rule(serial, "reject") }
+    expect office.close().status() == 200
+  })
+}
+
+test "a refusal to close names up to 20 serials, and only of its own election" {
+  size = each(20, 21)
+  with_server(() => {
+    (office, serials) = (open_office(), numbered("Z".repeat(38), size))
+    for serial in serials { _ = office.mail(envelope(serial, "zed")) }
+    expect is_refused(office.board.post("/elections/e/close", ""), "still_voting")
+
+    left = if size == 20 { "20 are left" } else { "21 are left, including" }
+    expect office.close().text_at("message").ends_with(" {left}: {serials[..20].join(", ")}")
+
+    _ = office.board.put("/elections/f", json.encode(usual_setup()))
+    expect office.board.post("/elections/f/close", "").status() == 200
+  })
+}
+
+test "when a clerk mistypes an id as the board closes, closing waits or the envelope is too late" {
+  with_server(() => {
+    past = past_election(is_paper: false)
+    replies = simulate(only: [], () => tasks.map_index(2, i => {
+      if i == 0 {
+        past.log("E4", "v4")
+      } else {
+        "{past.office.board.post("/elections/e/close", "").status()}"
+      }
+    }))
+
+    expect replies == ["rejected: not_on_roll", "409"]
+      or replies == ["rejected: after_closing", "200"]
+  })
+}
