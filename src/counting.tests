@@ -446,6 +446,28 @@ test "whatever staff do to a file, a waiver lasts until the board flags that det
   for _ in 0..60 { game.act_on(game.pick(copy game.cast)) }
 }
 
+// Closing is refused just until the board has dealt with each submission from an unknown id.
+fn Game.close_once_mended(edit self) {
+  loop {
+    strays = @cast.filter(it => {
+      @state.files.get(("e", it.voter_id))?.voter is none and not @is_rejected_by_board(it.serial)
+    })
+
+    @together = @true_grouping()
+    expect @change((state, stamp) => { _ = close(edit state, "e", stamp.at) }) == strays.is_empty()
+    stray = @dice.choice(strays) else return
+    if @dice.chance(0.2) {
+      @enroll(stray.voter_id)
+    } else {
+      expect @act(stray.voter_id, :ruling(Ruling {
+        serial: stray.serial,
+        decision: :reject,
+        reason: "so",
+      }))
+    }
+  }
+}
+
 fn play(seed: u64, is_paper: Bool) -> Game {
   var game = new_game(seed, is_paper)
   for _ in 0..game.dice.below(90) {
@@ -454,8 +476,7 @@ fn play(seed: u64, is_paper: Bool) -> Game {
   }
 
   game.now = march(4)
-  game.together = game.true_grouping()
-  expect game.change((state, stamp) => { _ = close(edit state, "e", stamp.at) })
+  game.close_once_mended()
   game.check_lots([])
   while not game.with_status(:pending).is_empty() {
     game.settle_one()

@@ -29,6 +29,23 @@ pub fn guard_elections(before: State, after: State, edit tx: Tx) {
 
   kept_stays_closed = tx.keeps_rule("an election never reopens", stays_closed)
   proved require kept_stays_closed
+
+  knows_senders = after.elections.all_changes(before.elections, (id, earlier, later) => {
+    earlier?.is_closed() == true or later?.is_closed() != true or has_no_strays(after, id)
+  })
+
+  tx.guard_rule("no election closes over an unknown id that the board hasn't rejected", knows_senders)
+}
+
+fn has_no_strays(state: State, election_id: Str) -> Bool {
+  for row in state.files.all().under(election_id) {
+    file = row.value()
+    if file.voter is none and file.submissions.any(it => not it.is_struck or it.is_set_aside) {
+      return false
+    }
+  }
+
+  true
 }
 
 pub fn guard_files(before: State, after: State, edit tx: Tx) {

@@ -285,6 +285,28 @@ test "a count takes as many ballots as were accepted" {
     == "a count takes as many ballots as were accepted"
 }
 
+test "no election closes over an unknown id that the board hasn't rejected" {
+  rule = "no election closes over an unknown id that the board hasn't rejected"
+  struck = Submission { ..envelope("1"), is_struck: true }
+  cases: List<(VoterFile, Text)> = [
+    (VoterFile { submissions: [struck] }, ""),
+    (VoterFile { voter: Voter { ..ann(), is_eligible: false }, submissions: [envelope("1")] }, ""),
+    (VoterFile { submissions: [envelope("1")] }, rule),
+    (VoterFile { submissions: [struck, envelope("2")] }, rule),
+    (VoterFile { submissions: [Submission { ..struck, is_set_aside: true }] }, rule),
+  ]
+
+  for (file, broken) in cases {
+    var before = open_election()
+    save_file(edit before, file)
+    expect broken_rule(before, access.board_rank, state => close_with_no_votes(edit state)) == broken
+
+    // An earlier release may have closed over it.
+    close_with_no_votes(edit before)
+    expect broken_rule(before, access.board_rank, state => set_counts(edit state, 2)) == ""
+  }
+}
+
 test "closing stores a breakdown" {
   expect broken_rule(open_election(), access.board_rank, state => set_counts(edit state, 1))
     == "closing stores a breakdown"
