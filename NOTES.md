@@ -38,6 +38,7 @@
 24. A draw never seats a candidate ahead of one with more votes.
 25. Once a draw is recorded, it never changes.
 26. A copy, or an envelope that the board rejected, counts only after the board rules to accept it.
+27. No election closes over a submission from an unknown id that the board hasn't rejected.
 
 ## Other rules
 - An election's races, groups and rules can't be changed once it's set up. The roll can, until closing.
@@ -49,6 +50,8 @@
 - A submission from an id that isn't on the roll is logged as rejected. It's judged afresh if the
   board enrolls that id. One logged for the wrong voter is rejected by a ruling, and logged again
   under a new serial.
+- Only a ruling to reject such a submission lets its election close, and not an upheld challenge. It's still
+  shown as rejected for `not_on_roll`. A correction or a ruling to accept makes it hold up closing again.
 - A request is refused, and nothing is logged, if it has an unknown race, candidate or detail, a packet
   that wasn't issued, or a time in the future. There are no write-ins.
 - A race that's left off a ballot is blank. One with too many marks counts for nobody in that race.

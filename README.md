@@ -148,6 +148,11 @@ A pending submission lists its `needs`, each with a `type`.
 
 A copy that comes after a sound submission in the board's order is just `replaced`, unless that one is later rejected.
 
+A submission from an id that isn't on the roll is rejected and not pending, but the id may just be mistyped.
+So after 409 `closed` and `still_voting`, closing gets 409 `not_on_roll` until the board has enrolled the id, or
+its ruling to reject the submission stands. The message says how many are left, and names up to 20 serials. Before
+closing, have a clerk log a mistyped one again, for the right voter and under a new serial.
+
 **After closing, a rejection is final.** A rejected envelope's correction then gets 409 `closed`, even if it came
 before `corrections_due`. So a board that closes before then should leave an envelope with a missing detail
 pending, and reject it only once that time has passed.
@@ -212,7 +217,7 @@ These go after `/elections/:id`.
 | `POST /submissions/:serial/missing-details` | clerk | `detail`. Only the board may flag one that it has waived |
 | `POST /submissions/:serial/corrections` | clerk | `detail`, `received_at?` |
 | `POST /submissions/:serial/rulings` | board | `decision` (`accept` or `reject`), `reason` |
-| `POST /close` | board | Closes the election, and counts it, or on paper makes its lots |
+| `POST /close` | board | Closes the election, and counts it, or on paper makes its lots. It waits for both deadlines, and for any unknown id |
 | `GET /lots`, `GET /lots/:number` | clerk | `number`, `serials`, `status`, `read_by` and `disagreements`. The list is paged like voters, and takes a `status` |
 | `POST /lots/:number/readings` | clerk | `ballots`, up to 16 MiB |
 | `POST /counts` | board | Counts what has been accepted since, with what was held back. On paper, counts the agreed lots and makes new ones |

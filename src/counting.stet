@@ -11,7 +11,7 @@ import ./lot { Lot }
 import ./mixing
 import ./paper
 import ./sorting { Sorting }
-import ./state { State }
+import ./state { State, Strays }
 import ./state_rules
 import ./winners
 
@@ -36,7 +36,28 @@ pub fn ready_to_close(state: State, election_id: Str, now: Moment) -> Election {
     fail error.conflict("There's still time to vote.", code: "still_voting")
   }
 
+  // The id may have been mistyped, and after closing that can't be mended.
+  strays = state.strays(election_id)
+  if strays.count > 0 { fail not_on_roll(strays) }
+
   election
+}
+
+// The serials go in a sentence that's only for the caller, since an error's own message is logged.
+fn not_on_roll(strays: Strays) -> error.Error {
+  left = if strays.count == 1 {
+    "1 is left"
+  } else if strays.count == strays.serials.size {
+    "{strays.count} are left"
+  } else {
+    "{strays.count} are left, including"
+  }
+
+  error.with_sentence(
+    error.conflict(code: "not_on_roll"),
+    `Reject each submission from an id that isn't on the roll, or enroll that id. {left}: {serials}`,
+    [("left", left), ("serials", strays.serials.join(", "))],
+  )
 }
 
 pub fn count_again(edit state: State, election_id: Str) -> Progress {

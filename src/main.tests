@@ -424,6 +424,12 @@ test "a ballot that's accepted after closing is never counted alone" {
   })
 }
 
+// The envelope is from an id that isn't on the roll.
+fn Office.mail_and_reject(self, chief: Str) {
+  _ = @mail(envelope("z1", "zed", chief))
+  expect @rule("z1", "reject").text_at("rejected_for") == "not_on_roll"
+}
+
 fn Office.chief(self) -> Reply { @clerk.get("/elections/e/results/chief") }
 
 test "results come only after closing, with small groups combined" {
@@ -433,7 +439,7 @@ test "results come only after closing, with small groups combined" {
     office.cast("South", ["Ben", "Ben", "Ada"])
     office.cast("At large", ["Ben"])
     _ = office.vote_in_person("instead", "North-0", chief: "Ben")
-    _ = office.mail(envelope("z1", "zed"))
+    office.mail_and_reject("Ada")
     expect is_refused(office.chief(), "not_closed")
     expect is_refused(office.clerk.get("/elections/e/results"), "not_closed")
 
@@ -1028,7 +1034,7 @@ fn spelling(word: Str) -> Text {
 test "by the time a count replies, the data folder has lost the sealed ballots that it settled" {
   with_server(() => {
     office = open_office(widest_race())
-    _ = office.mail(envelope("z1", "zed", spelling("REJECTED")))
+    office.mail_and_reject(spelling("REJECTED"))
     office.cast_unwitnessed("ann", spelling("DOUBTFUL"))
     expect count_files_containing("REJECTED") > 0
 
@@ -1045,7 +1051,7 @@ test "whatever fails at closing, the data folder loses those ballots within a da
   set_time_limit(5m)
   with_server(() => {
     office = open_office(widest_race())
-    _ = office.mail(envelope("z1", "zed", spelling("REJECTED")))
+    office.mail_and_reject(spelling("REJECTED"))
     move_clock(day * 3)
     _ = simulate(() => office.board.post("/elections/e/close", ""))
 
@@ -2224,6 +2230,7 @@ test "a refusal to close names up to 20 serials, and only of its own election" {
 
     left = if size == 20 { "20 are left" } else { "21 are left, including" }
     expect office.close().text_at("message").ends_with(" {left}: {serials[..20].join(", ")}")
+    expect not scenarios.server_log(0).any(line => line.contains(serials[0]))
 
     _ = office.board.put("/elections/f", json.encode(usual_setup()))
     expect office.board.post("/elections/f/close", "").status() == 200

@@ -315,6 +315,32 @@ pub fn State.sender_of(self, election_id: Str, serial: Str) -> (Text, VoterFile)
   (voter_id, file)
 }
 
+// A stray is a submission from an id that isn't on the roll, unless the board's rejection of it
+// stands. `serials` has only the first few.
+pub data Strays { count: Int = 0, serials: List<Text> = [] }
+
+const max_strays_named = 20
+
+pub fn State.strays(self, election_id: Str) -> Strays { strays_in(@files, election_id) }
+
+// Like `enroll_in`, this is given no table that has votes.
+fn strays_in(files: Files, election_id: Str) -> Strays {
+  var strays = Strays {}
+  for row in files.all().under(election_id) {
+    file = row.value()
+    if file.voter is not none { continue }
+
+    for submission in file.submissions {
+      if submission.rejection_stands() { continue }
+
+      strays.count += 1
+      if strays.serials.size < max_strays_named { strays.serials.push(submission.serial) }
+    }
+  }
+
+  strays
+}
+
 // An election with this many files can still be counted in one change.
 const max_files = 200_000
 

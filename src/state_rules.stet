@@ -34,7 +34,10 @@ pub fn guard_elections(before: State, after: State, edit tx: Tx) {
     earlier?.is_closed() == true or later?.is_closed() != true or has_no_strays(after, id)
   })
 
-  tx.guard_rule("no election closes over an unknown id that the board hasn't rejected", knows_senders)
+  tx.guard_rule(
+    "no election closes over an unknown id that the board hasn't rejected",
+    knows_senders,
+  )
 }
 
 fn has_no_strays(state: State, election_id: Str) -> Bool {

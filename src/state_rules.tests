@@ -299,7 +299,8 @@ test "no election closes over an unknown id that the board hasn't rejected" {
   for (file, broken) in cases {
     var before = open_election()
     save_file(edit before, file)
-    expect broken_rule(before, access.board_rank, state => close_with_no_votes(edit state)) == broken
+    expect broken_rule(before, access.board_rank, state => close_with_no_votes(edit state))
+      == broken
 
     // An earlier release may have closed over it.
     close_with_no_votes(edit before)

@@ -1,4 +1,6 @@
 // The routes that close an election, count it, show its results and certify them.
+import error
+import json
 import server/http { Request, Response }
 import server/verbs { Verbs }
 import /src/access { Board, Clerk }
@@ -11,7 +13,10 @@ const whole_election = http.Options { cpu: 60s, time_limit: 5m, memory: 2 << 30 
 
 pub fn add_routes(edit router: http.Router<Text>) {
   router.with(whole_election, group => {
-    group.write("POST /elections/:election_id/close", close)
+    group.with_errors(
+      send_sentence,
+      inner => inner.write("POST /elections/:election_id/close", close),
+    )
     group.write("POST /elections/:election_id/counts", count_again)
     group.read("GET /elections/:election_id/results", show_results)
     group.read("GET /elections/:election_id/results/:race_id", show_race)
@@ -22,6 +27,15 @@ pub fn add_routes(edit router: http.Router<Text>) {
       larger.write("POST /elections/:election_id/results/:race_id/draw", record_draw)
     })
   })
+}
+
+// Gives a refusal that has a sentence the usual form, with that sentence as its message.
+fn send_sentence(_: Request, refusal: error.Error) -> Response {
+  (sentence, values) = refusal.sentence() else fail refusal
+  var message = sentence
+  for (name, value) in values { message = message.replace("\{{name}}", value) }
+  body = json.object().put("error", refusal.client_code()).put("message", message)
+  http.json(refusal.status, body.finish())
 }
 
 fn close(board: Board, request: Request, election_id: Code) -> Response {
