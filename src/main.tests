@@ -2252,3 +2252,41 @@ test "when a clerk mistypes an id as the board closes, closing waits or the enve
       or replies == ["rejected: after_closing", "200"]
   })
 }
+
+test "a correction can't be dated before its envelope came" {
+  is_paper = each(false, true)
+  with_server(() => {
+    past = past_election(is_paper)
+    office = past.office
+    for n in 1..=3 { _ = past.log("E{n}", "V{n}", missing: unwitnessed) }
+    history = office.clerk.get("/elections/e/voters/V1/history").body
+    expect is_bad(office.supply("E1", "witness", "2026-11-01T11:59:59.999Z"), "before_envelope")
+    expect office.stands("E1") == "pending: witness"
+    expect office.clerk.get("/elections/e/voters/V1/history").body == history
+    expect summary(office.supply("E1", "witness", "2026-11-01T12:00:00Z")) == "accepted"
+
+    long_ago = "2001-01-01T00:00:00Z"
+    _ = office.rule("E3", "reject")
+    expect is_bad(office.supply("E3", "witness", long_ago), "before_envelope")
+    expect office.stands("E3") == "rejected: board_ruling"
+
+    _ = office.close()
+    expect is_bad(office.supply("E2", "witness", long_ago), "before_envelope")
+    expect office.stands("E2") == "pending: witness"
+  })
+}
+
+test "a correction gets any other refusal before the one for its envelope's date" {
+  with_server(() => {
+    past = past_election(is_paper: false)
+    (office, long_ago) = (past.office, "2001-01-01T00:00:00Z")
+    _ = past.log("E1", "V1")
+    _ = past.log("E2", "V2", at: "2026-11-12T12:00:00Z", missing: unwitnessed)
+    expect is_refused(office.supply("E1", "witness", long_ago), "not_missing")
+    expect is_refused(office.supply("E2", "witness", "2026-11-11T12:00:00Z"), "past_deadline")
+    expect is_bad(office.supply("E2", "witness"), "before_envelope")
+
+    _ = office.close()
+    expect is_refused(office.supply("E1", "witness", long_ago), "closed")
+  })
+}
