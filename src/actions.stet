@@ -131,6 +131,13 @@ pub fn apply(edit file: VoterFile, election: Election, action: Action, stamp: St
     }
   }
 
+  // A correction is dated between its submission's arrival and now.
+  claim if succeeds and action is :correction(correction) {
+    any was in (old file).submissions {
+      was.serial == correction.serial and was.received_at <= correction.received_at <= stamp.at
+    }
+  }
+
   // No correction is taken only for an earlier ruling to leave its submission rejected.
   claim if succeeds and action is :correction(correction) and (old file).has_distinct_serials() {
     every later in file.submissions {

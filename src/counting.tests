@@ -175,6 +175,11 @@ fn Game.act(edit self, voter_id: Str, action: Action) -> Bool {
     expect is_done == not (is_barred or @state.election("e").is_closed())
   }
 
+  if action is :correction(it) and not @state.election("e").is_closed() {
+    came = views.submission(@state, "e", it.serial).received_at
+    expect is_done == (@missing.has((it.serial, it.detail)) and it.received_at >= came)
+  }
+
   if is_done {
     @check_details(voter_id, action)
     @check_rulings(voter_id, action)
@@ -301,7 +306,11 @@ fn Game.act_on(edit self, cast: Cast) {
   actions: List<Action> = [
     :replacement(Replacement { packet: 2, reason: "lost" }),
     :missing_detail(MissingDetail { serial, detail: @pick(["signature", "witness"]) }),
-    :correction(Correction { serial, detail: @pick(["signature", "witness"]), received_at: @now }),
+    :correction(Correction {
+      serial,
+      detail: @pick(["signature", "witness"]),
+      received_at: @received_at(),
+    }),
     :ruling(Ruling { serial, decision: @pick([:accept, :reject]), reason: "so" }),
     :challenge(NewChallenge {
       serial: if @dice.chance(0.5) { serial } else { none },
