@@ -39,6 +39,7 @@
 25. Once a draw is recorded, it never changes.
 26. A copy, or an envelope that the board rejected, counts only after the board rules to accept it.
 27. No election closes over a submission from an unknown id that the board hasn't rejected.
+28. No correction is taken that's dated before its envelope was received.
 
 ## Other rules
 - An election's races, groups and rules can't be changed once it's set up. The roll can, until closing.
@@ -56,6 +57,8 @@
   that wasn't issued, or a time in the future. There are no write-ins.
 - A race that's left off a ballot is blank. One with too many marks counts for nobody in that race.
 - Deadlines go by `received_at`, which is the clerk's word. The deadline itself is in time.
+- A correction may be dated at the very moment that its submission came. `before_envelope` is the last of its
+  refusals. An envelope that came after `corrections_due` can't be corrected, so the board has to rule.
 - Of two sound envelopes with one packet, or two sound votes in person, the first received counts, and then
   the first logged. So a copy that the board accepts can still be replaced.
 - A submission from a release that didn't mark copies is never one, but a later one can be a copy of it.

@@ -168,7 +168,8 @@ voter's history, under that clerk's name.
   packet and log it. That can replace or void an earlier one. Any of these can count after the board has
   rejected the voter's other submission, unless it upheld a challenge to the voter.
 - **When it came.** The date decides whether a submission or a correction is in time, and under
-  `first_received`, which of two packets counts.
+  `first_received`, which of two packets counts. A correction that came too late is still taken if it's
+  given a date between its envelope's and `corrections_due`, even after closing.
 - **Whether a detail is missing, or has been supplied.** Until closing, a clerk can so send a rejected
   envelope back to the board, though not make it count.
 
@@ -215,7 +216,7 @@ These go after `/elections/:id`.
 | `POST /in-person-votes` | clerk | `serial`, `voter_id`, `ballot`, `received_at?`. On paper, no `ballot` |
 | `GET /submissions/:serial` | clerk | Its `status`, and what it `needs` or was `rejected_for` |
 | `POST /submissions/:serial/missing-details` | clerk | `detail`. Only the board may flag one that it has waived |
-| `POST /submissions/:serial/corrections` | clerk | `detail`, `received_at?` |
+| `POST /submissions/:serial/corrections` | clerk | `detail`, `received_at?`. One dated before its submission gets 400 `before_envelope` |
 | `POST /submissions/:serial/rulings` | board | `decision` (`accept` or `reject`), `reason` |
 | `POST /close` | board | Closes the election, and counts it, or on paper makes its lots. It waits for both deadlines, and for any unknown id |
 | `GET /lots`, `GET /lots/:number` | clerk | `number`, `serials`, `status`, `read_by` and `disagreements`. The list is paged like voters, and takes a `status` |

@@ -318,6 +318,12 @@ fn correct(edit file: VoterFile, election: Election, correction: Correction, now
     )
   }
 
+  error.check(
+    correction.received_at >= submission.received_at,
+    "It can't have been received before its envelope.",
+    code: "before_envelope",
+  )
+
   submission.missing.retain(detail => detail != correction.detail)
 
   // The board may have rejected it for this very detail, so it has to look again.
