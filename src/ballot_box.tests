@@ -1,7 +1,7 @@
 // What a count leaves in the stored data, and what it makes of an earlier release's.
 import server/saved_state
 import ./access { Stamp }
-import ./actions { Decision, Envelope, Ruling }
+import ./actions { Action, Correction, Decision, Envelope, Ruling }
 import ./counting
 import ./election { Election }
 import ./paper
@@ -346,4 +346,51 @@ test "a stored entry that's too small hides the breakdown" {
 
   chief = results.one_race(state, "e", "chief")
   expect chief.race.total?.votes.values() == [4, 4] and chief.by_group is none
+}
+
+// An earlier release stored no marks for a copy or for a rejection that's set aside.
+fn State.unmark(edit self, voter_id: Str) {
+  _ = @files.update(("e", voter_id), file => {
+    for edit submission in file.submissions {
+      (submission.is_copy, submission.is_set_aside) = (false, false)
+    }
+  })
+}
+
+fn State.statuses(self, serials: [Str]) -> Text {
+  serials.map(serial => views.submission(self, "e", serial).status.name).join(" ")
+}
+
+test "an election that was closed before, over a copy and an unknown id, keeps its result" {
+  var state = open_election()
+  state.cast("North", ["Ada", "Ada", "Ada", "Ben"])
+  for (voter_id, serial) in [("North-0", "copy"), ("north-3", "stray")] {
+    envelope = Envelope { serial, packet: 1, received_at: Moment.epoch(), missing: [] }
+    state.submit(stamp(), "e", voter_id, serial, :envelope(envelope), choice("Ben"))
+  }
+
+  state.unmark("North-0")
+  state.close_as_before([(["North"], ["Ben", "Ada", "Ada", "Ben"])], held: [])
+  for _ in 0..2 {
+    expect state.statuses(["North-0", "copy", "stray"]) == "replaced accepted rejected"
+    expect results.one_race(state, "e", "chief").race.total?.votes.values() == [2, 2]
+    state.count_again()
+  }
+}
+
+test "a correction that an earlier release took sets nothing aside" {
+  var state = open_election()
+  state.mail("ann", "North", "Ada", is_witnessed: false)
+  actions: List<Action> = [
+    :ruling(Ruling { serial: "ann", decision: :reject, reason: "so" }),
+    :correction(Correction { serial: "ann", detail: "witness", received_at: march(1) }),
+  ]
+
+  for action in actions {
+    state.record(stamp(), "e", state.election("e"), "ann", action)
+  }
+
+  state.unmark("ann")
+  expect state.statuses(["ann"]) == "rejected"
+  expect counting.close(edit state, "e", march(4)).is_final()
 }

@@ -191,6 +191,20 @@ def fill_one_file(setup):
     assert [it["status"] for it in ruled["submissions"]] == ["accepted"] + ["replaced"] * 99
 
 
+def close_over_unknown_ids(setup):
+    """Logs an envelope for each of VOTERS ids that aren't on the roll, with the longest serials."""
+    call("PUT", "/elections/u", {**setup, "rules": {**setup["rules"], "paper": True}}, 201)
+    in_parallel(lambda n: call("POST", "/elections/u/envelopes", {
+        "serial": f"U{n:039}", "voter_id": f"V{n}", "packet": 1, "received_at": "2020-01-01T00:00:00Z",
+    }, 201), range(VOTERS))
+    refusal = timed("POST", "/elections/u/close", status=409)
+    left, serials = refusal["message"].split(". ")[1].split(": ")
+    assert refusal["error"] == "not_on_roll" and left == f"{VOTERS} are left, including"
+    assert len({serial for serial in serials.split(", ") if len(serial) == 40}) == 20
+    enroll("u", VOTERS, group_of)
+    assert timed("POST", "/elections/u/close")["uncounted"] == VOTERS
+
+
 server = start()
 try:
     token = call("POST", "/login", {"name": "admin", "password": "a long password"})["token"]
@@ -250,6 +264,7 @@ try:
 
     fill_one_file(setup)
     send_largest_draw(setup)
+    close_over_unknown_ids(setup)
 
     server.terminate()
     assert server.wait(30) == 0, "the server didn't stop cleanly"
