@@ -17,7 +17,8 @@ It listens on 127.0.0.1:8080, and keeps its data in data/. `HOST`, `PORT` and `D
 **Until a count opens it, that folder and its backups have each ballot beside its voter's envelope.**
 Guard them as you would the envelopes. Count again after the last ruling, even if it's a rejection,
 and then destroy the earlier backups. Do the same for each election that an earlier release made final,
-to erase the votes that it hides.
+to erase the votes that it hides. If you may have to hand over an election's data, give each election
+a folder of its own, since a copy has them all.
 
 This runs a small election. Its deadlines have passed, so that it can close at once.
 
@@ -266,6 +267,12 @@ These can still give a choice away:
   pick a ballot out by some of its marks learns the rest. A voter's unusual marks can do that, and so can
   a shown breakdown: if only North has votes for Di, the ballots for Di show how those voters of North
   chose in a hidden race. Erasing doesn't wipe the disk's freed blocks, so hand over a copy of the folder.
+  **That copy has every election in the folder, and the staff's password hashes.** Any other election that isn't
+  final, such as a runoff, still has its ballots beside their serials, or on paper its lots' readings. So give each
+  election a `DATA` folder and a server of its own, before you set it up. If elections already share a folder, hand
+  over no copy until every one of them is final and has been counted since its last ruling, which is never if one is
+  too small to count. Passwords can be guessed from their hashes, so have all staff change theirs after the
+  copy is made and before it's handed over, there and wherever else they use them.
 - **The election was closed by an earlier release,** which stored no breakdown, and kept each entry's
   ballots apart. They're mixed only by a count that takes more ballots or erases votes. If it left ballots
   for a later count, they lost their groups, so its `by_group` is always null. If that release also made
