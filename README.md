@@ -309,11 +309,17 @@ That the roll, submissions, flags, challenges and rulings are filed as they were
   time or excused, it has no detail outstanding, and every challenge to it was dismissed.
 - Nobody loses their vote by sending more than one. If one is judged sound by itself, the voter has one
   that's accepted or pending. That a submission with no fault is judged sound is only tested.
+- A submission is marked as a copy just if its file already had that packet, or a vote in person. Logging it
+  replaces no other. A copy, or a submission that the board rejected, is accepted only after a ruling to accept it.
 - Only a ruling changes what the board has decided about a submission or a challenge, and only about the
   one that it names. A submission can still be rejected with no ruling, as when its voter isn't eligible.
+- A correction that's taken, and nothing else, sets its submission's rejection aside, until the next ruling.
+  It's dated neither before that submission came nor in the future.
 - A detail stays missing until it's corrected in time, or a ruling accepts that envelope. That waives just
   the details then missing, and only the board's flag of one ends its waiver.
-- An open election can be closed just when both `envelopes_due` and `polls_close` have passed.
+- An open election can be closed just when both `envelopes_due` and `polls_close` have passed, and the board's
+  rejection stands for each submission from an id that isn't on the roll. The number and the serials in a
+  refusal are only tested.
 - An election's accounting has each submission once, under its own status, as an envelope or a vote in
   person.
 - `progress` gives how many voters have something pending, how many ballots the stored totals have, and
@@ -374,6 +380,7 @@ exactly once is checked by number at each count, and tested vote by vote.
 
 **Proved of every route,** and also checked on every change (src/state_rules.stet)
 - An election's races and rules never change, and it never reopens.
+- No election closes over a submission from an id that isn't on the roll, unless the board's rejection of it stands.
 - No submission or challenge leaves its file, each change to a file adds a line to its history, and no
   history, certificate or draw is rewritten. What that line says is only tested.
 - Only the board takes back a waiver, or makes a waived detail missing again.
@@ -427,11 +434,12 @@ No other code may reach the store.
   count or certificate. With a draw, no ballot is outstanding, no loser has more votes than a winner, and
   those drawn are just the winners who are level with a loser.
 - Only the board changes an election or its roll, records a draw, makes a ruling, or changes what's been ruled.
+  A clerk can't clear a copy, and sets a rejection aside only by supplying a missing detail.
 
 **Only tested,** besides what's named above
 - Which submission each of the board's rules prefers or voids, the deadline for a replacement, and each
   route's role.
-- What a file and the list of pending voters show.
+- What a file and the list of pending voters show, including what a submission needs.
 - That a valid request is accepted, and so that a race can be certified while ballots are pending.
 - That winners and tied candidates are in the ballot's order, that a final race has either winners or a tie
   before any draw, and which refusal a draw gets.
@@ -451,7 +459,8 @@ No other code may reach the store.
 - That the ballots that a count destroys, the votes that it erases and the readings that were discarded
   leave the data folder at once, or after a fault, within a day. That a counted reading does is tested
   only without faults.
-- Elections that an earlier release closed with no breakdown, including the erasing of their votes.
+- Elections that an earlier release closed with no breakdown, including the erasing of their votes. That an
+  earlier release's copies and corrections keep their statuses.
 - Staff acting at once, crashes and disk faults.
 - The built server, by test/largest.py, with 3,000 voters and the most races, candidates and groups.
   With `VOTERS=200000`, closing took about 3 seconds, a later count 1.5, and the server used 500 MB.

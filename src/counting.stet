@@ -11,17 +11,19 @@ import ./lot { Lot }
 import ./mixing
 import ./paper
 import ./sorting { Sorting }
-import ./state { State, Strays }
+import ./state { has_no_strays, State, Strays }
 import ./state_rules
 import ./winners
 
 pub fn close(edit state: State, election_id: Str, now: Moment) -> Progress {
-  // No vote that could still come in time is shut out, and nothing else keeps an election open.
+  // No vote that could still come in time is shut out, and nor is one whose id may be mistyped.
+  // Nothing else keeps an election open.
   claim succeeds
     == ((old state).elections.row(election_id) is some(was)
       and was.counts <= 0
       and now > was.setup.rules.envelopes_due
-      and now > was.setup.rules.polls_close)
+      and now > was.setup.rules.polls_close
+      and has_no_strays((old state).files, election_id))
   claim if succeeds { is_one_count(old state, state, election_id) }
 
   count_and_erase(edit state, election_id, ready_to_close(state, election_id, now))
@@ -80,6 +82,7 @@ pub fn count_again(edit state: State, election_id: Str) -> Progress {
 
 fn count_and_erase(edit state: State, election_id: Str, election: Election) -> Progress {
   proved require identical(state.elections.row(election_id), some(election))
+  proved require election.is_closed() or has_no_strays(state.files, election_id)
   claim is_one_count(old state, state, election_id)
   claim state.breakdowns.has(election_id)
     == (old state.breakdowns.has(election_id) or not election.is_closed())
@@ -226,7 +229,7 @@ pub spec fn is_one_count(before: State, after: State, id: Str) -> Bool {
   counts_once_more(before, after, id, was)
     and grows_by(before, after, id, was.setup, number_to_take(before, id, was.setup))
     and keeps_entries(before, after, id)
-    and (was.is_closed() or after.breakdowns.has(id))
+    and (was.is_closed() or (after.breakdowns.has(id) and has_no_strays(after.files, id)))
     and state_rules.keeps_ballots(before, after)
     and state_rules.keeps_agreed_readings(before, after)
     and if was.setup.rules.is_paper() {

@@ -292,6 +292,8 @@ pub fn marks_change_no_count(
       == counting.number_to_take(b, election_id, setup)
   }
 
+  // What `outcome_of_count` claims is only known where these calls return.
+  _ = (refusal_of_count(a, now, election_id, kind), refusal_of_count(b, now, election_id, kind))
   first = outcome_of_count(edit a, now, election_id, kind)
   second = outcome_of_count(edit b, now, election_id, kind)
   proof_only(identical(first, second))

@@ -323,14 +323,43 @@ const max_strays_named = 20
 
 pub fn State.strays(self, election_id: Str) -> Strays { strays_in(@files, election_id) }
 
+pub spec fn has_no_strays(files: Files, election_id: Str) -> Bool {
+  every key: VoterKey {
+    if key.0 == election_id and files.row(key) is some(file) {
+      has_no_stray(file, file.submissions.size)
+    }
+  }
+}
+
+// The same for a file's first `size` submissions.
+spec fn has_no_stray(file: VoterFile, size: Int) -> Bool {
+  file.voter is not none
+    or every at, it in file.submissions { at >= size or (it.is_struck and not it.is_set_aside) }
+}
+
 // Like `enroll_in`, this is given no table that has votes.
 fn strays_in(files: Files, election_id: Str) -> Strays {
+  claim (result.count == 0) == has_no_strays(files, election_id)
+  claim result.count >= 0
+
   var strays = Strays {}
   for row in files.all().under(election_id) {
+    invariant strays.count >= 0
+      and (strays.count == 0) == every key: VoterKey {
+        if key.0 == election_id
+            and _rest.rows_left().get(key) is none
+            and files.row(key) is some(file) {
+          has_no_stray(file, file.submissions.size)
+        }
+      }
+
     file = row.value()
     if file.voter is not none { continue }
 
-    for submission in file.submissions {
+    spec earlier = strays.count
+    for at, submission in file.submissions {
+      invariant strays.count >= earlier and (strays.count == earlier) == has_no_stray(file, at)
+
       if submission.rejection_stands() { continue }
 
       strays.count += 1

@@ -8,7 +8,7 @@ import ./election { Certificate, Race, Rules, Setup }
 import ./lot { Lot }
 import ./outcomes
 import ./sorting
-import ./state { State }
+import ./state { has_no_strays, State }
 import ./voter_file { Challenge, VoterFile }
 import ./ballot_box { Batch }
 
@@ -31,16 +31,20 @@ pub fn guard_elections(before: State, after: State, edit tx: Tx) {
   proved require kept_stays_closed
 
   knows_senders = after.elections.all_changes(before.elections, (id, earlier, later) => {
-    earlier?.is_closed() == true or later?.is_closed() != true or has_no_strays(after, id)
+    earlier?.is_closed() == true or later?.is_closed() != true or is_safe_to_close(after, id)
   })
 
-  tx.guard_rule(
+  kept_knows_senders = tx.keeps_rule(
     "no election closes over an unknown id that the board hasn't rejected",
     knows_senders,
   )
+  proved require kept_knows_senders
 }
 
-fn has_no_strays(state: State, election_id: Str) -> Bool {
+// This doesn't call `State.strays`, so that a slip there can't get past it.
+fn is_safe_to_close(state: State, election_id: Str) -> Bool {
+  claim result == has_no_strays(state.files, election_id)
+
   for row in state.files.all().under(election_id) {
     file = row.value()
     if file.voter is none and file.submissions.any(it => not it.is_struck or it.is_set_aside) {
