@@ -147,7 +147,7 @@ A pending submission lists its `needs`, each with a `type`.
 | `challenge` | The challenge with that `number` is open | A ruling on the challenge |
 | `waiting` | The one with that `serial` would replace it, and is pending | Settling that one |
 
-A copy that comes after a sound submission in the board's order is just `replaced`, unless that one is later rejected.
+A copy that comes after a sound submission in the board's order is just `replaced`, while that one stays sound.
 
 A submission from an id that isn't on the roll is rejected and not pending, but the id may just be mistyped.
 So after 409 `closed` and `still_voting`, closing gets 409 `not_on_roll` until the board has enrolled the id, or
@@ -159,8 +159,8 @@ before `corrections_due`. So a board that closes before then should leave an env
 pending, and reject it only once that time has passed.
 
 ### What a clerk's word can still decide
-The service can't see an envelope, so with no ruling it takes a clerk's word for these. Each is in the
-voter's history, under that clerk's name.
+The service can't see an envelope, so with no ruling it takes a clerk's word for these. The voter's
+history names the clerk.
 - **Whose it is, and its choices.** The first envelope or vote in person that's logged for a voter is no copy,
   even if it's forged. The real one is then the copy, and if it's dated later, it's `replaced` and needs no
   ruling. `?status=replaced` finds those voters.
@@ -171,8 +171,8 @@ voter's history, under that clerk's name.
 - **When it came.** The date decides whether a submission or a correction is in time, and under
   `first_received`, which of two packets counts. A correction that came too late is still taken if it's
   given a date between its envelope's and `corrections_due`, even after closing.
-- **Whether a detail is missing, or has been supplied.** Until closing, a clerk can so send a rejected
-  envelope back to the board, though not make it count.
+- **Whether a detail is missing, or has been supplied.** Until closing, a flag and a correction send any
+  envelope that the board rejected back to it, though they can't make it count.
 
 A clerk can also hold up a sound submission until the board rules, by a flag, a challenge or a backdated copy.
 

@@ -317,7 +317,7 @@ pub fn State.sender_of(self, election_id: Str, serial: Str) -> (Text, VoterFile)
 
 // A stray is a submission from an id that isn't on the roll, unless the board's rejection of it
 // stands. `serials` has only the first few.
-pub data Strays { count: Int = 0, serials: List<Text> = [] }
+pub data Strays { count: Size = 0, serials: List<Text> = [] }
 
 const max_strays_named = 20
 
@@ -340,18 +340,16 @@ spec fn has_no_stray(file: VoterFile, size: Int) -> Bool {
 // Like `enroll_in`, this is given no table that has votes.
 fn strays_in(files: Files, election_id: Str) -> Strays {
   claim (result.count == 0) == has_no_strays(files, election_id)
-  claim result.count >= 0
 
   var strays = Strays {}
   for row in files.all().under(election_id) {
-    invariant strays.count >= 0
-      and (strays.count == 0) == every key: VoterKey {
-        if key.0 == election_id
-            and _rest.rows_left().get(key) is none
-            and files.row(key) is some(file) {
-          has_no_stray(file, file.submissions.size)
-        }
+    invariant (strays.count == 0) == every key: VoterKey {
+      if key.0 == election_id
+          and _rest.rows_left().get(key) is none
+          and files.row(key) is some(file) {
+        has_no_stray(file, file.submissions.size)
       }
+    }
 
     file = row.value()
     if file.voter is not none { continue }
