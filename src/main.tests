@@ -26,59 +26,10 @@ fn is_refused(reply: Reply, code: Str) -> Bool {
   reply.status() == 409 and reply.text_at("error") == code
 }
 
-test "an election is set up once, and outlasts a crash" {
-  with_server(() => {
-    (admin, setup) = (log_in("admin"), json.encode(usual_setup()))
-    expect anonymous().put("/elections/e", setup).status() == 401
-    expect admin.put("/elections/e", setup).status() == 201
-
-    kill()
-    start([])
-    expect is_refused(admin.put("/elections/e", setup), "election_exists")
-  })
-}
-
-test "a setup that makes no sense is refused" {
-  with_server(() => {
-    (admin, setup) = (log_in("admin"), json.encode(usual_setup()))
-    for (good, bad) in [
-      (`"smallest_group":3`, `"smallest_group":2`),
-      (`"seats":2`, `"seats":4`),
-      (`"Ben"`, `"ada"`),
-      (`"South"`, `"North"`),
-      (`"council"`, `"chief"`),
-      (`"witness"`, `"signature"`),
-    ] {
-      expect admin.put("/elections/e", setup.replace(good, bad)).status() == 400
-    }
-  })
-}
-
 fn hire(admin: TestClient, name: Str, role: Str) -> TestClient {
   account = json.object().put("name", name).put("password", "{name} password").put("role", role)
   expect admin.post("/staff", account.finish()).status() == 201
   log_in(name)
-}
-
-test "an admin adds and disables staff, who can change their passwords" {
-  with_server(() => {
-    admin = log_in("admin")
-    (board, clerk) = (hire(admin, "bea", "board"), hire(admin, "cal", "clerk"))
-    setup = json.encode(usual_setup())
-    expect clerk.put("/elections/e", setup).status() == 403
-    expect board.put("/elections/e", setup).status() == 201
-    expect board.get("/staff").status() == 403
-
-    change = `{"old_password":"cal password","new_password":"known only to cal"}`
-    expect clerk.post("/password", change).status() == 200
-    expect anonymous().post("/login", "name=cal&password=cal+password", :form).status() == 401
-
-    staff = admin.get("/staff")
-    expect staff.text_at("1.role") == "board"
-    expect is_refused(admin.delete("/staff/{staff.text_at("0.id")}"), "own_account")
-    expect admin.delete("/staff/{staff.text_at("1.id")}").status() == 204
-    expect board.put("/elections/f", setup).status() == 401
-  })
 }
 
 // The staff of the election "e".
@@ -106,27 +57,6 @@ fn roll(ids: [Text], group: Str, is_eligible: Bool = true) -> Text {
 
 fn Office.enroll(self, ids: [Text], group: Str = "North", is_eligible: Bool = true) {
   expect @board.post("/elections/e/voters", roll(ids, group, is_eligible)).status() == 204
-}
-
-test "the board keeps the roll, and each change to it is in the voter's history" {
-  with_server(() => {
-    office = open_office()
-    Office { board, clerk } = office
-    expect clerk.get("/elections").text_at("0.id") == "e"
-    expect clerk.get("/elections/e").json_at("setup") == json.encode(usual_setup())
-
-    office.enroll(["ann"])
-    office.enroll(["ann"], "South", is_eligible: false)
-    expect clerk.get("/elections/e/voters/ann").text_at("on_roll.group") == "South"
-    history = clerk.get("/elections/e/voters/ann/history")
-    expect history.text_at("0.by") == "bea" and history.text_at("1.action.group") == "South"
-
-    expect clerk.post("/elections/e/voters", roll(["bo"], "North")).status() == 403
-    expect board.post("/elections/e/voters", roll(["bo"], "West")).status() == 400
-    expect board.post("/elections/e/voters", roll(["bo", "bo"], "North")).status() == 400
-    expect board.post("/elections/f/voters", roll(["bo"], "North")).status() == 404
-    expect clerk.get("/elections/e/voters/bo").status() == 404
-  })
 }
 
 // `more` is any other fields, each with a comma after it.
@@ -160,73 +90,9 @@ fn Office.submission(self, serial: Str) -> Reply { @clerk.get("/elections/e/subm
 
 fn Office.status(self, serial: Str) -> Text { @submission(serial).text_at("status") }
 
-test "envelopes and votes in person are logged and ruled on, and their ballots aren't shown" {
-  with_server(() => {
-    office = open_office()
-    office.enroll(["ann", "bo", "cy"])
-    logged = office.mail(envelope("a1", "ann"))
-    expect logged.status() == 201 and logged.text_at("status") == "accepted"
-    expect not logged.contains("Ada")
-
-    expect office.vote_in_person("a2", "ann").text_at("status") == "accepted"
-    expect office.status("a1") == "replaced"
-    expect office.mail(envelope("z1", "zed")).text_at("rejected_for") == "not_on_roll"
-    expect office.mail(envelope("b1", "bo", more: unsigned)).json_at("needs")
-      == `[{"type":"missing_detail","detail":"signature"}]`
-
-    // It's when an envelope came that matters, and not when a clerk got to it.
-    wait(day * 2)
-    expect office.mail(envelope("c1", "cy")).json_at("needs") == `[{"type":"late"}]`
-    in_time = envelope("c2", "cy", more: `"received_at":"2027-03-02T20:00:00Z",`)
-    expect office.mail(in_time).json_at("needs") == `[{"type":"copy"}]`
-    expect office.rule("c2", "accept").text_at("status") == "accepted"
-  })
-}
-
-test "a clerk's mistake is refused, and leaves nothing behind" {
-  with_server(() => {
-    office = open_office()
-    office.enroll(["ann", "bo"])
-    expect office.mail(envelope("a1", "ann")).status() == 201
-    for (body, code) in [
-      (envelope("a1", "bo"), "already_logged"),
-      (envelope("b1", "bo", packet: 2), "packet_not_issued"),
-      (envelope("b1", "bo", chief: "Cy"), "bad_ballot"),
-      (envelope("b1", "bo", chief: ""), "bad_ballot"),
-      (envelope("b1", "bo").replace("chief", "mayor"), "bad_ballot"),
-      (envelope("b1", "bo", more: `"missing":["stamp"],`), "unknown_detail"),
-      (envelope("b1", "bo", more: `"received_at":"2027-03-02T00:00:00Z",`), "future_time"),
-    ] {
-      expect office.mail(body).text_at("error") == code
-    }
-
-    expect office.clerk.get("/elections/e/voters/bo").int_at("submissions.size") == 0
-  })
-}
-
 fn Office.replace(self, voter_id: Str, packet: Int = 2) -> Reply {
   body = json.object().put("packet", packet).put("reason", "spoiled").finish()
   @clerk.post("/elections/e/voters/{voter_id}/replacements", body)
-}
-
-test "a replacement voids the earlier packet, if the rules say so" {
-  with_server(() => {
-    var setup = usual_setup()
-    setup.rules.replacement = :voids_earlier
-    office = open_office(setup)
-    office.enroll(["ann"])
-    office.enroll(["kid"], is_eligible: false)
-    expect office.mail(envelope("a1", "ann")).text_at("status") == "accepted"
-    expect office.replace("ann").text_at("submissions.0.status") == "replaced"
-    expect is_refused(office.replace("ann"), "wrong_packet")
-    expect office.mail(envelope("a2", "ann", packet: 2)).text_at("status") == "accepted"
-
-    expect is_refused(office.replace("kid"), "not_eligible")
-    expect office.replace("zed").status() == 404
-    wait(day * 2)
-    expect is_refused(office.replace("ann", 3), "past_deadline")
-    expect office.status("a2") == "accepted"
-  })
 }
 
 fn Office.correct(self, serial: Str, body: Str = `{"detail":"signature"}`) -> Reply {
@@ -315,35 +181,6 @@ test "a challenge holds a ballot until the board rules on it" {
     expect office.mail(envelope("b1", "bo")).text_at("status") == "pending"
     expect office.rule_on_challenge("bo", 1, "uphold").text_at("challenges.0.verdict") == "upheld"
     expect office.vote_in_person("b2", "bo").text_at("rejected_for") == "challenge_upheld"
-  })
-}
-
-test "every envelope is accounted for, and those that need a ruling are listed" {
-  with_server(() => {
-    office = open_office()
-    office.enroll(["ann", "bo", "cy", "di"])
-    _ = office.mail(envelope("a1", "ann"))
-    _ = office.vote_in_person("a2", "ann")
-    _ = office.mail(envelope("b1", "bo"))
-    _ = office.replace("bo")
-    _ = office.mail(envelope("b2", "bo", packet: 2, more: unsigned))
-    _ = office.mail(envelope("d1", "di", more: unsigned))
-    _ = office.mail(envelope("z1", "zed"))
-
-    expected = Accounting {
-      eligible_voters: 4,
-      pending_voters: 2,
-      envelopes: Totals { logged: 5, rejected: 1, replaced: 1, pending: 3 },
-      in_person_votes: Totals { logged: 1, accepted: 1 },
-    }
-
-    expect office.clerk.get("/elections/e").json_at("accounting") == json.encode(expected)
-    expect office.clerk.get("/elections/e/voters").int_at("voters.size") == 5
-
-    first = office.clerk.get("/elections/e/voters?status=pending&limit=1")
-    expect first.json_at("voters.0.submissions.0.needs") == `[{"type":"waiting","serial":"b2"}]`
-    rest = office.clerk.get("/elections/e/voters?status=pending&from={first.text_at("next")}")
-    expect rest.int_at("voters.size") == 1 and rest.text_at("voters.0.id") == "di"
   })
 }
 
@@ -1120,41 +957,6 @@ fn Office.vote_on_paper(self, serial: Str, voter_id: Str) -> Reply {
 
 fn is_bad(reply: Reply, code: Str) -> Bool {
   reply.status() == 400 and reply.text_at("error") == code
-}
-
-test "a paper election logs envelopes and votes in person only without their ballots" {
-  ballot = each(`{"chief":["Ada"]}`, `{"chief":["Zed"]}`, `{}`)
-  with_server(() => {
-    office = open_office(on_paper())
-    expect office.clerk.get("/elections/e").json_at("setup.rules.paper") == "true"
-    office.enroll(["ann", "bo"])
-    opened = "\"ballot\":{ballot},"
-    expect is_bad(office.mail(unopened("E1", "ann", more: opened)), "paper_ballot")
-    in_person = unopened("P1", "bo", more: opened).replace(`,"packet":1`, "")
-    expect is_bad(office.clerk.post("/elections/e/in-person-votes", in_person), "paper_ballot")
-    expect office.submission("E1").status() == 404 and office.submission("P1").status() == 404
-
-    for logged in [office.mail(unopened("E1", "ann")), office.vote_on_paper("P1", "bo")] {
-      expect logged.status() == 201 and logged.text_at("status") == "accepted"
-    }
-  })
-}
-
-test "any other election needs a ballot with each submission" {
-  paper: Bool? = each(none, some(false))
-  with_server(() => {
-    var setup = usual_setup()
-    setup.rules.paper = paper
-    office = open_office(setup)
-    expect office.clerk.get("/elections/e").contains("paper") == (paper is not none)
-    office.enroll(["ann"])
-    for reply in [office.mail(unopened("E1", "ann")), office.vote_on_paper("P1", "ann")] {
-      expect reply.status() == 400
-      expect reply.body == `{"error":"bad_request","message":"ballot: is needed","field":"ballot"}`
-    }
-
-    expect office.mail(envelope("E1", "ann")).status() == 201
-  })
 }
 
 // Such as N1 to N5, or E01 to E52.

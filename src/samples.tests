@@ -1,5 +1,6 @@
 // Values that the tests share.
 import time
+import ./ballot { Choices }
 import ./election { Race, Rules, Setup }
 
 // A scene starts at 09:00 on 1 March 2027.
@@ -34,4 +35,37 @@ pub fn usual_setup() -> Setup {
       Race { id: "council", title: "Council", seats: 2, candidates: ["Cy", "Di", "Ed"] },
     ],
   }
+}
+
+pub fn chief_only() -> Setup {
+  var setup = usual_setup()
+  setup.races.truncate(1)
+  setup
+}
+
+pub fn four_groups() -> Setup {
+  Setup { ..chief_only(), groups: ["West", "South", "North", "East"] }
+}
+
+pub fn on_paper(take setup: Setup = four_groups()) -> Setup {
+  setup.rules.paper = true
+  setup
+}
+
+// Reads a ballot such as "Ada, council: Cy Di". Names with no race are for chief, and "" is blank.
+pub fn marks(ballot: Str) -> Choices {
+  var choices: Choices = Map()
+  if ballot.is_empty() { return choices }
+
+  for part in ballot.split(',') {
+    (first, rest) = part.trim().cut(':')
+    race_id = if rest is none { "chief" } else { first }
+    choices[race_id] = (rest else first).words().map(name => Text(name))
+  }
+
+  choices
+}
+
+pub fn votes_for(ada: Size, ben: Size) -> List<Text> {
+  List.filled(ada, Text("Ada")) + List.filled(ben, Text("Ben"))
 }
