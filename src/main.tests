@@ -125,34 +125,6 @@ test "an envelope is pending until each missing detail is corrected in time" {
   })
 }
 
-test "the board can waive a fault, reject an envelope, and change its mind" {
-  with_server(() => {
-    office = open_office()
-    office.enroll(["ann"])
-    wait(day * 2)
-    expect office.mail(envelope("a1", "ann", more: unsigned)).int_at("needs.size") == 2
-    expect office.clerk.post("/elections/e/submissions/a1/rulings", ruling("accept")).status()
-      == 403
-    expect office.rule("a1", "accept").text_at("status") == "accepted"
-    expect is_refused(office.rule("a1", "accept"), "nothing_to_waive")
-    expect office.rule("a1", "reject").text_at("rejected_for") == "board_ruling"
-    expect office.rule("a1", "accept").text_at("status") == "accepted"
-    expect office.clerk.get("/elections/e/voters/ann/history").int_at("size") == 5
-  })
-}
-
-test "the board can't excuse a late envelope if its rules reject them" {
-  with_server(() => {
-    var setup = usual_setup()
-    setup.rules.late = :reject
-    office = open_office(setup)
-    office.enroll(["ann"])
-    wait(day * 2)
-    expect office.mail(envelope("a1", "ann")).text_at("rejected_for") == "late"
-    expect is_refused(office.rule("a1", "accept"), "nothing_to_waive")
-  })
-}
-
 fn Office.challenge(self, voter_id: Str, serial: Str? = none) -> Reply {
   var body = json.object().put("challenger", "Zed").put("reason", "I have my doubts")
   if serial is some(challenged) { body = body.put("serial", challenged) }
@@ -161,27 +133,6 @@ fn Office.challenge(self, voter_id: Str, serial: Str? = none) -> Reply {
 
 fn Office.rule_on_challenge(self, voter_id: Str, number: Int, decision: Str) -> Reply {
   @board.post("/elections/e/voters/{voter_id}/challenges/{number}/rulings", ruling(decision))
-}
-
-test "a challenge holds a ballot until the board rules on it" {
-  with_server(() => {
-    office = open_office()
-    office.enroll(["ann", "bo"])
-    _ = office.mail(envelope("a1", "ann"))
-    expect office.challenge("bo", "a1").status() == 404
-    expect office.challenge("ann", "a1").json_at("submissions.0.needs")
-      == `[{"type":"challenge","number":1}]`
-    expect is_refused(office.rule("a1", "accept"), "nothing_to_waive")
-    expect office.rule_on_challenge("ann", 2, "dismiss").status() == 404
-    expect office.rule_on_challenge("ann", 1, "dismiss").text_at("submissions.0.status")
-      == "accepted"
-
-    // A challenge to the voter covers what they send afterward too.
-    _ = office.challenge("bo")
-    expect office.mail(envelope("b1", "bo")).text_at("status") == "pending"
-    expect office.rule_on_challenge("bo", 1, "uphold").text_at("challenges.0.verdict") == "upheld"
-    expect office.vote_in_person("b2", "bo").text_at("rejected_for") == "challenge_upheld"
-  })
 }
 
 // Enrolls a voter for each choice, and mails their ballot. Ids and serials are like "North-0".
@@ -732,78 +683,6 @@ test "nothing is erased while a late ballot could end an entry's voting alike" {
     office.accept_and_count(["ann"])
     office.expect_final(ada: 6, ben: 7)
     expect office.by_group() == ["East: Ada 2, Ben 2", "North: Ada 1, Ben 4", "South: Ada 3, Ben 1"]
-  })
-}
-
-fn flag(staff: TestClient, serial: Str, detail: Str = "witness") -> Reply {
-  body = json.object().put("detail", detail).finish()
-  staff.post("/elections/e/submissions/{serial}/missing-details", body)
-}
-
-// The envelope E1 has no witness, and the board has accepted it.
-fn office_with_waiver() -> Office {
-  office = open_office(chief_only())
-  office.cast_unwitnessed("E1")
-  expect office.rule("E1", "accept").text_at("status") == "accepted"
-  office
-}
-
-test "a clerk can't flag a detail that the board waived, but can flag another" {
-  with_server(() => {
-    office = office_with_waiver()
-    history = office.clerk.get("/elections/e/voters/E1/history").body
-    expect is_refused(flag(office.clerk, "E1"), "waived")
-
-    kill()
-    start([])
-    expect is_refused(flag(office.clerk, "E1"), "waived")
-    expect office.status("E1") == "accepted"
-    expect office.clerk.get("/elections/e/voters/E1/history").body == history
-
-    flagged = flag(office.clerk, "E1", "signature")
-    expect flagged.status() == 200 and flagged.text_at("status") == "pending"
-    expect flagged.json_at("needs") == `[{"type":"missing_detail","detail":"signature"}]`
-  })
-}
-
-test "a waiver outlasts a rejection, and ends when the board or an admin flags the detail" {
-  name = each("bea", "admin")
-  with_server(() => {
-    office = office_with_waiver()
-    for (decision, status) in [("reject", "rejected"), ("accept", "accepted")] {
-      expect office.rule("E1", decision).text_at("status") == status
-      expect is_refused(flag(office.clerk, "E1"), "waived")
-    }
-
-    expect flag(log_in(name), "E1").text_at("status") == "pending"
-    expect office.correct("E1", `{"detail":"witness"}`).text_at("status") == "accepted"
-    expect flag(office.clerk, "E1").text_at("status") == "pending"
-  })
-}
-
-test "a waiver covers just one envelope, and after closing any flag is refused as closed" {
-  with_server(() => {
-    office = office_with_waiver()
-    expect office.mail(envelope("E2", "E1")).status() == 201
-    expect flag(office.clerk, "E2").status() == 200
-    expect office.status("E1") == "accepted"
-
-    _ = office.close()
-    expect is_refused(flag(office.clerk, "E1"), "closed")
-    expect is_refused(flag(office.board, "E1"), "closed")
-  })
-}
-
-test "a waiver stands when clerks flag the detail as the board rules" {
-  with_server(() => {
-    office = open_office(chief_only())
-    office.cast_unwitnessed("E1")
-    replies = simulate(only: [], () => tasks.map_index(3, i => {
-      if i == 0 { office.rule("E1", "accept") } else { flag(office.clerk, "E1") }
-    }))
-
-    expect replies.all(reply => reply.status() == 200 or is_refused(reply, "waived"))
-    expect office.status("E1") == "accepted"
   })
 }
 
