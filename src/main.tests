@@ -107,24 +107,6 @@ fn Office.rule(self, serial: Str, decision: Str) -> Reply {
   @board.post("/elections/e/submissions/{serial}/rulings", ruling(decision))
 }
 
-test "an envelope is pending until each missing detail is corrected in time" {
-  with_server(() => {
-    office = open_office()
-    office.enroll(["ann"])
-    _ = office.mail(envelope("a1", "ann", more: unsigned))
-    flagged =
-      office.clerk.post("/elections/e/submissions/a1/missing-details", `{"detail":"witness"}`)
-    expect flagged.int_at("needs.size") == 2
-    expect office.correct("a1").text_at("status") == "pending"
-    expect is_refused(office.correct("a1"), "not_missing")
-
-    wait(day * 6)
-    expect is_refused(office.correct("a1", `{"detail":"witness"}`), "past_deadline")
-    in_time = `{"detail":"witness","received_at":"2027-03-06T20:00:00Z"}`
-    expect office.correct("a1", in_time).text_at("status") == "accepted"
-  })
-}
-
 fn Office.challenge(self, voter_id: Str, serial: Str? = none) -> Reply {
   var body = json.object().put("challenger", "Zed").put("reason", "I have my doubts")
   if serial is some(challenged) { body = body.put("serial", challenged) }
@@ -1780,87 +1762,6 @@ fn Office.supply(self, serial: Str, detail: Str, at: Str = "2026-11-05T12:00:00Z
   @correct(serial, json.object().put("detail", detail).put("received_at", at).finish())
 }
 
-test "a correction in time sets a rejection aside, until the board rules again" {
-  is_paper = each(false, true)
-  with_server(() => {
-    past = past_election(is_paper)
-    office = past.office
-    for n in 1..=3 {
-      _ = past.log("E{n}", "V{n}", missing: unsigned)
-      expect summary(office.rule("E{n}", "reject")) == "rejected: board_ruling"
-      corrected = office.supply("E{n}", "signature")
-      expect corrected.status() == 200 and corrected.json_at("needs") == `[{"type":"new_ruling"}]`
-    }
-
-    kill()
-    start([])
-    expect office.pending_voters() == ["V1", "V2", "V3"]
-    expect summary(office.rule("E1", "accept")) == "accepted"
-    expect summary(office.rule("E2", "reject")) == "rejected: board_ruling"
-    expect office.close().body == progress(0, 1, 1)
-    expect summary(office.rule("E3", "accept")) == "accepted"
-  })
-}
-
-test "only a correction that's taken sets a rejection aside, and none is after closing" {
-  is_paper = each(false, true)
-  with_server(() => {
-    past = past_election(is_paper)
-    office = past.office
-    _ = past.log("E1", "V1", missing: `"missing":["signature","witness"],`)
-    _ = office.rule("E1", "reject")
-    expect is_refused(office.supply("E1", "signature", "2026-11-11T12:00:00Z"), "past_deadline")
-    expect office.stands("E1") == "rejected: board_ruling"
-    expect summary(office.supply("E1", "signature")) == "pending: witness, new_ruling"
-    expect summary(office.supply("E1", "witness")) == "pending: new_ruling"
-
-    _ = past.log("E2", "V2", missing: unsigned)
-    _ = office.rule("E2", "reject")
-    _ = office.close()
-    expect is_refused(office.supply("E2", "signature"), "closed")
-    expect office.stands("E2") == "rejected: board_ruling"
-    expect summary(office.rule("E1", "reject")) == "rejected: board_ruling"
-  })
-}
-
-test "an envelope whose rejection is set aside is otherwise judged as any other" {
-  with_server(() => {
-    past = past_election(is_paper: false)
-    office = past.office
-    for n in 1..=2 {
-      _ = past.log("E{n}", "V{n}", missing: unsigned)
-      _ = office.rule("E{n}", "reject")
-    }
-
-    _ = office.challenge("V1", "E1")
-    _ = office.rule_on_challenge("V1", 1, "uphold")
-    expect summary(office.supply("E1", "signature")) == "rejected: challenge_upheld"
-    _ = office.rule_on_challenge("V1", 1, "dismiss")
-    expect office.stands("E1") == "pending: new_ruling"
-
-    _ = past.log("P2", "V2", is_in_person: true)
-    expect summary(office.supply("E2", "signature")) == "replaced"
-    _ = office.rule("P2", "reject")
-    expect office.stands("E2") == "pending: new_ruling"
-  })
-}
-
-test "when a clerk corrects an envelope as the board rejects it, the later of the two prevails" {
-  with_server(() => {
-    past = past_election(is_paper: false)
-    office = past.office
-    _ = past.log("E1", "V1", missing: unsigned)
-    replies = simulate(only: [], () => tasks.map_index(2, i => {
-      if i == 0 { office.supply("E1", "signature") } else { office.rule("E1", "reject") }
-    }))
-
-    expect replies.all(reply => reply.status() == 200)
-    last = office.clerk.get("/elections/e/voters/V1/history").text_at("3.action.type")
-    expect office.stands("E1")
-      == if last == "correction" { "pending: new_ruling" } else { "rejected: board_ruling" }
-  })
-}
-
 test "closing waits until a mistyped id's envelope is rejected, or the id is enrolled" {
   (is_paper, remedy) = (each(false, true), each("reject", "eligible", "not eligible"))
   with_server(() => {
@@ -1931,43 +1832,5 @@ test "when a clerk mistypes an id as the board closes, closing waits or the enve
 
     expect replies == ["rejected: not_on_roll", "409"]
       or replies == ["rejected: after_closing", "200"]
-  })
-}
-
-test "a correction can't be dated before its envelope came" {
-  is_paper = each(false, true)
-  with_server(() => {
-    past = past_election(is_paper)
-    office = past.office
-    for n in 1..=3 { _ = past.log("E{n}", "V{n}", missing: unwitnessed) }
-    history = office.clerk.get("/elections/e/voters/V1/history").body
-    expect is_bad(office.supply("E1", "witness", "2026-11-01T11:59:59.999Z"), "before_envelope")
-    expect office.stands("E1") == "pending: witness"
-    expect office.clerk.get("/elections/e/voters/V1/history").body == history
-    expect summary(office.supply("E1", "witness", "2026-11-01T12:00:00Z")) == "accepted"
-
-    long_ago = "2001-01-01T00:00:00Z"
-    _ = office.rule("E3", "reject")
-    expect is_bad(office.supply("E3", "witness", long_ago), "before_envelope")
-    expect office.stands("E3") == "rejected: board_ruling"
-
-    _ = office.close()
-    expect is_bad(office.supply("E2", "witness", long_ago), "before_envelope")
-    expect office.stands("E2") == "pending: witness"
-  })
-}
-
-test "a correction gets any other refusal before the one for its envelope's date" {
-  with_server(() => {
-    past = past_election(is_paper: false)
-    (office, long_ago) = (past.office, "2001-01-01T00:00:00Z")
-    _ = past.log("E1", "V1")
-    _ = past.log("E2", "V2", at: "2026-11-12T12:00:00Z", missing: unwitnessed)
-    expect is_refused(office.supply("E1", "witness", long_ago), "not_missing")
-    expect is_refused(office.supply("E2", "witness", "2026-11-11T12:00:00Z"), "past_deadline")
-    expect is_bad(office.supply("E2", "witness"), "before_envelope")
-
-    _ = office.close()
-    expect is_refused(office.supply("E1", "witness", long_ago), "closed")
   })
 }

@@ -226,3 +226,9 @@ pub fn Office.close(self, after: Duration? = day * 3) -> Reply {
   if after is some(time) { wait(time) }
   @board.post("{@path}/close", "")
 }
+
+pub fn Office.count_again(self) -> Reply { @board.post("{@path}/counts", "") }
+
+pub fn progress(counted: Size, uncounted: Size, pending_voters: Size) -> Text {
+  json.encode(Progress { counted, uncounted, pending_voters })
+}
