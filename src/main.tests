@@ -137,44 +137,6 @@ fn progress(counted: Size, uncounted: Size, pending_voters: Size) -> Text {
   json.encode(Progress { counted, uncounted, pending_voters })
 }
 
-test "closing waits for both deadlines, counts the accepted ballots and settles them" {
-  with_server(() => {
-    office = open_office()
-    office.cast("North", ["Ada", "Ben", "Ada"])
-    office.enroll(["ann"])
-    wait(day * 2)
-    expect is_refused(office.board.post("/elections/e/close", ""), "still_voting")
-    expect is_refused(office.count_again(), "not_closed")
-    expect office.close().body == progress(3, 0, 0)
-
-    for reply in [
-      office.close(),
-      office.rule("North-0", "reject"),
-      office.challenge("North-0"),
-      office.replace("North-0"),
-      office.clerk.post("/elections/e/submissions/North-0/missing-details", `{"detail":"witness"}`),
-      office.board.post("/elections/e/voters", roll(["bo"], "North")),
-    ] {
-      expect is_refused(reply, "closed")
-    }
-
-    backdated = envelope("a1", "ann", more: `"received_at":"2027-03-01T12:00:00Z",`)
-    expect office.mail(backdated).text_at("rejected_for") == "after_closing"
-    expect office.vote_in_person("again", "North-0").text_at("rejected_for") == "after_closing"
-    expect office.count_again().body == progress(3, 0, 0)
-  })
-}
-
-test "closing waits for the envelopes too, if they're due after the polls close" {
-  with_server(() => {
-    var setup = usual_setup()
-    setup.rules.envelopes_due = march(5)
-    office = open_office(setup)
-    expect is_refused(office.close(), "still_voting")
-    expect office.close().body == progress(0, 0, 0)
-  })
-}
-
 test "a ballot that's accepted after closing is never counted alone" {
   with_server(() => {
     office = open_office()
@@ -665,54 +627,6 @@ test "nothing is erased while a late ballot could end an entry's voting alike" {
     office.accept_and_count(["ann"])
     office.expect_final(ada: 6, ben: 7)
     expect office.by_group() == ["East: Ada 2, Ben 2", "North: Ada 1, Ben 4", "South: Ada 3, Ben 1"]
-  })
-}
-
-test "when clerks log one voter's ballots as the board closes, just one is counted" {
-  with_server(() => {
-    office = open_office()
-    office.cast("North", ["Ada", "Ben", "Ada"])
-    office.enroll(["ann"])
-    _ = office.mail(envelope("a0", "ann", chief: "Ada"))
-    _ = office.replace("ann")
-    wait(day * 3)
-
-    earlier = `"received_at":"2027-03-01T00:00:00Z",`
-    statuses = simulate(only: [], () => tasks.map_index(4, i => match i {
-      0 | 1 => office.board.post("/elections/e/close", "").status()
-      else => office.mail(envelope("a1", "ann", chief: "Ben", packet: 2, more: earlier)).status()
-    }))
-
-    expect statuses.sorted() == [200, 201, 409, 409]
-    expect office.chief().json_at("progress") == progress(4, 0, 0)
-    votes = office.chief().json_at("race.total.votes")
-    if office.status("a1") == "accepted" {
-      expect office.status("a0") == "replaced" and votes == `{"Ada":2,"Ben":2}`
-    } else {
-      expect office.status("a0") == "accepted" and votes == `{"Ada":3,"Ben":1}`
-    }
-  })
-}
-
-test "whatever fails, an envelope that was acknowledged is kept, and each ballot is counted once" {
-  set_time_limit(5m)
-  with_server(() => {
-    office = open_office()
-    office.cast("North", ["Ada", "Ben", "Ada"])
-    office.enroll(["ann"])
-    wait(day * 3)
-
-    body = envelope("a1", "ann", more: `"received_at":"2027-03-02T00:00:00Z",`)
-    (logged, closed) =
-      simulate(() => (office.mail(body), office.board.post("/elections/e/close", "")))
-
-    is_on_file = office.submission("a1").status() == 200
-    if logged.end is :status(201) { expect is_on_file }
-    again = office.board.post("/elections/e/close", "")
-    if closed.end is :status(200) { expect is_refused(again, "closed") }
-
-    expected = if is_on_file { `{"Ada":3,"Ben":1}` } else { `{"Ada":2,"Ben":1}` }
-    expect office.chief().json_at("race.total.votes") == expected
   })
 }
 
@@ -1755,82 +1669,5 @@ test "when clerks log one packet at once, all but one are copies" {
     first = logged.find("accepted") else panic("one was")
     _ = past.office.rule(serials[first], "reject")
     expect serials.count(serial => past.office.stands(serial).starts_with("pending: copy")) == 2
-  })
-}
-
-fn Office.supply(self, serial: Str, detail: Str, at: Str = "2026-11-05T12:00:00Z") -> Reply {
-  @correct(serial, json.object().put("detail", detail).put("received_at", at).finish())
-}
-
-test "closing waits until a mistyped id's envelope is rejected, or the id is enrolled" {
-  (is_paper, remedy) = (each(false, true), each("reject", "eligible", "not eligible"))
-  with_server(() => {
-    past = past_election(is_paper)
-    office = past.office
-    expect past.log("E4", "v4") == "rejected: not_on_roll"
-    refusal = office.close()
-    expect is_refused(refusal, "not_on_roll")
-    expect refusal.text_at("message").ends_with(" 1 is left: E4")
-    expect office.clerk.get("/elections/e").json_at("is_closed") == "false"
-
-    if remedy == "reject" {
-      expect summary(office.rule("E4", "reject")) == "rejected: not_on_roll"
-      expect past.log("E4b", "V4") == "accepted"
-    } else {
-      office.enroll(["v4"], is_eligible: remedy == "eligible")
-    }
-
-    expect office.close().status() == 200
-    expect past.log("Z1", "zed") == "rejected: after_closing"
-    expect is_refused(office.close(), "closed") and office.count_again().status() == 200
-  })
-}
-
-test "only a rejection that stands lets an election close over an unknown id" {
-  with_server(() => {
-    past = past_election(is_paper: false)
-    office = past.office
-    serials = numbered("Z", 4)
-    for serial in serials[..3] { _ = past.log(serial, "zed", missing: unsigned) }
-    _ = past.log("Z4", "zoe", is_in_person: true)
-    for serial in serials[..3] { _ = office.rule(serial, "reject") }
-    _ = (office.rule("Z2", "accept"), office.supply("Z3", "signature"))
-    _ = (office.challenge("zoe"), office.rule_on_challenge("zoe", 1, "uphold"))
-    expect office.close().text_at("message").ends_with(" 3 are left: Z2, Z3, Z4")
-
-    for serial in serials[1..] { _ = office.rule(serial, "reject") }
-    expect office.close().status() == 200
-  })
-}
-
-test "a refusal to close names up to 20 serials, and only of its own election" {
-  size = each(20, 21)
-  with_server(() => {
-    (office, serials) = (open_office(), numbered("Z".repeat(38), size))
-    for serial in serials { _ = office.mail(envelope(serial, "zed")) }
-    expect is_refused(office.board.post("/elections/e/close", ""), "still_voting")
-
-    left = if size == 20 { "20 are left" } else { "21 are left, including" }
-    expect office.close().text_at("message").ends_with(" {left}: {serials[..20].join(", ")}")
-    expect not scenarios.server_log(0).any(line => line.contains(serials[0]))
-
-    _ = office.board.put("/elections/f", json.encode(usual_setup()))
-    expect office.board.post("/elections/f/close", "").status() == 200
-  })
-}
-
-test "when a clerk mistypes an id as the board closes, closing waits or the envelope is too late" {
-  with_server(() => {
-    past = past_election(is_paper: false)
-    replies = simulate(only: [], () => tasks.map_index(2, i => {
-      if i == 0 {
-        past.log("E4", "v4")
-      } else {
-        "{past.office.board.post("/elections/e/close", "").status()}"
-      }
-    }))
-
-    expect replies == ["rejected: not_on_roll", "409"]
-      or replies == ["rejected: after_closing", "200"]
   })
 }

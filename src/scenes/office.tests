@@ -232,3 +232,14 @@ pub fn Office.count_again(self) -> Reply { @board.post("{@path}/counts", "") }
 pub fn progress(counted: Size, uncounted: Size, pending_voters: Size) -> Text {
   json.encode(Progress { counted, uncounted, pending_voters })
 }
+
+pub fn Office.accept_and_count(self, serials: [Text]) {
+  for serial in serials { expect status_in(@rule(serial, "accept")) == "accepted" }
+  expect @count_again().status() == 200
+}
+
+pub fn Office.results(self) -> Reply { @clerk.get("{@path}/results") }
+
+pub fn Office.race(self, race_id: Str = "chief") -> Reply {
+  @clerk.get("{@path}/results/{race_id}")
+}
