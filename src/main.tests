@@ -137,25 +137,6 @@ fn progress(counted: Size, uncounted: Size, pending_voters: Size) -> Text {
   json.encode(Progress { counted, uncounted, pending_voters })
 }
 
-test "a ballot that's accepted after closing is never counted alone" {
-  with_server(() => {
-    office = open_office()
-    office.cast("North", ["Ada", "Ben", "Ada", "Ben", "Ada", "Ben", "Ada"])
-    office.enroll(["ann", "bo"])
-    _ = office.mail(envelope("a1", "ann", more: unsigned))
-    _ = office.mail(envelope("b1", "bo"))
-    _ = office.challenge("bo")
-    expect office.close().body == progress(4, 3, 2)
-
-    expect office.correct("a1").text_at("status") == "accepted"
-    expect office.count_again().body == progress(4, 4, 1)
-
-    expect office.rule_on_challenge("bo", 1, "uphold").status() == 200
-    expect is_refused(office.rule_on_challenge("bo", 1, "dismiss"), "closed")
-    expect office.count_again().body == progress(8, 0, 0)
-  })
-}
-
 // The envelope is from an id that isn't on the roll.
 fn Office.mail_and_reject(self, chief: Str) {
   _ = @mail(envelope("z1", "zed", chief))
@@ -163,31 +144,6 @@ fn Office.mail_and_reject(self, chief: Str) {
 }
 
 fn Office.chief(self) -> Reply { @clerk.get("/elections/e/results/chief") }
-
-test "results come only after closing, with small groups combined" {
-  with_server(() => {
-    office = open_office()
-    office.cast("North", ["Ada", "Ben", "Ada", "Ada"])
-    office.cast("South", ["Ben", "Ben", "Ada"])
-    office.cast("At large", ["Ben"])
-    _ = office.vote_in_person("instead", "North-0", chief: "Ben")
-    office.mail_and_reject("Ada")
-    expect is_refused(office.chief(), "not_closed")
-    expect is_refused(office.clerk.get("/elections/e/results"), "not_closed")
-
-    _ = office.close()
-    results = office.clerk.get("/elections/e/results")
-    expect results.json_at("races.0.total") == `{"votes":{"Ada":3,"Ben":5},"blank":0,"overvoted":0}`
-    expect results.int_at("races.1.total.blank") == 8
-
-    chief = office.chief()
-    expect chief.int_at("by_group.size") == 2
-    expect chief.json_at("by_group.0.tally.votes") == `{"Ada":2,"Ben":2}`
-    expect chief.json_at("by_group.1.groups") == `["South","At large"]`
-    expect chief.json_at("by_group.1.tally.votes") == `{"Ada":1,"Ben":3}`
-    expect office.clerk.get("/elections/e/results/mayor").status() == 404
-  })
-}
 
 test "a race isn't shown by group if one group voted all alike" {
   with_server(() => {
@@ -197,15 +153,6 @@ test "a race isn't shown by group if one group voted all alike" {
     _ = office.close()
     expect office.chief().json_at("by_group") == "null"
     expect office.chief().json_at("race.total.votes") == `{"Ada":2,"Ben":4}`
-  })
-}
-
-test "an election with too few ballots for secrecy shows no votes" {
-  with_server(() => {
-    office = open_office()
-    office.cast("North", ["Ada", "Ada"])
-    expect office.close().body == progress(0, 2, 0)
-    office.expect_no_numbers(progress(0, 2, 0))
   })
 }
 
@@ -284,59 +231,6 @@ fn Office.expect_final(self, ada: Size, ben: Size) {
   expect chief.json_at("progress") == progress(ada + ben, 0, 0)
 }
 
-test "totals wait for a late ballot, so there are no earlier ones to subtract" {
-  with_server(() => {
-    office = open_office(chief_only())
-    office.cast("North", votes_for(ada: 7, ben: 2))
-    office.cast_unwitnessed("ann")
-    _ = office.close()
-    office.expect_no_numbers(progress(6, 3, 1))
-
-    kill()
-    start([])
-    office.expect_no_numbers(progress(6, 3, 1))
-
-    _ = office.rule("ann", "accept")
-    office.expect_no_numbers(progress(6, 4, 0))
-
-    _ = office.count_again()
-    office.expect_final(ada: 8, ben: 2)
-    expect office.chief().json_at("race.winners") == `["Ada"]`
-
-    final = office.chief().body
-    expect office.mail(envelope("another", "ann", chief: "Ben")).text_at("status") == "rejected"
-    expect office.chief().body == final
-    expect office.count_again().status() == 200
-    expect office.chief().body == final
-  })
-}
-
-test "totals wait for the ballots held back, even if the late one is rejected" {
-  with_server(() => {
-    office = open_office(chief_only())
-    office.cast("North", votes_for(ada: 7, ben: 2))
-    office.cast_unwitnessed("ann")
-    _ = office.close()
-    _ = office.rule("ann", "reject")
-    office.expect_no_numbers(progress(6, 3, 0))
-
-    _ = office.count_again()
-    office.expect_final(ada: 7, ben: 2)
-  })
-}
-
-test "a later count shows no totals while a ballot is still pending" {
-  with_server(() => {
-    office = open_office(chief_only())
-    office.cast("North", votes_for(ada: 7, ben: 2))
-    for id in ["ann", "bo", "cy", "di"] { office.cast_unwitnessed(id) }
-    _ = office.close()
-    for id in ["ann", "bo", "cy"] { _ = office.rule(id, "accept") }
-    _ = office.count_again()
-    office.expect_no_numbers(progress(9, 3, 1))
-  })
-}
-
 test "a race that's certified early shows no totals until the election is final" {
   with_server(() => {
     office = open_office(chief_only())
@@ -353,49 +247,6 @@ test "a race that's certified early shows no totals until the election is final"
     _ = office.count_again()
     office.expect_final(ada: 18, ben: 3)
     expect office.chief().json_at("race.certificate") == certificate.body
-  })
-}
-
-test "with nothing pending, an election is final as it closes" {
-  with_server(() => {
-    office = open_office(chief_only())
-    office.cast("North", votes_for(ada: 2, ben: 1))
-    office.cast("South", votes_for(ada: 1, ben: 3))
-    _ = office.close()
-    office.expect_final(ada: 3, ben: 4)
-
-    chief = office.chief()
-    expect chief.int_at("by_group.size") == 2
-    expect chief.json_at("by_group.0.groups") == `["North"]`
-    expect chief.json_at("by_group.0.tally.votes") == `{"Ada":2,"Ben":1}`
-    expect chief.json_at("by_group.1.groups") == `["South"]`
-    expect chief.json_at("by_group.1.tally.votes") == `{"Ada":1,"Ben":3}`
-  })
-}
-
-test "an election with too few ballots is never final, and can't be certified" {
-  with_server(() => {
-    office = open_office(chief_only())
-    office.cast("North", votes_for(ada: 1, ben: 1))
-    _ = office.close()
-    office.expect_no_numbers(progress(0, 2, 0))
-    expect is_refused(office.certify(), "could_change")
-
-    _ = office.count_again()
-    office.expect_no_numbers(progress(0, 2, 0))
-  })
-}
-
-test "an election with no ballots is final once nothing is pending" {
-  with_server(() => {
-    office = open_office(chief_only())
-    office.cast_unwitnessed("ann")
-    _ = office.close()
-    office.expect_no_numbers(progress(0, 0, 1))
-
-    _ = office.rule("ann", "reject")
-    office.expect_final(ada: 0, ben: 0)
-    expect office.by_group().is_empty()
   })
 }
 

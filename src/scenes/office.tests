@@ -243,3 +243,36 @@ pub fn Office.results(self) -> Reply { @clerk.get("{@path}/results") }
 pub fn Office.race(self, race_id: Str = "chief") -> Reply {
   @clerk.get("{@path}/results/{race_id}")
 }
+
+pub fn Office.expect_no_numbers(self, expected_progress: Str) {
+  (all, chief) = (@results(), @race())
+  expect all.json_at("progress") == expected_progress and all.json_at("races.0.total") == "null"
+  expect chief.json_at("progress") == expected_progress and chief.json_at("race.total") == "null"
+  expect chief.json_at("by_group") == "null"
+  expect all.json_at("races.0.tie") == "null" and chief.json_at("race.tie") == "null"
+}
+
+pub fn Office.expect_final(self, ada: Size, ben: Size) {
+  (all, chief) = (@results(), @race())
+  total = "\{\"votes\":\{\"Ada\":{ada},\"Ben\":{ben}},\"blank\":0,\"overvoted\":0}"
+  expect all.json_at("races.0.total") == total and chief.json_at("race.total") == total
+  expect chief.json_at("progress") == progress(ada + ben, 0, 0)
+}
+
+// Each entry of `by_group` as its groups and its votes, such as "South+East: Ada 3, Ben 4".
+pub fn Office.by_group(self) -> List<Text> {
+  chief = @race()
+  expect chief.json_at("by_group") != "null"
+  List.filled_by(chief.int_at("by_group.size"), at => {
+    entry = "by_group.{at}"
+    groups =
+      List.filled_by(chief.int_at("{entry}.groups.size"), n => chief.text_at("{entry}.groups.{n}"))
+    (ada, ben) = (chief.int_at("{entry}.tally.votes.Ada"), chief.int_at("{entry}.tally.votes.Ben"))
+    expect chief.int_at("{entry}.ballots") == ada + ben
+    "{groups.join("+")}: Ada {ada}, Ben {ben}"
+  })
+}
+
+pub fn Office.certify(self, race_id: Str = "chief") -> Reply {
+  @board.post("{@path}/results/{race_id}/certificate", "")
+}
