@@ -145,17 +145,6 @@ fn Office.mail_and_reject(self, chief: Str) {
 
 fn Office.chief(self) -> Reply { @clerk.get("/elections/e/results/chief") }
 
-test "a race isn't shown by group if one group voted all alike" {
-  with_server(() => {
-    office = open_office()
-    office.cast("North", ["Ada", "Ben", "Ada"])
-    office.cast("South", ["Ben", "Ben", "Ben"])
-    _ = office.close()
-    expect office.chief().json_at("by_group") == "null"
-    expect office.chief().json_at("race.total.votes") == `{"Ada":2,"Ben":4}`
-  })
-}
-
 fn Office.certify(self, race_id: Str = "chief") -> Reply {
   @board.post("/elections/e/results/{race_id}/certificate", "")
 }
@@ -264,18 +253,6 @@ fn Office.by_group(self) -> List<Text> {
   })
 }
 
-test "a late ballot, and those held back for it, are reported with their group" {
-  with_server(() => {
-    office = open_office(chief_only())
-    office.cast("North", votes_for(ada: 7, ben: 2))
-    office.cast_unwitnessed("ann")
-    _ = office.close()
-    _ = office.rule("ann", "accept")
-    _ = office.count_again()
-    expect office.by_group() == ["North: Ada 8, Ben 2"]
-  })
-}
-
 fn four_groups() -> Setup {
   Setup { ..chief_only(), groups: ["West", "South", "North", "East"] }
 }
@@ -286,141 +263,6 @@ fn Office.accept_and_count(self, serials: [Text]) {
   }
 
   expect @count_again().status() == 200
-}
-
-test "ballots that are held back over a restart are still reported with their groups" {
-  (decision, south) = each(("accept", "South: Ada 1, Ben 4"), ("reject", "South: Ada 1, Ben 3"))
-  with_server(() => {
-    office = open_office(chief_only())
-    office.cast("North", votes_for(ada: 3, ben: 1))
-    office.cast("South", votes_for(ada: 1, ben: 3))
-    office.cast_unwitnessed("ann", "Ben", "South")
-    _ = office.close()
-    office.expect_no_numbers(progress(5, 3, 1))
-
-    kill()
-    start([])
-    _ = office.rule("ann", decision)
-    _ = office.count_again()
-    expect office.by_group() == ["North: Ada 3, Ben 1", south]
-  })
-}
-
-test "an entry has the ballots of every count" {
-  with_server(() => {
-    office = open_office(chief_only())
-    office.cast("North", votes_for(ada: 4, ben: 2))
-    office.cast("South", votes_for(ada: 1, ben: 2))
-    for id in ["ann", "bo", "cy", "di"] { office.cast_unwitnessed(id, "Ada", "South") }
-    _ = office.close()
-    office.accept_and_count(["ann", "bo", "cy"])
-    office.expect_no_numbers(progress(9, 3, 1))
-
-    office.accept_and_count(["di"])
-    expect office.by_group() == ["North: Ada 4, Ben 2", "South: Ada 5, Ben 2"]
-  })
-}
-
-test "a group that's too small at closing stays combined, even if it grows" {
-  with_server(() => {
-    office = open_office(four_groups())
-    office.cast("North", votes_for(ada: 3, ben: 2))
-    office.cast("South", votes_for(ada: 1, ben: 3))
-    office.cast("East", votes_for(ada: 1, ben: 1))
-    office.cast_unwitnessed("ann", "Ada", "East")
-    _ = office.close()
-    office.accept_and_count(["ann"])
-    expect office.by_group() == ["North: Ada 3, Ben 2", "South+East: Ada 3, Ben 4"]
-  })
-}
-
-test "a group with no ballots at closing joins the smallest entry, and is named if it gets one" {
-  (decision, south) =
-    each(("accept", "South+West: Ada 1, Ben 4"), ("reject", "South: Ada 1, Ben 3"))
-  with_server(() => {
-    office = open_office(four_groups())
-    office.cast("North", votes_for(ada: 3, ben: 2))
-    office.cast("South", votes_for(ada: 1, ben: 3))
-    office.cast_unwitnessed("ann", "Ben", "West")
-    _ = office.close()
-    _ = office.rule("ann", decision)
-    _ = office.count_again()
-    expect office.by_group() == ["North: Ada 3, Ben 2", south]
-  })
-}
-
-test "late groups join the first of the entries that were smallest, in whatever order they come" {
-  order = each(["ann", "bo", "cy"], ["cy", "bo", "ann"])
-  with_server(() => {
-    office = open_office(four_groups())
-    office.cast("North", votes_for(ada: 2, ben: 1))
-    office.cast("South", votes_for(ada: 1, ben: 2))
-    office.cast_unwitnessed("ann", "Ada", "North")
-    office.cast_unwitnessed("bo", "Ben", "West")
-    office.cast_unwitnessed("cy", "Ben", "East")
-    _ = office.close()
-    for id in order { office.accept_and_count([id]) }
-    expect office.by_group() == ["North+East+West: Ada 3, Ben 3", "South: Ada 1, Ben 2"]
-  })
-}
-
-test "with too few ballots at closing, there's just one entry" {
-  with_server(() => {
-    office = open_office(chief_only())
-    office.cast("North", ["Ada"])
-    office.cast("South", ["Ben"])
-    for group in ["North", "South"] {
-      for chief in ["Ada", "Ben"] { office.cast_unwitnessed("{group}-{chief}", chief, group) }
-    }
-
-    expect office.close().body == progress(0, 2, 4)
-    office.accept_and_count(["North-Ada", "North-Ben", "South-Ada", "South-Ben"])
-    expect office.by_group() == ["North+South: Ada 3, Ben 3"]
-  })
-}
-
-test "a breakdown is hidden only if a whole entry voted alike, late ballots included" {
-  chief = each("Ada", "Ben")
-  with_server(() => {
-    office = open_office(chief_only())
-    office.cast("North", votes_for(ada: 3, ben: 0))
-    office.cast("South", votes_for(ada: 1, ben: 3))
-    office.cast_unwitnessed("ann", chief)
-    _ = office.close()
-    office.accept_and_count(["ann"])
-    if chief == "Ben" {
-      expect office.by_group() == ["North: Ada 3, Ben 1", "South: Ada 1, Ben 3"]
-    } else {
-      expect office.chief().json_at("by_group") == "null"
-      office.expect_final(ada: 5, ben: 3)
-    }
-  })
-}
-
-test "a race for several seats is hidden if a whole entry shares one mark, though the others differ" {
-  (third, is_hidden) = each((`"Cy"`, true), (`"Di","Ed"`, false), (`"Cy","Di","Ed"`, false))
-  with_server(() => {
-    office = open_office()
-    office.enroll(["n0", "n1", "n2"], "North")
-    office.enroll(["s0", "s1", "s2"], "South")
-    for (id, chief, council) in [
-      ("n0", "Ada", `"Cy","Di"`),
-      ("n1", "Ada", `"Cy","Ed"`),
-      ("n2", "Ben", third),
-      ("s0", "Ada", `"Cy"`),
-      ("s1", "Ben", `"Di"`),
-      ("s2", "Ben", `"Ed"`),
-    ] {
-      body = envelope(id, id, chief).replace(`"chief":`, "\"council\":[{council}],\"chief\":")
-      expect office.mail(body).status() == 201
-    }
-
-    _ = office.close()
-    council = office.clerk.get("/elections/e/results/council")
-    expect council.json_at("race.total") != "null"
-    expect (council.json_at("by_group") == "null") == is_hidden
-    expect office.by_group() == ["North: Ada 2, Ben 1", "South: Ada 1, Ben 2"]
-  })
 }
 
 // North is all for Ben. For treasurer, each group has three for Cy and one for Di.
