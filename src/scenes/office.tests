@@ -276,3 +276,50 @@ pub fn Office.by_group(self) -> List<Text> {
 pub fn Office.certify(self, race_id: Str = "chief") -> Reply {
   @board.post("{@path}/results/{race_id}/certificate", "")
 }
+
+// Ballots for `cast_group` on paper, where no choices are sent.
+pub fn unopened(ballots: Size) -> List<Text> { List.filled(ballots, Text("")) }
+
+pub fn Office.lot(self, number: Int) -> Reply { @clerk.get("{@path}/lots/{number}") }
+
+// Each lot's serials.
+pub fn Office.lots(self) -> List<List<Text>> {
+  page = @clerk.get("{@path}/lots")
+  List.filled_by(page.int_at("lots.size"), at => {
+    expect page.int_at("lots.{at}.number") == at + 1
+    expect page.json_at("lots.{at}") == @lot(at + 1).body
+    json.decode<List<Text>>(page.json_at("lots.{at}.serials"))
+  })
+}
+
+// A lot's status, its readers and its disagreements, as in "agreed [one two] 0".
+pub fn stage_in(lot: Reply) -> Text {
+  expect lot.status() == 200
+  readers = json.decode<List<Text>>(lot.json_at("read_by"))
+  "{lot.text_at("status")} [{readers.join(" ")}] {lot.int_at("disagreements")}"
+}
+
+data Reading is Json { ballots: List<Choices> }
+
+pub fn Office.read(self, number: Int, ballots: [Text]) -> Reply {
+  body = json.encode(Reading { ballots: ballots.map(ballot => marks(ballot)) })
+  @clerk.post("{@path}/lots/{number}/readings", body)
+}
+
+// The clerk and the board both read the lot as these ballots.
+pub fn Office.agree(self, number: Int, ballots: [Text]) {
+  expect @read(number, ballots).text_at("status") == "read_once"
+  expect @by(@board).read(number, ballots).text_at("status") == "agreed"
+}
+
+// Lot 1 is North's N1 to N4, and lot 2 is South's P1, S1 and S2.
+pub fn office_with_two_lots(setup: Setup = on_paper()) -> Office {
+  office = open_office(setup)
+  office.cast_group("North", unopened(5))
+  office.cast_group("South", unopened(3))
+  expect office.rule("N5", "reject").status() == 200
+  expect office.log("P1", "S3", channel: :in_person).status() == 201
+  expect office.lots().is_empty() and office.lot(1).status() == 404
+  expect office.close().body == progress(0, 7, 0)
+  office
+}
