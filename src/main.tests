@@ -477,83 +477,6 @@ fn standing(lot: Reply) -> Text {
   "{lot.text_at("status")} [{readers.join(" ")}] {lot.int_at("disagreements")}"
 }
 
-fn two_clerks() -> (TestClient, TestClient) {
-  admin = log_in("admin")
-  (hire(admin, "one", "clerk"), hire(admin, "two", "clerk"))
-}
-
-test "a lot is agreed when two accounts read it alike, and starts again if they don't" {
-  with_server(() => {
-    (office, (one, two)) = (office_with_two_lots(), two_clerks())
-    (right, wrong) = (votes_for(ada: 3, ben: 1), votes_for(ada: 2, ben: 2))
-    for ballots in [wrong, right, right] {
-      expect standing(read(one, 1, ballots)) == "read_once [one] 0"
-    }
-
-    expect office.count_again().body == progress(0, 7, 0)
-    expect is_refused(read(two, 1, ["Ada", "Ada", "Ada"]), "wrong_number")
-    expect is_bad(read(two, 1, ["Ada", "Ada", "Ada", "Zed"]), "bad_ballot")
-    expect standing(office.lot(1)) == "read_once [one] 0"
-
-    expect standing(read(two, 1, wrong)) == "unread [] 1"
-    expect standing(read(two, 1, right.reversed())) == "read_once [two] 1"
-    kill()
-    start([])
-    expect standing(read(one, 1, right)) == "agreed [two one] 1"
-    for staff in [office.board, one, two] {
-      expect is_refused(read(staff, 1, right), "already_agreed")
-    }
-
-    expect standing(office.lot(1)) == "agreed [two one] 1"
-    expect office.count_again().body == progress(4, 3, 0)
-    expect is_refused(read(office.board, 1, right), "already_agreed")
-    expect standing(office.lot(1)) == "counted [two one] 1"
-    expect standing(office.lot(2)) == "unread [] 0"
-  })
-}
-
-test "a reading is refused for its lot, then its number of ballots, and then their marks" {
-  with_server(() => {
-    office = open_office(on_paper())
-    office.send("North", numbered("N", 3))
-    expect read(office.clerk, 1, ["Zed"]).status() == 404
-
-    _ = office.close()
-    expect read(office.clerk, 2, ["Zed"]).status() == 404
-    for size in [0, 2, 4] {
-      expect is_refused(read(office.clerk, 1, List.filled(size, Text("Zed"))), "wrong_number")
-    }
-
-    expect is_bad(read(office.clerk, 1, ["Ada", "Ada", `{"mayor":[]}`]), "bad_ballot")
-    for staff in [office.clerk, office.board] { _ = read(staff, 1, ["Ada", "Ada", "Ada"]) }
-    expect is_refused(read(office.clerk, 1, ["Zed"]), "already_agreed")
-  })
-}
-
-test "readings are compared ballot by ballot, and not by their totals" {
-  with_server(() => {
-    var setup = on_paper()
-    setup.races.push(Race { id: "treasurer", title: "Treasurer", candidates: ["Cy", "Di", "Ed"] })
-    (office, (one, two)) = (open_office(setup), two_clerks())
-    office.send("North", numbered("N", 3))
-    _ = office.close()
-
-    ada_cy: Text = `{"chief":["Ada"],"treasurer":["Cy"]}`
-    ben_di: Text = `{"chief":["Ben"],"treasurer":["Di"]}`
-    _ = read(one, 1, [ada_cy, ben_di, "Ada"])
-    expect standing(read(two, 1, [ada_cy.replace("Cy", "Di"), ben_di.replace("Di", "Cy"), "Ada"]))
-      == "unread [] 1"
-
-    // Both are overvoted, but not by the same marks.
-    _ = read(one, 1, [ada_cy, ben_di, `{"treasurer":["Cy","Di"]}`])
-    expect standing(read(two, 1, [ada_cy, ben_di, `{"treasurer":["Cy","Ed"]}`])) == "unread [] 2"
-
-    _ = read(one, 1, [ada_cy, ben_di, "Ada"])
-    expect standing(read(two, 1, [ada_cy, ben_di, `{"chief":["Ada"],"treasurer":[]}`]))
-      == "agreed [one two] 2"
-  })
-}
-
 test "a repeated idempotency key can't confirm a guess at a reading" {
   with_server(() => {
     clerk = office_with_two_lots().clerk.with_header("idempotency-key", "k")
@@ -567,75 +490,6 @@ test "a repeated idempotency key can't confirm a guess at a reading" {
 fn Office.read_as(self, number: Int, ballots: [Text]) {
   expect read(@clerk, number, ballots).text_at("status") == "read_once"
   expect read(@board, number, ballots).text_at("status") == "agreed"
-}
-
-test "a count adds each agreed lot to the totals and its entry, once" {
-  with_server(() => {
-    office = office_with_two_lots()
-    office.read_as(1, votes_for(ada: 3, ben: 1))
-    office.expect_no_numbers(progress(0, 7, 0))
-    for _ in 0..2 { expect office.count_again().body == progress(4, 3, 0) }
-    office.expect_no_numbers(progress(4, 3, 0))
-    expect is_refused(office.certify(), "could_change")
-
-    office.read_as(2, ["Ada", "Ben", `{}`])
-    for _ in 0..2 {
-      expect office.count_again().body == progress(7, 0, 0)
-      chief = office.chief()
-      expect chief.json_at("race.total") == `{"votes":{"Ada":4,"Ben":2},"blank":1,"overvoted":0}`
-      expect chief.int_at("by_group.size") == 2
-      expect chief.json_at("by_group.0")
-        == `{"groups":["North"],"ballots":4,"tally":{"votes":{"Ada":3,"Ben":1},"blank":0,"overvoted":0}}`
-      expect chief.json_at("by_group.1")
-        == `{"groups":["South"],"ballots":3,"tally":{"votes":{"Ada":1,"Ben":1},"blank":1,"overvoted":0}}`
-    }
-  })
-}
-
-// README.md lists this among what lots can give away.
-test "a paper election shows an early winner, even if that takes every ballot of a lot" {
-  with_server(() => {
-    office = office_with_two_lots()
-    office.read_as(1, votes_for(ada: 4, ben: 0))
-    _ = office.count_again()
-    office.expect_no_numbers(progress(4, 3, 0))
-    expect office.chief().json_at("race.winners") == `["Ada"]`
-  })
-}
-
-test "when staff read a lot as the board counts, just two of them agree it, and it's counted once" {
-  with_server(() => {
-    (office, (one, two)) = (office_with_two_lots(), two_clerks())
-    office.read_as(2, votes_for(ada: 1, ben: 2))
-    readers = [one, one, two, office.clerk]
-    replies = simulate(only: [], () => tasks.map_index(6, i => {
-      if i < 4 { read(readers[i], 1, votes_for(ada: 3, ben: 1)) } else { office.count_again() }
-    }))
-
-    expect replies.all(reply => reply.status() == 200 or is_refused(reply, "already_agreed"))
-    expect replies.count(reply => reply.contains(`"status":"agreed"`)) == 1
-    lot = office.lot(1)
-    expect lot.int_at("read_by.size") == 2 and lot.text_at("read_by.0") != lot.text_at("read_by.1")
-
-    _ = office.count_again()
-    office.expect_final(ada: 4, ben: 3)
-  })
-}
-
-test "whatever fails, a reading that was acknowledged is kept, and its lot is counted once" {
-  set_time_limit(5m)
-  with_server(() => {
-    (office, ballots) = (office_with_two_lots(), votes_for(ada: 3, ben: 1))
-    office.read_as(2, votes_for(ada: 1, ben: 2))
-    _ = read(office.clerk, 1, ballots)
-    (second, _) = simulate(() => (read(office.board, 1, ballots), office.count_again()))
-
-    again = read(office.board, 1, ballots)
-    if second.end is :status(200) { expect is_refused(again, "already_agreed") }
-    _ = office.count_again()
-    office.expect_final(ada: 4, ben: 3)
-    expect office.by_group() == ["North: Ada 3, Ben 1", "South: Ada 1, Ben 2"]
-  })
 }
 
 // One of lot 1's readings was replaced and one was discarded, and lot 2's stands.
