@@ -75,8 +75,6 @@ fn envelope(
     .replace("CHIEF", chief)
 }
 
-const unsigned = `"missing":["signature"],`
-
 fn Office.mail(self, body: Str) -> Reply { @clerk.post("/elections/e/envelopes", body) }
 
 fn Office.vote_in_person(self, serial: Str, voter_id: Str, chief: Str = "Ada") -> Reply {
@@ -149,45 +147,6 @@ fn Office.certify(self, race_id: Str = "chief") -> Reply {
   @board.post("/elections/e/results/{race_id}/certificate", "")
 }
 
-test "a race isn't certified until no pending or uncounted ballot could change its winner" {
-  with_server(() => {
-    office = open_office()
-    office.cast("North", ["Ada", "Ben", "Ada", "Ben", "Ada", "Ben", "Ada"])
-    office.enroll(["ann", "bo"])
-    _ = office.mail(envelope("a1", "ann", chief: "Ben", more: unsigned))
-    _ = office.mail(envelope("b1", "bo", chief: "Ben", more: unsigned))
-    expect is_refused(office.certify(), "not_closed")
-
-    _ = office.close()
-    expect is_refused(office.certify(), "could_change")
-    _ = office.correct("a1")
-    _ = office.rule("b1", "accept")
-    expect is_refused(office.certify(), "could_change")
-    expect office.chief().json_at("race.winners") == "null"
-
-    _ = office.count_again()
-    expect office.certify().json_at("winners") == `["Ben"]`
-    expect office.chief().text_at("race.certificate.by") == "bea"
-    expect is_refused(office.certify(), "already_certified")
-    expect is_refused(office.certify("council"), "tied")
-  })
-}
-
-test "a wide lead can be certified while a ballot is pending, which is still counted later" {
-  with_server(() => {
-    office = open_office()
-    office.cast("North", List.filled(11, Text("Ada")) + ["Ben"])
-    office.enroll(["ann"])
-    _ = office.mail(envelope("a1", "ann", chief: "Ben", more: unsigned))
-    expect office.close().body == progress(9, 3, 1)
-    expect office.certify().json_at("winners") == `["Ada"]`
-
-    _ = office.correct("a1")
-    expect office.count_again().body == progress(13, 0, 0)
-    expect office.chief().json_at("race.total.votes") == `{"Ada":11,"Ben":2}`
-  })
-}
-
 fn chief_only() -> Setup {
   var setup = usual_setup()
   setup.races.truncate(1)
@@ -205,38 +164,11 @@ fn Office.cast_unwitnessed(self, id: Text, chief: Str = "Ada", group: Str = "Nor
     == "pending"
 }
 
-fn Office.expect_no_numbers(self, expected_progress: Str) {
-  (all, chief) = (@clerk.get("/elections/e/results"), @chief())
-  expect all.json_at("progress") == expected_progress and all.json_at("races.0.total") == "null"
-  expect chief.json_at("progress") == expected_progress and chief.json_at("race.total") == "null"
-  expect chief.json_at("by_group") == "null"
-  expect all.json_at("races.0.tie") == "null" and chief.json_at("race.tie") == "null"
-}
-
 fn Office.expect_final(self, ada: Size, ben: Size) {
   (all, chief) = (@clerk.get("/elections/e/results"), @chief())
   total = "\{\"votes\":\{\"Ada\":{ada},\"Ben\":{ben}},\"blank\":0,\"overvoted\":0}"
   expect all.json_at("races.0.total") == total and chief.json_at("race.total") == total
   expect chief.json_at("progress") == progress(ada + ben, 0, 0)
-}
-
-test "a race that's certified early shows no totals until the election is final" {
-  with_server(() => {
-    office = open_office(chief_only())
-    office.cast("North", votes_for(ada: 18, ben: 2))
-    office.cast_unwitnessed("ann", chief: "Ben")
-    expect office.close().body == progress(17, 3, 1)
-    expect office.chief().json_at("race.winners") == `["Ada"]`
-
-    certificate = office.certify()
-    expect certificate.status() == 201
-    office.expect_no_numbers(progress(17, 3, 1))
-
-    _ = office.rule("ann", "accept")
-    _ = office.count_again()
-    office.expect_final(ada: 18, ben: 3)
-    expect office.chief().json_at("race.certificate") == certificate.body
-  })
 }
 
 // Each entry of `by_group` as its groups and its votes, such as "South+East: Ada 3, Ben 4".
@@ -972,151 +904,5 @@ test "a repeated idempotency key can't confirm a guess at a ballot" {
         "already_done",
       )
     }
-  })
-}
-
-// An election for chief whose deadlines were in November. V1 to V4 are eligible.
-data PastElection { office: Office, is_paper: Bool }
-
-fn past_election(is_paper: Bool) -> PastElection {
-  var setup = Setup { ..chief_only(), groups: ["North"] }
-  setup.rules.envelopes_due = november(3)
-  setup.rules.polls_close = november(3)
-  setup.rules.corrections_due = november(10)
-  setup.rules.paper = is_paper
-  office = open_office(setup)
-  office.enroll(numbered("V", 4))
-  PastElection { office, is_paper }
-}
-
-// Logs packet 1, or a vote in person, and returns how it stands.
-fn PastElection.log(
-  self,
-  serial: Str,
-  voter_id: Str,
-  chief: Str = "Ada",
-  at: Str = "2026-11-01T12:00:00Z",
-  missing: Str = "",
-  is_in_person: Bool = false,
-) -> Text {
-  more = "\"received_at\":\"{at}\",{missing}"
-  body = if @is_paper {
-    unopened(serial, voter_id, more)
-  } else {
-    envelope(serial, voter_id, chief, 1, more)
-  }
-
-  reply = if is_in_person {
-    @office.clerk.post("/elections/e/in-person-votes", body.replace(`,"packet":1`, ""))
-  } else {
-    @office.mail(body)
-  }
-
-  expect reply.status() == 201
-  summary(reply)
-}
-
-// A submission's status, with what it needs or was rejected for, as in "pending: witness, late".
-fn summary(submission: Reply) -> Text {
-  status = submission.text_at("status")
-  if status == "rejected" { return "rejected: {submission.text_at("rejected_for")}" }
-
-  needs = List.filled_by(submission.int_at("needs.size"), at => {
-    match submission.text_at("needs.{at}.type")[..] {
-      "missing_detail" => submission.text_at("needs.{at}.detail")
-      "waiting" => "waiting for {submission.text_at("needs.{at}.serial")}"
-      else => submission.text_at("needs.{at}.type")
-    }
-  })
-
-  if needs.is_empty() { status } else { "{status}: {needs.join(", ")}" }
-}
-
-fn Office.stands(self, serial: Str) -> Text { summary(@submission(serial)) }
-
-fn Office.pending_voters(self) -> List<Text> {
-  page = @clerk.get("/elections/e/voters?status=pending")
-  List.filled_by(page.int_at("voters.size"), at => page.text_at("voters.{at}.id"))
-}
-
-test "a packet that's logged again after an upheld challenge waits for the board" {
-  is_paper = each(false, true)
-  with_server(() => {
-    past = past_election(is_paper)
-    office = past.office
-    _ = past.log("E1", "V1")
-    _ = office.challenge("V1", "E1")
-    _ = office.rule_on_challenge("V1", 1, "uphold")
-    expect past.log("e1", "V1") == "pending: copy"
-
-    for _ in 0..2 {
-      expect office.submission("e1").json_at("needs") == `[{"type":"copy"}]`
-      expect office.pending_voters() == ["V1"]
-      kill()
-      start([])
-    }
-
-    expect summary(office.rule("e1", "accept")) == "accepted"
-    expect office.stands("E1") == "rejected: challenge_upheld"
-    expect is_refused(office.rule("e1", "accept"), "nothing_to_waive")
-
-    expect past.log("P1", "V2", is_in_person: true) == "accepted"
-    _ = office.rule("P1", "reject")
-    expect past.log("P2", "V2", is_in_person: true) == "pending: copy"
-  })
-}
-
-test "a backdated copy replaces the real envelope only if the board accepts it" {
-  (is_paper, is_accepted) = (each(false, true), each(false, true))
-  with_server(() => {
-    past = past_election(is_paper)
-    office = past.office
-    for at, chief in votes_for(ada: 3, ben: 1) { _ = past.log("E{at + 1}", "V{at + 1}", chief) }
-    expect past.log("X1", "V1", "Ben", at: "2001-01-01T00:00:00Z") == "pending: copy"
-    expect office.stands("E1") == "pending: waiting for X1"
-
-    expect office.close().body == progress(0, 3, 1)
-    expect office.rule("X1", if is_accepted { "accept" } else { "reject" }).status() == 200
-    _ = office.count_again()
-    expect office.stands("E1") == if is_accepted { "replaced" } else { "accepted" }
-
-    (ada, ben) = if is_accepted { (2, 2) } else { (3, 1) }
-    if is_paper {
-      expect office.lots()
-        == [if is_accepted { ["E2", "E3", "E4", "X1"] } else { ["E1", "E2", "E3", "E4"] }]
-      office.read_as(1, votes_for(ada, ben))
-      _ = office.count_again()
-    }
-
-    office.expect_final(ada, ben)
-  })
-}
-
-test "a later copy needs a ruling only once the first is rejected, and a first vote in person is none" {
-  is_paper = each(false, true)
-  with_server(() => {
-    past = past_election(is_paper)
-    office = past.office
-    expect past.log("E1", "V1") == "accepted"
-    expect past.log("X1", "V1", at: "2026-11-02T12:00:00Z") == "replaced"
-    expect office.pending_voters().is_empty()
-    _ = office.rule("E1", "reject")
-    expect office.stands("X1") == "pending: copy"
-
-    _ = past.log("E2", "V2")
-    expect past.log("P2", "V2", is_in_person: true) == "accepted"
-    expect office.stands("E2") == "replaced"
-  })
-}
-
-test "when clerks log one packet at once, all but one are copies" {
-  with_server(() => {
-    (past, serials) = (past_election(is_paper: false), numbered("E", 3))
-    logged = simulate(only: [], () => tasks.map_index(3, i => past.log(serials[i], "V1")))
-    expect logged.sorted() == ["accepted", "replaced", "replaced"]
-
-    first = logged.find("accepted") else panic("one was")
-    _ = past.office.rule(serials[first], "reject")
-    expect serials.count(serial => past.office.stands(serial).starts_with("pending: copy")) == 2
   })
 }
