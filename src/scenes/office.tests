@@ -323,3 +323,8 @@ pub fn office_with_two_lots(setup: Setup = on_paper()) -> Office {
   expect office.close().body == progress(0, 7, 0)
   office
 }
+
+pub fn Office.draw(self, names: List<Text>, race_id: Str = "chief") -> Reply {
+  body = json.object().put("drawn", names).put("reason", "Drawn from a basket.").finish()
+  @board.post("{@path}/results/{race_id}/draw", body)
+}
