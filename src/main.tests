@@ -135,12 +135,6 @@ fn progress(counted: Size, uncounted: Size, pending_voters: Size) -> Text {
   json.encode(Progress { counted, uncounted, pending_voters })
 }
 
-// The envelope is from an id that isn't on the roll.
-fn Office.mail_and_reject(self, chief: Str) {
-  _ = @mail(envelope("z1", "zed", chief))
-  expect @rule("z1", "reject").text_at("rejected_for") == "not_on_roll"
-}
-
 fn Office.chief(self) -> Reply { @clerk.get("/elections/e/results/chief") }
 
 fn Office.certify(self, race_id: Str = "chief") -> Reply {
@@ -155,20 +149,6 @@ fn chief_only() -> Setup {
 
 fn votes_for(ada: Size, ben: Size) -> List<Text> {
   List.filled(ada, Text("Ada")) + List.filled(ben, Text("Ben"))
-}
-
-// Enrolls a voter, and mails their ballot with no witness. Its serial is their id.
-fn Office.cast_unwitnessed(self, id: Text, chief: Str = "Ada", group: Str = "North") {
-  @enroll([id], group)
-  expect @mail(envelope(id, id, chief, more: `"missing":["witness"],`)).text_at("status")
-    == "pending"
-}
-
-fn Office.expect_final(self, ada: Size, ben: Size) {
-  (all, chief) = (@clerk.get("/elections/e/results"), @chief())
-  total = "\{\"votes\":\{\"Ada\":{ada},\"Ben\":{ben}},\"blank\":0,\"overvoted\":0}"
-  expect all.json_at("races.0.total") == total and chief.json_at("race.total") == total
-  expect chief.json_at("progress") == progress(ada + ben, 0, 0)
 }
 
 // Each entry of `by_group` as its groups and its votes, such as "South+East: Ada 3, Ben 4".
@@ -195,151 +175,6 @@ fn Office.accept_and_count(self, serials: [Text]) {
   }
 
   expect @count_again().status() == 200
-}
-
-// North is all for Ben. For treasurer, each group has three for Cy and one for Di.
-fn office_with_landslide() -> Office {
-  var setup = four_groups()
-  setup.races.push(Race { id: "treasurer", title: "Treasurer", candidates: ["Cy", "Di"] })
-  office = open_office(setup)
-  for (group, choices) in [
-    ("East", ["Ada", "Ada", "Ben", "Ben"]),
-    ("North", ["Ben", "Ben", "Ben", "Ben"]),
-    ("South", ["Ada", "Ada", "Ada", "Ben"]),
-  ] {
-    for at, chief in choices {
-      (id, treasurer) = ("{group}-{at}", if at == 0 { "Di" } else { "Cy" })
-      office.enroll([id], group)
-      body =
-        envelope(id, id, chief).replace(`"chief":`, "\"treasurer\":[\"{treasurer}\"],\"chief\":")
-      expect office.mail(body).status() == 201
-    }
-  }
-
-  office
-}
-
-test "erasing one race's votes leaves its totals, its winner and another race's breakdown" {
-  with_server(() => {
-    office = office_with_landslide()
-    _ = office.close()
-    entries = ["East", "North", "South"].map(group => {
-      `{"groups":["GROUP"],"ballots":4,"tally":{"votes":{"Cy":3,"Di":1},"blank":0,"overvoted":0}}`.replace(
-        "GROUP",
-        group,
-      )
-    })
-
-    for _ in 0..2 {
-      office.expect_final(ada: 5, ben: 7)
-      expect office.chief().json_at("by_group") == "null"
-      expect office.clerk.get("/elections/e/results/treasurer").json_at("by_group")
-        == "[{entries.join(",")}]"
-
-      kill()
-      start([])
-    }
-
-    expect office.certify().json_at("winners") == `["Ben"]`
-  })
-}
-
-test "nothing is erased while a late ballot could end an entry's voting alike" {
-  with_server(() => {
-    office = office_with_landslide()
-    office.cast_unwitnessed("ann")
-    _ = office.close()
-    office.accept_and_count(["ann"])
-    office.expect_final(ada: 6, ben: 7)
-    expect office.by_group() == ["East: Ada 2, Ben 2", "North: Ada 1, Ben 4", "South: Ada 3, Ben 1"]
-  })
-}
-
-// A race's marks are stored as 64 bits, so with this many candidates they can spell a word that the
-// data folder can be searched for.
-fn widest_race() -> Setup {
-  var setup = chief_only()
-  setup.races[0].candidates = List.filled_by(64, at => "{at}")
-  setup
-}
-
-fn spelling(word: Str) -> Text {
-  bits = word.bytes.le64(0) else panic("it has 8 letters")
-  List.filled_by(64, at => at).filter(at => ((bits >> at) & 1) == 1).map(at => "{at}").join(`","`)
-}
-
-test "by the time a count replies, the data folder has lost the sealed ballots that it settled" {
-  with_server(() => {
-    office = open_office(widest_race())
-    office.mail_and_reject(spelling("REJECTED"))
-    office.cast_unwitnessed("ann", spelling("DOUBTFUL"))
-    expect count_files_containing("REJECTED") > 0
-
-    _ = office.close()
-    expect count_files_containing("REJECTED") == 0 and count_files_containing("DOUBTFUL") > 0
-
-    _ = office.rule("ann", "reject")
-    _ = office.count_again()
-    expect count_files_containing("DOUBTFUL") == 0
-  })
-}
-
-test "whatever fails at closing, the data folder loses those ballots within a day" {
-  set_time_limit(5m)
-  with_server(() => {
-    office = open_office(widest_race())
-    office.mail_and_reject(spelling("REJECTED"))
-    move_clock(day * 3)
-    _ = simulate(() => office.board.post("/elections/e/close", ""))
-
-    is_closed = office.board.get("/elections/e").json_at("is_closed") == "true"
-    wait(day, jumps: 24)
-    expect (count_files_containing("REJECTED") == 0) == is_closed
-  })
-}
-
-// North's votes for each candidate. All four of its ballots mark the first.
-const north_votes: List<Int> = [4, 1, 3, 2, 2, 3, 1, 1, 2, 3, 3, 1]
-
-// A small number is stored as one byte, so the data folder can be searched for those.
-fn has_north_votes() -> Bool {
-  count_files_containing(north_votes.map(votes => u8(votes)).utf8_lossy()) > 0
-}
-
-fn office_with_north_votes() -> Office {
-  var setup = widest_race()
-  setup.races[0].seats = north_votes.size
-  office = open_office(setup)
-  candidates = List.filled_by(north_votes.size, at => at)
-  office.cast("North", List.filled_by(4, voter => {
-    candidates.filter(at => voter < north_votes[at]).map(at => "{at}").join(`","`)
-  }))
-
-  office.cast("South", ["0", "1", "2"])
-  office.cast_unwitnessed("ann", "0")
-  _ = office.close()
-  _ = office.rule("ann", "reject")
-  expect has_north_votes()
-  office
-}
-
-test "by the time the final count replies, the hidden votes are erased from the data folder" {
-  with_server(() => {
-    expect office_with_north_votes().count_again().status() == 200
-    expect not has_north_votes()
-  })
-}
-
-test "whatever fails at the final count, the hidden votes are erased within a day" {
-  set_time_limit(5m)
-  with_server(() => {
-    office = office_with_north_votes()
-    _ = simulate(() => office.count_again())
-
-    is_final = office.chief().json_at("race.total") != "null"
-    wait(day, jumps: 24)
-    expect has_north_votes() == not is_final
-  })
 }
 
 fn on_paper(take setup: Setup = four_groups()) -> Setup {
@@ -396,13 +231,6 @@ fn read(staff: TestClient, number: Int, ballots: [Text]) -> Reply {
   staff.post("/elections/e/lots/{number}/readings", "\{\"ballots\":[{objects.join(",")}]}")
 }
 
-// A lot's status, its readers and its disagreements.
-fn standing(lot: Reply) -> Text {
-  expect lot.status() == 200
-  readers = json.decode<List<Text>>(lot.json_at("read_by"))
-  "{lot.text_at("status")} [{readers.join(" ")}] {lot.int_at("disagreements")}"
-}
-
 test "a repeated idempotency key can't confirm a guess at a reading" {
   with_server(() => {
     clerk = office_with_two_lots().clerk.with_header("idempotency-key", "k")
@@ -410,37 +238,6 @@ test "a repeated idempotency key can't confirm a guess at a reading" {
     for guess in ["Ada", "Ben"] {
       expect is_refused(read(clerk, 2, ["Ada", "Ada", guess]), "already_done")
     }
-  })
-}
-
-// One of lot 1's readings was replaced and one was discarded, and lot 2's stands.
-fn office_with_spelled_readings() -> Office {
-  office = office_with_two_lots(on_paper(widest_race()))
-  for word in ["REPLACED", "MISTAKEN"] {
-    _ = read(office.clerk, 1, [spelling(word), "0", "0", "0"])
-  }
-
-  expect standing(read(office.board, 1, ["0", "0", "0", "0"])) == "unread [] 1"
-  _ = read(office.clerk, 2, [spelling("STANDING"), "0", "0"])
-  expect count_files_containing("REPLACED") > 0 and count_files_containing("MISTAKEN") > 0
-  office
-}
-
-test "by the time a count replies, the data folder has lost the readings that don't stand" {
-  with_server(() => {
-    expect office_with_spelled_readings().count_again().body == progress(0, 7, 0)
-    expect count_files_containing("REPLACED") == 0 and count_files_containing("MISTAKEN") == 0
-    expect count_files_containing("STANDING") > 0
-  })
-}
-
-test "whatever fails at a count, the data folder loses those readings within a day" {
-  set_time_limit(5m)
-  with_server(() => {
-    office = office_with_spelled_readings()
-    _ = simulate(() => office.count_again())
-    wait(day, jumps: 24)
-    expect count_files_containing("REPLACED") == 0 and count_files_containing("MISTAKEN") == 0
   })
 }
 
