@@ -1,148 +1,46 @@
-// These tests run the real server on a simulated network, disk and clock.
-import json
-import tasks
+// Tries every route of the real server. The scenes for each subject are in scenes/.
 import server/access_test { Customer }
 import server/request_search
-import server/scenarios {
-  Reply, TestClient, anonymous, as_user, count_files_containing, day, kill, move_clock, start, wait,
-}
-import ./election { Name, Race, Setup }
-import ./samples { chief_only, march, november, usual_setup }
+import server/scenarios
+import ./samples { in_november, on_paper, usual_setup }
+import ./scenes/office { Office, hire, log_in, unopened, with_server }
 
 with scenarios
 
-fn with_server(scene: fn()) {
-  scenarios.run(main, settings: ["ADMIN_NAME=admin", "ADMIN_PASSWORD=admin password"], scene)
-}
-
-fn log_in(name: Str) -> TestClient {
-  as_user(name)
-    .with_login(anonymous().post("/login", "name={name}&password={name}+password", :form))
-}
-
-fn hire(admin: TestClient, name: Str, role: Str) -> TestClient {
-  account = json.object().put("name", name).put("password", "{name} password").put("role", role)
-  expect admin.post("/staff", account.finish()).status() == 201
-  log_in(name)
-}
-
-// The staff of the election "e".
-data Office { board: TestClient, clerk: TestClient }
-
-fn roll(ids: [Text], group: Str, is_eligible: Bool = true) -> Text {
-  lines = ids.map(id => {
-    json.object()
-      .put("id", id)
-      .put("name", "Voter {id}")
-      .put("group", group)
-      .put("is_eligible", is_eligible)
-      .finish()
-  })
-
-  "\{\"voters\":[{lines.join(",")}]}"
-}
-
-// `more` is any other fields, each with a comma after it.
-fn envelope(
-  serial: Str,
-  voter_id: Str,
-  chief: Str = "Ada",
-  packet: Int = 1,
-  more: Str = "",
-) -> Text {
-  `{"serial":"SERIAL","voter_id":"VOTER","packet":PACKET,MORE"ballot":{"chief":["CHIEF"]}}`
-    .replace("SERIAL", serial)
-    .replace("VOTER", voter_id)
-    .replace("PACKET", "{packet}")
-    .replace("MORE", more)
-    .replace("CHIEF", chief)
-}
-
-fn Office.submission(self, serial: Str) -> Reply { @clerk.get("/elections/e/submissions/{serial}") }
-
-fn Office.status(self, serial: Str) -> Text { @submission(serial).text_at("status") }
-
-fn Office.replace(self, voter_id: Str, packet: Int = 2) -> Reply {
-  body = json.object().put("packet", packet).put("reason", "spoiled").finish()
-  @clerk.post("/elections/e/voters/{voter_id}/replacements", body)
-}
-
-fn ruling(decision: Str) -> Text {
-  json.object().put("decision", decision).put("reason", "by a vote of the board").finish()
-}
-
-fn four_groups() -> Setup {
-  Setup { ..chief_only(), groups: ["West", "South", "North", "East"] }
-}
-
-fn on_paper(take setup: Setup = four_groups()) -> Setup {
-  setup.rules.paper = true
-  setup
-}
-
-fn unopened(serial: Str, voter_id: Str, more: Str = "") -> Text {
-  "\{{more}\"serial\":\"{serial}\",\"voter_id\":\"{voter_id}\",\"packet\":1}"
-}
-
-fn draw_of(names: List<Text>) -> Text {
-  json.object().put("drawn", names).put("reason", "Drawn from a basket.").finish()
-}
-
 // Lot 1 is counted, and lot 2 is left read once.
-fn set_up_on_paper(path: Str, board: TestClient, clerk: TestClient) {
-  _ = board.put(path, json.encode(on_paper(usual_setup())).replace("2027-03", "2027-02"))
-  _ = board.post("{path}/voters", roll(["a", "b", "c"], "North"))
-  _ = board.post("{path}/voters", roll(["d", "e", "f"], "South"))
-  in_time = `"received_at":"2027-02-01T00:00:00Z",`
-  for voter in ["a", "b", "c", "d", "e", "f"] {
-    _ = clerk.post("{path}/envelopes", unopened(voter, voter, in_time))
-  }
-
-  _ = board.post("{path}/close", "")
-  for (staff, number) in [(clerk, 1), (board, 1), (clerk, 2)] {
-    _ = staff.post("{path}/lots/{number}/readings", `{"ballots":[{"chief":["Ada"]},{},{}]}`)
-  }
-
-  _ = board.post("{path}/counts", "")
+fn go_through_lots(office: Office) {
+  for group in ["North", "South"] { office.cast_group(group, unopened(3)) }
+  _ = office.close(after: none)
+  office.agree(1, ["Ada", "", ""])
+  _ = office.read(2, ["Ada", "", ""])
+  _ = office.count_again()
 }
 
-// Takes an election of its own through every route. Its deadlines have passed, so that it can
-// close.
+// Whether the deadlines have passed decides which of these are refused.
+fn go_through_routes(office: Office) {
+  office.enroll(["a", "b", "c", "d"])
+  for voter in ["a", "b", "c"] { _ = office.log(voter, voter) }
+  _ = office.log("d", "d", channel: :in_person)
+  _ = office.replace("a")
+  _ = office.flag("b", "witness")
+  _ = office.correct("b", "witness")
+  _ = office.challenge("c")
+  _ = office.rule("d", "reject")
+  _ = office.close(after: none)
+  _ = office.rule_on_challenge("c", 1, "dismiss")
+  _ = office.count_again()
+  _ = office.certify()
+  _ = office.draw(["Ed", "Cy"], "council")
+}
+
+// Sends each route a request that works, in elections of its own.
 fn set_up_customer(name: Str) -> Customer {
   admin = log_in("admin")
   (board, clerk) = (hire(admin, "{name}-board", "board"), hire(admin, "{name}-clerk", "clerk"))
-  set_up_on_paper("/elections/{name}-paper", board, clerk)
-  setup = json.encode(usual_setup())
-  for (id, rules) in [
-    ("{name}-open", setup),
-    ("{name}-past", setup.replace("2027-03", "2027-02")),
-  ] {
-    path = "/elections/{id}"
-    _ = board.put(path, rules)
-    _ = board.post("{path}/voters", roll(["a", "b", "c", "d"], "North"))
-    in_time = `"received_at":"2027-02-01T00:00:00Z",`
-    for voter in ["a", "b", "c"] {
-      _ = clerk.post("{path}/envelopes", envelope(voter, voter, more: in_time))
-    }
-
-    _ = clerk.post(
-      "{path}/in-person-votes",
-      envelope("d", "d", more: in_time).replace(`"packet":1,`, ""),
-    )
-    _ = clerk.post("{path}/voters/a/replacements", `{"packet":2,"reason":"lost"}`)
-    _ = clerk.post("{path}/submissions/b/missing-details", `{"detail":"witness"}`)
-    _ = clerk.post(
-      "{path}/submissions/b/corrections",
-      `{"detail":"witness","received_at":"2027-02-01T00:00:00Z"}`,
-    )
-    _ = clerk.post("{path}/voters/c/challenges", `{"challenger":"Zed","reason":"age"}`)
-    _ = board.post("{path}/submissions/d/rulings", ruling("reject"))
-    _ = board.post("{path}/close", "")
-    _ = board.post("{path}/voters/c/challenges/1/rulings", ruling("dismiss"))
-    _ = board.post("{path}/counts", "")
-    _ = board.post("{path}/results/chief/certificate", "")
-    _ = board.post("{path}/results/council/draw", draw_of(["Ed", "Cy"]))
-  }
+  staff = Office { board, clerk }.backdating()
+  go_through_lots(staff.set_up("{name}-paper", in_november(on_paper(usual_setup()))))
+  go_through_routes(staff.set_up("{name}-open", usual_setup()))
+  go_through_routes(staff.set_up("{name}-past", in_november(usual_setup())))
 
   _ = hire(admin, "{name}-spare", "clerk").post(
     "/password",

@@ -8,7 +8,7 @@ pub fn march(day: Int) -> Moment {
   time.parse("2027-03-{day.zero_pad(2)}T20:00:00Z") else panic("no such day")
 }
 
-pub fn november(day: Int) -> Moment {
+fn november(day: Int) -> Moment {
   time.parse("2026-11-{day.zero_pad(2)}T20:00:00Z") else panic("no such day")
 }
 
@@ -49,6 +49,14 @@ pub fn four_groups() -> Setup {
 
 pub fn on_paper(take setup: Setup = four_groups()) -> Setup {
   setup.rules.paper = true
+  setup
+}
+
+// Its deadlines have passed when a scene starts.
+pub fn in_november(take setup: Setup) -> Setup {
+  setup.rules.envelopes_due = november(3)
+  setup.rules.polls_close = november(3)
+  setup.rules.corrections_due = november(10)
   setup
 }
 

@@ -6,7 +6,7 @@ import /src/accounting { Progress }
 import /src/ballot { Choices }
 import /src/election { Setup }
 import /src/main
-import /src/samples { chief_only, marks, november, on_paper, usual_setup }
+import /src/samples { chief_only, in_november, marks, on_paper, usual_setup }
 import /src/voter_file { Channel }
 
 pub fn with_server(scene: fn()) {
@@ -56,10 +56,8 @@ pub data Office {
 
 pub fn open_office(setup: Setup = usual_setup()) -> Office {
   admin = log_in("admin")
-  Office { board: hire(admin, "bea", "board"), clerk: hire(admin, "cal", "clerk") }.set_up(
-    "e",
-    setup,
-  )
+  staff = Office { board: hire(admin, "bea", "board"), clerk: hire(admin, "cal", "clerk") }
+  staff.set_up("e", setup)
 }
 
 // The same staff, in a new election.
@@ -74,21 +72,23 @@ pub fn Office.by(self, staff: TestClient) -> Office {
   Office { ..self, board: staff, clerk: staff }
 }
 
-// An election for chief whose deadlines were in November.
+// The same staff, giving dates that are in time for November's deadlines.
+pub fn Office.backdating(self) -> Office {
+  Office { ..self, submitted_at: "2026-11-01T12:00:00Z", corrected_at: "2026-11-05T12:00:00Z" }
+}
+
+// An election for chief whose deadlines have passed.
 pub fn past_setup(is_paper: Bool = false) -> Setup {
-  var setup = Setup { ..chief_only(), groups: ["North"] }
-  setup.rules.envelopes_due = november(3)
-  setup.rules.polls_close = november(3)
-  setup.rules.corrections_due = november(10)
+  var setup = in_november(Setup { ..chief_only(), groups: ["North"] })
   setup.rules.paper = is_paper
   setup
 }
 
-// V1 to V4 are eligible, and clerks give dates that are in time.
+// V1 to V4 are eligible.
 pub fn past_office(setup: Setup = past_setup()) -> Office {
-  office = open_office(setup)
+  office = open_office(setup).backdating()
   office.enroll(numbered("V", 4))
-  Office { ..office, submitted_at: "2026-11-01T12:00:00Z", corrected_at: "2026-11-05T12:00:00Z" }
+  office
 }
 
 // Such as N1 to N5, or E01 to E52.
