@@ -1,7 +1,8 @@
 // Certifying a race that isn't tied.
 import server/scenarios
+import /src/election { Race }
 import /src/samples { chief_only, votes_for }
-import ./office { is_refused, open_office, progress, with_server }
+import ./office { is_refused, open_office, past_office, past_setup, progress, with_server }
 
 with scenarios
 
@@ -60,5 +61,39 @@ test "a race that's certified early shows no totals until the election is final"
     _ = office.count_again()
     office.expect_final(ada: 18, ben: 3)
     expect office.race().json_at("race.certificate") == certificate.body
+  })
+}
+
+test "ballots that are held back are outstanding, even in a landslide" {
+  (sound, counted) = each((21, 11), (22, 12))
+  with_server(() => {
+    var setup = past_setup()
+    setup.rules.smallest_group = 10
+    office = past_office(setup)
+    office.cast_group("North", votes_for(ada: sound, ben: 0))
+    office.cast("ann", missing: ["witness"])
+    expect office.close().body == progress(counted, 10, 1)
+
+    reply = office.certify()
+    if sound == 21 {
+      expect is_refused(reply, "could_change")
+    } else {
+      expect reply.status() == 201 and reply.json_at("winners") == `["Ada"]`
+    }
+  })
+}
+
+test "an uncontested race is certified even if there are too few ballots to count" {
+  with_server(() => {
+    var setup = past_setup()
+    setup.races.push(Race { id: "secretary", title: "Secretary", candidates: ["Cy"] })
+    office = past_office(setup)
+    _ = office.log("E1", "V1", "Ada")
+    expect office.close().body == progress(0, 1, 0)
+
+    certificate = office.certify("secretary")
+    expect certificate.status() == 201 and certificate.json_at("winners") == `["Cy"]`
+    expect office.race("secretary").json_at("race.total") == "null"
+    expect is_refused(office.certify(), "could_change")
   })
 }

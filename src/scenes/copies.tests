@@ -78,6 +78,34 @@ test "a later copy needs a ruling only once the first is rejected, and a first v
   })
 }
 
+test "a copy that the board accepted counts whenever the first is rejected, with no further ruling" {
+  with_server(() => {
+    office = past_office()
+    _ = office.log("E1", "V1")
+    _ = office.log("X1", "V1", at: "2026-11-02T12:00:00Z")
+    _ = office.rule("E1", "reject")
+    expect status_in(office.rule("X1", "accept")) == "accepted"
+    expect status_in(office.rule("E1", "accept")) == "accepted"
+      and office.status("X1") == "replaced"
+    _ = office.rule("E1", "reject")
+    expect office.status("X1") == "accepted"
+  })
+}
+
+test "after closing, an envelope that only waits for a copy can't be ruled on" {
+  with_server(() => {
+    office = past_office()
+    _ = office.log("E1", "V1")
+    _ = office.log("X1", "V1", at: "2001-01-01T00:00:00Z")
+    expect office.close().status() == 200
+    for decision in ["accept", "reject"] {
+      expect is_refused(office.rule("E1", decision), "closed")
+    }
+
+    expect office.status("E1") == "pending: waiting for X1"
+  })
+}
+
 test "when clerks log one packet at once, all but one are copies" {
   with_server(() => {
     (office, serials) = (past_office(), numbered("E", 3))

@@ -88,6 +88,18 @@ test "a correction in time sets a rejection aside, until the board rules again" 
   })
 }
 
+test "a correction also sets aside the rejection of a vote in person" {
+  with_server(() => {
+    office = past_office()
+    _ = office.log("P1", "V1", channel: :in_person)
+    _ = office.flag("P1", "witness")
+    expect status_in(office.rule("P1", "reject")) == "rejected: board_ruling"
+    corrected = office.correct("P1", "witness")
+    expect corrected.status() == 200 and status_in(corrected) == "pending: new_ruling"
+    expect status_in(office.rule("P1", "accept")) == "accepted"
+  })
+}
+
 test "only a correction that's taken sets a rejection aside, and none is after closing" {
   is_paper = each(false, true)
   with_server(() => {
@@ -129,6 +141,16 @@ test "an envelope whose rejection is set aside is otherwise judged as any other"
     expect status_in(office.correct("E2", "signature")) == "replaced"
     _ = office.rule("P2", "reject")
     expect office.status("E2") == "pending: new_ruling"
+  })
+}
+
+test "lateness that the board excused stays excused when its rejection is set aside" {
+  with_server(() => {
+    office = past_office()
+    _ = office.log("E1", "V1", at: "2026-11-04T12:00:00Z")
+    expect status_in(office.rule("E1", "accept")) == "accepted"
+    _ = (office.flag("E1", "witness"), office.rule("E1", "reject"))
+    expect status_in(office.correct("E1", "witness")) == "pending: new_ruling"
   })
 }
 

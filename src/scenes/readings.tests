@@ -4,8 +4,8 @@ import server/scenarios
 import /src/election { Race }
 import /src/samples { on_paper, votes_for }
 import ./office {
-  Office, crash_and_restart, hire, is_bad, is_refused, log_in, office_with_two_lots, open_office,
-  progress, stage_in, unopened, with_server,
+  Office, add_account, crash_and_restart, hire, is_bad, is_refused, log_in, office_with_two_lots,
+  open_office, past_office, past_setup, progress, stage_in, unopened, with_server,
 }
 
 with scenarios
@@ -87,6 +87,25 @@ test "readings are compared ballot by ballot, and not by their totals" {
 
     _ = one.read(1, [ada_cy, ben_di, "Ada"])
     expect stage_in(two.read(1, [ada_cy, ben_di, "Ada, treasurer:"])) == "agreed [one two] 2"
+  })
+}
+
+test "a ballot of null is none, and a reading stands after its account is disabled" {
+  with_server(() => {
+    office = past_office(past_setup(is_paper: true))
+    for n in 1..=2 { _ = office.log("E{n}", "V{n}") }
+    body = `{"serial":"E3","voter_id":"V3","packet":1,"received_at":"2026-11-01T12:00:00Z","ballot":null}`
+    expect office.clerk.post("/elections/e/envelopes", body).status() == 201
+    _ = office.close()
+
+    (admin, ballots) = (log_in("admin"), votes_for(ada: 2, ben: 1))
+    id = add_account(admin, "gone", "clerk")
+    expect stage_in(office.by(log_in("gone")).read(1, ballots)) == "read_once [gone] 0"
+    expect admin.delete("/staff/{id}").status() == 204
+    expect stage_in(office.read(1, ballots)) == "agreed [gone cal] 0"
+
+    _ = office.count_again()
+    office.expect_final(ada: 2, ben: 1)
   })
 }
 

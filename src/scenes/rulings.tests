@@ -2,7 +2,10 @@
 import tasks
 import server/scenarios { day, wait }
 import /src/samples { chief_only, usual_setup }
-import ./office { Office, crash_and_restart, is_refused, log_in, open_office, with_server }
+import ./office {
+  Office, crash_and_restart, is_refused, log_in, open_office, past_office, past_setup, status_in,
+  with_server,
+}
 
 with scenarios
 
@@ -30,6 +33,33 @@ test "the board can't excuse a late envelope if its rules reject them" {
     wait(day * 2)
     expect office.log("a1", "ann").text_at("rejected_for") == "late"
     expect is_refused(office.rule("a1", "accept"), "nothing_to_waive")
+  })
+}
+
+test "what a submission needs is listed in a fixed order" {
+  with_server(() => {
+    office = past_office()
+    _ = office.log("E1", "V1", missing: ["witness"])
+    _ = office.log("X1", "V1", missing: ["signature", "witness"], at: "2026-11-04T12:00:00Z")
+    _ = (office.challenge("V1", "X1"), office.rule("X1", "reject"))
+    corrected = office.correct("X1", "signature")
+    expect status_in(corrected)
+      == "pending: witness, late, copy, new_ruling, challenge, waiting for E1"
+    expect corrected.int_at("needs.4.number") == 1
+  })
+}
+
+test "of several reasons for a rejection, the weightiest is shown" {
+  with_server(() => {
+    var setup = past_setup()
+    setup.rules.late = :reject
+    office = past_office(setup)
+    expect status_in(office.log("E1", "V1", at: "2026-11-04T12:00:00Z")) == "rejected: late"
+    _ = (office.challenge("V1", "E1"), office.rule_on_challenge("V1", 1, "uphold"))
+    expect office.status("E1") == "rejected: challenge_upheld"
+    expect status_in(office.rule("E1", "reject")) == "rejected: board_ruling"
+    office.enroll(["V1"], is_eligible: false)
+    expect office.status("E1") == "rejected: not_eligible"
   })
 }
 
