@@ -1,20 +1,18 @@
 // What a count leaves in the stored data, and what it makes of an earlier release's.
-import server/saved_state
 import ./access { Stamp }
 import ./actions { Action, Correction, Decision, Envelope, Ruling }
+import ./changes { closed, counted_again, open_election }
 import ./counting
 import ./election { Election }
 import ./paper
 import ./results
-import ./samples { march, usual_setup }
+import ./samples { march, marks, usual_setup }
 import ./sorting
 import ./state { State }
 import ./views
 import ./voter_file { Voter }
 
 fn stamp() -> Stamp { Stamp { at: march(1), by: "bea", rank: access.board_rank } }
-
-fn choice(chief: Text) -> ballot.Choices { Map.of_pairs([("chief", [chief])]) }
 
 // Enrolls a voter and mails their ballot. Its serial is their id.
 fn State.mail(edit self, id: Text, group: Text, chief: Text, is_witnessed: Bool = true) {
@@ -33,7 +31,7 @@ fn State.mail(edit self, id: Text, group: Text, chief: Text, is_witnessed: Bool 
     id,
     id,
     :envelope(envelope),
-    if @election("e").setup.rules.is_paper() { none } else { choice(chief) },
+    if @election("e").setup.rules.is_paper() { none } else { marks(chief) },
   )
 }
 
@@ -44,21 +42,7 @@ fn State.cast(edit self, group: Text, choices: [Text]) {
 fn State.rule_and_count(edit self, id: Text, decision: Decision) {
   ruling = Ruling { serial: id, decision, reason: "so" }
   @record(stamp(), "e", @election("e"), id, :ruling(ruling))
-  @count_again()
-}
-
-// The count has to keep the store's rules.
-fn State.count_again(edit self) {
-  var before = copy self, tx = saved_state.fake_tx("bea", march(4), role: access.board_rank)
-  _ = counting.count_again(edit self, "e")
-  saved_state.run_rules(before, self, edit tx)
-  expect tx.broken_rule is none
-}
-
-fn open_election(setup: Setup = usual_setup()) -> State {
-  var state = State {}
-  state.elections.insert("e", Election { setup })
-  state
+  self = counted_again(self)
 }
 
 // Ann is alone in her group, which joins South, and her ballot is accepted after closing.
@@ -67,7 +51,7 @@ fn with_late_voter(ann: Text, south: [Text]) -> State {
   state.cast("North", ["Ada", "Ada", "Ada", "Ada"])
   state.cast("South", south)
   state.mail("ann", "At large", ann, is_witnessed: false)
-  _ = counting.close(edit state, "e", march(4))
+  state = closed(state)
   state.rule_and_count("ann", :accept)
   state
 }
@@ -116,11 +100,6 @@ fn landslide(is_swapped: Bool, is_paper: Bool = false) -> State {
   state
 }
 
-fn closed(take state: State) -> State {
-  _ = counting.close(edit state, "e", march(4))
-  state
-}
-
 fn State.expect_only_totals_for_chief(self) {
   chief = results.one_race(self, "e", "chief")
   expect chief.race.total?.votes.values() == [5, 7] and chief.by_group is none
@@ -152,12 +131,12 @@ test "a later count erases them if it makes the election final, and another chan
   for _ in 0..2 {
     state.expect_only_totals_for_chief()
     expect state.remains().breakdown == closed(landslide(is_swapped: false)).remains().breakdown
-    state.count_again()
+    state = counted_again(state)
   }
 }
 
 fn State.read(edit self, number: Int, by: Str, choices: [Text]) {
-  paper.record_reading(edit self, "e", number, by, choices.map(chief => choice(chief)))
+  paper.record_reading(edit self, "e", number, by, choices.map(chief => marks(chief)))
 }
 
 fn landslide_on_paper(is_swapped: Bool) -> State {
@@ -166,7 +145,7 @@ fn landslide_on_paper(is_swapped: Bool) -> State {
     for by in ["one", "two"] { state.read(at + 1, by, choices) }
   }
 
-  state.count_again()
+  state = counted_again(state)
   state
 }
 
@@ -212,7 +191,7 @@ test "an election that's already final has its hidden votes erased by its next c
   var state = landslide(is_swapped: false)
   state.close_without_erasing()
   shown = results.all_races(state, "e")
-  state.count_again()
+  state = counted_again(state)
   state.expect_only_totals_for_chief()
   expect results.all_races(state, "e") == shown
 }
@@ -224,9 +203,7 @@ test "each accepted ballot is as likely as any other to be held back" {
   open.cast("North", List.filled_by(6, at => if at == ben_at { Text("Ben") } else { "Ada" }))
   open.mail("ann", "North", "Ada", is_witnessed: false)
   for _ in 0..400 {
-    var state = copy open
-    _ = counting.close(edit state, "e", march(4))
-    times_held += 1 - state.batches_of("e")[0].tallies[0].votes[1]
+    times_held += 1 - closed(open).batches_of("e")[0].tallies[0].votes[1]
   }
 
   // Three of the six are held back, and 60 is six standard deviations.
@@ -236,8 +213,8 @@ test "each accepted ballot is as likely as any other to be held back" {
 test "counted ballots are all kept, in bundles that fit in a row" {
   (races, ada_votes) = (usual_setup().races, bundle_size * 2)
   var box = BallotBox()
-  box.keep_counted("e", List.filled(ada_votes, Ballot(races, choice("Ada"))))
-  box.keep_counted("e", List.filled(3, Ballot(races, choice("Ben"))))
+  box.keep_counted("e", List.filled(ada_votes, Ballot(races, marks("Ada"))))
+  box.keep_counted("e", List.filled(3, Ballot(races, marks("Ben"))))
 
   bundles = box.counted.all().values()
   expect bundles.map(it => it.ballots.size) == [bundle_size, bundle_size, 3]
@@ -249,12 +226,12 @@ test "counted ballots are all kept, in bundles that fit in a row" {
 fn State.close_as_before(edit self, counted: [(List<Text>, List<Text>)], held: [Text]) {
   races = usual_setup().races
   for at, (groups, choices) in counted {
-    ballots = choices.map(chief => Ballot(races, choice(chief)))
+    ballots = choices.map(chief => Ballot(races, marks(chief)))
     @batches.insert(("e", at), batch_of(groups, ballots, races))
     @box.counted.insert(("e", at), Bundle { ballots })
   }
 
-  @box.held.put("e", Bundle { ballots: held.map(chief => Ballot(races, choice(chief))) })
+  @box.held.put("e", Bundle { ballots: held.map(chief => Ballot(races, marks(chief))) })
   for (_, serial) in @box.sealed.all().keys() {
     if views.submission(self, "e", serial).status is :accepted { @box.sealed.remove(("e", serial)) }
   }
@@ -289,7 +266,7 @@ test "an election that was closed before, with nothing pending, keeps its breakd
     held: [],
   )
 
-  state.count_again()
+  state = counted_again(state)
   shown = results.one_race(state, "e", "chief").by_group else panic("it's hidden")
   expect shown.map(it => "{it.groups.join("+")}: {it.tally.votes.values()}")
     == ["North: [3, 1]", "South: [1, 3]"]
@@ -302,7 +279,7 @@ test "an election that was closed before has its hidden votes erased, and its bu
     held: [],
   )
   shown = results.all_races(state, "e")
-  state.count_again()
+  state = counted_again(state)
   state.expect_only_totals_for_chief()
   expect results.all_races(state, "e") == shown
 }
@@ -315,7 +292,7 @@ test "an election that an earlier release counted twice has no breakdown" {
   )
 
   stored = state.remains()
-  state.count_again()
+  state = counted_again(state)
   expect state.remains() == stored
 
   chief = results.one_race(state, "e", "chief")
@@ -332,7 +309,7 @@ test "a tie in an election that was closed before goes by all its batches, and c
   draw = election.Draw { drawn: ["Ben"], reason: "so" }
   stamp = access.Stamp { at: march(5), by: "bea", rank: access.board_rank }
   _ = counting.certify(edit state, "e", "chief", draw, stamp)
-  state.count_again()
+  state = counted_again(state)
   chief = results.one_race(state, "e", "chief").race
   expect chief.tie?.candidates == ["Ada", "Ben"] and chief.winners == ["Ben"]
 }
@@ -366,7 +343,7 @@ test "an election that was closed before, over a copy and an unknown id, keeps i
   state.cast("North", ["Ada", "Ada", "Ada", "Ben"])
   for (voter_id, serial) in [("North-0", "copy"), ("north-3", "stray")] {
     envelope = Envelope { serial, packet: 1, received_at: Moment.epoch(), missing: [] }
-    state.submit(stamp(), "e", voter_id, serial, :envelope(envelope), choice("Ben"))
+    state.submit(stamp(), "e", voter_id, serial, :envelope(envelope), marks("Ben"))
   }
 
   state.unmark("North-0")
@@ -374,7 +351,7 @@ test "an election that was closed before, over a copy and an unknown id, keeps i
   for _ in 0..2 {
     expect state.statuses(["North-0", "copy", "stray"]) == "replaced accepted rejected"
     expect results.one_race(state, "e", "chief").race.total?.votes.values() == [2, 2]
-    state.count_again()
+    state = counted_again(state)
   }
 }
 

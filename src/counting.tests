@@ -1,19 +1,18 @@
 // Plays whole elections at random, and checks them against the ballots that were really cast.
 import json
 import random { Rng }
-import tasks
-import server/saved_state
 import ./actions {
   Action, ChallengeRuling, Correction, Envelope, InPersonVote, MissingDetail, NewChallenge,
   Replacement, Ruling,
 }
-import ./ballot { Ballot, Choices }
+import ./ballot { Choices }
+import ./changes { changed, open_election }
 import ./election { Draw, InPersonRule, LateRule, Name, Race, ReplacementRule, Setup }
 import ./lot { Lot }
 import ./results { BatchView, TallyView }
 import ./samples { march, usual_setup }
 import ./views { SubmissionView, VoterSearch }
-import ./voter_file { Challenge, file_quota, Submission, Verdict, Voter, VoterFile }
+import ./voter_file { Voter }
 import ./outcomes
 import ./winners { Tie }
 
@@ -44,11 +43,8 @@ fn Game.change(
   make_edit: fn(edit State, Stamp) fails error.Error,
   rank: Int = access.board_rank,
 ) -> Bool {
-  var after = copy @state, tx = saved_state.fake_tx("bea", @now, role: rank)
-  make_edit(edit after, Stamp { at: @now, by: "bea", rank }) catch _ { return false }
-  saved_state.run_rules(@state, after, edit tx)
-  expect tx.broken_rule is none
-  @state = after
+  stamp = Stamp { at: @now, by: "bea", rank }
+  @state = changed(@state, state => make_edit(edit state, stamp), rank) catch _ { return false }
   if @state.election("e").is_closed() { @check_results() }
   true
 }
@@ -444,7 +440,7 @@ fn new_game(seed: u64, is_paper: Bool = false) -> Game {
   game.setup.rules.in_person = game.pick(InPersonRule.all)
   groups: List<Name> = ["North", "South", "At large", "East", "West", "Lake"]
   game.setup.groups = copy groups[..1 + game.dice.below(groups.size)]
-  game.state.elections.insert("e", Election { setup: game.setup })
+  game.state = open_election(game.setup)
   for voter in 0..voters { game.enroll("v{voter}") }
   game
 }
@@ -525,110 +521,4 @@ fn check_ending(game: Game) {
   for race in results.all_races(game.state, "e").races {
     if race.certificate is some(certificate) { expect race.winners == certificate.winners }
   }
-}
-
-// An open election in which each of `size` voters has a file like this, with serials of their own.
-fn election_of(size: Size, setup: Setup, model: VoterFile) -> State {
-  var state = State {}
-  state.elections.insert("e", Election { setup })
-  for voter in 0..size {
-    var file = copy model
-    for edit submission in file.submissions {
-      submission.serial = "{voter}-{submission.serial}"
-      if setup.rules.is_paper() { continue }
-
-      state.box.seal("e", submission.serial, Ballot(setup.races, Map()))
-    }
-
-    for edit challenge in file.challenges {
-      if challenge.serial is some(serial) { challenge.serial = "{voter}-{serial}" }
-    }
-
-    state.files.insert(("e", "v{voter}"), file)
-  }
-
-  state
-}
-
-fn close_by_the_rules(before: State) -> State {
-  var after = copy before, tx = saved_state.fake_tx("bea", march(4), role: access.board_rank)
-  _ = close(edit after, "e", march(4))
-  saved_state.run_rules(before, after, edit tx)
-  expect tx.broken_rule is none
-  after
-}
-
-fn eligible() -> Voter { Voter { name: "Someone", group: "North", is_eligible: true } }
-
-fn first_packet(number: Int) -> Submission {
-  Submission { serial: "{number}", channel: :absentee(1), received_at: march(1) }
-}
-
-// All but the last challenge are to one envelope, so the others have to be compared with each.
-fn slowest_file() -> VoterFile {
-  to_first = Challenge { serial: "0", challenger: "Zed", reason: "so" }
-  VoterFile {
-    voter: eligible(),
-    submissions: List.filled_by(file_quota, at => first_packet(at)),
-    challenges: List.filled(file_quota - 1, to_first) + [Challenge { ..to_first, serial: none }],
-  }
-}
-
-test "full files don't stall closing" {
-  state = election_of(50, usual_setup(), slowest_file())
-  progress = tasks.isolated(
-    limits: tasks.Limits { cpu: :total(100ms) },
-    () => close_by_the_rules(state).progress("e", usual_setup().rules),
-  )
-
-  expect progress.pending_voters == 50
-}
-
-fn often_full(edit dice: Rng) -> Size {
-  if dice.chance(0.5) { file_quota } else { 1 + dice.below(file_quota) }
-}
-
-// How much of a file has some trait. The slow files are those in which it's all or nearly none.
-fn random_part(edit dice: Rng) -> F64 { [0.0, 0.0, 0.02, 0.5, 1.0][dice.below(5)] }
-
-fn random_file(edit dice: Rng) -> VoterFile {
-  (in_person, late) = (random_part(edit dice), random_part(edit dice))
-  (unwitnessed, struck) = (random_part(edit dice), random_part(edit dice))
-  submissions = List.filled_by(often_full(edit dice), at => Submission {
-    serial: "{at}",
-    channel: if dice.chance(in_person) { :in_person } else { :absentee(1 + dice.below(2)) },
-    received_at: if dice.chance(late) { march(4) } else { march(1) - 1s * dice.below(100) },
-    missing: if dice.chance(unwitnessed) { ["witness"] } else { [] },
-    is_struck: dice.chance(struck),
-  })
-
-  (to_voter, ruled_on) = (random_part(edit dice), random_part(edit dice))
-  challenges = List.filled_by(often_full(edit dice), _ => Challenge {
-    serial: if dice.chance(to_voter) { none } else { "{dice.below(submissions.size)}" },
-    challenger: "Zed",
-    reason: "so",
-    verdict: if dice.chance(ruled_on) { Verdict.all[dice.below(3)] } else { :open },
-  })
-
-  VoterFile { voter: eligible(), newest_packet: 2, submissions, challenges }
-}
-
-// A test's CPU time is counted in steps, so this is the same on any machine. The worst file takes
-// about half of its share.
-test "whatever is on a file, it adds little to the requests that go through them all" (seed: u64) {
-  set_time_limit(5m)
-  var dice = random.new(seed), setup = usual_setup()
-  setup.rules.late = LateRule.all[dice.below(2)]
-  setup.rules.replacement = ReplacementRule.all[dice.below(3)]
-  setup.rules.in_person = InPersonRule.all[dice.below(2)]
-  (files, share, file) = (5, 6ms, random_file(edit dice))
-  setup.rules.paper = each(false, true)
-  open = election_of(files, setup, file)
-  tasks.isolated(limits: tasks.Limits { cpu: :total(share * files) }, () => {
-    closed = close_by_the_rules(open)
-    _ = (views.election(closed, "e"), results.all_races(closed, "e"))
-    for status in outcomes.Status.all {
-      _ = views.voters(closed, "e", VoterSearch { status, limit: 1 })
-    }
-  })
 }

@@ -1,28 +1,14 @@
 // These tests break each rule on purpose. The routes never do, so nothing else
 // would notice if a rule were weakened.
-import server/saved_state
 import ./actions { Action, ChallengeRuling, Entry, Ruling }
 import ./ballot { Ballot, Tally }
 import ./ballot_box { Accepted, Batch }
+import ./changes { broken_rule, open_election }
 import ./election { Draw, Election, Name }
 import ./lot { Lot, Stage }
 import ./paper
-import ./samples { usual_setup }
+import ./samples { marks, on_paper, usual_setup }
 import ./voter_file { Submission, Voter }
-
-fn open_election() -> State {
-  var state = State {}
-  state.elections.insert("e", Election { setup: usual_setup() })
-  state
-}
-
-// Returns the name of the rule that this edit breaks, or "" if it's allowed.
-fn broken_rule(before: State, rank: Int, make_edit: fn(edit State)) -> Text {
-  var after = copy before, tx = saved_state.fake_tx("ann", Moment.epoch(), role: rank)
-  make_edit(edit after)
-  saved_state.run_rules(before, after, edit tx)
-  tx.broken_rule?.text() else ""
-}
 
 test "only the board changes an election" {
   election = Election { setup: usual_setup() }
@@ -120,6 +106,14 @@ test "a challenge stays on file" {
   }
 }
 
+// The board may make this change to a file. Returns the rule that a clerk would break by it.
+fn broken_by_clerk(earlier: VoterFile, later: VoterFile) -> Text {
+  var before = open_election()
+  save_file(edit before, earlier)
+  expect broken_rule(before, access.board_rank, state => save_file(edit state, later)) == ""
+  broken_rule(before, access.clerk_rank, state => save_file(edit state, later))
+}
+
 test "only the board changes what's been ruled, whatever the history says" {
   unruled = VoterFile { submissions: [envelope("1")], challenges: [challenge()] }
   ruled = each(
@@ -136,10 +130,7 @@ test "only the board changes what's been ruled, whatever the history says" {
     (unruled, ruled, rule),
     (ruled, unruled, rule),
   ] {
-    var before = open_election()
-    save_file(edit before, earlier)
-    expect broken_rule(before, access.board_rank, state => save_file(edit state, later)) == ""
-    expect broken_rule(before, access.clerk_rank, state => save_file(edit state, later)) == by_clerk
+    expect broken_by_clerk(earlier, later) == by_clerk
   }
 }
 
@@ -152,10 +143,7 @@ test "a clerk can log a copy, and only the board lets it stand" {
     (logged, cleared, "only the board changes what's been ruled"),
     (cleared, logged, "only the board changes what's been ruled"),
   ] {
-    var before = open_election()
-    save_file(edit before, earlier)
-    expect broken_rule(before, access.board_rank, state => save_file(edit state, later)) == ""
-    expect broken_rule(before, access.clerk_rank, state => save_file(edit state, later)) == by_clerk
+    expect broken_by_clerk(earlier, later) == by_clerk
   }
 }
 
@@ -169,11 +157,8 @@ test "a clerk sets a rejection aside only by a correction, and can't take it bac
     (set_aside, Submission { ..struck, missing: [] }, rule),
     (set_aside, envelope("1"), rule),
   ] {
-    var before = open_election()
-    save_file(edit before, VoterFile { submissions: [earlier] })
-    file = VoterFile { submissions: [later] }
-    expect broken_rule(before, access.board_rank, state => save_file(edit state, file)) == ""
-    expect broken_rule(before, access.clerk_rank, state => save_file(edit state, file)) == by_clerk
+    expect broken_by_clerk(VoterFile { submissions: [earlier] }, VoterFile { submissions: [later] })
+      == by_clerk
   }
 }
 
@@ -191,11 +176,8 @@ test "only the board gives or takes back a waiver" {
   ]
 
   for (earlier, later, by_clerk) in cases {
-    var before = open_election()
-    save_file(edit before, VoterFile { submissions: earlier })
-    file = VoterFile { submissions: [later] }
-    expect broken_rule(before, access.board_rank, state => save_file(edit state, file)) == ""
-    expect broken_rule(before, access.clerk_rank, state => save_file(edit state, file)) == by_clerk
+    expect broken_by_clerk(VoterFile { submissions: earlier }, VoterFile { submissions: [later] })
+      == by_clerk
   }
 }
 
@@ -377,14 +359,18 @@ fn alike_entries() -> List<breakdown.Entry> {
   [north, south]
 }
 
+fn ballots_for(names: [Text]) -> List<Ballot> {
+  read = names.map(name => marks(name))
+  paper.ballots_of(usual_setup().races, read) catch _ { panic("they're running") }
+}
+
 // What closing with these entries breaks if that makes the election final, and if it doesn't.
 fn broken_by_closing(entries: List<breakdown.Entry>) -> List<Text> {
   setup = usual_setup()
   [false, true].map(holds_back => broken_rule(ready_to_close(), access.board_rank, state => {
     save_count(edit state, entries)
     if holds_back {
-      choices: ballot.Choices = Map.of_pairs([("chief", ["Ada"])])
-      state.box.seal("e", "v0", Ballot(setup.races, choices) catch _ { panic("Ada is running") })
+      state.box.seal("e", "v0", ballots_for(["Ada"])[0])
       _ = state.box.count("e", setup, [Accepted { serial: "v0", group: "North" }], true)
       state.batches.put(("e", 0), batch_of(ada: 4, ben: 2))
     }
@@ -524,16 +510,10 @@ test "only the board records a draw, once no ballot is outstanding, and it never
   }
 }
 
-fn paper_setup() -> Setup {
-  var setup = usual_setup()
-  setup.rules.paper = true
-  setup
-}
-
 // North's v0 to v5 are accepted, and Ann's envelope is pending.
-fn with_envelopes(setup: Setup = paper_setup()) -> State {
-  var state = State {}
-  state.elections.insert("e", Election { setup, counts: 1 })
+fn with_envelopes(setup: Setup = on_paper(usual_setup())) -> State {
+  var state = open_election(setup)
+  set_counts(edit state, 1)
   state.breakdowns.put("e", Breakdown(setup, []))
   add_accepted(edit state, 6)
   unsigned = Submission { ..envelope("ann"), missing: ["signature"] }
@@ -583,11 +563,6 @@ test "a lot keeps its serials" {
   ] {
     expect broken_rule(before, access.board_rank, state => state.lots.put(("e", 1), other)) == rule
   }
-}
-
-fn ballots_for(names: [Text]) -> List<Ballot> {
-  read = names.map(name => Map.of_pairs([(Text("chief"), List.filled(1, name))]))
-  paper.ballots_of(usual_setup().races, read) catch _ { panic("they're running") }
 }
 
 // Stores lot 1 at this stage, with a reading if it should have one.
