@@ -1,11 +1,13 @@
 // Changes the stored data as the store would, for tests that run no server. The election is "e".
 import error
 import server/saved_state
-import ./access
+import ./access { Stamp }
+import ./actions { Action, Decision, Envelope, Ruling }
 import ./counting
 import ./election { Election, Setup }
-import ./samples { march, usual_setup }
+import ./samples { march, marks, usual_setup }
 import ./state { State }
+import ./voter_file { Voter }
 
 pub fn open_election(setup: Setup = usual_setup()) -> State {
   var state = State {}
@@ -46,4 +48,33 @@ pub fn closed(before: State) -> State {
 
 pub fn counted_again(before: State) -> State {
   changed(before, state => { _ = counting.count_again(edit state, "e") })
+}
+
+pub fn stamp() -> Stamp { Stamp { at: march(1), by: "bea", rank: access.board_rank } }
+
+pub fn act(edit state: State, voter_id: Str, action: Action) {
+  state.record(stamp(), "e", state.election("e"), voter_id, action)
+}
+
+// Enrolls a voter and mails their ballot. Its serial is their id.
+pub fn mail(edit state: State, id: Text, group: Text, chief: Text, is_witnessed: Bool = true) {
+  act(edit state, id, :enroll(Voter { name: "Someone", group, is_eligible: true }))
+  envelope = Envelope {
+    serial: id,
+    packet: 1,
+    received_at: march(1),
+    missing: if is_witnessed { [] } else { ["witness"] },
+  }
+
+  choices = if state.election("e").setup.rules.is_paper() { none } else { some(marks(chief)) }
+  state.submit(stamp(), "e", id, id, :envelope(envelope), choices)
+}
+
+pub fn cast(edit state: State, group: Text, choices: [Text]) {
+  for at, chief in choices { mail(edit state, "{group}-{at}", group, chief) }
+}
+
+pub fn rule_and_count(edit state: State, id: Text, decision: Decision) {
+  act(edit state, id, :ruling(Ruling { serial: id, decision, reason: "so" }))
+  state = counted_again(state)
 }

@@ -1,6 +1,6 @@
 // Values that the tests share.
 import time
-import ./ballot { Choices }
+import ./ballot { Ballot, Choices }
 import ./election { Race, Rules, Setup }
 
 // A scene starts at 09:00 on 1 March 2027.
@@ -76,4 +76,9 @@ pub fn marks(ballot: Str) -> Choices {
 
 pub fn votes_for(ada: Size, ben: Size) -> List<Text> {
   List.filled(ada, Text("Ada")) + List.filled(ben, Text("Ben"))
+}
+
+pub fn ballots_for(marked: [Text]) -> List<Ballot> {
+  races = usual_setup().races
+  marked.map(ballot => Ballot(races, marks(ballot))) catch _ { panic("they're running") }
 }

@@ -1,13 +1,12 @@
 // These tests break each rule on purpose. The routes never do, so nothing else
 // would notice if a rule were weakened.
 import ./actions { Action, ChallengeRuling, Entry, Ruling }
-import ./ballot { Ballot, Tally }
+import ./ballot { Tally }
 import ./ballot_box { Accepted, Batch }
 import ./changes { broken_rule, open_election }
 import ./election { Draw, Election, Name }
 import ./lot { Lot, Stage }
-import ./paper
-import ./samples { marks, on_paper, usual_setup }
+import ./samples { ballots_for, on_paper, usual_setup }
 import ./voter_file { Submission, Voter }
 
 test "only the board changes an election" {
@@ -357,11 +356,6 @@ fn alike_entries() -> List<breakdown.Entry> {
   north.batch.tallies[0].votes = [3, 0]
   south.batch.tallies[0].votes = [2, 2]
   [north, south]
-}
-
-fn ballots_for(names: [Text]) -> List<Ballot> {
-  read = names.map(name => marks(name))
-  paper.ballots_of(usual_setup().races, read) catch _ { panic("they're running") }
 }
 
 // What closing with these entries breaks if that makes the election final, and if it doesn't.
