@@ -5,7 +5,9 @@ import ./access { Stamp }
 import ./election { Code, Election, Name, Rules }
 import ./outcomes
 import ./state_rules
-import ./voter_file { Challenge, file_quota, Packet, Reason, Submission, Voter, VoterFile }
+import ./voter_file {
+  BoardRejection, Challenge, file_quota, Packet, Reason, Submission, Voter, VoterFile,
+}
 
 pub data Envelope { serial: Code, packet: Packet, received_at: Moment, missing: List<Code> }
 pub data InPersonVote { serial: Code, received_at: Moment }
@@ -85,14 +87,15 @@ pub fn apply(edit file: VoterFile, election: Election, action: Action, stamp: St
     }
   }
 
-  // Only a ruling strikes or excuses a submission, or takes that back, and only the one it names.
+  // Only a ruling rejects or excuses a submission, or takes that back, and only the one it names.
   claim if succeeds {
     every at, later in file.submissions {
       (action is :ruling(ruling) and ruling.serial == later.serial)
         or if (old file).submissions.get(at) is some(was) {
-          later.is_struck == was.is_struck and later.is_excused == was.is_excused
+          (later.rejection is :not_rejected) == (was.rejection is :not_rejected)
+            and later.is_excused == was.is_excused
         } else {
-          not later.is_struck and not later.is_excused
+          later.rejection is :not_rejected and not later.is_excused
         }
     }
   }
@@ -100,16 +103,12 @@ pub fn apply(edit file: VoterFile, election: Election, action: Action, stamp: St
   // Each ruling replaces the last, and nothing but a correction sets a rejection aside.
   claim if succeeds and (old file).has_distinct_serials() {
     every at, later in file.submissions {
-      if (old file).submissions.get(at) is some(was) {
-        match action {
-          :ruling(it) if it.serial == was.serial =>
-            later.is_struck == (it.decision is :reject) and not later.is_set_aside
-          :correction(it) if it.serial == was.serial => later.is_set_aside == was.is_struck
-          else => later.is_set_aside == was.is_set_aside
+      later.rejection
+        == if (old file).submissions.get(at) is some(was) {
+          rejection_after(action, was)
+        } else {
+          :not_rejected
         }
-      } else {
-        not later.is_set_aside
-      }
     }
   }
 
@@ -198,6 +197,18 @@ spec fn is_repeated(file: VoterFile, action: Action) -> Bool {
 
 spec fn accepts(action: Action, serial: Code) -> Bool {
   action is :ruling(it) and it.serial == serial and it.decision is :accept
+}
+
+spec fn rejection_after(action: Action, was: Submission) -> BoardRejection {
+  match action {
+    :ruling(it) if it.serial == was.serial => if it.decision is :reject {
+      :stands
+    } else {
+      :not_rejected
+    }
+    :correction(it) if it.serial == was.serial and was.rejection is not :not_rejected => :set_aside
+    else => was.rejection
+  }
 }
 
 spec fn supplies(action: Action, rules: Rules, serial: Code, detail: Code) -> Bool {
@@ -327,7 +338,7 @@ fn correct(edit file: VoterFile, election: Election, correction: Correction, now
   submission.missing.retain(detail => detail != correction.detail)
 
   // The board may have rejected it for this very detail, so it has to look again.
-  submission.is_set_aside = submission.is_struck
+  if submission.rejection is :stands { submission.rejection = :set_aside }
 }
 
 // Accepting waives the details that are missing now, excuses lateness if the rules allow that, lets
@@ -337,8 +348,7 @@ fn rule_on_submission(edit file: VoterFile, election: Election, ruling: Ruling) 
   at = file.position_of(ruling.serial)
   edit submission = file.submissions[at]
   if ruling.decision is :reject {
-    submission.is_struck = true
-    submission.is_set_aside = false
+    submission.rejection = :stands
     return
   }
 
@@ -346,7 +356,7 @@ fn rule_on_submission(edit file: VoterFile, election: Election, ruling: Ruling) 
   if submission.missing.is_empty()
       and not is_excusable
       and not submission.is_copy
-      and not submission.is_struck {
+      and submission.rejection is :not_rejected {
     fail error.conflict(
       "It has no fault that the rules let the board waive.",
       code: "nothing_to_waive",
@@ -355,10 +365,9 @@ fn rule_on_submission(edit file: VoterFile, election: Election, ruling: Ruling) 
 
   submission.waived.extend(submission.missing)
   submission.missing.clear()
-  submission.is_excused = true
+  if is_excusable { submission.is_excused = true }
   submission.is_copy = false
-  submission.is_struck = false
-  submission.is_set_aside = false
+  submission.rejection = :not_rejected
 }
 
 fn add_challenge(edit file: VoterFile, new: NewChallenge) {

@@ -139,7 +139,8 @@ test "a stored entry that's too small hides the breakdown" {
 fn State.unmark(edit self, voter_id: Str) {
   _ = @files.update(("e", voter_id), file => {
     for edit submission in file.submissions {
-      (submission.is_copy, submission.is_set_aside) = (false, false)
+      submission.is_copy = false
+      if submission.rejection is :set_aside { submission.rejection = :stands }
     }
   })
 }

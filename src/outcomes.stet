@@ -36,14 +36,14 @@ pub fn standing(rules: Rules, file: VoterFile, submission: Submission) -> Standi
   // This comes before the rulings, so that one made after closing can't change a voided envelope.
   if is_voided(rules, file, submission) { return :voided }
 
-  if submission.rejection_stands() { return :invalid(:board_ruling) }
+  if submission.rejection is :stands { return :invalid(:board_ruling) }
   if file.has_challenge(submission, :upheld) { return :invalid(:challenge_upheld) }
   if is_late(rules, submission) {
     return if rules.late is :reject { :invalid(:late) } else { :in_question }
   }
 
   // Only the board lets a copy count, or one whose rejection is set aside.
-  if submission.is_copy or submission.is_struck { return :in_question }
+  if submission.is_copy or submission.rejection is :set_aside { return :in_question }
 
   if submission.missing.is_empty() and not file.has_challenge(submission, :open) {
     :valid
@@ -145,7 +145,7 @@ pub fn needs(rules: Rules, file: VoterFile, standings: [Standing], at: Size) -> 
   var found = submission.missing.map(detail => Need.missing_detail(MissingDetail { detail }))
   if is_late(rules, submission) { found.push(:late) }
   if submission.is_copy { found.push(:copy) }
-  if submission.is_set_aside { found.push(:new_ruling) }
+  if submission.rejection is :set_aside { found.push(:new_ruling) }
   for index, challenge in file.challenges {
     if challenge.verdict is :open and challenge.covers(submission) {
       found.push(:challenge(OpenChallenge { number: index + 1 }))
@@ -176,7 +176,8 @@ pub proof fn only_a_sound_ballot_counts(rules: Rules, file: VoterFile, at: Size)
   spec due = if it.channel is :in_person { rules.polls_close } else { rules.envelopes_due }
 
   claim file.voter is some(voter) and voter.is_eligible
-  claim it.missing.size == 0 and not it.is_struck and not it.is_copy and not it.is_after_closing
+  claim it.missing.size == 0 and not it.is_copy and not it.is_after_closing
+  claim it.rejection is :not_rejected
   claim it.received_at <= due or (rules.late is :needs_ruling and it.is_excused)
   claim every challenge in file.challenges {
     if challenge.serial is none or challenge.serial == it.serial { challenge.verdict is :dismissed }

@@ -69,8 +69,8 @@ test "the deadline itself is in time, and a moment later isn't" {
 test "a valid envelope waits for one that would replace it, and counts if that's rejected" {
   expect decided(file_of([envelope(1), unsigned(envelope(2))])) == "pending pending"
   expect decided(file_of([unsigned(envelope(1)), envelope(2)])) == "replaced accepted"
-  struck = Submission { ..envelope(2), is_struck: true }
-  expect decided(file_of([envelope(1), struck])) == "accepted rejected"
+  rejected = Submission { ..envelope(2), rejection: :stands }
+  expect decided(file_of([envelope(1), rejected])) == "accepted rejected"
 }
 
 test "a challenge holds up one submission, or all of the voter's" {

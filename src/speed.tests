@@ -68,13 +68,13 @@ fn random_part(edit dice: Rng) -> F64 { [0.0, 0.0, 0.02, 0.5, 1.0][dice.below(5)
 
 fn random_file(edit dice: Rng) -> VoterFile {
   (in_person, late) = (random_part(edit dice), random_part(edit dice))
-  (unwitnessed, struck) = (random_part(edit dice), random_part(edit dice))
+  (unwitnessed, rejected) = (random_part(edit dice), random_part(edit dice))
   submissions = List.filled_by(often_full(edit dice), at => Submission {
     serial: "{at}",
     channel: if dice.chance(in_person) { :in_person } else { :absentee(1 + dice.below(2)) },
     received_at: if dice.chance(late) { march(4) } else { march(1) - 1s * dice.below(100) },
     missing: if dice.chance(unwitnessed) { ["witness"] } else { [] },
-    is_struck: dice.chance(struck),
+    rejection: if dice.chance(rejected) { :stands } else { :not_rejected },
   })
 
   (to_voter, ruled_on) = (random_part(edit dice), random_part(edit dice))

@@ -334,7 +334,7 @@ pub spec fn has_no_strays(files: Files, election_id: Str) -> Bool {
 // The same for a file's first `size` submissions.
 spec fn has_no_stray(file: VoterFile, size: Int) -> Bool {
   file.voter is not none
-    or every at, it in file.submissions { at >= size or (it.is_struck and not it.is_set_aside) }
+    or every at, it in file.submissions { at >= size or it.rejection is :stands }
 }
 
 // Like `enroll_in`, this is given no table that has votes.
@@ -358,7 +358,7 @@ fn strays_in(files: Files, election_id: Str) -> Strays {
     for at, submission in file.submissions {
       invariant strays.count >= earlier and (strays.count == earlier) == has_no_stray(file, at)
 
-      if submission.rejection_stands() { continue }
+      if submission.rejection is :stands { continue }
 
       strays.count += 1
       if strays.serials.size < max_strays_named { strays.serials.push(submission.serial) }

@@ -47,7 +47,7 @@ fn is_safe_to_close(state: State, election_id: Str) -> Bool {
 
   for row in state.files.all().under(election_id) {
     file = row.value()
-    if file.voter is none and file.submissions.any(it => not it.is_struck or it.is_set_aside) {
+    if file.voter is none and file.submissions.any(it => it.rejection is not :stands) {
       return false
     }
   }
@@ -134,12 +134,13 @@ fn keeps_challenges(earlier: VoterFile, later: VoterFile) -> Bool {
 fn keeps_rulings(earlier: VoterFile, later: VoterFile) -> Bool {
   (every at, now in later.submissions {
     was = earlier.submissions.get(at)
-    now.is_struck == (was?.is_struck else false)
-      and now.is_excused == (was?.is_excused else false)
+    rejection = was?.rejection else :not_rejected
+    is_corrected = now.missing.size < (was?.missing.size else 0)
+    now.is_excused == (was?.is_excused else false)
       and now.waived == (was?.waived else [])
       and (was is none or was?.is_copy == now.is_copy)
-      and (now.is_set_aside == (was?.is_set_aside else false)
-        or (now.is_set_aside and now.missing.size < (was?.missing.size else 0)))
+      and (now.rejection == rejection
+        or (rejection is :stands and now.rejection is :set_aside and is_corrected))
   })
     and every at, now in later.challenges {
       now.verdict == (earlier.challenges.get(at)?.verdict else :open)

@@ -116,7 +116,7 @@ fn broken_by_clerk(earlier: VoterFile, later: VoterFile) -> Text {
 test "only the board changes what's been ruled, whatever the history says" {
   unruled = VoterFile { submissions: [envelope("1")], challenges: [challenge()] }
   ruled = each(
-    VoterFile { ..unruled, submissions: [Submission { ..envelope("1"), is_struck: true }] },
+    VoterFile { ..unruled, submissions: [Submission { ..envelope("1"), rejection: :stands }] },
     VoterFile { ..unruled, submissions: [Submission { ..envelope("1"), is_excused: true }] },
     VoterFile { ..unruled, challenges: [Challenge { ..challenge(), verdict: :dismissed }] },
   )
@@ -147,14 +147,19 @@ test "a clerk can log a copy, and only the board lets it stand" {
 }
 
 test "a clerk sets a rejection aside only by a correction, and can't take it back or restore it" {
-  struck = Submission { ..envelope("1"), missing: ["witness"], is_struck: true }
-  set_aside = Submission { ..struck, is_set_aside: true }
+  rejected = Submission { ..envelope("1"), missing: ["witness"], rejection: :stands }
+  set_aside = Submission { ..rejected, rejection: :set_aside }
   rule = "only the board changes what's been ruled"
   for (earlier, later, by_clerk) in [
-    (struck, Submission { ..set_aside, missing: [] }, ""),
-    (struck, set_aside, rule),
-    (set_aside, Submission { ..struck, missing: [] }, rule),
+    (rejected, Submission { ..set_aside, missing: [] }, ""),
+    (rejected, set_aside, rule),
+    (set_aside, Submission { ..rejected, missing: [] }, rule),
     (set_aside, envelope("1"), rule),
+    (
+      Submission { ..rejected, rejection: :not_rejected },
+      Submission { ..set_aside, missing: [] },
+      rule,
+    ),
   ] {
     expect broken_by_clerk(VoterFile { submissions: [earlier] }, VoterFile { submissions: [later] })
       == by_clerk
@@ -268,13 +273,13 @@ test "a count takes as many ballots as were accepted" {
 
 test "no election closes over an unknown id that the board hasn't rejected" {
   rule = "no election closes over an unknown id that the board hasn't rejected"
-  struck = Submission { ..envelope("1"), is_struck: true }
+  rejected = Submission { ..envelope("1"), rejection: :stands }
   cases: List<(VoterFile, Text)> = [
-    (VoterFile { submissions: [struck] }, ""),
+    (VoterFile { submissions: [rejected] }, ""),
     (VoterFile { voter: Voter { ..ann(), is_eligible: false }, submissions: [envelope("1")] }, ""),
     (VoterFile { submissions: [envelope("1")] }, rule),
-    (VoterFile { submissions: [struck, envelope("2")] }, rule),
-    (VoterFile { submissions: [Submission { ..struck, is_set_aside: true }] }, rule),
+    (VoterFile { submissions: [rejected, envelope("2")] }, rule),
+    (VoterFile { submissions: [Submission { ..rejected, rejection: :set_aside }] }, rule),
   ]
 
   for (file, broken) in cases {

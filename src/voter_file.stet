@@ -1,6 +1,7 @@
 // All that's known about one voter in one election. None of it says how they voted.
 import error
 import json { Json }
+import server/store
 import ./election { Code, Name }
 
 // A line of the roll. `group` is one of the election's reporting groups.
@@ -15,21 +16,63 @@ pub type Packet = Int where 1 <= it <= file_quota
 
 pub type Channel = absentee(Packet) | in_person
 
+// Whether the board's last ruling on a submission was to reject it. A correction sets that aside,
+// and the board then has to rule again.
+pub type BoardRejection = not_rejected | stands | set_aside
+
 // An outer envelope, or a vote in person. Its ballot is kept elsewhere.
 pub data Submission {
   serial: Code,
   channel: Channel,
   received_at: Moment,
   is_after_closing: Bool = false,
-  missing: List<Code> = [],    // required details that are neither corrected nor waived
-  waived: List<Code> = [],     // required details that the board has let it do without
-  is_excused: Bool = false,    // whether the board has let it be late
-  is_struck: Bool = false,     // whether the board's last ruling was against it
-  is_set_aside: Bool = false,  // whether it has been corrected since that rejection
-  is_copy: Bool = false,       // until the board accepts it, if an earlier one has its channel
+  missing: List<Code> = [],  // required details that are neither corrected nor waived
+  waived: List<Code> = [],   // required details that the board has let it do without
+  is_excused: Bool = false,  // whether the board has let it be late, which no later ruling undoes
+  is_copy: Bool = false,     // until the board accepts it, if an earlier one has its channel
+  rejection: BoardRejection = :not_rejected,
 }
 
-pub fn Submission.rejection_stands(self) -> Bool { @is_struck and not @is_set_aside }
+pub Submission is store.Row {
+  version = 2
+
+  fn upgrade(take old: SubmissionV1) -> Submission {
+    rejection: BoardRejection = match (old.is_struck, old.is_set_aside) {
+      (false, _) => :not_rejected
+      (true, false) => :stands
+      (true, true) => :set_aside
+    }
+
+    Submission {
+      serial: take old.serial,
+      channel: old.channel,
+      received_at: old.received_at,
+      is_after_closing: old.is_after_closing,
+      missing: take old.missing,
+      waived: take old.waived,
+      is_excused: old.is_excused,
+      is_copy: old.is_copy,
+      rejection,
+    }
+  }
+}
+
+// A submission as earlier releases stored it. They set `is_excused` even on one that was in time,
+// where it makes no difference.
+data SubmissionV1 {
+  serial: Code,
+  channel: Channel,
+  received_at: Moment,
+  is_after_closing: Bool = false,
+  missing: List<Code> = [],
+  waived: List<Code> = [],
+  is_excused: Bool = false,
+  is_struck: Bool = false,
+  is_set_aside: Bool = false,
+  is_copy: Bool = false,
+}
+
+pub SubmissionV1 is store.Row
 
 pub type Verdict = open | upheld | dismissed
 
