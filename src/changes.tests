@@ -3,6 +3,7 @@ import error
 import server/saved_state
 import ./access { Stamp }
 import ./actions { Action, Decision, Envelope, Ruling }
+import ./closing
 import ./counting
 import ./election { Election, Setup }
 import ./samples { march, marks, usual_setup }
@@ -43,7 +44,7 @@ pub fn changed(
 }
 
 pub fn closed(before: State) -> State {
-  changed(before, state => { _ = counting.close(edit state, "e", march(4)) })
+  changed(before, state => { _ = closing.close(edit state, "e", march(4)) })
 }
 
 pub fn counted_again(before: State) -> State {

@@ -1,66 +1,17 @@
-// Closing an election, counting what's accepted afterward, and certifying its races.
-import error
-import ./access { Stamp }
+// Counts an election's accepted ballots, at closing and again after later rulings.
 import ./accounting { Progress }
 import ./ballot { Figure, Line }
 import ./ballot_box
 import ./breakdown { Breakdown }
-import ./election { Certificate, Draw, Election, Rules, Setup }
+import ./election { Election, Rules, Setup }
 import ./erasing
 import ./lot { Lot }
 import ./mixing
 import ./paper
 import ./sorting { Sorting }
-import ./state { has_no_strays, State, Strays }
+import ./state { State }
 import ./state_rules
-import ./winners
-
-pub fn close(edit state: State, election_id: Str, now: Moment) -> Progress {
-  // No vote that could still come in time is shut out, and nor is one whose id may be mistyped.
-  // Nothing else keeps an election open.
-  claim succeeds
-    == ((old state).elections.row(election_id) is some(was)
-      and was.counts <= 0
-      and now > was.setup.rules.envelopes_due
-      and now > was.setup.rules.polls_close
-      and has_no_strays((old state).files, election_id))
-  claim if succeeds { is_one_count(old state, state, election_id) }
-
-  count_and_erase(edit state, election_id, ready_to_close(state, election_id, now))
-}
-
-pub fn ready_to_close(state: State, election_id: Str, now: Moment) -> Election {
-  election = state.election(election_id)
-  if election.is_closed() { fail error.conflict("It's already closed.", code: "closed") }
-
-  rules = election.setup.rules
-  if now <= rules.envelopes_due or now <= rules.polls_close {
-    fail error.conflict("There's still time to vote.", code: "still_voting")
-  }
-
-  // The id may have been mistyped, and after closing that can't be mended.
-  strays = state.strays(election_id)
-  if strays.count > 0 { fail not_on_roll(strays) }
-
-  election
-}
-
-// The serials go in a sentence that's only for the caller, since an error's own message is logged.
-fn not_on_roll(strays: Strays) -> error.Error {
-  left = if strays.count == 1 {
-    "1 is left"
-  } else if strays.count == strays.serials.size {
-    "{strays.count} are left"
-  } else {
-    "{strays.count} are left, including"
-  }
-
-  error.with_sentence(
-    error.conflict(code: "not_on_roll"),
-    `Reject each submission from an id that isn't on the roll, or enroll that id. {left}: {serials}`,
-    [("left", left), ("serials", strays.serials.join(", "))],
-  )
-}
+import ./strays { has_no_strays }
 
 pub fn count_again(edit state: State, election_id: Str) -> Progress {
   claim if succeeds { is_one_count(old state, state, election_id) }
@@ -80,7 +31,7 @@ pub fn count_again(edit state: State, election_id: Str) -> Progress {
   count_and_erase(edit state, election_id, election)
 }
 
-fn count_and_erase(edit state: State, election_id: Str, election: Election) -> Progress {
+pub fn count_and_erase(edit state: State, election_id: Str, election: Election) -> Progress {
   proved require identical(state.elections.row(election_id), some(election))
   proved require election.is_closed() or has_no_strays(state.files, election_id)
   claim is_one_count(old state, state, election_id)
@@ -365,95 +316,4 @@ pub spec fn number_to_take(state: State, id: Str, setup: Setup) -> Int {
 spec fn in_entry(state: State, election_id: Str, at: Int, figure: Figure) -> Int {
   breakdown = state.breakdowns.row(election_id) else return 0
   if breakdown.entries.get(at) is some(entry) { entry.batch.number(figure) } else { 0 }
-}
-
-// A tied race needs a `draw`, and any other is refused if it has one.
-pub fn certify(
-  edit state: State,
-  election_id: Str,
-  race_id: Str,
-  draw: Draw?,
-  stamp: Stamp,
-) -> Certificate {
-  // The winners would keep their lead even if every voter with an accepted or pending ballot,
-  // beyond the number counted, chose a loser.
-  claim if succeeds and draw is none {
-    (old state).elections.row(election_id) is some(was)
-      and was.is_closed()
-      and every race_at, asked in was.setup.races {
-        if asked.id[..] == race_id {
-          winners.are_safe(
-            result.winners,
-            asked,
-            candidate => (old state).counted(election_id, :race(race_at, :votes(candidate))),
-            (old state).ballots_to_come(election_id, was.setup.rules),
-          )
-        }
-      }
-  }
-
-  // A draw waits until no ballot is to come, and seats nobody ahead of someone with more votes.
-  claim if succeeds and draw is some(sent) {
-    (old state).elections.row(election_id) is some(was)
-      and was.is_closed()
-      and (old state).is_final(election_id, was.setup.rules)
-      and every race_at, asked in was.setup.races {
-        if asked.id[..] == race_id {
-          winners.are_fair(
-            result.winners,
-            sent.drawn,
-            asked,
-            candidate => (old state).counted(election_id, :race(race_at, :votes(candidate))),
-          )
-        }
-      }
-  }
-
-  claim if succeeds { identical(result.draw, draw) }
-
-  // Nothing else changes, and so no total, tie or breakdown does.
-  claim identical(state, State { ..old state, elections: state.elections })
-
-  // What's stored is what was replied.
-  claim if succeeds {
-    state.elections.row(election_id) is some(later)
-      and later.certificates.get(race_id) is some(stored)
-      and identical(stored, result)
-  }
-
-  var election = state.closed_election(election_id)
-  at = election.setup.position_of(race_id)
-  if election.certificates.has(race_id) {
-    fail error.conflict("It's already certified.", code: "already_certified")
-  }
-
-  race = election.setup.races[at]
-  votes = ballot_box.total(state.batches_of(election_id), at, race).votes
-  prove every candidate, number in votes {
-    number == state.counted(election_id, :race(at, :votes(candidate)))
-  }
-
-  prove every other, it in election.setup.races { it.id[..] != race_id or other == at }
-  outstanding = state.progress(election_id, election.setup.rules).outstanding()
-  names = if draw is some(it) {
-    winners.names_after_draw(race, votes, outstanding, it.drawn)
-  } else {
-    winners.certain_names(race, votes, outstanding) else fail undecided(outstanding)
-  }
-
-  certificate = Certificate { winners: names, at: stamp.at, by: stamp.by, draw }
-  election.certificates[race_id] = certificate
-  state.elections.put(election_id, election)
-  certificate
-}
-
-fn undecided(outstanding: Size) -> error.Error {
-  if outstanding == 0 {
-    return error.conflict("There's a tie for the last seat.", code: "tied")
-  }
-
-  error.conflict(
-    "Ballots that are pending or uncounted could change who wins.",
-    code: "could_change",
-  )
 }

@@ -1,13 +1,17 @@
 // Plays whole elections at random, and checks them against the ballots that were really cast.
+import error
 import json
 import random { Rng }
+import ./access { Stamp }
 import ./actions {
   Action, ChallengeRuling, Correction, Envelope, InPersonVote, MissingDetail, NewChallenge,
   Replacement, Ruling,
 }
 import ./ballot { Choices }
+import ./certifying
 import ./changes { changed, open_election }
-import ./election { Draw, InPersonRule, LateRule, Name, Race, ReplacementRule, Setup }
+import ./closing
+import ./election { Certificate, Draw, InPersonRule, LateRule, Name, Race, ReplacementRule, Setup }
 import ./lot { Lot }
 import ./results { BatchView, TallyView }
 import ./samples { march, usual_setup }
@@ -380,7 +384,10 @@ fn Game.try_draw(edit self, race: Race) {
   if shown.tie is some(tie) and @dice.chance(0.7) { (names, size) = (tie.candidates, tie.seats) }
 
   draw = Draw { drawn: List.filled_by(size, _ => @pick(names)), reason: "so" }
-  is_done = @change((state, stamp) => { _ = certify(edit state, "e", race.id, draw, stamp) })
+  is_done = @change((state, stamp) => {
+    _ = certifying.certify(edit state, "e", race.id, draw, stamp)
+  })
+
   expect is_done
     == (shown.certificate is none
       and shown.tie is some(tie)
@@ -406,7 +413,9 @@ fn Game.count_and_certify(edit self) {
   @check_lots(earlier)
   for race in copy @setup.races {
     @try_draw(race)
-    _ = @change((state, stamp) => { _ = certify(edit state, "e", race.id, none, stamp) })
+    _ = @change((state, stamp) => {
+      _ = certifying.certify(edit state, "e", race.id, none, stamp)
+    })
   }
 }
 
@@ -459,7 +468,8 @@ fn Game.close_once_mended(edit self) {
     })
 
     @together = @true_grouping()
-    expect @change((state, stamp) => { _ = close(edit state, "e", stamp.at) }) == strays.is_empty()
+    expect @change((state, stamp) => { _ = closing.close(edit state, "e", stamp.at) })
+      == strays.is_empty()
     stray = @dice.choice(strays) else return
     if @dice.chance(0.2) {
       @enroll(stray.voter_id)

@@ -5,8 +5,9 @@ import ./ballot_box {
   Batch, expect_only_totals_for_chief, landslide, landslide_votes, remains, store_apart,
 }
 import ./breakdown { Breakdown }
+import ./certifying
 import ./changes { act, cast, counted_again, mail, open_election, rule_and_count, stamp }
-import ./counting
+import ./closing
 import ./election { Draw, Election }
 import ./results
 import ./samples { ballots_for, march, marks }
@@ -118,7 +119,7 @@ test "a tie in an election that was closed before goes by all its batches, and c
   )
 
   draw = Draw { drawn: ["Ben"], reason: "so" }
-  _ = counting.certify(edit state, "e", "chief", draw, stamp())
+  _ = certifying.certify(edit state, "e", "chief", draw, stamp())
   state = counted_again(state)
   chief = results.one_race(state, "e", "chief").race
   expect chief.tie?.candidates == ["Ada", "Ben"] and chief.winners == ["Ben"]
@@ -174,5 +175,5 @@ test "a correction that an earlier release took sets nothing aside" {
   act(edit state, "ann", :correction(correction))
   state.unmark("ann")
   expect state.statuses(["ann"]) == "rejected"
-  expect counting.close(edit state, "e", march(4)).is_final()
+  expect closing.close(edit state, "e", march(4)).is_final()
 }

@@ -7,6 +7,8 @@ import ./access { Stamp }
 import ./accounting { Progress }
 import ./actions { Action, Correction, Envelope, InPersonVote }
 import ./ballot { Choices, Figure }
+import ./certifying
+import ./closing
 import ./counting
 import ./election { Code, Details, Draw, Election, Setup }
 import ./paper
@@ -98,7 +100,7 @@ pub fn carry_out(edit state: State, stamp: Stamp, election_id: Str, change: Chan
       http.json_of(200, views.lot(state, election_id, number))
     }
     :certify(race_id, draw) =>
-      Created(counting.certify(edit state, election_id, race_id, draw, stamp)).respond()
+      Created(certifying.certify(edit state, election_id, race_id, draw, stamp)).respond()
   }
 }
 
@@ -220,7 +222,7 @@ pub fn make_count(edit state: State, now: Moment, election_id: Str, kind: Count)
   }
 
   match kind {
-    :closing => counting.close(edit state, election_id, now)
+    :closing => closing.close(edit state, election_id, now)
     :later => counting.count_again(edit state, election_id)
   }
 }

@@ -8,6 +8,7 @@ import ./accounting { Progress }
 import ./ballot { Ballot, Choices }
 import ./ballot_box { BallotBox, Batch }
 import ./breakdown
+import ./closing
 import ./counting
 import ./election { Code, Draw, Race, Setup }
 import ./erasing
@@ -251,7 +252,7 @@ type CountOutcome = counted(Progress) | refused(error.Error)
 
 fn refusal_of_count(state: State, now: Moment, election_id: Str, kind: Count) -> error.Error? {
   _ = match kind {
-    :closing => counting.ready_to_close(state, election_id, now)
+    :closing => closing.ready_to_close(state, election_id, now)
     :later => state.closed_election(election_id)
   } catch refusal {
     return refusal

@@ -315,59 +315,6 @@ pub fn State.sender_of(self, election_id: Str, serial: Str) -> (Text, VoterFile)
   (voter_id, file)
 }
 
-// A stray is a submission from an id that isn't on the roll, unless the board's rejection of it
-// stands. `serials` has only the first few.
-pub data Strays { count: Size = 0, serials: List<Text> = [] }
-
-const max_strays_named = 20
-
-pub fn State.strays(self, election_id: Str) -> Strays { strays_in(@files, election_id) }
-
-pub spec fn has_no_strays(files: Files, election_id: Str) -> Bool {
-  every key: VoterKey {
-    if key.0 == election_id and files.row(key) is some(file) {
-      has_no_stray(file, file.submissions.size)
-    }
-  }
-}
-
-// The same for a file's first `size` submissions.
-spec fn has_no_stray(file: VoterFile, size: Int) -> Bool {
-  file.voter is not none
-    or every at, it in file.submissions { at >= size or it.rejection is :stands }
-}
-
-// Like `enroll_in`, this is given no table that has votes.
-fn strays_in(files: Files, election_id: Str) -> Strays {
-  claim (result.count == 0) == has_no_strays(files, election_id)
-
-  var strays = Strays {}
-  for row in files.all().under(election_id) {
-    invariant (strays.count == 0) == every key: VoterKey {
-      if key.0 == election_id
-          and _rest.rows_left().get(key) is none
-          and files.row(key) is some(file) {
-        has_no_stray(file, file.submissions.size)
-      }
-    }
-
-    file = row.value()
-    if file.voter is not none { continue }
-
-    spec earlier = strays.count
-    for at, submission in file.submissions {
-      invariant strays.count >= earlier and (strays.count == earlier) == has_no_stray(file, at)
-
-      if submission.rejection is :stands { continue }
-
-      strays.count += 1
-      if strays.serials.size < max_strays_named { strays.serials.push(submission.serial) }
-    }
-  }
-
-  strays
-}
-
 // An election with this many files can still be counted in one change.
 const max_files = 200_000
 
@@ -389,7 +336,7 @@ pub fn State.enroll(edit self, stamp: Stamp, election_id: Str, voters: [(Code, V
   enroll_in(edit @files, edit @history, stamp, election_id, election, voters)
 }
 
-type Files = store.Table<VoterKey, VoterFile, store.InMemory, FileIndexes>
+pub type Files = store.Table<VoterKey, VoterFile, store.InMemory, FileIndexes>
 type History = store.Table<(Text, Text, Int), Entry>
 
 // A proof of secrecy can't compare two runs of a loop, so this one is given no table that has

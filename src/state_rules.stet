@@ -8,7 +8,8 @@ import ./election { Certificate, Race, Rules, Setup }
 import ./lot { Lot }
 import ./outcomes
 import ./sorting
-import ./state { has_no_strays, State }
+import ./state { State }
+import ./strays { has_no_strays }
 import ./voter_file { Challenge, VoterFile }
 import ./ballot_box { Batch }
 
@@ -41,7 +42,7 @@ pub fn guard_elections(before: State, after: State, edit tx: Tx) {
   proved require kept_knows_senders
 }
 
-// This doesn't call `State.strays`, so that a slip there can't get past it.
+// This doesn't call `strays.find`, so that a slip there can't get past it.
 fn is_safe_to_close(state: State, election_id: Str) -> Bool {
   claim result == has_no_strays(state.files, election_id)
 
