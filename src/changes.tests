@@ -6,6 +6,7 @@ import ./actions { Action, Decision, Envelope, Ruling }
 import ./closing
 import ./counting
 import ./election { Election, Setup }
+import ./recording
 import ./samples { march, marks, usual_setup }
 import ./state { State }
 import ./voter_file { Voter }
@@ -54,7 +55,7 @@ pub fn counted_again(before: State) -> State {
 pub fn stamp() -> Stamp { Stamp { at: march(1), by: "bea", rank: access.board_rank } }
 
 pub fn act(edit state: State, voter_id: Str, action: Action) {
-  state.record(stamp(), "e", state.election("e"), voter_id, action)
+  recording.record(edit state, stamp(), "e", state.election("e"), voter_id, action)
 }
 
 // Enrolls a voter and mails their ballot. Its serial is their id.
@@ -68,7 +69,7 @@ pub fn mail(edit state: State, id: Text, group: Text, chief: Text, is_witnessed:
   }
 
   choices = if state.election("e").setup.rules.is_paper() { none } else { some(marks(chief)) }
-  state.submit(stamp(), "e", id, id, :envelope(envelope), choices)
+  recording.submit(edit state, stamp(), "e", id, id, :envelope(envelope), choices)
 }
 
 pub fn cast(edit state: State, group: Text, choices: [Text]) {

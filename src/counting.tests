@@ -13,6 +13,7 @@ import ./changes { changed, open_election }
 import ./closing
 import ./election { Certificate, Draw, InPersonRule, LateRule, Name, Race, ReplacementRule, Setup }
 import ./lot { Lot }
+import ./recording
 import ./results { BatchView, TallyView }
 import ./samples { march, usual_setup }
 import ./views { SubmissionView, VoterSearch }
@@ -166,7 +167,14 @@ fn Game.expect_only_totals_stored(self, race_at: Size) {
 fn Game.act(edit self, voter_id: Str, action: Action) -> Bool {
   by_clerk = action is not :enroll(_) | :ruling(_) | :challenge_ruling(_) and @dice.chance(0.7)
   is_done = @change(
-    (state, stamp) => state.record(stamp, "e", state.election("e"), voter_id, action),
+    (state, stamp) => recording.record(
+      edit state,
+      stamp,
+      "e",
+      state.election("e"),
+      voter_id,
+      action,
+    ),
     if by_clerk { access.clerk_rank } else { @pick([access.board_rank, access.admin_rank]) },
   )
 
@@ -281,7 +289,9 @@ fn Game.vote(edit self, voter_id: Str) {
   }
 
   sent = if @setup.rules.is_paper() { none } else { some(choices) }
-  if @change((state, stamp) => state.submit(stamp, "e", voter_id, serial, action, sent)) {
+  if @change(
+    (state, stamp) => recording.submit(edit state, stamp, "e", voter_id, serial, action, sent)
+  ) {
     packet: Int? = if action is :envelope(it) { it.packet } else { none }
     if @cast.any(it => it.voter_id == voter_id and it.packet == packet) { @copies.add(serial) }
     @cast.push(Cast { serial, voter_id, packet, choices })

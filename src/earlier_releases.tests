@@ -9,6 +9,7 @@ import ./certifying
 import ./changes { act, cast, counted_again, mail, open_election, rule_and_count, stamp }
 import ./closing
 import ./election { Draw, Election }
+import ./recording
 import ./results
 import ./samples { ballots_for, march, marks }
 import ./sorting
@@ -155,7 +156,7 @@ test "an election that was closed before, over a copy and an unknown id, keeps i
   cast(edit state, "North", ["Ada", "Ada", "Ada", "Ben"])
   for (voter_id, serial) in [("North-0", "copy"), ("north-3", "stray")] {
     envelope = Envelope { serial, packet: 1, received_at: Moment.epoch(), missing: [] }
-    state.submit(stamp(), "e", voter_id, serial, :envelope(envelope), marks("Ben"))
+    recording.submit(edit state, stamp(), "e", voter_id, serial, :envelope(envelope), marks("Ben"))
   }
 
   state.unmark("North-0")

@@ -12,6 +12,7 @@ import ./closing
 import ./counting
 import ./election { Code, Details, Draw, Election, Setup }
 import ./paper
+import ./recording
 import ./results
 import ./state { database, State, voters_with }
 import ./views { LotSearch, VoterSearch }
@@ -84,7 +85,7 @@ pub fn carry_out(edit state: State, stamp: Stamp, election_id: Str, change: Chan
   match change {
     :set_up(setup) => set_up(edit state, election_id, setup)
     :enroll(voters) => {
-      state.enroll(stamp, election_id, voters)
+      recording.enroll(edit state, stamp, election_id, voters)
       http.empty(204)
     }
     :submit(new, choices) => submit(edit state, stamp, election_id, new, choices)
@@ -149,7 +150,7 @@ fn submit(
     none => :in_person_vote(InPersonVote { serial, received_at })
   }
 
-  state.submit(stamp, election_id, new.voter_id, serial, action, choices)
+  recording.submit(edit state, stamp, election_id, new.voter_id, serial, action, choices)
   Created(views.submission(state, election_id, serial)).respond()
 }
 
@@ -162,7 +163,7 @@ fn act_on_submission(
   action: Action,
 ) -> Response {
   (voter_id, _) = error.found(state.sender_of(election_id, serial))
-  state.record(stamp, election_id, state.election(election_id), voter_id, action)
+  recording.record(edit state, stamp, election_id, state.election(election_id), voter_id, action)
   http.json_of(200, views.submission(state, election_id, serial))
 }
 
@@ -176,7 +177,7 @@ fn act_on_voter(
 ) -> Response {
   if not state.files.has((election_id, voter_id)) { fail error.not_found() }
 
-  state.record(stamp, election_id, state.election(election_id), voter_id, action)
+  recording.record(edit state, stamp, election_id, state.election(election_id), voter_id, action)
   http.json_of(200, views.voter(state, election_id, voter_id))
 }
 

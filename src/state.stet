@@ -2,17 +2,16 @@
 import error
 import server/saved_state { Tx }
 import server/store
-import ./access { Stamp }
 import ./accounting { Accounting, number_with, Progress }
-import ./actions { Action, Entry }
-import ./ballot { Ballot, Choices, Figure }
+import ./actions { Entry }
+import ./ballot { Figure }
 import ./ballot_box { BallotBox, Batch }
 import ./breakdown { Breakdown }
-import ./election { Code, Election, Rules }
+import ./election { Election, Rules }
 import ./lot { Lot }
 import ./outcomes { Status }
 import ./state_rules
-import ./voter_file { Voter, VoterFile }
+import ./voter_file { VoterFile }
 
 // An election's id and a voter's.
 pub type VoterKey = (Text, Text)
@@ -25,11 +24,15 @@ pub FileIndexes is store.Indexes<VoterKey, VoterFile> {
   }
 }
 
+pub type Files = store.Table<VoterKey, VoterFile, store.InMemory, FileIndexes>
+
+// By voter, and then in order.
+pub type History = store.Table<(Text, Text, Int), Entry>
+
 pub type State {
   pub elections: store.Table<Text, Election> = store.Table(),
-  pub files: store.Table<VoterKey, VoterFile, store.InMemory, FileIndexes> = store.Table(),
-  // by voter, and then in order
-  pub history: store.Table<(Text, Text, Int), Entry> = store.Table(),
+  pub files: Files = store.Table(),
+  pub history: History = store.Table(),
   pub box: BallotBox = BallotBox(),
   // What has been counted, by election and then in order. A count leaves one batch, so only an
   // election that was closed before breakdowns were kept can have more.
@@ -313,107 +316,6 @@ pub spec fn State.is_final(self, election_id: Str, rules: Rules) -> Bool {
 pub fn State.sender_of(self, election_id: Str, serial: Str) -> (Text, VoterFile)? {
   ((_, voter_id), file) = try @files.find(it => it.serial, (election_id, serial))
   (voter_id, file)
-}
-
-// An election with this many files can still be counted in one change.
-const max_files = 200_000
-
-// Applies an action to a voter's file, and adds it to their history.
-pub fn State.record(
-  edit self,
-  stamp: Stamp,
-  election_id: Str,
-  election: Election,
-  voter_id: Str,
-  action: Action,
-) {
-  record_in(edit @files, edit @history, stamp, election_id, election, voter_id, action)
-}
-
-// Adds voters to the roll, or changes those who are on it.
-pub fn State.enroll(edit self, stamp: Stamp, election_id: Str, voters: [(Code, Voter)]) {
-  election = @election(election_id)
-  enroll_in(edit @files, edit @history, stamp, election_id, election, voters)
-}
-
-pub type Files = store.Table<VoterKey, VoterFile, store.InMemory, FileIndexes>
-type History = store.Table<(Text, Text, Int), Entry>
-
-// A proof of secrecy can't compare two runs of a loop, so this one is given no table that has
-// votes.
-fn enroll_in(
-  edit files: Files,
-  edit history: History,
-  stamp: Stamp,
-  election_id: Str,
-  election: Election,
-  voters: [(Code, Voter)],
-) {
-  claim are_recorded(old files, files, old history, history)
-
-  for (id, voter) in voters {
-    invariant are_recorded(old files, files, old history, history)
-
-    record_in(edit files, edit history, stamp, election_id, election, id, :enroll(voter))
-  }
-}
-
-// Whether no history is shorter, and each file that has changed has a longer one.
-spec fn are_recorded(was: Files, files: Files, earlier: History, history: History) -> Bool {
-  every key: VoterKey {
-    history.count_in(:under(key))
-      >= earlier.count_in(:under(key)) + if identical(files.row(key), was.row(key)) { 0 } else { 1 }
-  }
-}
-
-fn record_in(
-  edit files: Files,
-  edit history: History,
-  stamp: Stamp,
-  election_id: Str,
-  election: Election,
-  voter_id: Str,
-  action: Action,
-) {
-  key: VoterKey = (election_id, voter_id)
-  if not files.has(key) and files.count_under(election_id) >= max_files {
-    fail error.conflict("An election can have only {max_files} voters.", code: "election_full")
-  }
-
-  var file = files.get(key) else VoterFile {}
-  actions.apply(edit file, election, action, stamp)
-  files.put(key, file)
-
-  entry = Entry { at: stamp.at, by: stamp.by, action }
-  history.insert((election_id, voter_id, history.count_under(key)), entry)
-}
-
-// Records the action that logs a submission, and seals its ballot, unless that's on paper.
-pub fn State.submit(
-  edit self,
-  stamp: Stamp,
-  election_id: Str,
-  voter_id: Str,
-  serial: Str,
-  action: Action,
-  choices: Choices?,
-) {
-  election = @election(election_id)
-  if election.setup.rules.is_paper() {
-    error.check(choices is none, "A paper ballot stays in its envelope.", code: "paper_ballot")
-  } else {
-    _ = error.check_field("ballot", choices, "is needed")
-  }
-
-  if @sender_of(election_id, serial) is not none {
-    fail error.conflict("That serial has already been logged.", code: "already_logged")
-  }
-
-  @record(stamp, election_id, election, voter_id, action)
-  sealed = Ballot(election.setup.races, choices else return)
-
-  // After closing it can never count, so there's no reason to keep it beside a name.
-  if not election.is_closed() { @box.seal(election_id, serial, sealed) }
 }
 
 pub State is saved_state.Stored {
