@@ -1,6 +1,7 @@
 // Certifies a closed election's races, by their votes or by a draw.
 import error
 import ./access { Stamp }
+import ./accounting
 import ./ballot_box
 import ./election { Certificate, Draw }
 import ./state { State }
@@ -25,7 +26,7 @@ pub fn certify(
             result.winners,
             asked,
             candidate => (old state).counted(election_id, :race(race_at, :votes(candidate))),
-            (old state).ballots_to_come(election_id, was.setup.rules),
+            accounting.ballots_to_come(old state, election_id, was.setup.rules),
           )
         }
       }
@@ -35,7 +36,7 @@ pub fn certify(
   claim if succeeds and draw is some(sent) {
     (old state).elections.row(election_id) is some(was)
       and was.is_closed()
-      and (old state).is_final(election_id, was.setup.rules)
+      and accounting.is_final(old state, election_id, was.setup.rules)
       and every race_at, asked in was.setup.races {
         if asked.id[..] == race_id {
           winners.are_fair(
@@ -73,7 +74,7 @@ pub fn certify(
   }
 
   prove every other, it in election.setup.races { it.id[..] != race_id or other == at }
-  outstanding = state.progress(election_id, election.setup.rules).outstanding()
+  outstanding = accounting.progress(state, election_id, election.setup.rules).outstanding()
   names = if draw is some(it) {
     winners.names_after_draw(race, votes, outstanding, it.drawn)
   } else {

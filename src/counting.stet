@@ -37,7 +37,7 @@ pub fn count_and_erase(edit state: State, election_id: Str, election: Election) 
   claim is_one_count(old state, state, election_id)
   claim state.breakdowns.has(election_id)
     == (old state.breakdowns.has(election_id) or not election.is_closed())
-  claim result.is_final() == state.is_final(election_id, election.setup.rules)
+  claim result.is_final() == accounting.is_final(state, election_id, election.setup.rules)
   claim adds_to_totals(old state, state, election_id, election.setup)
   claim if not result.is_final() {
     adds_to_entries(old state, state, election_id, election.setup)
@@ -59,7 +59,7 @@ pub fn count_and_erase(edit state: State, election_id: Str, election: Election) 
     count(edit state, election_id, election)
   }
 
-  progress = state.progress(election_id, election.setup.rules)
+  progress = accounting.progress(state, election_id, election.setup.rules)
   if progress.is_final() {
     erasing.erase_hidden_votes(edit state, election_id, election.setup)
   }

@@ -1,4 +1,5 @@
 // Takes out of a final election's stored data the votes by group that its results hide.
+import ./accounting
 import ./ballot { Figure }
 import ./ballot_box
 import ./breakdown { Breakdown, Entry }
@@ -7,7 +8,7 @@ import ./state { State }
 
 pub fn erase_hidden_votes(edit state: State, election_id: Str, setup: Setup) {
   // Until then, a late ballot may end an entry's voting alike.
-  proved require state.is_final(election_id, setup.rules)
+  proved require accounting.is_final(state, election_id, setup.rules)
 
   claim identical(state, State { ..old state, breakdowns: state.breakdowns })
   claim state.breakdowns.differs_only_at(old state.breakdowns, election_id)
@@ -35,7 +36,9 @@ pub fn separate_old_totals(edit state: State, election_id: Str, setup: Setup) {
   if state.breakdowns.has(election_id) { return }
   batches = state.batches_by_group(election_id) else return
   hides_a_race = any at in 0..setup.races.size { breakdown.is_hidden(batches, setup, at) }
-  if not (hides_a_race and state.progress(election_id, setup.rules).is_final()) { return }
+  if not (hides_a_race and accounting.progress(state, election_id, setup.rules).is_final()) {
+    return
+  }
 
   totals = ballot_box.merge(batches, setup.races)
   if totals.ballots < setup.rules.smallest_group { panic("no count takes so few ballots") }

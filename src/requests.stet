@@ -4,7 +4,7 @@ import error
 import logging
 import server/http { Created, Reply, Request, Response, SignedIn }
 import ./access { Stamp }
-import ./accounting { Progress }
+import ./accounting { Progress, voters_with }
 import ./actions { Action, Correction, Envelope, InPersonVote }
 import ./ballot { Choices, Figure }
 import ./certifying
@@ -14,7 +14,7 @@ import ./election { Code, Details, Draw, Election, Setup }
 import ./paper
 import ./recording
 import ./results
-import ./state { database, State, voters_with }
+import ./state { database, State }
 import ./views { LotSearch, VoterSearch }
 import ./voter_file { Packet, Voter }
 

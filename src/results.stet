@@ -100,8 +100,10 @@ spec fn are_read_from(
   (every figure: Figure {
     batches.sum(batch => batch.number(figure)) == state.counted(id, figure)
   })
-    and progress.uncounted + progress.pending_voters == state.ballots_to_come(id, setup.rules)
-    and (progress.uncounted + progress.pending_voters == 0) == state.is_final(id, setup.rules)
+    and progress.uncounted + progress.pending_voters
+      == accounting.ballots_to_come(state, id, setup.rules)
+    and (progress.uncounted + progress.pending_voters == 0)
+      == accounting.is_final(state, id, setup.rules)
 }
 
 // Whether it has the race's stored totals just when the election is final, no tie before then, and
@@ -115,11 +117,11 @@ spec fn RaceSummary.is_true_to(
 ) -> Bool {
   race = setup.races.get(race_at) else return false
   @id == race.id
-    and (@total is not none) == state.is_final(election_id, setup.rules)
+    and (@total is not none) == accounting.is_final(state, election_id, setup.rules)
     and (if @total is some(total) {
       total.shows(race, line => state.counted(election_id, :race(race_at, line)))
     })
-    and (@tie is none or state.is_final(election_id, setup.rules))
+    and (@tie is none or accounting.is_final(state, election_id, setup.rules))
     and state.elections.row(election_id) is some(election)
     and @certificate == election.certificates.get(race.id)
     and (if @certificate is some(it) and it.draw is not none {
@@ -129,7 +131,7 @@ spec fn RaceSummary.is_true_to(
         names,
         race,
         candidate => state.counted(election_id, :race(race_at, :votes(candidate))),
-        state.ballots_to_come(election_id, setup.rules),
+        accounting.ballots_to_come(state, election_id, setup.rules),
       )
     })
 }
@@ -139,14 +141,14 @@ pub data Results is Json { progress: Progress, races: List<RaceSummary> }
 pub fn all_races(state: State, election_id: Str) -> Results {
   claim succeeds == (state.elections.row(election_id)?.counts is some(counts) and counts > 0)
   claim if succeeds and state.elections.row(election_id)?.setup is some(setup) {
-    result.progress == state.progress(election_id, setup.rules)
+    result.progress == accounting.progress(state, election_id, setup.rules)
       and result.races.size == setup.races.size
       and every at, race in result.races { race.is_true_to(state, election_id, setup, at) }
   }
 
   election = state.closed_election(election_id)
   batches = state.batches_of(election_id)
-  progress = state.progress(election_id, election.setup.rules)
+  progress = accounting.progress(state, election_id, election.setup.rules)
   races = List.filled_by(election.setup.races.size, at => summary(election, batches, progress, at))
   Results { progress, races }
 }
@@ -214,22 +216,23 @@ pub RaceResults is Json { writes_null = true }
 
 pub fn one_race(state: State, election_id: Str, race_id: Str) -> RaceResults {
   claim if succeeds and state.elections.row(election_id)?.setup is some(setup) {
-    result.progress == state.progress(election_id, setup.rules) and every at, race in setup.races {
-      if race.id[..] == race_id { result.race.is_true_to(state, election_id, setup, at) }
-    }
+    result.progress == accounting.progress(state, election_id, setup.rules)
+      and every at, race in setup.races {
+        if race.id[..] == race_id { result.race.is_true_to(state, election_id, setup, at) }
+      }
   }
 
   // Whatever is stored, no entry is shown early, or if it's too small or voted alike.
   claim if succeeds and result.by_group is some(entries) {
     state.elections.row(election_id)?.setup.rules is some(rules)
-      and state.is_final(election_id, rules)
+      and accounting.is_final(state, election_id, rules)
       and every entry in entries { entry.is_discreet(rules.smallest_group) }
   }
 
   // A final election shows its stored entries that have ballots, unless one has to be hidden.
   claim if succeeds
       and state.elections.row(election_id)?.setup is some(setup)
-      and state.is_final(election_id, setup.rules)
+      and accounting.is_final(state, election_id, setup.rules)
       and state.breakdowns.row(election_id) is some(breakdown) {
     every at, race in setup.races {
       if race.id[..] == race_id {
@@ -247,7 +250,7 @@ pub fn one_race(state: State, election_id: Str, race_id: Str) -> RaceResults {
   election = state.closed_election(election_id)
   at = election.setup.position_of(race_id)
   batches = state.batches_of(election_id)
-  progress = state.progress(election_id, election.setup.rules)
+  progress = accounting.progress(state, election_id, election.setup.rules)
   prove are_read_from(state, election_id, election.setup, batches, progress)
   RaceResults {
     progress,

@@ -50,7 +50,7 @@ fn has_won(race: Race, race_at: Size, batches: [Batch], outstanding: Size) -> Li
 // that have as many ballots and the same certain winners.
 spec fn differ_in_early_votes(a: State, b: State, election_id: Str) -> Bool {
   setup = a.elections.row(election_id)?.setup else return false
-  progress = a.progress(election_id, setup.rules)
+  progress = accounting.progress(a, election_id, setup.rules)
   (progress.pending_voters > 0 or progress.uncounted > 0)
     and identical(b, State { ..a, batches: b.batches, breakdowns: b.breakdowns })
     and a.ballots_counted(election_id) == b.ballots_counted(election_id)
@@ -137,7 +137,7 @@ pub fn erasing_changes_no_reply(
   get: Get,
 ) -> ProofOnly<Bool> fails nothing {
   proved require state.elections.row(election_id)?.setup == setup
-  proved require state.is_final(election_id, setup.rules)
+  proved require accounting.is_final(state, election_id, setup.rules)
   claim result
 
   before = outcome_of(state, election_id, get)

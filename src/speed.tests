@@ -1,6 +1,7 @@
 // However full the voters' files are, they don't stall the requests that go through them all.
 import random { Rng }
 import tasks
+import ./accounting
 import ./ballot { Ballot }
 import ./changes { closed, open_election }
 import ./election { InPersonRule, LateRule, ReplacementRule, Setup }
@@ -53,7 +54,7 @@ test "full files don't stall closing" {
   state = election_of(50, usual_setup(), slowest_file())
   progress = tasks.isolated(
     limits: tasks.Limits { cpu: :total(100ms) },
-    () => closed(state).progress("e", usual_setup().rules),
+    () => accounting.progress(closed(state), "e", usual_setup().rules),
   )
 
   expect progress.pending_voters == 50

@@ -2,14 +2,12 @@
 import error
 import server/saved_state { Tx }
 import server/store
-import ./accounting { Accounting, number_with, Progress }
 import ./actions { Entry }
 import ./ballot { Figure }
 import ./ballot_box { BallotBox, Batch }
 import ./breakdown { Breakdown }
-import ./election { Election, Rules }
+import ./election { Election }
 import ./lot { Lot }
-import ./outcomes { Status }
 import ./state_rules
 import ./voter_file { VoterFile }
 
@@ -172,144 +170,6 @@ pub fn State.ballots_counted(self, election_id: Str) -> Int {
 
 pub spec fn State.files_of(self, election_id: Str) -> SpecMap<VoterKey, VoterFile> {
   @files.contents().filter((key, _) => key.0 == election_id)
-}
-
-// How many of these voters have a submission with this status.
-pub spec fn voters_with(files: SpecMap<VoterKey, VoterFile>, rules: Rules, status: Status) -> Int {
-  files.entry_list().count(row => outcomes.has_status(rules, row.value, status))
-}
-
-// How many of their submissions came this way and have this status.
-spec fn submissions_with(
-  files: SpecMap<VoterKey, VoterFile>,
-  rules: Rules,
-  is_in_person: Bool,
-  status: Status,
-) -> Int {
-  files.entry_list()
-    .sum(row => number_with(rules, row.value, row.value.submissions.size, is_in_person, status))
-}
-
-proof fn one_file_fewer(
-  files: SpecMap<VoterKey, VoterFile>,
-  key: VoterKey,
-  rules: Rules,
-  is_in_person: Bool,
-  status: Status,
-) {
-  claim if files.get(key) is some(file) {
-    submissions_with(files, rules, is_in_person, status)
-      == submissions_with(files.without(key), rules, is_in_person, status)
-        + number_with(rules, file, file.submissions.size, is_in_person, status)
-  }
-}
-
-proof fn none_with(files: SpecMap<VoterKey, VoterFile>, rules: Rules, status: Status) {
-  claim (voters_with(files, rules, status) == 0) == every key: VoterKey {
-    if files.get(key) is some(file) { not outcomes.has_status(rules, file, status) }
-  }
-}
-
-proof fn one_voter_fewer(
-  files: SpecMap<VoterKey, VoterFile>,
-  key: VoterKey,
-  rules: Rules,
-  status: Status,
-) {
-  claim if files.get(key) is some(file) {
-    voters_with(files, rules, status)
-      == voters_with(files.without(key), rules, status)
-        + if outcomes.has_status(rules, file, status) { 1 } else { 0 }
-  }
-}
-
-// This reads every file of the election.
-pub fn State.accounting(self, election_id: Str, rules: Rules) -> Accounting {
-  spec files = @files_of(election_id)
-  claim result.pending_voters == voters_with(files, rules, :pending)
-  claim result.accepted() == voters_with(files, rules, :accepted)
-
-  claim every is_in_person: Bool {
-    every status: Status {
-      result.under(is_in_person, status) == submissions_with(files, rules, is_in_person, status)
-    }
-  }
-
-  var sum = Accounting {}
-  spec var left = files
-  for row in @files.all().under(election_id) {
-    invariant every key: VoterKey { identical(left.get(key), _rest.rows_left().get(key)) }
-    invariant sum.pending_voters + voters_with(left, rules, :pending)
-      == voters_with(files, rules, :pending)
-    invariant sum.envelopes.accepted
-        + sum.in_person_votes.accepted
-        + voters_with(left, rules, :accepted)
-      == voters_with(files, rules, :accepted)
-
-    invariant every is_in_person: Bool {
-      every status: Status {
-        sum.under(is_in_person, status) + submissions_with(left, rules, is_in_person, status)
-          == submissions_with(files, rules, is_in_person, status)
-      }
-    }
-
-    sum.add(rules, row.value())
-    prove every is_in_person: Bool {
-      every status: Status {
-        sum.under(is_in_person, status)
-            + submissions_with(left.without(row.key()), rules, is_in_person, status)
-          == submissions_with(files, rules, is_in_person, status)
-      }
-    } by {
-      one_file_fewer(left, row.key(), rules, is_in_person, status)
-    }
-
-    proof one_voter_fewer(left, row.key(), rules, :pending)
-    proof one_voter_fewer(left, row.key(), rules, :accepted)
-    spec left = left.without(row.key())
-  }
-
-  // No file is left out.
-  prove left.entry_list().size == 0
-  sum
-}
-
-pub fn State.progress(self, election_id: Str, rules: Rules) -> Progress {
-  spec accepted = voters_with(@files_of(election_id), rules, :accepted)
-  claim result.counted == @counted(election_id, :ballots)
-  claim result.counted + result.uncounted == accepted
-  claim result.pending_voters == voters_with(@files_of(election_id), rules, :pending)
-  claim result.outstanding() == @ballots_to_come(election_id, rules)
-  claim result.is_final() == @is_final(election_id, rules)
-
-  proof none_with(@files_of(election_id), rules, :pending)
-  prove every key: VoterKey {
-    identical(
-      @files_of(election_id).get(key),
-      if key.0 == election_id { @files.row(key) } else { none },
-    )
-  }
-
-  (sum, counted) = (@accounting(election_id, rules), @ballots_counted(election_id))
-  Progress { counted, uncounted: sum.accepted() - counted, pending_voters: sum.pending_voters }
-}
-
-// One for each voter whose ballot counts or may yet count, less those that have been counted.
-pub spec fn State.ballots_to_come(self, election_id: Str, rules: Rules) -> Int {
-  files = @files_of(election_id)
-  voters_with(files, rules, :accepted)
-    + voters_with(files, rules, :pending)
-    - @counted(election_id, :ballots)
-}
-
-// Whether as many ballots are counted as were accepted, and no submission is pending.
-pub spec fn State.is_final(self, election_id: Str, rules: Rules) -> Bool {
-  @counted(election_id, :ballots) == voters_with(@files_of(election_id), rules, :accepted)
-    and every key: VoterKey {
-      if key.0 == election_id and @files.row(key) is some(file) {
-        every at in 0..file.submissions.size { outcomes.status(rules, file, at) is not :pending }
-      }
-    }
 }
 
 // Returns the id and the file of the voter whose submission this is.

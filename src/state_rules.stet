@@ -2,6 +2,7 @@
 // also proved that no route breaks one that uses `keeps_rule`.
 import server/saved_state { Tx }
 import ./access
+import ./accounting
 import ./ballot { Figure }
 import ./breakdown { Breakdown }
 import ./election { Certificate, Race, Rules, Setup }
@@ -269,7 +270,8 @@ pub fn guard_counts(before: State, after: State, edit tx: Tx) {
 
     rules = election.setup.rules
     after.ballots_counted(id) + after.box.held_back(id)
-      == (taken_on_paper(after, id, rules)?.size else after.accounting(id, rules).accepted())
+      == (taken_on_paper(after, id, rules)?.size
+        else accounting.add_up(after, id, rules).accepted())
   })
 
   tx.guard_rule("a count takes as many ballots as were accepted", adds_up)
@@ -426,7 +428,9 @@ pub fn guard_breakdowns(before: State, after: State, edit tx: Tx) {
 }
 
 fn is_final_count(after: State, election_id: Str, rules: Rules) -> Bool {
-  if rules.is_paper() { return after.progress(election_id, rules).is_final() }
+  if rules.is_paper() {
+    return accounting.progress(after, election_id, rules).is_final()
+  }
 
   // A count holds ballots back until the election is final, so this needn't read every file.
   after.box.held_back(election_id) == 0
@@ -493,7 +497,7 @@ pub fn guard_certificates(before: State, after: State, edit tx: Tx) {
     election = later else return true
     if election.certificates.is_empty() { return true }
 
-    outstanding = after.progress(id, election.setup.rules).outstanding()
+    outstanding = accounting.progress(after, id, election.setup.rules).outstanding()
     batches = after.batches_of(id)
     election.is_closed() and every at, race in election.setup.races {
       if election.certificates.get(race.id) is some(certificate) {

@@ -22,8 +22,8 @@ pub data ElectionView is Json { setup: Setup, is_closed: Bool, accounting: Accou
 
 pub fn election(state: State, election_id: Str) -> ElectionView {
   found = state.election(election_id)
-  accounting = state.accounting(election_id, found.setup.rules)
-  ElectionView { setup: found.setup, is_closed: found.is_closed(), accounting }
+  sum = accounting.add_up(state, election_id, found.setup.rules)
+  ElectionView { setup: found.setup, is_closed: found.is_closed(), accounting: sum }
 }
 
 pub data SubmissionView is Json {

@@ -1,7 +1,7 @@
 // Logging envelopes, replacements and votes in person, and accounting for them.
 import json
 import server/scenarios { day, wait }
-import /src/accounting { Accounting, Totals }
+import /src/accounting { Accounting, StatusCounts }
 import /src/samples { on_paper, usual_setup }
 import ./office { Office, is_bad, is_refused, open_office, with_server }
 
@@ -122,8 +122,8 @@ test "every envelope is accounted for, and those that need a ruling are listed" 
     expected = Accounting {
       eligible_voters: 4,
       pending_voters: 2,
-      envelopes: Totals { logged: 5, rejected: 1, replaced: 1, pending: 3 },
-      in_person_votes: Totals { logged: 1, accepted: 1 },
+      envelopes: StatusCounts { logged: 5, rejected: 1, replaced: 1, pending: 3 },
+      in_person_votes: StatusCounts { logged: 1, accepted: 1 },
     }
 
     expect office.clerk.get("/elections/e").json_at("accounting") == json.encode(expected)
