@@ -5,6 +5,7 @@ import json { Json }
 import ./election { Rules }
 import ./outcomes { Status }
 import ./state { State, VoterKey }
+import ./totals
 import ./voter_file { VoterFile }
 
 pub data StatusCounts {
@@ -195,7 +196,7 @@ pub fn Progress.is_final(self) -> Bool { @outstanding() == 0 }
 
 pub fn progress(state: State, election_id: Str, rules: Rules) -> Progress {
   spec accepted = voters_with(state.files_of(election_id), rules, :accepted)
-  claim result.counted == state.counted(election_id, :ballots)
+  claim result.counted == totals.counted(state, election_id, :ballots)
   claim result.counted + result.uncounted == accepted
   claim result.pending_voters == voters_with(state.files_of(election_id), rules, :pending)
   claim result.outstanding() == ballots_to_come(state, election_id, rules)
@@ -209,7 +210,7 @@ pub fn progress(state: State, election_id: Str, rules: Rules) -> Progress {
     )
   }
 
-  (sum, counted) = (add_up(state, election_id, rules), state.ballots_counted(election_id))
+  (sum, counted) = (add_up(state, election_id, rules), totals.ballots_counted(state, election_id))
   Progress { counted, uncounted: sum.accepted() - counted, pending_voters: sum.pending_voters }
 }
 
@@ -218,12 +219,13 @@ pub spec fn ballots_to_come(state: State, election_id: Str, rules: Rules) -> Int
   files = state.files_of(election_id)
   voters_with(files, rules, :accepted)
     + voters_with(files, rules, :pending)
-    - state.counted(election_id, :ballots)
+    - totals.counted(state, election_id, :ballots)
 }
 
 // Whether as many ballots are counted as were accepted, and no submission is pending.
 pub spec fn is_final(state: State, election_id: Str, rules: Rules) -> Bool {
-  state.counted(election_id, :ballots) == voters_with(state.files_of(election_id), rules, :accepted)
+  totals.counted(state, election_id, :ballots)
+      == voters_with(state.files_of(election_id), rules, :accepted)
     and every key: VoterKey {
       if key.0 == election_id and state.files.row(key) is some(file) {
         every at in 0..file.submissions.size { outcomes.status(rules, file, at) is not :pending }

@@ -4,6 +4,7 @@ import ./paper
 import ./results
 import ./samples { marks, usual_setup }
 import ./state { State }
+import ./totals
 
 // Ann is alone in her group, which joins South, and her ballot is accepted after closing.
 fn with_late_voter(ann: Text, south: [Text]) -> State {
@@ -25,7 +26,7 @@ pub fn remains(state: State) -> Remains {
     bundles: (state.box.held.all().values() + state.box.counted.all().values()).map(
       it => it.ballots
     ),
-    batches: state.batches_of("e"),
+    batches: totals.batches_of(state, "e"),
     breakdown: state.breakdowns.get("e"),
   }
 }
@@ -144,7 +145,7 @@ test "each accepted ballot is as likely as any other to be held back" {
   cast(edit open, "North", List.filled_by(6, at => if at == ben_at { Text("Ben") } else { "Ada" }))
   mail(edit open, "ann", "North", "Ada", is_witnessed: false)
   for _ in 0..400 {
-    times_held += 1 - closed(open).batches_of("e")[0].tallies[0].votes[1]
+    times_held += 1 - totals.batches_of(closed(open), "e")[0].tallies[0].votes[1]
   }
 
   // Three of the six are held back, and 60 is six standard deviations.

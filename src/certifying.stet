@@ -5,6 +5,7 @@ import ./accounting
 import ./ballot_box
 import ./election { Certificate, Draw }
 import ./state { State }
+import ./totals
 import ./winners
 
 // A tied race needs a `draw`, and any other is refused if it has one.
@@ -25,7 +26,7 @@ pub fn certify(
           winners.are_safe(
             result.winners,
             asked,
-            candidate => (old state).counted(election_id, :race(race_at, :votes(candidate))),
+            candidate => totals.counted(old state, election_id, :race(race_at, :votes(candidate))),
             accounting.ballots_to_come(old state, election_id, was.setup.rules),
           )
         }
@@ -43,7 +44,7 @@ pub fn certify(
             result.winners,
             sent.drawn,
             asked,
-            candidate => (old state).counted(election_id, :race(race_at, :votes(candidate))),
+            candidate => totals.counted(old state, election_id, :race(race_at, :votes(candidate))),
           )
         }
       }
@@ -68,9 +69,9 @@ pub fn certify(
   }
 
   race = election.setup.races[at]
-  votes = ballot_box.total(state.batches_of(election_id), at, race).votes
+  votes = ballot_box.total(totals.batches_of(state, election_id), at, race).votes
   prove every candidate, number in votes {
-    number == state.counted(election_id, :race(at, :votes(candidate)))
+    number == totals.counted(state, election_id, :race(at, :votes(candidate)))
   }
 
   prove every other, it in election.setup.races { it.id[..] != race_id or other == at }

@@ -19,6 +19,7 @@ import ./samples { march, usual_setup }
 import ./views { SubmissionView, VoterSearch }
 import ./voter_file { Voter }
 import ./outcomes
+import ./totals
 import ./winners { Tie }
 
 // A vote in person has no `packet`.
@@ -135,14 +136,15 @@ fn Game.true_by_group(self, race: Race, ballots: [Cast]) -> List<BatchView>? {
 // ballots, and never change.
 fn Game.check_results(edit self) {
   ballots = @accepted_ballots()
-  is_final = @with_status(:pending).is_empty() and @state.ballots_counted("e") == ballots.size
+  is_final =
+    @with_status(:pending).is_empty() and totals.ballots_counted(@state, "e") == ballots.size
 
-  totals = results.all_races(@state, "e").races.map(race => race.total)
+  shown = results.all_races(@state, "e").races.map(race => race.total)
   for at, race in @setup.races {
     one = results.one_race(@state, "e", race.id)
-    expect totals[at] == if is_final { some(true_total(race, ballots)) } else { none }
-    expect one.race.total == totals[at]
-    expect one.race.tie == if totals[at] is some(total) { true_tie(race, total) } else { none }
+    expect shown[at] == if is_final { some(true_total(race, ballots)) } else { none }
+    expect one.race.total == shown[at]
+    expect one.race.tie == if shown[at] is some(total) { true_tie(race, total) } else { none }
     if @draws.get(race.id) is some(drawn) {
       expect one.race.certificate == drawn and one.race.winners == drawn.winners
     }
@@ -151,13 +153,13 @@ fn Game.check_results(edit self) {
     if is_final and one.by_group is none { @expect_only_totals_stored(at) }
   }
 
-  if @first_totals is some(first) { expect totals == first }
-  if is_final { @first_totals = totals }
+  if @first_totals is some(first) { expect shown == first }
+  if is_final { @first_totals = shown }
 }
 
 // Apart from the totals, every number that's stored for the race is 0.
 fn Game.expect_only_totals_stored(self, race_at: Size) {
-  expect @state.batches_of("e").map(batch => batch.groups) == [[]]
+  expect totals.batches_of(@state, "e").map(batch => batch.groups) == [[]]
   for entry in @state.breakdowns.all().values().flat_map(it => it.entries) {
     tally = entry.batch.tallies[race_at]
     expect tally.votes.sum() + tally.blank + tally.overvoted == 0
@@ -537,7 +539,7 @@ fn check_ending(game: Game) {
   expect game.cast.all(it => not game.state.box.is_sealed("e", it.serial))
 
   is_too_small = 0 < accepted.size < game.setup.rules.smallest_group
-  expect game.state.ballots_counted("e") == if is_too_small { 0 } else { accepted.size }
+  expect totals.ballots_counted(game.state, "e") == if is_too_small { 0 } else { accepted.size }
   for race in results.all_races(game.state, "e").races {
     if race.certificate is some(certificate) { expect race.winners == certificate.winners }
   }

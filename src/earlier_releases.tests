@@ -14,6 +14,7 @@ import ./results
 import ./samples { ballots_for, march, marks }
 import ./sorting
 import ./state { State }
+import ./totals
 import ./views
 
 // Stores what closing did before hidden votes were erased, if nothing was pending.
@@ -23,7 +24,11 @@ fn State.close_without_erasing(edit self) {
   var breakdown = Breakdown(setup, accepted)
   @box.add_to(edit breakdown, "e", setup.races, accepted)
   @breakdowns.insert("e", breakdown)
-  @replace_batches("e", @box.count("e", setup, accepted, false) else panic("they're enough"))
+  totals.replace_batches(
+    edit self,
+    "e",
+    @box.count("e", setup, accepted, false) else panic("they're enough"),
+  )
   @elections.put("e", Election { setup, counts: 1 })
 }
 

@@ -5,6 +5,7 @@ import ./ballot_box
 import ./breakdown { Breakdown, Entry }
 import ./election { Setup }
 import ./state { State }
+import ./totals
 
 pub fn erase_hidden_votes(edit state: State, election_id: Str, setup: Setup) {
   // Until then, a late ballot may end an entry's voting alike.
@@ -26,7 +27,7 @@ pub fn erase_hidden_votes(edit state: State, election_id: Str, setup: Setup) {
 pub fn separate_old_totals(edit state: State, election_id: Str, setup: Setup) {
   claim every figure: Figure {
     if figure.is_in(setup.races) {
-      state.counted(election_id, figure) == old state.counted(election_id, figure)
+      totals.counted(state, election_id, figure) == totals.counted(old state, election_id, figure)
     }
   }
 
@@ -40,11 +41,11 @@ pub fn separate_old_totals(edit state: State, election_id: Str, setup: Setup) {
     return
   }
 
-  totals = ballot_box.merge(batches, setup.races)
-  if totals.ballots < setup.rules.smallest_group { panic("no count takes so few ballots") }
+  whole = ballot_box.merge(batches, setup.races)
+  if whole.ballots < setup.rules.smallest_group { panic("no count takes so few ballots") }
 
   entries = batches.map(batch => Entry { groups: batch.groups, batch })
   state.breakdowns.insert(election_id, Breakdown { entries })
-  state.replace_batches(election_id, totals)
+  totals.replace_batches(edit state, election_id, whole)
   state.box.mix_counted(election_id)
 }

@@ -15,6 +15,7 @@ import ./paper
 import ./recording
 import ./results
 import ./state { database, State }
+import ./totals
 import ./views { LotSearch, VoterSearch }
 import ./voter_file { Packet, Voter }
 
@@ -208,13 +209,13 @@ pub fn make_count(edit state: State, now: Moment, election_id: Str, kind: Count)
       and (old state).elections.row(election_id)?.is_closed() == true
       and state.breakdowns.row(election_id) is some(stored) {
     stored.entries.map(entry => entry.groups)
-      == (old state).batches_of(election_id).map(batch => batch.groups)
+      == totals.batches_of(old state, election_id).map(batch => batch.groups)
   }
 
   claim if succeeds {
     (old state).elections.row(election_id)?.setup is some(setup)
       and result.counted
-        == old state.counted(election_id, :ballots)
+        == totals.counted(old state, election_id, :ballots)
           + counting.number_to_take(old state, election_id, setup)
       and result.counted + result.uncounted
         == voters_with((old state).files_of(election_id), setup.rules, :accepted)

@@ -7,6 +7,7 @@ import ./ballot_box { Batch }
 import ./breakdown
 import ./election { Certificate, Election, Race, Setup }
 import ./state { State }
+import ./totals
 import ./winners { Tie }
 
 pub data TallyView { votes: Map<Text, Int>, blank: Int, overvoted: Int }
@@ -65,10 +66,10 @@ fn summary(election: Election, batches: [Batch], progress: Progress, race_at: Si
   prove every state: State {
     every id: Text {
       if are_read_from(state, id, election.setup, batches, progress) {
-        total.blank == state.counted(id, :race(race_at, :blank))
-          and total.overvoted == state.counted(id, :race(race_at, :overvoted))
+        total.blank == totals.counted(state, id, :race(race_at, :blank))
+          and total.overvoted == totals.counted(state, id, :race(race_at, :overvoted))
           and every at, votes in total.votes {
-            votes == state.counted(id, :race(race_at, :votes(at)))
+            votes == totals.counted(state, id, :race(race_at, :votes(at)))
           }
       }
     }
@@ -98,7 +99,7 @@ spec fn are_read_from(
   progress: Progress,
 ) -> Bool {
   (every figure: Figure {
-    batches.sum(batch => batch.number(figure)) == state.counted(id, figure)
+    batches.sum(batch => batch.number(figure)) == totals.counted(state, id, figure)
   })
     and progress.uncounted + progress.pending_voters
       == accounting.ballots_to_come(state, id, setup.rules)
@@ -119,7 +120,7 @@ spec fn RaceSummary.is_true_to(
   @id == race.id
     and (@total is not none) == accounting.is_final(state, election_id, setup.rules)
     and (if @total is some(total) {
-      total.shows(race, line => state.counted(election_id, :race(race_at, line)))
+      total.shows(race, line => totals.counted(state, election_id, :race(race_at, line)))
     })
     and (@tie is none or accounting.is_final(state, election_id, setup.rules))
     and state.elections.row(election_id) is some(election)
@@ -130,7 +131,7 @@ spec fn RaceSummary.is_true_to(
       winners.are_safe(
         names,
         race,
-        candidate => state.counted(election_id, :race(race_at, :votes(candidate))),
+        candidate => totals.counted(state, election_id, :race(race_at, :votes(candidate))),
         accounting.ballots_to_come(state, election_id, setup.rules),
       )
     })
@@ -147,7 +148,7 @@ pub fn all_races(state: State, election_id: Str) -> Results {
   }
 
   election = state.closed_election(election_id)
-  batches = state.batches_of(election_id)
+  batches = totals.batches_of(state, election_id)
   progress = accounting.progress(state, election_id, election.setup.rules)
   races = List.filled_by(election.setup.races.size, at => summary(election, batches, progress, at))
   Results { progress, races }
@@ -249,7 +250,7 @@ pub fn one_race(state: State, election_id: Str, race_id: Str) -> RaceResults {
 
   election = state.closed_election(election_id)
   at = election.setup.position_of(race_id)
-  batches = state.batches_of(election_id)
+  batches = totals.batches_of(state, election_id)
   progress = accounting.progress(state, election_id, election.setup.rules)
   prove are_read_from(state, election_id, election.setup, batches, progress)
   RaceResults {

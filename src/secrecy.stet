@@ -17,6 +17,7 @@ import ./requests { Change, Count, Get, NewSubmission }
 import ./results
 import ./sorting
 import ./state { State }
+import ./totals
 import ./winners
 
 type Outcome = replied(http.Response) | refused(error.Error)
@@ -53,10 +54,10 @@ spec fn differ_in_early_votes(a: State, b: State, election_id: Str) -> Bool {
   progress = accounting.progress(a, election_id, setup.rules)
   (progress.pending_voters > 0 or progress.uncounted > 0)
     and identical(b, State { ..a, batches: b.batches, breakdowns: b.breakdowns })
-    and a.ballots_counted(election_id) == b.ballots_counted(election_id)
+    and totals.ballots_counted(a, election_id) == totals.ballots_counted(b, election_id)
     and every at, race in setup.races {
-      has_won(race, at, a.batches_of(election_id), progress.outstanding())
-        == has_won(race, at, b.batches_of(election_id), progress.outstanding())
+      has_won(race, at, totals.batches_of(a, election_id), progress.outstanding())
+        == has_won(race, at, totals.batches_of(b, election_id), progress.outstanding())
     }
 }
 
@@ -120,7 +121,7 @@ pub fn early_votes_change_no_certificate(
 // `by_group`, shown or hidden. `ballots_change_no_reply` says the same of what's in the box.
 pub proof fn counts_change_no_breakdown(a: State, b: State, election_id: Str, race_id: Str) {
   require a.breakdowns.has(election_id), identical(b, State { ..a, batches: b.batches })
-  require a.ballots_counted(election_id) == b.ballots_counted(election_id)
+  require totals.ballots_counted(a, election_id) == totals.ballots_counted(b, election_id)
 
   claim if results.one_race(a, election_id, race_id) returns first {
     if results.one_race(b, election_id, race_id) returns second {
@@ -284,7 +285,8 @@ pub fn marks_change_no_count(
 ) -> ProofOnly<Bool> fails nothing {
   proved require differ_in_votes(a, b) and a.box.seals_the_same(b.box, election_id)
   proved require a.box.held_back(election_id) == b.box.held_back(election_id)
-  proved require a.counted(election_id, :ballots) == b.counted(election_id, :ballots)
+  proved require totals.counted(a, election_id, :ballots)
+    == totals.counted(b, election_id, :ballots)
   claim result
 
   proof if a.elections.row(election_id)?.setup is some(setup) {

@@ -3,12 +3,12 @@ import error
 import server/saved_state { Tx }
 import server/store
 import ./actions { Entry }
-import ./ballot { Figure }
 import ./ballot_box { BallotBox, Batch }
 import ./breakdown { Breakdown }
 import ./election { Election }
 import ./lot { Lot }
 import ./state_rules
+import ./totals
 import ./voter_file { VoterFile }
 
 // An election's id and a voter's.
@@ -76,96 +76,14 @@ pub spec fn State.is_in_a_lot(self, election_id: Str, serial: Str) -> Bool {
   }
 }
 
-pub fn State.batches_of(self, election_id: Str) -> List<Batch> {
-  claim every figure: Figure {
-    result.sum(batch => batch.number(figure)) == @counted(election_id, figure)
-  }
-
-  var batches = List<Batch>()
-  spec var left = @batch_rows(election_id)
-  for row in @batches.all().under(election_id) {
-    invariant every key: (Text, Int) { identical(left.get(key), _rest.rows_left().get(key)) }
-    invariant every figure: Figure {
-      batches.sum(batch => batch.number(figure)) + sum_of(left, figure)
-        == @counted(election_id, figure)
-    }
-
-    batches.push(row.value())
-    prove every figure: Figure {
-      sum_of(left, figure) == sum_of(left.without(row.key()), figure) + row.value().number(figure)
-    } by {
-      one_batch_fewer(left, row.key(), figure)
-    }
-
-    spec left = left.without(row.key())
-  }
-
-  batches
-}
-
-pub spec fn State.batch_rows(self, election_id: Str) -> SpecMap<(Text, Int), Batch> {
-  @batches.contents().filter((key, _) => key.0 == election_id)
-}
-
-pub spec fn sum_of(batches: SpecMap<(Text, Int), Batch>, figure: Figure) -> Int {
-  batches.entry_list().sum(row => row.value.number(figure))
-}
-
-// The figure, over all that the election's counts have saved.
-pub spec fn State.counted(self, election_id: Str, figure: Figure) -> Int {
-  sum_of(@batch_rows(election_id), figure)
-}
-
-pub proof fn one_batch_fewer(
-  batches: SpecMap<(Text, Int), Batch>,
-  key: (Text, Int),
-  figure: Figure,
-) {
-  claim if batches.get(key) is some(batch) {
-    sum_of(batches, figure) == sum_of(batches.without(key), figure) + batch.number(figure)
-  }
-}
-
-// Makes this the election's only batch.
-pub fn State.replace_batches(edit self, election_id: Str, take batch: Batch) {
-  claim identical(self, State { ..old self, batches: @batches })
-  claim every key: (Text, Int) {
-    identical(
-      @batches.row(key),
-      if key.0 != election_id {
-        (old self).batches.row(key)
-      } else if key.1 == 0 {
-        some(old batch)
-      } else {
-        none
-      },
-    )
-  }
-
-  claim every figure: Figure { @counted(election_id, figure) == (old batch).number(figure) }
-
-  _ = @batches.remove_range(:under(election_id))
-  @batches.insert((election_id, 0), batch)
-  prove @batch_rows(election_id).without((election_id, 0)).size() == 0
-  prove every figure: Figure { @counted(election_id, figure) == (old batch).number(figure) } by {
-    one_batch_fewer(@batch_rows(election_id), (election_id, 0), figure)
-  }
-}
-
 // A closed election's votes by group, or none if some of its ballots lost their groups.
 pub fn State.batches_by_group(self, election_id: Str) -> List<Batch>? {
   if @breakdowns.read(election_id, it => it.batches()) is some(batches) { return batches }
 
   // It was closed before breakdowns were kept. The count at closing went by group then, and a later
   // one didn't.
-  batches = @batches_of(election_id)
+  batches = totals.batches_of(self, election_id)
   if batches.any(batch => batch.groups.is_empty()) { none } else { batches }
-}
-
-pub fn State.ballots_counted(self, election_id: Str) -> Int {
-  claim result == @counted(election_id, :ballots)
-
-  @batches_of(election_id).sum(batch => batch.ballots)
 }
 
 pub spec fn State.files_of(self, election_id: Str) -> SpecMap<VoterKey, VoterFile> {

@@ -13,6 +13,7 @@ import ./state { State }
 import ./strays { has_no_strays }
 import ./voter_file { Challenge, VoterFile }
 import ./ballot_box { Batch }
+import ./totals
 
 pub fn guard_elections(before: State, after: State, edit tx: Tx) {
   by_board = after.elections.all_changes(before.elections, (_, _, _) => access.is_board(tx.role))
@@ -269,7 +270,7 @@ pub fn guard_counts(before: State, after: State, edit tx: Tx) {
     if not is_count(before, after, id) { return true }
 
     rules = election.setup.rules
-    after.ballots_counted(id) + after.box.held_back(id)
+    totals.ballots_counted(after, id) + after.box.held_back(id)
       == (taken_on_paper(after, id, rules)?.size
         else accounting.add_up(after, id, rules).accepted())
   })
@@ -284,7 +285,7 @@ pub fn guard_counts(before: State, after: State, edit tx: Tx) {
   only_adds = after.elections.all_changes(before.elections, (id, _, later) => {
     setup = later?.setup else return true
     not is_count(before, after, id)
-      or adds_votes(before.batches_of(id), after.batches_of(id), setup)
+      or adds_votes(totals.batches_of(before, id), totals.batches_of(after, id), setup)
   })
 
   kept_only_adds = tx.keeps_rule(
@@ -379,7 +380,8 @@ pub fn guard_breakdowns(before: State, after: State, edit tx: Tx) {
     if earlier is none and closed_rules(before, id) is none { return true }
 
     // Before breakdowns were kept, closing left the groups in its batches.
-    settled = earlier.map(it => grouping(it)) else before.batches_of(id).map(it => it.groups)
+    settled =
+      earlier.map(it => grouping(it)) else totals.batches_of(before, id).map(it => it.groups)
     later.map(it => grouping(it)) == settled
   })
 
@@ -403,8 +405,10 @@ pub fn guard_breakdowns(before: State, after: State, edit tx: Tx) {
     races = later?.setup.races else return true
     if not is_count(before, after, id) { return true }
 
-    after.breakdowns.read(id, it => after.box.agrees_with(it, id, after.batches_of(id), races))
-      else true
+    after.breakdowns.read(
+      id,
+      it => after.box.agrees_with(it, id, totals.batches_of(after, id), races),
+    ) else true
   })
 
   tx.guard_rule("the entries add up to the totals and the ballots held back", has_all_votes)
@@ -498,7 +502,7 @@ pub fn guard_certificates(before: State, after: State, edit tx: Tx) {
     if election.certificates.is_empty() { return true }
 
     outstanding = accounting.progress(after, id, election.setup.rules).outstanding()
-    batches = after.batches_of(id)
+    batches = totals.batches_of(after, id)
     election.is_closed() and every at, race in election.setup.races {
       if election.certificates.get(race.id) is some(certificate) {
         if certificate.draw is none {
@@ -523,7 +527,7 @@ pub fn guard_certificates(before: State, after: State, edit tx: Tx) {
           certificate.winners,
           draw.drawn,
           race,
-          ballot_box.total(after.batches_of(id), at, race).votes,
+          ballot_box.total(totals.batches_of(after, id), at, race).votes,
         )
       } else {
         true
