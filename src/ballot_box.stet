@@ -502,16 +502,29 @@ pub fn BallotBox.count_lots(
   batch
 }
 
-pub fn BallotBox.mix_counted(edit self, election_id: Str) { @keep_counted(election_id, []) }
-
 // Mixes these ballots in with all that were counted before, so that none can be traced to its
 // count.
 fn BallotBox.keep_counted(edit self, election_id: Str, take ballots: List<Ballot>) {
   var all = ballots
-  for (_, earlier) in @counted.remove_range(:under(election_id)) { all.extend(earlier.ballots) }
+  all.append(@remove_counted(election_id))
+  @store_shuffled(election_id, all)
+}
 
-  mixing.shuffle(edit all)
-  for at, part in all.chunks(bundle_size).list() {
+// Shuffles together counted ballots that were stored apart.
+pub fn BallotBox.mix_counted(edit self, election_id: Str) {
+  all = @remove_counted(election_id)
+  @store_shuffled(election_id, all)
+}
+
+fn BallotBox.remove_counted(edit self, election_id: Str) -> List<Ballot> {
+  var all = List<Ballot>()
+  for (_, earlier) in @counted.remove_range(:under(election_id)) { all.extend(earlier.ballots) }
+  all
+}
+
+fn BallotBox.store_shuffled(edit self, election_id: Str, take ballots: List<Ballot>) {
+  mixing.shuffle(edit ballots)
+  for at, part in ballots.chunks(bundle_size).list() {
     @counted.insert((election_id, at), Bundle { ballots: copy part })
   }
 }

@@ -5,6 +5,7 @@ import ./accounting { Progress }
 import ./ballot { Figure, Line }
 import ./ballot_box { Accepted }
 import ./breakdown { Breakdown }
+import ./earlier_releases
 import ./election { Election, Rules, Setup }
 import ./erasing
 import ./lot { Lot }
@@ -18,16 +19,9 @@ import ./totals
 
 pub fn count_again(edit state: State, election_id: Str) -> Progress {
   claim if succeeds { is_one_count(old state, state, election_id) }
-  claim if succeeds
-      and not old state.breakdowns.has(election_id)
-      and (old state).elections.row(election_id)?.is_closed() == true
-      and state.breakdowns.row(election_id) is some(stored) {
-    stored.entries.map(entry => entry.groups)
-      == totals.batches_of(old state, election_id).map(batch => batch.groups)
-  }
 
   election = state.closed_election(election_id)
-  erasing.separate_old_totals(edit state, election_id, election.setup)
+  earlier_releases.prepare_to_erase(edit state, election_id, election.setup)
   prove number_to_take(state, election_id, election.setup)
     == number_to_take(old state, election_id, election.setup)
   prove keeps_entries(old state, state, election_id)

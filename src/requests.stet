@@ -203,15 +203,6 @@ pub fn count(request: Request, caller: SignedIn<Text>, election_id: Str, kind: C
 pub fn make_count(edit state: State, now: Moment, election_id: Str, kind: Count) -> Progress {
   claim if succeeds { counting.is_one_count(old state, state, election_id) }
 
-  // An election that was closed before breakdowns were kept has its groups in its batches.
-  claim if succeeds
-      and not old state.breakdowns.has(election_id)
-      and (old state).elections.row(election_id)?.is_closed() == true
-      and state.breakdowns.row(election_id) is some(stored) {
-    stored.entries.map(entry => entry.groups)
-      == totals.batches_of(old state, election_id).map(batch => batch.groups)
-  }
-
   claim if succeeds {
     (old state).elections.row(election_id)?.setup is some(setup)
       and result.counted

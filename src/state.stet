@@ -5,10 +5,10 @@ import server/store
 import ./actions { Entry }
 import ./ballot_box { BallotBox, Batch }
 import ./breakdown { Breakdown }
+import ./earlier_releases
 import ./election { Election }
 import ./lot { Lot }
 import ./state_rules
-import ./totals
 import ./voter_file { VoterFile }
 
 // An election's id and a voter's.
@@ -32,8 +32,7 @@ pub type State {
   pub files: Files = store.Table(),
   pub history: History = store.Table(),
   pub box: BallotBox = BallotBox(),
-  // What has been counted, by election and then in order. A count leaves one batch, so only an
-  // election that was closed before breakdowns were kept can have more.
+  // by election, and then 0 unless an earlier release stored them (earlier_releases.stet)
   pub batches: store.Table<(Text, Int), Batch> = store.Table(),
   pub breakdowns: store.Table<Text, Breakdown> = store.Table(),  // by election, from its closing
   pub lots: store.Table<(Text, Int), Lot> = store.Table(),       // by election, and numbered from 1
@@ -78,12 +77,8 @@ pub spec fn State.is_in_a_lot(self, election_id: Str, serial: Str) -> Bool {
 
 // A closed election's votes by group, or none if some of its ballots lost their groups.
 pub fn State.batches_by_group(self, election_id: Str) -> List<Batch>? {
-  if @breakdowns.read(election_id, it => it.batches()) is some(batches) { return batches }
-
-  // It was closed before breakdowns were kept. The count at closing went by group then, and a later
-  // one didn't.
-  batches = totals.batches_of(self, election_id)
-  if batches.any(batch => batch.groups.is_empty()) { none } else { batches }
+  @breakdowns.read(election_id, it => it.batches())
+    else earlier_releases.batches_by_group(self, election_id)
 }
 
 pub spec fn State.files_of(self, election_id: Str) -> SpecMap<VoterKey, VoterFile> {

@@ -5,6 +5,7 @@ import ./access
 import ./accounting
 import ./ballot { Figure }
 import ./breakdown { Breakdown }
+import ./earlier_releases
 import ./election { Certificate, Race, Rules, Setup }
 import ./lot { Lot }
 import ./outcomes
@@ -379,9 +380,7 @@ pub fn guard_breakdowns(before: State, after: State, edit tx: Tx) {
   is_settled = after.breakdowns.all_changes(before.breakdowns, (id, earlier, later) => {
     if earlier is none and closed_rules(before, id) is none { return true }
 
-    // Before breakdowns were kept, closing left the groups in its batches.
-    settled =
-      earlier.map(it => grouping(it)) else totals.batches_of(before, id).map(it => it.groups)
+    settled = earlier.map(it => grouping(it)) else earlier_releases.grouping(before, id)
     later.map(it => grouping(it)) == settled
   })
 

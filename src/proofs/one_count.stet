@@ -7,6 +7,7 @@ pub spec fn is_one_count(before: State, after: State, id: Str) -> Bool {
   counts_once_more(before, after, id, was)
     and grows_by(before, after, id, was.setup, number_to_take(before, id, was.setup))
     and keeps_entries(before, after, id)
+    and earlier_releases.keeps_grouping(before, after, id)
     and (was.is_closed() or (after.breakdowns.has(id) and has_no_strays(after.files, id)))
     and state_rules.keeps_ballots(before, after)
     and state_rules.keeps_agreed_readings(before, after)
