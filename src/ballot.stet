@@ -130,6 +130,10 @@ fn not_on_ballot() -> error.Error {
 // One race's votes on some ballots. A ballot with more marks than seats counts for nobody.
 pub data Tally { votes: List<Size>, blank: Size, overvoted: Size }
 
+pub fn Tally.empty(race: Race) -> Tally {
+  Tally { votes: List.filled(race.candidates.size, 0), blank: 0, overvoted: 0 }
+}
+
 pub spec fn Tally.number(self, line: Line) -> Int {
   match line {
     :votes(candidate) => @votes.get(candidate) else 0

@@ -1,11 +1,12 @@
 // Where ballots are kept. The tables are private, so this is the only module that can read one, and
 // all that it gives out is tallies, and whether two readings of a lot agree.
 import server/store
-import ./ballot { Ballot, Figure, Line, Tally }
+import ./ballot { Ballot, Figure }
 import ./breakdown { Breakdown }
 import ./election { Race, Setup }
 import ./lot { Lot }
 import ./mixing
+import ./votes { Votes }
 
 // Ballots that have lost their names, and the order that they came in.
 data Bundle { ballots: List<Ballot> }
@@ -106,50 +107,7 @@ fn BallotBox.reading(self, election_id: Str, number: Int) -> List<Ballot> {
   @readings.get((election_id, number))?.ballots else panic("the lot has been read")
 }
 
-// The votes on some ballots, with a tally for each race. A count's batch has no `groups`, since the
-// breakdown less its votes by group would leave those of the late voters.
-pub data Batch { groups: List<Text>, ballots: Size, tallies: List<Tally> }
-
-pub spec fn Batch.number(self, figure: Figure) -> Int {
-  :race(at, line) = figure else return @ballots
-  if @tallies.get(at) is some(tally) { tally.number(line) } else { 0 }
-}
-
-pub fn total(batches: [Batch], race_at: Size, race: Race) -> Tally {
-  claim result.votes.size == race.candidates.size
-  claim every candidate, votes in result.votes {
-    votes == batches.sum(batch => batch.number(:race(race_at, :votes(candidate))))
-  }
-
-  claim result.blank == batches.sum(batch => batch.number(:race(race_at, :blank)))
-  claim result.overvoted == batches.sum(batch => batch.number(:race(race_at, :overvoted)))
-
-  tallies = batches.map(batch => batch.tallies[race_at])
-  Tally {
-    votes: List.filled_by(race.candidates.size, at => tallies.sum(tally => tally.votes[at])),
-    blank: tallies.sum(tally => tally.blank),
-    overvoted: tallies.sum(tally => tally.overvoted),
-  }
-}
-
-// Adds up the batches, into one that has no `groups`.
-pub fn merge(batches: [Batch], races: [Race]) -> Batch {
-  claim every figure: Figure {
-    if figure.is_in(races) {
-      result.number(figure) == batches.sum(batch => batch.number(figure))
-    }
-  } by {
-    cases figure
-  }
-
-  Batch {
-    groups: [],
-    ballots: batches.sum(batch => batch.ballots),
-    tallies: List.filled_by(races.size, at => total(batches, at, races[at])),
-  }
-}
-
-fn batch_of(take groups: List<Text>, ballots: [Ballot], races: [Race]) -> Batch {
+fn votes_of(ballots: [Ballot], races: [Race]) -> Votes {
   claim every figure: Figure {
     if figure.is_in(races) {
       result.number(figure) == ballots.count(ballot => ballot.adds_to(races, figure))
@@ -159,21 +117,21 @@ fn batch_of(take groups: List<Text>, ballots: [Ballot], races: [Race]) -> Batch 
   }
 
   tallies = List.filled_by(races.size, at => ballot.tally(ballots, at, races[at]))
-  Batch { groups, ballots: ballots.size, tallies }
+  Votes { ballots: ballots.size, tallies }
 }
 
-// Whether the entries have the votes of the counted batches and the ballots held back, and no
+// Whether the entries have the votes of the totals and the ballots held back, and no
 // others. Once none is held back, a race may instead have been erased from them all.
 pub fn BallotBox.agrees_with(
   self,
   breakdown: Breakdown,
   election_id: Str,
-  counted: [Batch],
+  counted: Votes,
   races: [Race],
 ) -> Bool {
-  held = batch_of([], @held.get(election_id)?.ballots else [], races)
-  by_entry = merge(breakdown.entries.map(entry => entry.batch), races)
-  whole = merge(counted + [held], races)
+  held = votes_of(@held.get(election_id)?.ballots else [], races)
+  by_entry = Votes.sum(breakdown.entries.map(entry => entry.votes), races)
+  whole = Votes.sum([counted, held], races)
   by_entry.ballots == whole.ballots and every at, tally in by_entry.tallies {
     tally == whole.tallies[at] or (held.ballots == 0 and tally.is_empty())
   }
@@ -237,8 +195,8 @@ pub fn BallotBox.add_to(
   claim every at, was in old breakdown.entries {
     every figure: Figure {
       if figure.is_in(races) and was.groups.all_distinct(group => group) {
-        breakdown.entries[at].batch.number(figure)
-          == was.batch.number(figure)
+        breakdown.entries[at].votes.number(figure)
+          == was.votes.number(figure)
             + @from_groups(election_id, accepted, was.groups, races, figure)
       }
     }
@@ -255,8 +213,8 @@ pub fn BallotBox.add_to(
     invariant every at in 0..done {
       every figure: Figure {
         if figure.is_in(races) and (old breakdown).entries[at].groups.all_distinct(group => group) {
-          breakdown.entries[at].batch.number(figure)
-            == (old breakdown).entries[at].batch.number(figure) + @from_groups(
+          breakdown.entries[at].votes.number(figure)
+            == (old breakdown).entries[at].votes.number(figure) + @from_groups(
               election_id,
               accepted,
               (old breakdown).entries[at].groups,
@@ -302,7 +260,7 @@ pub fn BallotBox.add_to(
       }
     }
 
-    entry.add(batch_of(groups, ballots, races), races)
+    entry.add(groups, votes_of(ballots, races), races)
   }
 }
 
@@ -345,11 +303,11 @@ pub fn BallotBox.count(
   setup: Setup,
   accepted: [Accepted],
   expects_more: Bool,
-) -> Batch? {
+) -> Votes? {
   // Each ballot is counted or held back, as it was marked, and no other is.
   claim every figure: Figure {
     if figure.is_in(setup.races) {
-      (if result is some(batch) { batch.number(figure) } else { 0 })
+      (if result is some(votes) { votes.number(figure) } else { 0 })
           + @held_for(election_id, setup.races, figure)
         == old @held_for(election_id, setup.races, figure)
           + accepted.count(it => (old self).adds_to(election_id, it.serial, setup.races, figure))
@@ -367,9 +325,9 @@ pub fn BallotBox.count(
     )
   }
 
-  claim if result is some(batch) {
-    batch.ballots >= setup.rules.smallest_group and every figure: Figure {
-      if figure.is_in(setup.races) { batch.number(figure) <= batch.ballots }
+  claim if result is some(votes) {
+    votes.ballots >= setup.rules.smallest_group and every figure: Figure {
+      if figure.is_in(setup.races) { votes.number(figure) <= votes.ballots }
     }
   }
 
@@ -411,9 +369,9 @@ pub fn BallotBox.count(
   @held.put(election_id, Bundle { ballots: rest })
   if pool.is_empty() { return none }
 
-  batch = batch_of([], pool, setup.races)
+  votes = votes_of(pool, setup.races)
   @keep_counted(election_id, pool)
-  batch
+  votes
 }
 
 // Adds each lot's reading to its entry. The lots come with their numbers.
@@ -429,8 +387,8 @@ pub fn BallotBox.add_lots_to(
   claim every at, was in old breakdown.entries {
     every figure: Figure {
       if figure.is_in(races) {
-        breakdown.entries[at].batch.number(figure)
-          == was.batch.number(figure) + @from_lots(election_id, lots, at, races, figure)
+        breakdown.entries[at].votes.number(figure)
+          == was.votes.number(figure) + @from_lots(election_id, lots, at, races, figure)
       }
     }
   }
@@ -439,16 +397,14 @@ pub fn BallotBox.add_lots_to(
     invariant every at, was in old breakdown.entries {
       every figure: Figure {
         if figure.is_in(races) {
-          breakdown.entries[at].batch.number(figure)
-            == was.batch.number(figure) + @from_lots(election_id, lots[..seen], at, races, figure)
+          breakdown.entries[at].votes.number(figure)
+            == was.votes.number(figure) + @from_lots(election_id, lots[..seen], at, races, figure)
         }
       }
     }
 
-    breakdown.entries[it.entry].add(
-      batch_of(it.groups, @reading(election_id, number), races),
-      races,
-    )
+    added = votes_of(@reading(election_id, number), races)
+    breakdown.entries[it.entry].add(it.groups, added, races)
   }
 }
 
@@ -458,7 +414,7 @@ pub fn BallotBox.count_lots(
   election_id: Str,
   setup: Setup,
   lots: [(Int, Lot)],
-) -> Batch {
+) -> Votes {
   claim result.ballots == lots.sum(it => it.1.serials.size)
   claim result.ballots >= setup.rules.smallest_group
   claim every figure: Figure {
@@ -497,9 +453,9 @@ pub fn BallotBox.count_lots(
   if pool.size < setup.rules.smallest_group { panic("no lot is so small") }
 
   for (number, _) in lots { @discard_reading(election_id, number) }
-  batch = batch_of([], pool, setup.races)
+  votes = votes_of(pool, setup.races)
   @keep_counted(election_id, pool)
-  batch
+  votes
 }
 
 // Mixes these ballots in with all that were counted before, so that none can be traced to its

@@ -1,10 +1,11 @@
 // What a count leaves in the stored data.
+import ./ballot { Tally }
 import ./changes { cast, closed, counted_again, mail, open_election, rule_and_count }
 import ./paper
 import ./results
 import ./samples { marks, usual_setup }
 import ./state { State }
-import ./totals
+import ./totals { TotalsRow }
 
 // Ann is alone in her group, which joins South, and her ballot is accepted after closing.
 fn with_late_voter(ann: Text, south: [Text]) -> State {
@@ -18,7 +19,7 @@ fn with_late_voter(ann: Text, south: [Text]) -> State {
 }
 
 // Everything stored that was made from a ballot.
-pub data Remains { bundles: List<List<Ballot>>, batches: List<Batch>, breakdown: Breakdown? }
+pub data Remains { bundles: List<List<Ballot>>, rows: List<TotalsRow>, breakdown: Breakdown? }
 
 pub fn remains(state: State) -> Remains {
   expect state.box.sealed.size() == 0 and state.box.readings.size() == 0
@@ -26,7 +27,7 @@ pub fn remains(state: State) -> Remains {
     bundles: (state.box.held.all().values() + state.box.counted.all().values()).map(
       it => it.ballots
     ),
-    batches: totals.batches_of(state, "e"),
+    rows: totals.rows_of(state, "e"),
     breakdown: state.breakdowns.get("e"),
   }
 }
@@ -67,16 +68,17 @@ pub fn expect_only_totals_for_chief(state: State) {
   chief = results.one_race(state, "e", "chief")
   expect chief.race.total?.votes.values() == [5, 7] and chief.by_group is none
 
-  Remains { bundles, batches, breakdown } = remains(state)
-  by_entry = batches.filter(it => not it.groups.is_empty()) + (breakdown?.batches() else [])
-  expect by_entry.map(it => "{it.groups.join("+")}: {it.ballots}")
+  Remains { bundles, rows, breakdown } = remains(state)
+  expect rows.all(row => row.old_groups.is_empty())
+  entries = breakdown?.with_ballots() else []
+  expect entries.map(it => "{it.named.join("+")}: {it.votes.ballots}")
     == ["East: 4", "North: 4", "South: 4"]
-  for entry in by_entry {
-    expect entry.tallies[0] == Tally { votes: [0, 0], blank: 0, overvoted: 0 }
+  for entry in entries {
+    expect entry.votes.tallies[0] == Tally { votes: [0, 0], blank: 0, overvoted: 0 }
   }
 
   // A paper election has no bundle for ballots held back.
-  kept = bundles.map(it => batch_of([], it, usual_setup().races).tallies[0].votes)
+  kept = bundles.map(it => votes_of(it, usual_setup().races).tallies[0].votes)
   expect kept
     == if state.election("e").setup.rules.is_paper() { [[5, 7]] } else { [[0, 0], [5, 7]] }
 }
@@ -117,7 +119,7 @@ test "a final paper election stores no votes by lot, and no hidden ones by entry
   (north, south) = (landslide_on_paper(is_swapped: false), landslide_on_paper(is_swapped: true))
   expect_only_totals_for_chief(north)
   expect remains(north).breakdown == remains(south).breakdown
-  expect remains(north).batches == remains(south).batches
+  expect remains(north).rows == remains(south).rows
   expect north.lots_of("e") == south.lots_of("e")
 }
 
@@ -145,7 +147,7 @@ test "each accepted ballot is as likely as any other to be held back" {
   cast(edit open, "North", List.filled_by(6, at => if at == ben_at { Text("Ben") } else { "Ada" }))
   mail(edit open, "ann", "North", "Ada", is_witnessed: false)
   for _ in 0..400 {
-    times_held += 1 - totals.batches_of(closed(open), "e")[0].tallies[0].votes[1]
+    times_held += 1 - totals.of(closed(open), "e", usual_setup().races).tallies[0].votes[1]
   }
 
   // Three of the six are held back, and 60 is six standard deviations.
@@ -160,7 +162,7 @@ test "counted ballots are all kept, in bundles that fit in a row" {
 
   bundles = box.counted.all().values()
   expect bundles.map(it => it.ballots.size) == [bundle_size, bundle_size, 3]
-  expect batch_of([], bundles.flat_map(it => it.ballots), races).tallies[0].votes == [ada_votes, 3]
+  expect votes_of(bundles.flat_map(it => it.ballots), races).tallies[0].votes == [ada_votes, 3]
 }
 
 // Stores each list of counted ballots in a bundle of its own, as an earlier release did.

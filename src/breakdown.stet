@@ -3,13 +3,25 @@
 // election is final, those of a race that's hidden are erased.
 part proofs/erased
 
-import ./ballot { Figure }
-import ./ballot_box { Accepted, Batch }
+import server/store
+import ./ballot { Figure, Tally }
+import ./ballot_box { Accepted }
+import ./earlier_releases { EntryV1 }
 import ./election { Race, Setup }
 import ./mixing { Pile }
+import ./votes { Votes }
 
-// `groups` are all those whose ballots belong here, and `batch` names the ones that have any.
-pub data Entry { groups: List<Text>, batch: Batch }
+// Groups that are reported together.
+pub data Entry {
+  groups: List<Text>,      // all those whose ballots belong here
+  named: List<Text> = [],  // those of them that have any
+  votes: Votes,
+}
+
+pub Entry is store.Row {
+  version = 2
+  fn upgrade(take old: EntryV1) -> Entry { old.upgraded() }
+}
 
 pub data Breakdown { entries: List<Entry> }
 
@@ -17,7 +29,7 @@ pub data Breakdown { entries: List<Entry> }
 pub fn Breakdown.new(setup: Setup, accepted: [Accepted]) -> Breakdown {
   claim every entry in result.entries {
     every figure: Figure {
-      if figure.is_in(setup.races) { entry.batch.number(figure) == 0 }
+      if figure.is_in(setup.races) { entry.votes.number(figure) == 0 }
     }
   }
 
@@ -84,8 +96,8 @@ pub fn Breakdown.new(setup: Setup, accepted: [Accepted]) -> Breakdown {
     pile.groups.sum(group => origins.count_of(group)) >= setup.rules.smallest_group
   }
 
-  no_votes = ballot_box.merge([], setup.races)
-  entries = combined.map(pile => Entry { groups: pile.groups, batch: no_votes })
+  no_votes = Votes.empty(setup.races)
+  entries = combined.map(pile => Entry { groups: pile.groups, votes: no_votes })
   prove every group: Text {
     entries.sum(entry => entry.groups.count_of(group)) == mixing.mentions(combined, group)
   }
@@ -93,35 +105,34 @@ pub fn Breakdown.new(setup: Setup, accepted: [Accepted]) -> Breakdown {
   Breakdown { entries }
 }
 
-// The names keep the order that they were given at closing, whichever count brought them.
-pub fn Entry.add(edit self, added: Batch, races: [Race]) {
+// Adds the votes of ballots `from` these groups. The names keep the order that they were given at
+// closing, whichever count brought them.
+pub fn Entry.add(edit self, from: [Text], added: Votes, races: [Race]) {
   claim @groups == old @groups
   claim every figure: Figure {
     if figure.is_in(races) {
-      @batch.number(figure) == old @batch.number(figure) + added.number(figure)
+      @votes.number(figure) == old @votes.number(figure) + added.number(figure)
     }
   }
 
-  named = @groups.filter(group => @batch.groups.has(group) or added.groups.has(group))
-  @batch = Batch { ..ballot_box.merge([@batch, added], races), groups: named }
+  @named = @groups.filter(group => @named.has(group) or from.has(group))
+  @votes = Votes.sum([@votes, added], races)
 }
 
-// Only an election with no ballots has an empty entry.
-pub fn Breakdown.batches(self) -> List<Batch> {
-  @entries.filter(entry => entry.batch.ballots > 0).map(entry => entry.batch)
+// An entry is empty if the election has no ballots, or on paper, until one of its lots is counted.
+pub fn Breakdown.with_ballots(self) -> List<Entry> {
+  @entries.filter(entry => entry.votes.ballots > 0)
 }
 
 // If all of an entry's ballots share a mark, its tally would show that each of its voters made it.
 // Then the race has no entry shown, since the total less the others would give that one away. No
 // count leaves a final entry too small, but this doesn't rely on that. An erased race stays hidden.
-pub fn is_hidden(entries: [Batch], setup: Setup, race_at: Size) -> Bool {
+pub fn is_hidden(entries: [Entry], setup: Setup, race_at: Size) -> Bool {
   claim result == any entry in entries { hides_race(entry, setup, race_at) }
 
   entries.any(entry => {
-    tally = entry.tallies[race_at]
-    entry.ballots < setup.rules.smallest_group
-      or tally.is_unanimous(entry.ballots)
-      or tally.is_empty()
+    (ballots, tally) = (entry.votes.ballots, entry.votes.tallies[race_at])
+    ballots < setup.rules.smallest_group or tally.is_unanimous(ballots) or tally.is_empty()
   })
 }
 
@@ -129,14 +140,14 @@ pub fn is_hidden(entries: [Batch], setup: Setup, race_at: Size) -> Bool {
 pub fn Breakdown.erase_hidden(edit self, setup: Setup) {
   claim @is_erased_from(old self, setup)
 
-  (batches, no_votes) = (@batches(), ballot_box.merge([], setup.races))
-  hidden = List.filled_by(setup.races.size, at => is_hidden(batches, setup, at))
+  shown = @with_ballots()
+  hidden = List.filled_by(setup.races.size, at => is_hidden(shown, setup, at))
   @entries = @entries.map(entry => {
     tallies = List.filled_by(setup.races.size, at => {
-      if hidden[at] { no_votes.tallies[at] } else { entry.batch.tallies[at] }
+      if hidden[at] { Tally.empty(setup.races[at]) } else { entry.votes.tallies[at] }
     })
 
-    Entry { ..entry, batch: Batch { ..entry.batch, tallies } }
+    Entry { ..entry, votes: Votes { ..entry.votes, tallies } }
   })
 }
 
@@ -145,25 +156,25 @@ pub spec fn Breakdown.is_erased_from(self, earlier: Breakdown, setup: Setup) -> 
   @entries.size == earlier.entries.size and every n, was in earlier.entries {
     now = @entries[n]
     now.groups == was.groups
-      and now.batch.groups == was.batch.groups
-      and now.batch.ballots == was.batch.ballots
-      and now.batch.tallies.size == setup.races.size
-      and every at, tally in now.batch.tallies {
-        if earlier.hides(setup, at) { tally.is_empty() } else { was.batch.tallies.get(at) == tally }
+      and now.named == was.named
+      and now.votes.ballots == was.votes.ballots
+      and now.votes.tallies.size == setup.races.size
+      and every at, tally in now.votes.tallies {
+        if earlier.hides(setup, at) { tally.is_empty() } else { was.votes.tallies.get(at) == tally }
       }
   }
 }
 
 pub spec fn Breakdown.hides(self, setup: Setup, race_at: Size) -> Bool {
   any entry in @entries {
-    entry.batch.ballots > 0 and hides_race(entry.batch, setup, race_at)
+    entry.votes.ballots > 0 and hides_race(entry, setup, race_at)
   }
 }
 
-spec fn hides_race(entry: Batch, setup: Setup, race_at: Size) -> Bool {
-  entry.ballots < setup.rules.smallest_group
-    or (entry.tallies.get(race_at) is some(tally)
-      and (tally.is_unanimous(entry.ballots) or tally.is_empty()))
+spec fn hides_race(entry: Entry, setup: Setup, race_at: Size) -> Bool {
+  entry.votes.ballots < setup.rules.smallest_group
+    or (entry.votes.tallies.get(race_at) is some(tally)
+      and (tally.is_unanimous(entry.votes.ballots) or tally.is_empty()))
 }
 
 proof fn once_each(groups: [Text], group: Text) {

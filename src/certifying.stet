@@ -2,7 +2,6 @@
 import error
 import ./access { Stamp }
 import ./accounting
-import ./ballot_box
 import ./election { Certificate, Draw }
 import ./state { State }
 import ./totals
@@ -69,7 +68,7 @@ pub fn certify(
   }
 
   race = election.setup.races[at]
-  votes = ballot_box.total(totals.batches_of(state, election_id), at, race).votes
+  votes = totals.of(state, election_id, election.setup.races).tallies[at].votes
   prove every candidate, number in votes {
     number == totals.counted(state, election_id, :race(at, :votes(candidate)))
   }

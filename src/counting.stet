@@ -43,7 +43,7 @@ pub fn count_and_erase(edit state: State, election_id: Str, election: Election) 
 
   claim if result.is_final() and state.breakdowns.row(election_id) is some(stored) {
     every entry in stored.entries {
-      every at, tally in entry.batch.tallies {
+      every at, tally in entry.votes.tallies {
         if stored.hides(election.setup, at) {
           every line: Line { tally.number(line) == 0 }
         }

@@ -14,7 +14,7 @@ import ./closing
 import ./election { Certificate, Draw, InPersonRule, LateRule, Name, Race, ReplacementRule, Setup }
 import ./lot { Lot }
 import ./recording
-import ./results { BatchView, TallyView }
+import ./results { EntryView, TallyView }
 import ./samples { march, usual_setup }
 import ./views { SubmissionView, VoterSearch }
 import ./voter_file { Voter }
@@ -115,8 +115,8 @@ fn Game.true_grouping(self) -> List<List<Text>> {
 }
 
 // It knows nothing of the counts, or of what was held back.
-fn Game.true_by_group(self, race: Race, ballots: [Cast]) -> List<BatchView>? {
-  var entries = List<BatchView>()
+fn Game.true_by_group(self, race: Race, ballots: [Cast]) -> List<EntryView>? {
+  var entries = List<EntryView>()
   for groups in @together {
     own = @ballots_from(groups, ballots)
     if own.is_empty() { continue }
@@ -126,7 +126,7 @@ fn Game.true_by_group(self, race: Race, ballots: [Cast]) -> List<BatchView>? {
     if (tally.votes.values() + [tally.blank, tally.overvoted]).has(own.size) { return none }
 
     named = groups.filter(group => not @ballots_from([group], own).is_empty())
-    entries.push(BatchView { groups: named, ballots: own.size, tally })
+    entries.push(EntryView { groups: named, ballots: own.size, tally })
   }
 
   entries
@@ -159,9 +159,9 @@ fn Game.check_results(edit self) {
 
 // Apart from the totals, every number that's stored for the race is 0.
 fn Game.expect_only_totals_stored(self, race_at: Size) {
-  expect totals.batches_of(@state, "e").map(batch => batch.groups) == [[]]
+  expect totals.rows_of(@state, "e").map(row => row.old_groups) == [[]]
   for entry in @state.breakdowns.all().values().flat_map(it => it.entries) {
-    tally = entry.batch.tallies[race_at]
+    tally = entry.votes.tallies[race_at]
     expect tally.votes.sum() + tally.blank + tally.overvoted == 0
   }
 }

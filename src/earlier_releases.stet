@@ -8,24 +8,27 @@
 // So an election has that *old layout* just if it's closed and has no breakdown. totals.stet adds
 // up however many rows there are, and a count that takes more ballots leaves one, so the rest of
 // the program needs only the functions here.
+import server/store
 import ./accounting
-import ./ballot { Figure }
-import ./ballot_box { Batch }
+import ./ballot { Figure, Tally }
 import ./breakdown { Breakdown, Entry }
 import ./election { Setup }
 import ./state { State }
-import ./totals
+import ./totals { TotalsRow }
+import ./votes { Votes }
 
-// The old layout's votes by group, or none if some of its ballots lost their groups.
-pub fn batches_by_group(state: State, election_id: Str) -> List<Batch>? {
-  batches = totals.batches_of(state, election_id)
-  if batches.any(batch => batch.groups.is_empty()) { none } else { batches }
+// The old layout's entries, or none if some of its ballots lost their groups.
+pub fn entries_of(state: State, election_id: Str) -> List<Entry>? {
+  rows = totals.rows_of(state, election_id)
+  if rows.any(row => row.old_groups.is_empty()) { return none }
+
+  rows.map(row => Entry { groups: row.old_groups, named: row.old_groups, votes: row.votes })
 }
 
 // Which groups the old layout reports together. It's for the store's rules and for claims, so the
 // code that they check doesn't call it.
 pub fn grouping(state: State, election_id: Str) -> List<List<Text>> {
-  totals.batches_of(state, election_id).map(batch => batch.groups)
+  totals.rows_of(state, election_id).map(row => row.old_groups)
 }
 
 // If an election with the old layout gets a breakdown, the same groups are reported together.
@@ -50,17 +53,34 @@ pub fn prepare_to_erase(edit state: State, election_id: Str, setup: Setup) {
   claim if old state.breakdowns.has(election_id) { identical(state, old state) }
 
   if state.breakdowns.has(election_id) { return }
-  batches = batches_by_group(state, election_id) else return
-  hides_a_race = any at in 0..setup.races.size { breakdown.is_hidden(batches, setup, at) }
+  entries = entries_of(state, election_id) else return
+  hides_a_race = any at in 0..setup.races.size { breakdown.is_hidden(entries, setup, at) }
   if not (hides_a_race and accounting.progress(state, election_id, setup.rules).is_final()) {
     return
   }
 
-  whole = ballot_box.merge(batches, setup.races)
+  whole = totals.of(state, election_id, setup.races)
   if whole.ballots < setup.rules.smallest_group { panic("no count takes so few ballots") }
 
-  entries = batches.map(batch => Entry { groups: batch.groups, batch })
   state.breakdowns.insert(election_id, Breakdown { entries })
-  totals.replace_batches(edit state, election_id, whole)
+  totals.save(edit state, election_id, whole)
   state.box.mix_counted(election_id)
+}
+
+// Until version 2, this was both a row of totals and an entry's votes. The store converts each one
+// as it's read.
+pub data BatchV1 { groups: List<Text>, ballots: Size, tallies: List<Tally> }
+pub BatchV1 is store.Row
+
+pub fn BatchV1.upgraded(take self) -> TotalsRow {
+  BatchV1 { groups, ballots, tallies } = take self
+  TotalsRow { votes: Votes { ballots, tallies }, old_groups: groups }
+}
+
+pub data EntryV1 { groups: List<Text>, batch: BatchV1 }
+pub EntryV1 is store.Row
+
+pub fn EntryV1.upgraded(take self) -> Entry {
+  BatchV1 { groups, ballots, tallies } = take @batch
+  Entry { groups: take @groups, named: groups, votes: Votes { ballots, tallies } }
 }

@@ -1,10 +1,8 @@
 // What today's program makes of the data that earlier releases stored.
 import ./actions { Correction, Envelope, Ruling }
-import ./ballot
 import ./ballot_box {
-  Batch, expect_only_totals_for_chief, landslide, landslide_votes, remains, store_apart,
+  expect_only_totals_for_chief, landslide, landslide_votes, remains, store_apart,
 }
-import ./breakdown { Breakdown }
 import ./certifying
 import ./changes { act, cast, counted_again, mail, open_election, rule_and_count, stamp }
 import ./closing
@@ -13,8 +11,6 @@ import ./recording
 import ./results
 import ./samples { ballots_for, march, marks }
 import ./sorting
-import ./state { State }
-import ./totals
 import ./views
 
 // Stores what closing did before hidden votes were erased, if nothing was pending.
@@ -24,11 +20,7 @@ fn State.close_without_erasing(edit self) {
   var breakdown = Breakdown(setup, accepted)
   @box.add_to(edit breakdown, "e", setup.races, accepted)
   @breakdowns.insert("e", breakdown)
-  totals.replace_batches(
-    edit self,
-    "e",
-    @box.count("e", setup, accepted, false) else panic("they're enough"),
-  )
+  totals.save(edit self, "e", @box.count("e", setup, accepted, false) else panic("they're enough"))
   @elections.put("e", Election { setup, counts: 1 })
 }
 
@@ -41,14 +33,15 @@ test "an election that's already final has its hidden votes erased by its next c
   expect results.all_races(state, "e") == shown
 }
 
-// Stores what closing did before breakdowns were kept: a batch and a bundle for each entry, and the
+// Stores what closing did before breakdowns were kept: a row and a bundle for each entry, and the
 // ballots that were held back, with no group.
 fn State.close_as_before(edit self, counted: [(List<Text>, List<Text>)], held: [Text]) {
   setup = @election("e").setup
   bundles = counted.map(((_, choices)) => ballots_for(choices))
   for at, ballots in bundles {
     tallies = List.filled_by(setup.races.size, n => ballot.tally(ballots, n, setup.races[n]))
-    @batches.insert(("e", at), Batch { groups: counted[at].0, ballots: ballots.size, tallies })
+    batch = BatchV1 { groups: counted[at].0, ballots: ballots.size, tallies }
+    @totals.insert(("e", at), TotalsRow.upgrade(batch))
   }
 
   store_apart(edit @box, bundles, ballots_for(held))
@@ -117,7 +110,7 @@ test "an election that an earlier release counted twice has no breakdown" {
   expect chief.race.total?.votes.values() == [4, 4] and chief.by_group is none
 }
 
-test "a tie in an election that was closed before goes by all its batches, and can be drawn" {
+test "a tie in an election that was closed before goes by all its rows of totals, and can be drawn" {
   var state = two_groups()
   state.close_as_before(
     [(["North"], ["Ada", "Ada", "Ada", "Ben"]), (["South"], ["Ada", "Ben", "Ben", "Ben"])],
@@ -182,4 +175,12 @@ test "a correction that an earlier release took sets nothing aside" {
   state.unmark("ann")
   expect state.statuses(["ann"]) == "rejected"
   expect closing.close(edit state, "e", march(4)).is_final()
+}
+
+test "an entry that an earlier release stored keeps its groups, its names and its votes" (
+  old: EntryV1,
+) {
+  Entry { groups, named, votes } = Entry.upgrade(old)
+  expect groups == old.groups and named == old.batch.groups
+  expect votes.ballots == old.batch.ballots and votes.tallies == old.batch.tallies
 }

@@ -1,13 +1,13 @@
-// What the routes show of a closed election's votes. It's all made from the batches' tallies. There
+// What the routes show of a closed election's votes. It's all made from stored tallies. There
 // are no numbers until it's final, since the difference between two totals can show a late ballot.
 import json { Json }
 import ./accounting { Progress }
 import ./ballot { Figure, Line, Tally }
-import ./ballot_box { Batch }
-import ./breakdown
+import ./breakdown { Entry }
 import ./election { Certificate, Election, Race, Setup }
 import ./state { State }
 import ./totals
+import ./votes { Votes }
 import ./winners { Tie }
 
 pub data TallyView { votes: Map<Text, Int>, blank: Int, overvoted: Int }
@@ -51,10 +51,10 @@ pub data RaceSummary {
 
 pub RaceSummary is Json { writes_null = true }
 
-fn summary(election: Election, batches: [Batch], progress: Progress, race_at: Size) -> RaceSummary {
+fn summary(election: Election, counted: Votes, progress: Progress, race_at: Size) -> RaceSummary {
   claim every state: State {
     every id: Text {
-      if are_read_from(state, id, election.setup, batches, progress)
+      if are_read_from(state, id, election.setup, counted, progress)
           and identical(state.elections.row(id), some(election)) {
         result.is_true_to(state, id, election.setup, race_at)
       }
@@ -62,10 +62,10 @@ fn summary(election: Election, batches: [Batch], progress: Progress, race_at: Si
   }
 
   race = election.setup.races[race_at]
-  total = ballot_box.total(batches, race_at, race)
+  total = counted.tallies[race_at]
   prove every state: State {
     every id: Text {
-      if are_read_from(state, id, election.setup, batches, progress) {
+      if are_read_from(state, id, election.setup, counted, progress) {
         total.blank == totals.counted(state, id, :race(race_at, :blank))
           and total.overvoted == totals.counted(state, id, :race(race_at, :overvoted))
           and every at, votes in total.votes {
@@ -95,12 +95,13 @@ spec fn are_read_from(
   state: State,
   id: Str,
   setup: Setup,
-  batches: [Batch],
+  counted: Votes,
   progress: Progress,
 ) -> Bool {
-  (every figure: Figure {
-    batches.sum(batch => batch.number(figure)) == totals.counted(state, id, figure)
-  })
+  counted.fits(setup.races)
+    and (every figure: Figure {
+      if figure.is_in(setup.races) { counted.number(figure) == totals.counted(state, id, figure) }
+    })
     and progress.uncounted + progress.pending_voters
       == accounting.ballots_to_come(state, id, setup.rules)
     and (progress.uncounted + progress.pending_voters == 0)
@@ -148,71 +149,71 @@ pub fn all_races(state: State, election_id: Str) -> Results {
   }
 
   election = state.closed_election(election_id)
-  batches = totals.batches_of(state, election_id)
+  counted = totals.of(state, election_id, election.setup.races)
   progress = accounting.progress(state, election_id, election.setup.rules)
-  races = List.filled_by(election.setup.races.size, at => summary(election, batches, progress, at))
+  races = List.filled_by(election.setup.races.size, at => summary(election, counted, progress, at))
   Results { progress, races }
 }
 
-pub data BatchView { groups: List<Text>, ballots: Int, tally: TallyView }
+pub data EntryView { groups: List<Text>, ballots: Int, tally: TallyView }
 
 // Whether it has enough ballots, and they didn't vote alike: they don't all count for one
 // candidate, whatever else they mark, and aren't all blank or all overvoted.
-spec fn BatchView.is_discreet(self, smallest: Int) -> Bool {
+spec fn EntryView.is_discreet(self, smallest: Int) -> Bool {
   @ballots >= smallest
     and @tally.blank != @ballots
     and @tally.overvoted != @ballots
     and every _, votes in @tally.votes { votes != @ballots }
 }
 
-spec fn BatchView.shows(self, batch: Batch, race_at: Size, race: Race) -> Bool {
-  @groups == batch.groups
-    and @ballots == batch.ballots
-    and @tally.shows(race, line => batch.number(:race(race_at, line)))
+spec fn EntryView.shows(self, entry: Entry, race_at: Size, race: Race) -> Bool {
+  @groups == entry.named
+    and @ballots == entry.votes.ballots
+    and @tally.shows(race, line => entry.votes.number(:race(race_at, line)))
 }
 
 spec fn shows_or_hides(
-  shown: List<BatchView>?,
-  batches: [Batch],
+  shown: List<EntryView>?,
+  stored: [Entry],
   race_at: Size,
   race: Race,
   smallest: Int,
 ) -> Bool {
   if shown is some(entries) {
-    entries.size == batches.size
-      and every at, entry in entries { entry.shows(batches[at], race_at, race) }
+    entries.size == stored.size
+      and every at, view in entries { view.shows(stored[at], race_at, race) }
   } else {
-    any batch in batches {
-      batch.ballots < smallest
-        or (batch.tallies.get(race_at) is some(tally)
-          and ((tally.votes + [tally.blank, tally.overvoted]).has(batch.ballots)
+    any entry in stored {
+      entry.votes.ballots < smallest
+        or (entry.votes.tallies.get(race_at) is some(tally)
+          and ((tally.votes + [tally.blank, tally.overvoted]).has(entry.votes.ballots)
             or tally.is_empty()))
     }
   }
 }
 
-fn by_group(batches: [Batch], setup: Setup, race_at: Size) -> List<BatchView>? {
+fn by_group(stored: [Entry], setup: Setup, race_at: Size) -> List<EntryView>? {
   spec smallest = setup.rules.smallest_group
   claim if result is some(entries) {
     every entry in entries { entry.is_discreet(smallest) }
   }
 
   claim setup.races.get(race_at) is some(race)
-    and shows_or_hides(result, batches, race_at, race, smallest)
+    and shows_or_hides(result, stored, race_at, race, smallest)
 
   race = setup.races[race_at]
-  if breakdown.is_hidden(batches, setup, race_at) { return none }
+  if breakdown.is_hidden(stored, setup, race_at) { return none }
 
-  batches.map(batch => {
-    BatchView {
-      groups: batch.groups,
-      ballots: batch.ballots,
-      tally: tally_view(race, batch.tallies[race_at]),
+  stored.map(entry => {
+    EntryView {
+      groups: entry.named,
+      ballots: entry.votes.ballots,
+      tally: tally_view(race, entry.votes.tallies[race_at]),
     }
   })
 }
 
-pub data RaceResults { progress: Progress, race: RaceSummary, by_group: List<BatchView>? }
+pub data RaceResults { progress: Progress, race: RaceSummary, by_group: List<EntryView>? }
 pub RaceResults is Json { writes_null = true }
 
 pub fn one_race(state: State, election_id: Str, race_id: Str) -> RaceResults {
@@ -239,7 +240,7 @@ pub fn one_race(state: State, election_id: Str, race_id: Str) -> RaceResults {
       if race.id[..] == race_id {
         shows_or_hides(
           result.by_group,
-          breakdown.entries.filter(it => it.batch.ballots > 0).map(it => it.batch),
+          breakdown.entries.filter(it => it.votes.ballots > 0),
           at,
           race,
           setup.rules.smallest_group,
@@ -250,13 +251,13 @@ pub fn one_race(state: State, election_id: Str, race_id: Str) -> RaceResults {
 
   election = state.closed_election(election_id)
   at = election.setup.position_of(race_id)
-  batches = totals.batches_of(state, election_id)
+  counted = totals.of(state, election_id, election.setup.races)
   progress = accounting.progress(state, election_id, election.setup.rules)
-  prove are_read_from(state, election_id, election.setup, batches, progress)
+  prove are_read_from(state, election_id, election.setup, counted, progress)
   RaceResults {
     progress,
-    race: summary(election, batches, progress, at),
-    by_group: if progress.is_final() and state.batches_by_group(election_id) is some(entries) {
+    race: summary(election, counted, progress, at),
+    by_group: if progress.is_final() and state.votes_by_group(election_id) is some(entries) {
       by_group(entries, election.setup, at)
     } else {
       none

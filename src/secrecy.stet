@@ -6,7 +6,7 @@ import server/http
 import ./access { Stamp }
 import ./accounting { Progress }
 import ./ballot { Ballot, Choices }
-import ./ballot_box { BallotBox, Batch }
+import ./ballot_box { BallotBox }
 import ./breakdown
 import ./closing
 import ./counting
@@ -18,6 +18,7 @@ import ./results
 import ./sorting
 import ./state { State }
 import ./totals
+import ./votes { Votes }
 import ./winners
 
 type Outcome = replied(http.Response) | refused(error.Error)
@@ -42,22 +43,22 @@ pub fn ballots_change_no_reply(
   proof_only(identical(before, after))
 }
 
-// Which candidates are certain to win a race, if these are its election's batches.
-fn has_won(race: Race, race_at: Size, batches: [Batch], outstanding: Size) -> List<Bool>? {
-  winners.certain_winners(ballot_box.total(batches, race_at, race).votes, race.seats, outstanding)
+// Which candidates are certain to win a race, if these are its election's totals.
+fn has_won(race: Race, race_at: Size, counted: Votes, outstanding: Size) -> List<Bool>? {
+  winners.certain_winners(counted.tallies[race_at].votes, race.seats, outstanding)
 }
 
-// Whether the election isn't final, and `b` is `a` with any other breakdowns, and any other batches
+// Whether the election isn't final, and `b` is `a` with any other breakdowns, and any other totals
 // that have as many ballots and the same certain winners.
 spec fn differ_in_early_votes(a: State, b: State, election_id: Str) -> Bool {
   setup = a.elections.row(election_id)?.setup else return false
   progress = accounting.progress(a, election_id, setup.rules)
   (progress.pending_voters > 0 or progress.uncounted > 0)
-    and identical(b, State { ..a, batches: b.batches, breakdowns: b.breakdowns })
+    and identical(b, State { ..a, totals: b.totals, breakdowns: b.breakdowns })
     and totals.ballots_counted(a, election_id) == totals.ballots_counted(b, election_id)
     and every at, race in setup.races {
-      has_won(race, at, totals.batches_of(a, election_id), progress.outstanding())
-        == has_won(race, at, totals.batches_of(b, election_id), progress.outstanding())
+      has_won(race, at, totals.of(a, election_id, setup.races), progress.outstanding())
+        == has_won(race, at, totals.of(b, election_id, setup.races), progress.outstanding())
     }
 }
 
@@ -117,10 +118,10 @@ pub fn early_votes_change_no_certificate(
   proof_only(identical(first, second))
 }
 
-// If an election has a stored breakdown, any other batches with as many ballots give the same
+// If an election has a stored breakdown, any other totals with as many ballots give the same
 // `by_group`, shown or hidden. `ballots_change_no_reply` says the same of what's in the box.
 pub proof fn counts_change_no_breakdown(a: State, b: State, election_id: Str, race_id: Str) {
-  require a.breakdowns.has(election_id), identical(b, State { ..a, batches: b.batches })
+  require a.breakdowns.has(election_id), identical(b, State { ..a, totals: b.totals })
   require totals.ballots_counted(a, election_id) == totals.ballots_counted(b, election_id)
 
   claim if results.one_race(a, election_id, race_id) returns first {
@@ -170,7 +171,7 @@ proof fn erased_race_agrees(a: State, b: State, election_id: Str, setup: Setup, 
 
 // Whether they differ only in what's made from ballots.
 spec fn differ_in_votes(a: State, b: State) -> Bool {
-  identical(b, State { ..a, box: b.box, batches: b.batches, breakdowns: b.breakdowns })
+  identical(b, State { ..a, box: b.box, totals: b.totals, breakdowns: b.breakdowns })
 }
 
 // No ballot or stored vote makes a difference to a change's reply or refusal, or to what it saves
@@ -183,7 +184,7 @@ pub fn votes_change_no_write(
   change: Change,
 ) -> ProofOnly<Bool> fails nothing {
   proved require differ_in_votes(a, b)
-  proved require if change is :certify(_, _) { identical(a.batches, b.batches) }
+  proved require if change is :certify(_, _) { identical(a.totals, b.totals) }
   proved require if change is :read_lot(number, _) {
     identical(a.box.reading_of(election_id, number), b.box.reading_of(election_id, number))
   }

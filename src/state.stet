@@ -3,12 +3,13 @@ import error
 import server/saved_state { Tx }
 import server/store
 import ./actions { Entry }
-import ./ballot_box { BallotBox, Batch }
+import ./ballot_box { BallotBox }
 import ./breakdown { Breakdown }
 import ./earlier_releases
 import ./election { Election }
 import ./lot { Lot }
 import ./state_rules
+import ./totals { TotalsRow }
 import ./voter_file { VoterFile }
 
 // An election's id and a voter's.
@@ -32,13 +33,12 @@ pub type State {
   pub files: Files = store.Table(),
   pub history: History = store.Table(),
   pub box: BallotBox = BallotBox(),
-  // by election, and then 0 unless an earlier release stored them (earlier_releases.stet)
-  pub batches: store.Table<(Text, Int), Batch> = store.Table(),
+  pub totals: store.Table<(Text, Int), TotalsRow> = store.Table(),  // by election, and then 0
   pub breakdowns: store.Table<Text, Breakdown> = store.Table(),  // by election, from its closing
-  pub lots: store.Table<(Text, Int), Lot> = store.Table(),       // by election, and numbered from 1
+  pub lots: store.Table<(Text, Int), Lot> = store.Table(),  // by election, and numbered from 1
 }
 
-pub State is store.Tables
+pub State is store.Tables { totals as "batches" }
 
 pub const database = saved_state.Database<State>.new()
 
@@ -76,9 +76,9 @@ pub spec fn State.is_in_a_lot(self, election_id: Str, serial: Str) -> Bool {
 }
 
 // A closed election's votes by group, or none if some of its ballots lost their groups.
-pub fn State.batches_by_group(self, election_id: Str) -> List<Batch>? {
-  @breakdowns.read(election_id, it => it.batches())
-    else earlier_releases.batches_by_group(self, election_id)
+pub fn State.votes_by_group(self, election_id: Str) -> List<breakdown.Entry>? {
+  @breakdowns.read(election_id, it => it.with_ballots())
+    else earlier_releases.entries_of(self, election_id)
 }
 
 pub spec fn State.files_of(self, election_id: Str) -> SpecMap<VoterKey, VoterFile> {
@@ -96,7 +96,7 @@ pub State is saved_state.Stored {
 
   fn rules(before: State, after: State, edit tx: Tx) {
     // A new table won't compile until it's listed here.
-    State { elections: _, files: _, history: _, box: _, batches: _, breakdowns: _, lots: _ } = after
+    State { elections: _, files: _, history: _, box: _, totals: _, breakdowns: _, lots: _ } = after
 
     state_rules.guard_elections(before, after, edit tx)
     state_rules.guard_files(before, after, edit tx)

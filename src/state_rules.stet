@@ -4,7 +4,7 @@ import server/saved_state { Tx }
 import ./access
 import ./accounting
 import ./ballot { Figure }
-import ./breakdown { Breakdown }
+import ./breakdown { Breakdown, Entry }
 import ./earlier_releases
 import ./election { Certificate, Race, Rules, Setup }
 import ./lot { Lot }
@@ -13,7 +13,7 @@ import ./sorting
 import ./state { State }
 import ./strays { has_no_strays }
 import ./voter_file { Challenge, VoterFile }
-import ./ballot_box { Batch }
+import ./votes { Votes }
 import ./totals
 
 pub fn guard_elections(before: State, after: State, edit tx: Tx) {
@@ -258,12 +258,13 @@ fn has_sound_lots(state: State, election_id: Str, rules: Rules) -> Bool {
 }
 
 pub fn guard_counts(before: State, after: State, edit tx: Tx) {
-  large_enough = after.batches.all_changes(before.batches, ((election_id, _), _, batch) => {
+  large_enough = after.totals.all_changes(before.totals, ((election_id, _), _, row) => {
     rules = closed_rules(after, election_id) else return false
-    batch is none or (batch is some(added) and added.ballots >= rules.smallest_group)
+    row is none or (row is some(saved) and saved.votes.ballots >= rules.smallest_group)
   })
 
-  kept_large_enough = tx.keeps_rule("no batch is smaller than the rules allow", large_enough)
+  kept_large_enough =
+    tx.keeps_rule("no totals have fewer ballots than the rules allow", large_enough)
   proved require kept_large_enough
 
   adds_up = after.elections.all_changes(before.elections, (id, _, later) => {
@@ -278,15 +279,14 @@ pub fn guard_counts(before: State, after: State, edit tx: Tx) {
 
   tx.guard_rule("a count takes as many ballots as were accepted", adds_up)
 
-  by_count =
-    after.batches.all_changes(before.batches, ((id, _), _, _) => is_count(before, after, id))
-  kept_by_count = tx.keeps_rule("only a count changes a batch", by_count)
+  by_count = after.totals.all_changes(before.totals, ((id, _), _, _) => is_count(before, after, id))
+  kept_by_count = tx.keeps_rule("only a count changes the totals", by_count)
   proved require kept_by_count
 
   only_adds = after.elections.all_changes(before.elections, (id, _, later) => {
     setup = later?.setup else return true
     not is_count(before, after, id)
-      or adds_votes(totals.batches_of(before, id), totals.batches_of(after, id), setup)
+      or adds_votes(totals.of(before, id, setup.races), totals.of(after, id, setup.races), setup)
   })
 
   kept_only_adds = tx.keeps_rule(
@@ -335,31 +335,29 @@ fn is_count(before: State, after: State, election_id: Str) -> Bool {
     < (after.elections.read(election_id, it => it.counts) else 0)
 }
 
-fn adds_votes(earlier: [Batch], later: [Batch], setup: Setup) -> Bool {
-  spec more =
-    later.sum(batch => batch.number(:ballots)) - earlier.sum(batch => batch.number(:ballots))
-  claim if (more == 0 or more >= setup.rules.smallest_group) and every figure: Figure {
-    if figure.is_in(setup.races) {
-      0
-        <= later.sum(batch => batch.number(figure)) - earlier.sum(batch => batch.number(figure))
-        <= more
-    }
-  } {
+fn adds_votes(was: Votes, now: Votes, setup: Setup) -> Bool {
+  spec more = now.ballots - was.ballots
+  claim if was.fits(setup.races)
+      and now.fits(setup.races)
+      and (more == 0 or more >= setup.rules.smallest_group)
+      and every figure: Figure {
+        if figure.is_in(setup.races) { 0 <= now.number(figure) - was.number(figure) <= more }
+      } {
     result
   }
 
-  (was, now) = (ballot_box.merge(earlier, setup.races), ballot_box.merge(later, setup.races))
   added = now.ballots - was.ballots
-  prove added == more
-  prove every at, tally in now.tallies {
-    tally.blank - was.tallies[at].blank
-        == now.number(:race(at, :blank)) - was.number(:race(at, :blank))
-      and tally.overvoted - was.tallies[at].overvoted
-        == now.number(:race(at, :overvoted)) - was.number(:race(at, :overvoted))
-      and every candidate, votes in tally.votes {
-        votes - was.tallies[at].votes[candidate]
-          == now.number(:race(at, :votes(candidate))) - was.number(:race(at, :votes(candidate)))
-      }
+  prove if was.fits(setup.races) and now.fits(setup.races) {
+    every at, tally in now.tallies {
+      tally.blank - was.tallies[at].blank
+          == now.number(:race(at, :blank)) - was.number(:race(at, :blank))
+        and tally.overvoted - was.tallies[at].overvoted
+          == now.number(:race(at, :overvoted)) - was.number(:race(at, :overvoted))
+        and every candidate, votes in tally.votes {
+          votes - was.tallies[at].votes[candidate]
+            == now.number(:race(at, :votes(candidate))) - was.number(:race(at, :votes(candidate)))
+        }
+    }
   }
 
   (added == 0 or added >= setup.rules.smallest_group) and every at, tally in now.tallies {
@@ -406,7 +404,7 @@ pub fn guard_breakdowns(before: State, after: State, edit tx: Tx) {
 
     after.breakdowns.read(
       id,
-      it => after.box.agrees_with(it, id, totals.batches_of(after, id), races),
+      it => after.box.agrees_with(it, id, totals.of(after, id, races), races),
     ) else true
   })
 
@@ -416,7 +414,7 @@ pub fn guard_breakdowns(before: State, after: State, edit tx: Tx) {
     setup = later?.setup else return true
     if not is_count(before, after, id) { return true }
 
-    entries = after.batches_by_group(id) else return true
+    entries = after.votes_by_group(id) else return true
     not is_final_count(after, id, setup.rules) or has_no_hidden_votes(entries, setup)
   })
 
@@ -443,9 +441,10 @@ fn grouping(breakdown: Breakdown) -> List<List<Text>> {
   breakdown.entries.map(entry => entry.groups)
 }
 
-fn has_no_hidden_votes(entries: [Batch], setup: Setup) -> Bool {
+fn has_no_hidden_votes(entries: [Entry], setup: Setup) -> Bool {
   every at in 0..setup.races.size {
-    not breakdown.is_hidden(entries, setup, at) or entries.all(it => it.tallies[at].is_empty())
+    not breakdown.is_hidden(entries, setup, at)
+      or entries.all(it => it.votes.tallies[at].is_empty())
   }
 }
 
@@ -476,12 +475,12 @@ fn accepted_by_group(
 // An only entry may be too small, since it has all the ballots, and isn't shown until they're
 // enough. On paper, an entry is empty until one of its lots is counted.
 fn has_own_ballots(breakdown: Breakdown, accepted: Map<Text, Int>, rules: Rules) -> Bool {
-  named = breakdown.entries.flat_map(entry => entry.batch.groups)
+  named = breakdown.entries.flat_map(entry => entry.named)
   named.sorted() == accepted.keys().sorted() and breakdown.entries.all(entry => {
-    entry.batch.ballots == entry.batch.groups.sum(group => accepted[group])
-      and (entry.batch.ballots >= rules.smallest_group
+    entry.votes.ballots == entry.named.sum(group => accepted[group])
+      and (entry.votes.ballots >= rules.smallest_group
         or breakdown.entries.size == 1
-        or (rules.is_paper() and entry.batch.ballots == 0))
+        or (rules.is_paper() and entry.votes.ballots == 0))
   })
 }
 
@@ -501,11 +500,11 @@ pub fn guard_certificates(before: State, after: State, edit tx: Tx) {
     if election.certificates.is_empty() { return true }
 
     outstanding = accounting.progress(after, id, election.setup.rules).outstanding()
-    batches = totals.batches_of(after, id)
+    tallies = totals.of(after, id, election.setup.races).tallies
     election.is_closed() and every at, race in election.setup.races {
       if election.certificates.get(race.id) is some(certificate) {
         if certificate.draw is none {
-          is_beyond_doubt(certificate, race, ballot_box.total(batches, at, race).votes, outstanding)
+          is_beyond_doubt(certificate, race, tallies[at].votes, outstanding)
         } else {
           outstanding == 0
         }
@@ -519,15 +518,13 @@ pub fn guard_certificates(before: State, after: State, edit tx: Tx) {
 
   are_fair = after.elections.all_changes(before.elections, (id, _, later) => {
     election = later else return true
+    if election.certificates.all((_, certificate) => certificate.draw is none) { return true }
+
+    tallies = totals.of(after, id, election.setup.races).tallies
     every at, race in election.setup.races {
       if election.certificates.get(race.id) is some(certificate)
           and certificate.draw is some(draw) {
-        settles_a_tie(
-          certificate.winners,
-          draw.drawn,
-          race,
-          ballot_box.total(totals.batches_of(after, id), at, race).votes,
-        )
+        settles_a_tie(certificate.winners, draw.drawn, race, tallies[at].votes)
       } else {
         true
       }

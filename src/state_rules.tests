@@ -1,12 +1,13 @@
 // These tests break each rule on purpose. The routes never do, so nothing else
 // would notice if a rule were weakened.
-import ./actions { Action, ChallengeRuling, Entry, Ruling }
+import ./actions { Action, ChallengeRuling, Ruling }
 import ./ballot { Tally }
-import ./ballot_box { Accepted, Batch }
+import ./ballot_box { Accepted }
 import ./changes { broken_rule, open_election }
 import ./election { Draw, Election, Name }
 import ./lot { Lot, Stage }
 import ./samples { ballots_for, on_paper, usual_setup }
+import ./totals { TotalsRow }
 import ./voter_file { Submission, Voter }
 
 test "only the board changes an election" {
@@ -30,7 +31,7 @@ fn ann() -> Voter { Voter { name: "Ann", group: "North", is_eligible: true } }
 // Saves Ann's file, along with the line of history that any change to it needs.
 fn save_file(edit state: State, file: VoterFile) {
   state.files.put(("e", "ann"), file)
-  entry = Entry { at: Moment.epoch(), by: "bea", action: :enroll(ann()) }
+  entry = actions.Entry { at: Moment.epoch(), by: "bea", action: :enroll(ann()) }
   state.history.insert(("e", "ann", state.history.size()), entry)
 }
 
@@ -47,7 +48,7 @@ test "only the board makes a ruling" {
     :challenge_ruling(ChallengeRuling { number: 1, decision: :uphold, reason: "so" }),
   )
 
-  entry = Entry { at: Moment.epoch(), by: "ann", action }
+  entry = actions.Entry { at: Moment.epoch(), by: "ann", action }
   for (rank, rule) in [
     (access.board_rank, ""),
     (access.clerk_rank, "only the board makes a ruling"),
@@ -219,14 +220,16 @@ test "what's settled at closing stays settled" {
   }
 }
 
-fn batch_of(ada: Size, ben: Size) -> Batch {
+fn votes_of(ada: Size, ben: Size) -> Votes {
   tallies: List<Tally> = [
     Tally { votes: [ada, ben], blank: 0, overvoted: 0 },
     Tally { votes: [ben, 0, 0], blank: ada, overvoted: 0 },
   ]
 
-  Batch { groups: [], ballots: ada + ben, tallies }
+  Votes { ballots: ada + ben, tallies }
 }
+
+fn save_totals(edit state: State, votes: Votes) { state.totals.put(("e", 0), TotalsRow { votes }) }
 
 // Puts an accepted envelope on file for each of this many new voters.
 fn add_accepted(edit state: State, voters: Size, group: Name = "North") {
@@ -237,22 +240,22 @@ fn add_accepted(edit state: State, voters: Size, group: Name = "North") {
   }
 }
 
-test "a batch is large enough, and changes only as a count adds to it" {
+test "the totals have enough ballots, and change only as a count adds to them" {
   adds = "a count keeps the earlier votes, and adds no ballots or a group's worth"
-  for (batch, counts, rule) in [
-    (batch_of(ada: 2, ben: 1), 1, ""),
-    (batch_of(ada: 3, ben: 3), 2, ""),
-    (batch_of(ada: 1, ben: 1), 2, "no batch is smaller than the rules allow"),
-    (batch_of(ada: 3, ben: 3), 1, "only a count changes a batch"),
-    (batch_of(ada: 3, ben: 1), 2, adds),
-    (batch_of(ada: 1, ben: 2), 2, adds),
-    (batch_of(ada: 6, ben: 0), 2, adds),
+  for (counted, counts, rule) in [
+    (votes_of(ada: 2, ben: 1), 1, ""),
+    (votes_of(ada: 3, ben: 3), 2, ""),
+    (votes_of(ada: 1, ben: 1), 2, "no totals have fewer ballots than the rules allow"),
+    (votes_of(ada: 3, ben: 3), 1, "only a count changes the totals"),
+    (votes_of(ada: 3, ben: 1), 2, adds),
+    (votes_of(ada: 1, ben: 2), 2, adds),
+    (votes_of(ada: 6, ben: 0), 2, adds),
   ] {
     var before = closed_election()
-    add_accepted(edit before, batch.ballots)
-    before.batches.put(("e", 0), batch_of(ada: 2, ben: 1))
+    add_accepted(edit before, counted.ballots)
+    save_totals(edit before, votes_of(ada: 2, ben: 1))
     expect broken_rule(before, access.board_rank, state => {
-      state.batches.put(("e", 0), batch)
+      save_totals(edit state, counted)
       set_counts(edit state, counts)
     }) == rule
   }
@@ -300,8 +303,8 @@ test "closing stores a breakdown" {
 }
 
 // One of its ballots is for Ben, so it has nothing to hide.
-fn entry_of(groups: List<Text>, ballots: Size) -> breakdown.Entry {
-  breakdown.Entry { groups, batch: Batch { ..batch_of(ada: ballots - 1, ben: 1), groups } }
+fn entry_of(groups: List<Text>, ballots: Size) -> Entry {
+  Entry { groups, named: groups, votes: votes_of(ada: ballots - 1, ben: 1) }
 }
 
 // Three ballots from North, three from South and one from At large are accepted.
@@ -313,8 +316,8 @@ fn ready_to_close() -> State {
   state
 }
 
-fn save_count(edit state: State, entries: List<breakdown.Entry>) {
-  state.batches.put(("e", 0), batch_of(ada: 5, ben: 2))
+fn save_count(edit state: State, entries: List<Entry>) {
+  save_totals(edit state, votes_of(ada: 5, ben: 2))
   state.breakdowns.put("e", Breakdown { entries })
   _ = state.elections.update("e", election => election.counts += 1)
 }
@@ -322,7 +325,7 @@ fn save_count(edit state: State, entries: List<breakdown.Entry>) {
 test "each entry has as many ballots as its groups, and is large enough" {
   rule = "each entry has as many ballots as its groups, and is large enough"
   (north, south) = (entry_of(["North"], 3), entry_of(["South"], 3))
-  cases: List<(List<breakdown.Entry>, Text)> = [
+  cases: List<(List<Entry>, Text)> = [
     ([north, entry_of(["South", "At large"], 4)], ""),
     ([north, south], rule),
     ([north, south, entry_of(["At large"], 1)], rule),
@@ -344,9 +347,9 @@ test "the entries add up to the totals" {
   rule = "the entries add up to the totals and the ballots held back"
   (north, south) = (entry_of(["North"], 3), entry_of(["South", "At large"], 4))
   var other_vote = north, extra_vote = north, other_race = north
-  other_vote.batch.tallies[0].votes = [1, 2]
-  extra_vote.batch.tallies[0].votes = [3, 1]
-  other_race.batch.tallies[1] = Tally { votes: [0, 0, 0], blank: 2, overvoted: 1 }
+  other_vote.votes.tallies[0].votes = [1, 2]
+  extra_vote.votes.tallies[0].votes = [3, 1]
+  other_race.votes.tallies[1] = Tally { votes: [0, 0, 0], blank: 2, overvoted: 1 }
   for (entry, broken) in [(north, ""), (other_vote, rule), (extra_vote, rule), (other_race, rule)] {
     expect broken_rule(ready_to_close(), access.board_rank, state => save_count(edit state, [
       entry,
@@ -356,22 +359,22 @@ test "the entries add up to the totals" {
 }
 
 // All of North chose Ada.
-fn alike_entries() -> List<breakdown.Entry> {
+fn alike_entries() -> List<Entry> {
   var north = entry_of(["North"], 3), south = entry_of(["South", "At large"], 4)
-  north.batch.tallies[0].votes = [3, 0]
-  south.batch.tallies[0].votes = [2, 2]
+  north.votes.tallies[0].votes = [3, 0]
+  south.votes.tallies[0].votes = [2, 2]
   [north, south]
 }
 
 // What closing with these entries breaks if that makes the election final, and if it doesn't.
-fn broken_by_closing(entries: List<breakdown.Entry>) -> List<Text> {
+fn broken_by_closing(entries: List<Entry>) -> List<Text> {
   setup = usual_setup()
   [false, true].map(holds_back => broken_rule(ready_to_close(), access.board_rank, state => {
     save_count(edit state, entries)
     if holds_back {
       state.box.seal("e", "v0", ballots_for(["Ada"])[0])
       _ = state.box.count("e", setup, [Accepted { serial: "v0", group: "North" }], true)
-      state.batches.put(("e", 0), batch_of(ada: 4, ben: 2))
+      save_totals(edit state, votes_of(ada: 4, ben: 2))
     }
   }))
 }
@@ -384,15 +387,15 @@ test "a final election stores no votes by group that it hides" {
 test "a race's votes are erased from all of the entries or none, and only once it's final" {
   rule = "the entries add up to the totals and the ballots held back"
   var entries = alike_entries()
-  entries[0].batch.tallies[0].votes = [0, 0]
+  entries[0].votes.tallies[0].votes = [0, 0]
   expect broken_by_closing(entries) == [rule, rule]
-  entries[1].batch.tallies[0].votes = [0, 0]
+  entries[1].votes.tallies[0].votes = [0, 0]
   expect broken_by_closing(entries) == ["", rule]
 }
 
 test "only a count changes a breakdown, whose groups are settled at closing" {
-  apart: List<breakdown.Entry> = [entry_of(["North"], 3), entry_of(["South", "At large"], 4)]
-  together: List<breakdown.Entry> = [entry_of(["North", "South", "At large"], 7)]
+  apart: List<Entry> = [entry_of(["North"], 3), entry_of(["South", "At large"], 4)]
+  together: List<Entry> = [entry_of(["North", "South", "At large"], 7)]
   var closed = ready_to_close()
   save_count(edit closed, apart)
 
@@ -406,10 +409,13 @@ test "only a count changes a breakdown, whose groups are settled at closing" {
   expect broken_rule(closed, access.board_rank, state => save_count(edit state, apart)) == rule
 
   // This is how an earlier release stored them.
-  for at, entry in apart { closed.batches.put(("e", at), entry.batch) }
+  for at, entry in apart {
+    closed.totals.put(("e", at), TotalsRow { votes: entry.votes, old_groups: entry.named })
+  }
+
   for (entries, broken) in [(apart, ""), (together, rule)] {
     expect broken_rule(closed, access.board_rank, state => {
-      state.batches.remove(("e", 1))
+      state.totals.remove(("e", 1))
       save_count(edit state, entries)
     }) == broken
   }
@@ -427,8 +433,7 @@ test "a certificate names winners who can't be caught, and never changes" {
     before.files.put(("e", id), VoterFile { voter: ann(), submissions: [envelope(id)] })
   }
 
-  tallies: List<Tally> = [Tally { votes: [2, 1], blank: 0, overvoted: 0 }]
-  before.batches.put(("e", 0), Batch { groups: [], ballots: 3, tallies })
+  save_totals(edit before, votes_of(ada: 2, ben: 1))
 
   rule = "no outstanding ballots could change a certified winner"
   expect broken_rule(before, access.board_rank, state => certify_chief(edit state, "Ada")) == ""
@@ -446,10 +451,10 @@ test "a certificate names winners who can't be caught, and never changes" {
 
 // Six ballots are counted, with these votes for the council's two seats among Cy, Di and Ed.
 fn with_council_votes(votes: List<Size>) -> State {
-  var state = closed_election(), batch = batch_of(ada: 3, ben: 3)
+  var state = closed_election(), counted = votes_of(ada: 3, ben: 3)
   add_accepted(edit state, 6)
-  batch.tallies[1] = Tally { votes, blank: 0, overvoted: 0 }
-  state.batches.put(("e", 0), batch)
+  counted.tallies[1] = Tally { votes, blank: 0, overvoted: 0 }
+  save_totals(edit state, counted)
   state
 }
 
@@ -636,12 +641,12 @@ test "only a count takes a lot, and the totals and its entry then have its ballo
     expect broken_rule(before, access.board_rank, state => {
       save_lot(edit state, stage, ["one", "two"])
       set_counts(edit state, counts)
-      if in_totals > 0 { state.batches.put(("e", 0), entry_of([], in_totals).batch) }
+      if in_totals > 0 { save_totals(edit state, entry_of([], in_totals).votes) }
       if in_entry > 0 {
-        _ = state.breakdowns.update(
-          "e",
-          it => it.entries[0].batch = entry_of(["North"], in_entry).batch,
-        )
+        _ = state.breakdowns.update("e", it => it.entries[0] = Entry {
+          ..entry_of(["North"], in_entry),
+          groups: it.entries[0].groups,
+        })
       }
     }) == rule
   }
@@ -653,11 +658,15 @@ test "a paper election has to erase its hidden votes once it's final" {
   for id in ["v3", "v4", "v5"] { before.files.remove(("e", id)) }
   if is_final { before.files.remove(("e", "ann")) }
   save_lot(edit before, :agreed, ["one", "two"])
-  alike = Batch { ..batch_of(ada: 3, ben: 0), groups: ["North"] }
+  alike = votes_of(ada: 3, ben: 0)
   expect broken_rule(before, access.board_rank, state => {
     save_lot(edit state, :counted, ["one", "two"])
     set_counts(edit state, 2)
-    state.batches.put(("e", 0), alike)
-    _ = state.breakdowns.update("e", it => it.entries[0].batch = alike)
+    save_totals(edit state, alike)
+    _ = state.breakdowns.update("e", it => it.entries[0] = Entry {
+      ..it.entries[0],
+      named: ["North"],
+      votes: alike,
+    })
   }) == if is_final { "a final election stores no votes by group that it hides" } else { "" }
 }

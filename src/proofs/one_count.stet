@@ -36,10 +36,10 @@ spec fn grows_by(before: State, after: State, id: Str, setup: Setup, ballots: In
       }
     })
     and every key: (Text, Int) {
-      identical(after.batches.row(key), before.batches.row(key))
+      identical(after.totals.row(key), before.totals.row(key))
         or (key.0 == id
-          and if after.batches.row(key) is some(batch) {
-            batch.ballots >= setup.rules.smallest_group
+          and if after.totals.row(key) is some(row) {
+            row.votes.ballots >= setup.rules.smallest_group
           })
     }
 }
@@ -103,7 +103,7 @@ spec fn adds_to_entries(before: State, after: State, id: Str, setup: Setup) -> B
   every at, entry in breakdown.entries {
     every figure: Figure {
       if figure.is_in(setup.races) and entry.groups.all_distinct(it => it) {
-        entry.batch.number(figure)
+        entry.votes.number(figure)
           == in_entry(before, id, at, figure)
             + if setup.rules.is_paper() {
               paper.due(before.box, id, setup.races, before.lot_rows(id), at, figure)
@@ -143,5 +143,5 @@ pub spec fn number_to_take(state: State, id: Str, setup: Setup) -> Int {
 
 spec fn in_entry(state: State, election_id: Str, at: Int, figure: Figure) -> Int {
   breakdown = state.breakdowns.row(election_id) else return 0
-  if breakdown.entries.get(at) is some(entry) { entry.batch.number(figure) } else { 0 }
+  if breakdown.entries.get(at) is some(entry) { entry.votes.number(figure) } else { 0 }
 }
