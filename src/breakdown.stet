@@ -8,7 +8,7 @@ import ./ballot { Figure, Tally }
 import ./ballot_box { Accepted }
 import ./earlier_releases { EntryV1 }
 import ./election { Race, Setup }
-import ./mixing { Pile }
+import ./grouping { Pile }
 import ./votes { Votes }
 
 // Groups that are reported together.
@@ -52,15 +52,15 @@ pub fn Breakdown.new(setup: Setup, accepted: [Accepted]) -> Breakdown {
 
   by_group = accepted.group_by(it => it.group)
   piles = by_group
-    .map((group, ballots) => Pile { groups: [group], ballots })
+    .map((group, ballots) => Pile { groups: [group], ballots: ballots.size })
     .sorted_by(pile => pile.groups)
 
-  prove every pile in piles { pile.ballots.size > 0 and pile.is_whole(origins) }
+  prove every pile in piles { pile.ballots > 0 and pile.is_whole(origins) }
   prove every group: Text {
-    mixing.mentions(piles, group) == if by_group.has(group) { 1 } else { 0 }
+    grouping.mentions(piles, group) == if by_group.has(group) { 1 } else { 0 }
   }
 
-  var combined = mixing.combine(piles, setup.rules.smallest_group)
+  var combined = grouping.combine(piles, setup.rules.smallest_group)
   prove every pile in combined { pile.is_whole(origins) }
   empty = setup.groups.filter(group => not by_group.has(group)).map(group => Text(group)).sorted()
   spec unsorted = setup.groups.filter(group => not by_group.has(group)).map(group => Text(group))
@@ -82,14 +82,14 @@ pub fn Breakdown.new(setup: Setup, accepted: [Accepted]) -> Breakdown {
   prove every group: Text { by_group.has(group) == accepted.any(it => it.group == group) }
   prove empty.sum(group => origins.count_of(group)) >= 0
   spec joining = empty
-  if combined.find_min_by(pile => pile.ballots.size) is some(at) {
+  if combined.find_min_by(pile => pile.ballots) is some(at) {
     combined[at].groups.append(empty)
   } else {
     combined.push(Pile { groups: empty })
   }
 
   prove every group: Text {
-    mixing.mentions(combined, group) == mixing.mentions(piles, group) + joining.count_of(group)
+    grouping.mentions(combined, group) == grouping.mentions(piles, group) + joining.count_of(group)
   }
 
   prove combined.size == 1 or every pile in combined {
@@ -99,7 +99,7 @@ pub fn Breakdown.new(setup: Setup, accepted: [Accepted]) -> Breakdown {
   no_votes = Votes.empty(setup.races)
   entries = combined.map(pile => Entry { groups: pile.groups, votes: no_votes })
   prove every group: Text {
-    entries.sum(entry => entry.groups.count_of(group)) == mixing.mentions(combined, group)
+    entries.sum(entry => entry.groups.count_of(group)) == grouping.mentions(combined, group)
   }
 
   Breakdown { entries }

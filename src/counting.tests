@@ -88,7 +88,7 @@ fn Game.ballots_from(self, groups: [Text], ballots: [Cast]) -> List<Cast> {
 }
 
 // Which groups would be reported together if the election closed now. This doesn't call
-// mixing.stet, so that a slip there can't get past it.
+// grouping.stet, so that a slip there can't get past it.
 fn Game.true_grouping(self) -> List<List<Text>> {
   (ballots, smallest) = (@accepted_ballots(), @setup.rules.smallest_group)
   var entries = List<List<Text>>(), small = List<Text>(), empty = List<Text>()

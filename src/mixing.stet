@@ -32,87 +32,3 @@ pub spec fn to_count(at_hand: Int, smallest: Int, expects_more: Bool) -> Int {
     0
   }
 }
-
-// The ballots of one reporting group, or of several that have been combined.
-pub data Pile<T> { groups: List<Text> = [], ballots: List<T> = [] }
-
-fn Pile.absorb(edit self, take other: Pile<T>) {
-  Pile { groups, ballots } = take other
-  @groups.append(groups)
-  @ballots.append(ballots)
-}
-
-spec fn size_of<T: Copy>(piles: [Pile<T>]) -> Int { piles.sum(pile => pile.ballots.size) }
-
-spec fn copies<T: Copy + Equal>(piles: [Pile<T>], ballot: T) -> Int {
-  piles.sum(pile => pile.ballots.count(it => it == ballot))
-}
-
-pub spec fn mentions<T: Copy>(piles: [Pile<T>], group: Text) -> Int {
-  piles.sum(pile => pile.groups.count_of(group))
-}
-
-// Whether it has as many ballots as its groups do, if `origins` has the group of each ballot.
-pub spec fn Pile.is_whole(self, origins: [Text]) -> Bool {
-  @ballots.size == @groups.sum(group => origins.count_of(group))
-}
-
-// A pile that's large enough stands alone. Smaller ones are put together, in order, until they're
-// large enough too, and any that are left over join the smallest pile. Empty ones are dropped.
-pub fn combine<T: Copy + Equal>(piles: [Pile<T>], smallest: Size) -> List<Pile<T>> {
-  claim if size_of(piles) >= smallest {
-    every pile in result { pile.ballots.size >= smallest }
-  }
-
-  claim every ballot: T { copies(result, ballot) == copies(piles, ballot) }
-
-  claim result.size <= 1 or every pile in result { pile.ballots.size >= smallest }
-
-  // A group's name goes with its ballots.
-  claim if every pile in piles { pile.ballots.size > 0 } {
-    every group: Text { mentions(result, group) == mentions(piles, group) }
-  }
-
-  claim every origins: List<Text> {
-    if every pile in piles { pile.is_whole(origins) } {
-      every pile in result { pile.is_whole(origins) }
-    }
-  }
-
-  var done = List<Pile<T>>(), small = Pile<T> {}
-  for seen, pile in piles {
-    invariant size_of(done) + small.ballots.size == size_of(piles[..seen])
-    invariant every ballot: T {
-      copies(done, ballot) + small.ballots.count(it => it == ballot)
-        == copies(piles[..seen], ballot)
-    }
-
-    invariant small.ballots.size > 0 or small.groups.size == 0
-    invariant if every it in piles { it.ballots.size > 0 } {
-      every group: Text {
-        mentions(done, group) + small.groups.count_of(group) == mentions(piles[..seen], group)
-      }
-    }
-
-    invariant every origins: List<Text> {
-      if every it in piles { it.is_whole(origins) } {
-        small.is_whole(origins) and every it in done { it.is_whole(origins) }
-      }
-    }
-
-    if pile.ballots.is_empty() { continue }
-
-    if pile.ballots.size >= smallest {
-      done.push(pile)
-    } else {
-      small.absorb(pile)
-      if small.ballots.size >= smallest { done.push(replace(edit small, Pile<T> {})) }
-    }
-  }
-
-  if small.ballots.is_empty() { return done }
-
-  at = done.find_min_by(pile => pile.ballots.size) else return [small]
-  done[at].absorb(small)
-  done
-}
