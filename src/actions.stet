@@ -14,7 +14,7 @@ pub data InPersonVote { serial: Code, received_at: Moment }
 pub data Replacement { packet: Packet, reason: Reason }
 pub Replacement is Json
 
-pub data MissingDetail { serial: Code, detail: Code }
+pub data Flag { serial: Code, detail: Code }
 pub data Correction { serial: Code, detail: Code, received_at: Moment }
 
 pub type Decision = accept | reject
@@ -31,7 +31,7 @@ pub type Action =
   | envelope(Envelope)
   | in_person_vote(InPersonVote)
   | replacement(Replacement)
-  | missing_detail(MissingDetail)
+  | missing_detail(Flag)
   | correction(Correction)
   | ruling(Ruling)
   | challenge(NewChallenge)
@@ -40,8 +40,8 @@ pub type Action =
 pub Action is Json { tag = :member("type") }
 
 // A line of a voter's history. `by` is the name of a staff account.
-pub data Entry { at: Moment, by: Text, action: Action }
-pub Entry is Json
+pub data HistoryLine { at: Moment, by: Text, action: Action }
+pub HistoryLine is Json
 
 pub fn apply(edit file: VoterFile, election: Election, action: Action, stamp: Stamp) {
   // After closing, only a pending submission changes its status, and a new one is rejected.
@@ -177,7 +177,7 @@ pub fn apply(edit file: VoterFile, election: Election, action: Action, stamp: St
       submit(edit file, election, Submission { serial, channel: :in_person, received_at }, now)
     }
     :replacement(replacement) => issue_replacement(edit file, election, replacement.packet, now)
-    :missing_detail(found) => flag_missing(edit file, election, found, stamp.rank)
+    :missing_detail(flag) => flag_missing(edit file, election, flag, stamp.rank)
     :correction(correction) => correct(edit file, election, correction, now)
     :ruling(ruling) => rule_on_submission(edit file, election, ruling)
     :challenge(new) => add_challenge(edit file, new)
@@ -299,19 +299,19 @@ fn issue_replacement(edit file: VoterFile, election: Election, packet: Packet, n
 }
 
 // Flagging a waived detail takes the waiver back.
-fn flag_missing(edit file: VoterFile, election: Election, found: MissingDetail, rank: Int) {
-  check_is_required(election.setup.rules, found.detail)
-  at = file.position_of(found.serial)
+fn flag_missing(edit file: VoterFile, election: Election, flag: Flag, rank: Int) {
+  check_is_required(election.setup.rules, flag.detail)
+  at = file.position_of(flag.serial)
   edit submission = file.submissions[at]
-  if submission.waived.has(found.detail) {
+  if submission.waived.has(flag.detail) {
     if not access.is_board(rank) {
       fail error.conflict("The board has waived that detail.", code: "waived")
     }
 
-    submission.waived.retain(detail => detail != found.detail)
+    submission.waived.retain(detail => detail != flag.detail)
   }
 
-  submission.missing.push_unique(found.detail)
+  submission.missing.push_unique(flag.detail)
 }
 
 fn correct(edit file: VoterFile, election: Election, correction: Correction, now: Moment) {

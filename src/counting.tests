@@ -4,8 +4,8 @@ import json
 import random { Rng }
 import ./access { Stamp }
 import ./actions {
-  Action, ChallengeRuling, Correction, Envelope, InPersonVote, MissingDetail, NewChallenge,
-  Replacement, Ruling,
+  Action, ChallengeRuling, Correction, Envelope, InPersonVote, Flag, NewChallenge, Replacement,
+  Ruling,
 }
 import ./ballot { Choices }
 import ./certifying
@@ -317,7 +317,7 @@ fn Game.act_on(edit self, cast: Cast) {
 
   actions: List<Action> = [
     :replacement(Replacement { packet: 2, reason: "lost" }),
-    :missing_detail(MissingDetail { serial, detail: @pick(["signature", "witness"]) }),
+    :missing_detail(Flag { serial, detail: @pick(["signature", "witness"]) }),
     :correction(Correction {
       serial,
       detail: @pick(["signature", "witness"]),

@@ -131,11 +131,13 @@ pub type Need =
   | copy
   | new_ruling
   | challenge(OpenChallenge)
-  | waiting(Waiting)
+  | waiting(PendingRival)
 
 pub data MissingDetail { detail: Text }
 pub data OpenChallenge { number: Int }
-pub data Waiting { serial: Text }  // a submission that would replace this one if it were accepted
+
+// a submission that would replace this one if it were accepted
+pub data PendingRival { serial: Text }
 pub Need is Json { tag = :member("type") }
 
 pub fn needs(rules: Rules, file: VoterFile, standings: [Standing], at: Size) -> List<Need> {
@@ -154,7 +156,7 @@ pub fn needs(rules: Rules, file: VoterFile, standings: [Standing], at: Size) -> 
 
   for other, rival in file.submissions {
     if standings[other] is :in_question and precedes(rules, file, other, at) {
-      found.push(:waiting(Waiting { serial: rival.serial }))
+      found.push(:waiting(PendingRival { serial: rival.serial }))
     }
   }
 

@@ -1,7 +1,7 @@
 // Records what staff do: each action changes a voter's file, and adds a line to their history.
 import error
 import ./access { Stamp }
-import ./actions { Action, Entry }
+import ./actions { Action, HistoryLine }
 import ./ballot { Ballot, Choices }
 import ./election { Code, Election }
 import ./state { Files, History, State, VoterKey }
@@ -72,8 +72,8 @@ fn record_in(
   actions.apply(edit file, election, action, stamp)
   files.put(key, file)
 
-  entry = Entry { at: stamp.at, by: stamp.by, action }
-  history.insert((election_id, voter_id, history.count_under(key)), entry)
+  line = HistoryLine { at: stamp.at, by: stamp.by, action }
+  history.insert((election_id, voter_id, history.count_under(key)), line)
 }
 
 // Records the action that logs a submission, and seals its ballot, unless that's on paper.

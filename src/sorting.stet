@@ -25,7 +25,7 @@ pub fn sort_sealed(state: State, election_id: Str, setup: Setup) -> Sorting {
   }
 
   claim every serial: Text {
-    result.opens(serial)
+    result.unseals(serial)
       == (state.box.sealed_under(election_id, serial) is not none
         and is_settled(state, election_id, setup.rules, serial))
   }
@@ -49,7 +49,7 @@ pub fn sort_sealed(state: State, election_id: Str, setup: Setup) -> Sorting {
     }
 
     invariant every serial: Text {
-      sorting.opens(serial)
+      sorting.unseals(serial)
         == (state.box.sealed_under(election_id, serial) is not none and any key: VoterKey {
           left.get(key) is none
             and files.get(key) is some(file)
@@ -90,8 +90,8 @@ fn Sorting.add(edit self, box: BallotBox, election_id: Str, setup: Setup, file: 
   }
 
   claim every serial: Text {
-    @opens(serial)
-      == (old @opens(serial)
+    @unseals(serial)
+      == (old @unseals(serial)
         or (box.sealed_under(election_id, serial) is not none
           and is_settled_in(file, file.submissions.size, setup.rules, serial)))
   }
@@ -112,8 +112,8 @@ fn Sorting.add(edit self, box: BallotBox, election_id: Str, setup: Setup, file: 
     }
 
     invariant every serial: Text {
-      @opens(serial)
-        == (old @opens(serial)
+      @unseals(serial)
+        == (old @unseals(serial)
           or (box.sealed_under(election_id, serial) is not none
             and is_settled_in(file, at, setup.rules, serial)))
     }
@@ -183,7 +183,8 @@ spec fn Sorting.votes(
   )
 }
 
-spec fn Sorting.opens(self, serial: Str) -> Bool {
+// Whether its ballot is to be opened, or destroyed unopened.
+spec fn Sorting.unseals(self, serial: Str) -> Bool {
   @accepted.any(it => it.serial == serial) or @discarded.has(serial)
 }
 

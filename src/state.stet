@@ -2,9 +2,9 @@
 import error
 import server/saved_state { Tx }
 import server/store
-import ./actions { Entry }
+import ./actions { HistoryLine }
 import ./ballot_box { BallotBox }
-import ./breakdown { Breakdown }
+import ./breakdown { Breakdown, Entry }
 import ./earlier_releases
 import ./election { Election }
 import ./lot { Lot }
@@ -26,7 +26,7 @@ pub FileIndexes is store.Indexes<VoterKey, VoterFile> {
 pub type Files = store.Table<VoterKey, VoterFile, store.InMemory, FileIndexes>
 
 // By voter, and then in order.
-pub type History = store.Table<(Text, Text, Int), Entry>
+pub type History = store.Table<(Text, Text, Int), HistoryLine>
 
 pub type State {
   pub elections: store.Table<Text, Election> = store.Table(),
@@ -76,7 +76,7 @@ pub spec fn State.is_in_a_lot(self, election_id: Str, serial: Str) -> Bool {
 }
 
 // A closed election's votes by group, or none if some of its ballots lost their groups.
-pub fn State.votes_by_group(self, election_id: Str) -> List<breakdown.Entry>? {
+pub fn State.votes_by_group(self, election_id: Str) -> List<Entry>? {
   @breakdowns.read(election_id, it => it.with_ballots())
     else earlier_releases.entries_of(self, election_id)
 }

@@ -66,8 +66,8 @@ pub fn guard_files(before: State, after: State, edit tx: Tx) {
 
   tx.guard_rule("only the board changes the roll", roll_by_board)
 
-  rulings_by_board = after.history.all_changes(before.history, (_, _, entry) => {
-    entry?.action is not some(:ruling(_) | :challenge_ruling(_)) or access.is_board(tx.role)
+  rulings_by_board = after.history.all_changes(before.history, (_, _, line) => {
+    line?.action is not some(:ruling(_) | :challenge_ruling(_)) or access.is_board(tx.role)
   })
 
   tx.guard_rule("only the board makes a ruling", rulings_by_board)

@@ -1,6 +1,6 @@
 // These tests break each rule on purpose. The routes never do, so nothing else
 // would notice if a rule were weakened.
-import ./actions { Action, ChallengeRuling, Ruling }
+import ./actions { Action, ChallengeRuling, HistoryLine, Ruling }
 import ./ballot { Tally }
 import ./ballot_box { Accepted }
 import ./changes { broken_rule, open_election }
@@ -31,8 +31,8 @@ fn ann() -> Voter { Voter { name: "Ann", group: "North", is_eligible: true } }
 // Saves Ann's file, along with the line of history that any change to it needs.
 fn save_file(edit state: State, file: VoterFile) {
   state.files.put(("e", "ann"), file)
-  entry = actions.Entry { at: Moment.epoch(), by: "bea", action: :enroll(ann()) }
-  state.history.insert(("e", "ann", state.history.size()), entry)
+  line = HistoryLine { at: Moment.epoch(), by: "bea", action: :enroll(ann()) }
+  state.history.insert(("e", "ann", state.history.size()), line)
 }
 
 test "only the board changes the roll" {
@@ -48,12 +48,12 @@ test "only the board makes a ruling" {
     :challenge_ruling(ChallengeRuling { number: 1, decision: :uphold, reason: "so" }),
   )
 
-  entry = actions.Entry { at: Moment.epoch(), by: "ann", action }
+  line = HistoryLine { at: Moment.epoch(), by: "ann", action }
   for (rank, rule) in [
     (access.board_rank, ""),
     (access.clerk_rank, "only the board makes a ruling"),
   ] {
-    expect broken_rule(open_election(), rank, state => state.history.put(("e", "ann", 0), entry))
+    expect broken_rule(open_election(), rank, state => state.history.put(("e", "ann", 0), line))
       == rule
   }
 }

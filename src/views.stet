@@ -3,7 +3,7 @@ import error
 import json { Json }
 import server/http
 import ./accounting { Accounting }
-import ./actions { Entry }
+import ./actions { HistoryLine }
 import ./election { Rules, Setup }
 import ./lot { Lot, Stage }
 import ./outcomes { Need, Rejection, Standing, Status }
@@ -121,7 +121,7 @@ pub fn voters(state: State, election_id: Str, search: VoterSearch) -> VoterPage 
   VoterPage { voters: page.items, next: page.next }
 }
 
-pub fn history(state: State, election_id: Str, voter_id: Str) -> List<Entry> {
+pub fn history(state: State, election_id: Str, voter_id: Str) -> List<HistoryLine> {
   if not state.files.has((election_id, voter_id)) { fail error.not_found() }
 
   state.history.all().under((election_id, voter_id)).values()

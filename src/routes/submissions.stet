@@ -3,7 +3,7 @@ import json { Json }
 import server/http { Request, Response }
 import server/verbs { Verbs }
 import /src/access { Board, Clerk }
-import /src/actions { Decision, MissingDetail, Ruling }
+import /src/actions { Decision, Flag, Ruling }
 import /src/ballot { Choices }
 import /src/election { Code, Details }
 import /src/requests { NewSubmission }
@@ -69,12 +69,12 @@ fn flag_missing(
   serial: Code,
   new: NewMissingDetail,
 ) -> Response {
-  found = MissingDetail { serial, detail: new.detail }
+  flag = Flag { serial, detail: new.detail }
   requests.write(
     request,
     clerk.caller,
     election_id,
-    :act_on_submission(serial, :missing_detail(found)),
+    :act_on_submission(serial, :missing_detail(flag)),
   )
 }
 

@@ -73,7 +73,7 @@ fn add_challenge(
   requests.write(request, clerk.caller, election_id, :act_on_voter(voter_id, :challenge(new)))
 }
 
-data NewRuling is Json { decision: ChallengeDecision, reason: Reason }
+data NewChallengeRuling is Json { decision: ChallengeDecision, reason: Reason }
 
 fn rule(
   board: Board,
@@ -81,7 +81,7 @@ fn rule(
   election_id: Code,
   voter_id: Code,
   number: Int,
-  new: NewRuling,
+  new: NewChallengeRuling,
 ) -> Response {
   ruling = ChallengeRuling { number, decision: new.decision, reason: new.reason }
   requests.write(
