@@ -19,8 +19,9 @@ import ./totals
 import ./views { LotSearch, VoterSearch }
 import ./voter_file { Packet, Voter }
 
-pub type Get =
-  | elections
+pub type Get = all_elections | about(election_id: Text, subject: Subject)
+
+pub type Subject =
   | election
   | voters(VoterSearch)
   | voter(id: Text)
@@ -31,13 +32,13 @@ pub type Get =
   | all_races
   | one_race(id: Text)
 
-pub fn read(request: Request, election_id: Str, get: Get) -> Response {
-  database.read(request, state => reply_to(state, election_id, get))
+pub fn read(request: Request, get: Get) -> Response {
+  database.read(request, state => reply_to(state, get))
 }
 
-pub fn reply_to(state: State, election_id: Str, get: Get) -> Response {
-  match get {
-    :elections => http.json_of(200, views.elections(state))
+pub fn reply_to(state: State, get: Get) -> Response {
+  :about(election_id, subject) = get else return http.json_of(200, views.elections(state))
+  match subject {
     :election => http.json_of(200, views.election(state, election_id))
     :voters(search) => http.json_of(200, views.voters(state, election_id, search))
     :voter(id) => http.json_of(200, views.voter(state, election_id, id))

@@ -23,23 +23,26 @@ import ./winners
 
 type Outcome = replied(http.Response) | refused(error.Error)
 
-fn outcome_of(state: State, election_id: Str, get: Get) -> Outcome {
-  response = requests.reply_to(state, election_id, get) catch refusal { return :refused(refusal) }
+fn outcome_of(state: State, get: Get) -> Outcome {
+  response = requests.reply_to(state, get) catch refusal { return :refused(refusal) }
   :replied(response)
+}
+
+spec fn is_about_no_other(get: Get, election_id: Str) -> Bool {
+  if get is :about(asked, _) { asked == election_id }
 }
 
 // Swapping the whole box for any other makes no difference to any reply or refusal.
 pub fn ballots_change_no_reply(
   edit state: State,
-  election_id: Str,
   get: Get,
   take other: BallotBox,
 ) -> ProofOnly<Bool> fails nothing {
   claim result
 
-  before = outcome_of(state, election_id, get)
+  before = outcome_of(state, get)
   state.box = other
-  after = outcome_of(state, election_id, get)
+  after = outcome_of(state, get)
   proof_only(identical(before, after))
 }
 
@@ -70,12 +73,12 @@ pub fn early_votes_change_no_reply(
   election_id: Str,
   get: Get,
 ) -> ProofOnly<Bool> fails nothing {
-  proved require differ_in_early_votes(a, b, election_id)
+  proved require differ_in_early_votes(a, b, election_id), is_about_no_other(get, election_id)
   claim result
 
   proof all_races_agree(a, b, election_id)
-  proof if get is :one_race(id) { one_race_agrees(a, b, election_id, id) }
-  (first, second) = (outcome_of(a, election_id, get), outcome_of(b, election_id, get))
+  proof if get is :about(_, :one_race(id)) { one_race_agrees(a, b, election_id, id) }
+  (first, second) = (outcome_of(a, get), outcome_of(b, get))
   proof_only(identical(first, second))
 }
 
@@ -140,12 +143,16 @@ pub fn erasing_changes_no_reply(
 ) -> ProofOnly<Bool> fails nothing {
   proved require state.elections.row(election_id)?.setup == setup
   proved require accounting.is_final(state, election_id, setup.rules)
+  proved require is_about_no_other(get, election_id)
   claim result
 
-  before = outcome_of(state, election_id, get)
+  before = outcome_of(state, get)
   erasing.erase_hidden_votes(edit state, election_id, setup)
-  proof if get is :one_race(id) { erased_race_agrees(old state, state, election_id, setup, id) }
-  after = outcome_of(state, election_id, get)
+  proof if get is :about(_, :one_race(id)) {
+    erased_race_agrees(old state, state, election_id, setup, id)
+  }
+
+  after = outcome_of(state, get)
   proof_only(identical(before, after))
 }
 

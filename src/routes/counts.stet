@@ -47,11 +47,11 @@ fn count_again(board: Board, request: Request, election_id: Code) -> Response {
 }
 
 fn show_results(_: Clerk, request: Request, election_id: Code) -> Response {
-  requests.read(request, election_id, :all_races)
+  requests.read(request, :about(election_id, :all_races))
 }
 
 fn show_race(_: Clerk, request: Request, election_id: Code, race_id: Code) -> Response {
-  requests.read(request, election_id, :one_race(race_id))
+  requests.read(request, :about(election_id, :one_race(race_id)))
 }
 
 fn certify(board: Board, request: Request, election_id: Code, race_id: Code) -> Response {

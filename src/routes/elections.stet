@@ -13,12 +13,10 @@ pub fn add_routes(edit router: http.Router<Text>) {
   })
 }
 
-fn list(_: Clerk, request: Request) -> Response {
-  requests.read(request, election_id: "", get: :elections)
-}
+fn list(_: Clerk, request: Request) -> Response { requests.read(request, :all_elections) }
 
 fn show(_: Clerk, request: Request, election_id: Code) -> Response {
-  requests.read(request, election_id, :election)
+  requests.read(request, :about(election_id, :election))
 }
 
 fn create(board: Board, request: Request, election_id: Code, setup: Setup) -> Response {

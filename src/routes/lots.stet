@@ -21,11 +21,11 @@ pub fn add_routes(edit router: http.Router<Text>) {
 }
 
 fn list(_: Clerk, request: Request, election_id: Code, search: LotSearch) -> Response {
-  requests.read(request, election_id, :lots(search))
+  requests.read(request, :about(election_id, :lots(search)))
 }
 
 fn show(_: Clerk, request: Request, election_id: Code, number: Int) -> Response {
-  requests.read(request, election_id, :lot(number))
+  requests.read(request, :about(election_id, :lot(number)))
 }
 
 data Reading is Json { ballots: List<Choices> }

@@ -24,7 +24,7 @@ pub fn add_routes(edit router: http.Router<Text>) {
 }
 
 fn show(_: Clerk, request: Request, election_id: Code, serial: Code) -> Response {
-  requests.read(request, election_id, :submission(serial))
+  requests.read(request, :about(election_id, :submission(serial)))
 }
 
 data NewEnvelope is Json {

@@ -22,15 +22,15 @@ pub fn add_routes(edit router: http.Router<Text>) {
 }
 
 fn list(_: Clerk, request: Request, election_id: Code, search: VoterSearch) -> Response {
-  requests.read(request, election_id, :voters(search))
+  requests.read(request, :about(election_id, :voters(search)))
 }
 
 fn show(_: Clerk, request: Request, election_id: Code, voter_id: Code) -> Response {
-  requests.read(request, election_id, :voter(voter_id))
+  requests.read(request, :about(election_id, :voter(voter_id)))
 }
 
 fn show_history(_: Clerk, request: Request, election_id: Code, voter_id: Code) -> Response {
-  requests.read(request, election_id, :history(voter_id))
+  requests.read(request, :about(election_id, :history(voter_id)))
 }
 
 data RollLine { id: Code, name: Name, group: Name, is_eligible: Bool }
