@@ -25,7 +25,22 @@ pub fn count_again(edit state: State, election_id: Str) -> Progress {
   prove number_to_take(state, election_id, election.setup)
     == number_to_take(old state, election_id, election.setup)
   prove keeps_entries(old state, state, election_id)
-  count_and_erase(edit state, election_id, election)
+  spec prepared = state
+  progress = count_and_erase(edit state, election_id, election)
+  prove if prepared.breakdowns.row(election_id) is some(was)
+      and state.breakdowns.row(election_id) is some(now) {
+    now.entries.map(entry => entry.groups) == was.entries.map(entry => entry.groups)
+  }
+
+  prove earlier_releases.keeps_grouping(old state, state, election_id)
+  prove grows_by(
+    old state,
+    state,
+    election_id,
+    election.setup,
+    number_to_take(old state, election_id, election.setup),
+  )
+  progress
 }
 
 pub fn count_and_erase(edit state: State, election_id: Str, election: Election) -> Progress {

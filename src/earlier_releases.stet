@@ -51,6 +51,7 @@ pub fn prepare_to_erase(edit state: State, election_id: Str, setup: Setup) {
 
   claim state.breakdowns.differs_only_at(old state.breakdowns, election_id)
   claim if old state.breakdowns.has(election_id) { identical(state, old state) }
+  claim keeps_grouping(old state, state, election_id)
 
   if state.breakdowns.has(election_id) { return }
   entries = entries_of(state, election_id) else return
