@@ -1,4 +1,4 @@
-// What earlier releases stored, where that differs from today's data.
+// How earlier releases stored counted votes, where that differs from today's data.
 //
 // Today an election has one row of totals, and a breakdown from the moment that it closes. The
 // first releases had no breakdown. Their closing stored a row of totals for each entry, with that
