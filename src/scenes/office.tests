@@ -96,12 +96,12 @@ pub fn numbered(prefix: Str, last: Size) -> List<Text> {
   List.filled_by(last, at => "{prefix}{(at + 1).zero_pad("{last}".size)}")
 }
 
-data RollLine { id: Text, name: Text, group: Text, is_eligible: Bool }
-data Roll is Json { voters: List<RollLine> }
+data VoterBody { id: Text, name: Text, group: Text, is_eligible: Bool }
+data RollBody is Json { voters: List<VoterBody> }
 
 pub fn roll(ids: [Text], group: Str, is_eligible: Bool = true) -> Text {
-  json.encode(Roll {
-    voters: ids.map(id => RollLine { id, name: "Voter {id}", group, is_eligible }),
+  json.encode(RollBody {
+    voters: ids.map(id => VoterBody { id, name: "Voter {id}", group, is_eligible }),
   })
 }
 
@@ -109,7 +109,7 @@ pub fn Office.enroll(self, ids: [Text], group: Str = "North", is_eligible: Bool 
   expect @board.post("{@path}/voters", roll(ids, group, is_eligible)).status() == 204
 }
 
-data NewSubmission is Json {
+data SubmissionBody is Json {
   serial: Text,
   voter_id: Text,
   packet: Int?,
@@ -128,7 +128,7 @@ pub fn Office.log(
   missing: List<Text> = [],
   at: Text? = none,
 ) -> Reply {
-  new = NewSubmission {
+  new = SubmissionBody {
     serial,
     voter_id,
     packet: if channel is :absentee(packet) { packet } else { none },
@@ -196,10 +196,10 @@ pub fn Office.flag(self, serial: Str, detail: Str) -> Reply {
   @clerk.post("{@path}/submissions/{serial}/missing-details", body)
 }
 
-data NewCorrection is Json { detail: Text, received_at: Text? }
+data CorrectionBody is Json { detail: Text, received_at: Text? }
 
 pub fn Office.correct(self, serial: Str, detail: Str, at: Text? = none) -> Reply {
-  body = json.encode(NewCorrection { detail, received_at: at else @corrected_at })
+  body = json.encode(CorrectionBody { detail, received_at: at else @corrected_at })
   @clerk.post("{@path}/submissions/{serial}/corrections", body)
 }
 
@@ -299,10 +299,10 @@ pub fn stage_in(lot: Reply) -> Text {
   "{lot.text_at("status")} [{readers.join(" ")}] {lot.int_at("disagreements")}"
 }
 
-data Reading is Json { ballots: List<Choices> }
+data ReadingBody is Json { ballots: List<Choices> }
 
 pub fn Office.read(self, number: Int, ballots: [Text]) -> Reply {
-  body = json.encode(Reading { ballots: ballots.map(ballot => marks(ballot)) })
+  body = json.encode(ReadingBody { ballots: ballots.map(ballot => marks(ballot)) })
   @clerk.post("{@path}/lots/{number}/readings", body)
 }
 
