@@ -4,7 +4,7 @@ import json
 import random { Rng }
 import ./access { Stamp }
 import ./actions {
-  Action, ChallengeRuling, Correction, Envelope, InPersonVote, Flag, NewChallenge, Replacement,
+  Action, ChallengeRuling, Correction, Envelope, Flag, InPersonVote, NewChallenge, Replacement,
   Ruling,
 }
 import ./ballot { Choices }
@@ -13,13 +13,13 @@ import ./changes { changed, open_election }
 import ./closing
 import ./election { Certificate, Draw, InPersonRule, LateRule, Name, Race, ReplacementRule, Setup }
 import ./lot { Lot }
+import ./outcomes
 import ./recording
 import ./results { EntryView, TallyView }
 import ./samples { march, usual_setup }
+import ./totals
 import ./views { SubmissionView, VoterSearch }
 import ./voter_file { Voter }
-import ./outcomes
-import ./totals
 import ./winners { Tie }
 
 // A vote in person has no `packet`.

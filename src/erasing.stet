@@ -1,6 +1,5 @@
 // Takes out of a final election's stored data the votes by group that its results hide.
 import ./accounting
-import ./accounting
 import ./election { Setup }
 import ./state { State }
 

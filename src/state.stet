@@ -38,6 +38,7 @@ pub type State {
   pub lots: store.Table<(Text, Int), Lot> = store.Table(),  // by election, and numbered from 1
 }
 
+// The table of totals is stored under the name that earlier releases gave it.
 pub State is store.Tables { totals as "batches" }
 
 pub const database = saved_state.Database<State>.new()

@@ -12,9 +12,9 @@ import ./outcomes
 import ./sorting
 import ./state { State }
 import ./strays { has_no_strays }
+import ./totals
 import ./voter_file { Challenge, VoterFile }
 import ./votes { Votes }
-import ./totals
 
 pub fn guard_elections(before: State, after: State, edit tx: Tx) {
   by_board = after.elections.all_changes(before.elections, (_, _, _) => access.is_board(tx.role))
