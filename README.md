@@ -172,14 +172,14 @@ staff act at once, the server crashes or the disk fails.
   or voids, the deadline for a replacement, and what a file, a history or a refusal to close shows.
 
 ### The count
-- It's proved that a ballot is sealed as it was marked, and is never altered. A count opens just the accepted
-  ballots that are still sealed, adds each to its group's entry, and either adds it to the totals or holds it back.
-  None can be added twice, and shuffling neither loses nor copies one.
+- It's proved that a sealed ballot counts for just the candidates chosen, or as blank or overvoted, and is never
+  altered. A count opens just the accepted ballots that are still sealed, adds each to its group's entry, and either
+  adds it to the totals or holds it back. None can be added twice, and shuffling neither loses nor copies one.
 - It's proved that only a count changes the totals, and that it adds no ballots or at least `smallest_group`.
   While a sealed ballot is pending, a count that adds any holds back that many. With none pending, it adds them
   all, unless they're too few.
-- It's proved that closing puts each group in just one entry, which is large enough unless it's the only one, and
-  that this grouping never changes.
+- It's proved that the grouping that's worked out for closing has each group in just one entry, which is large
+  enough unless it's the only one. Once it's stored, it never changes.
 - It's checked at each count that the ballots counted and held back are as many as were accepted, that each entry
   has as many as its groups, and that the entries' votes add up to theirs unless they were erased. On paper, these
   checks go by the lots that are counted.
@@ -190,9 +190,9 @@ staff act at once, the server crashes or the disk fails.
 ### Paper ballots
 - It's proved that a paper election logs no ballot with a submission. A count's new lots have only accepted
   submissions that were in no lot before. They have the sizes given below, and their serials never change.
-- It's proved that a reading is stored as it was sent. A lot becomes agreed just when a second account reads the
-  same ballots, and its reading then never changes. A count adds just the agreed lots' readings, once, to the
-  totals and to each lot's entry.
+- It's proved that a stored reading counts for just the candidates that were sent. A lot becomes agreed just when
+  a second account reads the same ballots, and its reading then never changes. A count adds just the agreed lots'
+  readings, once, to the totals and to each lot's entry.
 - It's checked that no submission is in two lots, and that a reading is stored only until it's discarded or counted.
 - It's only tested that a lot belongs to its voters' entry, that the right submissions wait, and that each accepted
   one gets a lot in the end. So is that a paper election that's correctly read ends as any other would. The order
@@ -224,7 +224,7 @@ src/main.stet, the log, a panic, or how long a reply takes. No other code may re
 - It's proved that until an election is final, its counted votes affect no reply about it, except through who is
   certain to win. A final `by_group` doesn't go by what any one count took or held back.
 - It's proved that the count that makes an election final erases its hidden votes by group, that none is erased
-  sooner, and that erasing changes no reply.
+  sooner, and that erasing changes no reply about that election.
 - It's only tested that the whole server keeps two voters' choices from the board, and that a final election's
   stored data doesn't show who cast a late ballot. So is that whatever a count destroys or erases leaves the data
   folder at once, or within a day after a fault. For a counted reading, that's tested only without faults.
